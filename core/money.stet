@@ -1,0 +1,35 @@
+// Exact amounts. The caller's numbers can be of any size, so arithmetic that overflows is refused.
+
+import ./refusal { refuse }
+
+// In a balance or a line of an entry, a debit is positive and a credit is negative.
+pub type Money = Decimal(2)
+
+pub fn plus(a: Money, b: Money) -> Money {
+  claim if succeeds { result == a + b }
+
+  a.checked_add(b) else too_large()
+}
+
+pub fn minus(a: Money, b: Money) -> Money {
+  claim if succeeds { result == a - b }
+
+  a.checked_sub(b) else too_large()
+}
+
+pub fn negated(amount: Money) -> Money { minus(0, amount) }
+
+pub fn total<T>(items: [T], amount_of: pure fn(T) -> Money) -> Money {
+  var sum: Money = 0
+  for at, item in items {
+    invariant sum == items[..at].sum(amount_of)
+
+    sum = plus(sum, amount_of(item))
+  }
+
+  sum
+}
+
+fn too_large() -> never {
+  refuse(:too_large, "an amount doesn't fit in 64 bits of cents")
+}

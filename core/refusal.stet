@@ -1,0 +1,16 @@
+// Why a group's books can't be consolidated.
+
+pub type Reason =
+  | duplicate  // Two things that need names of their own have the same one.
+  | unknown_account
+  | unbalanced_books  // A company's debits and credits differ.
+  | too_large         // An amount doesn't fit in 64 bits of cents.
+
+// The reason is for a program to act on, and the message tells a person what to correct.
+pub data Refusal { reason: Reason, message: Text }
+
+Refusal is Shown {
+  fn text(self) -> Text { @message }
+}
+
+pub fn refuse(reason: Reason, take message: Text) -> never { fail Refusal { reason, message } }
