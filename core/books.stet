@@ -1,21 +1,62 @@
-// Brings each company's trial balance into the group's books.
+// Translates each company's trial balance into the group's currency.
 
-import ./group { Company }
-import ./journal { Entry, Line }
-import ./money { total }
+import ./directory { Directory }
+import ./group { Balance, Company, Kind }
+import ./journal { Entry, Line, balanced }
+import ./money { Money, Rate, converted, total }
+import ./rates { Rates }
 import ./refusal { refuse }
 
-pub fn books_entry(company: Company) -> Entry {
+// A company's balance, with its amount in the group's currency. Each is rounded by itself, so that
+// reversing one later takes out exactly what it put in.
+pub data Translated { company: Text, balance: Balance, kind: Kind, amount: Money }
+
+pub fn Translated.line(self) -> Line {
+  Line { company: @company, heading: :account(@balance.account), amount: @amount }
+}
+
+type Basis = closing | average | historical
+
+table basis(kind: Kind) -> Basis {
+  :asset or :liability => :closing
+  :income or :expense  => :average
+  :equity              => :historical
+}
+
+fn rate_for(balance: Balance, kind: Kind, rates: Rates, company: Str) -> Rate {
+  usual = match basis(kind) {
+    :closing => rates.closing
+    :average => rates.average
+    :historical => return rates.historical(balance.rate, "{company}'s account {balance.account}")
+  }
+
+  // Ignoring it would give a figure other than the one that the caller expects.
+  if balance.rate is not none {
+    refuse(:bad_rate, "{company}'s account {balance.account} doesn't take a historical rate")
+  }
+
+  usual
+}
+
+pub fn translate(company: Company, directory: Directory) -> List<Translated> {
+  // The translation reserve would otherwise hide the error.
+  claim if succeeds { company.balances.sum(balance => balance.amount) == 0 }
+
   excess = total(company.balances, balance => balance.amount)
   if excess != 0 {
     refuse(:unbalanced_books, "{company.name}'s balances add up to {excess}, and not to zero")
   }
 
-  lines = company.balances.map(balance => Line {
-    company: company.name,
-    account: balance.account,
-    amount: balance.amount,
+  rates = directory.rates_of(company.name)
+  company.balances.map(balance => {
+    kind = directory.kind_of(balance.account)
+    amount = converted(balance.amount, rate_for(balance, kind, rates, company.name))
+    Translated { company: company.name, balance, kind, amount }
   })
+}
 
-  Entry { purpose: :books, memo: "{company.name}'s books", lines }
+// What the different rates and the rounding leave over goes to the translation reserve.
+pub fn books_entry(company: Str, balances: [Translated]) -> Entry {
+  lines = balanced(balances.map(balance => balance.line()), company, :translation_reserve)
+  Entry { purpose: :books, memo: "{company}'s books", lines }
 }

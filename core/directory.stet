@@ -1,9 +1,10 @@
 // Looks up the names that the input uses, and refuses those that are unknown or ambiguous.
 
 import ./group { Group, Kind }
+import ./rates { Rates, rates_by_currency }
 import ./refusal { refuse }
 
-pub type Directory { kinds: Map<Text, Kind> }
+pub type Directory { kinds: Map<Text, Kind>, rates: Map<Text, Rates> }
 
 pub fn Directory.new(group: Group) -> Directory {
   var kinds = Map<Text, Kind>()
@@ -12,15 +13,21 @@ pub fn Directory.new(group: Group) -> Directory {
     kinds[account.code] = account.kind
   }
 
-  var names = Set<Text>()
+  by_currency = rates_by_currency(group.currency, group.rates)
+  var rates = Map<Text, Rates>()
   for company in group.companies {
-    if names.has(company.name) { refuse(:duplicate, "company {company.name} is listed twice") }
-    names.add(company.name)
+    if rates.has(company.name) { refuse(:duplicate, "company {company.name} is listed twice") }
+    rates[company.name] = by_currency.get(company.currency)
+      else refuse(:missing_rate, "{company.name}'s currency, {company.currency}, has no rates")
   }
 
-  Directory { kinds }
+  Directory { kinds, rates }
 }
 
 pub fn Directory.kind_of(self, account: Str) -> Kind {
   @kinds.get(account) else refuse(:unknown_account, "account {account} isn't in the chart")
+}
+
+pub fn Directory.rates_of(self, company: Str) -> Rates {
+  @rates.get(company) else refuse(:unknown_company, "company {company} isn't in the group")
 }

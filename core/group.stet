@@ -1,6 +1,6 @@
 // What the caller passes in.
 
-import ./money { Money }
+import ./money { Money, Rate }
 
 pub type Kind = asset | liability | equity | income | expense
 
@@ -8,12 +8,27 @@ pub type Kind = asset | liability | equity | income | expense
 pub data Account { code: Text, kind: Kind }
 
 // A line of a trial balance. An account may have several.
-pub data Balance { account: Text, amount: Money }
+pub data Balance {
+  account: Text,
+  amount: Money,
+  // The historical rate, which a foreign company's equity needs.
+  rate: Rate? = none,
+}
 
 pub data Company {
   name: Text,
+  currency: Text,
   // The whole trial balance at the end of the period, before its profit is closed to equity.
   balances: List<Balance>,
 }
 
-pub data Group { accounts: List<Account>, companies: List<Company> }
+// A currency's rate at the end of the period, and its average over the period.
+pub data ExchangeRate { currency: Text, closing: Rate, average: Rate }
+
+pub data Group {
+  // The currency of the report.
+  currency: Text,
+  accounts: List<Account>,
+  rates: List<ExchangeRate>,
+  companies: List<Company>,
+}

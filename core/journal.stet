@@ -2,26 +2,55 @@
 
 import ./directory { Directory }
 import ./group { Account, Kind }
-import ./money { Money, plus }
+import ./money { Money, negated, plus, total }
 
-pub data Line { company: Text, account: Text, amount: Money }
+// The accounts that only exist in the group's books. No company can post to one.
+pub table GroupAccount | kind: Kind {
+  translation_reserve  | :equity
+}
 
-pub type Purpose = books  // A company's own trial balance.
+pub type Heading = account(Text) | group(GroupAccount)
+
+pub fn Heading.kind(self, directory: Directory) -> Kind {
+  match self {
+    :account(code) => directory.kind_of(code)
+    :group(account) => account.kind
+  }
+}
+
+// An amount in the group's currency, and the company whose figures it belongs to.
+pub data Line { company: Text, heading: Heading, amount: Money }
+
+pub type Purpose = books  // A company's own trial balance, translated.
 
 pub data Entry { purpose: Purpose, memo: Text, lines: List<Line> }
   where lines.sum(line => line.amount) == 0
 
-pub data Figure { account: Text, kind: Kind, amount: Money }
+// Adds the line that makes `lines` balance, if they need one.
+pub fn balanced(take lines: List<Line>, company: Str, account: GroupAccount) -> List<Line> {
+  claim if succeeds { result.sum(line => line.amount) == 0 }
 
-// Adds the entries up, with a figure for each account, in the order of the chart.
+  amount = negated(total(lines, line => line.amount))
+  if amount != 0 {
+    lines.push(Line { company, heading: :group(account), amount })
+  }
+
+  lines
+}
+
+pub data Figure { heading: Heading, kind: Kind, amount: Money }
+
+// Adds the entries up, with a figure for each account in the chart, and then for each of the
+// group's.
 pub fn figures(entries: [Entry], chart: [Account], directory: Directory) -> List<Figure> {
-  var totals = Map<Text, Money>()
-  for account in chart { totals[account.code] = 0 }
+  var totals = Map<Heading, Money>()
+  for account in chart { totals[:account(account.code)] = 0 }
+  for account in GroupAccount.all { totals[:group(account)] = 0 }
   for entry in entries {
     for line in entry.lines {
-      totals[line.account] = plus(totals.get(line.account) else 0, line.amount)
+      totals[line.heading] = plus(totals.get(line.heading) else 0, line.amount)
     }
   }
 
-  totals.map((account, amount) => Figure { account, kind: directory.kind_of(account), amount })
+  totals.map((heading, amount) => Figure { heading, kind: heading.kind(directory), amount })
 }

@@ -5,6 +5,9 @@ import ./refusal { refuse }
 // In a balance or a line of an entry, a debit is positive and a credit is negative.
 pub type Money = Decimal(2)
 
+// How much of the group's currency one unit of another buys.
+pub type Rate = Decimal(12)
+
 pub fn plus(a: Money, b: Money) -> Money {
   claim if succeeds { result == a + b }
 
@@ -29,6 +32,8 @@ pub fn total<T>(items: [T], amount_of: pure fn(T) -> Money) -> Money {
 
   sum
 }
+
+pub fn converted(amount: Money, rate: Rate) -> Money { amount.mul(rate, :half_up) else too_large() }
 
 fn too_large() -> never {
   refuse(:too_large, "an amount doesn't fit in 64 bits of cents")

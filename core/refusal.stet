@@ -3,6 +3,9 @@
 pub type Reason =
   | duplicate  // Two things that need names of their own have the same one.
   | unknown_account
+  | unknown_company
+  | missing_rate
+  | bad_rate
   | unbalanced_books  // A company's debits and credits differ.
   | too_large         // An amount doesn't fit in 64 bits of cents.
 

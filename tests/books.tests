@@ -13,7 +13,7 @@ test "companies' balances are added up, in the order of the chart" {
   expect figure(report, "cash") == 120.01
   expect figure(report, "sales") == -120.01
   expect figure(report, "stock") == 0
-  expect report.figures[0].account == "cash"
+  expect report.figures[0].heading == :account("cash")
   expect report.books.map(entry => entry.lines.size) == [2, 3]
 }
 

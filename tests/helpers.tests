@@ -1,8 +1,9 @@
 // Short ways to write a group, and to read its report.
 
 import /consolidation { Report }
-import /core/group { Account, Balance, Company, Group }
-import /core/money { Money }
+import /core/group { Account, Balance, Company, ExchangeRate, Group }
+import /core/journal { GroupAccount, Heading }
+import /core/money { Money, Rate }
 
 pub const chart: List<Account> = [
   Account { code: "cash", kind: :asset },
@@ -21,10 +22,28 @@ pub const chart: List<Account> = [
 
 pub fn balance(account: Str, amount: Money) -> Balance { Balance { account, amount } }
 
-pub fn company(name: Str, balances: [Balance]) -> Company { Company { name, balances } }
+pub fn at_rate(balance: Balance, rate: Rate) -> Balance { Balance { ..balance, rate } }
 
-pub fn group_of(companies: [Company]) -> Group { Group { accounts: chart, companies } }
+pub fn company(name: Str, balances: [Balance]) -> Company {
+  Company { name, currency: "USD", balances }
+}
 
-pub fn figure(report: Report, account: Str) -> Money {
-  (report.figures.first_where(each => each.account == account) else panic("no such figure")).amount
+pub fn in_euros(name: Str, balances: [Balance]) -> Company {
+  Company { name, currency: "EUR", balances }
+}
+
+pub fn group_of(companies: [Company]) -> Group {
+  rates = [ExchangeRate { currency: "EUR", closing: 1.2, average: 1.1 }]
+  Group { currency: "USD", accounts: chart, rates, companies }
+}
+
+pub fn figure(report: Report, account: Str) -> Money { amount_under(report, :account(account)) }
+
+pub fn group_figure(report: Report, account: GroupAccount) -> Money {
+  amount_under(report, :group(account))
+}
+
+fn amount_under(report: Report, heading: Heading) -> Money {
+  found = report.figures.first_where(each => each.heading == heading) else panic("no such figure")
+  found.amount
 }
