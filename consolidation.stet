@@ -2,7 +2,8 @@
 
 must only panic explicitly
 
-import ./core/books { books_entry, translate }
+import ./core/books { Translated, books_entry, translate }
+import ./core/dealings { Difference, differences, eliminations, records_in }
 import ./core/directory { Directory }
 import ./core/group { Group }
 import ./core/journal { Entry, Figure, figures }
@@ -13,10 +14,28 @@ pub data Report {
   figures: List<Figure>,
   // Each company's trial balance, in the group's currency.
   books: List<Entry>,
+  // Every entry that was made on top of the books.
+  adjustments: List<Entry>,
+  // The deals that the two companies' books disagree about.
+  differences: List<Difference>,
 }
 
 export fn consolidate(group: Group) -> Report fails Refusal {
   directory = Directory(group)
-  books = group.companies.map(company => books_entry(company.name, translate(company, directory)))
-  Report { figures: figures(books, group.accounts, directory), books }
+  var books = List<Entry>(), balances = List<Translated>()
+  for company in group.companies {
+    translated = translate(company, directory)
+    books.push(books_entry(company.name, translated))
+    balances.append(translated)
+  }
+
+  records = records_in(balances)
+  adjustments = eliminations(records)
+
+  Report {
+    figures: figures(books + adjustments, group.accounts, directory),
+    books,
+    adjustments,
+    differences: differences(records, directory),
+  }
 }

@@ -1,18 +1,41 @@
 // Translates each company's trial balance into the group's currency.
 
 import ./directory { Directory }
-import ./group { Balance, Company, Kind }
+import ./group { Balance, Company, DealingKind, Kind }
 import ./journal { Entry, Line, balanced }
-import ./money { Money, Rate, converted, total }
+import ./money { Money, Rate, converted, negated, total }
 import ./rates { Rates }
 import ./refusal { refuse }
 
 // A company's balance, with its amount in the group's currency. Each is rounded by itself, so that
 // reversing one later takes out exactly what it put in.
-pub data Translated { company: Text, balance: Balance, kind: Kind, amount: Money }
+pub data Translated { company: Text, source: Balance, kind: Kind, amount: Money }
 
 pub fn Translated.line(self) -> Line {
-  Line { company: @company, heading: :account(@balance.account), amount: @amount }
+  Line { company: @company, heading: :account(@source.account), amount: @amount }
+}
+
+pub fn Translated.reversal(self) -> Line { Line { ..@line(), amount: negated(@amount) } }
+
+table suits(dealing: DealingKind, account: Kind) -> Bool {
+  :debt    | :asset or :liability => true
+  :service | :income or :expense  => true
+  _        | _                    => false
+}
+
+fn check_dealing(balance: Balance, kind: Kind, company: Str, directory: Directory) {
+  dealing = balance.dealing else return
+  directory.check_company(dealing.partner)
+  if dealing.partner == company {
+    refuse(:bad_dealing, "{company}'s account {balance.account} has a dealing with itself")
+  }
+
+  if not suits(dealing.kind, kind) {
+    refuse(
+      :bad_dealing,
+      "{company}'s {kind} account {balance.account} can't hold a {dealing.kind} dealing",
+    )
+  }
 }
 
 type Basis = closing | average | historical
@@ -50,8 +73,9 @@ pub fn translate(company: Company, directory: Directory) -> List<Translated> {
   rates = directory.rates_of(company.name)
   company.balances.map(balance => {
     kind = directory.kind_of(balance.account)
+    check_dealing(balance, kind, company.name, directory)
     amount = converted(balance.amount, rate_for(balance, kind, rates, company.name))
-    Translated { company: company.name, balance, kind, amount }
+    Translated { company: company.name, source: balance, kind, amount }
   })
 }
 

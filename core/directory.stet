@@ -28,6 +28,12 @@ pub fn Directory.kind_of(self, account: Str) -> Kind {
   @kinds.get(account) else refuse(:unknown_account, "account {account} isn't in the chart")
 }
 
-pub fn Directory.rates_of(self, company: Str) -> Rates {
+pub fn Directory.check_company(self, company: Str) { _ = @rates_of(company) }
+
+pub fn Directory.rates_of(self, company: Str) -> read Rates {
   @rates.get(company) else refuse(:unknown_company, "company {company} isn't in the group")
+}
+
+pub fn Directory.have_same_currency(self, a: Str, b: Str) -> Bool {
+  @rates_of(a).currency == @rates_of(b).currency
 }

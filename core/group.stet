@@ -7,12 +7,25 @@ pub type Kind = asset | liability | equity | income | expense
 // An account in the chart that all the companies report in.
 pub data Account { code: Text, kind: Kind }
 
-// A line of a trial balance. An account may have several.
+pub type DealingKind =
+  | debt     // An asset or a liability, such as a loan or unpaid invoices.
+  | service  // Income or an expense that leaves no stock behind, such as fees, rent or interest.
+
+// Says that a balance is with another company in the group.
+pub data Dealing {
+  kind: DealingKind,
+  partner: Text,
+  // Only balances with the same reference are matched against each other.
+  reference: Text = "",
+}
+
+// A line of a trial balance. An account has one for outsiders, and one for each dealing.
 pub data Balance {
   account: Text,
   amount: Money,
   // The historical rate, which a foreign company's equity needs.
   rate: Rate? = none,
+  dealing: Dealing? = none,
 }
 
 pub data Company {

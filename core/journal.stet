@@ -7,6 +7,9 @@ import ./money { Money, negated, plus, total }
 // The accounts that only exist in the group's books. No company can post to one.
 pub table GroupAccount | kind: Kind {
   translation_reserve  | :equity
+  // What the two sides of a deal differ by.
+  unmatched_debts      | :asset
+  unmatched_trade      | :expense
 }
 
 pub type Heading = account(Text) | group(GroupAccount)
@@ -21,7 +24,10 @@ pub fn Heading.kind(self, directory: Directory) -> Kind {
 // An amount in the group's currency, and the company whose figures it belongs to.
 pub data Line { company: Text, heading: Heading, amount: Money }
 
-pub type Purpose = books  // A company's own trial balance, translated.
+pub type Purpose =
+  | books  // A company's own trial balance, translated.
+  | debt   // Cancels a debt within the group.
+  | trade  // Cancels sales or charges within the group.
 
 pub data Entry { purpose: Purpose, memo: Text, lines: List<Line> }
   where lines.sum(line => line.amount) == 0

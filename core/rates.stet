@@ -5,9 +5,8 @@ import ./money { Rate }
 import ./refusal { refuse }
 
 // The rates that apply to one company.
-pub data Rates { is_foreign: Bool, closing: Rate, average: Rate } where closing > 0 and average > 0
-
-const at_par = Rates { is_foreign: false, closing: 1, average: 1 }
+pub data Rates { currency: Text, is_foreign: Bool, closing: Rate, average: Rate }
+  where closing > 0 and average > 0
 
 pub fn rates_by_currency(group_currency: Str, listed: [ExchangeRate]) -> Map<Text, Rates> {
   var rates = Map<Text, Rates>()
@@ -24,10 +23,21 @@ pub fn rates_by_currency(group_currency: Str, listed: [ExchangeRate]) -> Map<Tex
       refuse(:bad_rate, "{rate.currency} is the group's currency, so its rates can only be 1")
     }
 
-    rates[rate.currency] = Rates { is_foreign: true, closing: rate.closing, average: rate.average }
+    rates[rate.currency] = Rates {
+      currency: rate.currency,
+      is_foreign: true,
+      closing: rate.closing,
+      average: rate.average,
+    }
   }
 
-  rates[group_currency] = at_par
+  rates[group_currency] = Rates {
+    currency: group_currency,
+    is_foreign: false,
+    closing: 1,
+    average: 1,
+  }
+
   rates
 }
 

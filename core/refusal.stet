@@ -6,6 +6,7 @@ pub type Reason =
   | unknown_company
   | missing_rate
   | bad_rate
+  | bad_dealing
   | unbalanced_books  // A company's debits and credits differ.
   | too_large         // An amount doesn't fit in 64 bits of cents.
 

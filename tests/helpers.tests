@@ -1,9 +1,10 @@
 // Short ways to write a group, and to read its report.
 
-import /consolidation { Report }
-import /core/group { Account, Balance, Company, ExchangeRate, Group }
+import /consolidation { Report, consolidate }
+import /core/group { Account, Balance, Company, Dealing, DealingKind, ExchangeRate, Group }
 import /core/journal { GroupAccount, Heading }
 import /core/money { Money, Rate }
+import /core/refusal { Reason }
 
 pub const chart: List<Account> = [
   Account { code: "cash", kind: :asset },
@@ -24,6 +25,19 @@ pub fn balance(account: Str, amount: Money) -> Balance { Balance { account, amou
 
 pub fn at_rate(balance: Balance, rate: Rate) -> Balance { Balance { ..balance, rate } }
 
+pub fn with_partner(kind: DealingKind, account: Str, amount: Money, partner: Str) -> Balance {
+  Balance { account, amount, dealing: Dealing { kind, partner } }
+}
+
+pub fn debt(account: Str, amount: Money, partner: Str) -> Balance {
+  with_partner(:debt, account, amount, partner)
+}
+
+// Adds the cash that makes these balance.
+pub fn with_cash(balances: [Balance]) -> List<Balance> {
+  balances + [balance("cash", -balances.sum(each => each.amount))]
+}
+
 pub fn company(name: Str, balances: [Balance]) -> Company {
   Company { name, currency: "USD", balances }
 }
@@ -35,6 +49,11 @@ pub fn in_euros(name: Str, balances: [Balance]) -> Company {
 pub fn group_of(companies: [Company]) -> Group {
   rates = [ExchangeRate { currency: "EUR", closing: 1.2, average: 1.1 }]
   Group { currency: "USD", accounts: chart, rates, companies }
+}
+
+pub fn refusal_of(group: Group) -> Reason? {
+  _ = consolidate(group) catch refusal { return refusal.reason }
+  none
 }
 
 pub fn figure(report: Report, account: Str) -> Money { amount_under(report, :account(account)) }

@@ -1,0 +1,104 @@
+// Cancels debts and trade within the group, and shows where the two companies' books differ.
+
+import ./books { Translated }
+import ./directory { Directory }
+import ./group { DealingKind }
+import ./journal { Entry, GroupAccount, Line, Purpose, balanced }
+import ./money { Money, minus, negated, total }
+
+// The unit of matching. The payee is the company that's owed or that earns. Each direction is a
+// deal of its own, so that an error in what A owes B can't offset one in what B owes A.
+pub data Deal { kind: DealingKind, payee: Text, payer: Text, reference: Text }
+
+// What one company's books say that a deal comes to, in its own currency and in the group's.
+pub data Stated { local: Money, translated: Money }
+
+pub data Difference {
+  deal: Deal,
+  by_payee: Stated,
+  by_payer: Stated,
+  // The payee's figure less the payer's, in the group's currency.
+  amount: Money,
+}
+
+// One company's record of a deal.
+pub data Record { deal: Deal, balance: Translated }
+
+pub fn records_in(balances: [Translated]) -> List<Record> {
+  balances.filter_map(balance => Record { deal: try deal_of(balance), balance })
+}
+
+fn deal_of(balance: Translated) -> Deal? {
+  dealing = try balance.source.dealing
+  is_payee = match dealing.kind {
+    // A current account can swing either way, so its sign says who is owed, and not its kind.
+    :debt => balance.source.amount > 0
+    :service => balance.kind == :income
+  }
+
+  (payee, payer) = if is_payee {
+    (balance.company, dealing.partner)
+  } else {
+    (dealing.partner, balance.company)
+  }
+
+  Deal { kind: dealing.kind, payee, payer, reference: dealing.reference }
+}
+
+// Returns an entry for each deal, which reverses both companies' records of it.
+pub fn eliminations(records: [Record]) -> List<Entry> {
+  records.group_by(record => record.deal).map((deal, of_deal) => elimination(deal, of_deal))
+}
+
+fn elimination(deal: Deal, records: [Record]) -> Entry {
+  reversals = records.map(record => record.balance.reversal())
+  lines = balanced(reversals, deal.payee, unmatched_account(deal.kind))
+  Entry { purpose: purpose(deal.kind), memo: memo(deal), lines }
+}
+
+table purpose(kind: DealingKind) -> Purpose {
+  :debt    => :debt
+  :service => :trade
+}
+
+table unmatched_account(kind: DealingKind) -> GroupAccount {
+  :debt    => :unmatched_debts
+  :service => :unmatched_trade
+}
+
+fn memo(deal: Deal) -> Text {
+  what = match deal.kind {
+    :debt => "{deal.payer}'s debt to {deal.payee}"
+    :service => "{deal.payee}'s charges to {deal.payer}"
+  }
+
+  if deal.reference.is_empty() { what } else { "{what} ({deal.reference})" }
+}
+
+pub fn differences(records: [Record], directory: Directory) -> List<Difference> {
+  var found = List<Difference>()
+  for deal, of_deal in records.group_by(record => record.deal) {
+    by_payee = stated(of_deal, deal, deal.payee)
+    by_payer = stated(of_deal, deal, deal.payer)
+    amount = minus(by_payee.translated, by_payer.translated)
+
+    // A weak currency can differ by less than a cent of the group's, which is still a disagreement.
+    is_comparable = directory.have_same_currency(deal.payee, deal.payer)
+    if amount != 0 or (is_comparable and by_payee.local != by_payer.local) {
+      found.push(Difference { deal, by_payee, by_payer, amount })
+    }
+  }
+
+  found
+}
+
+fn stated(records: [Record], deal: Deal, company: Str) -> Stated {
+  own = records.filter(record => record.balance.company == company)
+  local = total(own, record => record.balance.source.amount)
+  translated = total(own, record => record.balance.amount)
+  if is_debited(deal, company) { return Stated { local, translated } }
+  Stated { local: negated(local), translated: negated(translated) }
+}
+
+// A debt is a debit for the payee, and everything else is a debit for the payer.
+fn is_debited(deal: Deal, company: Str) -> Bool { (deal.kind == :debt) == (company == deal.payee) }
