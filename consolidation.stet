@@ -8,6 +8,7 @@ import ./core/directory { Directory }
 import ./core/group { Group }
 import ./core/journal { Entry, Figure, figures }
 import ./core/refusal { Refusal }
+import ./core/stock { deferrals }
 
 pub data Report {
   // The consolidated trial balance.
@@ -30,7 +31,7 @@ export fn consolidate(group: Group) -> Report fails Refusal {
   }
 
   records = records_in(balances)
-  adjustments = eliminations(records)
+  adjustments = eliminations(records) + deferrals(group.sales, records, directory)
 
   Report {
     figures: figures(books + adjustments, group.accounts, directory),

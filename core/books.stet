@@ -18,9 +18,9 @@ pub fn Translated.line(self) -> Line {
 pub fn Translated.reversal(self) -> Line { Line { ..@line(), amount: negated(@amount) } }
 
 table suits(dealing: DealingKind, account: Kind) -> Bool {
-  :debt    | :asset or :liability => true
-  :service | :income or :expense  => true
-  _        | _                    => false
+  :debt              | :asset or :liability => true
+  :goods or :service | :income or :expense  => true
+  _                  | _                    => false
 }
 
 fn check_dealing(balance: Balance, kind: Kind, company: Str, directory: Directory) {

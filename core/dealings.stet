@@ -33,7 +33,7 @@ fn deal_of(balance: Translated) -> Deal? {
   is_payee = match dealing.kind {
     // A current account can swing either way, so its sign says who is owed, and not its kind.
     :debt => balance.source.amount > 0
-    :service => balance.kind == :income
+    :goods | :service => balance.kind == :income
   }
 
   (payee, payer) = if is_payee {
@@ -57,18 +57,19 @@ fn elimination(deal: Deal, records: [Record]) -> Entry {
 }
 
 table purpose(kind: DealingKind) -> Purpose {
-  :debt    => :debt
-  :service => :trade
+  :debt              => :debt
+  :goods or :service => :trade
 }
 
 table unmatched_account(kind: DealingKind) -> GroupAccount {
-  :debt    => :unmatched_debts
-  :service => :unmatched_trade
+  :debt              => :unmatched_debts
+  :goods or :service => :unmatched_trade
 }
 
 fn memo(deal: Deal) -> Text {
   what = match deal.kind {
     :debt => "{deal.payer}'s debt to {deal.payee}"
+    :goods => "{deal.payee}'s sales of goods to {deal.payer}"
     :service => "{deal.payee}'s charges to {deal.payer}"
   }
 

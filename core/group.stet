@@ -9,6 +9,7 @@ pub data Account { code: Text, kind: Kind }
 
 pub type DealingKind =
   | debt     // An asset or a liability, such as a loan or unpaid invoices.
+  | goods    // The seller's sales, or the buyer's purchases, of goods that may still be in stock.
   | service  // Income or an expense that leaves no stock behind, such as fees, rent or interest.
 
 // Says that a balance is with another company in the group.
@@ -38,10 +39,32 @@ pub data Company {
 // A currency's rate at the end of the period, and its average over the period.
 pub data ExchangeRate { currency: Text, closing: Rate, average: Rate }
 
+// For a sale from an earlier period: how many of its units had gone when this period began, and the
+// rate that a foreign seller's profit was translated at.
+pub data Earlier { units_gone: Int, rate: Rate? = none }
+
+// A sale of goods within the group. The price and the cost are for all of its units, in the
+// seller's currency.
+pub data Sale {
+  id: Text,
+  seller: Text,
+  buyer: Text,
+  units: Int,
+  price: Money,
+  cost: Money,
+  // How many of the units the buyer has sold to outsiders, used up or written off, in any period.
+  units_gone: Int = 0,
+  earlier: Earlier? = none,
+  // The asset and the expense that the profit is taken out of.
+  stock_account: Text,
+  cost_account: Text,
+}
+
 pub data Group {
   // The currency of the report.
   currency: Text,
   accounts: List<Account>,
   rates: List<ExchangeRate>,
   companies: List<Company>,
+  sales: List<Sale> = [],
 }

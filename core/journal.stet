@@ -7,6 +7,8 @@ import ./money { Money, negated, plus, total }
 // The accounts that only exist in the group's books. No company can post to one.
 pub table GroupAccount | kind: Kind {
   translation_reserve  | :equity
+  // Retained earnings that are in no company's own books.
+  group_reserves       | :equity
   // What the two sides of a deal differ by.
   unmatched_debts      | :asset
   unmatched_trade      | :expense
@@ -25,9 +27,10 @@ pub fn Heading.kind(self, directory: Directory) -> Kind {
 pub data Line { company: Text, heading: Heading, amount: Money }
 
 pub type Purpose =
-  | books  // A company's own trial balance, translated.
-  | debt   // Cancels a debt within the group.
-  | trade  // Cancels sales or charges within the group.
+  | books            // A company's own trial balance, translated.
+  | debt             // Cancels a debt within the group.
+  | trade            // Cancels sales or charges within the group.
+  | profit_in_stock  // Holds back the profit on goods that haven't left the group.
 
 pub data Entry { purpose: Purpose, memo: Text, lines: List<Line> }
   where lines.sum(line => line.amount) == 0

@@ -1,7 +1,7 @@
 // Short ways to write a group, and to read its report.
 
 import /consolidation { Report, consolidate }
-import /core/group { Account, Balance, Company, Dealing, DealingKind, ExchangeRate, Group }
+import /core/group { Account, Balance, Company, Dealing, DealingKind, ExchangeRate, Group, Sale }
 import /core/journal { GroupAccount, Heading }
 import /core/money { Money, Rate }
 import /core/refusal { Reason }
@@ -44,6 +44,19 @@ pub fn company(name: Str, balances: [Balance]) -> Company {
 
 pub fn in_euros(name: Str, balances: [Balance]) -> Company {
   Company { name, currency: "EUR", balances }
+}
+
+pub fn sale(id: Str, seller: Str, buyer: Str, units: Int, price: Money, cost: Money) -> Sale {
+  Sale {
+    id,
+    seller,
+    buyer,
+    units,
+    price,
+    cost,
+    stock_account: "stock",
+    cost_account: "cost of sales",
+  }
 }
 
 pub fn group_of(companies: [Company]) -> Group {

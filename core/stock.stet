@@ -1,0 +1,119 @@
+// Takes out the profit on goods that were sold within the group and are still inside it.
+
+import ./dealings { Record }
+import ./directory { Directory }
+import ./group { Sale }
+import ./journal { Entry, Line }
+import ./money { Money, Rate, converted, minus, negated, plus }
+import ./refusal { refuse }
+
+// Returns the part of `profit` that can't be counted yet, when `gone` of the sale's units have left
+// the group. What counts is rounded toward zero, so that not even a cent counts early.
+fn deferred(profit: Money, units: Int, gone: Int) -> Money {
+  require 0 <= gone <= units and units > 0
+
+  spec counted = profit.units - result.units
+  claim if gone == 0 { result == profit }
+  claim if gone == units { result == 0 }
+  claim if profit >= 0 { 0 <= profit.units * gone - counted * units < units }
+  claim if profit <= 0 { 0 <= counted * units - profit.units * gone < units }
+
+  profit - Money.units(Int(i128(profit.units) * gone / units))
+}
+
+// Returns an entry for each sale that had profit in stock at the start or the end of the period.
+pub fn deferrals(sales: [Sale], records: [Record], directory: Directory) -> List<Entry> {
+  entries = sales.map(sale => deferral(sale, directory))
+  check_prices(sales, records)
+  entries.filter(entry => not entry.lines.is_empty())
+}
+
+fn deferral(sale: Sale, directory: Directory) -> Entry {
+  check_sale(sale, directory)
+  rate = rate_of(sale, directory)
+  profit = minus(sale.price, sale.cost)
+  at_end = converted(deferred(profit, sale.units, sale.units_gone), rate)
+  at_start: Money = if sale.earlier is some(earlier) {
+    converted(deferred(profit, sale.units, earlier.units_gone), rate)
+  } else {
+    0
+  }
+
+  // The seller made the profit, so its owners are the ones who wait for it. What was held back at
+  // the start is already in its retained earnings, and not in this period's profit.
+  lines = [
+    Line { company: sale.seller, heading: :group(:group_reserves), amount: at_start },
+    Line {
+      company: sale.seller,
+      heading: :account(sale.cost_account),
+      amount: minus(at_end, at_start),
+    },
+    Line { company: sale.seller, heading: :account(sale.stock_account), amount: negated(at_end) },
+  ]
+
+  held = sale.units - sale.units_gone
+  memo = "{sale.seller}'s profit on sale {sale.id}, with {held} of {sale.units} units still held"
+  Entry { purpose: :profit_in_stock, memo, lines: lines.filter(line => line.amount != 0) }
+}
+
+// The profit comes out at the rate that it went in at.
+fn rate_of(sale: Sale, directory: Directory) -> Rate {
+  rates = directory.rates_of(sale.seller)
+  earlier = sale.earlier else return rates.average
+  rates.historical(earlier.rate, "sale {sale.id}")
+}
+
+fn check_sale(sale: Sale, directory: Directory) {
+  directory.check_company(sale.seller)
+  directory.check_company(sale.buyer)
+  if flaw(sale, directory) is some(flaw) { refuse(:bad_sale, "sale {sale.id} {flaw}") }
+}
+
+fn flaw(sale: Sale, directory: Directory) -> Text? {
+  if sale.seller == sale.buyer { return "is from a company to itself" }
+  if sale.price < 0 or sale.cost < 0 { return "has a negative price or cost" }
+  if sale.units <= 0 { return "has no units" }
+  if not 0 <= sale.units_gone <= sale.units {
+    return "has {sale.units_gone} of {sale.units} units gone"
+  }
+
+  if sale.earlier is some(earlier) and not 0 <= earlier.units_gone <= sale.units_gone {
+    return "had {earlier.units_gone} units gone at the start, and {sale.units_gone} at the end"
+  }
+
+  if directory.kind_of(sale.stock_account) != :asset {
+    return "needs an asset as its stock account"
+  }
+
+  if directory.kind_of(sale.cost_account) != :expense {
+    return "needs an expense as its cost account"
+  }
+
+  none
+}
+
+// A sale that was left out would have all of its profit counted, so the sales of this period have
+// to add up to what each seller booked.
+fn check_prices(sales: [Sale], records: [Record]) {
+  var unlisted = Map<(Text, Text), Money>()
+  for record in records {
+    if record.deal.kind != :goods or record.balance.kind != :income { continue }
+    edit amount = unlisted.get_or_insert((record.deal.payee, record.deal.payer), 0)
+    amount = minus(amount, record.balance.source.amount)
+  }
+
+  for sale in sales {
+    if sale.earlier is not none { continue }
+    edit amount = unlisted.get_or_insert((sale.seller, sale.buyer), 0)
+    amount = minus(amount, sale.price)
+  }
+
+  for (seller, buyer), amount in unlisted {
+    if amount != 0 {
+      refuse(
+        :unlisted_sales,
+        "{seller}'s booked sales of goods to {buyer}, less those listed, come to {amount}",
+      )
+    }
+  }
+}
