@@ -54,6 +54,8 @@ pub data Sale {
   cost: Money,
   // How many of the units the buyer has sold to outsiders, used up or written off, in any period.
   units_gone: Int = 0,
+  // The id of the sale within the group that the seller got these units from, if there was one.
+  source: Text? = none,
   earlier: Earlier? = none,
   // The asset and the expense that the profit is taken out of.
   stock_account: Text,

@@ -2,6 +2,7 @@
 
 import ./dealings { Record }
 import ./directory { Directory }
+import ./goods { Whereabouts, trace_goods }
 import ./group { Sale }
 import ./journal { Entry, Line }
 import ./money { Money, Rate, converted, minus, negated, plus }
@@ -23,35 +24,32 @@ fn deferred(profit: Money, units: Int, gone: Int) -> Money {
 
 // Returns an entry for each sale that had profit in stock at the start or the end of the period.
 pub fn deferrals(sales: [Sale], records: [Record], directory: Directory) -> List<Entry> {
-  entries = sales.map(sale => deferral(sale, directory))
+  entries = trace_goods(sales).map(traced => deferral(traced.sale, traced.whereabouts, directory))
   check_prices(sales, records)
   entries.filter(entry => not entry.lines.is_empty())
 }
 
-fn deferral(sale: Sale, directory: Directory) -> Entry {
+fn deferral(sale: Sale, goods: Whereabouts, directory: Directory) -> Entry {
   check_sale(sale, directory)
   rate = rate_of(sale, directory)
   profit = minus(sale.price, sale.cost)
-  at_end = converted(deferred(profit, sale.units, sale.units_gone), rate)
-  at_start: Money = if sale.earlier is some(earlier) {
-    converted(deferred(profit, sale.units, earlier.units_gone), rate)
-  } else {
-    0
-  }
+  at_start = converted(deferred(profit, goods.units, goods.gone_at_start), rate)
+  at_end = converted(deferred(profit, goods.units, goods.gone_at_end), rate)
+  brought_forward: Money = if sale.earlier is none { 0 } else { at_start }
 
   // The seller made the profit, so its owners are the ones who wait for it. What was held back at
   // the start is already in its retained earnings, and not in this period's profit.
   lines = [
-    Line { company: sale.seller, heading: :group(:group_reserves), amount: at_start },
+    Line { company: sale.seller, heading: :group(:group_reserves), amount: brought_forward },
     Line {
       company: sale.seller,
       heading: :account(sale.cost_account),
-      amount: minus(at_end, at_start),
+      amount: minus(at_end, brought_forward),
     },
     Line { company: sale.seller, heading: :account(sale.stock_account), amount: negated(at_end) },
   ]
 
-  held = sale.units - sale.units_gone
+  held = goods.units - goods.gone_at_end
   memo = "{sale.seller}'s profit on sale {sale.id}, with {held} of {sale.units} units still held"
   Entry { purpose: :profit_in_stock, memo, lines: lines.filter(line => line.amount != 0) }
 }
@@ -72,15 +70,6 @@ fn check_sale(sale: Sale, directory: Directory) {
 fn flaw(sale: Sale, directory: Directory) -> Text? {
   if sale.seller == sale.buyer { return "is from a company to itself" }
   if sale.price < 0 or sale.cost < 0 { return "has a negative price or cost" }
-  if sale.units <= 0 { return "has no units" }
-  if not 0 <= sale.units_gone <= sale.units {
-    return "has {sale.units_gone} of {sale.units} units gone"
-  }
-
-  if sale.earlier is some(earlier) and not 0 <= earlier.units_gone <= sale.units_gone {
-    return "had {earlier.units_gone} units gone at the start, and {sale.units_gone} at the end"
-  }
-
   if directory.kind_of(sale.stock_account) != :asset {
     return "needs an asset as its stock account"
   }
