@@ -7,8 +7,10 @@ import ./core/dealings { Difference, differences, eliminations, records_in }
 import ./core/directory { Directory }
 import ./core/group { Group }
 import ./core/journal { Entry, Figure, figures }
+import ./core/purchase { purchases }
 import ./core/refusal { Refusal }
 import ./core/stock { deferrals }
+import ./core/structure { subsidiaries }
 
 pub data Report {
   // The consolidated trial balance.
@@ -31,7 +33,10 @@ export fn consolidate(group: Group) -> Report fails Refusal {
   }
 
   records = records_in(balances)
-  adjustments = eliminations(records) + deferrals(group.sales, records, directory)
+  owned = subsidiaries(group, directory)
+  adjustments = eliminations(records)
+    + deferrals(group.sales, records, directory)
+    + purchases(owned, balances, directory)
 
   Report {
     figures: figures(books + adjustments, group.accounts, directory),

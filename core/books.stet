@@ -18,6 +18,7 @@ pub fn Translated.line(self) -> Line {
 pub fn Translated.reversal(self) -> Line { Line { ..@line(), amount: negated(@amount) } }
 
 table suits(dealing: DealingKind, account: Kind) -> Bool {
+  :investment        | :asset               => true
   :debt              | :asset or :liability => true
   :goods or :service | :income or :expense  => true
   _                  | _                    => false
@@ -40,14 +41,16 @@ fn check_dealing(balance: Balance, kind: Kind, company: Str, directory: Director
 
 type Basis = closing | average | historical
 
-table basis(kind: Kind) -> Basis {
-  :asset or :liability => :closing
-  :income or :expense  => :average
-  :equity              => :historical
+table basis(kind: Kind, dealing: DealingKind?) -> Basis {
+  // It's canceled against equity, so it has to stay at the same rate.
+  _                    | some(:investment) => :historical
+  :asset or :liability | _                 => :closing
+  :income or :expense  | _                 => :average
+  :equity              | _                 => :historical
 }
 
 fn rate_for(balance: Balance, kind: Kind, rates: Rates, company: Str) -> Rate {
-  usual = match basis(kind) {
+  usual = match basis(kind, balance.dealing?.kind) {
     :closing => rates.closing
     :average => rates.average
     :historical => return rates.historical(balance.rate, "{company}'s account {balance.account}")

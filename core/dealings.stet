@@ -2,13 +2,19 @@
 
 import ./books { Translated }
 import ./directory { Directory }
-import ./group { DealingKind }
 import ./journal { Entry, GroupAccount, Line, Purpose, balanced }
 import ./money { Money, minus, negated, total }
 
+// The kinds of dealing that both companies keep a record of.
+pub table DealKind | purpose: Purpose | unmatched: GroupAccount | phrase: Str {
+  debt             | :debt            | :unmatched_debts        | "debt to"
+  goods            | :trade           | :unmatched_trade        | "purchases of goods from"
+  service          | :trade           | :unmatched_trade        | "charges from"
+}
+
 // The unit of matching. The payee is the company that's owed or that earns. Each direction is a
 // deal of its own, so that an error in what A owes B can't offset one in what B owes A.
-pub data Deal { kind: DealingKind, payee: Text, payer: Text, reference: Text }
+pub data Deal { kind: DealKind, payee: Text, payer: Text, reference: Text }
 
 // What one company's books say that a deal comes to, in its own currency and in the group's.
 pub data Stated { local: Money, translated: Money }
@@ -30,11 +36,15 @@ pub fn records_in(balances: [Translated]) -> List<Record> {
 
 fn deal_of(balance: Translated) -> Deal? {
   dealing = try balance.source.dealing
-  is_payee = match dealing.kind {
-    // A current account can swing either way, so its sign says who is owed, and not its kind.
-    :debt => balance.source.amount > 0
-    :goods | :service => balance.kind == :income
+  kind: DealKind = match dealing.kind {
+    :debt => :debt
+    :goods => :goods
+    :service => :service
+    :investment => return none  // The partner has no record of what its shares cost.
   }
+
+  // A current account can swing either way, so a debt's sign says who is owed, and not its account.
+  is_payee = if kind == :debt { balance.source.amount > 0 } else { balance.kind == :income }
 
   (payee, payer) = if is_payee {
     (balance.company, dealing.partner)
@@ -42,7 +52,7 @@ fn deal_of(balance: Translated) -> Deal? {
     (dealing.partner, balance.company)
   }
 
-  Deal { kind: dealing.kind, payee, payer, reference: dealing.reference }
+  Deal { kind, payee, payer, reference: dealing.reference }
 }
 
 // Returns an entry for each deal, which reverses both companies' records of it.
@@ -52,27 +62,12 @@ pub fn eliminations(records: [Record]) -> List<Entry> {
 
 fn elimination(deal: Deal, records: [Record]) -> Entry {
   reversals = records.map(record => record.balance.reversal())
-  lines = balanced(reversals, deal.payee, unmatched_account(deal.kind))
-  Entry { purpose: purpose(deal.kind), memo: memo(deal), lines }
-}
-
-table purpose(kind: DealingKind) -> Purpose {
-  :debt              => :debt
-  :goods or :service => :trade
-}
-
-table unmatched_account(kind: DealingKind) -> GroupAccount {
-  :debt              => :unmatched_debts
-  :goods or :service => :unmatched_trade
+  lines = balanced(reversals, deal.payee, deal.kind.unmatched)
+  Entry { purpose: deal.kind.purpose, memo: memo(deal), lines }
 }
 
 fn memo(deal: Deal) -> Text {
-  what = match deal.kind {
-    :debt => "{deal.payer}'s debt to {deal.payee}"
-    :goods => "{deal.payee}'s sales of goods to {deal.payer}"
-    :service => "{deal.payee}'s charges to {deal.payer}"
-  }
-
+  what = "{deal.payer}'s {deal.kind.phrase} {deal.payee}"
   if deal.reference.is_empty() { what } else { "{what} ({deal.reference})" }
 }
 

@@ -1,6 +1,6 @@
 // What the caller passes in.
 
-import ./money { Money, Rate }
+import ./money { Money, Percent, Rate }
 
 pub type Kind = asset | liability | equity | income | expense
 
@@ -8,9 +8,10 @@ pub type Kind = asset | liability | equity | income | expense
 pub data Account { code: Text, kind: Kind }
 
 pub type DealingKind =
-  | debt     // An asset or a liability, such as a loan or unpaid invoices.
-  | goods    // The seller's sales, or the buyer's purchases, of goods that may still be in stock.
+  | debt  // An asset or a liability, such as a loan or unpaid invoices.
+  | goods  // The seller's sales, or the buyer's purchases, of goods that may still be in stock.
   | service  // Income or an expense that leaves no stock behind, such as fees, rent or interest.
+  | investment  // The asset that holds what the partner's shares cost.
 
 // Says that a balance is with another company in the group.
 pub data Dealing {
@@ -24,7 +25,7 @@ pub data Dealing {
 pub data Balance {
   account: Text,
   amount: Money,
-  // The historical rate, which a foreign company's equity needs.
+  // The historical rate, which a foreign company's equity needs, and its investments in the group.
   rate: Rate? = none,
   dealing: Dealing? = none,
 }
@@ -62,11 +63,25 @@ pub data Sale {
   cost_account: Text,
 }
 
+// One company's shares in another. What they cost is an investment in the owner's balances.
+pub data Holding {
+  owner: Text,
+  company: Text,
+  percent: Percent,
+  // All of the company's equity when the shares were bought, in its own currency. It's positive if
+  // the company's assets were more than its liabilities.
+  equity_at_purchase: Money,
+  // That day's rate, if the company is foreign.
+  rate: Rate? = none,
+}
+
 pub data Group {
+  parent: Text,
   // The currency of the report.
   currency: Text,
   accounts: List<Account>,
   rates: List<ExchangeRate>,
   companies: List<Company>,
+  holdings: List<Holding> = [],
   sales: List<Sale> = [],
 }

@@ -6,6 +6,9 @@ import ./money { Money, negated, plus, total }
 
 // The accounts that only exist in the group's books. No company can post to one.
 pub table GroupAccount | kind: Kind {
+  goodwill             | :asset
+  // Gains on shares that cost less than the equity that they bought.
+  bargain_purchases    | :equity
   translation_reserve  | :equity
   // Retained earnings that are in no company's own books.
   group_reserves       | :equity
@@ -31,6 +34,7 @@ pub type Purpose =
   | debt             // Cancels a debt within the group.
   | trade            // Cancels sales or charges within the group.
   | profit_in_stock  // Holds back the profit on goods that haven't left the group.
+  | purchase         // Cancels an investment against the equity that it bought.
 
 pub data Entry { purpose: Purpose, memo: Text, lines: List<Line> }
   where lines.sum(line => line.amount) == 0

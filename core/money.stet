@@ -8,6 +8,9 @@ pub type Money = Decimal(2)
 // How much of the group's currency one unit of another buys.
 pub type Rate = Decimal(12)
 
+// 100 is the whole.
+pub type Percent = Decimal(6)
+
 pub fn plus(a: Money, b: Money) -> Money {
   claim if succeeds { result == a + b }
 
@@ -34,6 +37,17 @@ pub fn total<T>(items: [T], amount_of: pure fn(T) -> Money) -> Money {
 }
 
 pub fn converted(amount: Money, rate: Rate) -> Money { amount.mul(rate, :half_up) else too_large() }
+
+// Takes an amount that was converted at one rate to what it would be at another.
+pub fn reconverted(amount: Money, from: Rate, to: Rate) -> Money {
+  require from > 0
+
+  amount.mul_div_decimal(to, from, :half_up) else too_large()
+}
+
+pub fn percent_of(amount: Money, percent: Percent) -> Money {
+  amount.mul_div_decimal(percent, Percent(100), :half_up) else too_large()
+}
 
 fn too_large() -> never {
   refuse(:too_large, "an amount doesn't fit in 64 bits of cents")

@@ -7,6 +7,7 @@ pub type Reason =
   | missing_rate
   | bad_rate
   | bad_dealing
+  | bad_ownership
   | bad_sale
   | unlisted_sales    // The listed sales of goods don't add up to what the seller booked.
   | unbalanced_books  // A company's debits and credits differ.

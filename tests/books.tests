@@ -14,7 +14,7 @@ test "companies' balances are added up, in the order of the chart" {
   expect figure(report, "sales") == -120.01
   expect figure(report, "stock") == 0
   expect report.figures[0].heading == :account("cash")
-  expect report.books.map(entry => entry.lines.size) == [2, 3]
+  expect report.books.map(entry => entry.lines.size) == [3, 3]
 }
 
 test "books that are a cent out are refused, even if another company's make up for it" {

@@ -1,9 +1,11 @@
 // Short ways to write a group, and to read its report.
 
 import /consolidation { Report, consolidate }
-import /core/group { Account, Balance, Company, Dealing, DealingKind, ExchangeRate, Group, Sale }
+import /core/group {
+  Account, Balance, Company, Dealing, DealingKind, ExchangeRate, Group, Holding, Sale,
+}
 import /core/journal { GroupAccount, Heading }
-import /core/money { Money, Rate }
+import /core/money { Money, Percent, Rate }
 import /core/refusal { Reason }
 
 pub const chart: List<Account> = [
@@ -59,9 +61,29 @@ pub fn sale(id: Str, seller: Str, buyer: Str, units: Int, price: Money, cost: Mo
   }
 }
 
-pub fn group_of(companies: [Company]) -> Group {
+pub fn holding(owner: Str, percent: Percent, company: Str, equity: Money = 0) -> Holding {
+  Holding { owner, company, percent, equity_at_purchase: equity, rate: 1 }
+}
+
+pub fn investment(cost: Money, company: Str) -> Balance {
+  at_rate(with_partner(:investment, "investments", cost, company), 1)
+}
+
+// The first company is the parent.
+pub fn owned_as(holdings: [Holding], companies: [Company]) -> Group {
   rates = [ExchangeRate { currency: "EUR", closing: 1.2, average: 1.1 }]
-  Group { currency: "USD", accounts: chart, rates, companies }
+  Group { parent: companies[0].name, currency: "USD", accounts: chart, rates, companies, holdings }
+}
+
+// The first company owns all of the others, which cost it nothing.
+pub fn group_of(companies: [Company]) -> Group {
+  var group = owned_as([], companies)
+  for owned in companies[1..] {
+    group.holdings.push(holding(group.parent, 100, owned.name))
+    group.companies[0].balances.push(investment(0, owned.name))
+  }
+
+  group
 }
 
 pub fn refusal_of(group: Group) -> Reason? {
