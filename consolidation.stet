@@ -6,7 +6,9 @@ import ./core/books { Translated, books_entry, translate }
 import ./core/dealings { Difference, differences, eliminations, records_in }
 import ./core/directory { Directory }
 import ./core/group { Group }
-import ./core/journal { Entry, Figure, figures }
+import ./core/journal { Entry, Figure, figures_of }
+import ./core/money { Money, minus, negated, total }
+import ./core/owners { OutsideShare, share_out }
 import ./core/purchase { purchases }
 import ./core/refusal { Refusal }
 import ./core/stock { deferrals }
@@ -21,6 +23,11 @@ pub data Report {
   adjustments: List<Entry>,
   // The deals that the two companies' books disagree about.
   differences: List<Difference>,
+  // There's one for each company that has outside owners.
+  outside: List<OutsideShare>,
+  // The whole group's profit, and the part that belongs to the parent's owners. A loss is negative.
+  profit: Money,
+  parent_profit: Money,
 }
 
 export fn consolidate(group: Group) -> Report fails Refusal {
@@ -34,14 +41,27 @@ export fn consolidate(group: Group) -> Report fails Refusal {
 
   records = records_in(balances)
   owned = subsidiaries(group, directory)
-  adjustments = eliminations(records)
+  var adjustments = eliminations(records)
     + deferrals(group.sales, records, directory)
     + purchases(owned, balances, directory)
+  sharing = share_out(owned, books + adjustments, directory)
+  adjustments += sharing.entries
 
+  figures = figures_of(books + adjustments, group.accounts, directory)
+  profit = profit_in(figures)
   Report {
-    figures: figures(books + adjustments, group.accounts, directory),
+    figures,
     books,
     adjustments,
     differences: differences(records, directory),
+    outside: sharing.outside,
+    profit,
+    parent_profit: minus(profit, total(sharing.outside, share => share.profit)),
   }
+}
+
+fn profit_in(figures: [Figure]) -> Money {
+  negated(
+    total(figures.filter(figure => figure.kind is :income | :expense), figure => figure.amount)
+  )
 }

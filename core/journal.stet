@@ -12,6 +12,10 @@ pub table GroupAccount | kind: Kind {
   translation_reserve  | :equity
   // Retained earnings that are in no company's own books.
   group_reserves       | :equity
+  // All that belongs to outside owners, including this period's profit.
+  outside_equity       | :equity
+  // Their part of that profit, which this takes out of the equity of the parent's owners.
+  outside_profit       | :equity
   // What the two sides of a deal differ by.
   unmatched_debts      | :asset
   unmatched_trade      | :expense
@@ -35,6 +39,7 @@ pub type Purpose =
   | trade            // Cancels sales or charges within the group.
   | profit_in_stock  // Holds back the profit on goods that haven't left the group.
   | purchase         // Cancels an investment against the equity that it bought.
+  | owners           // Shares a subsidiary's equity between the group and outside owners.
 
 pub data Entry { purpose: Purpose, memo: Text, lines: List<Line> }
   where lines.sum(line => line.amount) == 0
@@ -55,7 +60,7 @@ pub data Figure { heading: Heading, kind: Kind, amount: Money }
 
 // Adds the entries up, with a figure for each account in the chart, and then for each of the
 // group's.
-pub fn figures(entries: [Entry], chart: [Account], directory: Directory) -> List<Figure> {
+pub fn figures_of(entries: [Entry], chart: [Account], directory: Directory) -> List<Figure> {
   var totals = Map<Heading, Money>()
   for account in chart { totals[:account(account.code)] = 0 }
   for account in GroupAccount.all { totals[:group(account)] = 0 }

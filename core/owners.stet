@@ -1,0 +1,131 @@
+// Shares each subsidiary's equity and profit between the companies that hold it and its outside
+// owners. It works up from the bottom of the group, so that a company's outside owners also get
+// their part of what it owns.
+
+import ./directory { Directory }
+import ./journal { Entry, GroupAccount, Heading, Line }
+import ./money { Money, Percent, minus, negated, plus }
+import ./structure { Subsidiary }
+
+// What belongs to a company's outside owners. A gain is positive here.
+pub data OutsideShare {
+  company: Text,
+  percent: Percent,
+  profit: Money,
+  // Their equity at the end of the period, which includes that profit.
+  equity: Money,
+}
+
+pub data Sharing { entries: List<Entry>, outside: List<OutsideShare> }
+
+// What belongs to a company's owners, as debits and credits. `result` is its income and expenses.
+type Worth { equity: Map<Heading, Money> = Map(), result: Money = 0 }
+
+pub fn share_out(subsidiaries: [Subsidiary], so_far: [Entry], directory: Directory) -> Sharing {
+  var worths = worths_in(so_far, directory)
+  var sharing = Sharing { entries: [], outside: [] }
+  for subsidiary in subsidiaries {
+    worth = worths.swap_remove(subsidiary.name) else Worth {}
+    (entry, outside) = pass_up(subsidiary, worth, edit worths)
+    if not entry.lines.is_empty() { sharing.entries.push(entry) }
+    if outside.percent > 0 { sharing.outside.push(outside) }
+  }
+
+  sharing
+}
+
+fn worths_in(entries: [Entry], directory: Directory) -> Map<Text, Worth> {
+  var worths = Map<Text, Worth>()
+  for entry in entries {
+    // Canceling a sale against its purchase doesn't move the money back, so each company's owners
+    // keep what it earned or spent.
+    if entry.purpose == :trade { continue }
+    for line in entry.lines {
+      edit worth = worths.get_or_insert(line.company, Worth {})
+      match line.heading.kind(directory) {
+        :equity => add_to(edit worth.equity, line.heading, line.amount)
+        :income | :expense => worth.result = plus(worth.result, line.amount)
+        :asset | :liability => {}
+      }
+    }
+  }
+
+  worths
+}
+
+// Closes the subsidiary's equity, and adds the group's part of it to its owners' worths.
+fn pass_up(
+  subsidiary: Subsidiary,
+  worth: Worth,
+  edit worths: Map<Text, Worth>,
+) -> (Entry, OutsideShare) {
+  company = subsidiary.name
+  var lines = List<Line>(), reserves = Map<Heading, Money>(), outside_equity: Money = 0
+  for heading, amount in worth.equity {
+    invariant lines.sum(line => line.amount) + reserves.values().sum() == 0
+
+    lines.push(Line { company, heading, amount: negated(amount) })
+    add_to(edit reserves, heading_for_owner(heading), amount)
+  }
+
+  for heading, amount in reserves {
+    invariant lines.sum(line => line.amount)
+        + outside_equity
+        + _rest.entry_list().sum(each => each.value)
+      == 0
+
+    parts = divide(amount, subsidiary)
+    outside_equity = plus(outside_equity, parts.outside)
+    spec before = lines.sum(line => line.amount)
+    for at, part in parts.held {
+      invariant lines.sum(line => line.amount) == before + parts.held[..at].sum(each => each.amount)
+
+      lines.push(Line { company: part.owner, heading, amount: part.amount })
+      add_to(edit worths.get_or_insert(part.owner, Worth {}).equity, heading, part.amount)
+    }
+  }
+
+  // Income and expenses stay in the figures in full, so only the outside owners' part needs a line.
+  result = divide(worth.result, subsidiary)
+  for part in result.held {
+    edit owner = worths.get_or_insert(part.owner, Worth {})
+    owner.result = plus(owner.result, part.amount)
+  }
+
+  profit = negated(result.outside)
+  equity = minus(profit, outside_equity)
+  lines.push(Line { company, heading: :group(:outside_profit), amount: profit })
+  lines.push(Line { company, heading: :group(:outside_equity), amount: negated(equity) })
+  lines.retain(line => line.amount != 0)
+
+  entry = Entry { purpose: :owners, memo: "{company}'s equity, shared among its owners", lines }
+  (entry, OutsideShare { company, percent: subsidiary.outside, profit, equity })
+}
+
+// Only the parent's capital, reserves and dividends keep their own accounts.
+fn heading_for_owner(heading: Heading) -> Heading {
+  if heading is :account(_) { :group(:group_reserves) } else { heading }
+}
+
+fn add_to(edit totals: Map<Heading, Money>, heading: Heading, amount: Money) {
+  edit total = totals.get_or_insert(heading, 0)
+  total = plus(total, amount)
+}
+
+data Part { owner: Text, amount: Money }
+data Parts { held: List<Part>, outside: Money }
+
+fn divide(amount: Money, subsidiary: Subsidiary) -> Parts {
+  claim result.held.sum(part => part.amount) + result.outside == amount
+
+  // The outside owners get their percentage to within a cent, and so nothing if there are none.
+  spec whole = Percent(100).units
+  claim -whole < result.outside.units * whole - amount.units * subsidiary.outside.units < whole
+
+  weights = subsidiary.holdings.map(holding => holding.percent.units) + [subsidiary.outside.units]
+  shares = amount.split_by_weights(weights) else panic("the percentages add up to 100")
+  count = subsidiary.holdings.size
+  held =
+    List.filled_by(count, at => Part { owner: subsidiary.holdings[at].owner, amount: shares[at] })
+  Parts { held, outside: shares[count] }
+}
