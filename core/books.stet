@@ -21,6 +21,7 @@ table suits(dealing: DealingKind, account: Kind) -> Bool {
   :investment        | :asset               => true
   :debt              | :asset or :liability => true
   :goods or :service | :income or :expense  => true
+  :dividend          | :income or :equity   => true
   _                  | _                    => false
 }
 
@@ -42,11 +43,11 @@ fn check_dealing(balance: Balance, kind: Kind, company: Str, directory: Director
 type Basis = closing | average | historical
 
 table basis(kind: Kind, dealing: DealingKind?) -> Basis {
-  // It's canceled against equity, so it has to stay at the same rate.
-  _                    | some(:investment) => :historical
-  :asset or :liability | _                 => :closing
-  :income or :expense  | _                 => :average
-  :equity              | _                 => :historical
+  // These are canceled against equity, so they have to stay at the same rate.
+  _                    | some(:investment) or some(:dividend) => :historical
+  :asset or :liability | _                                    => :closing
+  :income or :expense  | _                                    => :average
+  :equity              | _                                    => :historical
 }
 
 fn rate_for(balance: Balance, kind: Kind, rates: Rates, company: Str) -> Rate {

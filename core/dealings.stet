@@ -1,4 +1,5 @@
-// Cancels debts and trade within the group, and shows where the two companies' books differ.
+// Cancels debts, trade and dividends within the group, and shows where the two companies' books
+// differ.
 
 import ./books { Translated }
 import ./directory { Directory }
@@ -10,6 +11,7 @@ pub table DealKind | purpose: Purpose | unmatched: GroupAccount | phrase: Str {
   debt             | :debt            | :unmatched_debts        | "debt to"
   goods            | :trade           | :unmatched_trade        | "purchases of goods from"
   service          | :trade           | :unmatched_trade        | "charges from"
+  dividend         | :dividend        | :unmatched_dividends    | "dividend to"
 }
 
 // The unit of matching. The payee is the company that's owed or that earns. Each direction is a
@@ -40,6 +42,7 @@ fn deal_of(balance: Translated) -> Deal? {
     :debt => :debt
     :goods => :goods
     :service => :service
+    :dividend => :dividend
     :investment => return none  // The partner has no record of what its shares cost.
   }
 
@@ -61,7 +64,18 @@ pub fn eliminations(records: [Record]) -> List<Entry> {
 }
 
 fn elimination(deal: Deal, records: [Record]) -> Entry {
-  reversals = records.map(record => record.balance.reversal())
+  var reversals = records.map(record => record.balance.reversal())
+  if deal.kind == :dividend {
+    // The money has still left the payer, and its outside owners no longer have a share in it.
+    paid = stated(records, deal, deal.payer).translated
+    reversals.push(Line { company: deal.payer, heading: :group(:group_reserves), amount: paid })
+    reversals.push(Line {
+      company: deal.payee,
+      heading: :group(:group_reserves),
+      amount: negated(paid),
+    })
+  }
+
   lines = balanced(reversals, deal.payee, deal.kind.unmatched)
   Entry { purpose: deal.kind.purpose, memo: memo(deal), lines }
 }

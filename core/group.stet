@@ -11,6 +11,7 @@ pub type DealingKind =
   | debt  // An asset or a liability, such as a loan or unpaid invoices.
   | goods  // The seller's sales, or the buyer's purchases, of goods that may still be in stock.
   | service  // Income or an expense that leaves no stock behind, such as fees, rent or interest.
+  | dividend  // Income for the company that gets it, and equity for the one that pays.
   | investment  // The asset that holds what the partner's shares cost.
 
 // Says that a balance is with another company in the group.
@@ -25,7 +26,8 @@ pub data Dealing {
 pub data Balance {
   account: Text,
   amount: Money,
-  // The historical rate, which a foreign company's equity needs, and its investments in the group.
+  // The historical rate, which a foreign company's equity needs, and its investments and dividends
+  // within the group.
   rate: Rate? = none,
   dealing: Dealing? = none,
 }

@@ -19,6 +19,7 @@ pub table GroupAccount | kind: Kind {
   // What the two sides of a deal differ by.
   unmatched_debts      | :asset
   unmatched_trade      | :expense
+  unmatched_dividends  | :asset
 }
 
 pub type Heading = account(Text) | group(GroupAccount)
@@ -37,6 +38,7 @@ pub type Purpose =
   | books            // A company's own trial balance, translated.
   | debt             // Cancels a debt within the group.
   | trade            // Cancels sales or charges within the group.
+  | dividend         // Cancels a dividend within the group.
   | profit_in_stock  // Holds back the profit on goods that haven't left the group.
   | purchase         // Cancels an investment against the equity that it bought.
   | owners           // Shares a subsidiary's equity between the group and outside owners.
