@@ -6,7 +6,7 @@ import ./core/books { Translated, books_entry, translate }
 import ./core/dealings { Difference, differences, eliminations, records_in }
 import ./core/directory { Directory }
 import ./core/group { Group }
-import ./core/journal { Entry, Figure, figures_of }
+import ./core/journal { Entry, Figure, figures_of, posted_to }
 import ./core/money { Money, minus, negated, total }
 import ./core/owners { OutsideShare, share_out }
 import ./core/purchase { purchases }
@@ -31,6 +31,17 @@ pub data Report {
 }
 
 export fn consolidate(group: Group) -> Report fails Refusal {
+  // The result balances. Each entry does too, since its type says so.
+  claim if succeeds { result.figures.sum(figure => figure.amount) == 0 }
+
+  // No figure has anything in it but the lines that are shown.
+  claim if succeeds {
+    every figure in result.figures {
+      figure.amount
+        == (result.books + result.adjustments).sum(entry => posted_to(figure.heading, entry.lines))
+    }
+  }
+
   directory = Directory(group)
   var books = List<Entry>(), balances = List<Translated>()
   for company in group.companies {

@@ -60,17 +60,50 @@ pub fn balanced(take lines: List<Line>, company: Str, account: GroupAccount) -> 
 
 pub data Figure { heading: Heading, kind: Kind, amount: Money }
 
+pub spec fn posted_to(heading: Heading, lines: [Line]) -> Money {
+  lines.sum(line => if line.heading == heading { line.amount } else { 0 })
+}
+
 // Adds the entries up, with a figure for each account in the chart, and then for each of the
 // group's.
 pub fn figures_of(entries: [Entry], chart: [Account], directory: Directory) -> List<Figure> {
-  var totals = Map<Heading, Money>()
-  for account in chart { totals[:account(account.code)] = 0 }
-  for account in GroupAccount.all { totals[:group(account)] = 0 }
-  for entry in entries {
-    for line in entry.lines {
-      totals[line.heading] = plus(totals.get(line.heading) else 0, line.amount)
+  claim if succeeds { result.sum(figure => figure.amount) == 0 }
+  claim if succeeds {
+    every figure in result {
+      figure.amount == entries.sum(entry => posted_to(figure.heading, entry.lines))
     }
   }
 
+  var totals = Map<Heading, Money>()
+  for account in chart { totals[:account(account.code)] = 0 }
+  for account in GroupAccount.all { totals[:group(account)] = 0 }
+  for at, entry in entries {
+    invariant totals.values().sum() == 0
+    invariant every heading: Heading {
+      (totals.get(heading) else 0) == entries[..at].sum(done => posted_to(heading, done.lines))
+    }
+
+    post(entry.lines, edit totals)
+  }
+
   totals.map((heading, amount) => Figure { heading, kind: heading.kind(directory), amount })
+}
+
+fn post(lines: [Line], edit totals: Map<Heading, Money>) {
+  claim if succeeds {
+    totals.values().sum() == (old totals).values().sum() + lines.sum(line => line.amount)
+  }
+
+  claim if succeeds {
+    every heading: Heading {
+      (totals.get(heading) else 0) == ((old totals).get(heading) else 0) + posted_to(heading, lines)
+    }
+  }
+
+  for line in lines { add_to(edit totals, line.heading, line.amount) }
+}
+
+pub fn add_to(edit totals: Map<Heading, Money>, heading: Heading, amount: Money) {
+  edit sum = totals.get_or_insert(heading, 0)
+  sum = plus(sum, amount)
 }

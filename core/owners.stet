@@ -3,7 +3,7 @@
 // their part of what it owns.
 
 import ./directory { Directory }
-import ./journal { Entry, GroupAccount, Heading, Line }
+import ./journal { Entry, Heading, Line, add_to }
 import ./money { Money, Percent, minus, negated, plus }
 import ./structure { Subsidiary }
 
@@ -105,11 +105,6 @@ fn pass_up(
 // Only the parent's capital, reserves and dividends keep their own accounts.
 fn heading_for_owner(heading: Heading) -> Heading {
   if heading is :account(_) { :group(:group_reserves) } else { heading }
-}
-
-fn add_to(edit totals: Map<Heading, Money>, heading: Heading, amount: Money) {
-  edit total = totals.get_or_insert(heading, 0)
-  total = plus(total, amount)
 }
 
 data Part { owner: Text, amount: Money }

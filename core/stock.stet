@@ -5,7 +5,7 @@ import ./directory { Directory }
 import ./goods { Whereabouts, trace_goods }
 import ./group { Sale }
 import ./journal { Entry, Line }
-import ./money { Money, Rate, converted, minus, negated, plus }
+import ./money { Money, Rate, converted, minus, negated }
 import ./refusal { refuse }
 
 // Returns the part of `profit` that can't be counted yet, when `gone` of the sale's units have left
