@@ -10,6 +10,7 @@ import ./refusal { refuse }
 // A company's balance, with its amount in the group's currency. Each is rounded by itself, so that
 // reversing one later takes out exactly what it put in.
 pub data Translated { company: Text, source: Balance, kind: Kind, amount: Money }
+  where source.dealing?.partner != company
 
 pub fn Translated.line(self) -> Line {
   Line { company: @company, heading: :account(@source.account), amount: @amount }

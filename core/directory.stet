@@ -37,3 +37,5 @@ pub fn Directory.rates_of(self, company: Str) -> read Rates {
 pub fn Directory.have_same_currency(self, a: Str, b: Str) -> Bool {
   @rates_of(a).currency == @rates_of(b).currency
 }
+
+pub spec fn Directory.currency_of(self, company: Str) -> Text? { @rates.get(company)?.currency }
