@@ -3,9 +3,11 @@
 must only panic explicitly
 
 import ./core/books { Translated, books_entry, translate }
-import ./core/dealings { Difference, differences, eliminations, records_in }
+import ./core/dealings {
+  Deal, Difference, differences, eliminations, payable, receivable, records_in,
+}
 import ./core/directory { Directory }
-import ./core/group { Group }
+import ./core/group { Company, Group }
 import ./core/journal { Entry, Figure, figures_of, posted_to }
 import ./core/money { Money, minus, negated, total }
 import ./core/owners { OutsideShare, share_out }
@@ -30,6 +32,23 @@ pub data Report {
   parent_profit: Money,
 }
 
+// What the payee's books say that it's owed, and what the payer's say that it owes.
+spec fn owed(companies: [Company], debt: Deal) -> Money {
+  companies.sum(company => company.balances.sum(balance => receivable(company.name, balance, debt)))
+}
+
+spec fn owing(companies: [Company], debt: Deal) -> Money {
+  companies.sum(company => company.balances.sum(balance => payable(company.name, balance, debt)))
+}
+
+spec fn is_in_one_currency(companies: [Company], debt: Deal) -> Bool {
+  any payee in companies {
+    any payer in companies {
+      payee.name == debt.payee and payer.name == debt.payer and payee.currency == payer.currency
+    }
+  }
+}
+
 export fn consolidate(group: Group) -> Report fails Refusal {
   // The result balances. Each entry does too, since its type says so.
   claim if succeeds { result.figures.sum(figure => figure.amount) == 0 }
@@ -42,14 +61,23 @@ export fn consolidate(group: Group) -> Report fails Refusal {
     }
   }
 
-  directory = Directory(group)
-  var books = List<Entry>(), balances = List<Translated>()
-  for company in group.companies {
-    translated = translate(company, directory)
-    books.push(books_entry(company.name, translated))
-    balances.append(translated)
+  // If two companies' books differ about a debt, the report has what each of them says.
+  claim if succeeds {
+    every debt: Deal {
+      if debt.kind == :debt
+          and is_in_one_currency(group.companies, debt)
+          and owed(group.companies, debt) != owing(group.companies, debt) {
+        result.differences.any(
+          listed => listed.deal == debt
+            and listed.by_payee.local == owed(group.companies, debt)
+            and listed.by_payer.local == owing(group.companies, debt)
+        )
+      }
+    }
   }
 
+  directory = Directory(group)
+  (books, balances) = translate_all(group.companies, directory)
   records = records_in(balances)
   owned = subsidiaries(group, directory)
   var adjustments = eliminations(records)
@@ -68,6 +96,28 @@ export fn consolidate(group: Group) -> Report fails Refusal {
     outside: sharing.outside,
     profit,
     parent_profit: minus(profit, total(sharing.outside, share => share.profit)),
+  }
+}
+
+fn translate_all(companies: [Company], directory: Directory) -> (List<Entry>, List<Translated>) {
+  claim if succeeds { has_same_debts(result.1, companies) }
+
+  var books = List<Entry>(), balances = List<Translated>()
+  for at, company in companies {
+    invariant has_same_debts(balances, companies[..at])
+
+    translated = translate(company, directory)
+    books.push(books_entry(company.name, translated))
+    balances.append(translated)
+  }
+
+  (books, balances)
+}
+
+spec fn has_same_debts(balances: [Translated], companies: [Company]) -> Bool {
+  every debt: Deal {
+    balances.sum(each => receivable(each.company, each.source, debt)) == owed(companies, debt)
+      and balances.sum(each => payable(each.company, each.source, debt)) == owing(companies, debt)
   }
 }
 

@@ -7,6 +7,10 @@ import ./refusal { refuse }
 pub type Directory { kinds: Map<Text, Kind>, rates: Map<Text, Rates> }
 
 pub fn Directory.new(group: Group) -> Directory {
+  claim if succeeds {
+    every company in group.companies { result.currency_of(company.name) == company.currency }
+  }
+
   var kinds = Map<Text, Kind>()
   for account in group.accounts {
     if kinds.has(account.code) { refuse(:duplicate, "account {account.code} is listed twice") }

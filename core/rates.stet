@@ -9,6 +9,10 @@ pub data Rates { currency: Text, is_foreign: Bool, closing: Rate, average: Rate 
   where closing > 0 and average > 0
 
 pub fn rates_by_currency(group_currency: Str, listed: [ExchangeRate]) -> Map<Text, Rates> {
+  claim if succeeds {
+    every currency, found in result { found.currency == currency }
+  }
+
   var rates = Map<Text, Rates>()
   for rate in listed {
     if rates.has(rate.currency) {
