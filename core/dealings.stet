@@ -4,7 +4,7 @@
 import ./books { Translated }
 import ./directory { Directory }
 import ./group { Balance }
-import ./journal { Entry, GroupAccount, Line, Purpose, balanced }
+import ./journal { Entry, GroupAccount, Line, Purpose, balanced, posted_to }
 import ./money { Money, minus, negated, total }
 
 // The kinds of dealing that both companies keep a record of.
@@ -116,6 +116,12 @@ pub fn eliminations(records: [Record]) -> List<Entry> {
 }
 
 fn elimination(deal: Deal, records: [Record]) -> Entry {
+  // All that the two sides leave over goes to the account for differences.
+  claim if succeeds {
+    posted_to(:group(deal.kind.unmatched), result.lines)
+      == records.sum(record => record.balance.amount)
+  }
+
   var reversals = records.map(record => record.balance.reversal())
   if deal.kind == :dividend {
     // The money has still left the payer, and its outside owners no longer have a share in it.

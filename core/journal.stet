@@ -49,6 +49,10 @@ pub data Entry { purpose: Purpose, memo: Text, lines: List<Line> }
 // Adds the line that makes `lines` balance, if they need one.
 pub fn balanced(take lines: List<Line>, company: Str, account: GroupAccount) -> List<Line> {
   claim if succeeds { result.sum(line => line.amount) == 0 }
+  claim if succeeds {
+    posted_to(:group(account), result)
+      == posted_to(:group(account), old lines) - (old lines).sum(line => line.amount)
+  }
 
   amount = negated(total(lines, line => line.amount))
   if amount != 0 {

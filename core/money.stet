@@ -36,7 +36,15 @@ pub fn total<T>(items: [T], amount_of: pure fn(T) -> Money) -> Money {
   sum
 }
 
-pub fn converted(amount: Money, rate: Rate) -> Money { amount.mul(rate, :half_up) else too_large() }
+pub fn converted(amount: Money, rate: Rate) -> Money {
+  // It's the nearest cent.
+  spec one = Rate(1).units
+  claim if succeeds {
+    -one <= 2 * (result.units * one - amount.units * rate.units) <= one
+  }
+
+  amount.mul(rate, :half_up) else too_large()
+}
 
 // Takes an amount that was converted at one rate to what it would be at another.
 pub fn reconverted(amount: Money, from: Rate, to: Rate) -> Money {
