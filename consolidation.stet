@@ -9,7 +9,7 @@ import ./core/dealings {
 import ./core/directory { Directory }
 import ./core/group { Company, Group }
 import ./core/journal { Entry, Figure, figures_of, posted_to }
-import ./core/money { Money, minus, negated, total }
+import ./core/money { Money, Percent, Rate, minus, negated, total }
 import ./core/owners { OutsideShare, share_out }
 import ./core/purchase { purchases }
 import ./core/refusal { Refusal }
@@ -98,6 +98,10 @@ export fn consolidate(group: Group) -> Report fails Refusal {
     parent_profit: minus(profit, total(sharing.outside, share => share.profit)),
   }
 }
+
+// These return none for text that isn't a number, or that has more places than the type keeps.
+export fn read_rate(text: Str) -> Rate? { Rate.read(text) }
+export fn read_percent(text: Str) -> Percent? { Percent.read(text) }
 
 fn translate_all(companies: [Company], directory: Directory) -> (List<Entry>, List<Translated>) {
   claim if succeeds { has_same_debts(result.1, companies) }

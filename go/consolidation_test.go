@@ -1,0 +1,156 @@
+package consolidation
+
+import (
+	"errors"
+	"math"
+	"reflect"
+	"strings"
+	"sync"
+	"testing"
+)
+
+// A owns 62.5% of B, which is in euros. They disagree about a loan, and some of the goods that B
+// sold to A last year are still in the group.
+func pair() Group {
+	return Group{
+		Parent:   "A",
+		Currency: "USD",
+		Accounts: []Account{
+			{"cash", Asset}, {"stock", Asset}, {"shares", Asset}, {"loans", Liability},
+			{"capital", Equity}, {"sales", Income}, {"costs", Expense},
+		},
+		Rates: []ExchangeRate{{Currency: "EUR", Closing: "1.2", Average: "1.1"}},
+		Companies: []Company{
+			{"A", "USD", []Balance{
+				{Account: "cash", Amount: 175_00},
+				{Account: "stock", Amount: 100_00},
+				{Account: "shares", Amount: 600_00, Dealing: Dealing{Kind: Investment, Partner: "Bé"}},
+				{Account: "loans", Amount: 125_00, Dealing: Dealing{Debt, "Bé", "loan 1"}},
+				{Account: "capital", Amount: -1000_00},
+			}},
+			{"Bé", "EUR", []Balance{
+				{Account: "cash", Amount: 1300_00},
+				{Account: "loans", Amount: -100_00, Dealing: Dealing{Debt, "A", "loan 1"}},
+				{Account: "capital", Amount: -800_00, Rate: "1"},
+				{Account: "sales", Amount: -400_00},
+			}},
+		},
+		Holdings: []Holding{
+			{Owner: "A", Company: "Bé", Percent: "62.5", EquityAtPurchase: 800_00, Rate: "1"},
+		},
+		Sales: []Sale{{
+			ID: "s", Seller: "Bé", Buyer: "A", Units: 10, Price: 200_00, Cost: 100_00, UnitsGone: 6,
+			Earlier: &Earlier{UnitsGone: 2, Rate: "2"}, StockAccount: "stock", CostAccount: "costs",
+		}},
+	}
+}
+
+func mustConsolidate(t *testing.T, group Group) *Report {
+	t.Helper()
+	report, err := Consolidate(group)
+	if err != nil {
+		t.Fatal(err)
+	}
+	return report
+}
+
+func expect[T any](t *testing.T, got, want T) {
+	t.Helper()
+	if !reflect.DeepEqual(got, want) {
+		t.Errorf("got  %+v\nwant %+v", got, want)
+	}
+}
+
+func nonzeroFigures(report *Report) map[string]Money {
+	figures := map[string]Money{}
+	for _, figure := range report.Figures {
+		if figure.Amount != 0 {
+			figures[figure.Heading.String()] = figure.Amount
+		}
+	}
+	return figures
+}
+
+func TestReportAsWorkedOutByHand(t *testing.T) {
+	report := mustConsolidate(t, pair())
+
+	// B's net assets are 1,440 less 80 of profit in stock, and outside owners have 37.5% of that.
+	expect(t, nonzeroFigures(report), map[string]Money{
+		"cash": 1735_00, "stock": 20_00, "goodwill": 120_00, "unmatched debts": 5_00,
+		"capital": -1000_00, "group reserves": 100_00, "translation reserve": -145_00,
+		"outside equity": -510_00, "outside profit": 195_00, "sales": -440_00, "costs": -80_00,
+	})
+	expect(t, report.Figures[3], Figure{Heading{Account: "loans"}, Liability, 0})
+	expect(t, []Money{report.Profit, report.ParentProfit}, []Money{520_00, 325_00})
+	expect(t, report.Outside, []OutsideShare{{"Bé", "37.5", 195_00, 510_00}})
+	expect(t, report.Differences, []Difference{
+		{Debt, "A", "Bé", "loan 1", Stated{125_00, 125_00}, Stated{100_00, 120_00}, 5_00},
+	})
+	expect(t, report.Adjustments[0], Entry{ForDebt, "Bé's debt to A (loan 1)", []Line{
+		{"A", Heading{Account: "loans"}, -125_00},
+		{"Bé", Heading{Account: "loans"}, 120_00},
+		{"A", Heading{Group: UnmatchedDebts}, 5_00},
+	}})
+}
+
+func TestRefusals(t *testing.T) {
+	for _, c := range []struct {
+		reason  Reason
+		mention string
+		spoil   func(*Group)
+	}{
+		{Malformed, `"1,2"`, func(g *Group) { g.Rates[0].Closing = "1,2" }},
+		{Malformed, `""`, func(g *Group) { g.Rates[0].Average = "" }},
+		{Malformed, "UTF-8", func(g *Group) { g.Rates[0].Average = "\xff" }},
+		{Malformed, "places", func(g *Group) { g.Holdings[0].Percent = "33.3333333" }},
+		{Malformed, "asset", func(g *Group) { g.Accounts[0].Kind = "" }},
+		{Malformed, "debt", func(g *Group) { g.Companies[0].Balances[0].Dealing.Partner = "Bé" }},
+		{Duplicate, "cash", func(g *Group) { g.Accounts[1].Code = "cash" }},
+		{UnknownAccount, "cash", func(g *Group) { g.Accounts[0].Code = "bank" }},
+		{UnknownCompany, "isn't in the group", func(g *Group) { *g = Group{} }},
+		{MissingRate, "EUR", func(g *Group) { g.Rates = nil }},
+		{BadRate, "EUR", func(g *Group) { g.Rates[0].Closing = "-1" }},
+		{BadDealing, "loans", func(g *Group) { g.Companies[0].Balances[3].Dealing.Kind = Goods }},
+		{BadOwnership, "100%", func(g *Group) { g.Holdings[0].Percent = "101" }},
+		{BadSale, "lost", func(g *Group) { g.Sales[0].Source = "lost" }},
+		{UnlistedSales, "-200.00", func(g *Group) { g.Sales[0].Earlier = nil }},
+		{UnbalancedBooks, "0.01", func(g *Group) { g.Companies[0].Balances[0].Amount++ }},
+		{TooLarge, "64", func(g *Group) { g.Companies[0].Balances[0].Amount = math.MaxInt64 }},
+	} {
+		group := pair()
+		c.spoil(&group)
+		report, err := Consolidate(group)
+		var refusal *Refusal
+		if report != nil || !errors.As(err, &refusal) || refusal.Reason != c.reason ||
+			!strings.Contains(err.Error(), c.mention) {
+			t.Errorf("want %q, mentioning %s, but got %#v", c.reason, c.mention, err)
+		}
+	}
+}
+
+func TestCallsAtTheSameTime(t *testing.T) {
+	group := pair()
+	want := mustConsolidate(t, group)
+	var callers sync.WaitGroup
+	for range 8 {
+		callers.Add(1)
+		go func() {
+			defer callers.Done()
+			for range 200 {
+				got, err := Consolidate(group)
+				expect(t, err, nil)
+				expect(t, got, want)
+			}
+		}()
+	}
+	callers.Wait()
+	expect(t, group, pair())
+}
+
+func TestMoneyString(t *testing.T) {
+	for amount, want := range map[Money]string{
+		0: "0.00", -5: "-0.05", 12_50: "12.50", math.MinInt64: "-92233720368547758.08",
+	} {
+		expect(t, amount.String(), want)
+	}
+}

@@ -1,0 +1,161 @@
+package consolidation
+
+// #include "library.h"
+import "C"
+
+import (
+	"fmt"
+	"runtime"
+	"slices"
+	"unicode/utf8"
+	"unsafe"
+)
+
+// encoder lays a Group out for the library, in Go memory that stays pinned for the call.
+type encoder struct {
+	pinner  runtime.Pinner
+	refusal *Refusal // The first thing that couldn't be read.
+}
+
+func (e *encoder) malformed(format string, args ...any) {
+	if e.refusal == nil {
+		e.refusal = &Refusal{Malformed, fmt.Sprintf(format, args...)}
+	}
+}
+
+func (e *encoder) group(g Group) (out C.consolidation_Group) {
+	out.parent, out.currency = e.text(g.Parent), e.text(g.Currency)
+	out.accounts.data, out.accounts.size = encodeList(e, g.Accounts, e.account)
+	out.rates.data, out.rates.size = encodeList(e, g.Rates, e.exchangeRate)
+	out.companies.data, out.companies.size = encodeList(e, g.Companies, e.company)
+	out.holdings.data, out.holdings.size = encodeList(e, g.Holdings, e.holding)
+	out.sales.data, out.sales.size = encodeList(e, g.Sales, e.sale)
+	return out
+}
+
+func (e *encoder) account(a Account) C.consolidation_Account {
+	return C.consolidation_Account{code: e.text(a.Code), kind: encodeCase(e, kinds, a.Kind)}
+}
+
+func (e *encoder) exchangeRate(r ExchangeRate) C.consolidation_ExchangeRate {
+	return C.consolidation_ExchangeRate{
+		currency: e.text(r.Currency),
+		closing:  e.rate(r.Closing),
+		average:  e.rate(r.Average),
+	}
+}
+
+func (e *encoder) company(c Company) (out C.consolidation_Company) {
+	out.name, out.currency = e.text(c.Name), e.text(c.Currency)
+	out.balances.data, out.balances.size = encodeList(e, c.Balances, e.balance)
+	return out
+}
+
+func (e *encoder) balance(b Balance) C.consolidation_Balance {
+	out := C.consolidation_Balance{
+		account: e.text(b.Account),
+		amount:  C.int64_t(b.Amount),
+		rate:    e.optionalRate(b.Rate),
+	}
+	if b.Dealing != (Dealing{}) {
+		out.dealing.is_some = true
+		out.dealing.value = C.consolidation_Dealing{
+			kind:      encodeCase(e, dealingKinds, b.Dealing.Kind),
+			partner:   e.text(b.Dealing.Partner),
+			reference: e.text(b.Dealing.Reference),
+		}
+	}
+	return out
+}
+
+func (e *encoder) holding(h Holding) C.consolidation_Holding {
+	return C.consolidation_Holding{
+		owner:              e.text(h.Owner),
+		company:            e.text(h.Company),
+		percent:            e.percent(h.Percent),
+		equity_at_purchase: C.int64_t(h.EquityAtPurchase),
+		rate:               e.optionalRate(h.Rate),
+	}
+}
+
+func (e *encoder) sale(s Sale) C.consolidation_Sale {
+	out := C.consolidation_Sale{
+		id:            e.text(s.ID),
+		seller:        e.text(s.Seller),
+		buyer:         e.text(s.Buyer),
+		units:         C.int64_t(s.Units),
+		price:         C.int64_t(s.Price),
+		cost:          C.int64_t(s.Cost),
+		units_gone:    C.int64_t(s.UnitsGone),
+		source:        C.consolidation_TextOrNone{is_some: s.Source != "", value: e.text(s.Source)},
+		stock_account: e.text(s.StockAccount),
+		cost_account:  e.text(s.CostAccount),
+	}
+	if s.Earlier != nil {
+		out.earlier.is_some = true
+		out.earlier.value.units_gone = C.int64_t(s.Earlier.UnitsGone)
+		out.earlier.value.rate = e.optionalRate(s.Earlier.Rate)
+	}
+	return out
+}
+
+func (e *encoder) optionalRate(r Rate) C.consolidation_Decimal12OrNone {
+	if r == "" {
+		return C.consolidation_Decimal12OrNone{}
+	}
+	return C.consolidation_Decimal12OrNone{is_some: true, value: e.rate(r)}
+}
+
+func (e *encoder) rate(r Rate) C.int64_t {
+	read := C.consolidation_read_rate(e.str(string(r)))
+	if !read.is_some {
+		e.malformed("%q isn't a rate below 9,223,372 with up to 12 decimal places", r)
+	}
+	return read.value
+}
+
+func (e *encoder) percent(p Percent) C.int64_t {
+	read := C.consolidation_read_percent(e.str(string(p)))
+	if !read.is_some {
+		e.malformed("%q isn't a percentage with up to 6 decimal places", p)
+	}
+	return read.value
+}
+
+func (e *encoder) str(s string) C.consolidation_Str {
+	text := e.text(s)
+	return C.consolidation_Str{data: text.data, size: text.size}
+}
+
+func (e *encoder) text(s string) C.consolidation_Text {
+	if !utf8.ValidString(s) {
+		e.malformed("%q isn't UTF-8", s)
+		return C.consolidation_Text{}
+	}
+	if s == "" {
+		return C.consolidation_Text{}
+	}
+	data := unsafe.StringData(s)
+	e.pinner.Pin(data)
+	return C.consolidation_Text{data: (*C.char)(unsafe.Pointer(data)), size: C.size_t(len(s))}
+}
+
+func encodeList[T, U any](e *encoder, items []T, encode func(T) U) (*U, C.size_t) {
+	if len(items) == 0 {
+		return nil, 0
+	}
+	out := make([]U, len(items))
+	for i, item := range items {
+		out[i] = encode(item)
+	}
+	e.pinner.Pin(&out[0])
+	return &out[0], C.size_t(len(out))
+}
+
+func encodeCase[T ~string](e *encoder, cases []T, name T) C.uint8_t {
+	number := slices.Index(cases, name)
+	if number < 0 {
+		e.malformed("%q isn't one of %q", name, cases)
+	}
+	return C.uint8_t(number)
+}

@@ -1,0 +1,2 @@
+#include "lib/consolidation_rt.c"
+#include "lib/consolidation_try.c"
