@@ -1,0 +1,50 @@
+// Close is a small closing job. It consolidates five companies and prints the report.
+package main
+
+import (
+	"fmt"
+	"io"
+	"os"
+
+	"consolidation"
+)
+
+func main() {
+	report, err := consolidation.Consolidate(ledgers())
+	if err != nil {
+		fmt.Fprintln(os.Stderr, "can't close:", err)
+		os.Exit(1)
+	}
+	printReport(os.Stdout, report)
+}
+
+func printReport(w io.Writer, report *consolidation.Report) {
+	fmt.Fprintln(w, "DIFFERENCES TO RESOLVE")
+	for _, d := range report.Differences {
+		fmt.Fprintf(w, "  %s, %s to %s: %s says %v and %s says %v, a difference of %v\n",
+			d.Kind, d.Payer, d.Payee, d.Payee, d.ByPayee.Translated, d.Payer, d.ByPayer.Translated, d.Amount)
+	}
+
+	fmt.Fprintln(w, "\nCONSOLIDATED TRIAL BALANCE")
+	for _, figure := range report.Figures {
+		if figure.Amount != 0 {
+			fmt.Fprintf(w, "  %-32v%14v\n", figure.Heading, figure.Amount)
+		}
+	}
+
+	fmt.Fprintf(w, "\n%-34s%14s%14s\n", "OWNERS", "profit", "equity")
+	fmt.Fprintf(w, "  %-32s%14v\n", "the parent's", report.ParentProfit)
+	for _, share := range report.Outside {
+		owners := fmt.Sprintf("outside, %s%% of %s", share.Percent, share.Company)
+		fmt.Fprintf(w, "  %-32s%14v%14v\n", owners, share.Profit, share.Equity)
+	}
+	fmt.Fprintf(w, "  %-32s%14v\n", "all", report.Profit)
+
+	fmt.Fprintln(w, "\nADJUSTMENTS")
+	for _, entry := range report.Adjustments {
+		fmt.Fprintf(w, "  %s\n", entry.Memo)
+		for _, line := range entry.Lines {
+			fmt.Fprintf(w, "    %-9s%-21v%14v\n", line.Company, line.Heading, line.Amount)
+		}
+	}
+}
