@@ -5,6 +5,12 @@
   outline, and leaves the outside owners' goodwill out.
 - **Does every company count in full?** Yes, even one that the group holds half of or less. Passing
   a company in says that the group controls it.
+- **Should a loss on an internal sale wait too?** It does, like a profit, so the goods are shown at
+  what they cost the group. If they're really worth less, the caller has to write them down.
+- **Is anything more needed?** The spec doesn't mention tax on adjustments, goodwill impairment, fair
+  values at purchase, profit on fixed assets sold within the group, or holdings that change during
+  the period, and none is handled. For a company bought in the period, close its profit up to that
+  day into its equity first.
 
 ## What must always hold
 1. Every adjustment balances to the cent, and so does the final result.
@@ -14,3 +20,28 @@
 5. Outside owners get their percentage, and no cent is made or lost in sharing it out.
 6. Trading with ourselves changes nothing: the figures are those of one business.
 7. Input that is incomplete or contradicts itself is refused, and never guessed at.
+
+## Other rules
+- Every currency has two decimal places. An amount or running total beyond 64 bits of cents is refused.
+- Names, codes and references are compared exactly, with case and spaces.
+- Each balance is translated by itself, and half a cent rounds away from zero.
+- A historical rate is refused on a line that doesn't use one. The group's currency only takes 1.
+- Figures come in the order of the chart, followed by the group's own accounts, even if they're zero.
+- Dealings are matched by kind, direction and reference, with no tolerance. So a difference may come
+  from rounding or from exchange rates, which is why it has each side's own figure too.
+- A debt's direction is the sign of its line, so pass net balances and not single transactions. For
+  other dealings, the payee is the company that uses an income account.
+- Companies with the same currency are compared in it too, so a difference can have an amount of 0.00.
+- Unmatched trade is part of the profit, so that canceling trade never changes the profit. Unmatched
+  debts and dividends are on the balance sheet.
+- Held-back profit is charged to the seller, and so partly to the seller's outside owners. It's
+  translated at the seller's average rate, or at the given rate for an earlier sale.
+- A sale has at most one source, and counts in the same units. Split one whose goods have several.
+- A sale's price and cost can't be negative. Net returns and rebates off the sale that they're for.
+- Every company but the parent has to be held by another. Holdings in the parent, or in a circle, are
+  refused. Each holding needs an investment in its owner's books, even if that's zero.
+- Goodwill moves with the bought company's currency. A bargain purchase goes straight to equity.
+- A company's outside owners share in the companies that it owns, and in losses, even below zero. So
+  its equity at purchase should include its share of what those companies had earned by then.
+- Only the parent's equity keeps its own accounts. The group's share of what subsidiaries retained
+  between their purchase and this period is in the group reserves.
