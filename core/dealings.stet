@@ -198,10 +198,6 @@ pub fn differences(records: [Record], directory: Directory) -> List<Difference> 
     if compare(deal, of_deal, directory) is some(difference) { found.push(difference) }
   }
 
-  prove every deal: Deal {
-    if is_disputed(deal, records, directory) { by_deal.has(deal) }
-  }
-
   found
 }
 

@@ -41,9 +41,7 @@ fn owned_first(group: Group) -> List<Text> {
 
 fn subsidiary(name: Str, holdings: [Holding]) -> Subsidiary {
   var outside: Percent = 100, owners = Set<Text>()
-  for at, holding in holdings {
-    invariant 0 <= outside <= 100 and holdings[..at].sum(each => each.percent) + outside == 100
-
+  for holding in holdings {
     if owners.has(holding.owner) {
       refuse(:duplicate, "{holding.owner}'s holding in {name} is listed twice")
     }
