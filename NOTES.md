@@ -39,7 +39,8 @@
 - A sale has at most one source, and counts in the same units. Split one whose goods have several.
 - A sale's price and cost can't be negative. Net returns and rebates off the sale that they're for.
 - Every company but the parent has to be held by another. Holdings in the parent, or in a circle, are
-  refused. Each holding needs an investment in its owner's books, even if that's zero.
+  refused. Each holding needs an investment in its owner's books, even if that's zero. Its lines
+  can't add up to less than zero, in the owner's currency or the group's.
 - Goodwill moves with the bought company's currency. A bargain purchase goes straight to equity.
 - A company's outside owners share in the companies that it owns, and in losses, even below zero. So
   its equity at purchase should include its share of what those companies had earned by then.

@@ -4,7 +4,7 @@ import ./books { Translated }
 import ./directory { Directory }
 import ./group { Holding }
 import ./journal { Entry, GroupAccount, Line, balanced }
-import ./money { converted, minus, percent_of, reconverted, total }
+import ./money { Money, converted, minus, percent_of, reconverted, total }
 import ./refusal { refuse }
 import ./structure { Subsidiary }
 
@@ -47,7 +47,7 @@ fn purchase(holding: Holding, paid: [Translated], directory: Directory) -> Entry
   rates = directory.rates_of(holding.company)
   rate = rates.historical(holding.rate, memo)
   bought = percent_of(converted(holding.equity_at_purchase, rate), holding.percent)
-  excess = minus(total(paid, balance => balance.amount), bought)
+  excess = minus(cost_of(holding, paid), bought)
 
   // Goodwill is an asset of the company that was bought, so it moves with that company's currency.
   (account, amount) = if excess >= 0 {
@@ -62,4 +62,17 @@ fn purchase(holding: Holding, paid: [Translated], directory: Directory) -> Entry
   ]
 
   Entry { purpose: :purchase, memo, lines: balanced(lines, holding.owner, :translation_reserve) }
+}
+
+// A single line may be a credit, such as a refund, so it's their total that has to make sense.
+fn cost_of(holding: Holding, paid: [Translated]) -> Money {
+  // A cost below zero would make up a gain of more than all the equity that was bought.
+  claim if succeeds { result >= 0 }
+
+  cost = total(paid, balance => balance.amount)
+  if cost < 0 or total(paid, balance => balance.source.amount) < 0 {
+    refuse(:bad_ownership, "{holding.owner}'s investment in {holding.company} is below zero")
+  }
+
+  cost
 }

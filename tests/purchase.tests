@@ -1,6 +1,6 @@
 import /consolidation { consolidate }
 import /core/group { Group, Holding }
-import /core/money { Money }
+import /core/money { Money, Rate }
 import ./helpers {
   at_rate, balance, company, figure, group_figure, group_of, holding, in_euros, investment,
   owned_as, refusal_of, with_cash,
@@ -27,6 +27,23 @@ test "paying less than the share of equity is a gain, and not negative goodwill"
   report = consolidate(bought_for(700))
   expect group_figure(report, :goodwill) == 0
   expect group_figure(report, :bargain_purchases) == -100
+}
+
+test "shares can't cost less than nothing" {
+  expect group_figure(consolidate(bought_for(0)), :bargain_purchases) == -800
+
+  group = bought_for(each(-800, -0.01))
+  expect refusal_of(group) == :bad_ownership
+  expect message_of(group) == "A's investment in B is below zero"
+}
+
+test "a refund is part of the cost, which can't be below zero in either currency" {
+  (refund, rate, is_refused) =
+    each((Money(-50), Rate(2), false), (Money(-51), Rate(2), true), (Money(-101), Rate(0.5), true))
+  var group = bought_for(0)
+  group.companies[0] =
+    in_euros("A", with_cash([investment(100, "B"), at_rate(investment(refund, "B"), rate)]))
+  expect refusal_of(group) == if is_refused { :bad_ownership } else { none }
 }
 
 test "goodwill in a foreign company moves with its currency" {
