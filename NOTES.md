@@ -7,6 +7,8 @@
   a company in says that the group controls it.
 - **Should a loss on an internal sale wait too?** It does, like a profit, so the goods are shown at
   what they cost the group. If they're really worth less, the caller has to write them down.
+- **Should a resale's cost be checked across currencies?** It isn't, since the rate on the day of the
+  first sale isn't passed in. A cost that's too low there takes too much out of stock and profit.
 - **Is anything more needed?** The spec doesn't mention tax on adjustments, goodwill impairment, fair
   values at purchase, profit on fixed assets sold within the group, or holdings that change during
   the period, and none is handled. For a company bought in the period, close its profit up to that
@@ -38,6 +40,8 @@
   translated at the seller's average rate, or at the given rate for an earlier sale.
 - A sale has at most one source, and counts in the same units. Split one whose goods have several.
 - A sale's price and cost can't be negative. Net returns and rebates off the sale that they're for.
+- A resale's cost can't be less than its units' part of the source's price, rounded down to a cent, if
+  both are in one currency. So give the cost before any write-down. It can be more, as with freight.
 - Every company but the parent has to be held by another. Holdings in the parent, or in a circle, are
   refused. Each holding needs an investment in its owner's books, even if that's zero. Its lines
   can't add up to less than zero, in the owner's currency or the group's.

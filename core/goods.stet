@@ -1,7 +1,9 @@
 // Follows goods from one company to the next, to find how many have really left the group.
 
 import graph
+import ./directory { Directory }
 import ./group { Sale }
+import ./money { part_of }
 import ./refusal { refuse }
 
 // Where one sale's units are. Those that are neither gone nor with the buyer have been sold on
@@ -13,7 +15,7 @@ pub data Whereabouts { units: Int, gone_at_start: Int, gone_at_end: Int, with_bu
 
 pub data TracedSale { sale: Sale, whereabouts: Whereabouts }
 
-pub fn trace_goods(sales: [Sale]) -> List<TracedSale> {
+pub fn trace_goods(sales: [Sale], directory: Directory) -> List<TracedSale> {
   var by_id = Map<Text, TracedSale>()
   for sale in sales {
     if by_id.has(sale.id) { refuse(:duplicate, "sale {sale.id} is listed twice") }
@@ -28,6 +30,7 @@ pub fn trace_goods(sales: [Sale]) -> List<TracedSale> {
     check_source(resale.sale, source.sale)
     source.whereabouts = after_resale(source.whereabouts, resale.whereabouts)
       else refuse(:bad_sale, "sale {source_id} has too few units for all that were sold on")
+    check_cost(resale.sale, source.sale, directory)
   }
 
   by_id.values()
@@ -78,5 +81,20 @@ fn check_source(resale: Sale, source: Sale) {
 
   if resale.earlier is not none and source.earlier is none {
     refuse(:bad_sale, "sale {resale.id} is from an earlier period than its source")
+  }
+}
+
+// With a cost below what the seller was charged, the source's profit would be taken out twice. A
+// higher one can include freight or work on the goods.
+fn check_cost(resale: Sale, source: Sale, directory: Directory) {
+  // Comparing two currencies would take the rate on the day of the sale, which isn't passed in.
+  if not directory.have_same_currency(source.seller, resale.seller) { return }
+
+  charged = part_of(source.price, resale.units, source.units)
+  if resale.cost < charged {
+    refuse(
+      :bad_sale,
+      "sale {resale.id}'s cost is {resale.cost}, but its source charged {charged} for those units",
+    )
   }
 }

@@ -57,6 +57,11 @@ pub fn percent_of(amount: Money, percent: Percent) -> Money {
   amount.mul_div_decimal(percent, Percent(100), :half_up) else too_large()
 }
 
+// It's rounded toward zero.
+pub fn part_of(amount: Money, part: Int, whole: Int) -> Money {
+  amount.mul_div(part, whole, :down) else too_large()
+}
+
 fn too_large() -> never {
   refuse(:too_large, "an amount doesn't fit in 64 bits of cents")
 }

@@ -24,7 +24,8 @@ fn deferred(profit: Money, units: Int, gone: Int) -> Money {
 
 // Returns an entry for each sale that had profit in stock at the start or the end of the period.
 pub fn deferrals(sales: [Sale], records: [Record], directory: Directory) -> List<Entry> {
-  entries = trace_goods(sales).map(traced => deferral(traced.sale, traced.whereabouts, directory))
+  entries = trace_goods(sales, directory)
+    .map(traced => deferral(traced.sale, traced.whereabouts, directory))
   check_prices(sales, records)
   entries.filter(entry => not entry.lines.is_empty())
 }

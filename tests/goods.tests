@@ -1,6 +1,10 @@
 import /core/group { Earlier, Group, Sale }
 import /consolidation { consolidate }
-import ./helpers { company, figure, group_figure, group_of, refusal_of, sale }
+import /core/money { Money }
+import /core/refusal { Refusal }
+import ./helpers {
+  balance, company, figure, group_figure, group_of, refusal_of, sale, with_cash, with_partner,
+}
 
 // They're from an earlier period, so that the companies need no books.
 const long_ago = Earlier { units_gone: 0 }
@@ -55,3 +59,50 @@ test "a source has to be able to supply its resales" {
 }
 
 test "a sale can't be listed twice" { expect refusal_of(with_sales([to_b, to_b])) == :duplicate }
+
+// B buys ten units from A, and sells them all back.
+fn sold_back(listed_cost: Money) -> Group {
+  a = company("A", with_cash([
+    with_partner(:goods, "sales", -100_000, "B"),
+    with_partner(:goods, "cost of sales", 120_000, "B"),
+    balance("cost of sales", 70_000),
+    balance("cost of sales", -120_000),
+    balance("stock", 120_000),
+  ]))
+
+  b = company("B", with_cash([
+    with_partner(:goods, "cost of sales", 100_000, "A"),
+    with_partner(:goods, "sales", -120_000, "A"),
+  ]))
+
+  sales = [
+    sale("out", "A", "B", units: 10, price: 100_000, cost: 70_000),
+    Sale { ..sale("back", "B", "A", units: 10, price: 120_000, cost: listed_cost), source: "out" },
+  ]
+
+  Group { ..group_of([a, b]), sales }
+}
+
+test "a resale can't have cost less than its source charged" {
+  report = consolidate(sold_back(listed_cost: 100_000))
+  expect figure(report, "stock") == 70_000 and report.profit == 0
+
+  expect consolidate(sold_back(listed_cost: 70_000)) fails Refusal {
+    reason: :bad_sale,
+    message: "sale back's cost is 70000.00, but its source charged 100000.00 for those units",
+  }
+}
+
+test "a resale's cost may be rounded down, or include the seller's own costs" {
+  // Six tenths of the price is 90.006.
+  source = Sale { ..to_b, price: 150.01 }
+  expect refusal_of(with_sales([source, Sale { ..to_c, cost: each(90, 90.01, 110) }])) is none
+  expect refusal_of(with_sales([source, Sale { ..to_c, cost: 89.99 }])) == :bad_sale
+}
+
+test "a resale's cost isn't compared with a price in another currency" {
+  var group =
+    with_sales([to_b, Sale { ..to_c, cost: 75, earlier: Earlier { units_gone: 0, rate: 1.2 } }])
+  group.companies[1].currency = "EUR"
+  expect figure(consolidate(group), "stock") == -(50 + 54)
+}
