@@ -7,6 +7,9 @@
   a company in says that the group controls it.
 - **Should a loss on an internal sale wait too?** It does, like a profit, so the goods are shown at
   what they cost the group. If they're really worth less, the caller has to write them down.
+- **Should a buyer's figure for goods be refused whenever it's above the seller's?** If both have marked
+  the deal, it's shown as a disagreement, and profit is held back on the listed sales alone. If the
+  cause is a sale that the seller didn't mark, its profit counts until that difference is resolved.
 - **Should a resale's cost be checked across currencies?** It isn't, since the rate on the day of the
   first sale isn't passed in. A cost that's too low there takes too much out of stock and profit.
 - **Is anything more needed?** The spec doesn't mention tax on adjustments, goodwill impairment, fair
@@ -38,6 +41,9 @@
   debts and dividends are on the balance sheet.
 - Held-back profit is charged to the seller, and so partly to the seller's outside owners. It's
   translated at the seller's average rate, or at the given rate for an earlier sale.
+- A purchase of goods that only its buyer has marked is refused, unless a listed sale accounts for it:
+  one under another reference, or an earlier one with no units gone when the period began. In one
+  currency, those sales have to cover the amount. In two, it's enough that there is one.
 - A sale has at most one source, and counts in the same units. Split one whose goods have several.
 - A sale's price and cost can't be negative. Net returns and rebates off the sale that they're for.
 - A resale's cost can't be less than its units' part of the source's price, rounded down to a cent, if

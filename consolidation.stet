@@ -13,7 +13,7 @@ import ./core/money { Money, Percent, Rate, minus, negated, total }
 import ./core/owners { OutsideShare, share_out }
 import ./core/purchase { purchases }
 import ./core/refusal { Refusal }
-import ./core/stock { deferrals }
+import ./core/stock { check_purchases, deferrals }
 import ./core/structure { subsidiaries }
 
 pub data Report {
@@ -83,6 +83,8 @@ export fn consolidate(group: Group) -> Report fails Refusal {
   var adjustments = eliminations(records)
     + deferrals(group.sales, records, directory)
     + purchases(owned, balances, directory)
+  disputed = differences(records, directory)
+  check_purchases(group.sales, disputed, directory)
   sharing = share_out(owned, books + adjustments, directory)
   adjustments += sharing.entries
 
@@ -92,7 +94,7 @@ export fn consolidate(group: Group) -> Report fails Refusal {
     figures,
     books,
     adjustments,
-    differences: differences(records, directory),
+    differences: disputed,
     outside: sharing.outside,
     profit,
     parent_profit: minus(profit, total(sharing.outside, share => share.profit)),

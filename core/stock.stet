@@ -1,11 +1,11 @@
 // Takes out the profit on goods that were sold within the group and are still inside it.
 
-import ./dealings { Record }
+import ./dealings { Difference, Record }
 import ./directory { Directory }
 import ./goods { Whereabouts, trace_goods }
 import ./group { Sale }
 import ./journal { Entry, Line }
-import ./money { Money, Rate, converted, minus, negated }
+import ./money { Money, Rate, converted, minus, negated, plus }
 import ./refusal { refuse }
 
 // Returns the part of `profit` that can't be counted yet, when `gone` of the sale's units have left
@@ -104,6 +104,46 @@ fn check_prices(sales: [Sale], records: [Record]) {
         :unlisted_sales,
         "{seller}'s booked sales of goods to {buyer}, less those listed, come to {amount}",
       )
+    }
+  }
+}
+
+// What a seller has listed for one buyer, set against the purchases that the buyer has marked.
+type Cover {
+  // The seller's figures less the buyer's. It only means something if they have one currency.
+  spare: Money = 0,
+  // Whether there's a sale that the buyer has booked nothing against.
+  has_open_sale: Bool = false,
+}
+
+// If only the buyer has marked a purchase of goods, its sale may have been left out, and then all
+// of the profit would count. So a listed sale has to account for it: one that's under another
+// reference, or one from an earlier period that may have been in transit.
+pub fn check_purchases(sales: [Sale], differences: [Difference], directory: Directory) {
+  of_goods = differences.filter(difference => difference.deal.kind == :goods)
+  var covers = Map<(Text, Text), Cover>()
+  for Difference { deal, by_payee, by_payer, .. } in of_goods {
+    edit cover = covers.get_or_insert((deal.payee, deal.payer), Cover {})
+    cover.spare = plus(cover.spare, minus(by_payee.local, by_payer.local))
+    if by_payee.local > 0 and by_payer.local == 0 { cover.has_open_sale = true }
+  }
+
+  for sale in sales {
+    // If any of its units had gone when the period began, they had arrived by then.
+    if sale.earlier?.units_gone != 0 { continue }
+    edit cover = covers.get_or_insert((sale.seller, sale.buyer), Cover {})
+    cover.spare = plus(cover.spare, sale.price)
+    cover.has_open_sale = true
+  }
+
+  for Difference { deal, by_payee, by_payer, .. } in of_goods {
+    if by_payee.local > 0 or by_payer.local <= 0 { continue }
+    cover = covers.get((deal.payee, deal.payer)) else panic("each difference was added above")
+    is_comparable = directory.have_same_currency(deal.payee, deal.payer)
+    is_covered = if is_comparable { cover.spare >= 0 } else { cover.has_open_sale }
+    if not is_covered {
+      purchase = "{deal.payer}'s purchase of goods from {deal.payee} for {by_payer.local}"
+      refuse(:unlisted_sales, "no listed sale accounts for {purchase}")
     }
   }
 }

@@ -113,7 +113,7 @@ const (
 	BadDealing      Reason = "bad dealing"
 	BadOwnership    Reason = "bad ownership"
 	BadSale         Reason = "bad sale"
-	UnlistedSales   Reason = "unlisted sales" // Group.Sales doesn't add up to what a seller booked.
+	UnlistedSales   Reason = "unlisted sales" // Group.Sales doesn't account for the goods that were booked.
 	UnbalancedBooks Reason = "unbalanced books"
 	TooLarge        Reason = "too large" // An amount doesn't fit in 64 bits of cents.
 )

@@ -31,6 +31,10 @@ pub fn with_partner(kind: DealingKind, account: Str, amount: Money, partner: Str
   Balance { account, amount, dealing: Dealing { kind, partner } }
 }
 
+pub fn under(reference: Str, balance: Balance) -> Balance {
+  Balance { ..balance, dealing: balance.dealing.map(dealing => Dealing { ..dealing, reference }) }
+}
+
 pub fn debt(account: Str, amount: Money, partner: Str) -> Balance {
   with_partner(:debt, account, amount, partner)
 }

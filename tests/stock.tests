@@ -1,8 +1,9 @@
 import /consolidation { Report, consolidate }
 import /core/group { Company, Earlier, Group, Sale }
 import /core/money { Money }
+import /core/refusal { Refusal }
 import ./helpers {
-  balance, company, figure, group_figure, group_of, in_euros, refusal_of, sale, with_cash,
+  balance, company, figure, group_figure, group_of, in_euros, refusal_of, sale, under, with_cash,
   with_partner,
 }
 
@@ -79,6 +80,56 @@ test "the listed sales have to add up to what the seller booked" {
   var group = sold_to_b(ten_units, stock: 150)
   group.sales = each([], [Sale { ..ten_units, price: 150.01 }])
   expect refusal_of(group) == :unlisted_sales
+}
+
+// B marks its purchase and holds the goods, but A books the sale as if it were to an outsider.
+fn marked_by_buyer_alone() -> Group {
+  var group = sold_to_b(Sale { ..ten_units, price: 100_000, cost: 70_000 }, stock: 100_000)
+  group.companies[0].balances[0].dealing = none
+  group.sales = []
+  group
+}
+
+test "a purchase of goods that no listed sale accounts for is refused" {
+  var group = marked_by_buyer_alone()
+  group.companies[1].currency = each("USD", "EUR")
+  expect consolidate(group) fails Refusal {
+    reason: :unlisted_sales,
+    message: "no listed sale accounts for B's purchase of goods from A for 100000.00",
+  }
+}
+
+test "a sale that has a purchase of its own doesn't account for another" {
+  var group = marked_by_buyer_alone()
+  group.companies[1].currency = each("USD", "EUR")
+  group.companies[0].balances += with_cash([under("2", with_partner(:goods, "sales", -150, "B"))])
+  group.companies[1].balances += with_cash([
+    under("2", with_partner(:goods, "cost of sales", 120, "A")),
+  ])
+  group.sales = [ten_units]
+  expect refusal_of(group) == :unlisted_sales
+}
+
+test "a purchase under another reference than its sale is only a disagreement" {
+  var group = sold_to_b(ten_units, stock: 150)
+  group.companies[1].currency = each("USD", "EUR")
+  group.companies[1].balances[0] = under("order 7", group.companies[1].balances[0])
+  expect consolidate(group).differences.map(each => each.deal.reference) == ["", "order 7"]
+}
+
+test "a sale that was in transit when the period began accounts for a purchase" {
+  (currency, price, units_gone, is_refused) = each(
+    ("USD", Money(100_000), 0, false),
+    ("USD", Money(99_999.99), 0, true),
+    ("USD", Money(100_000), 1, true),
+    ("EUR", Money(99_000), 0, false),
+    ("EUR", Money(99_000), 1, true),
+  )
+
+  var group = marked_by_buyer_alone()
+  group.companies[1].currency = currency
+  group.sales = [Sale { ..ten_units, price, units_gone, earlier: Earlier { units_gone } }]
+  expect refusal_of(group) == if is_refused { :unlisted_sales } else { none }
 }
 
 test "a sale that makes no sense is refused" {
