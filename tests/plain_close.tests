@@ -1,0 +1,274 @@
+// Works out a close slowly and directly, with no entries and none of the library's code, and
+// compares the library's report with it. The library shares out equity, and this counts net assets.
+
+import /consolidation { consolidate }
+import /core/dealings { Deal, DealKind, Difference, Stated }
+import /core/group { Balance, Company, ExchangeRate, Group, Holding, Kind, Sale }
+import /core/money { Money, Percent, Rate }
+import ./helpers { chart, figure, group_figure }
+import ./messy_groups { messy_group }
+
+// Half a cent rounds away from zero.
+fn scaled(amount: Money, times: Int, over: Int) -> Money {
+  size = (i128(amount.units.abs()) * times * 2 + over) / (i128(over) * 2)
+  Money.units(Int(size) * amount.units.sign())
+}
+
+fn at(amount: Money, rate: Rate?) -> Money { scaled(amount, (rate else 1).units, Rate(1).units) }
+
+fn kind(line: Balance) -> Kind {
+  (chart.first_where(account => account.code == line.account) else panic("no such account")).kind
+}
+
+fn named(group: Group, name: Str) -> read Company {
+  group.companies.first_where(company => company.name == name) else panic("no such company")
+}
+
+fn rates(group: Group, company: Str) -> ExchangeRate {
+  currency = named(group, company).currency
+  listed = group.rates.first_where(rate => rate.currency == currency)
+    else return ExchangeRate { currency, closing: 1, average: 1 }
+  listed
+}
+
+// Adds up some of a company's balances, in its own currency and in the group's.
+fn booked(group: Group, company: Str, is_counted: fn(Balance) -> Bool) -> Stated {
+  ExchangeRate { closing, average, .. } = rates(group, company)
+  lines = named(group, company).balances.filter(is_counted)
+  translated = lines.sum(line => {
+    usual = if kind(line) is :income | :expense { average } else { closing }
+    at(line.amount, line.rate else usual)
+  })
+
+  Stated { local: lines.sum(line => line.amount), translated }
+}
+
+fn reversed(stated: Stated) -> Stated {
+  Stated { local: -stated.local, translated: -stated.translated }
+}
+
+fn is_marked(line: Balance, deal: Deal, partner: Str) -> Bool {
+  line.dealing is some(mark)
+    and mark.kind.name == deal.kind.name
+    and mark.partner == partner
+    and mark.reference == deal.reference
+}
+
+// In a messy group, one side of each deal is all debits, and the other is all credits.
+fn compared(group: Group, deal: Deal) -> Difference {
+  (debited, credited) = if deal.kind == :debt {
+    (deal.payee, deal.payer)
+  } else {
+    (deal.payer, deal.payee)
+  }
+
+  debits = booked(group, debited, line => is_marked(line, deal, credited) and line.amount > 0)
+  credits =
+    reversed(booked(group, credited, line => is_marked(line, deal, debited) and line.amount < 0))
+  (by_payee, by_payer) = if deal.kind == :debt { (debits, credits) } else { (credits, debits) }
+  Difference { deal, by_payee, by_payer, amount: by_payee.translated - by_payer.translated }
+}
+
+fn disagreements(group: Group) -> List<Difference> {
+  var found = List<Difference>()
+  for payee in group.companies {
+    for payer in group.companies.filter(other => other.name != payee.name) {
+      for deal_kind in DealKind.all {
+        for reference in ["", "other"] {
+          sides = compared(group, Deal {
+            kind: deal_kind,
+            payee: payee.name,
+            payer: payer.name,
+            reference,
+          })
+
+          differs_locally =
+            payee.currency == payer.currency and sides.by_payee.local != sides.by_payer.local
+          if sides.amount != 0 or differs_locally { found.push(sides) }
+        }
+      }
+    }
+  }
+
+  found
+}
+
+fn unmatched(differences: [Difference], deal_kind: DealKind) -> Money {
+  differences.filter(each => each.deal.kind == deal_kind).sum(each => each.amount)
+}
+
+// Whether `later`'s units passed through `sale`, or it's that sale itself.
+fn came_through(group: Group, later: Sale, sale: Sale) -> Bool {
+  later.id == sale.id
+    or group.sales.any(source => later.source == source.id and came_through(group, source, sale))
+}
+
+fn held_back(group: Group, sale: Sale, units_gone: fn(Sale) -> Int) -> Money {
+  gone = group.sales.filter(later => came_through(group, later, sale)).sum(units_gone)
+  profit = sale.price - sale.cost
+  rate = sale.earlier?.rate else rates(group, sale.seller).average
+  at(profit - Money.units(profit.units * gone / sale.units), rate)
+}
+
+fn held_at_end(group: Group, seller: Str) -> Money {
+  sales = group.sales.filter(sale => sale.seller == seller)
+  sales.sum(sale => held_back(group, sale, each => each.units_gone))
+}
+
+fn held_at_start(group: Group, seller: Str) -> Money {
+  sales = group.sales.filter(sale => sale.seller == seller and sale.earlier is not none)
+  sales.sum(sale => held_back(group, sale, each => each.earlier?.units_gone else 0))
+}
+
+fn paid_beyond_equity(group: Group, holding: Holding) -> Money {
+  cost = booked(
+    group,
+    holding.owner,
+    line => line.dealing?.kind == :investment and line.dealing?.partner == holding.company,
+  )
+
+  equity = at(holding.equity_at_purchase, holding.rate)
+  cost.translated - scaled(equity, holding.percent.units, Percent(100).units)
+}
+
+fn holdings_of(group: Group, owner: Str) -> List<Holding> {
+  group.holdings.filter(holding => holding.owner == owner)
+}
+
+fn goodwill(group: Group, owner: Str) -> Money {
+  holdings_of(group, owner).sum(holding => {
+    (then, now) = (holding.rate else 1, rates(group, holding.company).closing)
+    scaled(max(paid_beyond_equity(group, holding), 0), now.units, then.units)
+  })
+}
+
+fn bargains(group: Group, owner: Str) -> Money {
+  holdings_of(group, owner).sum(holding => min(paid_beyond_equity(group, holding), 0))
+}
+
+fn translation_losses(group: Group, company: Str) -> Money {
+  first_goodwill =
+    holdings_of(group, company).sum(holding => max(paid_beyond_equity(group, holding), 0))
+  first_goodwill - goodwill(group, company) - booked(group, company, _ => true).translated
+}
+
+fn earned(group: Group, company: Str) -> Money {
+  spent = booked(
+    group,
+    company,
+    line => kind(line) is :income | :expense and line.dealing?.kind != :dividend,
+  )
+  held_at_start(group, company) - held_at_end(group, company) - spent.translated
+}
+
+fn net_assets(group: Group, company: Str) -> Money {
+  in_books = booked(
+    group,
+    company,
+    line => kind(line) is :asset | :liability and line.dealing?.kind != :investment,
+  )
+  as_payee = disagreements(group).filter(each => each.deal.payee == company)
+  in_books.translated
+    + goodwill(group, company)
+    - held_at_end(group, company)
+    - unmatched(as_payee, :dividend)
+}
+
+fn by_company(group: Group, amount_of: fn(Group, Str) -> Money) -> Map<Text, Money> {
+  Map.of(group.companies, company => (company.name, amount_of(group, company.name)))
+}
+
+fn in_all(group: Group, amount_of: fn(Group, Str) -> Money) -> Money {
+  by_company(group, amount_of).values().sum()
+}
+
+fn fraction(percent: Percent) -> F64 { F64(percent.units) / F64(Percent(100).units) }
+
+// A company's own amount, with its share of those of the companies that it holds, in unrounded
+// cents.
+fn with_shares(group: Group, company: Str, amounts: Map<Text, Money>) -> F64 {
+  var cents = F64(amounts[company].units)
+  for holding in holdings_of(group, company) {
+    cents += fraction(holding.percent) * with_shares(group, holding.company, amounts)
+  }
+
+  cents
+}
+
+// Each time that an amount is shared, a part of it can be out by less than a cent.
+fn is_near(amount: Money, cents: F64, roundings: Int) -> Bool {
+  (F64(amount.units) - cents).abs() < F64(roundings)
+}
+
+test "a messy group's accounts hold only what it has with outsiders" (seed: u64) {
+  group = messy_group(seed)
+  report = consolidate(group)
+  for account in chart {
+    counted = group.companies.filter(each => account.kind != :equity or each.name == group.parent)
+    with_outsiders = counted.sum(company => {
+      booked(
+        group,
+        company.name,
+        line => line.account == account.code and line.dealing is none,
+      ).translated
+    })
+
+    adjustment: Money = match account.code {
+      "stock" => -in_all(group, held_at_end)
+      "cost of sales" => in_all(group, held_at_end) - in_all(group, held_at_start)
+      else => 0
+    }
+
+    expect figure(report, account.code) == with_outsiders + adjustment
+  }
+
+  expect group_figure(report, :goodwill) == in_all(group, goodwill)
+  expect report.profit == in_all(group, earned)
+}
+
+test "a messy group's disagreements are all listed, and stay in the figures" (seed: u64) {
+  group = messy_group(seed)
+  report = consolidate(group)
+  expected = disagreements(group)
+  expect report.differences.size == expected.size
+  for difference in expected { expect report.differences.has(difference) }
+  expect group_figure(report, :unmatched_debts) == unmatched(expected, :debt)
+  expect group_figure(report, :unmatched_dividends) == -unmatched(expected, :dividend)
+  expect group_figure(report, :unmatched_trade)
+    == -unmatched(expected, :goods) - unmatched(expected, :service)
+}
+
+test "a messy group's outside owners get their part of its profits and net assets" (seed: u64) {
+  group = messy_group(seed)
+  report = consolidate(group)
+  (profits, assets) = (by_company(group, earned), by_company(group, net_assets))
+  roundings = group.holdings.size
+  for Company { name, .. } in group.companies {
+    percent =
+      Percent(100) - group.holdings.filter(each => each.company == name).sum(each => each.percent)
+    shares = report.outside.filter(share => share.company == name)
+    expect shares.size == if name == group.parent or percent == 0 { 0 } else { 1 }
+    for share in shares {
+      expect share.percent == percent
+      expect is_near(share.profit, fraction(percent) * with_shares(group, name, profits), roundings)
+
+      // Equity is shared in four parts: profit, reserves, translation and bargains.
+      expect is_near(
+        share.equity,
+        fraction(percent) * with_shares(group, name, assets),
+        4 * roundings,
+      )
+    }
+  }
+
+  expect is_near(report.parent_profit, with_shares(group, group.parent, profits), roundings)
+}
+
+test "a messy group's reserves hold the parent's part of its translation and bargains" (seed: u64) {
+  group = messy_group(seed)
+  report = consolidate(group)
+  lost = with_shares(group, group.parent, by_company(group, translation_losses))
+  gained = with_shares(group, group.parent, by_company(group, bargains))
+  expect is_near(group_figure(report, :translation_reserve), lost, group.holdings.size)
+  expect is_near(group_figure(report, :bargain_purchases), gained, group.holdings.size)
+}
