@@ -2,7 +2,7 @@
 
 must only panic explicitly
 
-import ./core/books { Translated, books_entry, translate }
+import ./core/books { Translated, books_entry, is_books_of, translate }
 import ./core/dealings {
   Deal, Difference, differences, eliminations, payable, receivable, records_in,
 }
@@ -61,6 +61,9 @@ export fn consolidate(group: Group) -> Report fails Refusal {
     }
   }
 
+  // The books are the caller's balances, each at its own rate.
+  claim if succeeds { are_books_of(result.books, group.companies, group) }
+
   // If two companies' books differ about a debt, the report has what each of them says.
   claim if succeeds {
     every debt: Deal {
@@ -107,10 +110,12 @@ export fn read_percent(text: Str) -> Percent? { Percent.read(text) }
 
 fn translate_all(companies: [Company], directory: Directory) -> (List<Entry>, List<Translated>) {
   claim if succeeds { has_same_debts(result.1, companies) }
+  claim if succeeds { are_books_of(result.0, companies, directory.group) }
 
   var books = List<Entry>(), balances = List<Translated>()
   for at, company in companies {
     invariant has_same_debts(balances, companies[..at])
+    invariant are_books_of(books, companies[..at], directory.group)
 
     translated = translate(company, directory)
     books.push(books_entry(company.name, translated))
@@ -118,6 +123,11 @@ fn translate_all(companies: [Company], directory: Directory) -> (List<Entry>, Li
   }
 
   (books, balances)
+}
+
+spec fn are_books_of(books: [Entry], companies: [Company], group: Group) -> Bool {
+  books.size == companies.size
+    and every at, entry in books { is_books_of(entry, companies[at], group) }
 }
 
 spec fn has_same_debts(balances: [Translated], companies: [Company]) -> Bool {

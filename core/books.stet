@@ -1,9 +1,9 @@
 // Translates each company's trial balance into the group's currency.
 
 import ./directory { Directory }
-import ./group { Balance, Company, DealingKind, Kind }
+import ./group { Balance, Company, DealingKind, Group, Kind }
 import ./journal { Entry, Line, balanced }
-import ./money { Money, Rate, converted, negated, total }
+import ./money { Money, Rate, at_rate, converted, negated, total }
 import ./rates { Rates }
 import ./refusal { refuse }
 
@@ -66,9 +66,50 @@ fn rate_for(balance: Balance, kind: Kind, rates: Rates, company: Str) -> Rate {
   usual
 }
 
+// What one of `company`'s balances is worth in the group's currency.
+pub spec fn value_of(balance: Balance, company: Str, group: Group) -> Money {
+  opaque
+  kind = group.kind_of(balance.account)
+  rate = if kind == :equity or balance.dealing?.kind is some(:investment) | some(:dividend) {
+    balance.rate else 1
+  } else if kind == :asset or kind == :liability {
+    group.closing_rate(company)
+  } else {
+    group.average_rate(company)
+  }
+
+  at_rate(balance.amount, rate)
+}
+
+// The entry has a line for each of the company's balances, and any other is for the translation
+// reserve.
+pub spec fn is_books_of(entry: Entry, company: Company, group: Group) -> Bool {
+  entry.purpose == :books
+    and entry.lines.size >= company.balances.size
+    and every at, line in entry.lines {
+      line.company == company.name
+        and if company.balances.get(at) is some(balance) {
+          line.heading == :account(balance.account)
+            and line.amount == value_of(balance, company.name, group)
+        } else {
+          line.heading == :group(:translation_reserve)
+        }
+    }
+}
+
+spec fn is_translation(balances: [Translated], company: Company, group: Group) -> Bool {
+  balances.size == company.balances.size and every at, each in balances {
+    each.company == company.name
+      and identical(each.source, company.balances[at])
+      and group.kind_of(each.source.account) == each.kind
+      and each.amount == value_of(each.source, company.name, group)
+  }
+}
+
 pub fn translate(company: Company, directory: Directory) -> List<Translated> {
   // The translation reserve would otherwise hide the error.
   claim if succeeds { company.balances.sum(balance => balance.amount) == 0 }
+  claim if succeeds { is_translation(result, company, directory.group) }
 
   excess = total(company.balances, balance => balance.amount)
   if excess != 0 {

@@ -161,7 +161,7 @@ pub spec fn is_accurate(difference: Difference, records: [Record]) -> Bool {
 pub spec fn is_disputed(deal: Deal, records: [Record], directory: Directory) -> Bool {
   Deal { payee, payer, .. } = deal
   translated_sum(records, deal, payee) + translated_sum(records, deal, payer) != 0
-    or (directory.currency_of(payee) == directory.currency_of(payer)
+    or (directory.group.currency_of(payee) == directory.group.currency_of(payer)
       and local_sum(records, deal, payee) + local_sum(records, deal, payer) != 0)
 }
 

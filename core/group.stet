@@ -87,3 +87,27 @@ pub data Group {
   holdings: List<Holding> = [],
   sales: List<Sale> = [],
 }
+
+// Claims look names up in the caller's own lists, so that they don't rely on the Directory.
+
+pub spec fn Group.kind_of(self, account: Str) -> Kind? {
+  @accounts.first_where(each => each.code == account)?.kind
+}
+
+pub spec fn Group.currency_of(self, company: Str) -> Text? {
+  @companies.first_where(each => each.name == company)?.currency
+}
+
+pub spec fn Group.is_foreign(self, company: Str) -> Bool { @currency_of(company) != @currency }
+
+pub spec fn Group.closing_rate(self, company: Str) -> Rate { @rates_of(company)?.closing else 1 }
+pub spec fn Group.average_rate(self, company: Str) -> Rate { @rates_of(company)?.average else 1 }
+
+spec fn Group.rates_of(self, company: Str) -> ExchangeRate? {
+  if not @is_foreign(company) { return none }
+  listed_for(try @currency_of(company), @rates)
+}
+
+pub spec fn listed_for(currency: Str, rates: [ExchangeRate]) -> ExchangeRate? {
+  rates.first_where(each => each.currency == currency)
+}

@@ -36,7 +36,16 @@ pub fn total<T>(items: [T], amount_of: pure fn(T) -> Money) -> Money {
   sum
 }
 
+// The nearest cent to `amount * rate`, where half a cent rounds away from zero.
+pub spec fn at_rate(amount: Money, rate: Rate) -> Money {
+  opaque
+  (exact, one) = (amount.units * rate.units, Rate(1).units)
+  Money.units(if exact >= 0 { (exact + one / 2) / one } else { (exact - one / 2) / one })
+}
+
 pub fn converted(amount: Money, rate: Rate) -> Money {
+  claim if succeeds { result == at_rate(amount, rate) }
+
   // It's the nearest cent.
   spec one = Rate(1).units
   claim if succeeds {

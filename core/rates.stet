@@ -1,6 +1,6 @@
 // Exchange rates into the group's currency.
 
-import ./group { ExchangeRate }
+import ./group { ExchangeRate, listed_for }
 import ./money { Rate }
 import ./refusal { refuse }
 
@@ -8,13 +8,32 @@ import ./refusal { refuse }
 pub data Rates { currency: Text, is_foreign: Bool, closing: Rate, average: Rate }
   where closing > 0 and average > 0
 
+spec fn are_as_listed(rates: Rates, listed: [ExchangeRate]) -> Bool {
+  listed_for(rates.currency, listed) is some(given)
+    and rates.closing == given.closing
+    and rates.average == given.average
+}
+
 pub fn rates_by_currency(group_currency: Str, listed: [ExchangeRate]) -> Map<Text, Rates> {
   claim if succeeds {
-    every currency, found in result { found.currency == currency }
+    every currency, found in result {
+      found.currency == currency
+        and found.is_foreign == (currency != group_currency)
+        and if found.is_foreign {
+          are_as_listed(found, listed)
+        } else {
+          found.closing == 1 and found.average == 1
+        }
+    }
   }
 
   var rates = Map<Text, Rates>()
-  for rate in listed {
+  for at, rate in listed {
+    invariant every done in listed[..at] { rates.has(done.currency) }
+    invariant every currency, found in rates {
+      found.currency == currency and found.is_foreign and are_as_listed(found, listed)
+    }
+
     if rates.has(rate.currency) {
       refuse(:duplicate, "{rate.currency}'s rates are listed twice")
     }
@@ -47,7 +66,8 @@ pub fn rates_by_currency(group_currency: Str, listed: [ExchangeRate]) -> Map<Tex
 
 // Returns the rate of some past day, which only the caller can know. `subject` is for a refusal.
 pub fn Rates.historical(self, given: Rate?, subject: Str) -> Rate {
-  claim if succeeds { result > 0 }
+  claim if succeeds { result > 0 and result == (given else 1) }
+  claim if @is_foreign and given is none { fails }
 
   if not @is_foreign {
     if given is some(rate) and rate != 1 {
