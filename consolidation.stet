@@ -2,9 +2,11 @@
 
 must only panic explicitly
 
-import ./core/books { Translated, books_entry, is_books_of, translate }
+import ./core/books {
+  Translated, as_ledger, booked_by, books_entry, is_books_of, ledger_of, translate,
+}
 import ./core/dealings {
-  Deal, Difference, differences, eliminations, payable, receivable, records_in,
+  Deal, Difference, differences, eliminations, is_accurate, is_disputed, records_in, sides_of,
 }
 import ./core/directory { Directory }
 import ./core/group { Company, Group }
@@ -32,23 +34,6 @@ pub data Report {
   parent_profit: Money,
 }
 
-// What the payee's books say that it's owed, and what the payer's say that it owes.
-spec fn owed(companies: [Company], debt: Deal) -> Money {
-  companies.sum(company => company.balances.sum(balance => receivable(company.name, balance, debt)))
-}
-
-spec fn owing(companies: [Company], debt: Deal) -> Money {
-  companies.sum(company => company.balances.sum(balance => payable(company.name, balance, debt)))
-}
-
-spec fn is_in_one_currency(companies: [Company], debt: Deal) -> Bool {
-  any payee in companies {
-    any payer in companies {
-      payee.name == debt.payee and payer.name == debt.payer and payee.currency == payer.currency
-    }
-  }
-}
-
 export fn consolidate(group: Group) -> Report fails Refusal {
   // The result balances. Each entry does too, since its type says so.
   claim if succeeds { result.figures.sum(figure => figure.amount) == 0 }
@@ -64,19 +49,18 @@ export fn consolidate(group: Group) -> Report fails Refusal {
   // The books are the caller's balances, each at its own rate.
   claim if succeeds { are_books_of(result.books, group.companies, group) }
 
-  // If two companies' books differ about a debt, the report has what each of them says.
+  // A deal of any kind is listed just when the two companies' books differ about it, with what each
+  // of them says.
+  spec ledger = ledger_of(group)
   claim if succeeds {
-    every debt: Deal {
-      if debt.kind == :debt
-          and is_in_one_currency(group.companies, debt)
-          and owed(group.companies, debt) != owing(group.companies, debt) {
-        result.differences.any(
-          listed => listed.deal == debt
-            and listed.by_payee.local == owed(group.companies, debt)
-            and listed.by_payer.local == owing(group.companies, debt)
-        )
-      }
+    every deal: Deal {
+      result.differences.any(listed => listed.deal == deal)
+        == is_disputed(deal, sides_of(deal, ledger), group)
     }
+  }
+
+  claim if succeeds {
+    every listed in result.differences { is_accurate(listed, sides_of(listed.deal, ledger)) }
   }
 
   directory = Directory(group)
@@ -109,12 +93,18 @@ export fn read_rate(text: Str) -> Rate? { Rate.read(text) }
 export fn read_percent(text: Str) -> Percent? { Percent.read(text) }
 
 fn translate_all(companies: [Company], directory: Directory) -> (List<Entry>, List<Translated>) {
-  claim if succeeds { has_same_debts(result.1, companies) }
+  claim if succeeds {
+    identical(as_ledger(result.1), companies.flat_map(each => booked_by(each, directory.group)))
+  }
+
   claim if succeeds { are_books_of(result.0, companies, directory.group) }
 
   var books = List<Entry>(), balances = List<Translated>()
   for at, company in companies {
-    invariant has_same_debts(balances, companies[..at])
+    invariant identical(
+      as_ledger(balances),
+      companies[..at].flat_map(each => booked_by(each, directory.group)),
+    )
     invariant are_books_of(books, companies[..at], directory.group)
 
     translated = translate(company, directory)
@@ -128,13 +118,6 @@ fn translate_all(companies: [Company], directory: Directory) -> (List<Entry>, Li
 spec fn are_books_of(books: [Entry], companies: [Company], group: Group) -> Bool {
   books.size == companies.size
     and every at, entry in books { is_books_of(entry, companies[at], group) }
-}
-
-spec fn has_same_debts(balances: [Translated], companies: [Company]) -> Bool {
-  every debt: Deal {
-    balances.sum(each => receivable(each.company, each.source, debt)) == owed(companies, debt)
-      and balances.sum(each => payable(each.company, each.source, debt)) == owing(companies, debt)
-  }
 }
 
 fn profit_in(figures: [Figure]) -> Money {

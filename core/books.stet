@@ -81,6 +81,29 @@ pub spec fn value_of(balance: Balance, company: Str, group: Group) -> Money {
   at_rate(balance.amount, rate)
 }
 
+// A balance as claims see it. It's worked out from the caller's input alone.
+pub spec data Booked { company: Text, source: Balance, kind: Kind?, amount: Money }
+
+// Every company's balances, in one list.
+pub spec fn ledger_of(group: Group) -> [Booked] {
+  group.companies.flat_map(company => booked_by(company, group))
+}
+
+pub spec fn booked_by(company: Company, group: Group) -> [Booked] {
+  company.balances.map(source => Booked {
+    company: company.name,
+    source,
+    kind: group.kind_of(source.account),
+    amount: value_of(source, company.name, group),
+  })
+}
+
+pub spec fn Translated.booked(self) -> Booked {
+  Booked { company: @company, source: @source, kind: @kind, amount: @amount }
+}
+
+pub spec fn as_ledger(balances: [Translated]) -> [Booked] { balances.map(each => each.booked()) }
+
 // The entry has a line for each of the company's balances, and any other is for the translation
 // reserve.
 pub spec fn is_books_of(entry: Entry, company: Company, group: Group) -> Bool {
@@ -110,6 +133,9 @@ pub fn translate(company: Company, directory: Directory) -> List<Translated> {
   // The translation reserve would otherwise hide the error.
   claim if succeeds { company.balances.sum(balance => balance.amount) == 0 }
   claim if succeeds { is_translation(result, company, directory.group) }
+  claim if succeeds {
+    identical(as_ledger(result), booked_by(company, directory.group))
+  }
 
   excess = total(company.balances, balance => balance.amount)
   if excess != 0 {

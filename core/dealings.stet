@@ -1,18 +1,18 @@
 // Cancels debts, trade and dividends within the group, and shows where the two companies' books
 // differ.
 
-import ./books { Translated }
+import ./books { Booked, Translated, as_ledger }
 import ./directory { Directory }
-import ./group { Balance }
+import ./group { DealingKind, Group }
 import ./journal { Entry, GroupAccount, Line, Purpose, balanced, posted_to }
 import ./money { Money, minus, negated, total }
 
 // The kinds of dealing that both companies keep a record of.
-pub table DealKind | purpose: Purpose | unmatched: GroupAccount | phrase: Str {
-  debt             | :debt            | :unmatched_debts        | "debt to"
-  goods            | :trade           | :unmatched_trade        | "purchases of goods from"
-  service          | :trade           | :unmatched_trade        | "charges from"
-  dividend         | :dividend        | :unmatched_dividends    | "dividend to"
+pub table DealKind | mark: DealingKind | purpose: Purpose | unmatched: GroupAccount | phrase: Str {
+  debt             | :debt             | :debt            | :unmatched_debts        | "debt to"
+  goods            | :goods            | :trade           | :unmatched_trade        | "purchases of goods from"
+  service          | :service          | :trade           | :unmatched_trade        | "charges from"
+  dividend         | :dividend         | :dividend        | :unmatched_dividends    | "dividend to"
 }
 
 // The unit of matching. The payee is the company that's owed or that earns. Each direction is a
@@ -33,56 +33,59 @@ pub data Difference {
 // One company's record of a deal.
 pub data Record { deal: Deal, balance: Translated }
 
-// What this balance says that `payer` owes `payee`, if it's in the payee's books.
-pub spec fn receivable(company: Str, balance: Balance, debt: Deal) -> Money {
-  if company == debt.payee and is_debt(balance, debt.payer, debt.reference) and balance.amount > 0 {
-    balance.amount
-  } else {
-    0
+// The debits and credits that one company has for a deal, in its own currency and in the group's.
+pub spec data Side { local: Money, translated: Money }
+pub spec data Sides { payee: Side, payer: Side }
+
+// What the two companies' own books say about a deal.
+pub spec fn sides_of(deal: Deal, ledger: [Booked]) -> Sides {
+  Sides { payee: side_of(deal, deal.payee, ledger), payer: side_of(deal, deal.payer, ledger) }
+}
+
+spec fn side_of(deal: Deal, company: Str, ledger: [Booked]) -> Side {
+  Side {
+    local: ledger.sum(line => if is_part_of(line, deal, company) { line.source.amount } else { 0 }),
+    translated: ledger.sum(line => if is_part_of(line, deal, company) { line.amount } else { 0 }),
   }
 }
 
-// The same, if it's in the payer's books.
-pub spec fn payable(company: Str, balance: Balance, debt: Deal) -> Money {
-  if company == debt.payer and is_debt(balance, debt.payee, debt.reference) and balance.amount < 0 {
-    -balance.amount
-  } else {
-    0
+spec fn is_part_of(line: Booked, deal: Deal, company: Str) -> Bool {
+  is_payee = company == deal.payee
+  line.company == company
+    and line.source.dealing is some(mark)
+    and mark.kind == deal.kind.mark
+    and mark.partner == (if is_payee { deal.payer } else { deal.payee })
+    and mark.reference == deal.reference
+    and is_payee == if deal.kind == :debt { line.source.amount > 0 } else { line.kind == :income }
+}
+
+// The same, from the records that were picked out of those books.
+pub spec fn sides_in(deal: Deal, records: [Record]) -> Sides {
+  Sides { payee: side_in(deal, deal.payee, records), payer: side_in(deal, deal.payer, records) }
+}
+
+spec fn side_in(deal: Deal, company: Str, records: [Record]) -> Side {
+  Side {
+    local: records.sum(each => if each.is_for(deal, company) {
+      each.balance.source.amount
+    } else {
+      0
+    }),
+    translated: records.sum(each => if each.is_for(deal, company) {
+      each.balance.amount
+    } else {
+      0
+    }),
   }
 }
 
-spec fn is_debt(balance: Balance, partner: Str, reference: Str) -> Bool {
-  balance.dealing is some(dealing)
-    and dealing.kind == :debt
-    and dealing.partner == partner
-    and dealing.reference == reference
-}
-
-// The debits and credits that `company` has for a deal, in its own currency and in the group's.
-pub spec fn local_sum(records: [Record], deal: Deal, company: Str) -> Money {
-  records.sum(record => if record.deal == deal and record.balance.company == company {
-    record.balance.source.amount
-  } else {
-    0
-  })
-}
-
-pub spec fn translated_sum(records: [Record], deal: Deal, company: Str) -> Money {
-  records.sum(record => if record.deal == deal and record.balance.company == company {
-    record.balance.amount
-  } else {
-    0
-  })
+spec fn Record.is_for(self, deal: Deal, company: Str) -> Bool {
+  @deal == deal and @balance.company == company
 }
 
 pub fn records_in(balances: [Translated]) -> List<Record> {
-  claim every debt: Deal {
-    if debt.kind == :debt {
-      local_sum(result, debt, debt.payee)
-          == balances.sum(each => receivable(each.company, each.source, debt))
-        and -local_sum(result, debt, debt.payer)
-          == balances.sum(each => payable(each.company, each.source, debt))
-    }
+  claim every deal: Deal {
+    sides_in(deal, result) == sides_of(deal, as_ledger(balances))
   }
 
   balances.filter_map(balance => Record { deal: try deal_of(balance), balance })
@@ -144,77 +147,85 @@ fn memo(deal: Deal) -> Text {
 }
 
 // Whether these are the figures in `company`'s books.
-pub spec fn is_stated(figures: Stated, records: [Record], deal: Deal, company: Str) -> Bool {
-  sign = if (deal.kind == :debt) == (company == deal.payee) { 1 } else { -1 }
-  figures.local == local_sum(records, deal, company) * sign
-    and figures.translated == translated_sum(records, deal, company) * sign
+spec fn is_stated(figures: Stated, side: Side, deal: Deal, company: Str) -> Bool {
+  if (deal.kind == :debt) == (company == deal.payee) {
+    figures.local == side.local and figures.translated == side.translated
+  } else {
+    figures.local == -side.local and figures.translated == -side.translated
+  }
 }
 
-pub spec fn is_accurate(difference: Difference, records: [Record]) -> Bool {
+pub spec fn is_accurate(difference: Difference, sides: Sides) -> Bool {
   Difference { deal, by_payee, by_payer, amount } = difference
-  is_stated(by_payee, records, deal, deal.payee)
-    and is_stated(by_payer, records, deal, deal.payer)
+  is_stated(by_payee, sides.payee, deal, deal.payee)
+    and is_stated(by_payer, sides.payer, deal, deal.payer)
     and amount == by_payee.translated - by_payer.translated
 }
 
 // The two sides don't cancel in the group's currency, or in one that they both keep their books in.
-pub spec fn is_disputed(deal: Deal, records: [Record], directory: Directory) -> Bool {
-  Deal { payee, payer, .. } = deal
-  translated_sum(records, deal, payee) + translated_sum(records, deal, payer) != 0
-    or (directory.group.currency_of(payee) == directory.group.currency_of(payer)
-      and local_sum(records, deal, payee) + local_sum(records, deal, payer) != 0)
+pub spec fn is_disputed(deal: Deal, sides: Sides, group: Group) -> Bool {
+  sides.payee.translated + sides.payer.translated != 0
+    or (group.currency_of(deal.payee) == group.currency_of(deal.payer)
+      and sides.payee.local + sides.payer.local != 0)
 }
 
 pub fn differences(records: [Record], directory: Directory) -> List<Difference> {
+  spec group = directory.group
   claim if succeeds {
     every deal: Deal {
-      if is_disputed(deal, records, directory) { result.any(listed => listed.deal == deal) }
+      if is_disputed(deal, sides_in(deal, records), group) {
+        result.any(listed => listed.deal == deal)
+      }
     }
   }
 
   claim if succeeds {
-    every listed in result { is_accurate(listed, records) }
+    every listed in result { is_accurate(listed, sides_in(listed.deal, records)) }
   }
 
   claim if succeeds {
-    every listed in result { is_disputed(listed.deal, records, directory) }
+    every listed in result {
+      is_disputed(listed.deal, sides_in(listed.deal, records), group)
+    }
   }
 
   var found = List<Difference>()
   by_deal = records.group_by(record => record.deal)
   for deal, of_deal in by_deal {
     invariant every listed in found {
-      is_accurate(listed, records) and is_disputed(listed.deal, records, directory)
+      is_accurate(listed, sides_in(listed.deal, records))
+        and is_disputed(listed.deal, sides_in(listed.deal, records), group)
     }
 
     invariant every done: Deal {
-      if by_deal.has(done) and not _rest.has(done) and is_disputed(done, records, directory) {
+      if by_deal.has(done)
+          and not _rest.has(done)
+          and is_disputed(done, sides_in(done, records), group) {
         found.any(listed => listed.deal == done)
       }
     }
 
-    proof only_its_records_count(records, of_deal, deal, deal.payee)
-    proof only_its_records_count(records, of_deal, deal, deal.payer)
+    proof only_its_records_count(records, of_deal, deal)
     if compare(deal, of_deal, directory) is some(difference) { found.push(difference) }
   }
 
   found
 }
 
-proof fn only_its_records_count(records: [Record], of_deal: [Record], deal: Deal, company: Str) {
+proof fn only_its_records_count(records: [Record], of_deal: [Record], deal: Deal) {
   require identical(of_deal, records.filter(record => record.deal == deal))
 
-  claim local_sum(of_deal, deal, company) == local_sum(records, deal, company)
-  claim translated_sum(of_deal, deal, company) == translated_sum(records, deal, company)
+  claim sides_in(deal, of_deal) == sides_in(deal, records)
 }
 
 // Returns none if the two sides agree.
 fn compare(deal: Deal, records: [Record], directory: Directory) -> Difference? {
+  spec sides = sides_in(deal, records)
   claim if succeeds {
-    (result is not none) == is_disputed(deal, records, directory)
+    (result is not none) == is_disputed(deal, sides, directory.group)
   }
 
-  claim if succeeds and result is some(found) { found.deal == deal and is_accurate(found, records) }
+  claim if succeeds and result is some(found) { found.deal == deal and is_accurate(found, sides) }
 
   by_payee = stated(records, deal, deal.payee)
   by_payer = stated(records, deal, deal.payer)
@@ -227,7 +238,9 @@ fn compare(deal: Deal, records: [Record], directory: Directory) -> Difference? {
 }
 
 fn stated(records: [Record], deal: Deal, company: Str) -> Stated {
-  claim if succeeds { is_stated(result, records, deal, company) }
+  claim if succeeds {
+    is_stated(result, side_in(deal, company, records), deal, company)
+  }
 
   own = records.filter(record => record.deal == deal and record.balance.company == company)
   local = total(own, record => record.balance.source.amount)
