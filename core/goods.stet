@@ -15,25 +15,165 @@ pub data Whereabouts { units: Int, gone_at_start: Int, gone_at_end: Int, with_bu
 
 pub data TracedSale { sale: Sale, whereabouts: Whereabouts }
 
+pub type Day = first | last
+
+// How many of a sale's units were outside the group when the period began or ended. No chain of
+// resales is longer than the list.
+pub spec fn units_outside(sale: Sale, sales: [Sale], day: Day) -> Int {
+  gone_within(sales.size, sale, sales, day)
+}
+
+// The units that left from the buyer itself, or after up to `steps` resales.
+spec fn gone_within(steps: Int, sale: Sale, sales: [Sale], day: Day) -> Int {
+  decreases steps
+
+  from_buyer = if day == :last { sale.units_gone } else { sale.earlier?.units_gone else 0 }
+  if steps <= 0 { return from_buyer }
+  from_buyer + resales_of(sale, sales).sum(resale => gone_within(steps - 1, resale, sales, day))
+}
+
+spec fn resales_of(sale: Sale, sales: [Sale]) -> [Sale] {
+  sales.filter(each => each.source == sale.id)
+}
+
+// These are the counts after `steps` resales, and following more would find no others.
+spec fn is_traced(goods: Whereabouts, sale: Sale, sales: [Sale], steps: Int) -> Bool {
+  goods.units == sale.units and every more in steps..=sales.size {
+    goods.gone_at_start == gone_within(more, sale, sales, :first)
+      and goods.gone_at_end == gone_within(more, sale, sales, :last)
+  }
+}
+
 pub fn trace_goods(sales: [Sale], directory: Directory) -> List<TracedSale> {
-  var by_id = Map<Text, TracedSale>()
+  claim if succeeds {
+    result.size == sales.size and every at, traced in result {
+      identical(traced.sale, sales[at])
+        and are_whereabouts_of(traced.whereabouts, traced.sale, sales)
+    }
+  }
+
+  by_id = sales_by_id(sales)
+  by_source = sales.group_by(sale => sale.source)
+  var traced = Map<Text, Whereabouts>()
+  for at, id in resales_first(sales) {
+    invariant all_traced(traced, sales, at)
+
+    sale = by_id.get(id) else panic("only listed sales are put in order")
+    resales = by_source.get(sale.id) else []
+    prove identical(resales, resales_of(sale, sales))
+    goods = follow(sale, resales, traced, directory)
+    proof one_more_step(goods, sale, sales, traced, at)
+    traced[id] = goods
+  }
+
+  sales.map(sale => {
+    whereabouts = traced.get(sale.id) else panic("every sale is put in order")
+    TracedSale { sale, whereabouts }
+  })
+}
+
+pub spec fn are_whereabouts_of(goods: Whereabouts, sale: Sale, sales: [Sale]) -> Bool {
+  goods.units == sale.units
+    and goods.gone_at_start == units_outside(sale, sales, :first)
+    and goods.gone_at_end == units_outside(sale, sales, :last)
+}
+
+spec fn all_traced(traced: Map<Text, Whereabouts>, sales: [Sale], steps: Int) -> Bool {
+  every sale in sales {
+    if traced.get(sale.id) is some(goods) { is_traced(goods, sale, sales, steps) }
+  }
+}
+
+fn sales_by_id(sales: [Sale]) -> Map<Text, Sale> {
+  claim if succeeds {
+    every sale in sales { identical(result.get(sale.id), some(sale)) }
+  }
+
+  claim if succeeds {
+    every id, sale in result { sale.id == id }
+  }
+
+  var by_id = Map<Text, Sale>()
   for sale in sales {
     if by_id.has(sale.id) { refuse(:duplicate, "sale {sale.id} is listed twice") }
-    by_id[sale.id] = TracedSale { sale, whereabouts: before_resales(sale) }
+    by_id[sale.id] = sale
   }
 
-  for id in resales_first(sales) {
-    resale = by_id.get(id) else panic("only listed sales are put in order")
-    source_id = resale.sale.source else continue
-    edit source =
-      by_id.get(source_id) else refuse(:bad_sale, "sale {id}'s source, {source_id}, isn't listed")
-    check_source(resale.sale, source.sale)
-    source.whereabouts = after_resale(source.whereabouts, resale.whereabouts)
-      else refuse(:bad_sale, "sale {source_id} has too few units for all that were sold on")
-    check_cost(resale.sale, source.sale, directory)
+  for sale in sales {
+    if sale.source is some(source) and not by_id.has(source) {
+      refuse(:bad_sale, "sale {sale.id}'s source, {source}, isn't listed")
+    }
   }
 
-  by_id.values()
+  by_id
+}
+
+spec fn adds_resales(
+  goods: Whereabouts,
+  sale: Sale,
+  resales: [Sale],
+  traced: Map<Text, Whereabouts>,
+) -> Bool {
+  goods.units == sale.units
+    and resales.all(each => traced.has(each.id))
+    and goods.gone_at_start
+      == (sale.earlier?.units_gone else 0)
+        + resales.sum(each => traced.get(each.id)?.gone_at_start else 0)
+    and goods.gone_at_end
+      == sale.units_gone + resales.sum(each => traced.get(each.id)?.gone_at_end else 0)
+}
+
+// Finds where a sale's units are, once its resales have been traced.
+fn follow(
+  sale: Sale,
+  resales: [Sale],
+  traced: Map<Text, Whereabouts>,
+  directory: Directory,
+) -> Whereabouts {
+  claim if succeeds { adds_resales(result, sale, resales, traced) }
+
+  var goods = before_resales(sale)
+  for at, resale in resales {
+    invariant adds_resales(goods, sale, resales[..at], traced)
+
+    check_source(resale, sale)
+    sold_on = traced.get(resale.id) else panic("a resale is traced before its source")
+    goods = after_resale(goods, sold_on)
+      else refuse(:bad_sale, "sale {sale.id} has too few units for all that were sold on")
+    check_cost(resale, sale, directory)
+  }
+
+  goods
+}
+
+proof fn one_more_step(
+  goods: Whereabouts,
+  sale: Sale,
+  sales: [Sale],
+  traced: Map<Text, Whereabouts>,
+  steps: Int,
+) {
+  require steps >= 0, all_traced(traced, sales, steps)
+  require adds_resales(goods, sale, resales_of(sale, sales), traced)
+
+  claim is_traced(goods, sale, sales, steps + 1)
+
+  resales = resales_of(sale, sales)
+  prove every more in steps + 1..=sales.size {
+    goods.gone_at_start == gone_within(more, sale, sales, :first)
+      and goods.gone_at_end == gone_within(more, sale, sales, :last)
+  } by {
+    sum_same(
+      resales,
+      each => traced.get(each.id)?.gone_at_start else 0,
+      each => gone_within(more - 1, each, sales, :first),
+    )
+    sum_same(
+      resales,
+      each => traced.get(each.id)?.gone_at_end else 0,
+      each => gone_within(more - 1, each, sales, :last),
+    )
+  }
 }
 
 fn before_resales(sale: Sale) -> Whereabouts {
@@ -62,11 +202,14 @@ fn after_resale(source: Whereabouts, resale: Whereabouts) -> Whereabouts? {
 
 // Returns the sales' ids, each after all the sales that it's the source of.
 fn resales_first(sales: [Sale]) -> List<Text> {
+  claim if succeeds { result.size == sales.size }
+
   ids = Set.of(sales.map(sale => sale.id))
   edges =
     sales.filter_map(sale => (try sale.source, sale.id)).filter(((source, _)) => ids.has(source))
   match graph.dependency_order(ids.keys(), edges) {
-    :sorted(order) => order
+    :sorted(order) if order.size == sales.size => order
+    :sorted(_) => panic("each sale is put in order once")
     :cycle(cycle) => refuse(:bad_sale, "these sales are their own source: {cycle.join(", ")}")
   }
 }
