@@ -15,7 +15,7 @@ import ./core/money { Money, Percent, Rate, minus, negated, total }
 import ./core/owners { OutsideShare, share_out }
 import ./core/purchase { purchases }
 import ./core/refusal { Refusal }
-import ./core/stock { check_purchases, deferrals }
+import ./core/stock { check_purchases, deferrals, is_deferred }
 import ./core/structure { subsidiaries }
 
 pub data Report {
@@ -61,6 +61,11 @@ export fn consolidate(group: Group) -> Report fails Refusal {
 
   claim if succeeds {
     every listed in result.differences { is_accurate(listed, sides_of(listed.deal, ledger)) }
+  }
+
+  // Each sale's profit on the units that are still in the group is taken out of stock and profit.
+  claim if succeeds {
+    every sale in group.sales { is_deferred(sale, result.adjustments, group) }
   }
 
   directory = Directory(group)

@@ -68,6 +68,10 @@ pub spec fn posted_to(heading: Heading, lines: [Line]) -> Money {
   lines.sum(line => if line.heading == heading { line.amount } else { 0 })
 }
 
+pub spec fn posted_by(entries: [Entry], heading: Heading) -> Money {
+  entries.sum(entry => posted_to(heading, entry.lines))
+}
+
 // Adds the entries up, with a figure for each account in the chart, and then for each of the
 // group's.
 pub fn figures_of(entries: [Entry], chart: [Account], directory: Directory) -> List<Figure> {

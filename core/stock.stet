@@ -2,16 +2,55 @@
 
 import ./dealings { Difference, Record }
 import ./directory { Directory }
-import ./goods { Whereabouts, trace_goods }
-import ./group { Sale }
-import ./journal { Entry, Line }
-import ./money { Money, Rate, converted, minus, negated, plus }
+import ./goods { Day, Whereabouts, are_whereabouts_of, trace_goods, units_outside }
+import ./group { Group, Sale }
+import ./journal { Entry, Heading, Line, posted_by, posted_to }
+import ./money { Money, Rate, at_rate, converted, minus, negated, plus }
 import ./refusal { refuse }
+
+spec fn unearned(profit: Money, units: Int, gone: Int) -> Money {
+  opaque
+  if units <= 0 { profit } else { profit - Money.units(profit.units * gone / units) }
+}
+
+// The profit on those of a sale's units that were still in the group, in the group's currency.
+pub spec fn held_back(sale: Sale, group: Group, day: Day) -> Money {
+  profit = unearned(sale.price - sale.cost, sale.units, units_outside(sale, group.sales, day))
+  if sale.earlier is some(earlier) { return at_rate(profit, earlier.rate else 1) }
+  if day == :first { 0 } else { at_rate(profit, group.average_rate(sale.seller)) }
+}
+
+// What's held back comes out of stock. It's charged to this period's profit, apart from what was
+// already held back when the period began.
+pub spec fn deferred_to(heading: Heading, sale: Sale, group: Group) -> Money {
+  (at_start, at_end) = (held_back(sale, group, :first), held_back(sale, group, :last))
+  if heading == :account(sale.stock_account) { return -at_end }
+  if heading == :account(sale.cost_account) { return at_end - at_start }
+  if heading == :group(:group_reserves) { at_start } else { 0 }
+}
+
+spec fn is_deferral_of(entry: Entry, sale: Sale, group: Group) -> Bool {
+  entry.purpose == :profit_in_stock
+    and group.kind_of(sale.stock_account) == :asset
+    and group.kind_of(sale.cost_account) == :expense
+    and entry.lines.all(line => line.company == sale.seller)
+    and every heading: Heading {
+      posted_to(heading, entry.lines) == deferred_to(heading, sale, group)
+    }
+}
+
+// The sale has its entry, unless there's nothing to hold back or to release.
+pub spec fn is_deferred(sale: Sale, entries: [Entry], group: Group) -> Bool {
+  entries.any(entry => is_deferral_of(entry, sale, group))
+    or (held_back(sale, group, :first) == 0 and held_back(sale, group, :last) == 0)
+}
 
 // Returns the part of `profit` that can't be counted yet, when `gone` of the sale's units have left
 // the group. What counts is rounded toward zero, so that not even a cent counts early.
 fn deferred(profit: Money, units: Int, gone: Int) -> Money {
   require 0 <= gone <= units and units > 0
+
+  claim result == unearned(profit, units, gone)
 
   spec counted = profit.units - result.units
   claim if gone == 0 { result == profit }
@@ -24,6 +63,19 @@ fn deferred(profit: Money, units: Int, gone: Int) -> Money {
 
 // Returns an entry for each sale that had profit in stock at the start or the end of the period.
 pub fn deferrals(sales: [Sale], records: [Record], directory: Directory) -> List<Entry> {
+  proved require identical(sales, directory.group.sales)
+
+  spec group = directory.group
+  claim if succeeds {
+    every sale in sales { is_deferred(sale, result, group) }
+  }
+
+  claim if succeeds {
+    every heading: Heading {
+      posted_by(result, heading) == sales.sum(sale => deferred_to(heading, sale, group))
+    }
+  }
+
   entries = trace_goods(sales, directory)
     .map(traced => deferral(traced.sale, traced.whereabouts, directory))
   check_prices(sales, records)
@@ -31,6 +83,10 @@ pub fn deferrals(sales: [Sale], records: [Record], directory: Directory) -> List
 }
 
 fn deferral(sale: Sale, goods: Whereabouts, directory: Directory) -> Entry {
+  proved require are_whereabouts_of(goods, sale, directory.group.sales)
+
+  claim if succeeds { is_deferral_of(result, sale, directory.group) }
+
   check_sale(sale, directory)
   rate = rate_of(sale, directory)
   profit = minus(sale.price, sale.cost)
