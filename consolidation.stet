@@ -3,20 +3,21 @@
 must only panic explicitly
 
 import ./core/books {
-  Translated, as_ledger, booked_by, books_entry, is_books_of, ledger_of, translate,
+  Booked, Translated, as_ledger, booked_by, books_entry, is_books_of, ledger_of, translate,
 }
 import ./core/dealings {
-  Deal, Difference, differences, eliminations, is_accurate, is_disputed, records_in, sides_of,
+  Deal, Difference, Record, are_records_of, dealt_in, differences, eliminations, is_accurate,
+  is_disputed, records_in, sides_of,
 }
 import ./core/directory { Directory }
 import ./core/group { Company, Group }
-import ./core/journal { Entry, Figure, figures_of, posted_to }
+import ./core/journal { Entry, Figure, Heading, figures_of, has_each_account_once, posted_by }
 import ./core/money { Money, Percent, Rate, minus, negated, total }
 import ./core/owners { OutsideShare, share_out }
-import ./core/purchase { purchases }
+import ./core/purchase { invested_in, purchases }
 import ./core/refusal { Refusal }
-import ./core/stock { check_purchases, deferrals, is_deferred }
-import ./core/structure { subsidiaries }
+import ./core/stock { check_purchases, deferrals, deferred_to, is_deferred }
+import ./core/structure { Subsidiary, subsidiaries }
 
 pub data Report {
   // The consolidated trial balance.
@@ -34,6 +35,10 @@ pub data Report {
   parent_profit: Money,
 }
 
+spec fn with_outsiders(heading: Heading, ledger: [Booked]) -> Money {
+  ledger.sum(line => if line.source.dealing is none { line.under(heading) } else { 0 })
+}
+
 export fn consolidate(group: Group) -> Report fails Refusal {
   // The result balances. Each entry does too, since its type says so.
   claim if succeeds { result.figures.sum(figure => figure.amount) == 0 }
@@ -41,10 +46,11 @@ export fn consolidate(group: Group) -> Report fails Refusal {
   // No figure has anything in it but the lines that are shown.
   claim if succeeds {
     every figure in result.figures {
-      figure.amount
-        == (result.books + result.adjustments).sum(entry => posted_to(figure.heading, entry.lines))
+      figure.amount == posted_by(result.books + result.adjustments, figure.heading)
     }
   }
+
+  claim if succeeds { has_each_account_once(result.figures, group.accounts, group) }
 
   // The books are the caller's balances, each at its own rate.
   claim if succeeds { are_books_of(result.books, group.companies, group) }
@@ -68,13 +74,23 @@ export fn consolidate(group: Group) -> Report fails Refusal {
     every sale in group.sales { is_deferred(sale, result.adjustments, group) }
   }
 
+  // Dealings within the group leave nothing in any asset, liability, income or expense. Each has
+  // just the balances with outsiders, and the adjustments for profit in stock.
+  claim if succeeds {
+    every figure in result.figures {
+      if figure.heading is :account(_) and figure.kind != :equity {
+        figure.amount
+          == with_outsiders(figure.heading, ledger)
+            + group.sales.sum(sale => deferred_to(figure.heading, sale, group))
+      }
+    }
+  }
+
   directory = Directory(group)
   (books, balances) = translate_all(group.companies, directory)
   records = records_in(balances)
   owned = subsidiaries(group, directory)
-  var adjustments = eliminations(records)
-    + deferrals(group.sales, records, directory)
-    + purchases(owned, balances, directory)
+  var adjustments = adjust(group, owned, balances, records, directory)
   disputed = differences(records, directory)
   check_purchases(group.sales, disputed, directory)
   sharing = share_out(owned, books + adjustments, directory)
@@ -97,12 +113,49 @@ export fn consolidate(group: Group) -> Report fails Refusal {
 export fn read_rate(text: Str) -> Rate? { Rate.read(text) }
 export fn read_percent(text: Str) -> Percent? { Percent.read(text) }
 
+fn adjust(
+  group: Group,
+  owned: [Subsidiary],
+  balances: [Translated],
+  records: [Record],
+  directory: Directory,
+) -> List<Entry> {
+  proved require identical(group, directory.group) and are_records_of(records, as_ledger(balances))
+
+  claim if succeeds {
+    every sale in group.sales { is_deferred(sale, result, group) }
+  }
+
+  claim if succeeds {
+    every heading: Heading {
+      if heading is :account(_) {
+        as_ledger(balances).sum(line => line.under(heading)) + posted_by(result, heading)
+          == with_outsiders(heading, as_ledger(balances))
+            + group.sales.sum(sale => deferred_to(heading, sale, group))
+      }
+    }
+  }
+
+  proof each_balance_is_of_one_sort(as_ledger(balances))
+  eliminations(records)
+    + deferrals(group.sales, records, directory)
+    + purchases(owned, balances, directory)
+}
+
+proof fn each_balance_is_of_one_sort(ledger: [Booked]) {
+  claim every heading: Heading {
+    ledger.sum(line => line.under(heading))
+      == with_outsiders(heading, ledger) + dealt_in(heading, ledger) + invested_in(heading, ledger)
+  }
+}
+
 fn translate_all(companies: [Company], directory: Directory) -> (List<Entry>, List<Translated>) {
   claim if succeeds {
     identical(as_ledger(result.1), companies.flat_map(each => booked_by(each, directory.group)))
   }
 
   claim if succeeds { are_books_of(result.0, companies, directory.group) }
+  claim if succeeds { are_posted(result.1, result.0) }
 
   var books = List<Entry>(), balances = List<Translated>()
   for at, company in companies {
@@ -111,6 +164,7 @@ fn translate_all(companies: [Company], directory: Directory) -> (List<Entry>, Li
       companies[..at].flat_map(each => booked_by(each, directory.group)),
     )
     invariant are_books_of(books, companies[..at], directory.group)
+    invariant are_posted(balances, books)
 
     translated = translate(company, directory)
     books.push(books_entry(company.name, translated))
@@ -118,6 +172,13 @@ fn translate_all(companies: [Company], directory: Directory) -> (List<Entry>, Li
   }
 
   (books, balances)
+}
+
+spec fn are_posted(balances: [Translated], books: [Entry]) -> Bool {
+  every heading: Heading {
+    heading == :group(:translation_reserve)
+      or posted_by(books, heading) == as_ledger(balances).sum(line => line.under(heading))
+  }
 }
 
 spec fn are_books_of(books: [Entry], companies: [Company], group: Group) -> Bool {

@@ -2,7 +2,7 @@
 
 import ./directory { Directory }
 import ./group { Balance, Company, DealingKind, Group, Kind }
-import ./journal { Entry, Line, balanced }
+import ./journal { Entry, Heading, Line, balanced, posted_to }
 import ./money { Money, Rate, at_rate, converted, negated, total }
 import ./rates { Rates }
 import ./refusal { refuse }
@@ -16,7 +16,24 @@ pub fn Translated.line(self) -> Line {
   Line { company: @company, heading: :account(@source.account), amount: @amount }
 }
 
+pub spec fn booked_to(heading: Heading, balances: [Translated]) -> Money {
+  balances.sum(balance => balance.booked().under(heading))
+}
+
 pub fn Translated.reversal(self) -> Line { Line { ..@line(), amount: negated(@amount) } }
+
+pub proof fn reversals_cancel(lines: [Line], balances: [Translated]) {
+  require lines.size == balances.size
+  require every at, line in lines {
+    line.heading == :account(balances[at].source.account) and line.amount == -balances[at].amount
+  }
+
+  claim lines.sum(line => line.amount) == -balances.sum(balance => balance.amount)
+  claim every heading: Heading { posted_to(heading, lines) == -booked_to(heading, balances) }
+
+  last = lines.size - 1
+  if last >= 0 { reversals_cancel(lines[..last], balances[..last]) }
+}
 
 table suits(dealing: DealingKind, account: Kind) -> Bool {
   :investment        | :asset               => true
@@ -104,6 +121,10 @@ pub spec fn Translated.booked(self) -> Booked {
 
 pub spec fn as_ledger(balances: [Translated]) -> [Booked] { balances.map(each => each.booked()) }
 
+pub spec fn Booked.under(self, heading: Heading) -> Money {
+  if heading == :account(@source.account) { @amount } else { 0 }
+}
+
 // The entry has a line for each of the company's balances, and any other is for the translation
 // reserve.
 pub spec fn is_books_of(entry: Entry, company: Company, group: Group) -> Bool {
@@ -153,6 +174,13 @@ pub fn translate(company: Company, directory: Directory) -> List<Translated> {
 
 // What the different rates and the rounding leave over goes to the translation reserve.
 pub fn books_entry(company: Str, balances: [Translated]) -> Entry {
+  claim if succeeds {
+    every heading: Heading {
+      heading == :group(:translation_reserve)
+        or posted_to(heading, result.lines) == as_ledger(balances).sum(line => line.under(heading))
+    }
+  }
+
   lines = balanced(balances.map(balance => balance.line()), company, :translation_reserve)
   Entry { purpose: :books, memo: "{company}'s books", lines }
 }

@@ -1,10 +1,10 @@
 // Cancels debts, trade and dividends within the group, and shows where the two companies' books
 // differ.
 
-import ./books { Booked, Translated, as_ledger }
+import ./books { Booked, Translated, as_ledger, booked_to, reversals_cancel }
 import ./directory { Directory }
 import ./group { DealingKind, Group }
-import ./journal { Entry, GroupAccount, Line, Purpose, balanced, posted_to }
+import ./journal { Entry, GroupAccount, Heading, Line, Purpose, balanced, posted_by, posted_to }
 import ./money { Money, minus, negated, total }
 
 // The kinds of dealing that both companies keep a record of.
@@ -83,7 +83,23 @@ spec fn Record.is_for(self, deal: Deal, company: Str) -> Bool {
   @deal == deal and @balance.company == company
 }
 
+// What a heading holds for debts, trade and dividends within the group.
+pub spec fn dealt_in(heading: Heading, ledger: [Booked]) -> Money {
+  ledger.sum(line => if is_deal(line) { line.under(heading) } else { 0 })
+}
+
+spec fn is_deal(line: Booked) -> Bool {
+  line.source.dealing is some(mark) and mark.kind != :investment
+}
+
+pub spec fn are_records_of(records: [Record], ledger: [Booked]) -> Bool {
+  every heading: Heading {
+    if heading is :account(_) { canceled_to(heading, records) == -dealt_in(heading, ledger) }
+  }
+}
+
 pub fn records_in(balances: [Translated]) -> List<Record> {
+  claim are_records_of(result, as_ledger(balances))
   claim every deal: Deal {
     sides_in(deal, result) == sides_of(deal, as_ledger(balances))
   }
@@ -113,19 +129,50 @@ fn deal_of(balance: Translated) -> Deal? {
   Deal { kind, payee, payer, reference: dealing.reference }
 }
 
+// Each record is moved from its own account to the one for differences, where it meets the other
+// side's.
+pub spec fn canceled_to(heading: Heading, records: [Record]) -> Money {
+  records.sum(record => record.moved_to(heading))
+}
+
+spec fn Record.moved_to(self, heading: Heading) -> Money {
+  if heading == :group(@deal.kind.unmatched) {
+    @balance.amount
+  } else {
+    -@balance.booked().under(heading)
+  }
+}
+
 // Returns an entry for each deal, which reverses both companies' records of it.
 pub fn eliminations(records: [Record]) -> List<Entry> {
-  records.group_by(record => record.deal).map((deal, of_deal) => elimination(deal, of_deal))
+  claim if succeeds {
+    every heading: Heading { posted_by(result, heading) == canceled_to(heading, records) }
+  }
+
+  by_deal = records.group_by(record => record.deal)
+  prove every heading: Heading {
+    by_deal.entry_list().sum(each => canceled_to(heading, each.value))
+      == canceled_to(heading, records)
+  } by {
+    sum_by_groups(records, record => record.deal, by_deal, record => record.moved_to(heading).units)
+  }
+
+  by_deal.map((deal, of_deal) => elimination(deal, of_deal))
 }
 
 fn elimination(deal: Deal, records: [Record]) -> Entry {
+  proved require records.all(record => record.deal == deal)
+
   // All that the two sides leave over goes to the account for differences.
   claim if succeeds {
-    posted_to(:group(deal.kind.unmatched), result.lines)
-      == records.sum(record => record.balance.amount)
+    every heading: Heading {
+      posted_to(heading, result.lines) == canceled_to(heading, records)
+    }
   }
 
   var reversals = records.map(record => record.balance.reversal())
+  proof reversals_cancel(reversals, records.map(record => record.balance))
+  proof one_deal_moves_together(deal, records)
   if deal.kind == :dividend {
     // The money has still left the payer, and its outside owners no longer have a share in it.
     paid = stated(records, deal, deal.payer).translated
@@ -139,6 +186,21 @@ fn elimination(deal: Deal, records: [Record]) -> Entry {
 
   lines = balanced(reversals, deal.payee, deal.kind.unmatched)
   Entry { purpose: deal.kind.purpose, memo: memo(deal), lines }
+}
+
+proof fn one_deal_moves_together(deal: Deal, records: [Record]) {
+  require records.all(record => record.deal == deal)
+
+  claim every heading: Heading {
+    canceled_to(heading, records) + booked_to(heading, records.map(record => record.balance))
+      == if heading == :group(deal.kind.unmatched) {
+        records.sum(record => record.balance.amount)
+      } else {
+        0
+      }
+  }
+
+  if not records.is_empty() { one_deal_moves_together(deal, records[..records.size - 1]) }
 }
 
 fn memo(deal: Deal) -> Text {

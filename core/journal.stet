@@ -1,7 +1,7 @@
 // Double entry. The final figures are nothing but the sum of the entries' lines.
 
 import ./directory { Directory }
-import ./group { Account, Kind }
+import ./group { Account, Group, Kind }
 import ./money { Money, negated, plus, total }
 
 // The accounts that only exist in the group's books. No company can post to one.
@@ -25,8 +25,17 @@ pub table GroupAccount | kind: Kind {
 pub type Heading = account(Text) | group(GroupAccount)
 
 pub fn Heading.kind(self, directory: Directory) -> Kind {
+  claim if succeeds { @kind_in(directory.group) == result }
+
   match self {
     :account(code) => directory.kind_of(code)
+    :group(account) => account.kind
+  }
+}
+
+pub spec fn Heading.kind_in(self, group: Group) -> Kind? {
+  match self {
+    :account(code) => group.kind_of(code)
     :group(account) => account.kind
   }
 }
@@ -50,8 +59,11 @@ pub data Entry { purpose: Purpose, memo: Text, lines: List<Line> }
 pub fn balanced(take lines: List<Line>, company: Str, account: GroupAccount) -> List<Line> {
   claim if succeeds { result.sum(line => line.amount) == 0 }
   claim if succeeds {
-    posted_to(:group(account), result)
-      == posted_to(:group(account), old lines) - (old lines).sum(line => line.amount)
+    every heading: Heading {
+      posted_to(heading, result)
+        == posted_to(heading, old lines)
+          - if heading == :group(account) { (old lines).sum(line => line.amount) } else { 0 }
+    }
   }
 
   amount = negated(total(lines, line => line.amount))
@@ -72,21 +84,36 @@ pub spec fn posted_by(entries: [Entry], heading: Heading) -> Money {
   entries.sum(entry => posted_to(heading, entry.lines))
 }
 
+pub spec fn has_each_account_once(figures: [Figure], chart: [Account], group: Group) -> Bool {
+  chart.all(account => figures.any(figure => figure.heading == :account(account.code)))
+    and (every account: GroupAccount { figures.any(figure => figure.heading == :group(account)) })
+    and figures.all(figure => figure.heading.kind_in(group) == figure.kind)
+    and are_distinct(figures)
+}
+
+spec fn are_distinct(figures: [Figure]) -> Bool {
+  every at, figure in figures {
+    every earlier in 0..at { figures[earlier].heading != figure.heading }
+  }
+}
+
 // Adds the entries up, with a figure for each account in the chart, and then for each of the
 // group's.
 pub fn figures_of(entries: [Entry], chart: [Account], directory: Directory) -> List<Figure> {
   claim if succeeds { result.sum(figure => figure.amount) == 0 }
   claim if succeeds {
-    every figure in result {
-      figure.amount == entries.sum(entry => posted_to(figure.heading, entry.lines))
-    }
+    every figure in result { figure.amount == posted_by(entries, figure.heading) }
   }
+
+  claim if succeeds { has_each_account_once(result, chart, directory.group) }
 
   var totals = Map<Heading, Money>()
   for account in chart { totals[:account(account.code)] = 0 }
   for account in GroupAccount.all { totals[:group(account)] = 0 }
   for at, entry in entries {
     invariant totals.values().sum() == 0
+    invariant every account in chart { totals.has(:account(account.code)) }
+    invariant every account: GroupAccount { totals.has(:group(account)) }
     invariant every heading: Heading {
       (totals.get(heading) else 0) == entries[..at].sum(done => posted_to(heading, done.lines))
     }
@@ -94,7 +121,32 @@ pub fn figures_of(entries: [Entry], chart: [Account], directory: Directory) -> L
     post(entry.lines, edit totals)
   }
 
-  totals.map((heading, amount) => Figure { heading, kind: heading.kind(directory), amount })
+  as_figures(totals, directory)
+}
+
+fn as_figures(totals: Map<Heading, Money>, directory: Directory) -> List<Figure> {
+  claim if succeeds { result.sum(figure => figure.amount) == totals.values().sum() }
+  claim if succeeds {
+    every figure in result {
+      totals.get(figure.heading) == figure.amount
+        and figure.heading.kind_in(directory.group) == figure.kind
+    }
+  }
+
+  claim if succeeds {
+    every heading, _ in totals { result.any(figure => figure.heading == heading) }
+  }
+
+  claim if succeeds { are_distinct(result) }
+
+  sums = totals.entry_list()
+  figures =
+    sums.map(sum => Figure { heading: sum.key, kind: sum.key.kind(directory), amount: sum.value })
+  prove every at, sum in sums {
+    figures[at].heading == sum.key and figures[at].amount == sum.value
+  }
+
+  figures
 }
 
 fn post(lines: [Line], edit totals: Map<Heading, Money>) {
@@ -107,6 +159,8 @@ fn post(lines: [Line], edit totals: Map<Heading, Money>) {
       (totals.get(heading) else 0) == ((old totals).get(heading) else 0) + posted_to(heading, lines)
     }
   }
+
+  claim every heading, _ in old totals { totals.has(heading) }
 
   for line in lines { add_to(edit totals, line.heading, line.amount) }
 }

@@ -3,7 +3,8 @@
 // their part of what it owns.
 
 import ./directory { Directory }
-import ./journal { Entry, Heading, Line, add_to }
+import ./group { Group }
+import ./journal { Entry, Heading, Line, add_to, posted_by, posted_to }
 import ./money { Money, Percent, minus, negated, plus }
 import ./structure { Subsidiary }
 
@@ -21,20 +22,60 @@ pub data Sharing { entries: List<Entry>, outside: List<OutsideShare> }
 // What belongs to a company's owners, as debits and credits. `result` is its income and expenses.
 type Worth { equity: Map<Heading, Money> = Map(), result: Money = 0 }
 
+spec fn is_all_equity(lines: [Line], group: Group) -> Bool {
+  lines.all(line => line.heading.kind_in(group) == :equity)
+}
+
+proof fn only_equity_moves(entries: [Entry], heading: Heading, group: Group) {
+  require every entry in entries { is_all_equity(entry.lines, group) }
+
+  claim heading.kind_in(group) == :equity or posted_by(entries, heading) == 0
+
+  prove every entry in entries {
+    heading.kind_in(group) == :equity or posted_to(heading, entry.lines) == 0
+  }
+}
+
+spec fn can_be_shared(amounts: Map<Heading, Money>, group: Group) -> Bool {
+  every heading, _ in amounts { heading.kind_in(group) == :equity }
+}
+
+spec fn can_all_be_shared(worths: Map<Text, Worth>, group: Group) -> Bool {
+  every _, worth in worths { can_be_shared(worth.equity, group) }
+}
+
 pub fn share_out(subsidiaries: [Subsidiary], so_far: [Entry], directory: Directory) -> Sharing {
+  spec group = directory.group
+  claim if succeeds {
+    every heading: Heading {
+      heading.kind_in(group) == :equity or posted_by(result.entries, heading) == 0
+    }
+  }
+
   var worths = worths_in(so_far, directory)
   var sharing = Sharing { entries: [], outside: [] }
   for subsidiary in subsidiaries {
+    invariant can_all_be_shared(worths, group)
+    invariant every entry in sharing.entries { is_all_equity(entry.lines, group) }
+
     worth = worths.swap_remove(subsidiary.name) else Worth {}
-    (entry, outside) = pass_up(subsidiary, worth, edit worths)
+    (entry, outside) = pass_up(subsidiary, worth, edit worths, directory.group)
     if not entry.lines.is_empty() { sharing.entries.push(entry) }
     if outside.percent > 0 { sharing.outside.push(outside) }
+  }
+
+  prove every heading: Heading {
+    heading.kind_in(group) == :equity or posted_by(sharing.entries, heading) == 0
+  } by {
+    only_equity_moves(sharing.entries, heading, group)
   }
 
   sharing
 }
 
 fn worths_in(entries: [Entry], directory: Directory) -> Map<Text, Worth> {
+  claim if succeeds { can_all_be_shared(result, directory.group) }
+
   var worths = Map<Text, Worth>()
   for entry in entries {
     // Canceling a sale against its purchase doesn't move the money back, so each company's owners
@@ -58,11 +99,19 @@ fn pass_up(
   subsidiary: Subsidiary,
   worth: Worth,
   edit worths: Map<Text, Worth>,
+  group: ProofOnly<Group>,
 ) -> (Entry, OutsideShare) {
+  proved require can_be_shared(worth.equity, group) and can_all_be_shared(worths, group)
+
+  claim if succeeds {
+    is_all_equity(result.0.lines, group) and can_all_be_shared(worths, group)
+  }
+
   company = subsidiary.name
   var lines = List<Line>(), reserves = Map<Heading, Money>(), outside_equity: Money = 0
   for heading, amount in worth.equity {
     invariant lines.sum(line => line.amount) + reserves.values().sum() == 0
+    invariant is_all_equity(lines, group) and can_be_shared(reserves, group)
 
     lines.push(Line { company, heading, amount: negated(amount) })
     add_to(edit reserves, heading_for_owner(heading), amount)
@@ -73,12 +122,14 @@ fn pass_up(
         + outside_equity
         + _rest.entry_list().sum(each => each.value)
       == 0
+    invariant is_all_equity(lines, group) and can_all_be_shared(worths, group)
 
     parts = divide(amount, subsidiary)
     outside_equity = plus(outside_equity, parts.outside)
     spec before = lines.sum(line => line.amount)
     for at, part in parts.held {
       invariant lines.sum(line => line.amount) == before + parts.held[..at].sum(each => each.amount)
+      invariant is_all_equity(lines, group) and can_all_be_shared(worths, group)
 
       lines.push(Line { company: part.owner, heading, amount: part.amount })
       add_to(edit worths.get_or_insert(part.owner, Worth {}).equity, heading, part.amount)
@@ -88,6 +139,8 @@ fn pass_up(
   // Income and expenses stay in the figures in full, so only the outside owners' part needs a line.
   result = divide(worth.result, subsidiary)
   for part in result.held {
+    invariant can_all_be_shared(worths, group)
+
     edit owner = worths.get_or_insert(part.owner, Worth {})
     owner.result = plus(owner.result, part.amount)
   }

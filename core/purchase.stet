@@ -1,35 +1,63 @@
 // Cancels each investment within the group against the equity that it bought. The rest is goodwill.
 
-import ./books { Translated }
+import ./books { Booked, Translated, as_ledger, booked_to, reversals_cancel }
 import ./directory { Directory }
 import ./group { Holding }
-import ./journal { Entry, GroupAccount, Line, balanced }
+import ./journal { Entry, GroupAccount, Heading, Line, balanced, posted_by, posted_to }
 import ./money { Money, converted, minus, percent_of, reconverted, total }
 import ./refusal { refuse }
 import ./structure { Subsidiary }
+
+spec fn is_investment(line: Booked) -> Bool { line.source.dealing?.kind == :investment }
+
+// Where the cost of an investment goes.
+pub spec fn takes_cost(heading: Heading) -> Bool {
+  heading is :group(:goodwill | :bargain_purchases | :group_reserves | :translation_reserve)
+}
+
+pub spec fn invested_in(heading: Heading, ledger: [Booked]) -> Money {
+  ledger.sum(line => if is_investment(line) { line.under(heading) } else { 0 })
+}
+
+spec fn left_in(heading: Heading, investments: Map<(Text, Text), List<Translated>>) -> Money {
+  investments.entry_list().sum(each => booked_to(heading, each.value))
+}
 
 pub fn purchases(
   subsidiaries: [Subsidiary],
   balances: [Translated],
   directory: Directory,
 ) -> List<Entry> {
+  claim if succeeds {
+    every heading: Heading {
+      takes_cost(heading)
+        or posted_by(result, heading) == -invested_in(heading, as_ledger(balances))
+    }
+  }
+
   var investments = Map<(Text, Text), List<Translated>>()
-  for balance in balances {
+  for at, balance in balances {
+    invariant every heading: Heading {
+      left_in(heading, investments) == invested_in(heading, as_ledger(balances[..at]))
+    }
+
     if balance.source.dealing is some(dealing) and dealing.kind == :investment {
       investments.get_or_insert((balance.company, dealing.partner), []).push(balance)
     }
   }
 
   var entries = List<Entry>()
-  for subsidiary in subsidiaries {
-    for holding in subsidiary.holdings {
-      // Taking the cost as zero would leave the investment in the figures, and make up a gain.
-      paid = investments.swap_remove((holding.owner, holding.company)) else refuse(
-        :bad_ownership,
-        "{holding.owner}'s books have no investment in {holding.company}",
-      )
-      entries.push(purchase(holding, paid, directory))
+  for holding in subsidiaries.flat_map(subsidiary => subsidiary.holdings) {
+    invariant every heading: Heading {
+      takes_cost(heading)
+        or posted_by(entries, heading)
+          == left_in(heading, investments) - invested_in(heading, as_ledger(balances))
     }
+
+    // Taking the cost as zero would leave the investment in the figures, and make up a gain.
+    paid = investments.swap_remove((holding.owner, holding.company))
+      else refuse(:bad_ownership, "{holding.owner}'s books have no investment in {holding.company}")
+    entries.push(purchase(holding, paid, directory))
   }
 
   for (owner, company), _ in investments {
@@ -43,6 +71,12 @@ pub fn purchases(
 }
 
 fn purchase(holding: Holding, paid: [Translated], directory: Directory) -> Entry {
+  claim if succeeds {
+    every heading: Heading {
+      takes_cost(heading) or posted_to(heading, result.lines) == -booked_to(heading, paid)
+    }
+  }
+
   memo = "{holding.owner}'s purchase of shares in {holding.company}"
   rates = directory.rates_of(holding.company)
   rate = rates.historical(holding.rate, memo)
@@ -56,7 +90,9 @@ fn purchase(holding: Holding, paid: [Translated], directory: Directory) -> Entry
     (GroupAccount.bargain_purchases, excess)
   }
 
-  lines = paid.map(balance => balance.reversal()) + [
+  reversals = paid.map(balance => balance.reversal())
+  proof reversals_cancel(reversals, paid)
+  lines = reversals + [
     Line { company: holding.owner, heading: :group(:group_reserves), amount: bought },
     Line { company: holding.owner, heading: :group(account), amount },
   ]
