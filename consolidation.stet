@@ -6,15 +6,15 @@ import ./core/books {
   Booked, Translated, as_ledger, booked_by, books_entry, is_books_of, ledger_of, translate,
 }
 import ./core/dealings {
-  Deal, Difference, Record, are_records_of, dealt_in, differences, eliminations, is_accurate,
-  is_disputed, records_in, sides_of,
+  Deal, Difference, Record, are_records_of, canceled_to, dealt_in, differences, eliminations,
+  is_accurate, is_disputed, is_for_differences, records_in, sides_of, unmatched_in,
 }
 import ./core/directory { Directory }
 import ./core/group { Company, Group }
 import ./core/journal { Entry, Figure, Heading, figures_of, has_each_account_once, posted_by }
 import ./core/money { Money, Percent, Rate, minus, negated, total }
 import ./core/owners { OutsideShare, share_out }
-import ./core/purchase { invested_in, purchases }
+import ./core/purchase { invested_in, purchases, takes_cost }
 import ./core/refusal { Refusal }
 import ./core/stock { check_purchases, deferrals, deferred_to, is_deferred }
 import ./core/structure { Subsidiary, subsidiaries }
@@ -67,6 +67,15 @@ export fn consolidate(group: Group) -> Report fails Refusal {
 
   claim if succeeds {
     every listed in result.differences { is_accurate(listed, sides_of(listed.deal, ledger)) }
+  }
+
+  // No later step absorbs a difference: the unmatched figures are the totals of those listed.
+  claim if succeeds {
+    every figure in result.figures {
+      if is_for_differences(figure.heading) {
+        figure.amount == unmatched_in(figure.heading, result.differences)
+      }
+    }
   }
 
   // Each sale's profit on the units that are still in the group is taken out of stock and profit.
@@ -132,6 +141,15 @@ fn adjust(
         as_ledger(balances).sum(line => line.under(heading)) + posted_by(result, heading)
           == with_outsiders(heading, as_ledger(balances))
             + group.sales.sum(sale => deferred_to(heading, sale, group))
+      }
+    }
+  }
+
+  claim if succeeds {
+    every heading: Heading {
+      if heading is :group(_) and not takes_cost(heading) {
+        as_ledger(balances).sum(line => line.under(heading)) + posted_by(result, heading)
+          == canceled_to(heading, records)
       }
     }
   }

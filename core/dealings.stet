@@ -32,6 +32,7 @@ pub data Difference {
 
 // One company's record of a deal.
 pub data Record { deal: Deal, balance: Translated }
+  where balance.company == deal.payee or balance.company == deal.payer
 
 // The debits and credits that one company has for a deal, in its own currency and in the group's.
 pub spec data Side { local: Money, translated: Money }
@@ -150,14 +151,22 @@ pub fn eliminations(records: [Record]) -> List<Entry> {
   }
 
   by_deal = records.group_by(record => record.deal)
-  prove every heading: Heading {
+  proof deals_add_up(records, by_deal)
+  by_deal.map((deal, of_deal) => elimination(deal, of_deal))
+}
+
+proof fn deals_add_up(records: [Record], by_deal: Map<Deal, List<Record>>) {
+  require every record in records { by_deal.has(record.deal) }
+  require every deal, of_deal in by_deal {
+    identical(of_deal, records.filter(record => record.deal == deal))
+  }
+
+  claim every heading: Heading {
     by_deal.entry_list().sum(each => canceled_to(heading, each.value))
       == canceled_to(heading, records)
   } by {
     sum_by_groups(records, record => record.deal, by_deal, record => record.moved_to(heading).units)
   }
-
-  by_deal.map((deal, of_deal) => elimination(deal, of_deal))
 }
 
 fn elimination(deal: Deal, records: [Record]) -> Entry {
@@ -200,6 +209,16 @@ proof fn one_deal_moves_together(deal: Deal, records: [Record]) {
       }
   }
 
+  spec sides = sides_in(deal, records)
+  claim every account: GroupAccount {
+    canceled_to(:group(account), records)
+      == if account == deal.kind.unmatched {
+        sides.payee.translated + sides.payer.translated
+      } else {
+        0
+      }
+  }
+
   if not records.is_empty() { one_deal_moves_together(deal, records[..records.size - 1]) }
 }
 
@@ -231,6 +250,25 @@ pub spec fn is_disputed(deal: Deal, sides: Sides, group: Group) -> Bool {
       and sides.payee.local + sides.payer.local != 0)
 }
 
+// What these differences leave in an account. A debt is a debit for its payee, and income is a
+// credit.
+pub spec fn unmatched_in(heading: Heading, listed: [Difference]) -> Money {
+  listed.sum(difference => difference.left_in(heading))
+}
+
+spec fn Difference.left_in(self, heading: Heading) -> Money {
+  match @deal.kind {
+    :debt if heading == :group(:unmatched_debts) => @amount
+    :goods | :service if heading == :group(:unmatched_trade) => -@amount
+    :dividend if heading == :group(:unmatched_dividends) => -@amount
+    else => 0
+  }
+}
+
+pub spec fn is_for_differences(heading: Heading) -> Bool {
+  heading is :group(:unmatched_debts | :unmatched_trade | :unmatched_dividends)
+}
+
 pub fn differences(records: [Record], directory: Directory) -> List<Difference> {
   spec group = directory.group
   claim if succeeds {
@@ -251,9 +289,26 @@ pub fn differences(records: [Record], directory: Directory) -> List<Difference> 
     }
   }
 
+  claim if succeeds {
+    every heading: Heading {
+      if is_for_differences(heading) {
+        unmatched_in(heading, result) == canceled_to(heading, records)
+      }
+    }
+  }
+
   var found = List<Difference>()
   by_deal = records.group_by(record => record.deal)
+  proof deals_add_up(records, by_deal)
   for deal, of_deal in by_deal {
+    invariant every heading: Heading {
+      if is_for_differences(heading) {
+        unmatched_in(heading, found)
+            + _rest.entry_list().sum(each => canceled_to(heading, each.value))
+          == canceled_to(heading, records)
+      }
+    }
+
     invariant every listed in found {
       is_accurate(listed, sides_in(listed.deal, records))
         and is_disputed(listed.deal, sides_in(listed.deal, records), group)
@@ -268,6 +323,7 @@ pub fn differences(records: [Record], directory: Directory) -> List<Difference> 
     }
 
     proof only_its_records_count(records, of_deal, deal)
+    proof one_deal_moves_together(deal, of_deal)
     if compare(deal, of_deal, directory) is some(difference) { found.push(difference) }
   }
 
