@@ -11,9 +11,11 @@ import ./core/dealings {
 }
 import ./core/directory { Directory }
 import ./core/group { Company, Group }
-import ./core/journal { Entry, Figure, Heading, figures_of, has_each_account_once, posted_by }
+import ./core/journal {
+  Entry, Figure, Heading, come_before_sharing, figures_of, has_each_account_once, posted_by,
+}
 import ./core/money { Money, Percent, Rate, minus, negated, total }
-import ./core/owners { OutsideShare, share_out }
+import ./core/owners { OutsideShare, share_out, shared_to }
 import ./core/purchase { invested_in, purchases, takes_cost }
 import ./core/refusal { Refusal }
 import ./core/stock { check_purchases, deferrals, deferred_to, is_deferred }
@@ -95,6 +97,30 @@ export fn consolidate(group: Group) -> Report fails Refusal {
     }
   }
 
+  // The profit is the income less the expenses, and all of it goes to the parent's or outside
+  // owners.
+  claim if succeeds {
+    result.profit
+      == -result.figures.sum(figure => if figure.kind == :income or figure.kind == :expense {
+        figure.amount
+      } else {
+        0
+      })
+  }
+
+  claim if succeeds {
+    result.parent_profit + result.outside.sum(share => share.profit) == result.profit
+  }
+
+  // The outside owners' two figures are the totals of the shares that are listed.
+  claim if succeeds {
+    every figure in result.figures {
+      if figure.heading.is_for_outside_owners() {
+        figure.amount == shared_to(figure.heading, result.outside)
+      }
+    }
+  }
+
   directory = Directory(group)
   (books, balances) = translate_all(group.companies, directory)
   records = records_in(balances)
@@ -131,6 +157,7 @@ fn adjust(
 ) -> List<Entry> {
   proved require identical(group, directory.group) and are_records_of(records, as_ledger(balances))
 
+  claim if succeeds { come_before_sharing(result) }
   claim if succeeds {
     every sale in group.sales { is_deferred(sale, result, group) }
   }

@@ -4,7 +4,9 @@
 import ./books { Booked, Translated, as_ledger, booked_to, reversals_cancel }
 import ./directory { Directory }
 import ./group { DealingKind, Group }
-import ./journal { Entry, GroupAccount, Heading, Line, Purpose, balanced, posted_by, posted_to }
+import ./journal {
+  Entry, GroupAccount, Heading, Line, Purpose, balanced, come_before_sharing, posted_by, posted_to,
+}
 import ./money { Money, minus, negated, total }
 
 // The kinds of dealing that both companies keep a record of.
@@ -133,6 +135,8 @@ fn deal_of(balance: Translated) -> Deal? {
 // Each record is moved from its own account to the one for differences, where it meets the other
 // side's.
 pub spec fn canceled_to(heading: Heading, records: [Record]) -> Money {
+  claim if heading is :group(_) and not is_for_differences(heading) { result == 0 }
+
   records.sum(record => record.moved_to(heading))
 }
 
@@ -146,6 +150,7 @@ spec fn Record.moved_to(self, heading: Heading) -> Money {
 
 // Returns an entry for each deal, which reverses both companies' records of it.
 pub fn eliminations(records: [Record]) -> List<Entry> {
+  claim if succeeds { come_before_sharing(result) }
   claim if succeeds {
     every heading: Heading { posted_by(result, heading) == canceled_to(heading, records) }
   }
@@ -171,6 +176,8 @@ proof fn deals_add_up(records: [Record], by_deal: Map<Deal, List<Record>>) {
 
 fn elimination(deal: Deal, records: [Record]) -> Entry {
   proved require records.all(record => record.deal == deal)
+
+  claim if succeeds { result.purpose == deal.kind.purpose }
 
   // All that the two sides leave over goes to the account for differences.
   claim if succeeds {

@@ -33,6 +33,10 @@ pub fn Heading.kind(self, directory: Directory) -> Kind {
   }
 }
 
+pub fn Heading.is_for_outside_owners(self) -> Bool {
+  self is :group(:outside_equity | :outside_profit)
+}
+
 pub spec fn Heading.kind_in(self, group: Group) -> Kind? {
   match self {
     :account(code) => group.kind_of(code)
@@ -54,6 +58,11 @@ pub type Purpose =
 
 pub data Entry { purpose: Purpose, memo: Text, lines: List<Line> }
   where lines.sum(line => line.amount) == 0
+    and (purpose == :owners or lines.all(line => not line.heading.is_for_outside_owners()))
+
+pub spec fn come_before_sharing(entries: [Entry]) -> Bool {
+  entries.all(entry => entry.purpose != :owners)
+}
 
 // Adds the line that makes `lines` balance, if they need one.
 pub fn balanced(take lines: List<Line>, company: Str, account: GroupAccount) -> List<Line> {
@@ -64,6 +73,10 @@ pub fn balanced(take lines: List<Line>, company: Str, account: GroupAccount) -> 
         == posted_to(heading, old lines)
           - if heading == :group(account) { (old lines).sum(line => line.amount) } else { 0 }
     }
+  }
+
+  claim if succeeds {
+    every line in result { line.heading == :group(account) or (old lines).has(line) }
   }
 
   amount = negated(total(lines, line => line.amount))

@@ -3,7 +3,9 @@
 import ./books { Booked, Translated, as_ledger, booked_to, reversals_cancel }
 import ./directory { Directory }
 import ./group { Holding }
-import ./journal { Entry, GroupAccount, Heading, Line, balanced, posted_by, posted_to }
+import ./journal {
+  Entry, GroupAccount, Heading, Line, balanced, come_before_sharing, posted_by, posted_to,
+}
 import ./money { Money, converted, minus, percent_of, reconverted, total }
 import ./refusal { refuse }
 import ./structure { Subsidiary }
@@ -28,6 +30,7 @@ pub fn purchases(
   balances: [Translated],
   directory: Directory,
 ) -> List<Entry> {
+  claim if succeeds { come_before_sharing(result) }
   claim if succeeds {
     every heading: Heading {
       takes_cost(heading)
@@ -71,6 +74,7 @@ pub fn purchases(
 }
 
 fn purchase(holding: Holding, paid: [Translated], directory: Directory) -> Entry {
+  claim if succeeds { result.purpose == :purchase }
   claim if succeeds {
     every heading: Heading {
       takes_cost(heading) or posted_to(heading, result.lines) == -booked_to(heading, paid)

@@ -4,7 +4,7 @@ import ./dealings { Difference, Record }
 import ./directory { Directory }
 import ./goods { Day, Whereabouts, are_whereabouts_of, trace_goods, units_outside }
 import ./group { Group, Sale }
-import ./journal { Entry, Heading, Line, posted_by, posted_to }
+import ./journal { Entry, Heading, Line, come_before_sharing, posted_by, posted_to }
 import ./money { Money, Rate, at_rate, converted, minus, negated, plus }
 import ./refusal { refuse }
 
@@ -66,6 +66,7 @@ pub fn deferrals(sales: [Sale], records: [Record], directory: Directory) -> List
   proved require identical(sales, directory.group.sales)
 
   spec group = directory.group
+  claim if succeeds { come_before_sharing(result) }
   claim if succeeds {
     every sale in sales { is_deferred(sale, result, group) }
   }
