@@ -15,7 +15,7 @@ import ./core/journal {
   Entry, Figure, Heading, come_before_sharing, figures_of, has_each_account_once, posted_by,
 }
 import ./core/money { Money, Percent, Rate, minus, negated, total }
-import ./core/owners { OutsideShare, share_out, shared_to }
+import ./core/owners { OutsideShare, Schedule, share_out, shared_to }
 import ./core/purchase { invested_in, purchases, takes_cost }
 import ./core/refusal { Refusal }
 import ./core/stock { check_purchases, deferrals, deferred_to, is_deferred }
@@ -121,6 +121,13 @@ export fn consolidate(group: Group) -> Report fails Refusal {
     }
   }
 
+  // Each company's outside owners get their percentage of its profit, through any number of tiers.
+  claim if succeeds {
+    any schedule: Schedule {
+      schedule.explains(result.outside, result.books + result.adjustments, group)
+    }
+  }
+
   directory = Directory(group)
   (books, balances) = translate_all(group.companies, directory)
   records = records_in(balances)
@@ -130,6 +137,7 @@ export fn consolidate(group: Group) -> Report fails Refusal {
   check_purchases(group.sales, disputed, directory)
   sharing = share_out(owned, books + adjustments, directory)
   adjustments += sharing.entries
+  prove sharing.schedule.explains(sharing.outside, books + adjustments, group)
 
   figures = figures_of(books + adjustments, group.accounts, directory)
   profit = profit_in(figures)

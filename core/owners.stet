@@ -6,7 +6,8 @@ import ./directory { Directory }
 import ./group { Group }
 import ./journal { Entry, Heading, Line, add_to, come_before_sharing, posted_by, posted_to }
 import ./money { Money, Percent, minus, negated, plus }
-import ./structure { Subsidiary }
+import ./parts { Part, Parts, divide, is_fair }
+import ./structure { Subsidiary, are_subsidiaries_of, is_bottom_up }
 
 // What belongs to a company's outside owners. A gain is positive here.
 pub data OutsideShare {
@@ -17,7 +18,77 @@ pub data OutsideShare {
   equity: Money,
 }
 
-pub data Sharing { entries: List<Entry>, outside: List<OutsideShare> }
+pub data Sharing {
+  entries: List<Entry>,
+  outside: List<OutsideShare>,
+  schedule: ProofOnly<Schedule>,
+}
+
+// How each subsidiary's result was divided among its owners. A report only shows the outside
+// owners' parts, so its claim is that there's such a schedule behind them.
+pub spec data Schedule { divisions: List<Division> }
+pub spec data Division { subsidiary: Subsidiary, amount: Money, parts: Parts }
+
+// Each subsidiary divides its own result, together with its parts of those of the companies that it
+// holds, and the shares are what that leaves to outside owners.
+pub spec fn Schedule.explains(
+  self,
+  shares: [OutsideShare],
+  entries: [Entry],
+  group: Group,
+) -> Bool {
+  are_subsidiaries_of(@divisions.map(each => each.subsidiary), group)
+    and are_complete(@divisions, entries, group)
+    and are_listed(@divisions, shares)
+}
+
+spec fn are_complete(divisions: [Division], entries: [Entry], group: Group) -> Bool {
+  every each in divisions {
+    is_fair(each.parts, each.amount, each.subsidiary)
+      and each.amount
+        == own_result(each.subsidiary.name, entries, group)
+          + received_by(each.subsidiary.name, divisions)
+  }
+}
+
+spec fn are_listed(divisions: [Division], shares: [OutsideShare]) -> Bool {
+  partly_held = divisions.filter(each => each.subsidiary.outside > 0)
+  shares.size == partly_held.size and every at, share in shares { share.is_from(partly_held[at]) }
+}
+
+spec fn OutsideShare.is_from(self, division: Division) -> Bool {
+  @company == division.subsidiary.name
+    and @percent == division.subsidiary.outside
+    and @profit == -division.parts.outside
+}
+
+// A company's lines of income and expenses, before its trade within the group is canceled.
+spec fn own_result(company: Str, entries: [Entry], group: Group) -> Money {
+  entries.sum(entry => if entry.purpose is :trade | :owners {
+    0
+  } else {
+    result_in(entry.lines, company, group)
+  })
+}
+
+spec fn result_in(lines: [Line], company: Str, group: Group) -> Money {
+  lines.sum(line => {
+    kind = line.heading.kind_in(group)
+    if line.company == company and (kind == :income or kind == :expense) { line.amount } else { 0 }
+  })
+}
+
+spec fn received_by(owner: Str, divisions: [Division]) -> Money {
+  divisions.sum(each => part_for(owner, each.parts.held))
+}
+
+spec fn part_for(owner: Str, parts: [Part]) -> Money {
+  parts.sum(part => if part.owner == owner { part.amount } else { 0 })
+}
+
+spec fn result_of(company: Str, worths: Map<Text, Worth>) -> Money {
+  worths.get(company)?.result else 0
+}
 
 // What belongs to a company's owners, as debits and credits. `result` is its income and expenses.
 type Worth { equity: Map<Heading, Money> = Map(), result: Money = 0 }
@@ -71,6 +142,7 @@ spec fn Sharing.is_posted(self) -> Bool {
 
 pub fn share_out(subsidiaries: [Subsidiary], so_far: [Entry], directory: Directory) -> Sharing {
   proved require come_before_sharing(so_far)
+  proved require are_subsidiaries_of(subsidiaries, directory.group) and is_bottom_up(subsidiaries)
 
   spec group = directory.group
   claim if succeeds {
@@ -80,16 +152,37 @@ pub fn share_out(subsidiaries: [Subsidiary], so_far: [Entry], directory: Directo
   }
 
   claim if succeeds { result.is_posted() }
+  claim if succeeds {
+    result.schedule.explains(result.outside, so_far + result.entries, group)
+  }
 
   var worths = worths_in(so_far, directory)
-  var sharing = Sharing { entries: [], outside: [] }
-  for subsidiary in subsidiaries {
+  var sharing = Sharing {
+    entries: [],
+    outside: [],
+    schedule: proof_only(Schedule { divisions: [] }),
+  }
+
+  spec var divisions: List<Division> = []
+  for at, subsidiary in subsidiaries {
+    invariant identical(divisions.map(each => each.subsidiary), subsidiaries[..at])
+    invariant are_complete(divisions, so_far, group)
+    invariant are_listed(divisions, sharing.outside)
+    invariant every later in at..subsidiaries.size {
+      is_up_to_date(subsidiaries[later].name, worths, divisions, so_far, group)
+    }
+
+    invariant sharing.entries.all(entry => entry.purpose == :owners)
     invariant can_all_be_shared(worths, group)
     invariant sharing.is_posted()
     invariant every entry in sharing.entries { is_all_equity(entry.lines, group) }
 
     worth = worths.swap_remove(subsidiary.name) else Worth {}
-    (entry, outside) = pass_up(subsidiary, worth, edit worths, directory.group)
+    parts = divide(worth.result, subsidiary)
+    spec division = Division { subsidiary, amount: worth.result, parts }
+    proof one_more_division(divisions, division, so_far, group)
+    spec divisions = divisions + [division]
+    (entry, outside) = pass_up(subsidiary, worth.equity, parts, edit worths, directory.group)
     if not entry.lines.is_empty() { sharing.entries.push(entry) }
     if outside.percent > 0 { sharing.outside.push(outside) }
   }
@@ -100,20 +193,71 @@ pub fn share_out(subsidiaries: [Subsidiary], so_far: [Entry], directory: Directo
     only_equity_moves(sharing.entries, heading, group)
   }
 
+  proof sharing_earns_nothing(so_far, sharing.entries, group)
+  sharing.schedule = proof_only(Schedule { divisions })
   sharing
+}
+
+spec fn is_up_to_date(
+  company: Str,
+  worths: Map<Text, Worth>,
+  divisions: [Division],
+  entries: [Entry],
+  group: Group,
+) -> Bool {
+  result_of(company, worths)
+    == own_result(company, entries, group) + received_by(company, divisions)
+}
+
+proof fn sharing_earns_nothing(so_far: [Entry], shared: [Entry], group: Group) {
+  require shared.all(entry => entry.purpose == :owners)
+
+  claim every company: Text {
+    own_result(company, so_far + shared, group) == own_result(company, so_far, group)
+  }
+}
+
+// A division gives nothing to the companies that have been divided already, so theirs still hold.
+proof fn one_more_division(divisions: [Division], next: Division, entries: [Entry], group: Group) {
+  spec name = next.subsidiary.name
+
+  require are_complete(divisions, entries, group), is_fair(next.parts, next.amount, next.subsidiary)
+  require next.amount == own_result(name, entries, group) + received_by(name, divisions)
+  require every each in divisions + [next] {
+    next.subsidiary.holdings.all(holding => holding.owner != each.subsidiary.name)
+  }
+
+  claim are_complete(divisions + [next], entries, group)
+
+  prove every each in divisions + [next] { part_for(each.subsidiary.name, next.parts.held) == 0 }
 }
 
 fn worths_in(entries: [Entry], directory: Directory) -> Map<Text, Worth> {
   proved require come_before_sharing(entries)
 
   claim if succeeds { can_all_be_shared(result, directory.group) }
+  claim if succeeds {
+    every company: Text {
+      result_of(company, result) == own_result(company, entries, directory.group)
+    }
+  }
 
   var worths = Map<Text, Worth>()
-  for entry in entries {
+  for done, entry in entries {
+    invariant every company: Text {
+      result_of(company, worths) == own_result(company, entries[..done], directory.group)
+    }
+
     // Canceling a sale against its purchase doesn't move the money back, so each company's owners
     // keep what it earned or spent.
     if entry.purpose == :trade { continue }
-    for line in entry.lines {
+    for at, line in entry.lines {
+      invariant every company: Text {
+        result_of(company, worths)
+          == own_result(company, entries[..done], directory.group)
+            + result_in(entry.lines[..at], company, directory.group)
+      }
+
       edit worth = worths.get_or_insert(line.company, Worth {})
       match line.heading.kind(directory) {
         :equity => add_to(edit worth.equity, line.heading, line.amount)
@@ -129,11 +273,13 @@ fn worths_in(entries: [Entry], directory: Directory) -> Map<Text, Worth> {
 // Closes the subsidiary's equity, and adds the group's part of it to its owners' worths.
 fn pass_up(
   subsidiary: Subsidiary,
-  worth: Worth,
+  own_equity: Map<Heading, Money>,
+  parts: Parts,
   edit worths: Map<Text, Worth>,
   group: ProofOnly<Group>,
 ) -> (Entry, OutsideShare) {
-  proved require can_be_shared(worth.equity, group) and can_all_be_shared(worths, group)
+  proved require can_be_shared(own_equity, group) and can_all_be_shared(worths, group)
+  proved require if subsidiary.outside == 0 { parts.outside == 0 }
 
   claim if succeeds {
     is_all_equity(result.0.lines, group) and can_all_be_shared(worths, group)
@@ -148,14 +294,22 @@ fn pass_up(
   }
 
   claim if succeeds and result.1.percent <= 0 { result.1.profit == 0 and result.1.equity == 0 }
+  claim if succeeds {
+    result.0.purpose == :owners and has_passed(parts.held, old worths, worths)
+  }
+
+  claim if succeeds {
+    result.1.company == subsidiary.name
+      and result.1.percent == subsidiary.outside
+      and result.1.profit == -parts.outside
+  }
 
   company = subsidiary.name
-  (closing, outside_equity) = pass_up_equity(subsidiary, worth.equity, edit worths, group)
-  result = divide(worth.result, subsidiary)
-  pass_up_result(result.held, edit worths, group)
+  (closing, outside_equity) = pass_up_equity(subsidiary, own_equity, edit worths, group)
+  pass_up_result(parts.held, edit worths, group)
 
   // Income and expenses stay in the figures in full, so only the outside owners' part needs a line.
-  profit = negated(result.outside)
+  profit = negated(parts.outside)
   equity = minus(profit, outside_equity)
   var lines = closing
   lines.push(Line { company, heading: :group(:outside_profit), amount: profit })
@@ -181,6 +335,7 @@ fn pass_up_equity(
   }
 
   claim if succeeds and subsidiary.outside == 0 { result.1 == 0 }
+  claim if succeeds { has_same_results(old worths, worths) }
 
   company = subsidiary.name
   var lines = List<Line>(), reserves = Map<Heading, Money>(), outside_equity: Money = 0
@@ -198,6 +353,7 @@ fn pass_up_equity(
         + _rest.entry_list().sum(each => each.value)
       == 0
     invariant if subsidiary.outside == 0 { outside_equity == 0 }
+    invariant has_same_results(old worths, worths)
     invariant stays_in_group(lines, group) and can_all_be_shared(worths, group)
 
     parts = divide(amount, subsidiary)
@@ -205,6 +361,7 @@ fn pass_up_equity(
     spec before = lines.sum(line => line.amount)
     for at, part in parts.held {
       invariant lines.sum(line => line.amount) == before + parts.held[..at].sum(each => each.amount)
+      invariant has_same_results(old worths, worths)
       invariant stays_in_group(lines, group) and can_all_be_shared(worths, group)
 
       lines.push(Line { company: part.owner, heading, amount: part.amount })
@@ -215,13 +372,25 @@ fn pass_up_equity(
   (lines, outside_equity)
 }
 
+spec fn has_same_results(before: Map<Text, Worth>, after: Map<Text, Worth>) -> Bool {
+  every company: Text { result_of(company, after) == result_of(company, before) }
+}
+
+spec fn has_passed(parts: [Part], before: Map<Text, Worth>, after: Map<Text, Worth>) -> Bool {
+  every company: Text {
+    result_of(company, after) == result_of(company, before) + part_for(company, parts)
+  }
+}
+
 fn pass_up_result(parts: [Part], edit worths: Map<Text, Worth>, group: ProofOnly<Group>) {
   proved require can_all_be_shared(worths, group)
 
-  claim if succeeds { can_all_be_shared(worths, group) }
+  claim if succeeds {
+    can_all_be_shared(worths, group) and has_passed(parts, old worths, worths)
+  }
 
-  for part in parts {
-    invariant can_all_be_shared(worths, group)
+  for at, part in parts {
+    invariant can_all_be_shared(worths, group) and has_passed(parts[..at], old worths, worths)
 
     edit owner = worths.get_or_insert(part.owner, Worth {})
     owner.result = plus(owner.result, part.amount)
@@ -231,23 +400,4 @@ fn pass_up_result(parts: [Part], edit worths: Map<Text, Worth>, group: ProofOnly
 // Only the parent's capital, reserves and dividends keep their own accounts.
 fn heading_for_owner(heading: Heading) -> Heading {
   if heading is :account(_) { :group(:group_reserves) } else { heading }
-}
-
-data Part { owner: Text, amount: Money }
-data Parts { held: List<Part>, outside: Money }
-
-fn divide(amount: Money, subsidiary: Subsidiary) -> Parts {
-  claim result.held.sum(part => part.amount) + result.outside == amount
-
-  // The outside owners get their percentage to within a cent, and so nothing if there are none.
-  spec whole = Percent(100).units
-  claim -whole < result.outside.units * whole - amount.units * subsidiary.outside.units < whole
-  claim if subsidiary.outside == 0 { result.outside == 0 }
-
-  weights = subsidiary.holdings.map(holding => holding.percent.units) + [subsidiary.outside.units]
-  shares = amount.split_by_weights(weights) else panic("the percentages add up to 100")
-  count = subsidiary.holdings.size
-  held =
-    List.filled_by(count, at => Part { owner: subsidiary.holdings[at].owner, amount: shares[at] })
-  Parts { held, outside: shares[count] }
 }
