@@ -7,7 +7,7 @@ import ./core/books {
 }
 import ./core/dealings {
   Deal, Difference, Record, are_records_of, canceled_to, dealt_in, differences, eliminations,
-  is_accurate, is_disputed, is_for_differences, records_in, sides_of, unmatched_in,
+  goods_sold, is_accurate, is_disputed, is_for_differences, records_in, sides_of, unmatched_in,
 }
 import ./core/directory { Directory }
 import ./core/group { Company, Group }
@@ -18,7 +18,9 @@ import ./core/money { Money, Percent, Rate, minus, negated, total }
 import ./core/owners { OutsideShare, Schedule, share_out, shared_to }
 import ./core/purchase { invested_in, purchases, takes_cost }
 import ./core/refusal { Refusal }
-import ./core/stock { check_purchases, deferrals, deferred_to, is_deferred }
+import ./core/stock {
+  check_prices, check_purchases, deferrals, deferred_to, goods_listed, is_deferred,
+}
 import ./core/structure { Subsidiary, subsidiaries }
 
 pub data Report {
@@ -85,6 +87,13 @@ export fn consolidate(group: Group) -> Report fails Refusal {
     every sale in group.sales { is_deferred(sale, result.adjustments, group) }
   }
 
+  // No sale escapes that by being left off the list, if its seller has marked it.
+  claim if succeeds {
+    every pair: (Text, Text) {
+      goods_listed(pair.0, pair.1, group.sales) == goods_sold(pair.0, pair.1, ledger)
+    }
+  }
+
   // Dealings within the group leave nothing in any asset, liability, income or expense. Each has
   // just the balances with outsiders, and the adjustments for profit in stock.
   claim if succeeds {
@@ -133,6 +142,7 @@ export fn consolidate(group: Group) -> Report fails Refusal {
   records = records_in(balances)
   owned = subsidiaries(group, directory)
   var adjustments = adjust(group, owned, balances, records, directory)
+  check_prices(group.sales, records)
   disputed = differences(records, directory)
   check_purchases(group.sales, disputed, directory)
   sharing = share_out(owned, books + adjustments, directory)
@@ -190,9 +200,7 @@ fn adjust(
   }
 
   proof each_balance_is_of_one_sort(as_ledger(balances))
-  eliminations(records)
-    + deferrals(group.sales, records, directory)
-    + purchases(owned, balances, directory)
+  eliminations(records) + deferrals(group.sales, directory) + purchases(owned, balances, directory)
 }
 
 proof fn each_balance_is_of_one_sort(ledger: [Booked]) {

@@ -95,6 +95,26 @@ spec fn is_deal(line: Booked) -> Bool {
   line.source.dealing is some(mark) and mark.kind != :investment
 }
 
+// What `seller`'s books show as sales of goods to `buyer`, in its own currency.
+pub spec fn goods_sold(seller: Str, buyer: Str, ledger: [Booked]) -> Money {
+  -ledger.sum(line => {
+    is_marked = line.source.dealing is some(mark) and mark.kind == :goods and mark.partner == buyer
+    if is_marked and line.company == seller and line.kind == :income {
+      line.source.amount
+    } else {
+      0
+    }
+  })
+}
+
+pub spec fn goods_recorded(seller: Str, buyer: Str, records: [Record]) -> Money {
+  -records.sum(record => {
+    Record { deal, balance } = record
+    is_theirs = deal.kind == :goods and deal.payee == seller and deal.payer == buyer
+    if is_theirs and balance.kind == :income { balance.source.amount } else { 0 }
+  })
+}
+
 pub spec fn are_records_of(records: [Record], ledger: [Booked]) -> Bool {
   every heading: Heading {
     if heading is :account(_) { canceled_to(heading, records) == -dealt_in(heading, ledger) }
@@ -102,6 +122,10 @@ pub spec fn are_records_of(records: [Record], ledger: [Booked]) -> Bool {
 }
 
 pub fn records_in(balances: [Translated]) -> List<Record> {
+  claim every pair: (Text, Text) {
+    goods_recorded(pair.0, pair.1, result) == goods_sold(pair.0, pair.1, as_ledger(balances))
+  }
+
   claim are_records_of(result, as_ledger(balances))
   claim every deal: Deal {
     sides_in(deal, result) == sides_of(deal, as_ledger(balances))

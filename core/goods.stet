@@ -36,6 +36,16 @@ spec fn resales_of(sale: Sale, sales: [Sale]) -> [Sale] {
   sales.filter(each => each.source == sale.id)
 }
 
+// Selling goods on within the group never makes them count as gone.
+pub proof fn resales_take_nothing_out(steps: Int, sales: [Sale]) {
+  require sales.all(sale => sale.units_gone == 0)
+  decreases steps
+
+  claim every sale in sales { gone_within(steps, sale, sales, :last) == 0 }
+
+  if steps > 0 { resales_take_nothing_out(steps - 1, sales) }
+}
+
 // These are the counts after `steps` resales, and following more would find no others.
 spec fn is_traced(goods: Whereabouts, sale: Sale, sales: [Sale], steps: Int) -> Bool {
   goods.units == sale.units and every more in steps..=sales.size {

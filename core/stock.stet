@@ -1,8 +1,10 @@
 // Takes out the profit on goods that were sold within the group and are still inside it.
 
-import ./dealings { Difference, Record }
+import ./dealings { Difference, Record, goods_recorded }
 import ./directory { Directory }
-import ./goods { Day, Whereabouts, are_whereabouts_of, trace_goods, units_outside }
+import ./goods {
+  Day, Whereabouts, are_whereabouts_of, resales_take_nothing_out, trace_goods, units_outside,
+}
 import ./group { Group, Sale }
 import ./journal { Entry, Heading, Line, come_before_sharing, posted_by, posted_to }
 import ./money { Money, Rate, at_rate, converted, minus, negated, plus }
@@ -18,6 +20,18 @@ pub spec fn held_back(sale: Sale, group: Group, day: Day) -> Money {
   profit = unearned(sale.price - sale.cost, sale.units, units_outside(sale, group.sales, day))
   if sale.earlier is some(earlier) { return at_rate(profit, earlier.rate else 1) }
   if day == :first { 0 } else { at_rate(profit, group.average_rate(sale.seller)) }
+}
+
+// Until something leaves the group, no profit counts, however often the goods change hands.
+pub proof fn nothing_is_earned_inside(group: Group) {
+  require group.sales.all(sale => sale.units_gone == 0 and sale.earlier is none)
+
+  claim every sale in group.sales {
+    held_back(sale, group, :last)
+      == at_rate(sale.price - sale.cost, group.average_rate(sale.seller))
+  }
+
+  resales_take_nothing_out(group.sales.size, group.sales)
 }
 
 // What's held back comes out of stock. It's charged to this period's profit, apart from what was
@@ -62,7 +76,7 @@ fn deferred(profit: Money, units: Int, gone: Int) -> Money {
 }
 
 // Returns an entry for each sale that had profit in stock at the start or the end of the period.
-pub fn deferrals(sales: [Sale], records: [Record], directory: Directory) -> List<Entry> {
+pub fn deferrals(sales: [Sale], directory: Directory) -> List<Entry> {
   proved require identical(sales, directory.group.sales)
 
   spec group = directory.group
@@ -79,7 +93,6 @@ pub fn deferrals(sales: [Sale], records: [Record], directory: Directory) -> List
 
   entries = trace_goods(sales, directory)
     .map(traced => deferral(traced.sale, traced.whereabouts, directory))
-  check_prices(sales, records)
   entries.filter(entry => not entry.lines.is_empty())
 }
 
@@ -139,17 +152,39 @@ fn flaw(sale: Sale, directory: Directory) -> Text? {
   none
 }
 
+pub spec fn goods_listed(seller: Str, buyer: Str, sales: [Sale]) -> Money {
+  sales.sum(sale => {
+    is_theirs = sale.seller == seller and sale.buyer == buyer
+    if is_theirs and sale.earlier is none { sale.price } else { 0 }
+  })
+}
+
 // A sale that was left out would have all of its profit counted, so the sales of this period have
 // to add up to what each seller booked.
-fn check_prices(sales: [Sale], records: [Record]) {
+pub fn check_prices(sales: [Sale], records: [Record]) {
+  claim if succeeds {
+    every pair: (Text, Text) {
+      goods_listed(pair.0, pair.1, sales) == goods_recorded(pair.0, pair.1, records)
+    }
+  }
+
   var unlisted = Map<(Text, Text), Money>()
-  for record in records {
+  for at, record in records {
+    invariant every pair: (Text, Text) {
+      (unlisted.get(pair) else 0) == goods_recorded(pair.0, pair.1, records[..at])
+    }
+
     if record.deal.kind != :goods or record.balance.kind != :income { continue }
     edit amount = unlisted.get_or_insert((record.deal.payee, record.deal.payer), 0)
     amount = minus(amount, record.balance.source.amount)
   }
 
-  for sale in sales {
+  for at, sale in sales {
+    invariant every pair: (Text, Text) {
+      (unlisted.get(pair) else 0)
+        == goods_recorded(pair.0, pair.1, records) - goods_listed(pair.0, pair.1, sales[..at])
+    }
+
     if sale.earlier is not none { continue }
     edit amount = unlisted.get_or_insert((sale.seller, sale.buyer), 0)
     amount = minus(amount, sale.price)
