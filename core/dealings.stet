@@ -1,6 +1,8 @@
 // Cancels debts, trade and dividends within the group, and shows where the two companies' books
 // differ.
 
+part proofs/dealings
+
 import ./books { Booked, Translated, as_ledger, booked_to, reversals_cancel }
 import ./directory { Directory }
 import ./group { DealingKind, Group }
@@ -184,20 +186,6 @@ pub fn eliminations(records: [Record]) -> List<Entry> {
   by_deal.map((deal, of_deal) => elimination(deal, of_deal))
 }
 
-proof fn deals_add_up(records: [Record], by_deal: Map<Deal, List<Record>>) {
-  require every record in records { by_deal.has(record.deal) }
-  require every deal, of_deal in by_deal {
-    identical(of_deal, records.filter(record => record.deal == deal))
-  }
-
-  claim every heading: Heading {
-    by_deal.entry_list().sum(each => canceled_to(heading, each.value))
-      == canceled_to(heading, records)
-  } by {
-    sum_by_groups(records, record => record.deal, by_deal, record => record.moved_to(heading).units)
-  }
-}
-
 fn elimination(deal: Deal, records: [Record]) -> Entry {
   proved require records.all(record => record.deal == deal)
 
@@ -226,31 +214,6 @@ fn elimination(deal: Deal, records: [Record]) -> Entry {
 
   lines = balanced(reversals, deal.payee, deal.kind.unmatched)
   Entry { purpose: deal.kind.purpose, memo: memo(deal), lines }
-}
-
-proof fn one_deal_moves_together(deal: Deal, records: [Record]) {
-  require records.all(record => record.deal == deal)
-
-  claim every heading: Heading {
-    canceled_to(heading, records) + booked_to(heading, records.map(record => record.balance))
-      == if heading == :group(deal.kind.unmatched) {
-        records.sum(record => record.balance.amount)
-      } else {
-        0
-      }
-  }
-
-  spec sides = sides_in(deal, records)
-  claim every account: GroupAccount {
-    canceled_to(:group(account), records)
-      == if account == deal.kind.unmatched {
-        sides.payee.translated + sides.payer.translated
-      } else {
-        0
-      }
-  }
-
-  if not records.is_empty() { one_deal_moves_together(deal, records[..records.size - 1]) }
 }
 
 fn memo(deal: Deal) -> Text {
@@ -359,12 +322,6 @@ pub fn differences(records: [Record], directory: Directory) -> List<Difference> 
   }
 
   found
-}
-
-proof fn only_its_records_count(records: [Record], of_deal: [Record], deal: Deal) {
-  require identical(of_deal, records.filter(record => record.deal == deal))
-
-  claim sides_in(deal, of_deal) == sides_in(deal, records)
 }
 
 // Returns none if the two sides agree.

@@ -1,5 +1,7 @@
 // Follows goods from one company to the next, to find how many have really left the group.
 
+part proofs/goods
+
 import graph
 import ./directory { Directory }
 import ./group { Sale }
@@ -46,14 +48,6 @@ pub proof fn resales_take_nothing_out(steps: Int, sales: [Sale]) {
   if steps > 0 { resales_take_nothing_out(steps - 1, sales) }
 }
 
-// These are the counts after `steps` resales, and following more would find no others.
-spec fn is_traced(goods: Whereabouts, sale: Sale, sales: [Sale], steps: Int) -> Bool {
-  goods.units == sale.units and every more in steps..=sales.size {
-    goods.gone_at_start == gone_within(more, sale, sales, :first)
-      and goods.gone_at_end == gone_within(more, sale, sales, :last)
-  }
-}
-
 pub fn trace_goods(sales: [Sale], directory: Directory) -> List<TracedSale> {
   claim if succeeds {
     result.size == sales.size and every at, traced in result {
@@ -88,12 +82,6 @@ pub spec fn are_whereabouts_of(goods: Whereabouts, sale: Sale, sales: [Sale]) ->
     and goods.gone_at_end == units_outside(sale, sales, :last)
 }
 
-spec fn all_traced(traced: Map<Text, Whereabouts>, sales: [Sale], steps: Int) -> Bool {
-  every sale in sales {
-    if traced.get(sale.id) is some(goods) { is_traced(goods, sale, sales, steps) }
-  }
-}
-
 fn sales_by_id(sales: [Sale]) -> Map<Text, Sale> {
   claim if succeeds {
     every sale in sales { identical(result.get(sale.id), some(sale)) }
@@ -118,21 +106,6 @@ fn sales_by_id(sales: [Sale]) -> Map<Text, Sale> {
   by_id
 }
 
-spec fn adds_resales(
-  goods: Whereabouts,
-  sale: Sale,
-  resales: [Sale],
-  traced: Map<Text, Whereabouts>,
-) -> Bool {
-  goods.units == sale.units
-    and resales.all(each => traced.has(each.id))
-    and goods.gone_at_start
-      == (sale.earlier?.units_gone else 0)
-        + resales.sum(each => traced.get(each.id)?.gone_at_start else 0)
-    and goods.gone_at_end
-      == sale.units_gone + resales.sum(each => traced.get(each.id)?.gone_at_end else 0)
-}
-
 // Finds where a sale's units are, once its resales have been traced.
 fn follow(
   sale: Sale,
@@ -154,36 +127,6 @@ fn follow(
   }
 
   goods
-}
-
-proof fn one_more_step(
-  goods: Whereabouts,
-  sale: Sale,
-  sales: [Sale],
-  traced: Map<Text, Whereabouts>,
-  steps: Int,
-) {
-  require steps >= 0, all_traced(traced, sales, steps)
-  require adds_resales(goods, sale, resales_of(sale, sales), traced)
-
-  claim is_traced(goods, sale, sales, steps + 1)
-
-  resales = resales_of(sale, sales)
-  prove every more in steps + 1..=sales.size {
-    goods.gone_at_start == gone_within(more, sale, sales, :first)
-      and goods.gone_at_end == gone_within(more, sale, sales, :last)
-  } by {
-    sum_same(
-      resales,
-      each => traced.get(each.id)?.gone_at_start else 0,
-      each => gone_within(more - 1, each, sales, :first),
-    )
-    sum_same(
-      resales,
-      each => traced.get(each.id)?.gone_at_end else 0,
-      each => gone_within(more - 1, each, sales, :last),
-    )
-  }
 }
 
 fn before_resales(sale: Sale) -> Whereabouts {

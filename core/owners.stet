@@ -2,6 +2,8 @@
 // owners. It works up from the bottom of the group, so that a company's outside owners also get
 // their part of what it owns.
 
+part proofs/owners
+
 import ./directory { Directory }
 import ./group { Group }
 import ./journal { Entry, Heading, Line, add_to, come_before_sharing, posted_by, posted_to }
@@ -86,42 +88,8 @@ spec fn part_for(owner: Str, parts: [Part]) -> Money {
   parts.sum(part => if part.owner == owner { part.amount } else { 0 })
 }
 
-spec fn result_of(company: Str, worths: Map<Text, Worth>) -> Money {
-  worths.get(company)?.result else 0
-}
-
 // What belongs to a company's owners, as debits and credits. `result` is its income and expenses.
 type Worth { equity: Map<Heading, Money> = Map(), result: Money = 0 }
-
-spec fn is_all_equity(lines: [Line], group: Group) -> Bool {
-  lines.all(line => line.heading.kind_in(group) == :equity)
-}
-
-proof fn only_equity_moves(entries: [Entry], heading: Heading, group: Group) {
-  require every entry in entries { is_all_equity(entry.lines, group) }
-
-  claim heading.kind_in(group) == :equity or posted_by(entries, heading) == 0
-
-  prove every entry in entries {
-    heading.kind_in(group) == :equity or posted_to(heading, entry.lines) == 0
-  }
-}
-
-spec fn is_own_equity(heading: Heading, group: Group) -> Bool {
-  heading.kind_in(group) == :equity and not heading.is_for_outside_owners()
-}
-
-spec fn stays_in_group(lines: [Line], group: Group) -> Bool {
-  lines.all(line => is_own_equity(line.heading, group))
-}
-
-spec fn can_be_shared(amounts: Map<Heading, Money>, group: Group) -> Bool {
-  every heading, _ in amounts { is_own_equity(heading, group) }
-}
-
-spec fn can_all_be_shared(worths: Map<Text, Worth>, group: Group) -> Bool {
-  every _, worth in worths { can_be_shared(worth.equity, group) }
-}
 
 // What these shares come to in one of the outside owners' two accounts.
 pub spec fn shared_to(heading: Heading, shares: [OutsideShare]) -> Money {
@@ -196,40 +164,6 @@ pub fn share_out(subsidiaries: [Subsidiary], so_far: [Entry], directory: Directo
   proof sharing_earns_nothing(so_far, sharing.entries, group)
   sharing.schedule = proof_only(Schedule { divisions })
   sharing
-}
-
-spec fn is_up_to_date(
-  company: Str,
-  worths: Map<Text, Worth>,
-  divisions: [Division],
-  entries: [Entry],
-  group: Group,
-) -> Bool {
-  result_of(company, worths)
-    == own_result(company, entries, group) + received_by(company, divisions)
-}
-
-proof fn sharing_earns_nothing(so_far: [Entry], shared: [Entry], group: Group) {
-  require shared.all(entry => entry.purpose == :owners)
-
-  claim every company: Text {
-    own_result(company, so_far + shared, group) == own_result(company, so_far, group)
-  }
-}
-
-// A division gives nothing to the companies that have been divided already, so theirs still hold.
-proof fn one_more_division(divisions: [Division], next: Division, entries: [Entry], group: Group) {
-  spec name = next.subsidiary.name
-
-  require are_complete(divisions, entries, group), is_fair(next.parts, next.amount, next.subsidiary)
-  require next.amount == own_result(name, entries, group) + received_by(name, divisions)
-  require every each in divisions + [next] {
-    next.subsidiary.holdings.all(holding => holding.owner != each.subsidiary.name)
-  }
-
-  claim are_complete(divisions + [next], entries, group)
-
-  prove every each in divisions + [next] { part_for(each.subsidiary.name, next.parts.held) == 0 }
 }
 
 fn worths_in(entries: [Entry], directory: Directory) -> Map<Text, Worth> {
@@ -370,16 +304,6 @@ fn pass_up_equity(
   }
 
   (lines, outside_equity)
-}
-
-spec fn has_same_results(before: Map<Text, Worth>, after: Map<Text, Worth>) -> Bool {
-  every company: Text { result_of(company, after) == result_of(company, before) }
-}
-
-spec fn has_passed(parts: [Part], before: Map<Text, Worth>, after: Map<Text, Worth>) -> Bool {
-  every company: Text {
-    result_of(company, after) == result_of(company, before) + part_for(company, parts)
-  }
 }
 
 fn pass_up_result(parts: [Part], edit worths: Map<Text, Worth>, group: ProofOnly<Group>) {

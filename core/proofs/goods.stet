@@ -1,0 +1,62 @@
+// The invariants and lemmas behind goods.stet's claims.
+
+part of goods
+
+// These are the counts after `steps` resales, and following more would find no others.
+spec fn is_traced(goods: Whereabouts, sale: Sale, sales: [Sale], steps: Int) -> Bool {
+  goods.units == sale.units and every more in steps..=sales.size {
+    goods.gone_at_start == gone_within(more, sale, sales, :first)
+      and goods.gone_at_end == gone_within(more, sale, sales, :last)
+  }
+}
+
+spec fn all_traced(traced: Map<Text, Whereabouts>, sales: [Sale], steps: Int) -> Bool {
+  every sale in sales {
+    if traced.get(sale.id) is some(goods) { is_traced(goods, sale, sales, steps) }
+  }
+}
+
+spec fn adds_resales(
+  goods: Whereabouts,
+  sale: Sale,
+  resales: [Sale],
+  traced: Map<Text, Whereabouts>,
+) -> Bool {
+  goods.units == sale.units
+    and resales.all(each => traced.has(each.id))
+    and goods.gone_at_start
+      == (sale.earlier?.units_gone else 0)
+        + resales.sum(each => traced.get(each.id)?.gone_at_start else 0)
+    and goods.gone_at_end
+      == sale.units_gone + resales.sum(each => traced.get(each.id)?.gone_at_end else 0)
+}
+
+proof fn one_more_step(
+  goods: Whereabouts,
+  sale: Sale,
+  sales: [Sale],
+  traced: Map<Text, Whereabouts>,
+  steps: Int,
+) {
+  require steps >= 0, all_traced(traced, sales, steps)
+  require adds_resales(goods, sale, resales_of(sale, sales), traced)
+
+  claim is_traced(goods, sale, sales, steps + 1)
+
+  resales = resales_of(sale, sales)
+  prove every more in steps + 1..=sales.size {
+    goods.gone_at_start == gone_within(more, sale, sales, :first)
+      and goods.gone_at_end == gone_within(more, sale, sales, :last)
+  } by {
+    sum_same(
+      resales,
+      each => traced.get(each.id)?.gone_at_start else 0,
+      each => gone_within(more - 1, each, sales, :first),
+    )
+    sum_same(
+      resales,
+      each => traced.get(each.id)?.gone_at_end else 0,
+      each => gone_within(more - 1, each, sales, :last),
+    )
+  }
+}
