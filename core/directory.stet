@@ -29,7 +29,6 @@ pub fn Directory.new(group: Group) -> Directory {
   var kinds = Map<Text, Kind>()
   for at, account in group.accounts {
     invariant every done in group.accounts[..at] { kinds.has(done.code) }
-    invariant every code, kind in kinds { group.kind_of(code) == kind }
 
     if kinds.has(account.code) { refuse(:duplicate, "account {account.code} is listed twice") }
     kinds[account.code] = account.kind
@@ -41,8 +40,6 @@ pub fn Directory.new(group: Group) -> Directory {
     invariant every done in group.companies[..at] {
       rates.has(done.name) and group.currency_of(done.name) == done.currency
     }
-
-    invariant every name, found in rates { are_rates_of(found, name, group) }
 
     if rates.has(company.name) { refuse(:duplicate, "company {company.name} is listed twice") }
     rates[company.name] = by_currency.get(company.currency)

@@ -116,9 +116,7 @@ fn follow(
   claim if succeeds { adds_resales(result, sale, resales, traced) }
 
   var goods = before_resales(sale)
-  for at, resale in resales {
-    invariant adds_resales(goods, sale, resales[..at], traced)
-
+  for resale in resales {
     check_source(resale, sale)
     sold_on = traced.get(resale.id) else panic("a resale is traced before its source")
     goods = after_resale(goods, sold_on)

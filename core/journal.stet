@@ -153,13 +153,7 @@ fn as_figures(totals: Map<Heading, Money>, directory: Directory) -> List<Figure>
   claim if succeeds { are_distinct(result) }
 
   sums = totals.entry_list()
-  figures =
-    sums.map(sum => Figure { heading: sum.key, kind: sum.key.kind(directory), amount: sum.value })
-  prove every at, sum in sums {
-    figures[at].heading == sum.key and figures[at].amount == sum.value
-  }
-
-  figures
+  sums.map(sum => Figure { heading: sum.key, kind: sum.key.kind(directory), amount: sum.value })
 }
 
 fn post(lines: [Line], edit totals: Map<Heading, Money>) {

@@ -31,7 +31,6 @@ pub fn divide(amount: Money, subsidiary: Subsidiary) -> Parts {
   weights = subsidiary.holdings.map(holding => holding.percent.units) + [subsidiary.outside.units]
   shares = amount.split_by_weights(weights) else panic("the percentages add up to 100")
   count = subsidiary.holdings.size
-  prove weights.sum() == Percent(100).units
   prove is_within_a_cent(shares[count], subsidiary.outside, amount)
   prove every at in 0..count {
     is_within_a_cent(shares[at], subsidiary.holdings[at].percent, amount)

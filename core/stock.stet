@@ -93,6 +93,12 @@ pub fn deferrals(sales: [Sale], directory: Directory) -> List<Entry> {
 
   entries = trace_goods(sales, directory)
     .map(traced => deferral(traced.sale, traced.whereabouts, directory))
+
+  // Without this step, the sum over the entries that are kept takes a long search.
+  prove every heading: Heading {
+    posted_by(entries, heading) == sales.sum(sale => deferred_to(heading, sale, group))
+  }
+
   entries.filter(entry => not entry.lines.is_empty())
 }
 

@@ -74,8 +74,4 @@ proof fn only_equity_moves(entries: [Entry], heading: Heading, group: Group) {
   require every entry in entries { is_all_equity(entry.lines, group) }
 
   claim heading.kind_in(group) == :equity or posted_by(entries, heading) == 0
-
-  prove every entry in entries {
-    heading.kind_in(group) == :equity or posted_to(heading, entry.lines) == 0
-  }
 }
