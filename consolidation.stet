@@ -10,7 +10,7 @@ import ./core/dealings {
   goods_sold, is_accurate, is_disputed, is_for_differences, records_in, sides_of, unmatched_in,
 }
 import ./core/directory { Directory }
-import ./core/group { Company, Group }
+import ./core/group { Company, Group, Kind }
 import ./core/journal {
   Entry, Figure, Heading, come_before_sharing, figures_of, has_each_account_once, posted_by,
 }
@@ -41,6 +41,10 @@ pub data Report {
 
 spec fn with_outsiders(heading: Heading, ledger: [Booked]) -> Money {
   ledger.sum(line => if line.source.dealing is none { line.under(heading) } else { 0 })
+}
+
+spec fn total_of(kind: Kind, figures: [Figure]) -> Money {
+  figures.sum(figure => if figure.kind == kind { figure.amount } else { 0 })
 }
 
 export fn consolidate(group: Group) -> Report fails Refusal {
@@ -109,12 +113,7 @@ export fn consolidate(group: Group) -> Report fails Refusal {
   // The profit is the income less the expenses, and all of it goes to the parent's or outside
   // owners.
   claim if succeeds {
-    result.profit
-      == -result.figures.sum(figure => if figure.kind == :income or figure.kind == :expense {
-        figure.amount
-      } else {
-        0
-      })
+    result.profit == -(total_of(:income, result.figures) + total_of(:expense, result.figures))
   }
 
   claim if succeeds {
@@ -143,14 +142,17 @@ export fn consolidate(group: Group) -> Report fails Refusal {
   owned = subsidiaries(group, directory)
   var adjustments = adjust(group, owned, balances, records, directory)
   check_prices(group.sales, records)
-  disputed = differences(records, directory)
-  check_purchases(group.sales, disputed, directory)
-  sharing = share_out(owned, books + adjustments, directory)
+
+  var entries = books + adjustments
+  sharing = share_out(owned, entries, directory)
+  entries += sharing.entries
   adjustments += sharing.entries
   prove sharing.schedule.explains(sharing.outside, books + adjustments, group)
 
-  figures = figures_of(books + adjustments, group.accounts, directory)
+  figures = figures_of(entries, group.accounts, directory)
   profit = profit_in(figures)
+  disputed = differences(records, directory)
+  check_purchases(group.sales, disputed, directory)
   Report {
     figures,
     books,
@@ -166,6 +168,7 @@ export fn consolidate(group: Group) -> Report fails Refusal {
 export fn read_rate(text: Str) -> Rate? { Rate.read(text) }
 export fn read_percent(text: Str) -> Percent? { Percent.read(text) }
 
+// Returns every adjustment but those for owners, which depend on these.
 fn adjust(
   group: Group,
   owned: [Subsidiary],

@@ -56,13 +56,13 @@ pub fn trace_goods(sales: [Sale], directory: Directory) -> List<TracedSale> {
     }
   }
 
-  by_id = sales_by_id(sales)
+  by_id = positions_by_id(sales)
   by_source = sales.group_by(sale => sale.source)
   var traced = Map<Text, Whereabouts>()
   for at, id in resales_first(sales) {
     invariant all_traced(traced, sales, at)
 
-    sale = by_id.get(id) else panic("only listed sales are put in order")
+    sale = sales[by_id.get(id) else panic("only listed sales are put in order")]
     resales = by_source.get(sale.id) else []
     prove identical(resales, resales_of(sale, sales))
     goods = follow(sale, resales, traced, directory)
@@ -82,19 +82,19 @@ pub spec fn are_whereabouts_of(goods: Whereabouts, sale: Sale, sales: [Sale]) ->
     and goods.gone_at_end == units_outside(sale, sales, :last)
 }
 
-fn sales_by_id(sales: [Sale]) -> Map<Text, Sale> {
+fn positions_by_id(sales: [Sale]) -> Map<Text, Int> {
   claim if succeeds {
-    every sale in sales { identical(result.get(sale.id), some(sale)) }
+    every at, sale in sales { result.get(sale.id) == at }
   }
 
   claim if succeeds {
-    every id, sale in result { sale.id == id }
+    every id, at in result { sales.get(at)?.id == id }
   }
 
-  var by_id = Map<Text, Sale>()
-  for sale in sales {
+  var by_id = Map<Text, Int>()
+  for at, sale in sales {
     if by_id.has(sale.id) { refuse(:duplicate, "sale {sale.id} is listed twice") }
-    by_id[sale.id] = sale
+    by_id[sale.id] = at
   }
 
   for sale in sales {
