@@ -76,30 +76,54 @@ func main() {
 - **Holdings** give each percentage, and the company's equity when the shares were bought. What was
   paid beyond that share is goodwill. Subsidiaries can own subsidiaries.
 - **Sales** list the goods sold within the group, and how many have since left it. This period's
-  have to add up to what the seller booked. If goods were sold on inside the group, name the
-  `Source`. If they were sold in an earlier period and still held when this one began, set `Earlier`.
+  have to add up to what the seller booked, and a marked purchase needs a sale. If goods were sold on
+  inside the group, name the `Source`, and give at least what it charged as the cost. If they were sold
+  in an earlier period and still held when this one began, set `Earlier`.
 
 Companies that disagree aren't an error. Each disagreement is in `Report.Differences`, and its amount
 stays in an "unmatched" account. [NOTES.md](NOTES.md) has the finer rules, and what isn't covered.
 
 ## What's proved, and what's tested
-These are proved of every report that the Stet library returns:
-- Every entry balances to the cent, and so do the final figures.
-- Each figure is exactly the sum of the lines for it in the books and adjustments that are returned.
-- If two companies keep their books in one currency, and differ about what one owes the other, the
-  report lists that debt with the figure from each one's books.
+These are proved of every report that the Stet library returns. The claims are on `consolidate`, in
+[consolidation.stet](consolidation.stet).
+- **It balances.** Every entry balances to the cent, and so do the final figures. Each account has one
+  figure, which is exactly the sum of its lines in the books and adjustments.
+- **The books are yours.** Each company's has a line for each of its balances, at the closing, average
+  or historical rate that applies, to the nearest cent. Anything else is in the translation reserve.
+- **Dealings are canceled.** Each asset, liability, income and expense in your chart holds just the
+  balances with outsiders, and the adjustments for profit in stock.
+- **Disagreements are shown.** A debt, trade or dividend is listed just when its two sides differ, in
+  the group's currency or in one that both companies use, and with the figure from each one's books.
+  The three unmatched figures are exactly the totals of what's listed.
+- **Profit waits for the goods to leave.** Each listed sale's profit on the units that are still in
+  the group, counted through any chain of resales, is taken out of its stock account and charged to
+  the seller. It goes to the cost account, apart from what was held back when the period began. No
+  fraction of a cent counts early, in the seller's currency. This period's listed sales add up to
+  what each seller marked for each buyer.
+- **The profits add up.** The group's profit is the income less the expenses in the figures, and the
+  parent's and the outside owners' parts add up to it. The outside owners' two figures are the totals
+  of their listed shares.
+- **Outside owners get their percentage of the profit.** Each partly held company has one share, for
+  the percentage that the group doesn't hold. Its profit is within a cent of that percentage of what
+  the company earned: its lines of income and expenses in the report, before trade is canceled, and
+  its part, again to within a cent, of what each company that it holds earned.
 
-These are proved of single steps, and what's passed from one step to the next is only tested:
-- A deal of any kind is listed just when its two sides differ, with the right figures. All that its
-  two sides leave over goes to the unmatched account.
-- Given how many of a sale's units have left the group, no more than their part of its profit counts,
-  and less than a cent of that part is held back, in the seller's currency. Counting those units
-  through resales is only tested.
-- When an amount is shared among a company's owners, the parts add up to it, and the outside owners'
-  part is within a cent of their percentage. Finding the amounts to share is only tested.
-- An amount is translated to the nearest cent. Choosing its rate is only tested.
+It's also proved that the library's own arithmetic never overflows unnoticed. The order in which
+companies and resales are worked through isn't proved. It's checked on every call, and a wrong one
+would stop the call.
 
-It's also proved that the library's own arithmetic never overflows unnoticed. That valid books are
-accepted is only tested, as are goodwill, dividends, most refusals, and all of the Go code. The tests
-include generated histories, whose consolidation has to equal the ledger of one business, and a group
-with 800,000 balances, which takes a few seconds and over a gigabyte.
+These are only tested:
+- That valid books are accepted, and most refusals. Those include a purchase that no sale accounts
+  for, a resale that cost less than its source charged, and an investment below zero.
+- The amounts of goodwill, bargain gains, the reserves, the equity accounts and each outside share's
+  equity, and which company a canceled dividend is taken from.
+- All of the Go code.
+
+The tests have two kinds of generated group. Histories of trade have to consolidate to the ledger of
+one business. Messy groups, with any shape of ownership, moving rates, odd cents, goodwill and
+disagreements together, have to match a plain calculation: exactly, or to within the rounding where
+an amount is shared among owners. There's also a group with 800,000 balances, which takes a few
+seconds and over a gigabyte.
+
+Nothing here can find a dealing that neither company marked, or check a sale's cost or its count of
+units gone against the ledgers. [NOTES.md](NOTES.md) starts with two more cases that are taken on trust.

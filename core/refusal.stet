@@ -9,7 +9,7 @@ pub type Reason =
   | bad_dealing
   | bad_ownership
   | bad_sale
-  | unlisted_sales    // The listed sales of goods don't add up to what the seller booked.
+  | unlisted_sales    // The listed sales of goods don't account for what was booked.
   | unbalanced_books  // A company's debits and credits differ.
   | too_large         // An amount doesn't fit in 64 bits of cents.
 

@@ -105,7 +105,7 @@ type Holding struct {
 type Sale struct {
 	ID, Seller, Buyer string
 	Units             int64
-	Price, Cost       Money // For all the units, in the seller's currency.
+	Price, Cost       Money // For all the units, in the seller's currency. Cost is the seller's own.
 	// How many the buyer has sold to outsiders, used up or written off, in any period. That doesn't
 	// include those that it sold on within the group.
 	UnitsGone int64
