@@ -1,0 +1,125 @@
+// A purchase of goods that only its buyer has marked, and the listed sales that can account for it.
+
+import /consolidation { Report, consolidate }
+import /core/group { Earlier, Group, Sale }
+import /core/money { Money }
+import /core/refusal { Refusal }
+import ./helpers {
+  balance, company, figure, group_figure, group_of, refusal_of, sale, under, with_cash,
+  with_partner,
+}
+
+// Goods that A sold to B, and that cost it 70% of their price.
+fn invoice(id: Str, price: Money) -> Sale {
+  sale(id, "A", "B", units: 10, price, cost: Money.units(price.units * 7 / 10))
+}
+
+fn last_period(sold: Sale) -> Sale { Sale { ..sold, earlier: Earlier { units_gone: 0 } } }
+
+// Each company marks these amounts under these references, and B holds the goods at what it booked.
+fn close(by_a: [(Str, Money)], by_b: [(Str, Money)], sales: [Sale]) -> Group {
+  sold = by_a.map(((reference, amount)) => {
+    under(reference, with_partner(:goods, "sales", -amount, "B"))
+  })
+
+  bought = by_b.map(((reference, amount)) => {
+    under(reference, with_partner(:goods, "cost of sales", amount, "A"))
+  })
+
+  cost = sales.filter(each => each.earlier is none).sum(each => each.cost)
+  stock = bought.sum(line => line.amount)
+  a = company("A", with_cash(sold + [balance("cost of sales", cost)]))
+  b = company("B", with_cash(bought + [balance("cost of sales", -stock), balance("stock", stock)]))
+  Group { ..group_of([a, b]), sales }
+}
+
+// A marks and lists INV-1 for 100,000.00 and INV-2 for 50,000.00.
+fn two_invoices(by_b: [(Str, Money)]) -> Group {
+  sales = [invoice("INV-1", 100_000), invoice("INV-2", 50_000)]
+  close([("INV-1", 100_000), ("INV-2", 50_000)], by_b, sales)
+}
+
+fn differences_in(report: Report) -> Map<Text, Money> {
+  Map.of(report.differences, each => (each.deal.reference, each.amount))
+}
+
+test "a mistyped reference on one invoice and a wrong amount on another are both reported" {
+  report = consolidate(two_invoices([("INV1", 100_000), ("INV-2", 50_000.01)]))
+  expect differences_in(report)
+    == Map.of_pairs([("INV-1", 100_000), ("INV1", -100_000), ("INV-2", -0.01)])
+  expect group_figure(report, :unmatched_trade) == 0.01
+  expect figure(report, "stock") == 105_000.01 and report.profit == 0
+}
+
+test "goods that were in transit are accepted beside a wrong amount on another invoice" {
+  sales = [last_period(invoice("INV-1", 100_000)), invoice("INV-2", 50_000)]
+  report =
+    consolidate(close([("INV-2", 50_000)], [("INV-1", 100_000), ("INV-2", 50_000.01)], sales))
+  expect differences_in(report) == Map.of_pairs([("INV-1", -100_000), ("INV-2", -0.01)])
+  expect group_figure(report, :unmatched_trade) == 100_000.01
+  expect figure(report, "stock") == 105_000.01 and report.profit == 0
+}
+
+test "a credit note that the buyer hasn't booked takes no cover from another invoice" {
+  report = consolidate(
+    close(
+      [("INV-1", 100_000), ("INV-2", 50_000), ("CN-1", -1_000)],
+      [("INV1", 100_000), ("INV-2", 50_000)],
+      [invoice("INV-1", 100_000), Sale { ..invoice("INV-2", 49_000), cost: 35_000 }],
+    )
+  )
+
+  expect differences_in(report)
+    == Map.of_pairs([("INV-1", 100_000), ("INV1", -100_000), ("CN-1", -1_000)])
+  expect figure(report, "stock") == 106_000 and report.profit == 0
+}
+
+test "a deal that both have marked is a disagreement, even if the seller's figure isn't above zero" {
+  // A cancels the invoice, or credits more than all of it, and B books neither.
+  credit: Money = each(500, 700)
+  report = consolidate(
+    close(
+      [("INV-1", 100_000), ("INV-2", 500), ("INV-2", -credit)],
+      [("INV1", 100_000), ("INV-2", 500)],
+      [invoice("INV-1", Money(100_500) - credit)],
+    )
+  )
+
+  expect differences_in(report)
+    == Map.of_pairs([("INV-1", 100_000), ("INV1", -100_000), ("INV-2", -credit)])
+}
+
+test "an invoice that the buyer splits between two references covers both parts" {
+  by_b: List<(Str, Money)> = [("INV-1", 60_000), ("INV-1b", 40_000)]
+  report = consolidate(close([("INV-1", 100_000)], by_b, [invoice("INV-1", 100_000)]))
+  expect differences_in(report) == Map.of_pairs([("INV-1", 40_000), ("INV-1b", -40_000)])
+  expect figure(report, "stock") == 70_000
+}
+
+test "a buyer's higher figure for a deal that both have marked needs no cover" {
+  report = consolidate(close([("INV-2", 50_000)], [("INV-2", 150_000)], [invoice("INV-2", 50_000)]))
+  expect report.differences.map(each => each.amount) == [-100_000]
+}
+
+test "a purchase that's a cent more than its cover is refused" {
+  expect consolidate(two_invoices([("INV1", 100_000.01), ("INV-2", 50_000)])) fails Refusal {
+    reason: :unlisted_sales,
+    message: "no listed sale accounts for B's purchase of goods from A for 100000.01",
+  }
+}
+
+test "one sale doesn't cover two purchases of its price" {
+  group = close([("INV-1", 100_000)], [("X", 100_000), ("Y", 100_000)], [invoice("INV-1", 100_000)])
+  expect refusal_of(group) == :unlisted_sales
+}
+
+test "cover beyond 64 bits of cents doesn't get a close refused" {
+  huge = Money.units(Int.max_value() / 3 * 2)
+  group = close(
+    [("1", 1), ("2", 1), ("3", 1), ("4", 1)],
+    [("1", -huge), ("2", huge), ("3", -huge), ("4", huge), ("X", 4)],
+    [invoice("all", 4)],
+  )
+
+  expect consolidate(group).differences.size == 5
+}
