@@ -1,0 +1,189 @@
+// Draws closes in which companies sell each other goods and book them badly, and checks which of
+// them are refused.
+
+import random
+import /core/group { Company, Earlier, Group, Sale }
+import /core/money { Money }
+import ./helpers { company, group_of, in_euros, refusal_of, sale, under, with_cash, with_partner }
+
+table Route | seller: Str | buyer: Str {
+  a_to_b    | "A"         | "B"
+  b_to_a    | "B"         | "A"
+  a_to_c    | "A"         | "C"
+  c_to_b    | "C"         | "B"
+}
+
+// One company's marked line, with the figure as it would be on the invoice.
+data Mark { route: Route, is_sellers: Bool, reference: Text, amount: Money }
+
+// A sale from an earlier period.
+data Carried { route: Route, price: Money, units_gone: Int }
+
+type Trade { marks: List<Mark> = [], carried: List<Carried> = [], in_euros: List<Text> = [] }
+
+fn Trade.sell(edit self, route: Route, reference: Str, amount: Money) {
+  @marks.push(Mark { route, is_sellers: true, reference, amount })
+}
+
+fn Trade.buy(edit self, route: Route, reference: Str, amount: Money) {
+  @marks.push(Mark { route, is_sellers: false, reference, amount })
+}
+
+// Lists all that each seller has marked. A sale that both agree on makes up for any credit notes.
+fn Trade.group(self) -> Group {
+  var trade = copy self, sales = List<Sale>()
+  for route in Route.all {
+    sold = @marks.filter(mark => mark.route == route and mark.is_sellers).sum(mark => mark.amount)
+    agreed = max(-sold, 0)
+    trade.sell(route, "agreed", agreed)
+    trade.buy(route, "agreed", agreed)
+    sales.push(sale(route.name, route.seller, route.buyer, units: 2, price: sold + agreed, cost: 0))
+  }
+
+  for at, Carried { route, price, units_gone } in @carried {
+    listed = sale("earlier {at}", route.seller, route.buyer, units: 2, price, cost: 0)
+    sales.push(Sale { ..listed, units_gone: 1, earlier: Earlier { units_gone, rate: 1 } })
+  }
+
+  var group = group_of(["A", "B", "C"].map(name => trade.books_of(name)))
+  group.sales = sales
+  group
+}
+
+fn Trade.books_of(self, name: Str) -> Company {
+  lines = @marks.filter_map(mark => {
+    Mark { route, is_sellers, reference, amount } = mark
+    if name != (if is_sellers { route.seller } else { route.buyer }) { return none }
+    if is_sellers {
+      return under(reference, with_partner(:goods, "sales", -amount, route.buyer))
+    }
+
+    under(reference, with_partner(:goods, "cost of sales", amount, route.seller))
+  })
+
+  if @in_euros.has(name) {
+    in_euros(name, with_cash(lines))
+  } else {
+    company(name, with_cash(lines))
+  }
+}
+
+// What can happen to an invoice whose sale is listed.
+type Fate =
+  | agreed
+  | misbooked
+  | mistyped
+  | split
+  | not_arrived
+  | arrived_from_last_period
+  | canceled_by_seller
+  | credit_note_not_booked
+  | credit_note_booked_as_invoice
+  | credit_note_mistyped
+
+fn Trade.add(edit self, route: Route, id: Str, fate: Fate, price: Money, other: Money) {
+  (sold, bought): (List<Money>, List<(Text, Money)>) = match fate {
+    :agreed => ([price], [(id, price)])
+    :misbooked => ([price], [(id, other)])
+    :mistyped => ([price], [("{id}?", price)])
+    :split => ([price + other], [(id, price), ("{id}?", other)])
+    :not_arrived => ([price], [])
+    :arrived_from_last_period => ([], [(id, price)])
+    :canceled_by_seller => ([price, -price], [(id, price)])
+    :credit_note_not_booked => ([-price], [])
+    :credit_note_booked_as_invoice => ([-price], [(id, price)])
+    :credit_note_mistyped => ([-price], [("{id}?", -price)])
+  }
+
+  for amount in sold { @sell(route, id, amount) }
+  for (reference, amount) in bought { @buy(route, reference, amount) }
+  if fate == :arrived_from_last_period { @carried.push(Carried { route, price, units_gone: 0 }) }
+}
+
+type Cents = Int where 1 <= it <= 10_000_000
+data Invoice { route: Route, fate: Fate, price: Cents, other: Cents }
+
+fn trade_of(invoices: [Invoice], is_foreign: Bool) -> Trade {
+  var trade = Trade { in_euros: if is_foreign { ["A", "B", "C"] } else { [] } }
+  for at, Invoice { route, fate, price, other } in invoices {
+    trade.add(route, "{at}", fate, Money.units(price), Money.units(other))
+  }
+
+  trade
+}
+
+test "if every sale is listed, no mix of disagreements gets a close refused" (
+  invoices: List<Invoice>,
+  is_foreign: Bool,
+) {
+  expect refusal_of(trade_of(invoices, is_foreign).group()) is none
+}
+
+test "a purchase that nothing covers is refused, whatever else is in dispute" (
+  invoices: List<Invoice>,
+  route: Route,
+  price: Cents,
+  is_foreign: Bool,
+) {
+  // These leave a figure of the seller's above the buyer's, and the input can't tell it from a sale
+  // that the purchase belongs to. On any other route, they're no excuse.
+  kept = invoices.filter(each => {
+    leaves_cover = each.fate is :not_arrived | :credit_note_mistyped
+      or (each.fate == :misbooked and each.other < each.price)
+    each.route != route or not leaves_cover
+  })
+
+  var trade = trade_of(kept, is_foreign)
+  trade.buy(route, "never listed", Money.units(price))
+  expect refusal_of(trade.group()) == :unlisted_sales
+}
+
+fn Trade.lines(self, route: Route, reference: Str, is_sellers: Bool) -> List<Money> {
+  @marks
+    .filter(mark => mark.route == route and mark.reference == reference)
+    .filter(mark => mark.is_sellers == is_sellers)
+    .map(mark => mark.amount)
+}
+
+// The rule, worked out slowly from the marks, with none of the library's code.
+fn Trade.is_uncovered(self, route: Route) -> Bool {
+  in_transit = @carried.filter(each => each.route == route and each.units_gone == 0)
+  deals = Set.of(@marks.map(mark => mark.reference)).keys().map(reference => {
+    (@lines(route, reference, is_sellers: true), @lines(route, reference, is_sellers: false).sum())
+  })
+
+  if @in_euros.has(route.seller) != @in_euros.has(route.buyer) {
+    return deals.any(((sold, bought)) => sold.sum() <= 0 and bought > 0)
+      and not deals.any(((sold, bought)) => sold.sum() > 0 and bought == 0)
+      and in_transit.is_empty()
+  }
+
+  purchases = deals.filter(((sold, bought)) => sold.is_empty() and bought > 0)
+  excess = deals.sum(((sold, bought)) => max(sold.sum() - bought, 0))
+  excess + in_transit.sum(each => each.price) < purchases.sum(((_, bought)) => bought)
+}
+
+// With few references and small amounts, lines often meet, cancel and tie.
+test "a close is refused just when the plain rule finds a purchase uncovered" (seed: u64) {
+  var rng = random.new(seed)
+  for _ in 0..10 {
+    var trade = Trade { in_euros: ["A", "B", "C"].filter(_ => rng.below(4) == 0).map(name => name) }
+    routes = Route.all.first_items(1 + rng.below(Route.all.size))
+    for _ in 0..rng.below(10) {
+      trade.marks.push(Mark {
+        route: routes[rng.below(routes.size)],
+        is_sellers: rng.below(2) == 0,
+        reference: "{rng.below(4)}",
+        amount: Money(rng.below(7) - 2),
+      })
+    }
+
+    for _ in 0..rng.below(3) {
+      route = routes[rng.below(routes.size)]
+      trade.carried.push(Carried { route, price: Money(rng.below(4)), units_gone: rng.below(2) })
+    }
+
+    is_refused = Route.all.any(route => trade.is_uncovered(route))
+    expect refusal_of(trade.group()) == if is_refused { :unlisted_sales } else { none }
+  }
+}
