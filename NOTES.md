@@ -25,6 +25,8 @@
 5. Outside owners get their percentage, and no cent is made or lost in sharing it out.
 6. Trading with ourselves changes nothing: the figures are those of one business.
 7. Input that is incomplete or contradicts itself is refused, and never guessed at.
+8. A disagreement about one deal never gets a purchase refused that a listed sale accounts for.
+9. A purchase that nothing covers is refused.
 
 ## Other rules
 - Every currency has two decimal places. An amount or running total beyond 64 bits of cents is refused.
@@ -41,9 +43,15 @@
   debts and dividends are on the balance sheet.
 - Held-back profit is charged to the seller, and so partly to the seller's outside owners. It's
   translated at the seller's average rate, or at the given rate for an earlier sale.
-- A purchase of goods that only its buyer has marked is refused, unless a listed sale accounts for it:
-  one under another reference, or an earlier one with no units gone when the period began. In one
-  currency, those sales have to cover the amount. In two, it's enough that there is one.
+- For a seller and a buyer with one currency, the purchases of goods that only the buyer has marked
+  are refused if their total is more than their cover. That's what the seller's figure exceeds the
+  buyer's by, under each reference where it does, plus the prices of earlier sales with no units gone
+  when the period began. No other disagreement reduces it. The refusal names the first of them.
+- Any line of the seller's marks its reference, even a credit note or one of 0.00. A return that only
+  the buyer has marked isn't a purchase: the seller's figure exceeds it, so it's cover.
+- With two currencies, a purchase of goods needs a sale if the seller's figure for it isn't above
+  zero. One of any amount will do, if the buyer has booked nothing against it, or if it's an earlier
+  one with no units gone when the period began.
 - A sale has at most one source, and counts in the same units. Split one whose goods have several.
 - A sale's price and cost can't be negative. Net returns and rebates off the sale that they're for.
 - A resale's cost can't be less than its units' part of the source's price, rounded down to a cent, if

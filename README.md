@@ -83,6 +83,12 @@ func main() {
 Companies that disagree aren't an error. Each disagreement is in `Report.Differences`, and its amount
 stays in an "unmatched" account. [NOTES.md](NOTES.md) has the finer rules, and what isn't covered.
 
+Purchases of goods that only the buyer has marked need cover, or the close is refused. In one currency,
+the cover is what the seller's figure exceeds the buyer's by, under each reference where it does, plus
+the prices of earlier sales with no units gone when the period began. The input can't settle which sale
+a purchase belongs to. So **cover can hide a sale that was never marked**, whose profit then counts
+until the difference is resolved.
+
 ## What's proved, and what's tested
 These are proved of every report that the Stet library returns. The claims are on `consolidate`, in
 [consolidation.stet](consolidation.stet).

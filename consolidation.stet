@@ -152,7 +152,7 @@ export fn consolidate(group: Group) -> Report fails Refusal {
   figures = figures_of(entries, group.accounts, directory)
   profit = profit_in(figures)
   disputed = differences(records, directory)
-  check_purchases(group.sales, disputed, directory)
+  check_purchases(group.sales, records, disputed, directory)
   Report {
     figures,
     books,
