@@ -1,21 +1,11 @@
 # Notes
 
 ## Open questions
-- **Which accounting standard?** The spec names none. The library follows IFRS 10 and IAS 21 in
-  outline, and leaves the outside owners' goodwill out.
-- **Does every company count in full?** Yes, even one that the group holds half of or less. Passing
-  a company in says that the group controls it.
-- **Should a loss on an internal sale wait too?** It does, like a profit, so the goods are shown at
-  what they cost the group. If they're really worth less, the caller has to write them down.
-- **Should a buyer's figure for goods be refused whenever it's above the seller's?** If both have marked
-  the deal, it's shown as a disagreement, and profit is held back on the listed sales alone. If the
-  cause is a sale that the seller didn't mark, its profit counts until that difference is resolved.
-- **Should a resale's cost be checked across currencies?** It isn't, since the rate on the day of the
-  first sale isn't passed in. A cost that's too low there takes too much out of stock and profit.
-- **Is anything more needed?** The spec doesn't mention tax on adjustments, goodwill impairment, fair
-  values at purchase, profit on fixed assets sold within the group, or holdings that change during
-  the period, and none is handled. For a company bought in the period, close its profit up to that
-  day into its equity first.
+- **Should two currencies be as forgiving as one?** They were to stay as they are, so unless there's
+  another sale to account for it, two disagreements still get a close refused there: an invoice that
+  the buyer splits between the right reference and a wrong one, and a purchase under a reference that
+  the seller has canceled or credited. Those are exceptions to rule 8, and the second is also one to
+  the rule on deals that both have marked.
 
 ## What must always hold
 1. Every adjustment balances to the cent, and so does the final result.
@@ -29,6 +19,11 @@
 9. A purchase that nothing covers is refused.
 
 ## Other rules
+- The library follows IFRS 10 and IAS 21 in outline, and leaves the outside owners' goodwill out.
+- Every company that's passed in counts in full, even one that the group holds half of or less.
+- Tax on adjustments, impairment, fair values at purchase, profit on fixed assets sold within the group,
+  and holdings that change during the period are left out. For a company bought in the period, close
+  its profit up to that day into its equity first.
 - Every currency has two decimal places. An amount or running total beyond 64 bits of cents is refused.
 - Names, codes and references are compared exactly, with case and spaces.
 - Each balance is translated by itself, and half a cent rounds away from zero.
@@ -43,6 +38,10 @@
   debts and dividends are on the balance sheet.
 - Held-back profit is charged to the seller, and so partly to the seller's outside owners. It's
   translated at the seller's average rate, or at the given rate for an earlier sale.
+- A loss on an internal sale waits like a profit, so the goods are shown at what they cost the group.
+  If they're really worth less, the caller has to write them down.
+- A deal that both have marked is a disagreement, whichever figure is higher. Profit is held back on
+  the listed sales alone, so that of a sale that the seller didn't mark counts until it's resolved.
 - For a seller and a buyer with one currency, the purchases of goods that only the buyer has marked
   are refused if their total is more than their cover. That's what the seller's figure exceeds the
   buyer's by, under each reference where it does, plus the prices of earlier sales with no units gone
@@ -56,6 +55,8 @@
 - A sale's price and cost can't be negative. Net returns and rebates off the sale that they're for.
 - A resale's cost can't be less than its units' part of the source's price, rounded down to a cent, if
   both are in one currency. So give the cost before any write-down. It can be more, as with freight.
+- Across currencies, a resale's cost is taken on trust. One that's too low takes too much out of stock
+  and profit.
 - Every company but the parent has to be held by another. Holdings in the parent, or in a circle, are
   refused. Each holding needs an investment in its owner's books, even if that's zero. Its lines
   can't add up to less than zero, in the owner's currency or the group's.

@@ -132,4 +132,6 @@ an amount is shared among owners. There's also a group with 800,000 balances, wh
 seconds and over a gigabyte.
 
 Nothing here can find a dealing that neither company marked, or check a sale's cost or its count of
-units gone against the ledgers. [NOTES.md](NOTES.md) starts with two more cases that are taken on trust.
+units gone against the ledgers. A resale's cost is taken on trust if its source is in another currency.
+If both companies have marked a deal, a buyer's higher figure is only shown as a disagreement, even
+when its cause is a sale that the seller didn't mark.
