@@ -5,6 +5,7 @@ must only panic explicitly
 import ./core/books {
   Booked, Translated, as_ledger, booked_by, books_entry, is_books_of, ledger_of, translate,
 }
+import ./core/cover { check_purchases }
 import ./core/dealings {
   Deal, Difference, Record, are_records_of, canceled_to, dealt_in, differences, eliminations,
   goods_sold, is_accurate, is_disputed, is_for_differences, records_in, sides_of, unmatched_in,
@@ -18,9 +19,7 @@ import ./core/money { Money, Percent, Rate, minus, negated, total }
 import ./core/owners { OutsideShare, Schedule, share_out, shared_to }
 import ./core/purchase { invested_in, purchases, takes_cost }
 import ./core/refusal { Refusal }
-import ./core/stock {
-  check_prices, check_purchases, deferrals, deferred_to, goods_listed, is_deferred,
-}
+import ./core/stock { check_prices, deferrals, deferred_to, goods_listed, is_deferred }
 import ./core/structure { Subsidiary, subsidiaries }
 
 pub data Report {
