@@ -106,6 +106,8 @@ These are proved of every report that the Stet library returns. The claims are o
   the seller. It goes to the cost account, apart from what was held back when the period began. No
   fraction of a cent counts early, in the seller's currency. This period's listed sales add up to
   what each seller marked for each buyer.
+- **Purchases have their cover.** For a seller and a buyer with one currency, the purchases of goods
+  that only the buyer has marked come to no more than their cover.
 - **The profits add up.** The group's profit is the income less the expenses in the figures, and the
   parent's and the outside owners' parts add up to it. The outside owners' two figures are the totals
   of their listed shares.
@@ -114,22 +116,26 @@ These are proved of every report that the Stet library returns. The claims are o
   the company earned: its lines of income and expenses in the report, before trade is canceled, and
   its part, again to within a cent, of what each company that it holds earned.
 
+If each disagreement about goods is between companies with one currency, it's proved that the check of
+purchases, in [core/cover.stet](core/cover.stet), finds unlisted sales only when the cover falls short.
+
 It's also proved that the library's own arithmetic never overflows unnoticed. The order in which
 companies and resales are worked through isn't proved. It's checked on every call, and a wrong one
 would stop the call.
 
 These are only tested:
-- That valid books are accepted, and most refusals. Those include a purchase that no sale accounts
-  for, a resale that cost less than its source charged, and an investment below zero.
+- That valid books are accepted, and most refusals. Those include a purchase in another currency that
+  no sale accounts for, a resale that cost less than its source charged, and an investment below zero.
 - The amounts of goodwill, bargain gains, the reserves, the equity accounts and each outside share's
   equity, and which company a canceled dividend is taken from.
 - All of the Go code.
 
-The tests have two kinds of generated group. Histories of trade have to consolidate to the ledger of
+The tests have three kinds of generated group. Histories of trade have to consolidate to the ledger of
 one business. Messy groups, with any shape of ownership, moving rates, odd cents, goodwill and
 disagreements together, have to match a plain calculation: exactly, or to within the rounding where
-an amount is shared among owners. There's also a group with 800,000 balances, which takes a few
-seconds and over a gigabyte.
+an amount is shared among owners. Badly booked sales of goods have to get a report if they're all
+listed and in one currency, and arbitrary ones have to be refused just when a plain calculation finds
+no cover. There's also a group with 800,000 balances, which takes a few seconds and over a gigabyte.
 
 Nothing here can find a dealing that neither company marked, or check a sale's cost or its count of
 units gone against the ledgers. A resale's cost is taken on trust if its source is in another currency.

@@ -5,7 +5,7 @@ must only panic explicitly
 import ./core/books {
   Booked, Translated, as_ledger, booked_by, books_entry, is_books_of, ledger_of, translate,
 }
-import ./core/cover { check_purchases }
+import ./core/cover { check_purchases, is_in_one_currency, is_uncovered }
 import ./core/dealings {
   Deal, Difference, Record, are_records_of, canceled_to, dealt_in, differences, eliminations,
   goods_sold, is_accurate, is_disputed, is_for_differences, records_in, sides_of, unmatched_in,
@@ -94,6 +94,15 @@ export fn consolidate(group: Group) -> Report fails Refusal {
   claim if succeeds {
     every pair: (Text, Text) {
       goods_listed(pair.0, pair.1, group.sales) == goods_sold(pair.0, pair.1, ledger)
+    }
+  }
+
+  // If only its buyer has marked it, there's cover for it.
+  claim if succeeds {
+    every listed in result.differences {
+      if is_in_one_currency(listed.deal, group) {
+        not is_uncovered(listed, result.differences, group)
+      }
     }
   }
 

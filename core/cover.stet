@@ -1,9 +1,58 @@
 // Refuses the purchases of goods that no listed sale accounts for.
 
-import ./dealings { Deal, Difference, Record }
+part proofs/cover
+
+import ./books { Booked, ledger_of }
+import ./dealings { Deal, Difference, Record, are_marks_of, payee_has_marked }
 import ./directory { Directory }
-import ./group { Sale }
-import ./refusal { refuse }
+import ./group { Group, Sale }
+import ./money { Money }
+import ./refusal { Refusal, refuse }
+
+// A seller and a buyer.
+type Pair = (Text, Text)
+
+// Only the buyer has marked this purchase, and such purchases come to more than their cover.
+pub spec fn is_uncovered(purchase: Difference, listed: [Difference], group: Group) -> Bool {
+  pair = (purchase.deal.payee, purchase.deal.payer)
+  ledger = ledger_of(group)
+  is_lone_purchase(purchase, ledger)
+    and sellers_excess(pair, listed) + in_transit(pair, group.sales)
+      < lone_purchases(pair, listed, ledger)
+}
+
+spec fn is_lone_purchase(each: Difference, ledger: [Booked]) -> Bool {
+  each.deal.kind == :goods and each.by_payer.local > 0 and not payee_has_marked(each.deal, ledger)
+}
+
+spec fn lone_purchases(pair: Pair, listed: [Difference], ledger: [Booked]) -> Money {
+  listed.sum(each => {
+    is_counted = is_between(pair, each.deal) and is_lone_purchase(each, ledger)
+    if is_counted { each.by_payer.local } else { 0 }
+  })
+}
+
+spec fn sellers_excess(pair: Pair, listed: [Difference]) -> Money {
+  listed.sum(each => {
+    excess = each.by_payee.local - each.by_payer.local
+    if is_between(pair, each.deal) and excess > 0 { excess } else { 0 }
+  })
+}
+
+spec fn in_transit(pair: Pair, sales: [Sale]) -> Money {
+  sales.sum(sale => {
+    is_counted = (sale.seller, sale.buyer) == pair and sale.earlier?.units_gone == 0
+    if is_counted { sale.price } else { 0 }
+  })
+}
+
+spec fn is_between(pair: Pair, deal: Deal) -> Bool {
+  deal.kind == :goods and (deal.payee, deal.payer) == pair
+}
+
+pub spec fn is_in_one_currency(deal: Deal, group: Group) -> Bool {
+  group.currency_of(deal.payee) == group.currency_of(deal.payer)
+}
 
 // What a seller has listed for one buyer, set against the purchases that only the buyer has marked.
 type Cover {
@@ -11,11 +60,6 @@ type Cover {
   spare: i128 = 0,
   // Whether there's a sale that the buyer has booked nothing against.
   has_open_sale: Bool = false,
-}
-
-// Each amount that's added is below 2^64, so no list is long enough to overflow a total.
-spec fn have_room(covers: Map<(Text, Text), Cover>, added: Int) -> Bool {
-  every _, cover in covers { cover.spare.abs() <= added * (1 << 64) }
 }
 
 // If only the buyer has marked a purchase of goods, its sale may have been left out, and then all
@@ -27,11 +71,36 @@ pub fn check_purchases(
   differences: [Difference],
   directory: Directory,
 ) {
+  spec group = directory.group
+  spec ledger = ledger_of(group)
+  proved require identical(sales, group.sales) and are_marks_of(records, ledger)
+  proved require every each in differences {
+    payee_has_marked(each.deal, ledger) or each.by_payee.local == 0
+  }
+
+  claim if succeeds {
+    every each in differences {
+      if is_in_one_currency(each.deal, group) { not is_uncovered(each, differences, group) }
+    }
+  }
+
+  // In one currency, nothing else gets a purchase refused.
+  claim if fails Refusal { reason: :unlisted_sales, .. } {
+    any each in differences {
+      each.deal.kind == :goods
+        and (is_uncovered(each, differences, group) or not is_in_one_currency(each.deal, group))
+    }
+  }
+
   of_goods = differences.filter(difference => difference.deal.kind == :goods)
   buyers_alone = marked_by_buyer_alone(of_goods, records)
-  var covers = Map<(Text, Text), Cover>()
+  var covers = Map<Pair, Cover>()
   for at, Difference { deal, by_payee, by_payer, .. } in of_goods {
     invariant have_room(covers, at)
+    invariant every pair: Pair {
+      spare_in(covers, pair)
+        == sellers_excess(pair, of_goods[..at]) - lone_purchases(pair, of_goods[..at], ledger)
+    }
 
     edit cover = covers.get_or_insert((deal.payee, deal.payer), Cover {})
     excess = i128(by_payee.local.units) - by_payer.local.units
@@ -43,6 +112,12 @@ pub fn check_purchases(
 
   for at, sale in sales {
     invariant have_room(covers, of_goods.size + at)
+    invariant every pair: Pair {
+      spare_in(covers, pair)
+        == sellers_excess(pair, differences)
+          - lone_purchases(pair, differences, ledger)
+          + in_transit(pair, sales[..at])
+    }
 
     // If any of its units had gone when the period began, they had arrived by then.
     if sale.earlier?.units_gone != 0 { continue }
@@ -51,16 +126,20 @@ pub fn check_purchases(
     cover.has_open_sale = true
   }
 
-  for Difference { deal, by_payee, by_payer, .. } in of_goods {
+  for at, Difference { deal, by_payee, by_payer, .. } in of_goods {
+    invariant every each in of_goods[..at] {
+      if is_in_one_currency(each.deal, group) { not is_uncovered(each, differences, group) }
+    }
+
     if by_payee.local > 0 or by_payer.local <= 0 { continue }
     cover = covers.get((deal.payee, deal.payer)) else panic("each difference was added above")
-    is_uncovered = if directory.have_same_currency(deal.payee, deal.payer) {
+    is_refused = if directory.have_same_currency(deal.payee, deal.payer) {
       buyers_alone.has(deal) and cover.spare < 0
     } else {
       not cover.has_open_sale
     }
 
-    if is_uncovered {
+    if is_refused {
       purchase = "{deal.payer}'s purchase of goods from {deal.payee} for {by_payer.local}"
       refuse(:unlisted_sales, "no listed sale accounts for {purchase}")
     }
@@ -69,6 +148,10 @@ pub fn check_purchases(
 
 // A difference can't show this, since a seller's lines may come to zero.
 fn marked_by_buyer_alone(differences: [Difference], records: [Record]) -> Set<Deal> {
+  claim every each in differences {
+    result.has(each.deal) == not records.any(record => record.is_for(each.deal, each.deal.payee))
+  }
+
   var deals = Set.of(differences.map(difference => difference.deal))
   for Record { deal, balance } in records {
     if balance.company == deal.payee { _ = deals.swap_remove(deal) }

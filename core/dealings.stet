@@ -84,7 +84,7 @@ spec fn side_in(deal: Deal, company: Str, records: [Record]) -> Side {
   }
 }
 
-spec fn Record.is_for(self, deal: Deal, company: Str) -> Bool {
+pub spec fn Record.is_for(self, deal: Deal, company: Str) -> Bool {
   @deal == deal and @balance.company == company
 }
 
@@ -123,7 +123,19 @@ pub spec fn are_records_of(records: [Record], ledger: [Booked]) -> Bool {
   }
 }
 
+// The payee has a line for the deal, whatever its amount.
+pub spec fn payee_has_marked(deal: Deal, ledger: [Booked]) -> Bool {
+  ledger.any(line => is_part_of(line, deal, deal.payee))
+}
+
+pub spec fn are_marks_of(records: [Record], ledger: [Booked]) -> Bool {
+  every deal: Deal {
+    records.any(record => record.is_for(deal, deal.payee)) == payee_has_marked(deal, ledger)
+  }
+}
+
 pub fn records_in(balances: [Translated]) -> List<Record> {
+  claim are_marks_of(result, as_ledger(balances))
   claim every pair: (Text, Text) {
     goods_recorded(pair.0, pair.1, result) == goods_sold(pair.0, pair.1, as_ledger(balances))
   }

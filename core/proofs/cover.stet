@@ -1,0 +1,12 @@
+// The invariants behind cover.stet's claims.
+
+part of cover
+
+// Each amount that's added is below 2^64, so no list is long enough to overflow a total.
+spec fn have_room(covers: Map<Pair, Cover>, added: Int) -> Bool {
+  every _, cover in covers { -added * (1 << 64) <= cover.spare <= added * (1 << 64) }
+}
+
+spec fn spare_in(covers: Map<Pair, Cover>, pair: Pair) -> Money {
+  Money.units(covers.get(pair)?.spare else 0)
+}
