@@ -54,3 +54,43 @@ func TestLargeGroups(t *testing.T) {
 		})
 	}
 }
+
+// A lists every sale to B, which books one invoice in 50 a cent too high, and one in 100 under a
+// mistyped reference.
+func badlyBooked(invoices int) Group {
+	a := Company{Name: "A", Currency: "USD", Balances: []Balance{
+		{Account: "shares", Dealing: Dealing{Kind: Investment, Partner: "B"}},
+	}}
+	b := Company{Name: "B", Currency: "USD"}
+	var sales []Sale
+	for i := range invoices {
+		id, price := fmt.Sprint("INV-", i), Money(i+1)*10_00
+		sales = append(sales, Sale{
+			ID: id, Seller: "A", Buyer: "B", Units: 1, Price: price, StockAccount: "stock", CostAccount: "costs",
+		})
+		reference, booked := id, price
+		if i%50 == 0 {
+			booked++
+		} else if i%100 == 1 {
+			reference = fmt.Sprint("INV", i)
+		}
+		a.Balances = append(a.Balances,
+			Balance{Account: "sales", Amount: -price, Dealing: Dealing{Goods, "B", id}},
+			Balance{Account: "cash", Amount: price})
+		b.Balances = append(b.Balances,
+			Balance{Account: "costs", Amount: booked, Dealing: Dealing{Goods, "A", reference}},
+			Balance{Account: "cash", Amount: -booked})
+	}
+	return Group{
+		Parent: "A", Currency: "USD", Companies: []Company{a, b}, Sales: sales,
+		Accounts: []Account{{"cash", Asset}, {"stock", Asset}, {"shares", Asset}, {"sales", Income}, {"costs", Expense}},
+		Holdings: []Holding{{Owner: "A", Company: "B", Percent: "100"}},
+	}
+}
+
+func TestManyBadlyBookedInvoices(t *testing.T) {
+	const invoices = 100_000
+	report := mustConsolidate(t, badlyBooked(invoices))
+	expect(t, len(report.Differences), invoices/50+2*invoices/100)
+	expect(t, nonzeroFigures(report)["unmatched trade"], Money(invoices/50))
+}
