@@ -108,6 +108,14 @@ test "a purchase that's a cent more than its cover is refused" {
   }
 }
 
+test "a refusal doesn't name a deal that both have marked" {
+  group = close([("INV-1", 500), ("INV-1", -500)], [("INV-1", 500), ("X", 70)], [])
+  expect consolidate(group) fails Refusal {
+    reason: :unlisted_sales,
+    message: "no listed sale accounts for B's purchase of goods from A for 70.00",
+  }
+}
+
 test "one sale doesn't cover two purchases of its price" {
   group = close([("INV-1", 100_000)], [("X", 100_000), ("Y", 100_000)], [invoice("INV-1", 100_000)])
   expect refusal_of(group) == :unlisted_sales
