@@ -2,8 +2,8 @@
 
 ## Open questions
 - **Should two currencies be as forgiving as one?** They were to stay as they are, so unless there's
-  another sale to account for it, two disagreements still get a close refused there: an invoice that
-  the buyer splits between the right reference and a wrong one, and a purchase under a reference that
+  another sale to account for it, a disagreement can still get a close refused there: an invoice that
+  the buyer splits between the right reference and a wrong one, or a purchase under a reference that
   the seller has canceled or credited. Those are exceptions to rule 8, and the second is also one to
   the rule on deals that both have marked.
 

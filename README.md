@@ -133,9 +133,10 @@ These are only tested:
 The tests have three kinds of generated group. Histories of trade have to consolidate to the ledger of
 one business. Messy groups, with any shape of ownership, moving rates, odd cents, goodwill and
 disagreements together, have to match a plain calculation: exactly, or to within the rounding where
-an amount is shared among owners. Badly booked sales of goods have to get a report if they're all
-listed and in one currency, and arbitrary ones have to be refused just when a plain calculation finds
-no cover. There's also a group with 800,000 balances, which takes a few seconds and over a gigabyte.
+an amount is shared among owners. Listed sales of goods in one currency, with up to one slip on each
+invoice, have to get a report, and arbitrary marks have to be refused just when a plain calculation
+finds no cover. There's also a group with 800,000 balances, which takes a few seconds and over a
+gigabyte.
 
 Nothing here can find a dealing that neither company marked, or check a sale's cost or its count of
 units gone against the ledgers. A resale's cost is taken on trust if its source is in another currency.
