@@ -135,7 +135,6 @@ pub spec fn are_marks_of(records: [Record], ledger: [Booked]) -> Bool {
 }
 
 pub fn records_in(balances: [Translated]) -> List<Record> {
-  claim are_marks_of(result, as_ledger(balances))
   claim every pair: (Text, Text) {
     goods_recorded(pair.0, pair.1, result) == goods_sold(pair.0, pair.1, as_ledger(balances))
   }
@@ -144,6 +143,8 @@ pub fn records_in(balances: [Translated]) -> List<Record> {
   claim every deal: Deal {
     sides_in(deal, result) == sides_of(deal, as_ledger(balances))
   }
+
+  claim are_marks_of(result, as_ledger(balances))
 
   balances.filter_map(balance => Record { deal: try deal_of(balance), balance })
 }
