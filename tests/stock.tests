@@ -132,6 +132,22 @@ test "a sale that was in transit when the period began accounts for a purchase" 
   expect refusal_of(group) == if is_refused { :unlisted_sales } else { none }
 }
 
+test "a sale whose units had left by way of a resale wasn't in transit" {
+  (gone_at_start, is_refused) = each((9, true), (0, false))
+  sold = Sale { ..ten_units, price: 100_000, cost: 70_000, earlier: Earlier { units_gone: 0 } }
+  sold_back = Sale {
+    ..sale("back", "B", "A", units: 10, price: 100_000, cost: 100_000),
+    source: sold.id,
+    units_gone: 9,
+    earlier: Earlier { units_gone: gone_at_start, rate: 1 },
+  }
+
+  var group = marked_by_buyer_alone()
+  group.companies[1].currency = each("USD", "EUR")
+  group.sales = [sold, sold_back]
+  expect refusal_of(group) == if is_refused { :unlisted_sales } else { none }
+}
+
 test "a sale that makes no sense is refused" {
   var group = sold_to_b(ten_units, stock: 150)
   group.sales = [
