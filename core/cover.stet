@@ -5,6 +5,7 @@ part proofs/cover
 import ./books { Booked, ledger_of }
 import ./dealings { Deal, Difference, Record, are_marks_of, payee_has_marked }
 import ./directory { Directory }
+import ./goods { units_outside }
 import ./group { Group, Sale }
 import ./money { Money }
 import ./refusal { Refusal, refuse }
@@ -17,7 +18,7 @@ pub spec fn is_uncovered(purchase: Difference, listed: [Difference], group: Grou
   pair = (purchase.deal.payee, purchase.deal.payer)
   ledger = ledger_of(group)
   is_lone_purchase(purchase, ledger)
-    and sellers_excess(pair, listed) + in_transit(pair, group.sales)
+    and sellers_excess(pair, listed) + in_transit(pair, group.sales, group)
       < lone_purchases(pair, listed, ledger)
 }
 
@@ -39,9 +40,11 @@ spec fn sellers_excess(pair: Pair, listed: [Difference]) -> Money {
   })
 }
 
-spec fn in_transit(pair: Pair, sales: [Sale]) -> Money {
+spec fn in_transit(pair: Pair, sales: [Sale], group: Group) -> Money {
   sales.sum(sale => {
-    is_counted = (sale.seller, sale.buyer) == pair and sale.earlier?.units_gone == 0
+    is_counted = (sale.seller, sale.buyer) == pair
+      and sale.earlier is not none
+      and units_outside(sale, group.sales, :first) == 0
     if is_counted { sale.price } else { 0 }
   })
 }
@@ -116,7 +119,7 @@ pub fn check_purchases(
       spare_in(covers, pair)
         == sellers_excess(pair, differences)
           - lone_purchases(pair, differences, ledger)
-          + in_transit(pair, sales[..at])
+          + in_transit(pair, sales[..at], group)
     }
 
     // If any of its units had gone when the period began, they had arrived by then.

@@ -16,8 +16,29 @@ table Route | seller: Str | buyer: Str {
 // One company's marked line, with the figure as it would be on the invoice.
 data Mark { route: Route, is_sellers: Bool, reference: Text, amount: Money }
 
-// A sale from an earlier period.
-data Carried { route: Route, price: Money, units_gone: Int }
+// A sale from an earlier period. Its goods were sold on `resales` times before any of them left.
+data Carried { route: Route, price: Money, units_gone: Int, resales: Int = 0 }
+
+// These are on no route, so a sale to one of them covers no purchase.
+const outlets: List<Text> = ["D", "E"]
+
+fn Carried.sales(self, id: Str) -> List<Sale> {
+  var chain = List<Sale>(), seller: Text = @route.seller, buyers: List<Text> = [@route.buyer]
+  buyers += outlets.first_items(@resales)
+  for at, buyer in buyers {
+    is_last = at == @resales
+    chain.push(Sale {
+      ..sale("{id} to {buyer}", seller, buyer, units: 2, price: @price, cost: @price),
+      source: chain.last()?.id,
+      units_gone: if is_last { 1 } else { 0 },
+      earlier: Earlier { units_gone: if is_last { @units_gone } else { 0 }, rate: 1 },
+    })
+
+    seller = buyer
+  }
+
+  chain
+}
 
 type Trade { marks: List<Mark> = [], carried: List<Carried> = [], in_euros: List<Text> = [] }
 
@@ -40,12 +61,9 @@ fn Trade.group(self) -> Group {
     sales.push(sale(route.name, route.seller, route.buyer, units: 2, price: sold + agreed, cost: 0))
   }
 
-  for at, Carried { route, price, units_gone } in @carried {
-    listed = sale("earlier {at}", route.seller, route.buyer, units: 2, price, cost: 0)
-    sales.push(Sale { ..listed, units_gone: 1, earlier: Earlier { units_gone, rate: 1 } })
-  }
+  for at, carried in @carried { sales += carried.sales("earlier {at}") }
 
-  var group = group_of(["A", "B", "C"].map(name => trade.books_of(name)))
+  var group = group_of(["A", "B", "C", "D", "E"].map(name => trade.books_of(name)))
   group.sales = sales
   group
 }
@@ -179,8 +197,12 @@ test "a close is refused just when the plain rule finds a purchase uncovered" (s
     }
 
     for _ in 0..rng.below(3) {
-      route = routes[rng.below(routes.size)]
-      trade.carried.push(Carried { route, price: Money(rng.below(4)), units_gone: rng.below(2) })
+      trade.carried.push(Carried {
+        route: routes[rng.below(routes.size)],
+        price: Money(rng.below(4)),
+        units_gone: rng.below(2),
+        resales: rng.below(outlets.size + 1),
+      })
     }
 
     is_refused = Route.all.any(route => trade.is_uncovered(route))
