@@ -51,6 +51,8 @@
 - With two currencies, a purchase of goods needs a sale if the seller's figure for it isn't above
   zero. One of any amount will do, if the buyer has booked nothing against it, or if it's an earlier
   one with no units gone when the period began.
+- In those rules, an earlier sale's units have gone if they've left the group, from its buyer or
+  through any chain of resales.
 - A sale has at most one source, and counts in the same units. Split one whose goods have several.
 - A sale's price and cost can't be negative. Net returns and rebates off the sale that they're for.
 - A resale's cost can't be less than its units' part of the source's price, rounded down to a cent, if

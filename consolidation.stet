@@ -11,6 +11,7 @@ import ./core/dealings {
   goods_sold, is_accurate, is_disputed, is_for_differences, records_in, sides_of, unmatched_in,
 }
 import ./core/directory { Directory }
+import ./core/goods { TracedSale, are_traces_of, trace_goods }
 import ./core/group { Company, Group, Kind }
 import ./core/journal {
   Entry, Figure, Heading, come_before_sharing, figures_of, has_each_account_once, posted_by,
@@ -148,7 +149,8 @@ export fn consolidate(group: Group) -> Report fails Refusal {
   (books, balances) = translate_all(group.companies, directory)
   records = records_in(balances)
   owned = subsidiaries(group, directory)
-  var adjustments = adjust(group, owned, balances, records, directory)
+  traced = trace_goods(group.sales, directory)
+  var adjustments = adjust(group, owned, balances, records, traced, directory)
   check_prices(group.sales, records)
 
   var entries = books + adjustments
@@ -160,7 +162,7 @@ export fn consolidate(group: Group) -> Report fails Refusal {
   figures = figures_of(entries, group.accounts, directory)
   profit = profit_in(figures)
   disputed = differences(records, directory)
-  check_purchases(group.sales, records, disputed, directory)
+  check_purchases(traced, records, disputed, directory)
   Report {
     figures,
     books,
@@ -182,9 +184,11 @@ fn adjust(
   owned: [Subsidiary],
   balances: [Translated],
   records: [Record],
+  traced: [TracedSale],
   directory: Directory,
 ) -> List<Entry> {
   proved require identical(group, directory.group) and are_records_of(records, as_ledger(balances))
+  proved require are_traces_of(traced, group.sales)
 
   claim if succeeds { come_before_sharing(result) }
   claim if succeeds {
@@ -211,7 +215,7 @@ fn adjust(
   }
 
   proof each_balance_is_of_one_sort(as_ledger(balances))
-  eliminations(records) + deferrals(group.sales, directory) + purchases(owned, balances, directory)
+  eliminations(records) + deferrals(traced, directory) + purchases(owned, balances, directory)
 }
 
 proof fn each_balance_is_of_one_sort(ledger: [Booked]) {

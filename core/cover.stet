@@ -5,7 +5,7 @@ part proofs/cover
 import ./books { Booked, ledger_of }
 import ./dealings { Deal, Difference, Record, are_marks_of, payee_has_marked }
 import ./directory { Directory }
-import ./goods { units_outside }
+import ./goods { TracedSale, are_traces_of, units_outside }
 import ./group { Group, Sale }
 import ./money { Money }
 import ./refusal { Refusal, refuse }
@@ -69,14 +69,14 @@ type Cover {
 // of the profit would count. So a listed sale has to account for it: one that's under another
 // reference, or one from an earlier period that may have been in transit.
 pub fn check_purchases(
-  sales: [Sale],
+  traced: [TracedSale],
   records: [Record],
   differences: [Difference],
   directory: Directory,
 ) {
   spec group = directory.group
   spec ledger = ledger_of(group)
-  proved require identical(sales, group.sales) and are_marks_of(records, ledger)
+  proved require are_traces_of(traced, group.sales) and are_marks_of(records, ledger)
   proved require every each in differences {
     payee_has_marked(each.deal, ledger) or each.by_payee.local == 0
   }
@@ -113,17 +113,17 @@ pub fn check_purchases(
     if by_payee.local > 0 and by_payer.local == 0 { cover.has_open_sale = true }
   }
 
-  for at, sale in sales {
+  for at, TracedSale { sale, whereabouts } in traced {
     invariant have_room(covers, of_goods.size + at)
     invariant every pair: Pair {
       spare_in(covers, pair)
         == sellers_excess(pair, differences)
           - lone_purchases(pair, differences, ledger)
-          + in_transit(pair, sales[..at], group)
+          + in_transit(pair, group.sales[..at], group)
     }
 
     // If any of its units had gone when the period began, they had arrived by then.
-    if sale.earlier?.units_gone != 0 { continue }
+    if sale.earlier is none or whereabouts.gone_at_start > 0 { continue }
     edit cover = covers.get_or_insert((sale.seller, sale.buyer), Cover {})
     cover.spare += sale.price.units
     cover.has_open_sale = true

@@ -49,12 +49,7 @@ pub proof fn resales_take_nothing_out(steps: Int, sales: [Sale]) {
 }
 
 pub fn trace_goods(sales: [Sale], directory: Directory) -> List<TracedSale> {
-  claim if succeeds {
-    result.size == sales.size and every at, traced in result {
-      identical(traced.sale, sales[at])
-        and are_whereabouts_of(traced.whereabouts, traced.sale, sales)
-    }
-  }
+  claim if succeeds { are_traces_of(result, sales) }
 
   by_id = positions_by_id(sales)
   by_source = sales.group_by(sale => sale.source)
@@ -74,6 +69,12 @@ pub fn trace_goods(sales: [Sale], directory: Directory) -> List<TracedSale> {
     whereabouts = traced.get(sale.id) else panic("every sale is put in order")
     TracedSale { sale, whereabouts }
   })
+}
+
+pub spec fn are_traces_of(traced: [TracedSale], sales: [Sale]) -> Bool {
+  traced.size == sales.size and every at, each in traced {
+    identical(each.sale, sales[at]) and are_whereabouts_of(each.whereabouts, each.sale, sales)
+  }
 }
 
 pub spec fn are_whereabouts_of(goods: Whereabouts, sale: Sale, sales: [Sale]) -> Bool {

@@ -3,7 +3,8 @@
 import ./dealings { Record, goods_recorded }
 import ./directory { Directory }
 import ./goods {
-  Day, Whereabouts, are_whereabouts_of, resales_take_nothing_out, trace_goods, units_outside,
+  Day, TracedSale, Whereabouts, are_traces_of, are_whereabouts_of, resales_take_nothing_out,
+  units_outside,
 }
 import ./group { Group, Sale }
 import ./journal { Entry, Heading, Line, come_before_sharing, posted_by, posted_to }
@@ -76,10 +77,11 @@ fn deferred(profit: Money, units: Int, gone: Int) -> Money {
 }
 
 // Returns an entry for each sale that had profit in stock at the start or the end of the period.
-pub fn deferrals(sales: [Sale], directory: Directory) -> List<Entry> {
-  proved require identical(sales, directory.group.sales)
+pub fn deferrals(traced: [TracedSale], directory: Directory) -> List<Entry> {
+  proved require are_traces_of(traced, directory.group.sales)
 
   spec group = directory.group
+  spec sales = group.sales
   claim if succeeds { come_before_sharing(result) }
   claim if succeeds {
     every sale in sales { is_deferred(sale, result, group) }
@@ -91,8 +93,7 @@ pub fn deferrals(sales: [Sale], directory: Directory) -> List<Entry> {
     }
   }
 
-  entries = trace_goods(sales, directory)
-    .map(traced => deferral(traced.sale, traced.whereabouts, directory))
+  entries = traced.map(each => deferral(each.sale, each.whereabouts, directory))
 
   // Without this step, the sum over the entries that are kept takes a long search.
   prove every heading: Heading {
