@@ -91,6 +91,12 @@ test "a disagreement that rounds to nothing is still listed" {
   expect report.differences.map(each => (each.by_payee.local, each.amount)) == [(1_001, 0)]
 }
 
+test "a debt that only one side has booked is listed across currencies, however little it's worth" {
+  var group = group_of([company("A", []), in_euros("B", with_cash([debt("payable", -80, "A")]))])
+  group.rates = [ExchangeRate { currency: "EUR", closing: 0.00006, average: 0.00006 }]
+  expect consolidate(group).differences.map(each => (each.by_payer.local, each.amount)) == [(80, 0)]
+}
+
 test "canceling charges leaves the profit as it was, even if the two sides differ" {
   report = consolidate(group_of([
     company("A", with_cash([with_partner(:service, "other income", -30, "B")])),
