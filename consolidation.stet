@@ -77,6 +77,15 @@ export fn consolidate(group: Group) -> Report fails Refusal {
     every listed in result.differences { is_accurate(listed, sides_of(listed.deal, ledger)) }
   }
 
+  // No exchange rate hides a deal that comes to nothing in just one of the two companies' books.
+  claim if succeeds {
+    every deal: Deal {
+      if sides_of(deal, ledger).is_one_sided() {
+        result.differences.any(listed => listed.deal == deal)
+      }
+    }
+  }
+
   // No later step absorbs a difference: the unmatched figures are the totals of those listed.
   claim if succeeds {
     every figure in result.figures {

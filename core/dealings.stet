@@ -42,6 +42,8 @@ pub data Record { deal: Deal, balance: Translated }
 pub spec data Side { local: Money, translated: Money }
 pub spec data Sides { payee: Side, payer: Side }
 
+pub spec fn Sides.is_one_sided(self) -> Bool { (@payee.local == 0) != (@payer.local == 0) }
+
 // What the two companies' own books say about a deal.
 pub spec fn sides_of(deal: Deal, ledger: [Booked]) -> Sides {
   Sides { payee: side_of(deal, deal.payee, ledger), payer: side_of(deal, deal.payer, ledger) }

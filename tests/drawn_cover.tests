@@ -2,7 +2,7 @@
 // them are refused.
 
 import random
-import /core/group { Company, Earlier, Group, Sale }
+import /core/group { Company, Earlier, ExchangeRate, Group, Sale }
 import /core/money { Money }
 import ./helpers { company, group_of, in_euros, refusal_of, sale, under, with_cash, with_partner }
 
@@ -205,7 +205,13 @@ test "a close is refused just when the plain rule finds a purchase uncovered" (s
       })
     }
 
+    // The rule takes no notice of rates, even one that rounds every amount to nothing.
+    var group = trade.group()
+    if rng.below(2) == 0 {
+      group.rates = [ExchangeRate { currency: "EUR", closing: 0.001, average: 0.001 }]
+    }
+
     is_refused = Route.all.any(route => trade.is_uncovered(route))
-    expect refusal_of(trade.group()) == if is_refused { :unlisted_sales } else { none }
+    expect refusal_of(group) == if is_refused { :unlisted_sales } else { none }
   }
 }
