@@ -34,6 +34,7 @@
 - A debt's direction is the sign of its line, so pass net balances and not single transactions. For
   other dealings, the payee is the company that uses an income account.
 - Companies with the same currency are compared in it too, so a difference can have an amount of 0.00.
+  So can one across currencies, if just one company's own figure is zero, or their signs differ.
 - Unmatched trade is part of the profit, so that canceling trade never changes the profit. Unmatched
   debts and dividends are on the balance sheet.
 - Held-back profit is charged to the seller, and so partly to the seller's outside owners. It's

@@ -99,8 +99,9 @@ These are proved of every report that the Stet library returns. The claims are o
 - **Dealings are canceled.** Each asset, liability, income and expense in your chart holds just the
   balances with outsiders, and the adjustments for profit in stock.
 - **Disagreements are shown.** A debt, trade or dividend is listed just when its two sides differ, in
-  the group's currency or in one that both companies use, and with the figure from each one's books.
-  The three unmatched figures are exactly the totals of what's listed.
+  the group's currency, in one that both companies use, or in sign, and with the figure from each
+  one's books. So no rate hides one that only one company has booked. The three unmatched figures are
+  exactly the totals of what's listed.
 - **Profit waits for the goods to leave.** Each listed sale's profit on the units that are still in
   the group, counted through any chain of resales, is taken out of its stock account and charged to
   the seller. It goes to the cost account, apart from what was held back when the period began. No

@@ -252,11 +252,13 @@ pub spec fn is_accurate(difference: Difference, sides: Sides) -> Bool {
     and amount == by_payee.translated - by_payer.translated
 }
 
-// The two sides don't cancel in the group's currency, or in one that they both keep their books in.
+// The two sides don't cancel in the group's currency, or in one that they both keep their books in,
+// or their signs show that they wouldn't at any rate.
 pub spec fn is_disputed(deal: Deal, sides: Sides, group: Group) -> Bool {
   sides.payee.translated + sides.payer.translated != 0
     or (group.currency_of(deal.payee) == group.currency_of(deal.payer)
       and sides.payee.local + sides.payer.local != 0)
+    or sides.payee.local.units.sign() != -sides.payer.local.units.sign()
 }
 
 // What these differences leave in an account. A debt is a debit for its payee, and income is a
@@ -353,8 +355,13 @@ fn compare(deal: Deal, records: [Record], directory: Directory) -> Difference? {
   amount = minus(by_payee.translated, by_payer.translated)
 
   // A weak currency can differ by less than a cent of the group's, which is still a disagreement.
-  is_comparable = directory.have_same_currency(deal.payee, deal.payer)
-  if amount == 0 and not (is_comparable and by_payee.local != by_payer.local) { return none }
+  agree_locally = if directory.have_same_currency(deal.payee, deal.payer) {
+    by_payee.local == by_payer.local
+  } else {
+    by_payee.local.units.sign() == by_payer.local.units.sign()
+  }
+
+  if amount == 0 and agree_locally { return none }
   Difference { deal, by_payee, by_payer, amount }
 }
 

@@ -84,7 +84,8 @@ fn disagreements(group: Group) -> List<Difference> {
 
           differs_locally =
             payee.currency == payer.currency and sides.by_payee.local != sides.by_payer.local
-          if sides.amount != 0 or differs_locally { found.push(sides) }
+          is_one_sided = (sides.by_payee.local == 0) != (sides.by_payer.local == 0)
+          if sides.amount != 0 or differs_locally or is_one_sided { found.push(sides) }
         }
       }
     }
