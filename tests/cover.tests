@@ -116,6 +116,14 @@ test "a refusal doesn't name a deal that both have marked" {
   }
 }
 
+test "a refusal doesn't blame one of several purchases that share their cover" {
+  group = two_invoices([("INV1", 100_000), ("INV-2", 50_000), ("X", 70)])
+  expect consolidate(group) fails Refusal {
+    reason: :unlisted_sales,
+    message: "no listed sale accounts for 70.00 of the 2 purchases of goods from A that only B has marked",
+  }
+}
+
 test "one sale doesn't cover two purchases of its price" {
   group = close([("INV-1", 100_000)], [("X", 100_000), ("Y", 100_000)], [invoice("INV-1", 100_000)])
   expect refusal_of(group) == :unlisted_sales
