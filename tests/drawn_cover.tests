@@ -4,7 +4,9 @@
 import random
 import /core/group { Company, Earlier, ExchangeRate, Group, Sale }
 import /core/money { Money }
-import ./helpers { company, group_of, in_euros, refusal_of, sale, under, with_cash, with_partner }
+import ./helpers {
+  company, group_of, in_euros, message_of, refusal_of, sale, under, with_cash, with_partner,
+}
 
 table Route | seller: Str | buyer: Str {
   a_to_b    | "A"         | "B"
@@ -154,6 +156,10 @@ test "a purchase that nothing covers is refused, whatever else is in dispute" (
   var trade = trade_of(kept, is_foreign)
   trade.buy(route, "never listed", Money.units(price))
   expect refusal_of(trade.group()) == :unlisted_sales
+
+  // The amount that the controller is sent to look for is the one that's missing.
+  message = message_of(trade.group()) else panic("it was refused")
+  expect message.words().filter(word => word.contains(".")) == ["{Money.units(price)}"]
 }
 
 fn Trade.lines(self, route: Route, reference: Str, is_sellers: Bool) -> List<Money> {

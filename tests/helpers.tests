@@ -95,6 +95,11 @@ pub fn refusal_of(group: Group) -> Reason? {
   none
 }
 
+pub fn message_of(group: Group) -> Text? {
+  _ = consolidate(group) catch refusal { return refusal.message }
+  none
+}
+
 pub fn figure(report: Report, account: Str) -> Money { amount_under(report, :account(account)) }
 
 pub fn group_figure(report: Report, account: GroupAccount) -> Money {

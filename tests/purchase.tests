@@ -3,7 +3,7 @@ import /core/group { Group, Holding }
 import /core/money { Money, Rate }
 import ./helpers {
   at_rate, balance, company, figure, group_figure, group_of, holding, in_euros, investment,
-  owned_as, refusal_of, with_cash,
+  message_of, owned_as, refusal_of, with_cash,
 }
 
 fn bought_for(cost: Money) -> Group {
@@ -97,9 +97,4 @@ test "the holdings have to lead from the parent to every company, with no circle
 
   group.parent = "Z"
   expect refusal_of(group) == :unknown_company
-}
-
-fn message_of(group: Group) -> Text? {
-  _ = consolidate(group) catch refusal { return refusal.message }
-  none
 }
