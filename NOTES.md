@@ -46,7 +46,8 @@
 - For a seller and a buyer with one currency, the purchases of goods that only the buyer has marked
   are refused if their total is more than their cover. That's what the seller's figure exceeds the
   buyer's by, under each reference where it does, plus the prices of earlier sales with no units gone
-  when the period began. No other disagreement reduces it. The refusal names the first of them.
+  when the period began. No other disagreement reduces it. If there are several, the refusal gives
+  their count and the shortfall.
 - Any line of the seller's marks its reference, even a credit note or one of 0.00. A return that only
   the buyer has marked isn't a purchase: the seller's figure exceeds it, so it's cover.
 - With two currencies, a purchase of goods needs a sale if the seller's figure for it isn't above

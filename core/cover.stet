@@ -7,7 +7,7 @@ import ./dealings { Deal, Difference, Record, are_marks_of, payee_has_marked }
 import ./directory { Directory }
 import ./goods { TracedSale, are_traces_of, units_outside }
 import ./group { Group, Sale }
-import ./money { Money }
+import ./money { Money, from_cents, negated }
 import ./refusal { Refusal, refuse }
 
 // A seller and a buyer.
@@ -61,6 +61,7 @@ pub spec fn is_in_one_currency(deal: Deal, group: Group) -> Bool {
 type Cover {
   // The cover less those purchases, in cents. It only means something if they have one currency.
   spare: i128 = 0,
+  purchase_count: Int = 0,
   // Whether there's a sale that the buyer has booked nothing against.
   has_open_sale: Bool = false,
 }
@@ -110,6 +111,7 @@ pub fn check_purchases(
 
     // Any other disagreement is about a deal of its own, so it takes no cover away.
     if excess > 0 or buyers_alone.has(deal) { cover.spare += excess }
+    if excess < 0 and buyers_alone.has(deal) { cover.purchase_count += 1 }
     if by_payee.local > 0 and by_payer.local == 0 { cover.has_open_sale = true }
   }
 
@@ -136,17 +138,26 @@ pub fn check_purchases(
 
     if by_payee.local > 0 or by_payer.local <= 0 { continue }
     cover = covers.get((deal.payee, deal.payer)) else panic("each difference was added above")
-    is_refused = if directory.have_same_currency(deal.payee, deal.payer) {
-      buyers_alone.has(deal) and cover.spare < 0
-    } else {
-      not cover.has_open_sale
-    }
-
-    if is_refused {
-      purchase = "{deal.payer}'s purchase of goods from {deal.payee} for {by_payer.local}"
-      refuse(:unlisted_sales, "no listed sale accounts for {purchase}")
+    if not directory.have_same_currency(deal.payee, deal.payer) {
+      if not cover.has_open_sale { refuse_purchase(deal, by_payer.local) }
+    } else if buyers_alone.has(deal) and cover.spare < 0 {
+      if cover.purchase_count == 1 { refuse_purchase(deal, by_payer.local) }
+      refuse_together(deal.payee, deal.payer, cover)
     }
   }
+}
+
+fn refuse_purchase(deal: Deal, amount: Money) -> never {
+  purchase = "{deal.payer}'s purchase of goods from {deal.payee} for {amount}"
+  refuse(:unlisted_sales, "no listed sale accounts for {purchase}")
+}
+
+// The input can't settle which of several purchases is the one without a sale.
+fn refuse_together(seller: Str, buyer: Str, cover: Cover) -> never {
+  purchases =
+    "the {cover.purchase_count} purchases of goods from {seller} that only {buyer} has marked"
+  shortfall = negated(from_cents(cover.spare))
+  refuse(:unlisted_sales, "no listed sale accounts for {shortfall} of {purchases}")
 }
 
 // A difference can't show this, since a seller's lines may come to zero.

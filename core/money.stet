@@ -11,6 +11,8 @@ pub type Rate = Decimal(12)
 // 100 is the whole.
 pub type Percent = Decimal(6)
 
+pub fn from_cents(cents: i128) -> Money { Money.units(Int.of(cents) else too_large()) }
+
 pub fn plus(a: Money, b: Money) -> Money {
   claim if succeeds { result == a + b }
 
