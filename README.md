@@ -101,7 +101,7 @@ These are proved of every report that the Stet library returns. The claims are o
 - **Disagreements are shown.** A debt, trade or dividend is listed just when its two sides differ, in
   the group's currency, in one that both companies use, or in sign, and with the figure from each
   one's books. So no rate hides one that only one company has booked. The three unmatched figures are
-  exactly the totals of what's listed.
+  exactly the totals of what's listed, and only the one for trade is part of the profit.
 - **Profit waits for the goods to leave.** Each listed sale's profit on the units that are still in
   the group, counted through any chain of resales, is taken out of its stock account and charged to
   the seller. It goes to the cost account, apart from what was held back when the period began. No

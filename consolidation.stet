@@ -95,6 +95,16 @@ export fn consolidate(group: Group) -> Report fails Refusal {
     }
   }
 
+  // Nor does the profit absorb a disputed debt or dividend. Of the group's own accounts, it only
+  // has the one for trade.
+  claim if succeeds {
+    every figure in result.figures {
+      if figure.heading is :group(account) {
+        (figure.kind is :income | :expense) == (account == :unmatched_trade)
+      }
+    }
+  }
+
   // Each sale's profit on the units that are still in the group is taken out of stock and profit.
   claim if succeeds {
     every sale in group.sales { is_deferred(sale, result.adjustments, group) }

@@ -17,6 +17,21 @@ test "companies' balances are added up, in the order of the chart" {
   expect report.books.map(entry => entry.lines.size) == [3, 3]
 }
 
+test "the group's own accounts follow the chart's, each in its part of the statements" {
+  figures = consolidate(group_of([company("A", [])])).figures
+  expect figures[chart.size..].map(each => (each.heading, each.kind)) == [
+    (:group(:goodwill), :asset),
+    (:group(:bargain_purchases), :equity),
+    (:group(:translation_reserve), :equity),
+    (:group(:group_reserves), :equity),
+    (:group(:outside_equity), :equity),
+    (:group(:outside_profit), :equity),
+    (:group(:unmatched_debts), :asset),
+    (:group(:unmatched_trade), :expense),
+    (:group(:unmatched_dividends), :asset),
+  ]
+}
+
 test "books that are a cent out are refused, even if another company's make up for it" {
   group = group_of([company("A", [balance("cash", 0.01)]), company("B", [balance("cash", -0.01)])])
   expect consolidate(group) fails Refusal {
