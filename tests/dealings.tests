@@ -1,10 +1,10 @@
 import /consolidation { consolidate }
 import /core/dealings { Deal, Difference, Stated }
-import /core/group { Balance, Dealing, ExchangeRate }
+import /core/group { Balance, Dealing, DealingKind, ExchangeRate, Kind }
 import /core/money { Money }
 import /core/refusal { Reason }
 import ./helpers {
-  balance, company, debt, figure, group_figure, group_of, in_euros, refusal_of, with_cash,
+  balance, chart, company, debt, figure, group_figure, group_of, in_euros, refusal_of, with_cash,
   with_partner,
 }
 
@@ -105,6 +105,8 @@ test "canceling charges leaves the profit as it was, even if the two sides diffe
 
   expect figure(report, "other income") == 0 and figure(report, "overheads") == 0
   expect group_figure(report, :unmatched_trade) == -5
+  expect report.adjustments[0].lines.map(line => (line.company, line.amount))
+    == [("A", 30), ("B", -25), ("A", -5)]
   expect report.differences.map(each => (each.deal.payee, each.amount)) == [("A", 5)]
 }
 
@@ -117,4 +119,19 @@ test "a dealing needs another company in the group, and an account that suits it
   )
 
   expect refusal_of(group_of([company("A", with_cash([line])), company("B", [])])) == reason
+}
+
+test "each kind of dealing is accepted in just the kinds of account that suit it" {
+  kind = each(DealingKind.all)
+  suited: List<Kind> = match kind {
+    :debt => [:asset, :liability]
+    :goods | :service => [:income, :expense]
+    :dividend => [:income, :equity]
+    :investment => [:asset]
+  }
+
+  for account in chart {
+    group = group_of([company("A", [with_partner(kind, account.code, 0, "B")]), company("B", [])])
+    expect refusal_of(group) == if suited.has(account.kind) { none } else { :bad_dealing }
+  }
 }

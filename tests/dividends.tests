@@ -37,6 +37,7 @@ test "a dividend that the two sides disagree about is listed, and is neither pro
   report = consolidate(with_dividend(received: 90))
   expect report.differences.map(each => (each.deal.kind, each.amount)) == [(:dividend, 10)]
   expect group_figure(report, :unmatched_dividends) == -10
+  expect report.adjustments[0].purpose == :dividend
   expect report.profit == 500 and group_figure(report, :group_reserves) == 0
 }
 

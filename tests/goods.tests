@@ -106,3 +106,9 @@ test "a resale's cost isn't compared with a price in another currency" {
   group.companies[1].currency = "EUR"
   expect figure(consolidate(group), "stock") == -(50 + 54)
 }
+
+test "a resale's cost is compared whatever currency its own buyer uses" {
+  var group = with_sales([to_b, Sale { ..to_c, cost: 89.99 }])
+  group.companies[2].currency = "EUR"
+  expect refusal_of(group) == :bad_sale
+}

@@ -53,6 +53,7 @@ test "last period's profit counts in the period when the goods leave" {
   expect group_figure(report, :group_reserves) == 30
   expect figure(report, "cost of sales") == -25
   expect figure(report, "stock") == -5
+  expect report.adjustments[0].memo == "A's profit on sale s, with 1 of 10 units still held"
 }
 
 test "a foreign seller's profit comes out at the rate that it went in at" {
@@ -165,4 +166,11 @@ test "a sale that makes no sense is refused" {
     ),
   ]
   expect refusal_of(group) == :bad_sale
+}
+
+test "both companies in a sale have to be in the group" {
+  earlier = Sale { ..ten_units, earlier: Earlier { units_gone: 0 } }
+  var group = group_of([company("A", []), company("B", [])])
+  group.sales = [each(Sale { ..earlier, seller: "Z" }, Sale { ..earlier, buyer: "Z" })]
+  expect refusal_of(group) == :unknown_company
 }
