@@ -1,11 +1,31 @@
 # Notes
 
 ## Open questions
+- **Should a resale be allowed the lower cost that its seller booked?** A charges 100,000.00, and B
+  books 99,000.00 and sells the goods on to C. With B's own cost, the close is refused. With A's price,
+  the disputed 1,000.00 is profit, though nothing has left the group. The check could allow a cost
+  that's short by no more than the two companies' listed differences.
+- **How should a rebate or a return on an earlier period's sale be passed in?** If both mark a rebate
+  of 1,000.00 as goods, and it's netted off the earlier sale, the close is refused, since this period's
+  sales no longer add up. An earlier sale could have a field for this period's credit.
+- **Should held-back profit move with the buyer's currency?** Goods that cost 100.00 euros are stock of
+  120.00 at a closing rate of 1.20. Sold to another euro company for 150.00, with an average of 1.10,
+  they're 125.00, and the 5.00 is in the translation reserve. That's an exception to rule 6. Taking
+  the profit out of stock at the closing rate would give 120.00.
+- **Should goods in transit at the end be shown as stock?** If the buyer has booked nothing, the profit
+  still comes out of stock, which can go below zero. An entry could put the goods there first.
+- **Should cover be narrower?** Each of these lets the profit on a sale that was never marked count,
+  with a difference shown: a seller's line of 0.00 under the purchase's reference; an earlier sale with
+  no units gone, which must have arrived because it had been sold on within the group; and, across
+  currencies, an open sale of 0.01. Each could be refused.
 - **Should two currencies be as forgiving as one?** They were to stay as they are, so unless there's
   another sale to account for it, a disagreement can still get a close refused there: an invoice that
   the buyer splits between the right reference and a wrong one, or a purchase under a reference that
   the seller has canceled or credited. Those are exceptions to rule 8, and the second is also one to
   the rule on deals that both have marked.
+- **Do these contradict themselves, under rule 7?** A dividend to a company that holds none of the
+  payer's shares is canceled like any other. Units are taken as gone from a buyer that has booked no
+  purchase. Refusing either would also refuse a close over a mistyped or missing mark.
 
 ## What must always hold
 1. Every adjustment balances to the cent, and so does the final result.

@@ -81,7 +81,8 @@ func main() {
   in an earlier period and still held when this one began, set `Earlier`.
 
 Companies that disagree aren't an error. Each disagreement is in `Report.Differences`, and its amount
-stays in an "unmatched" account. [NOTES.md](NOTES.md) has the finer rules, and what isn't covered.
+stays in an "unmatched" account. [NOTES.md](NOTES.md) has the finer rules, what isn't covered, and the
+disagreements about resold goods, or goods across currencies, that can still get a close refused.
 
 Purchases of goods that only the buyer has marked need cover, or the close is refused. In one currency,
 the cover is what the seller's figure exceeds the buyer's by, under each reference where it does, plus
@@ -105,8 +106,9 @@ These are proved of every report that the Stet library returns. The claims are o
 - **Profit waits for the goods to leave.** Each listed sale's profit on the units that are still in
   the group, counted through any chain of resales, is taken out of its stock account and charged to
   the seller. It goes to the cost account, apart from what was held back when the period began. No
-  fraction of a cent counts early, in the seller's currency. This period's listed sales add up to
-  what each seller marked for each buyer.
+  fraction of a cent counts early, in the seller's currency. It comes out at the rate that it went in
+  at, even if the stock is at another. This period's listed sales add up to what each seller marked
+  for each buyer in its income accounts.
 - **Purchases have their cover.** For a seller and a buyer with one currency, the purchases of goods
   that only the buyer has marked come to no more than their cover.
 - **The profits add up.** The group's profit is the income less the expenses in the figures, and the
@@ -129,6 +131,8 @@ These are only tested:
   no sale accounts for, a resale that cost less than its source charged, and an investment below zero.
 - The amounts of goodwill, bargain gains, the reserves, the equity accounts and each outside share's
   equity, and which company a canceled dividend is taken from.
+- That each entry for a deal has the right purpose. What a company earned is read from those, so a
+  wrong one could change the outside owners' profit and leave every claim true.
 - All of the Go code.
 
 The tests have three kinds of generated group. Histories of trade have to consolidate to the ledger of
