@@ -55,6 +55,9 @@ pub data Sale {
   units: Int,
   price: Money,
   cost: Money,
+  // What the buyer booked for it, in the buyer's currency and net of credits. It's taken on trust,
+  // and is only used to check the cost of a resale.
+  booked_by_buyer: Money? = none,
   // How many of the units the buyer has sold to outsiders, used up or written off, in any period.
   units_gone: Int = 0,
   // The id of the sale within the group that the seller got these units from, if there was one.
