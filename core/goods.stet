@@ -182,6 +182,14 @@ fn check_source(resale: Sale, source: Sale) {
 // With a cost below what the seller was charged, the source's profit would be taken out twice. A
 // higher one can include freight or work on the goods.
 fn check_cost(resale: Sale, source: Sale, directory: Directory) {
+  // Whatever was charged, and in any currency, a reseller's own cost is refused just when it's a
+  // whole cent short of its units' part of what it booked.
+  claim if source.booked_by_buyer is some(booked)
+      and booked >= 0
+      and 0 < resale.units <= source.units {
+    fails == ((resale.cost.units + 1) * source.units <= booked.units * resale.units)
+  }
+
   // Comparing two currencies would take the rate on the day of the sale, which isn't passed in.
   if not directory.have_same_currency(source.seller, resale.seller) { return }
 

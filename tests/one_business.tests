@@ -4,6 +4,7 @@
 // Amounts are whole dollars and holdings are whole tenths, so that nothing needs rounding.
 
 import /consolidation { consolidate }
+import /core/dealings { Deal, DealKind }
 import /core/group {
   Balance, Company, Dealing, DealingKind, Earlier, ExchangeRate, Group, Holding, Sale,
 }
@@ -22,6 +23,9 @@ type Tenths = Int where 1 <= it <= 10
 type HalfTenths = Int where 1 <= it <= 5
 type Units = Int where 1 <= it <= 9
 type Dollars = Int where 0 <= it <= 99
+
+// Across currencies, a purchase is refused if its seller charged nothing.
+type SomeDollars = Int where 1 <= it <= 99
 type Pick = Int where 0 <= it <= 3
 
 // The parent holds first and second, and those two hold third.
@@ -36,6 +40,7 @@ data Stakes {
 type Event =
   | buy(Firm, Units, Dollars)
   | ship(Pick, Firm, Units, Dollars)
+  | ship_misbooked(Pick, Firm, Units, SomeDollars, Dollars)  // The last is what the buyer books.
   | sell(Pick, Units, Dollars)
   | lend(Firm, Firm, Dollars)
   | charge(Firm, Firm, Dollars)
@@ -59,6 +64,8 @@ data World {
   ledgers: Map<Post, Int> = Map(),
   sales: List<Sale> = [],
   lots: List<Lot> = [],
+  // What each deal's payee has booked beyond its payer.
+  disputes: Map<Deal, Money> = Map(),
   // The one business, and what each company has brought into it: in all, and as this period's
   // profit.
   single: Map<Text, Int> = Map(),
@@ -103,7 +110,7 @@ fn World.post(edit self, firm: Firm, account: Str, dollars: Int, with_whom: Deal
   @ledgers.get_or_insert(Post { firm, account, dealing: with_whom }, 0) += dollars
 }
 
-// Only what involves an outsider reaches the single ledger.
+// Only what involves an outsider reaches the single ledger, apart from a slip in booking goods.
 fn World.post_single(edit self, debit: Str, credit: Str, dollars: Int) {
   @single.get_or_insert(debit, 0) += dollars
   @single.get_or_insert(credit, 0) -= dollars
@@ -112,6 +119,21 @@ fn World.post_single(edit self, debit: Str, credit: Str, dollars: Int) {
 fn World.owe(edit self, debtor: Firm, creditor: Firm, dollars: Int) {
   @post(creditor, "receivable", dollars, dealing(:debt, debtor))
   @post(debtor, "payable", -dollars, dealing(:debt, creditor))
+}
+
+// Books an invoice for goods, and the debt for it, as each of the two companies sees them.
+fn World.invoice(edit self, seller: Firm, buyer: Firm, charged: Int, booked: Int) {
+  @post(seller, "receivable", charged, dealing(:debt, buyer))
+  @post(seller, "sales", -charged, dealing(:goods, buyer))
+  @post(buyer, "cost of sales", booked, dealing(:goods, seller))
+  @post(buyer, "payable", -booked, dealing(:debt, seller))
+  for kind in [DealKind.debt, DealKind.goods] {
+    deal = Deal { kind, payee: seller.name, payer: buyer.name, reference: "" }
+    @disputes.get_or_insert(deal, 0) += Money(charged - booked)
+  }
+
+  // The buyer's slip stays in the value of the goods. The unmatched trade offsets it in the profit.
+  @post_single("stock", "cost of sales", booked - charged)
 }
 
 fn World.earn(edit self, firm: Firm, dollars: Int) {
@@ -127,7 +149,8 @@ fn World.apply(edit self, event: Event) {
       @post_single("stock", "cash", units * cost)
       @lots.push(Lot { holder: firm, units, first_cost: cost, book_cost: cost })
     }
-    :ship(pick, buyer, units, price) => @ship(pick, buyer, units, price)
+    :ship(pick, buyer, units, price) => @ship(pick, buyer, units, price, booked: price)
+    :ship_misbooked(pick, buyer, units, price, booked) => @ship(pick, buyer, units, price, booked)
     :sell(pick, units, price) => @sell(pick, units, price)
     :lend(lender, borrower, dollars) => if lender != borrower {
       @owe(borrower, lender, dollars)
@@ -160,27 +183,35 @@ fn World.withdraw(edit self, at: Int, wanted: Int) -> Lot {
   taken
 }
 
-fn World.ship(edit self, pick: Pick, buyer: Firm, wanted: Int, price: Int) {
+fn World.ship(edit self, pick: Pick, buyer: Firm, wanted: Int, price: Int, booked: Int) {
   at = @choose_lot(pick) else return
   seller = @lots[at].holder
   if seller == buyer { return }
   lot = @withdraw(at, wanted)
-  value = lot.units * price
-  @owe(buyer, seller, value)
-  @post(seller, "sales", -value, dealing(:goods, buyer))
-  @post(buyer, "cost of sales", value, dealing(:goods, seller))
+  value = lot.units * booked
+  @invoice(seller, buyer, lot.units * price, value)
   @post(buyer, "cost of sales", -value)
   @post(buyer, "stock", value)
 
   margins = lot.margins + [(seller, price - lot.book_cost)]
-  @lots.push(Lot { ..lot, holder: buyer, book_cost: price, margins, sale: @sales.size })
+  first_cost = lot.first_cost + booked - price
+  @lots.push(Lot {
+    ..lot,
+    holder: buyer,
+    first_cost,
+    book_cost: booked,
+    margins,
+    sale: @sales.size,
+  })
+
   @sales.push(Sale {
     id: "{@sales.size}",
     seller: seller.name,
     buyer: buyer.name,
     units: lot.units,
-    price: local(seller, value),
+    price: local(seller, lot.units * price),
     cost: local(seller, lot.units * lot.book_cost),
+    booked_by_buyer: if booked == price { none } else { local(buyer, value) },
     source: lot.sale.map(source => "{source}"),
     stock_account: "stock",
     cost_account: "cost of sales",
@@ -300,7 +331,8 @@ test "the consolidated figures are those of one business" (stakes: Stakes, event
   }
 
   expect figure(report, "capital") == Money(-capital)
-  expect report.differences.is_empty()
+  expect Map.of(report.differences, each => (each.deal, each.amount))
+    == world.disputes.filter((_, amount) => amount != 0)
   expect group_figure(report, :goodwill) == 0 and group_figure(report, :translation_reserve) == 0
   expect report.profit == Money(world.earned.values().sum())
   expect report.profit - report.parent_profit == outsiders_part(stakes, world.earned)
