@@ -1,10 +1,6 @@
 # Notes
 
 ## Open questions
-- **Should a resale be allowed the lower cost that its seller booked?** A charges 100,000.00, and B
-  books 99,000.00 and sells the goods on to C. With B's own cost, the close is refused. With A's price,
-  the disputed 1,000.00 is profit, though nothing has left the group. The check could allow a cost
-  that's short by no more than the two companies' listed differences.
 - **How should a rebate or a return on an earlier period's sale be passed in?** If both mark a rebate
   of 1,000.00 as goods, and it's netted off the earlier sale, the close is refused, since this period's
   sales no longer add up. An earlier sale could have a field for this period's credit.
@@ -37,6 +33,8 @@
 7. Input that is incomplete or contradicts itself is refused, and never guessed at.
 8. A disagreement about one deal never gets a purchase refused that a listed sale accounts for.
 9. A purchase that nothing covers is refused.
+10. Selling goods on within the group, with the reseller's own cost, makes no profit, even if their
+    invoice is disputed.
 
 ## Other rules
 - The library follows IFRS 10 and IAS 21 in outline, and leaves the outside owners' goodwill out.
@@ -77,10 +75,11 @@
   through any chain of resales.
 - A sale has at most one source, and counts in the same units. Split one whose goods have several.
 - A sale's price and cost can't be negative. Net returns and rebates off the sale that they're for.
-- A resale's cost can't be less than its units' part of the source's price, rounded down to a cent, if
-  both are in one currency. So give the cost before any write-down. It can be more, as with freight.
-- Across currencies, a resale's cost is taken on trust. One that's too low takes too much out of stock
-  and profit.
+- A resale's cost can't be less than its units' part, rounded down to a cent, of the buyer's figure on
+  its source. Without that figure, it's their part of the source's price, if both are in one currency.
+  So give the cost before any write-down. It can be more, as with freight.
+- Across currencies and without the buyer's figure, a resale's cost is taken on trust. One that's too
+  low takes too much out of stock and profit.
 - Every company but the parent has to be held by another. Holdings in the parent, or in a circle, are
   refused. Each holding needs an investment in its owner's books, even if that's zero. Its lines
   can't add up to less than zero, in the owner's currency or the group's.

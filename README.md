@@ -77,18 +77,35 @@ func main() {
   paid beyond that share is goodwill. Subsidiaries can own subsidiaries.
 - **Sales** list the goods sold within the group, and how many have since left it. This period's
   have to add up to what the seller booked, and a marked purchase needs a sale. If goods were sold on
-  inside the group, name the `Source`, and give at least what it charged as the cost. If they were sold
+  inside the group, name the `Source`, and give the reseller's own cost. If they were sold
   in an earlier period and still held when this one began, set `Earlier`.
 
 Companies that disagree aren't an error. Each disagreement is in `Report.Differences`, and its amount
 stays in an "unmatched" account. [NOTES.md](NOTES.md) has the finer rules, what isn't covered, and the
-disagreements about resold goods, or goods across currencies, that can still get a close refused.
+disagreements about goods across currencies that can still get a close refused.
 
 Purchases of goods that only the buyer has marked need cover, or the close is refused. In one currency,
 the cover is what the seller's figure exceeds the buyer's by, under each reference where it does, plus
 the prices of earlier sales with no units gone when the period began. The input can't settle which sale
 a purchase belongs to. So **cover can hide a sale that was never marked**, whose profit then counts
 until the difference is resolved.
+
+### An invoice that the buyer booked differently
+A resale's cost can't be below its units' part of its source's price. If the buyer booked another
+figure, give that on the source, and the cost is checked against it instead, across currencies too.
+It's in the buyer's currency and net of credits, and can be zero but not negative. It's taken on trust,
+and used for nothing else.
+
+```go
+booked := c.Money(99_000_00)
+group.Sales = []c.Sale{{
+	ID: "INV-1", Seller: "A", Buyer: "B", Units: 10, Price: 100_000_00, Cost: 70_000_00,
+	BookedByBuyer: &booked, StockAccount: "stock", CostAccount: "cost of sales",
+}, {
+	ID: "INV-2", Seller: "B", Buyer: "C", Units: 10, Price: 120_000_00, Cost: 99_000_00,
+	Source: "INV-1", StockAccount: "stock", CostAccount: "cost of sales",
+}}
+```
 
 ## What's proved, and what's tested
 These are proved of every report that the Stet library returns. The claims are on `consolidate`, in
@@ -128,7 +145,7 @@ would stop the call.
 
 These are only tested:
 - That valid books are accepted, and most refusals. Those include a purchase in another currency that
-  no sale accounts for, a resale that cost less than its source charged, and an investment below zero.
+  no sale accounts for, a resale whose cost is too low, and an investment below zero.
 - The amounts of goodwill, bargain gains, the reserves, the equity accounts and each outside share's
   equity, and which company a canceled dividend is taken from.
 - That each entry for a deal has the right purpose. What a company earned is read from those, so a
@@ -143,7 +160,8 @@ invoice, have to get a report, and arbitrary marks have to be refused just when 
 finds no cover. There's also a group with 800,000 balances, which takes a few seconds and over a
 gigabyte.
 
-Nothing here can find a dealing that neither company marked, or check a sale's cost or its count of
-units gone against the ledgers. A resale's cost is taken on trust if its source is in another currency.
+Nothing here can find a dealing that neither company marked, or check a sale's cost, its buyer's figure
+or its count of units gone against the ledgers. A resale's cost is taken on trust if its source is in
+another currency and doesn't give the buyer's figure.
 If both companies have marked a deal, a buyer's higher figure is only shown as a disagreement, even
 when its cause is a sale that the seller didn't mark.

@@ -179,7 +179,7 @@ fn check_source(resale: Sale, source: Sale) {
   }
 }
 
-// With a cost below what the seller was charged, the source's profit would be taken out twice. A
+// With a cost below what the seller booked, the source's profit would be taken out twice. A
 // higher one can include freight or work on the goods.
 fn check_cost(resale: Sale, source: Sale, directory: Directory) {
   // Whatever was charged, and in any currency, a reseller's own cost is refused just when it's a
@@ -190,14 +190,25 @@ fn check_cost(resale: Sale, source: Sale, directory: Directory) {
     fails == ((resale.cost.units + 1) * source.units <= booked.units * resale.units)
   }
 
+  if source.booked_by_buyer is some(booked) {
+    least = part_of(booked, resale.units, source.units)
+    if resale.cost < least {
+      refuse_cost(resale, "{source.buyer} booked {least} for those units")
+    }
+
+    return
+  }
+
   // Comparing two currencies would take the rate on the day of the sale, which isn't passed in.
   if not directory.have_same_currency(source.seller, resale.seller) { return }
 
   charged = part_of(source.price, resale.units, source.units)
   if resale.cost < charged {
-    refuse(
-      :bad_sale,
-      "sale {resale.id}'s cost is {resale.cost}, but its source charged {charged} for those units",
-    )
+    advice = "If {source.buyer} booked less, you can give the buyer's figure on sale {source.id}"
+    refuse_cost(resale, "its source charged {charged} for those units. {advice}")
   }
+}
+
+fn refuse_cost(resale: Sale, why: Str) -> never {
+  refuse(:bad_sale, "sale {resale.id}'s cost is {resale.cost}, but {why}")
 }

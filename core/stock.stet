@@ -148,6 +148,10 @@ fn check_sale(sale: Sale, directory: Directory) {
 fn flaw(sale: Sale, directory: Directory) -> Text? {
   if sale.seller == sale.buyer { return "is from a company to itself" }
   if sale.price < 0 or sale.cost < 0 { return "has a negative price or cost" }
+  if sale.booked_by_buyer is some(booked) and booked < 0 {
+    return "has a negative figure for what its buyer booked"
+  }
+
   if directory.kind_of(sale.stock_account) != :asset {
     return "needs an asset as its stock account"
   }

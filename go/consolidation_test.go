@@ -93,6 +93,31 @@ func TestReportAsWorkedOutByHand(t *testing.T) {
 	}})
 }
 
+func TestBuyersFigure(t *testing.T) {
+	group := pair()
+	group.Sales = []Sale{{
+		ID: "out", Seller: "A", Buyer: "Bé", Units: 10, Price: 100_00, Cost: 70_00,
+		Earlier: &Earlier{}, StockAccount: "stock", CostAccount: "costs",
+	}, {
+		ID: "back", Source: "out", Seller: "Bé", Buyer: "A", Units: 4, Price: 48_00, Cost: 39_60,
+		Earlier: &Earlier{}, StockAccount: "stock", CostAccount: "costs",
+	}}
+	group.Companies[1].Currency = "USD"
+	_, err := Consolidate(group)
+	expect[error](t, err, &Refusal{BadSale, "sale back's cost is 39.60, but its source charged 40.00 " +
+		"for those units. If Bé booked less, you can give the buyer's figure on sale out"})
+
+	for booked, want := range map[Money]error{
+		0:     nil,
+		99_00: nil,
+		99_03: &Refusal{BadSale, "sale back's cost is 39.60, but Bé booked 39.61 for those units"},
+	} {
+		group.Sales[0].BookedByBuyer = &booked
+		_, err = Consolidate(group)
+		expect(t, err, want)
+	}
+}
+
 func TestRefusals(t *testing.T) {
 	for _, c := range []struct {
 		reason  Reason

@@ -91,6 +91,10 @@ func (e *encoder) sale(s Sale) C.consolidation_Sale {
 		stock_account: e.text(s.StockAccount),
 		cost_account:  e.text(s.CostAccount),
 	}
+	if s.BookedByBuyer != nil {
+		out.booked_by_buyer.is_some = true
+		out.booked_by_buyer.value = C.int64_t(*s.BookedByBuyer)
+	}
 	if s.Earlier != nil {
 		out.earlier.is_some = true
 		out.earlier.value.units_gone = C.int64_t(s.Earlier.UnitsGone)

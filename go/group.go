@@ -106,6 +106,9 @@ type Sale struct {
 	ID, Seller, Buyer string
 	Units             int64
 	Price, Cost       Money // For all the units, in the seller's currency. Cost is the seller's own.
+	// What the buyer booked for it, in the buyer's currency and net of credits. If it's set, a
+	// resale's Cost is checked against it, in place of Price. It's used for nothing else.
+	BookedByBuyer *Money
 	// How many the buyer has sold to outsiders, used up or written off, in any period. That doesn't
 	// include those that it sold on within the group.
 	UnitsGone int64

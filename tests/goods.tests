@@ -89,7 +89,7 @@ test "a resale can't have cost less than its source charged" {
 
   expect consolidate(sold_back(listed_cost: 70_000)) fails Refusal {
     reason: :bad_sale,
-    message: "sale back's cost is 70000.00, but its source charged 100000.00 for those units",
+    message: "sale back's cost is 70000.00, but its source charged 100000.00 for those units. If B booked less, you can give the buyer's figure on sale out",
   }
 }
 
@@ -98,6 +98,20 @@ test "a resale's cost may be rounded down, or include the seller's own costs" {
   source = Sale { ..to_b, price: 150.01 }
   expect refusal_of(with_sales([source, Sale { ..to_c, cost: each(90, 90.01, 110) }])) is none
   expect refusal_of(with_sales([source, Sale { ..to_c, cost: 89.99 }])) == :bad_sale
+}
+
+test "a resale's part of the buyer's figure is rounded down, and takes the place of the price" {
+  (booked, least) = each((Money(140.01), Money(84)), (Money(160.01), Money(96)))
+  source = Sale { ..to_b, booked_by_buyer: booked }
+  expect refusal_of(with_sales([source, Sale { ..to_c, cost: least }])) is none
+  expect refusal_of(with_sales([source, Sale { ..to_c, cost: least - 0.01 }])) == :bad_sale
+}
+
+test "the buyer's figure can be zero, but not negative" {
+  free = Sale { ..to_c, cost: 0 }
+  resales: List<Sale> = each([], [free])
+  expect refusal_of(with_sales(resales + [Sale { ..to_b, booked_by_buyer: 0 }])) is none
+  expect refusal_of(with_sales(resales + [Sale { ..to_b, booked_by_buyer: -0.01 }])) == :bad_sale
 }
 
 test "a resale's cost isn't compared with a price in another currency" {

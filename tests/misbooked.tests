@@ -3,9 +3,11 @@
 import /consolidation { consolidate }
 import /core/group { Group, Sale }
 import /core/money { Money }
+import /core/refusal { Refusal }
 import ./helpers {
   balance, company, debt, figure, group_of, refusal_of, sale, with_cash, with_partner,
 }
+import ./messy_groups { messy_group }
 
 // A charges B 100,000.00 for ten units, and B sells `units` of them to C, at 12,000.00 each.
 fn sold_on(booked: Money, units: Int, cost: Money) -> Group {
@@ -43,6 +45,19 @@ test "reselling goods that were booked too low makes no profit" {
     == [(:goods, 1_000), (:debt, 1_000)]
 }
 
+test "a resale can't have cost less than its seller booked" {
+  expect consolidate(sold_on(booked: 99_000, units: 10, cost: 98_999.99)) fails Refusal {
+    reason: :bad_sale,
+    message: "sale bc's cost is 98999.99, but B booked 99000.00 for those units",
+  }
+}
+
+test "without the buyer's figure, its own cost is refused" {
+  var group = sold_on(booked: 99_000, units: 10, cost: 99_000)
+  group.sales[0].booked_by_buyer = none
+  expect refusal_of(group) == :bad_sale
+}
+
 test "of goods that were booked too low, only the unit that leaves makes a profit" {
   var group = sold_on(booked: 99_000, units: 4, cost: 39_600)
   group.sales[1].units_gone = 1
@@ -64,4 +79,11 @@ test "the buyer's figure is the least that a resale can cost, across currencies 
 
   group.sales[0].booked_by_buyer = none
   expect refusal_of(group) is none
+}
+
+test "the buyer's figure changes nothing in a report" (seed: u64) {
+  var group = messy_group(seed)
+  without = consolidate(group)
+  for edit sold in group.sales { sold.booked_by_buyer = Money.units(sold.price.units / 2) }
+  expect consolidate(group) == without
 }

@@ -262,6 +262,7 @@ fn World.close_period(edit self) {
 
   for account in profit_accounts { @single[account] = 0 }
   @earned = Map()
+  @disputes.retain((deal, _) => deal.kind == :debt)
   for edit sale in @sales {
     seller = Firm.from_name(sale.seller) else panic("it's one of the four")
     sale.earlier = Earlier { units_gone: sale.units_gone, rate: Rate(seller.worth) }
