@@ -42,12 +42,21 @@ pub data Company {
 // A currency's rate at the end of the period, and its average over the period.
 pub data ExchangeRate { currency: Text, closing: Rate, average: Rate }
 
-// For a sale from an earlier period: how many of its units had gone when this period began, and the
-// rate that a foreign seller's profit was translated at.
-pub data Earlier { units_gone: Int, rate: Rate? = none }
+// A sale's figures as they stood when the period began.
+pub data Opening { units: Int, price: Money, cost: Money }
 
-// A sale of goods within the group. The price and the cost are for all of its units, in the
-// seller's currency.
+// What a sale from an earlier period brings into this one.
+pub data Earlier {
+  // How many of its units had gone when this period began.
+  units_gone: Int,
+  // The rate that a foreign seller's profit was translated at.
+  rate: Rate? = none,
+  // This can be left out if its figures haven't changed since.
+  opening: Opening? = none,
+}
+
+// A sale of goods within the group, as it stands at the end of the period: net of returns, rebates
+// and extra charges. The price and the cost are for all of its units, in the seller's currency.
 pub data Sale {
   id: Text,
   seller: Text,

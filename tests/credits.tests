@@ -1,0 +1,102 @@
+// Rebates, returns and extra charges on a sale from an earlier period.
+
+import /consolidation { consolidate }
+import /core/group { Earlier, Group, Opening, Sale }
+import /core/money { Money }
+import ./helpers {
+  balance, company, figure, group_of, refusal_of, sale, under, with_cash, with_partner,
+}
+
+const opening = Opening { units: 10, price: 100_000, cost: 70_000 }
+
+// Last period's sale from A to B, as it now stands.
+fn now(units: Int, price: Money, cost: Money) -> Sale {
+  Sale { ..sale("ab", "A", "B", units, price, cost), earlier: Earlier { units_gone: 0, opening } }
+}
+
+// Both companies have booked the change, and B holds all that it hasn't sent back.
+fn changed_to(net: Sale) -> Group {
+  (credit, taken_back) = (opening.price - net.price, opening.cost - net.cost)
+  a = company("A", with_cash([
+    balance("retained", opening.cost - opening.price),
+    with_partner(:goods, "sales", credit, "B"),
+    balance("cost of sales", -taken_back),
+    balance("stock", taken_back),
+  ]))
+
+  b = company("B", with_cash([
+    with_partner(:goods, "cost of sales", -credit, "A"),
+    balance("cost of sales", credit),
+    balance("stock", net.price),
+  ]))
+
+  Group { ..group_of([company("Parent", []), a, b, company("C", [])]), sales: [net] }
+}
+
+fn rebated() -> Group { changed_to(now(units: 10, price: 90_000, cost: 70_000)) }
+
+test "a rebate, an extra charge or a return changes neither profit nor stock" {
+  net = each(
+    now(units: 10, price: 90_000, cost: 70_000),
+    now(units: 10, price: 105_000, cost: 70_000),
+    now(units: 6, price: 60_000, cost: 42_000),
+    now(units: 0, price: 0, cost: 0),
+  )
+
+  report = consolidate(changed_to(net))
+  expect report.profit == 0 and figure(report, "stock") == 70_000
+  expect report.differences.is_empty()
+}
+
+test "a credited sale that was in transit is cover for its opening price" {
+  (purchase, is_refused) = each((Money(100_000), false), (Money(100_000.01), true))
+  var group = rebated()
+  group.companies[2].balances += with_cash([
+    under("INV-1", with_partner(:goods, "cost of sales", purchase, "A")),
+  ])
+
+  if is_refused {
+    expect refusal_of(group) == :unlisted_sales
+    return
+  }
+
+  report = consolidate(group)
+  expect report.profit == 0 and figure(report, "stock") == 70_000
+  expect report.differences.map(each => (each.deal.reference, each.amount)) == [("INV-1", -100_000)]
+}
+
+test "the seller's outside owners bear the rebate on units that have gone" {
+  var group = rebated()
+  group.holdings[0].percent = 80
+  group.sales[0].units_gone = 6
+  group.sales[0].earlier = Earlier { units_gone: 2, opening }
+  group.companies[2].balances = with_cash([
+    with_partner(:goods, "cost of sales", -10_000, "A"),
+    balance("cost of sales", 80_000 - 36_000),
+    balance("sales", -60_000),
+    balance("stock", 36_000),
+  ])
+
+  report = consolidate(group)
+  held_back = report.adjustments.filter(entry => entry.purpose == :profit_in_stock)
+  expect held_back[0].lines.map(line => line.amount) == [24_000, -16_000, -8_000]
+  expect report.profit == 32_000 and figure(report, "stock") == 28_000
+  expect report.outside.map(share => (share.company, share.profit)) == [("A", 1_200)]
+}
+
+test "a rebate on goods that were already sold on changes neither profit nor stock" {
+  var group = rebated()
+  group.companies[2].balances = with_cash([with_partner(:goods, "cost of sales", -10_000, "A")])
+  group.companies[3].balances = with_cash([balance("stock", 120_000)])
+  group.sales.push(Sale {
+    ..sale("bc", "B", "C", units: 10, price: 120_000, cost: 90_000),
+    source: "ab",
+    earlier: Earlier {
+      units_gone: 0,
+      opening: Opening { units: 10, price: 120_000, cost: 100_000 },
+    },
+  })
+
+  report = consolidate(group)
+  expect report.profit == 0 and figure(report, "stock") == 70_000
+}
