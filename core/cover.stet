@@ -45,7 +45,7 @@ spec fn in_transit(pair: Pair, sales: [Sale], group: Group) -> Money {
     is_counted = (sale.seller, sale.buyer) == pair
       and sale.earlier is not none
       and units_outside(sale, group.sales, :first) == 0
-    if is_counted { sale.price } else { 0 }
+    if is_counted { sale.charged_before() } else { 0 }
   })
 }
 

@@ -77,6 +77,12 @@ pub data Sale {
   cost_account: Text,
 }
 
+// What had been charged for it when the period began.
+pub spec fn Sale.charged_before(self) -> Money {
+  earlier = @earlier else return 0
+  earlier.opening?.price else @price
+}
+
 // One company's shares in another. What they cost is an investment in the owner's balances.
 pub data Holding {
   owner: Text,

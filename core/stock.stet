@@ -6,7 +6,7 @@ import ./goods {
   Day, TracedSale, Whereabouts, are_traces_of, are_whereabouts_of, resales_take_nothing_out,
   units_outside,
 }
-import ./group { Group, Sale }
+import ./group { Group, Opening, Sale }
 import ./journal { Entry, Heading, Line, come_before_sharing, posted_by, posted_to }
 import ./money { Money, Rate, at_rate, converted, minus, negated }
 import ./refusal { refuse }
@@ -18,9 +18,16 @@ spec fn unearned(profit: Money, units: Int, gone: Int) -> Money {
 
 // The profit on those of a sale's units that were still in the group, in the group's currency.
 pub spec fn held_back(sale: Sale, group: Group, day: Day) -> Money {
-  profit = unearned(sale.price - sale.cost, sale.units, units_outside(sale, group.sales, day))
-  if sale.earlier is some(earlier) { return at_rate(profit, earlier.rate else 1) }
-  if day == :first { 0 } else { at_rate(profit, group.average_rate(sale.seller)) }
+  gone = units_outside(sale, group.sales, day)
+  profit = unearned(sale.price - sale.cost, sale.units, gone)
+  earlier = sale.earlier
+    else return if day == :first { 0 } else { at_rate(profit, group.average_rate(sale.seller)) }
+  rate = earlier.rate else 1
+  if day == :first and earlier.opening is some(opening) {
+    return at_rate(unearned(opening.price - opening.cost, opening.units, gone), rate)
+  }
+
+  if sale.units == 0 { 0 } else { at_rate(profit, rate) }
 }
 
 // Until something leaves the group, no profit counts, however often the goods change hands.
@@ -42,6 +49,19 @@ pub spec fn deferred_to(heading: Heading, sale: Sale, group: Group) -> Money {
   if heading == :account(sale.stock_account) { return -at_end }
   if heading == :account(sale.cost_account) { return at_end - at_start }
   if heading == :group(:group_reserves) { at_start } else { 0 }
+}
+
+// While a sale's goods are all in the group, a rebate, a return or an extra charge makes no profit
+// or loss: its entry takes back just what the change did to the seller's margin.
+pub proof fn credits_earn_nothing_inside(sale: Sale, opening: Opening, group: Group) {
+  require sale.earlier is some(earlier)
+    and earlier.opening == opening
+    and (earlier.rate else 1) == 1
+  require every day: Day { units_outside(sale, group.sales, day) == 0 }
+  require sale.units > 0 or sale.price == sale.cost
+
+  claim held_back(sale, group, :last) - held_back(sale, group, :first)
+    == (sale.price - opening.price) - (sale.cost - opening.cost)
 }
 
 spec fn is_deferral_of(entry: Entry, sale: Sale, group: Group) -> Bool {
@@ -163,10 +183,11 @@ fn flaw(sale: Sale, directory: Directory) -> Text? {
   none
 }
 
+// This period's sales, and what the prices of earlier ones have changed by.
 pub spec fn goods_listed(seller: Str, buyer: Str, sales: [Sale]) -> Money {
   sales.sum(sale => {
     is_theirs = sale.seller == seller and sale.buyer == buyer
-    if is_theirs and sale.earlier is none { sale.price } else { 0 }
+    if is_theirs { sale.price - sale.charged_before() } else { 0 }
   })
 }
 

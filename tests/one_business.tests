@@ -4,9 +4,9 @@
 // Amounts are whole dollars and holdings are whole tenths, so that nothing needs rounding.
 
 import /consolidation { consolidate }
-import /core/dealings { Deal, DealKind }
+import /core/dealings { Deal }
 import /core/group {
-  Balance, Company, Dealing, DealingKind, Earlier, ExchangeRate, Group, Holding, Sale,
+  Balance, Company, Dealing, DealingKind, Earlier, ExchangeRate, Group, Holding, Opening, Sale,
 }
 import /core/money { Money, Percent, Rate }
 import ./helpers { chart, figure, group_figure }
@@ -41,20 +41,26 @@ type Event =
   | buy(Firm, Units, Dollars)
   | ship(Pick, Firm, Units, Dollars)
   | ship_misbooked(Pick, Firm, Units, SomeDollars, Dollars)  // The last is what the buyer books.
+  | reprice(Pick, Dollars)  // A rebate or an extra charge, on one of the newest shipments.
+  | send_back(Pick, Units)
   | sell(Pick, Units, Dollars)
   | lend(Firm, Firm, Dollars)
   | charge(Firm, Firm, Dollars)
   | pay_dividend(Firm, Dollars)
   | new_period
 
-// Units that one company got together. `margins` has what each earlier holder made on one of them.
-data Lot {
-  holder: Firm,
+// Units that one company got together.
+data Lot { holder: Firm, units: Int, first_cost: Int, book_cost: Int, shipment: Shipment? = none }
+
+// How a lot came out of another, net of all credits.
+data Shipment {
+  from: Int,
   units: Int,
-  first_cost: Int,
-  book_cost: Int,
-  margins: List<(Firm, Int)> = [],
-  sale: Int? = none,
+  price: Int,
+  // How many have gone to outsiders: from the buyer itself, and by any route.
+  sold_by_buyer: Int = 0,
+  outside: Int = 0,
+  earlier: Earlier? = none,
 }
 
 data Post { firm: Firm, account: Text, dealing: Dealing? }
@@ -62,7 +68,6 @@ data Post { firm: Firm, account: Text, dealing: Dealing? }
 data World {
   stakes: List<(Firm, Firm, Int)>,
   ledgers: Map<Post, Int> = Map(),
-  sales: List<Sale> = [],
   lots: List<Lot> = [],
   // What each deal's payee has booked beyond its payer.
   disputes: Map<Deal, Money> = Map(),
@@ -121,14 +126,14 @@ fn World.owe(edit self, debtor: Firm, creditor: Firm, dollars: Int) {
   @post(debtor, "payable", -dollars, dealing(:debt, creditor))
 }
 
-// Books an invoice for goods, and the debt for it, as each of the two companies sees them.
-fn World.invoice(edit self, seller: Firm, buyer: Firm, charged: Int, booked: Int) {
+// Books an invoice or a credit note for goods, and the debt for it, as each company sees them.
+fn World.invoice(edit self, seller: Firm, buyer: Firm, reference: Str, charged: Int, booked: Int) {
   @post(seller, "receivable", charged, dealing(:debt, buyer))
-  @post(seller, "sales", -charged, dealing(:goods, buyer))
-  @post(buyer, "cost of sales", booked, dealing(:goods, seller))
+  @post(seller, "sales", -charged, Dealing { ..dealing(:goods, buyer), reference })
+  @post(buyer, "cost of sales", booked, Dealing { ..dealing(:goods, seller), reference })
   @post(buyer, "payable", -booked, dealing(:debt, seller))
-  for kind in [DealKind.debt, DealKind.goods] {
-    deal = Deal { kind, payee: seller.name, payer: buyer.name, reference: "" }
+  debt = Deal { kind: :debt, payee: seller.name, payer: buyer.name, reference: "" }
+  for deal in [debt, Deal { ..debt, kind: :goods, reference }] {
     @disputes.get_or_insert(deal, 0) += Money(charged - booked)
   }
 
@@ -151,6 +156,8 @@ fn World.apply(edit self, event: Event) {
     }
     :ship(pick, buyer, units, price) => @ship(pick, buyer, units, price, booked: price)
     :ship_misbooked(pick, buyer, units, price, booked) => @ship(pick, buyer, units, price, booked)
+    :reprice(pick, price) => @reprice(pick, price)
+    :send_back(pick, units) => @send_back(pick, units)
     :sell(pick, units, price) => @sell(pick, units, price)
     :lend(lender, borrower, dollars) => if lender != borrower {
       @owe(borrower, lender, dollars)
@@ -169,66 +176,86 @@ fn World.apply(edit self, event: Event) {
   }
 }
 
-fn World.choose_lot(self, pick: Pick) -> Int? {
-  stocked = List.filled_by(@lots.size, at => at).filter(at => @lots[at].units > 0).reversed()
-  if stocked.is_empty() { none } else { stocked[pick % stocked.size] }
+fn World.positions(self) -> List<Int> { List.filled_by(@lots.size, at => at) }
+
+fn World.choose_lot(self, pick: Pick, is_wanted: fn(Lot) -> Bool) -> Int? {
+  wanted = @positions().filter(at => is_wanted(@lots[at])).reversed()
+  if wanted.is_empty() { none } else { wanted[pick % wanted.size] }
+}
+
+fn World.add_to_stock(edit self, firm: Firm, dollars: Int) {
+  @post(firm, "stock", dollars)
+  @post(firm, "cost of sales", -dollars)
 }
 
 // Takes up to `wanted` units out of a lot, and out of its holder's stock.
 fn World.withdraw(edit self, at: Int, wanted: Int) -> Lot {
   taken = Lot { ..@lots[at], units: min(wanted, @lots[at].units) }
   @lots[at].units -= taken.units
-  @post(taken.holder, "stock", -taken.units * taken.book_cost)
-  @post(taken.holder, "cost of sales", taken.units * taken.book_cost)
+  @add_to_stock(taken.holder, -taken.units * taken.book_cost)
   taken
 }
 
 fn World.ship(edit self, pick: Pick, buyer: Firm, wanted: Int, price: Int, booked: Int) {
-  at = @choose_lot(pick) else return
-  seller = @lots[at].holder
-  if seller == buyer { return }
-  lot = @withdraw(at, wanted)
-  value = lot.units * booked
-  @invoice(seller, buyer, lot.units * price, value)
-  @post(buyer, "cost of sales", -value)
-  @post(buyer, "stock", value)
-
-  margins = lot.margins + [(seller, price - lot.book_cost)]
-  first_cost = lot.first_cost + booked - price
+  at = @choose_lot(pick, lot => lot.units > 0) else return
+  if @lots[at].holder == buyer { return }
+  Lot { holder: seller, units, first_cost, .. } = @withdraw(at, wanted)
+  @invoice(seller, buyer, "invoices", units * price, units * booked)
+  @add_to_stock(buyer, units * booked)
   @lots.push(Lot {
-    ..lot,
     holder: buyer,
-    first_cost,
+    units,
+    first_cost: first_cost + booked - price,
     book_cost: booked,
-    margins,
-    sale: @sales.size,
-  })
-
-  @sales.push(Sale {
-    id: "{@sales.size}",
-    seller: seller.name,
-    buyer: buyer.name,
-    units: lot.units,
-    price: local(seller, lot.units * price),
-    cost: local(seller, lot.units * lot.book_cost),
-    booked_by_buyer: if booked == price { none } else { local(buyer, value) },
-    source: lot.sale.map(source => "{source}"),
-    stock_account: "stock",
-    cost_account: "cost of sales",
+    shipment: Shipment { from: at, units, price },
   })
 }
 
+fn World.reprice(edit self, pick: Pick, price: Int) {
+  at = @choose_lot(pick, lot => lot.shipment is not none) else return
+  lot = @lots[at]
+  shipment = lot.shipment else panic("it was chosen for having one")
+  (seller, change) = (@lots[shipment.from].holder, price - shipment.price)
+  if lot.book_cost + change < 0 { return }
+  @invoice(seller, lot.holder, "changes", shipment.units * change, shipment.units * change)
+  @add_to_stock(lot.holder, lot.units * change)
+  @lots[at].book_cost += change
+  @lots[at].shipment = Shipment { ..shipment, price }
+
+  // It moves the margin on units that have already left from one company to the other.
+  @earn(seller, shipment.outside * change)
+  @earn(lot.holder, -shipment.outside * change)
+}
+
+fn World.send_back(edit self, pick: Pick, wanted: Int) {
+  at = @choose_lot(pick, lot => lot.units > 0) else return
+  shipment = @lots[at].shipment else return
+  Lot { holder: buyer, units, book_cost, .. } = @withdraw(at, wanted)
+  Lot { holder: seller, book_cost: sellers_cost, .. } = @lots[shipment.from]
+  @invoice(seller, buyer, "returns", -units * shipment.price, -units * book_cost)
+  @add_to_stock(seller, units * sellers_cost)
+  @lots[shipment.from].units += units
+  @lots[at].shipment = Shipment { ..shipment, units: shipment.units - units }
+}
+
 fn World.sell(edit self, pick: Pick, wanted: Int, price: Int) {
-  at = @choose_lot(pick) else return
+  at = @choose_lot(pick, lot => lot.units > 0) else return
   lot = @withdraw(at, wanted)
   @post(lot.holder, "cash", lot.units * price)
   @post(lot.holder, "sales", -lot.units * price)
-  if lot.sale is some(sale) { @sales[sale].units_gone += lot.units }
+  if edit @lots[at].shipment is some(shipment) { shipment.sold_by_buyer += lot.units }
 
   @post_single("cash", "sales", lot.units * price)
   @post_single("cost of sales", "stock", lot.units * lot.first_cost)
-  for (firm, margin) in lot.margins + [(lot.holder, price - lot.book_cost)] {
-    @earn(firm, lot.units * margin)
+  @earn(lot.holder, lot.units * (price - lot.book_cost))
+
+  // Each earlier holder now earns its margin too.
+  var passed_to = at
+  while @lots[passed_to].shipment is some(shipment) {
+    @lots[passed_to].shipment = Shipment { ..shipment, outside: shipment.outside + lot.units }
+    Lot { holder, book_cost, .. } = @lots[shipment.from]
+    @earn(holder, lot.units * (shipment.price - book_cost))
+    passed_to = shipment.from
   }
 }
 
@@ -263,13 +290,58 @@ fn World.close_period(edit self) {
   for account in profit_accounts { @single[account] = 0 }
   @earned = Map()
   @disputes.retain((deal, _) => deal.kind == :debt)
-  for edit sale in @sales {
+  for at in @positions() {
+    sale = @sale_of(at) else continue
     seller = Firm.from_name(sale.seller) else panic("it's one of the four")
-    sale.earlier = Earlier { units_gone: sale.units_gone, rate: Rate(seller.worth) }
+    edit shipment = @lots[at].shipment else panic("it has a sale")
+    shipment.earlier = Earlier {
+      units_gone: sale.units_gone,
+      rate: Rate(seller.worth),
+      opening: figures_of(sale),
+    }
   }
 }
 
 fn local(firm: Firm, dollars: Int) -> Money { Money.units(dollars * 100 / firm.worth) }
+
+// The sale that brought a lot to its holder, as it now stands.
+fn World.sale_of(self, at: Int) -> Sale? {
+  lot = @lots[at]
+  Shipment { from, units, price, sold_by_buyer, earlier, .. } = try lot.shipment
+  source = @lots[from]
+  var sale = Sale {
+    id: "{at}",
+    seller: source.holder.name,
+    buyer: lot.holder.name,
+    units,
+    price: local(source.holder, units * price),
+    cost: local(source.holder, units * source.book_cost),
+    units_gone: sold_by_buyer,
+    earlier,
+    stock_account: "stock",
+    cost_account: "cost of sales",
+  }
+
+  if source.shipment is not none { sale.source = "{from}" }
+
+  // The optional figures are only given where they're needed.
+  if lot.book_cost != price {
+    sale.booked_by_buyer = local(lot.holder, units * lot.book_cost)
+  }
+
+  if earlier is some(given) and given.opening == figures_of(sale) {
+    sale.earlier = Earlier { ..given, opening: none }
+  }
+
+  sale
+}
+
+fn figures_of(sale: Sale) -> Opening {
+  Opening { units: sale.units, price: sale.price, cost: sale.cost }
+}
+
+// A sale that's wholly returned is only listed if it had units when the period began.
+fn needs_listing(sale: Sale) -> Bool { (sale.earlier?.opening?.units else sale.units) > 0 }
 
 fn World.group(self) -> Group {
   companies = Firm.all.map(firm => Company {
@@ -299,7 +371,7 @@ fn World.group(self) -> Group {
     rates,
     companies,
     holdings,
-    sales: @sales,
+    sales: @positions().filter_map(at => @sale_of(at)).filter(needs_listing),
   }
 }
 
@@ -320,7 +392,7 @@ fn outsiders_part(stakes: Stakes, by_firm: Map<Firm, Int>) -> Money {
   )
 }
 
-test "the consolidated figures are those of one business" (stakes: Stakes, events: List<Event>) {
+fn expect_one_business(stakes: Stakes, events: [Event]) {
   // Starting with goods that have already changed hands twice lets a short history reach a chain.
   start: List<Event> = [:buy(:second, 9, 10), :ship(0, :third, 8, 13), :ship(0, :parent, 5, 20)]
   var world = World(stakes)
@@ -340,4 +412,20 @@ test "the consolidated figures are those of one business" (stakes: Stakes, event
   expect group_figure(report, :outside_profit) == outsiders_part(stakes, world.earned)
   expect report.outside.sum(share => share.equity) == outsiders_part(stakes, world.brought_in)
   expect group_figure(report, :outside_equity) == -outsiders_part(stakes, world.brought_in)
+}
+
+test "the consolidated figures are those of one business" (stakes: Stakes, events: List<Event>) {
+  expect_one_business(stakes, events)
+}
+
+test "they still are when an earlier period's sales are credited" (
+  stakes: Stakes,
+  before: List<Event>,
+  credits: List<(Pick, Dollars, Pick, Units)>,
+) {
+  credited = credits.flat_map(((repriced, price, returned, units)) => {
+    [Event.reprice(repriced, price), Event.send_back(returned, units)]
+  })
+
+  expect_one_business(stakes, before + [Event.new_period] + credited)
 }
