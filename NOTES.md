@@ -1,9 +1,6 @@
 # Notes
 
 ## Open questions
-- **How should a rebate or a return on an earlier period's sale be passed in?** If both mark a rebate
-  of 1,000.00 as goods, and it's netted off the earlier sale, the close is refused, since this period's
-  sales no longer add up. An earlier sale could have a field for this period's credit.
 - **Should held-back profit move with the buyer's currency?** Goods that cost 100.00 euros are stock of
   120.00 at a closing rate of 1.20. Sold to another euro company for 150.00, with an average of 1.10,
   they're 125.00, and the 5.00 is in the translation reserve. That's an exception to rule 6. Taking
@@ -35,6 +32,8 @@
 9. A purchase that nothing covers is refused.
 10. Selling goods on within the group, with the reseller's own cost, makes no profit, even if their
     invoice is disputed.
+11. Rounding and moving rates aside, a rebate, return or extra charge that's rightly booked never
+    changes the group's profit or stock.
 
 ## Other rules
 - The library follows IFRS 10 and IAS 21 in outline, and leaves the outside owners' goodwill out.
@@ -63,9 +62,9 @@
   the listed sales alone, so that of a sale that the seller didn't mark counts until it's resolved.
 - For a seller and a buyer with one currency, the purchases of goods that only the buyer has marked
   are refused if their total is more than their cover. That's what the seller's figure exceeds the
-  buyer's by, under each reference where it does, plus the prices of earlier sales with no units gone
-  when the period began. No other disagreement reduces it. If there are several, the refusal gives
-  their count and the shortfall.
+  buyer's by, under each reference where it does, plus the opening prices of earlier sales with no
+  units gone when the period began, even if they've since been returned. No other disagreement reduces
+  it. If there are several, the refusal gives their count and the shortfall.
 - Any line of the seller's marks its reference, even a credit note or one of 0.00. A return that only
   the buyer has marked isn't a purchase: the seller's figure exceeds it, so it's cover.
 - With two currencies, a purchase of goods needs a sale if the seller's figure for it isn't above
@@ -75,6 +74,10 @@
   through any chain of resales.
 - A sale has at most one source, and counts in the same units. Split one whose goods have several.
 - A sale's price and cost can't be negative. Net returns and rebates off the sale that they're for.
+- A sale's net price and cost are spread evenly over its net units, gone or not. Split a sale if a
+  rebate is for just some of them.
+- An earlier sale that's wholly returned may keep a price or a cost, such as a fee that wasn't
+  credited. It holds nothing back at the end, and its cost isn't checked against its source.
 - A resale's cost can't be less than its units' part, rounded down to a cent, of the buyer's figure on
   its source. Without that figure, it's their part of the source's price, if both are in one currency.
   So give the cost before any write-down. It can be more, as with freight.

@@ -127,7 +127,7 @@ pub fn check_purchases(
     // If any of its units had gone when the period began, they had arrived by then.
     if sale.earlier is none or whereabouts.gone_at_start > 0 { continue }
     edit cover = covers.get_or_insert((sale.seller, sale.buyer), Cover {})
-    cover.spare += sale.price.units
+    cover.spare += sale.opening().price.units
     cover.has_open_sale = true
   }
 

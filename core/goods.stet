@@ -8,11 +8,17 @@ import ./group { Sale }
 import ./money { part_of }
 import ./refusal { refuse }
 
-// Where one sale's units are. Those that are neither gone nor with the buyer have been sold on
-// within the group, and are still held there.
-pub data Whereabouts { units: Int, gone_at_start: Int, gone_at_end: Int, with_buyer: Int }
-  where units > 0
-    and 0 <= gone_at_start <= gone_at_end <= units
+// Where one sale's units are, net of returns. Those that are neither gone nor with the buyer have
+// been sold on within the group, and are still held there.
+pub data Whereabouts {
+  units: Int,
+  opening_units: Int,
+  gone_at_start: Int,
+  gone_at_end: Int,
+  with_buyer: Int,
+}
+  where opening_units > 0
+    and 0 <= gone_at_start <= gone_at_end <= units <= opening_units
     and 0 <= with_buyer <= units - gone_at_end
 
 pub data TracedSale { sale: Sale, whereabouts: Whereabouts }
@@ -78,9 +84,14 @@ pub spec fn are_traces_of(traced: [TracedSale], sales: [Sale]) -> Bool {
 }
 
 pub spec fn are_whereabouts_of(goods: Whereabouts, sale: Sale, sales: [Sale]) -> Bool {
-  goods.units == sale.units
+  has_units_of(goods, sale)
     and goods.gone_at_start == units_outside(sale, sales, :first)
     and goods.gone_at_end == units_outside(sale, sales, :last)
+}
+
+spec fn has_units_of(goods: Whereabouts, sale: Sale) -> Bool {
+  goods.units == sale.units
+    and goods.opening_units == (sale.earlier?.opening?.units else sale.units)
 }
 
 fn positions_by_id(sales: [Sale]) -> Map<Text, Int> {
@@ -125,19 +136,29 @@ fn follow(
     check_cost(resale, sale, directory)
   }
 
+  check_opening_units(sale, resales)
   goods
 }
 
 fn before_resales(sale: Sale) -> Whereabouts {
   Sale { units, units_gone: gone_at_end, .. } = sale
   gone_at_start = sale.earlier?.units_gone else 0
-  if units <= 0 { refuse(:bad_sale, "sale {sale.id} has no units") }
+  opening_units = sale.opening().units
+  if units < 0 or (units == 0 and opening_units == 0) {
+    refuse(:bad_sale, "sale {sale.id} has no units")
+  }
+
+  if opening_units < units {
+    counts = "{opening_units} units at the start, and {units} at the end"
+    refuse(:bad_sale, "sale {sale.id} can't have {counts}")
+  }
+
   if not 0 <= gone_at_start <= gone_at_end <= units {
     counts = "{gone_at_start} of {units} units gone at the start, and {gone_at_end} at the end"
     refuse(:bad_sale, "sale {sale.id} can't have {counts}")
   }
 
-  Whereabouts { units, gone_at_start, gone_at_end, with_buyer: units - gone_at_end }
+  Whereabouts { units, opening_units, gone_at_start, gone_at_end, with_buyer: units - gone_at_end }
 }
 
 // Returns none if the buyer doesn't have that many units to sell on.
@@ -145,7 +166,7 @@ fn after_resale(source: Whereabouts, resale: Whereabouts) -> Whereabouts? {
   if resale.units > source.with_buyer { return none }
 
   Whereabouts {
-    units: source.units,
+    ..source,
     gone_at_start: source.gone_at_start + resale.gone_at_start,
     gone_at_end: source.gone_at_end + resale.gone_at_end,
     with_buyer: source.with_buyer - resale.units,
@@ -179,6 +200,18 @@ fn check_source(resale: Sale, source: Sale) {
   }
 }
 
+// A return in this period can't make up for units that the buyer didn't have when it began.
+fn check_opening_units(sale: Sale, resales: [Sale]) {
+  earlier = sale.earlier else return
+  sold_on = resales.filter(each => each.earlier is not none).sum(each => i128(each.opening().units))
+  if sold_on > i128(sale.opening().units) - earlier.units_gone {
+    refuse(
+      :bad_sale,
+      "sale {sale.id} had too few units at the start for all that had gone or been sold on",
+    )
+  }
+}
+
 // With a cost below what the seller booked, the source's profit would be taken out twice. A
 // higher one can include freight or work on the goods.
 fn check_cost(resale: Sale, source: Sale, directory: Directory) {
@@ -189,6 +222,9 @@ fn check_cost(resale: Sale, source: Sale, directory: Directory) {
       and 0 < resale.units <= source.units {
     fails == ((resale.cost.units + 1) * source.units <= booked.units * resale.units)
   }
+
+  // A resale that's wholly returned has no part of its source, which may have no units either.
+  if resale.units == 0 { return }
 
   if source.booked_by_buyer is some(booked) {
     least = part_of(booked, resale.units, source.units)

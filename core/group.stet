@@ -77,6 +77,10 @@ pub data Sale {
   cost_account: Text,
 }
 
+pub fn Sale.opening(self) -> Opening {
+  @earlier?.opening else Opening { units: @units, price: @price, cost: @cost }
+}
+
 // What had been charged for it when the period began.
 pub spec fn Sale.charged_before(self) -> Money {
   earlier = @earlier else return 0

@@ -130,9 +130,15 @@ fn deferral(sale: Sale, goods: Whereabouts, directory: Directory) -> Entry {
 
   check_sale(sale, directory)
   rate = rate_of(sale, directory)
-  profit = minus(sale.price, sale.cost)
-  at_start = converted(deferred(profit, goods.units, goods.gone_at_start), rate)
-  at_end = converted(deferred(profit, goods.units, goods.gone_at_end), rate)
+  opening = sale.opening()
+  (opening_profit, profit) = (minus(opening.price, opening.cost), minus(sale.price, sale.cost))
+  at_start = converted(deferred(opening_profit, goods.opening_units, goods.gone_at_start), rate)
+  at_end: Money = if goods.units == 0 {
+    0
+  } else {
+    converted(deferred(profit, goods.units, goods.gone_at_end), rate)
+  }
+
   brought_forward: Money = if sale.earlier is none { 0 } else { at_start }
 
   // The seller made the profit, so its owners are the ones who wait for it. What was held back at
@@ -147,9 +153,17 @@ fn deferral(sale: Sale, goods: Whereabouts, directory: Directory) -> Entry {
     Line { company: sale.seller, heading: :account(sale.stock_account), amount: negated(at_end) },
   ]
 
-  held = goods.units - goods.gone_at_end
-  memo = "{sale.seller}'s profit on sale {sale.id}, with {held} of {sale.units} units still held"
-  Entry { purpose: :profit_in_stock, memo, lines: lines.filter(line => line.amount != 0) }
+  Entry {
+    purpose: :profit_in_stock,
+    memo: memo(sale, goods),
+    lines: lines.filter(line => line.amount != 0),
+  }
+}
+
+fn memo(sale: Sale, goods: Whereabouts) -> Text {
+  (held, units) = (goods.units - goods.gone_at_end, goods.opening_units)
+  what = "{sale.seller}'s profit on sale {sale.id}, with {held} of {units} units still held"
+  if units > goods.units { "{what}, and {units - goods.units} returned" } else { what }
 }
 
 // The profit comes out at the rate that it went in at.
@@ -168,6 +182,10 @@ fn check_sale(sale: Sale, directory: Directory) {
 fn flaw(sale: Sale, directory: Directory) -> Text? {
   if sale.seller == sale.buyer { return "is from a company to itself" }
   if sale.price < 0 or sale.cost < 0 { return "has a negative price or cost" }
+  if sale.earlier?.opening is some(opening) and (opening.price < 0 or opening.cost < 0) {
+    return "has a negative opening price or cost"
+  }
+
   if sale.booked_by_buyer is some(booked) and booked < 0 {
     return "has a negative figure for what its buyer booked"
   }
@@ -191,8 +209,8 @@ pub spec fn goods_listed(seller: Str, buyer: Str, sales: [Sale]) -> Money {
   })
 }
 
-// A sale that was left out would have all of its profit counted, so the sales of this period have
-// to add up to what each seller booked.
+// A sale that was left out would have all of its profit counted, so the sales of this period, and
+// the changes in the prices of earlier ones, have to add up to what each seller booked.
 pub fn check_prices(sales: [Sale], records: [Record]) {
   claim if succeeds {
     every pair: (Text, Text) {
@@ -217,9 +235,9 @@ pub fn check_prices(sales: [Sale], records: [Record]) {
         == goods_recorded(pair.0, pair.1, records) - goods_listed(pair.0, pair.1, sales[..at])
     }
 
-    if sale.earlier is not none { continue }
+    charged = charged_this_period(sale) else continue
     edit amount = unlisted.get_or_insert((sale.seller, sale.buyer), 0)
-    amount = minus(amount, sale.price)
+    amount = minus(amount, charged)
   }
 
   for (seller, buyer), amount in unlisted {
@@ -230,4 +248,10 @@ pub fn check_prices(sales: [Sale], records: [Record]) {
       )
     }
   }
+}
+
+// A credit is negative. Returns none for an earlier sale that's brought forward as it was.
+fn charged_this_period(sale: Sale) -> Money? {
+  earlier = sale.earlier else return sale.price
+  minus(sale.price, try earlier.opening?.price)
 }

@@ -3,8 +3,9 @@
 import /consolidation { consolidate }
 import /core/group { Earlier, Group, Opening, Sale }
 import /core/money { Money }
+import /core/refusal { Refusal }
 import ./helpers {
-  balance, company, figure, group_of, refusal_of, sale, under, with_cash, with_partner,
+  balance, company, figure, group_of, message_of, refusal_of, sale, under, with_cash, with_partner,
 }
 
 const opening = Opening { units: 10, price: 100_000, cost: 70_000 }
@@ -48,11 +49,52 @@ test "a rebate, an extra charge or a return changes neither profit nor stock" {
   expect report.differences.is_empty()
 }
 
+test "a sale that's wholly returned holds nothing back, even if it wasn't credited in full" {
+  var group = changed_to(now(units: 0, price: 5_000, cost: 0))
+  group.companies[2].balances += [balance("cost of sales", 5_000), balance("stock", -5_000)]
+  report = consolidate(group)
+  expect report.profit == 0 and figure(report, "stock") == 70_000
+  expect report.adjustments[1].memo
+    == "A's profit on sale ab, with 0 of 10 units still held, and 10 returned"
+}
+
+test "the change in a sale's price has to be what its seller marked" {
+  var group = rebated()
+  group.sales[0].price = 91_000
+  expect consolidate(group) fails Refusal {
+    reason: :unlisted_sales,
+    message: "A's booked sales of goods to B, less those listed, come to -1000.00",
+  }
+}
+
+test "opening figures that make no sense are refused" {
+  (units, given, flaw) = each(
+    (11, opening, "can't have 10 units at the start, and 11 at the end"),
+    (10, Opening { ..opening, units: 0 }, "can't have 0 units at the start, and 10 at the end"),
+    (0, Opening { ..opening, units: 0 }, "has no units"),
+    (-1, opening, "has no units"),
+    (10, Opening { ..opening, price: -0.01 }, "has a negative opening price or cost"),
+    (10, Opening { ..opening, cost: -0.01 }, "has a negative opening price or cost"),
+  )
+
+  var group = rebated()
+  group.sales[0].units = units
+  group.sales[0].earlier = Earlier { units_gone: 0, opening: given }
+  expect refusal_of(group) == :bad_sale and message_of(group) == "sale ab {flaw}"
+}
+
+test "an earlier sale with no units is refused if it doesn't say what was returned" {
+  var group = changed_to(now(units: 0, price: 0, cost: 0))
+  group.sales[0].earlier = Earlier { units_gone: 0 }
+  expect refusal_of(group) == :bad_sale
+}
+
 test "a credited sale that was in transit is cover for its opening price" {
   (purchase, is_refused) = each((Money(100_000), false), (Money(100_000.01), true))
   var group = rebated()
   group.companies[2].balances += with_cash([
     under("INV-1", with_partner(:goods, "cost of sales", purchase, "A")),
+    balance("cost of sales", -purchase),
   ])
 
   if is_refused {

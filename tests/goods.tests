@@ -1,4 +1,4 @@
-import /core/group { Earlier, Group, Sale }
+import /core/group { Earlier, Group, Opening, Sale }
 import /consolidation { consolidate }
 import /core/money { Money }
 import /core/refusal { Refusal }
@@ -56,6 +56,41 @@ test "a source has to be able to supply its resales" {
     [Sale { ..to_b, source: "ab" }],
   )
   expect refusal_of(with_sales(sales)) == :bad_sale
+}
+
+fn opened_with(units: Int, net: Sale, gone: Int = 0) -> Sale {
+  opening = Opening { units, price: net.price, cost: net.cost }
+  Sale { ..net, units_gone: gone, earlier: Earlier { units_gone: gone, opening } }
+}
+
+test "at the start, a sale needs units for all that had gone or been sold on" {
+  (sales, is_refused): (List<Sale>, Bool) = each(
+    ([to_b, opened_with(10, to_c)], false),
+    ([to_b, opened_with(11, to_c)], true),
+    ([opened_with(12, to_b, gone: 2), opened_with(10, to_c, gone: 3)], false),
+    ([opened_with(12, to_b, gone: 3), opened_with(10, to_c)], true),
+    ([to_b, to_c, opened_with(4, Sale { ..to_c, id: "again", units: 0 })], false),
+    ([to_b, to_c, opened_with(5, Sale { ..to_c, id: "again", units: 0 })], true),
+    ([to_b, to_c, opened_with(Int.max_value(), Sale { ..to_c, id: "again", units: 0 })], true),
+  )
+
+  expect refusal_of(with_sales(sales)) == if is_refused { :bad_sale } else { none }
+}
+
+test "units that have gone, or are still with the next buyer, can't have been returned" {
+  sales: List<Sale> = each(
+    [opened_with(10, Sale { ..to_b, units: 0 }, gone: 1)],
+    [opened_with(10, Sale { ..to_b, units: 5 }), to_c],
+  )
+  expect refusal_of(with_sales(sales)) == :bad_sale
+}
+
+test "a resale's cost is checked on the net figures alone" {
+  (opening_cost, cost, is_refused) =
+    each((Money(0), Money(90), false), (Money(90), Money(89.99), true))
+  earlier = Earlier { units_gone: 0, opening: Opening { units: 6, price: 120, cost: opening_cost } }
+  sales = [opened_with(20, to_b), Sale { ..to_c, cost, earlier }]
+  expect refusal_of(with_sales(sales)) == if is_refused { :bad_sale } else { none }
 }
 
 test "a sale can't be listed twice" { expect refusal_of(with_sales([to_b, to_b])) == :duplicate }

@@ -4,7 +4,7 @@ part of goods
 
 // These are the counts after `steps` resales, and following more would find no others.
 spec fn is_traced(goods: Whereabouts, sale: Sale, sales: [Sale], steps: Int) -> Bool {
-  goods.units == sale.units and every more in steps..=sales.size {
+  has_units_of(goods, sale) and every more in steps..=sales.size {
     goods.gone_at_start == gone_within(more, sale, sales, :first)
       and goods.gone_at_end == gone_within(more, sale, sales, :last)
   }
@@ -22,7 +22,7 @@ spec fn adds_resales(
   resales: [Sale],
   traced: Map<Text, Whereabouts>,
 ) -> Bool {
-  goods.units == sale.units
+  has_units_of(goods, sale)
     and resales.all(each => traced.has(each.id))
     and goods.gone_at_start
       == (sale.earlier?.units_gone else 0)
