@@ -86,9 +86,9 @@ disagreements about goods across currencies that can still get a close refused.
 
 Purchases of goods that only the buyer has marked need cover, or the close is refused. In one currency,
 the cover is what the seller's figure exceeds the buyer's by, under each reference where it does, plus
-the prices of earlier sales with no units gone when the period began. The input can't settle which sale
-a purchase belongs to. So **cover can hide a sale that was never marked**, whose profit then counts
-until the difference is resolved.
+the opening prices of earlier sales with no units gone when the period began. The input can't settle
+which sale a purchase belongs to. So **cover can hide a sale that was never marked**, whose profit then
+counts until the difference is resolved.
 
 ### An invoice that the buyer booked differently
 A resale's cost can't be below its units' part of its source's price. If the buyer booked another
@@ -106,6 +106,26 @@ group.Sales = []c.Sale{{
 	Source: "INV-1", StockAccount: "stock", CostAccount: "cost of sales",
 }}
 ```
+
+### A return, rebate or extra charge on an earlier sale
+Give the sale's units, price and cost as they stand at the end of this period, and all three as they
+stood at its start in `Opening`. List it even if its goods had all gone by then. Both companies mark the
+credit or charge as `Goods`, the seller in an income account and the buyer in an expense. The change in
+price counts with this period's sales. Here, B has sent back 4 of 10 units, for a credit of 40,000.00:
+
+```go
+group.Sales = []c.Sale{{
+	ID: "INV-1", Seller: "A", Buyer: "B", Units: 6, Price: 60_000_00, Cost: 42_000_00,
+	StockAccount: "stock", CostAccount: "cost of sales",
+	Earlier: &c.Earlier{Opening: &c.Opening{Units: 10, Price: 100_000_00, Cost: 70_000_00}},
+}}
+```
+
+If all 10 go back, its units, price and cost are zero. Leave it out of later periods' closes.
+
+**A rebate on goods that were already sold on comes off the resale's cost too, and nothing checks
+this.** If the resale is an earlier one, its old cost goes in its own `Opening`. If the cost is left
+as it was, profit and stock are too high by the rebate on the resold units that are still held.
 
 ## What's proved, and what's tested
 These are proved of every report that the Stet library returns. The claims are on `consolidate`, in

@@ -118,6 +118,24 @@ func TestBuyersFigure(t *testing.T) {
 	}
 }
 
+func TestOpeningFigures(t *testing.T) {
+	// A has sent back two of twelve units, and been credited 70.00 euros, which includes a rebate.
+	group := pair()
+	group.Sales[0].Earlier.Opening = &Opening{Units: 12, Price: 270_00, Cost: 120_00}
+	seller := &group.Companies[1]
+	seller.Balances = append(seller.Balances,
+		Balance{Account: "sales", Amount: 70_00, Dealing: Dealing{Kind: Goods, Partner: "A"}},
+		Balance{Account: "cash", Amount: -70_00})
+
+	// At the sale's rate of 2, that's ten twelfths of 150.00, and then four tenths of 100.00.
+	expect(t, mustConsolidate(t, group).Adjustments[2], Entry{
+		ForProfitInStock, "Bé's profit on sale s, with 4 of 12 units still held, and 2 returned", []Line{
+			{"Bé", Heading{Group: GroupReserves}, 250_00},
+			{"Bé", Heading{Account: "costs"}, -170_00},
+			{"Bé", Heading{Account: "stock"}, -80_00},
+		}})
+}
+
 func TestRefusals(t *testing.T) {
 	for _, c := range []struct {
 		reason  Reason
@@ -138,6 +156,7 @@ func TestRefusals(t *testing.T) {
 		{BadDealing, "loans", func(g *Group) { g.Companies[0].Balances[3].Dealing.Kind = Goods }},
 		{BadOwnership, "100%", func(g *Group) { g.Holdings[0].Percent = "101" }},
 		{BadSale, "lost", func(g *Group) { g.Sales[0].Source = "lost" }},
+		{BadSale, "0 units at the start", func(g *Group) { g.Sales[0].Earlier.Opening = &Opening{} }},
 		{UnlistedSales, "-200.00", func(g *Group) { g.Sales[0].Earlier = nil }},
 		{UnbalancedBooks, "0.01", func(g *Group) { g.Companies[0].Balances[0].Amount++ }},
 		{TooLarge, "64", func(g *Group) { g.Companies[0].Balances[0].Amount = math.MaxInt64 }},

@@ -99,6 +99,14 @@ func (e *encoder) sale(s Sale) C.consolidation_Sale {
 		out.earlier.is_some = true
 		out.earlier.value.units_gone = C.int64_t(s.Earlier.UnitsGone)
 		out.earlier.value.rate = e.optionalRate(s.Earlier.Rate)
+		if opening := s.Earlier.Opening; opening != nil {
+			out.earlier.value.opening.is_some = true
+			out.earlier.value.opening.value = C.consolidation_Opening{
+				units: C.int64_t(opening.Units),
+				price: C.int64_t(opening.Price),
+				cost:  C.int64_t(opening.Cost),
+			}
+		}
 	}
 	return out
 }

@@ -101,7 +101,9 @@ type Holding struct {
 }
 
 // Sale is a sale of goods within the group. List all of this period's, and each earlier one that
-// still had units in the group when this period began, with its sources and resales.
+// still had units in the group when this period began or has changed since, with its sources and
+// resales. Units, Price and Cost are as they stand at the end of the period, net of returns, rebates
+// and extra charges.
 type Sale struct {
 	ID, Seller, Buyer string
 	Units             int64
@@ -120,6 +122,13 @@ type Sale struct {
 
 // Earlier describes a sale that's brought forward.
 type Earlier struct {
-	UnitsGone int64 // How many had gone when this period began.
-	Rate      Rate  // The rate that a foreign seller's profit was translated at.
+	UnitsGone int64    // How many had gone when this period began.
+	Rate      Rate     // The rate that a foreign seller's profit was translated at.
+	Opening   *Opening // Set if the sale's units, price or cost have changed in this period.
+}
+
+// Opening has a sale's figures as they stood when this period began.
+type Opening struct {
+	Units       int64
+	Price, Cost Money
 }
