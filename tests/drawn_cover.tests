@@ -2,7 +2,7 @@
 // them are refused.
 
 import random
-import /core/group { Company, Earlier, ExchangeRate, Group, Sale }
+import /core/group { Company, Earlier, ExchangeRate, Group, Opening, Sale }
 import /core/money { Money }
 import ./helpers {
   company, group_of, in_euros, message_of, refusal_of, sale, under, with_cash, with_partner,
@@ -19,7 +19,8 @@ table Route | seller: Str | buyer: Str {
 data Mark { route: Route, is_sellers: Bool, reference: Text, amount: Money }
 
 // A sale from an earlier period. Its goods were sold on `resales` times before any of them left.
-data Carried { route: Route, price: Money, units_gone: Int, resales: Int = 0 }
+// `price` is as it stood when the period began, and `change` has been added since.
+data Carried { route: Route, price: Money, units_gone: Int, resales: Int = 0, change: Money = 0 }
 
 // These are on no route, so a sale to one of them covers no purchase.
 const outlets: List<Text> = ["D", "E"]
@@ -37,6 +38,13 @@ fn Carried.sales(self, id: Str) -> List<Sale> {
     })
 
     seller = buyer
+  }
+
+  if @change != 0 {
+    chain[0].price += @change
+    edit earlier = chain[0].earlier else panic("they're all earlier")
+    earlier.opening = Opening { units: 2, price: @price, cost: @price }
+    for edit resale in chain[1..] { resale.cost += max(@change, 0) }
   }
 
   chain
@@ -57,6 +65,7 @@ fn Trade.group(self) -> Group {
   var trade = copy self, sales = List<Sale>()
   for route in Route.all {
     sold = @marks.filter(mark => mark.route == route and mark.is_sellers).sum(mark => mark.amount)
+      - @carried.filter(each => each.route == route).sum(each => each.change)
     agreed = max(-sold, 0)
     trade.sell(route, "agreed", agreed)
     trade.buy(route, "agreed", agreed)
@@ -96,6 +105,7 @@ type Fate =
   | split
   | not_arrived
   | arrived_from_last_period
+  | arrived_and_repriced
   | canceled_by_seller
   | credit_note_not_booked
   | credit_note_booked_as_invoice
@@ -108,7 +118,7 @@ fn Trade.add(edit self, route: Route, id: Str, fate: Fate, price: Money, other: 
     :mistyped => ([price], [("{id}?", price)])
     :split => ([price + other], [(id, price), ("{id}?", other)])
     :not_arrived => ([price], [])
-    :arrived_from_last_period => ([], [(id, price)])
+    :arrived_from_last_period | :arrived_and_repriced => ([], [(id, price)])
     :canceled_by_seller => ([price, -price], [(id, price)])
     :credit_note_not_booked => ([-price], [])
     :credit_note_booked_as_invoice => ([-price], [(id, price)])
@@ -118,6 +128,12 @@ fn Trade.add(edit self, route: Route, id: Str, fate: Fate, price: Money, other: 
   for amount in sold { @sell(route, id, amount) }
   for (reference, amount) in bought { @buy(route, reference, amount) }
   if fate == :arrived_from_last_period { @carried.push(Carried { route, price, units_gone: 0 }) }
+  if fate == :arrived_and_repriced {
+    change = other - price
+    @sell(route, "{id} changed", change)
+    @buy(route, "{id} changed", change)
+    @carried.push(Carried { route, price, units_gone: 0, change })
+  }
 }
 
 type Cents = Int where 1 <= it <= 10_000_000
@@ -203,11 +219,13 @@ test "a close is refused just when the plain rule finds a purchase uncovered" (s
     }
 
     for _ in 0..rng.below(3) {
+      price = Money(rng.below(4))
       trade.carried.push(Carried {
         route: routes[rng.below(routes.size)],
-        price: Money(rng.below(4)),
+        price,
         units_gone: rng.below(2),
         resales: rng.below(outlets.size + 1),
+        change: if rng.below(2) == 0 { 0 } else { Money(rng.below(4)) - price },
       })
     }
 

@@ -1,8 +1,11 @@
 // Makes up valid groups that have all the trouble of a real close at once: any shape of ownership,
-// rates that move, odd cents, goodwill, disagreements, and goods that are sold on across periods.
+// rates that move, odd cents, goodwill, disagreements, and goods that are sold on, credited and
+// returned across periods.
 
 import random
-import /core/group { Balance, Company, DealingKind, Earlier, ExchangeRate, Group, Holding, Sale }
+import /core/group {
+  Balance, Company, DealingKind, Earlier, ExchangeRate, Group, Holding, Opening, Sale,
+}
 import /core/money { Money, Percent, Rate }
 import ./helpers { at_rate, balance, chart, sale, under, with_cash, with_partner }
 
@@ -23,6 +26,9 @@ pub fn messy_group(seed: u64) -> Group {
   for _ in 0..maker.between(0, 6) { maker.add_debt_or_charge() }
   for _ in 0..maker.between(0, 3) { maker.add_sale(is_earlier: true) }
   for _ in 0..maker.between(0, 5) { maker.add_sale(is_earlier: false) }
+  for at in 0..maker.group.sales.size {
+    if maker.one_in(2) { maker.add_opening(at) }
+  }
 
   for edit company in maker.group.companies {
     company.balances = with_cash(company.balances)
@@ -147,15 +153,19 @@ fn Maker.add_sale(edit self, is_earlier: Bool) {
   if not stocked.is_empty() and not @one_in(3) {
     bought = stocked[@between(0, stocked.size - 1)]
     source = bought.id
-    seller = bought.buyer.to_int() else panic("its name is its position")
+    seller = position_of(bought.buyer)
     units = @between(1, @units_with_buyer(bought))
-    cost = Money.units(bought.price.units * units / bought.units + @between(0, 2))
+    booked = bought.booked_by_buyer else bought.price
+    cost = Money.units(booked.units * units / bought.units + @between(0, 2))
   }
 
+  is_wholly_returned = is_earlier and source is none and @one_in(6)
+  if is_wholly_returned { units = 0 }
   buyer = @other_than(seller)
   price = @amount()
   var made = sale("sale {@group.sales.size}", "{seller}", "{buyer}", units, price, cost)
   made.source = source
+  if @one_in(3) { made.booked_by_buyer = @as_seen_by_partner(price) }
   made.units_gone = @between(0, units)
   if is_earlier {
     units_gone = @between(0, made.units_gone)
@@ -165,9 +175,39 @@ fn Maker.add_sale(edit self, is_earlier: Bool) {
   }
 
   @group.sales.push(made)
+  if is_wholly_returned { @add_opening(@group.sales.size - 1) }
 }
+
+// Gives an earlier sale other figures for the start of the period, and books the change.
+fn Maker.add_opening(edit self, at: Int) {
+  net = @group.sales[at]
+  earlier = net.earlier else return
+  if earlier.opening is not none { return }
+  source = @group.sales.first_where(each => net.source == each.id)
+  most_returned = if source is some(bought) { @units_at_start_with_buyer(bought) } else { 3 }
+  units = @between(max(net.units, 1), net.units + most_returned)
+  opening = Opening { units, price: @amount(), cost: @amount() }
+  @group.sales[at].earlier = Earlier { ..earlier, opening }
+
+  (seller, buyer) = (position_of(net.seller), position_of(net.buyer))
+  change = net.price - opening.price
+  @book(seller, under("changes", with_partner(:goods, "sales", -change, net.buyer)))
+  @book(buyer, under("changes", with_partner(:goods, "cost of sales", change, net.seller)))
+}
+
+fn position_of(company: Str) -> Int { company.to_int() else panic("its name is its position") }
 
 fn Maker.units_with_buyer(self, bought: Sale) -> Int {
   resales = @group.sales.filter(each => each.source == bought.id)
   bought.units - bought.units_gone - resales.sum(each => each.units)
+}
+
+fn Maker.units_at_start_with_buyer(self, bought: Sale) -> Int {
+  resales = @group.sales.filter(each => each.source == bought.id)
+  units_at_start(bought) - (bought.earlier?.units_gone else 0) - resales.sum(units_at_start)
+}
+
+fn units_at_start(sold: Sale) -> Int {
+  earlier = sold.earlier else return 0
+  earlier.opening?.units else sold.units
 }

@@ -83,7 +83,10 @@ test "the buyer's figure is the least that a resale can cost, across currencies 
 
 test "the buyer's figure changes nothing in a report" (seed: u64) {
   var group = messy_group(seed)
-  without = consolidate(group)
-  for edit sold in group.sales { sold.booked_by_buyer = Money.units(sold.price.units / 2) }
-  expect consolidate(group) == without
+  before = consolidate(group)
+  for edit sold in group.sales {
+    sold.booked_by_buyer = Money.units((sold.booked_by_buyer else sold.price).units / 2)
+  }
+
+  expect consolidate(group) == before
 }

@@ -54,18 +54,25 @@ fn is_marked(line: Balance, deal: Deal, partner: Str) -> Bool {
     and mark.reference == deal.reference
 }
 
-// In a messy group, one side of each deal is all debits, and the other is all credits.
+// The payee has a debt as a debit, and anything else as income, which a credit note reduces.
+fn is_payees(line: Balance, deal: Deal) -> Bool {
+  if deal.kind == :debt { line.amount > 0 } else { kind(line) == :income }
+}
+
 fn compared(group: Group, deal: Deal) -> Difference {
-  (debited, credited) = if deal.kind == :debt {
-    (deal.payee, deal.payer)
+  payees =
+    booked(group, deal.payee, line => is_marked(line, deal, deal.payer) and is_payees(line, deal))
+  payers = booked(
+    group,
+    deal.payer,
+    line => is_marked(line, deal, deal.payee) and not is_payees(line, deal),
+  )
+  (by_payee, by_payer) = if deal.kind == :debt {
+    (payees, reversed(payers))
   } else {
-    (deal.payer, deal.payee)
+    (reversed(payees), payers)
   }
 
-  debits = booked(group, debited, line => is_marked(line, deal, credited) and line.amount > 0)
-  credits =
-    reversed(booked(group, credited, line => is_marked(line, deal, debited) and line.amount < 0))
-  (by_payee, by_payer) = if deal.kind == :debt { (debits, credits) } else { (credits, debits) }
   Difference { deal, by_payee, by_payer, amount: by_payee.translated - by_payer.translated }
 }
 
@@ -74,7 +81,7 @@ fn disagreements(group: Group) -> List<Difference> {
   for payee in group.companies {
     for payer in group.companies.filter(other => other.name != payee.name) {
       for deal_kind in DealKind.all {
-        for reference in ["", "other"] {
+        for reference in ["", "other", "changes"] {
           sides = compared(group, Deal {
             kind: deal_kind,
             payee: payee.name,
@@ -105,6 +112,7 @@ fn came_through(group: Group, later: Sale, sale: Sale) -> Bool {
 }
 
 fn held_back(group: Group, sale: Sale, units_gone: fn(Sale) -> Int) -> Money {
+  if sale.units == 0 { return 0 }
   gone = group.sales.filter(later => came_through(group, later, sale)).sum(units_gone)
   profit = sale.price - sale.cost
   rate = sale.earlier?.rate else rates(group, sale.seller).average
@@ -116,9 +124,14 @@ fn held_at_end(group: Group, seller: Str) -> Money {
   sales.sum(sale => held_back(group, sale, each => each.units_gone))
 }
 
+fn as_it_began(sale: Sale) -> Sale {
+  then = sale.earlier?.opening else return sale
+  Sale { ..sale, units: then.units, price: then.price, cost: then.cost }
+}
+
 fn held_at_start(group: Group, seller: Str) -> Money {
   sales = group.sales.filter(sale => sale.seller == seller and sale.earlier is not none)
-  sales.sum(sale => held_back(group, sale, each => each.earlier?.units_gone else 0))
+  sales.sum(sale => held_back(group, as_it_began(sale), each => each.earlier?.units_gone else 0))
 }
 
 fn paid_beyond_equity(group: Group, holding: Holding) -> Money {
