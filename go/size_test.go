@@ -94,3 +94,39 @@ func TestManyBadlyBookedInvoices(t *testing.T) {
 	expect(t, len(report.Differences), invoices/50+2*invoices/100)
 	expect(t, nonzeroFigures(report)["unmatched trade"], Money(invoices/50))
 }
+
+// Last period, A and B sold the same goods back and forth, for 10.00 more each time. Every sale now
+// has a rebate of 1.00, which also comes off the cost of the next.
+func rebatedChain(sales int) Group {
+	group := badlyBooked(0)
+	source, cost, openingCost := "", Money(70_00), Money(70_00)
+	for i := range sales {
+		seller, buyer := &group.Companies[i%2], &group.Companies[(i+1)%2]
+		id, price := fmt.Sprint("sale ", i), openingCost+9_00
+		group.Sales = append(group.Sales, Sale{
+			ID: id, Source: source, Seller: seller.Name, Buyer: buyer.Name, BookedByBuyer: &price,
+			Units: 10, Price: price, Cost: cost, StockAccount: "stock", CostAccount: "costs",
+			Earlier: &Earlier{Opening: &Opening{Units: 10, Price: price + 1_00, Cost: openingCost}},
+		})
+		seller.Balances = append(seller.Balances,
+			Balance{Account: "sales", Amount: 1_00, Dealing: Dealing{Goods, buyer.Name, id}},
+			Balance{Account: "cash", Amount: -1_00})
+		buyer.Balances = append(buyer.Balances,
+			Balance{Account: "costs", Amount: -1_00, Dealing: Dealing{Goods, seller.Name, id}},
+			Balance{Account: "cash", Amount: 1_00})
+		source, cost, openingCost = id, price, price+1_00
+	}
+
+	holder := &group.Companies[sales%2]
+	holder.Balances = append(holder.Balances,
+		Balance{Account: "stock", Amount: cost},
+		Balance{Account: "costs", Amount: 1_00},
+		Balance{Account: "cash", Amount: -openingCost})
+	return group
+}
+
+func TestManyRebates(t *testing.T) {
+	report := mustConsolidate(t, rebatedChain(100_000))
+	expect(t, []Money{report.Profit, nonzeroFigures(report)["stock"]}, []Money{0, 70_00})
+	expect(t, len(report.Differences), 0)
+}
