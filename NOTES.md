@@ -1,24 +1,9 @@
 # Notes
 
 ## Open questions
-- **Should held-back profit move with the buyer's currency?** Goods that cost 100.00 euros are stock of
-  120.00 at a closing rate of 1.20. Sold to another euro company for 150.00, with an average of 1.10,
-  they're 125.00, and the 5.00 is in the translation reserve. That's an exception to rule 6. Taking
-  the profit out of stock at the closing rate would give 120.00.
-- **Should goods in transit at the end be shown as stock?** If the buyer has booked nothing, the profit
-  still comes out of stock, which can go below zero. An entry could put the goods there first.
-- **Should cover be narrower?** Each of these lets the profit on a sale that was never marked count,
-  with a difference shown: a seller's line of 0.00 under the purchase's reference; an earlier sale with
-  no units gone, which must have arrived because it had been sold on within the group; and, across
-  currencies, an open sale of 0.01. Each could be refused.
-- **Should two currencies be as forgiving as one?** They were to stay as they are, so unless there's
-  another sale to account for it, a disagreement can still get a close refused there: an invoice that
-  the buyer splits between the right reference and a wrong one, or a purchase under a reference that
-  the seller has canceled or credited. Those are exceptions to rule 8, and the second is also one to
-  the rule on deals that both have marked.
-- **Do these contradict themselves, under rule 7?** A dividend to a company that holds none of the
-  payer's shares is canceled like any other. Units are taken as gone from a buyer that has booked no
-  purchase. Refusing either would also refuse a close over a mistyped or missing mark.
+- **Should goods that had left the group be able to come back?** An outsider returns last period's
+  goods to B, which sends them back to A. Fewer units are then gone than at the start, and that's
+  refused, with or without opening figures. The count could be allowed to fall.
 
 ## What must always hold
 1. Every adjustment balances to the cent, and so does the final result.
@@ -34,6 +19,8 @@
     invoice is disputed.
 11. Rounding and moving rates aside, a rebate, return or extra charge that's rightly booked never
     changes the group's profit or stock.
+
+The owner has accepted the exceptions to these that README.md gives under Limits.
 
 ## Other rules
 - The library follows IFRS 10 and IAS 21 in outline, and leaves the outside owners' goodwill out.
@@ -55,7 +42,8 @@
 - Unmatched trade is part of the profit, so that canceling trade never changes the profit. Unmatched
   debts and dividends are on the balance sheet.
 - Held-back profit is charged to the seller, and so partly to the seller's outside owners. It's
-  translated at the seller's average rate, or at the given rate for an earlier sale.
+  translated at the seller's average rate, or at the given rate for an earlier sale. A credit on that
+  sale is in the books at the average rate, so any gap between the two rates stays in the profit.
 - A loss on an internal sale waits like a profit, so the goods are shown at what they cost the group.
   If they're really worth less, the caller has to write them down.
 - A deal that both have marked is a disagreement, whichever figure is higher. Profit is held back on

@@ -81,8 +81,7 @@ func main() {
   in an earlier period and still held when this one began, set `Earlier`.
 
 Companies that disagree aren't an error. Each disagreement is in `Report.Differences`, and its amount
-stays in an "unmatched" account. [NOTES.md](NOTES.md) has the finer rules, what isn't covered, and the
-disagreements about goods across currencies that can still get a close refused.
+stays in an "unmatched" account. [NOTES.md](NOTES.md) has the finer rules.
 
 Purchases of goods that only the buyer has marked need cover, or the close is refused. In one currency,
 the cover is what the seller's figure exceeds the buyer's by, under each reference where it does, plus
@@ -126,6 +125,27 @@ If all 10 go back, its units, price and cost are zero. Leave it out of later per
 **A rebate on goods that were already sold on comes off the resale's cost too, and nothing checks
 this.** If the resale is an earlier one, its old cost goes in its own `Opening`. If the cost is left
 as it was, profit and stock are too high by the rebate on the resold units that are still held.
+
+## Limits
+- **Profit comes out of stock at the rate that it went in at.** So when rates move, internal trade can
+  move stock against the translation reserve. Goods that cost 100.00 euros are stock of 120.00 at a
+  closing rate of 1.20. Sold to another euro company for 150.00, with an average of 1.10, they're 125.00.
+- **Goods in transit aren't yet shown as stock.** If the buyer has booked nothing, the profit still
+  comes out of stock, which can go below zero.
+- **Cover is wide.** Each of these lets the profit on a sale that was never marked count, with a
+  difference shown: a seller's line of 0.00 under the purchase's reference; an earlier sale with no
+  units gone, even one that had been sold on within the group; and, across currencies, an open sale of
+  0.01.
+- **Two currencies are less forgiving than one.** Unless another sale accounts for it, a close is
+  refused over an invoice that the buyer splits between the right reference and a wrong one, or a
+  purchase under a reference that the seller has canceled or credited.
+- **A dividend to a non-owner is accepted,** and so are units gone from a buyer that booked no purchase.
+
+Nothing here can find a dealing that neither company marked, or check a sale's cost, its buyer's figure
+or its count of units gone against the ledgers. A resale's cost is taken on trust if its source is in
+another currency and doesn't give the buyer's figure.
+If both companies have marked a deal, a buyer's higher figure is only shown as a disagreement, even
+when its cause is a sale that the seller didn't mark.
 
 ## What's proved, and what's tested
 These are proved of every report that the Stet library returns. The claims are on `consolidate`, in
@@ -179,9 +199,3 @@ an amount is shared among owners. Listed sales of goods in one currency, with up
 invoice, have to get a report, and arbitrary marks have to be refused just when a plain calculation
 finds no cover. There's also a group with 800,000 balances, which takes a few seconds and over a
 gigabyte.
-
-Nothing here can find a dealing that neither company marked, or check a sale's cost, its buyer's figure
-or its count of units gone against the ledgers. A resale's cost is taken on trust if its source is in
-another currency and doesn't give the buyer's figure.
-If both companies have marked a deal, a buyer's higher figure is only shown as a disagreement, even
-when its cause is a sale that the seller didn't mark.
