@@ -149,7 +149,8 @@ when its cause is a sale that the seller didn't mark.
 
 ## What's proved, and what's tested
 These are proved of every report that the Stet library returns. The claims are on `consolidate`, in
-[consolidation.stet](consolidation.stet).
+[consolidation.stet](consolidation.stet). The one on credits follows from them, in
+[core/stock.stet](core/stock.stet).
 - **It balances.** Every entry balances to the cent, and so do the final figures. Each account has one
   figure, which is exactly the sum of its lines in the books and adjustments.
 - **The books are yours.** Each company's has a line for each of its balances, at the closing, average
@@ -162,10 +163,14 @@ These are proved of every report that the Stet library returns. The claims are o
   exactly the totals of what's listed, and only the one for trade is part of the profit.
 - **Profit waits for the goods to leave.** Each listed sale's profit on the units that are still in
   the group, counted through any chain of resales, is taken out of its stock account and charged to
-  the seller. It goes to the cost account, apart from what was held back when the period began. No
-  fraction of a cent counts early, in the seller's currency. It comes out at the rate that it went in
-  at, even if the stock is at another. This period's listed sales add up to what each seller marked
-  for each buyer in its income accounts.
+  the seller. It goes to the cost account, apart from what was held back when the period began, which
+  comes from the opening figures. A wholly returned sale holds nothing back at the end. No fraction of
+  a cent counts early, in the seller's currency. It comes out at the rate that it went in at, even if
+  the stock is at another. This period's listed sales, with the changes in earlier ones' prices, add
+  up to what each seller marked for each buyer in its income accounts.
+- **A credit is offset.** If a seller uses the group's currency, and none of an earlier sale's units
+  have left, what's held back moves by exactly the change in its price less the change in its cost.
+  That leaves out a wholly returned sale whose price and cost still differ.
 - **Purchases have their cover.** For a seller and a buyer with one currency, the purchases of goods
   that only the buyer has marked come to no more than their cover.
 - **The profits add up.** The group's profit is the income less the expenses in the figures, and the
@@ -178,6 +183,9 @@ These are proved of every report that the Stet library returns. The claims are o
 
 If each disagreement about goods is between companies with one currency, it's proved that the check of
 purchases, in [core/cover.stet](core/cover.stet), finds unlisted sales only when the cover falls short.
+Where a sale gives its buyer's figure, it's proved that the check of a resale's cost, in
+[core/goods.stet](core/goods.stet), refuses just a cost that's below its units' part, rounded down.
+That each resale goes through that check is only tested.
 
 It's also proved that the library's own arithmetic never overflows unnoticed. The order in which
 companies and resales are worked through isn't proved. It's checked on every call, and a wrong one
@@ -185,17 +193,20 @@ would stop the call.
 
 These are only tested:
 - That valid books are accepted, and most refusals. Those include a purchase in another currency that
-  no sale accounts for, a resale whose cost is too low, and an investment below zero.
+  no sale accounts for, a resale whose cost is too low, bad opening figures, and an investment below
+  zero.
+- That the group's whole profit and stock are unchanged by a credit that both companies book rightly,
+  and that reselling a misbooked invoice makes no profit. Those depend on the companies' own entries.
 - The amounts of goodwill, bargain gains, the reserves, the equity accounts and each outside share's
   equity, and which company a canceled dividend is taken from.
 - That each entry for a deal has the right purpose. What a company earned is read from those, so a
   wrong one could change the outside owners' profit and leave every claim true.
 - All of the Go code.
 
-The tests have three kinds of generated group. Histories of trade have to consolidate to the ledger of
-one business. Messy groups, with any shape of ownership, moving rates, odd cents, goodwill and
-disagreements together, have to match a plain calculation: exactly, or to within the rounding where
-an amount is shared among owners. Listed sales of goods in one currency, with up to one slip on each
-invoice, have to get a report, and arbitrary marks have to be refused just when a plain calculation
-finds no cover. There's also a group with 800,000 balances, which takes a few seconds and over a
-gigabyte.
+The tests have three kinds of generated group. Histories of trade, with misbooked invoices, rebates,
+extra charges and returns, have to consolidate to the ledger of one business. Messy groups, with any
+shape of ownership, moving rates, odd cents, goodwill, credits and disagreements together, have to
+match a plain calculation: exactly, or to within the rounding where an amount is shared among owners.
+Listed sales of goods in one currency, with up to one slip on each invoice, have to get a report, and
+arbitrary marks have to be refused just when a plain calculation finds no cover. There's also a group
+with 800,000 balances, which takes a few seconds and over a gigabyte.
