@@ -168,7 +168,7 @@ These are proved of every report that the Stet library returns. The claims are o
   a cent counts early, in the seller's currency. It comes out at the rate that it went in at, even if
   the stock is at another. This period's listed sales, with the changes in earlier ones' prices, add
   up to what each seller marked for each buyer in its income accounts.
-- **A credit is offset.** If a seller uses the group's currency, and none of an earlier sale's units
+- **A credit is offset.** If an earlier sale's rate is 1 or left out, and none of its units
   have left, what's held back moves by exactly the change in its price less the change in its cost.
   That leaves out a wholly returned sale whose price and cost still differ.
 - **Purchases have their cover.** For a seller and a buyer with one currency, the purchases of goods
