@@ -1,9 +1,11 @@
 # Notes
 
 ## Open questions
-- **Should goods that had left the group be able to come back?** An outsider returns last period's
-  goods to B, which sends them back to A. Fewer units are then gone than at the start, and that's
-  refused, with or without opening figures. The count could be allowed to fall.
+- **Should a deal in several currencies be compared in each of them?** As the ticket asks, its invoice
+  amounts go unused. So if the booked figures happen to agree, a disagreement in one invoice's currency
+  isn't shown, despite rule 14. One line without its invoice amount is enough, even a line of 0.00.
+- **Should goods in another currency than the seller's be held to the sale's price?** I read "its items
+  in the seller's currency" as leaving the others out, so those can be of any amount.
 
 ## What must always hold
 1. Every adjustment balances to the cent, and so does the final result.
@@ -19,6 +21,10 @@
     invoice is disputed.
 11. Rounding and moving rates aside, a rebate, return or extra charge that's rightly booked never
     changes the group's profit or stock.
+12. For each deal, what's explained and what's unmatched add up, to the cent, to the gap between the
+    two companies' books.
+13. Explaining a difference never changes the profit, or any owner's part of it.
+14. No exchange rate hides a disagreement in the invoice's currency.
 
 The owner has accepted the exceptions to these that README.md gives under Limits.
 
@@ -33,12 +39,21 @@ The owner has accepted the exceptions to these that README.md gives under Limits
 - Each balance is translated by itself, and half a cent rounds away from zero.
 - A historical rate is refused on a line that doesn't use one. The group's currency only takes 1.
 - Figures come in the order of the chart, followed by the group's own accounts, even if they're zero.
-- Dealings are matched by kind, direction and reference, with no tolerance. So a difference may come
-  from rounding or from exchange rates, which is why it has each side's own figure too.
+- Dealings are matched by kind, direction and reference, with no tolerance. So without invoice amounts,
+  a difference may come from rounding or from exchange rates, which is why it has each side's own figure.
 - A debt's direction is the sign of its line, so pass net balances and not single transactions. For
   other dealings, the payee is the company that uses an income account.
-- Companies with the same currency are compared in it too, so a difference can have an amount of 0.00.
-  So can one across currencies, if just one company's own figure is zero, or their signs differ.
+- Where a deal is compared as it's booked, companies with the same currency are compared in it too, so
+  a difference can have an amount of 0.00. So can one across currencies, if just one company's own
+  figure is zero, or their signs differ.
+- Zero is a sign of its own, so an invoice amount is 0.00 just when its line is.
+- Each item in transit is translated by itself. If its side's total is then translated afresh, any cent
+  of rounding is part of the payer's exchange difference.
+- Each explanation has its own entry, which moves its amount out of the unmatched account. Both lines
+  belong to one company, which for an item is the deal's payer.
+- Goods in transit are checked against their sale's opening figures at the start, and its net ones at
+  the end. Each day's items are added up separately. Units that left through a resale have left too.
+- Profit on goods that an outsider returns is held back again at their sale's own rate.
 - Unmatched trade is part of the profit, so that canceling trade never changes the profit. Unmatched
   debts and dividends are on the balance sheet.
 - Held-back profit is charged to the seller, and so partly to the seller's outside owners. It's
@@ -59,7 +74,7 @@ The owner has accepted the exceptions to these that README.md gives under Limits
   zero. One of any amount will do, if the buyer has booked nothing against it, or if it's an earlier
   one with no units gone when the period began.
 - In those rules, an earlier sale's units have gone if they've left the group, from its buyer or
-  through any chain of resales.
+  through any chain of resales. They go by the booked figures, and ignore invoice amounts and items.
 - A sale has at most one source, and counts in the same units. Split one whose goods have several.
 - A sale's price and cost can't be negative. Net returns and rebates off the sale that they're for.
 - A sale's net price and cost are spread evenly over its net units, gone or not. Split a sale if a
