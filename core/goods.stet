@@ -9,7 +9,8 @@ import ./money { part_of }
 import ./refusal { refuse }
 
 // Where one sale's units are, net of returns. Those that are neither gone nor with the buyer have
-// been sold on within the group, and are still held there.
+// been sold on within the group, and are still held there. Outsiders can return goods, so fewer may
+// be gone at the end than at the start.
 pub data Whereabouts {
   units: Int,
   opening_units: Int,
@@ -18,7 +19,8 @@ pub data Whereabouts {
   with_buyer: Int,
 }
   where opening_units > 0
-    and 0 <= gone_at_start <= gone_at_end <= units <= opening_units
+    and 0 <= gone_at_start <= opening_units
+    and 0 <= gone_at_end <= units <= opening_units
     and 0 <= with_buyer <= units - gone_at_end
 
 pub data TracedSale { sale: Sale, whereabouts: Whereabouts }
@@ -131,8 +133,7 @@ fn follow(
   for resale in resales {
     check_source(resale, sale)
     sold_on = traced.get(resale.id) else panic("a resale is traced before its source")
-    goods = after_resale(goods, sold_on)
-      else refuse(:bad_sale, "sale {sale.id} has too few units for all that were sold on")
+    goods = after_resale(sale.id, goods, sold_on)
     check_cost(resale, sale, directory)
   }
 
@@ -153,17 +154,24 @@ fn before_resales(sale: Sale) -> Whereabouts {
     refuse(:bad_sale, "sale {sale.id} can't have {counts}")
   }
 
-  if not 0 <= gone_at_start <= gone_at_end <= units {
-    counts = "{gone_at_start} of {units} units gone at the start, and {gone_at_end} at the end"
+  if not 0 <= gone_at_start <= opening_units {
+    counts = "{gone_at_start} of {opening_units} units gone at the start"
     refuse(:bad_sale, "sale {sale.id} can't have {counts}")
+  }
+
+  if not 0 <= gone_at_end <= units {
+    refuse(:bad_sale, "sale {sale.id} can't have {gone_at_end} of {units} units gone at the end")
   }
 
   Whereabouts { units, opening_units, gone_at_start, gone_at_end, with_buyer: units - gone_at_end }
 }
 
-// Returns none if the buyer doesn't have that many units to sell on.
-fn after_resale(source: Whereabouts, resale: Whereabouts) -> Whereabouts? {
-  if resale.units > source.with_buyer { return none }
+fn after_resale(id: Str, source: Whereabouts, resale: Whereabouts) -> Whereabouts {
+  if resale.units > source.with_buyer {
+    refuse(:bad_sale, "sale {id} has too few units for all that were sold on")
+  }
+
+  if resale.gone_at_start > source.opening_units - source.gone_at_start { refuse_opening_units(id) }
 
   Whereabouts {
     ..source,
@@ -204,12 +212,14 @@ fn check_source(resale: Sale, source: Sale) {
 fn check_opening_units(sale: Sale, resales: [Sale]) {
   earlier = sale.earlier else return
   sold_on = resales.filter(each => each.earlier is not none).sum(each => i128(each.opening().units))
-  if sold_on > i128(sale.opening().units) - earlier.units_gone {
-    refuse(
-      :bad_sale,
-      "sale {sale.id} had too few units at the start for all that had gone or been sold on",
-    )
-  }
+  if sold_on > i128(sale.opening().units) - earlier.units_gone { refuse_opening_units(sale.id) }
+}
+
+fn refuse_opening_units(id: Str) -> never {
+  refuse(
+    :bad_sale,
+    "sale {id} had too few units at the start for all that had gone or been sold on",
+  )
 }
 
 // With a cost below what the seller booked, the source's profit would be taken out twice. A

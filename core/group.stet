@@ -67,7 +67,8 @@ pub data Sale {
   // What the buyer booked for it, in the buyer's currency and net of credits. It's taken on trust,
   // and is only used to check the cost of a resale.
   booked_by_buyer: Money? = none,
-  // How many of the units the buyer has sold to outsiders, used up or written off, in any period.
+  // How many of the units the buyer has sold to outsiders, used up or written off, in any period,
+  // less those that outsiders have returned.
   units_gone: Int = 0,
   // The id of the sale within the group that the seller got these units from, if there was one.
   source: Text? = none,

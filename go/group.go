@@ -111,8 +111,8 @@ type Sale struct {
 	// What the buyer booked for it, in the buyer's currency and net of credits. If it's set, a
 	// resale's Cost is checked against it, in place of Price. It's used for nothing else.
 	BookedByBuyer *Money
-	// How many the buyer has sold to outsiders, used up or written off, in any period. That doesn't
-	// include those that it sold on within the group.
+	// How many the buyer has sold to outsiders, used up or written off, in any period, less those
+	// that outsiders have returned. That doesn't include those that it sold on within the group.
 	UnitsGone int64
 	Source    string   // The ID of the sale that the seller got these units from, if there was one.
 	Earlier   *Earlier // Set if the sale was in an earlier period.

@@ -142,3 +142,23 @@ test "a rebate on goods that were already sold on changes neither profit nor sto
   report = consolidate(group)
   expect report.profit == 0 and figure(report, "stock") == 70_000
 }
+
+test "an outsider's return takes back the profit, whether or not the goods go back to the seller" {
+  net = each(
+    now(units: 10, price: 100_000, cost: 70_000),
+    now(units: 6, price: 60_000, cost: 42_000),
+  )
+  var group =
+    changed_to(Sale { ..net, units_gone: 6, earlier: Earlier { units_gone: 10, opening } })
+
+  // B began with none of the ten, and got four back.
+  group.companies[2].balances += with_cash([
+    balance("stock", -100_000 + 40_000),
+    balance("sales", 60_000),
+    balance("cost of sales", -40_000),
+  ])
+
+  report = consolidate(group)
+  expect report.profit == -32_000 and figure(report, "stock") == 28_000
+  expect report.differences.is_empty()
+}

@@ -3,7 +3,8 @@ import /consolidation { consolidate }
 import /core/money { Money }
 import /core/refusal { Refusal }
 import ./helpers {
-  balance, company, figure, group_figure, group_of, refusal_of, sale, with_cash, with_partner,
+  balance, company, figure, group_figure, group_of, message_of, refusal_of, sale, with_cash,
+  with_partner,
 }
 
 // They're from an earlier period, so that the companies need no books.
@@ -45,6 +46,12 @@ test "a unit that left in an earlier period isn't earned again" {
   expect group_figure(report, :group_reserves) == 40 + 20
 }
 
+test "a unit that an outsider returns has every profit along its way held back again" {
+  resale = Sale { ..to_c, units_gone: 2, earlier: Earlier { units_gone: 3 } }
+  report = consolidate(with_sales([to_b, resale]))
+  expect report.profit == -(5 + 5) and figure(report, "stock") == -(40 + 20)
+}
+
 test "a source has to be able to supply its resales" {
   sales: List<Sale> = each(
     [to_c],
@@ -75,6 +82,20 @@ test "at the start, a sale needs units for all that had gone or been sold on" {
   )
 
   expect refusal_of(with_sales(sales)) == if is_refused { :bad_sale } else { none }
+}
+
+test "the units gone on each day have to be among those that the sale had then" {
+  (at_start, at_end, through_resale, message): (Int, Int, Int, Text?) = each(
+    (6, 0, 6, none),
+    (13, 0, 0, "sale ab can't have 13 of 12 units gone at the start"),
+    (0, 11, 0, "sale ab can't have 11 of 10 units gone at the end"),
+    (7, 0, 6, "sale ab had too few units at the start for all that had gone or been sold on"),
+    (7, 0, 0, "sale ab had too few units at the start for all that had gone or been sold on"),
+  )
+
+  source = Sale { ..opened_with(12, to_b, gone: at_start), units_gone: at_end }
+  resale = Sale { ..to_c, earlier: Earlier { units_gone: through_resale } }
+  expect message_of(with_sales([source, resale])) == message
 }
 
 test "units that have gone, or are still with the next buyer, can't have been returned" {

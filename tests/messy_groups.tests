@@ -149,12 +149,12 @@ fn Maker.add_debt_or_charge(edit self) {
 
 fn Maker.add_sale(edit self, is_earlier: Bool) {
   var seller = @any_company(), units = @between(1, 30), cost = @amount(), source: Text? = none
-  stocked = @group.sales.filter(each => @units_with_buyer(each) > 0)
+  stocked = @group.sales.filter(each => @units_to_sell_on(each, is_earlier) > 0)
   if not stocked.is_empty() and not @one_in(3) {
     bought = stocked[@between(0, stocked.size - 1)]
     source = bought.id
     seller = position_of(bought.buyer)
-    units = @between(1, @units_with_buyer(bought))
+    units = @between(1, @units_to_sell_on(bought, is_earlier))
     booked = bought.booked_by_buyer else bought.price
     cost = Money.units(booked.units * units / bought.units + @between(0, 2))
   }
@@ -168,7 +168,7 @@ fn Maker.add_sale(edit self, is_earlier: Bool) {
   if @one_in(3) { made.booked_by_buyer = @as_seen_by_partner(price) }
   made.units_gone = @between(0, units)
   if is_earlier {
-    units_gone = @between(0, made.units_gone)
+    units_gone = @between(0, if @one_in(3) { units } else { made.units_gone })
     made.earlier = Earlier { units_gone, rate: @rate(@currency(seller)) }
   } else {
     @add_deal(:goods, seller, buyer, price)
@@ -196,6 +196,11 @@ fn Maker.add_opening(edit self, at: Int) {
 }
 
 fn position_of(company: Str) -> Int { company.to_int() else panic("its name is its position") }
+
+fn Maker.units_to_sell_on(self, bought: Sale, is_earlier: Bool) -> Int {
+  at_end = @units_with_buyer(bought)
+  if is_earlier { min(at_end, @units_at_start_with_buyer(bought)) } else { at_end }
+}
 
 fn Maker.units_with_buyer(self, bought: Sale) -> Int {
   resales = @group.sales.filter(each => each.source == bought.id)

@@ -44,21 +44,28 @@ type Event =
   | reprice(Pick, Dollars)  // A rebate or an extra charge, on one of the newest shipments.
   | send_back(Pick, Units)
   | sell(Pick, Units, Dollars)
+  | refund(Pick, Units, Dollars)  // An outsider returns what it bought.
   | lend(Firm, Firm, Dollars)
   | charge(Firm, Firm, Dollars)
   | pay_dividend(Firm, Dollars)
   | new_period
 
 // Units that one company got together.
-data Lot { holder: Firm, units: Int, first_cost: Int, book_cost: Int, shipment: Shipment? = none }
+data Lot {
+  holder: Firm,
+  units: Int,
+  first_cost: Int,
+  book_cost: Int,
+  with_outsiders: Int = 0,
+  shipment: Shipment? = none,
+}
 
 // How a lot came out of another, net of all credits.
 data Shipment {
   from: Int,
   units: Int,
   price: Int,
-  // How many have gone to outsiders: from the buyer itself, and by any route.
-  sold_by_buyer: Int = 0,
+  // How many have gone to outsiders, by any route.
   outside: Int = 0,
   earlier: Earlier? = none,
 }
@@ -159,6 +166,7 @@ fn World.apply(edit self, event: Event) {
     :reprice(pick, price) => @reprice(pick, price)
     :send_back(pick, units) => @send_back(pick, units)
     :sell(pick, units, price) => @sell(pick, units, price)
+    :refund(pick, units, price) => @refund(pick, units, price)
     :lend(lender, borrower, dollars) => if lender != borrower {
       @owe(borrower, lender, dollars)
       @post(lender, "cash", -dollars)
@@ -240,10 +248,20 @@ fn World.send_back(edit self, pick: Pick, wanted: Int) {
 
 fn World.sell(edit self, pick: Pick, wanted: Int, price: Int) {
   at = @choose_lot(pick, lot => lot.units > 0) else return
+  @pass_to_outsider(at, wanted, price)
+}
+
+fn World.refund(edit self, pick: Pick, wanted: Int, price: Int) {
+  at = @choose_lot(pick, lot => lot.with_outsiders > 0) else return
+  @pass_to_outsider(at, -min(wanted, @lots[at].with_outsiders), price)
+}
+
+// A return is a sale of a negative number of units.
+fn World.pass_to_outsider(edit self, at: Int, wanted: Int, price: Int) {
   lot = @withdraw(at, wanted)
   @post(lot.holder, "cash", lot.units * price)
   @post(lot.holder, "sales", -lot.units * price)
-  if edit @lots[at].shipment is some(shipment) { shipment.sold_by_buyer += lot.units }
+  @lots[at].with_outsiders += lot.units
 
   @post_single("cash", "sales", lot.units * price)
   @post_single("cost of sales", "stock", lot.units * lot.first_cost)
@@ -307,7 +325,7 @@ fn local(firm: Firm, dollars: Int) -> Money { Money.units(dollars * 100 / firm.w
 // The sale that brought a lot to its holder, as it now stands.
 fn World.sale_of(self, at: Int) -> Sale? {
   lot = @lots[at]
-  Shipment { from, units, price, sold_by_buyer, earlier, .. } = try lot.shipment
+  Shipment { from, units, price, earlier, .. } = try lot.shipment
   source = @lots[from]
   var sale = Sale {
     id: "{at}",
@@ -316,7 +334,7 @@ fn World.sale_of(self, at: Int) -> Sale? {
     units,
     price: local(source.holder, units * price),
     cost: local(source.holder, units * source.book_cost),
-    units_gone: sold_by_buyer,
+    units_gone: lot.with_outsiders,
     earlier,
     stock_account: "stock",
     cost_account: "cost of sales",
@@ -428,4 +446,14 @@ test "they still are when an earlier period's sales are credited" (
   })
 
   expect_one_business(stakes, before + [Event.new_period] + credited)
+}
+
+test "they still are when outsiders return what they bought in an earlier period" (
+  stakes: Stakes,
+  sold: List<(Pick, Units, Dollars)>,
+  after: List<Event>,
+) {
+  sales = sold.map(((pick, units, price)) => Event.sell(pick, units, price))
+  refunds = sold.map(((pick, units, price)) => Event.refund(pick, units, price))
+  expect_one_business(stakes, sales + [Event.new_period] + refunds + after)
 }

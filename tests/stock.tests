@@ -159,7 +159,7 @@ test "a sale that makes no sense is refused" {
       Sale { ..ten_units, units: 0 },
       Sale { ..ten_units, units_gone: -1 },
       Sale { ..ten_units, units_gone: 11 },
-      Sale { ..ten_units, earlier: Earlier { units_gone: 1 } },
+      Sale { ..ten_units, earlier: Earlier { units_gone: 11 } },
       Sale { ..ten_units, earlier: Earlier { units_gone: -1 } },
       Sale { ..ten_units, stock_account: "sales" },
       Sale { ..ten_units, cost_account: "stock" },
