@@ -5,10 +5,11 @@ must only panic explicitly
 import ./core/books {
   Booked, Translated, as_ledger, booked_by, books_entry, is_books_of, ledger_of, translate,
 }
+import ./core/comparison { Difference, differences, is_accurate, is_disputed, unmatched_in }
 import ./core/cover { check_purchases, is_in_one_currency, is_uncovered }
 import ./core/dealings {
-  Deal, Difference, Record, are_records_of, canceled_to, dealt_in, differences, eliminations,
-  goods_sold, is_accurate, is_disputed, is_for_differences, records_in, sides_of, unmatched_in,
+  Deal, Record, are_records_of, canceled_to, dealt_in, eliminations, goods_sold, is_for_differences,
+  records_in, sides_of,
 }
 import ./core/directory { Directory }
 import ./core/goods { TracedSale, are_traces_of, trace_goods }

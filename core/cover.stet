@@ -3,7 +3,8 @@
 part proofs/cover
 
 import ./books { Booked, ledger_of }
-import ./dealings { Deal, Difference, Record, are_marks_of, payee_has_marked }
+import ./comparison { Difference }
+import ./dealings { Deal, Record, are_marks_of, payee_has_marked }
 import ./directory { Directory }
 import ./goods { TracedSale, are_traces_of, units_outside }
 import ./group { Group, Sale }

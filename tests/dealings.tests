@@ -1,5 +1,6 @@
 import /consolidation { consolidate }
-import /core/dealings { Deal, Difference, Stated }
+import /core/comparison { Difference }
+import /core/dealings { Deal, Stated }
 import /core/group { Balance, Dealing, DealingKind, ExchangeRate, Kind }
 import /core/money { Money }
 import /core/refusal { Reason }

@@ -2,7 +2,8 @@
 // compares the library's report with it. The library shares out equity, and this counts net assets.
 
 import /consolidation { consolidate }
-import /core/dealings { Deal, DealKind, Difference, Stated }
+import /core/comparison { Difference }
+import /core/dealings { Deal, DealKind, Stated }
 import /core/group { Balance, Company, ExchangeRate, Group, Holding, Kind, Sale }
 import /core/money { Money, Percent, Rate }
 import ./helpers { chart, figure, group_figure }

@@ -2,7 +2,7 @@
 
 part of dealings
 
-proof fn deals_add_up(records: [Record], by_deal: Map<Deal, List<Record>>) {
+pub proof fn deals_add_up(records: [Record], by_deal: Map<Deal, List<Record>>) {
   require every record in records { by_deal.has(record.deal) }
   require every deal, of_deal in by_deal {
     identical(of_deal, records.filter(record => record.deal == deal))
@@ -16,7 +16,7 @@ proof fn deals_add_up(records: [Record], by_deal: Map<Deal, List<Record>>) {
   }
 }
 
-proof fn one_deal_moves_together(deal: Deal, records: [Record]) {
+pub proof fn one_deal_moves_together(deal: Deal, records: [Record]) {
   require records.all(record => record.deal == deal)
 
   claim every heading: Heading {
@@ -41,7 +41,7 @@ proof fn one_deal_moves_together(deal: Deal, records: [Record]) {
   if not records.is_empty() { one_deal_moves_together(deal, records[..records.size - 1]) }
 }
 
-proof fn only_its_records_count(records: [Record], of_deal: [Record], deal: Deal) {
+pub proof fn only_its_records_count(records: [Record], of_deal: [Record], deal: Deal) {
   require identical(of_deal, records.filter(record => record.deal == deal))
 
   claim sides_in(deal, of_deal) == sides_in(deal, records)
