@@ -1,7 +1,7 @@
 // Translates each company's trial balance into the group's currency.
 
 import ./directory { Directory }
-import ./group { Balance, Company, DealingKind, Group, Kind }
+import ./group { Balance, Company, CurrencyAmount, DealingKind, Group, Kind }
 import ./journal { Entry, Heading, Line, balanced, posted_to }
 import ./money { Money, Rate, at_rate, converted, negated, total }
 import ./rates { Rates }
@@ -56,6 +56,31 @@ fn check_dealing(balance: Balance, kind: Kind, company: Str, directory: Director
       "{company}'s {kind} account {balance.account} can't hold a {dealing.kind} dealing",
     )
   }
+}
+
+fn check_invoice(balance: Balance, company: Company, directory: Directory) {
+  invoice = balance.invoice else return
+  _ = directory.rates_for(invoice.currency)
+  if flaw_in(invoice, balance, company.currency) is some(flaw) {
+    line = "{company.name}'s line of {balance.amount} in account {balance.account}"
+    refuse(
+      :bad_invoice,
+      "{line} has an invoice amount of {invoice.amount} {invoice.currency}, but {flaw}",
+    )
+  }
+}
+
+fn flaw_in(invoice: CurrencyAmount, balance: Balance, own_currency: Str) -> Text? {
+  if balance.dealing?.kind is not some(:debt | :goods | :service) {
+    return "isn't marked as a debt, goods or a service"
+  }
+
+  if invoice.amount.units.sign() != balance.amount.units.sign() { return "their signs differ" }
+  if invoice.currency == own_currency and invoice.amount != balance.amount {
+    return "in the company's own currency they have to be equal"
+  }
+
+  none
 }
 
 type Basis = closing | average | historical
@@ -167,6 +192,7 @@ pub fn translate(company: Company, directory: Directory) -> List<Translated> {
   company.balances.map(balance => {
     kind = directory.kind_of(balance.account)
     check_dealing(balance, kind, company.name, directory)
+    check_invoice(balance, company, directory)
     amount = converted(balance.amount, rate_for(balance, kind, rates, company.name))
     Translated { company: company.name, source: balance, kind, amount }
   })

@@ -7,11 +7,18 @@ import ./refusal { refuse }
 pub type Directory {
   kinds: Map<Text, Kind>,
   rates: Map<Text, Rates>,
+  by_currency: Map<Text, Rates>,
   // What it was made from, so that each step's claims can speak of the caller's own input.
   pub readonly group: ProofOnly<Group>,
 }
   claim every code, kind in @kinds { @group.kind_of(code) == kind }
   claim every company, rates in @rates { are_rates_of(rates, company, @group) }
+  claim every currency, rates in @by_currency { are_rates_for(rates, currency, @group) }
+
+spec fn are_rates_for(rates: Rates, currency: Str, group: Group) -> Bool {
+  rates.closing == (group.rates_for(currency)?.closing else 1)
+    and rates.average == (group.rates_for(currency)?.average else 1)
+}
 
 spec fn are_rates_of(rates: Rates, company: Str, group: Group) -> Bool {
   group.currency_of(company) == rates.currency
@@ -46,7 +53,7 @@ pub fn Directory.new(group: Group) -> Directory {
       else refuse(:missing_rate, "{company.name}'s currency, {company.currency}, has no rates")
   }
 
-  Directory { kinds, rates, group: proof_only(group) }
+  Directory { kinds, rates, by_currency, group: proof_only(group) }
 }
 
 pub fn Directory.kind_of(self, account: Str) -> Kind {
@@ -61,6 +68,12 @@ pub fn Directory.rates_of(self, company: Str) -> read Rates {
   claim if succeeds { are_rates_of(result, company, @group) }
 
   @rates.get(company) else refuse(:unknown_company, "company {company} isn't in the group")
+}
+
+pub fn Directory.rates_for(self, currency: Str) -> read Rates {
+  claim if succeeds { are_rates_for(result, currency, @group) }
+
+  @by_currency.get(currency) else refuse(:missing_rate, "the currency {currency} has no rates")
 }
 
 pub fn Directory.have_same_currency(self, a: Str, b: Str) -> Bool {

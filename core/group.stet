@@ -22,6 +22,8 @@ pub data Dealing {
   reference: Text = "",
 }
 
+pub data CurrencyAmount { currency: Text, amount: Money }
+
 // A line of a trial balance. An account has one for outsiders, and one for each dealing.
 pub data Balance {
   account: Text,
@@ -30,6 +32,9 @@ pub data Balance {
   // within the group.
   rate: Rate? = none,
   dealing: Dealing? = none,
+  // What a line for a debt, goods or a service comes to in the invoice's currency, with the same
+  // sign. Without it, the line is in its company's currency.
+  invoice: CurrencyAmount? = none,
 }
 
 pub data Company {
@@ -127,8 +132,11 @@ pub spec fn Group.closing_rate(self, company: Str) -> Rate { @rates_of(company)?
 pub spec fn Group.average_rate(self, company: Str) -> Rate { @rates_of(company)?.average else 1 }
 
 spec fn Group.rates_of(self, company: Str) -> ExchangeRate? {
-  if not @is_foreign(company) { return none }
-  listed_for(try @currency_of(company), @rates)
+  @rates_for(try @currency_of(company))
+}
+
+pub spec fn Group.rates_for(self, currency: Str) -> ExchangeRate? {
+  if currency == @currency { none } else { listed_for(currency, @rates) }
 }
 
 pub spec fn listed_for(currency: Str, rates: [ExchangeRate]) -> ExchangeRate? {

@@ -12,6 +12,7 @@ pub type Reason =
   | unlisted_sales    // The listed sales of goods don't account for what was booked.
   | unbalanced_books  // A company's debits and credits differ.
   | too_large         // An amount doesn't fit in 64 bits of cents.
+  | bad_invoice
 
 // The reason is for a program to act on, and the message tells a person what to correct.
 pub data Refusal { reason: Reason, message: Text }

@@ -62,4 +62,5 @@ var reasons = []Reason{
 	C.consolidation_Reason_unlisted_sales:   UnlistedSales,
 	C.consolidation_Reason_unbalanced_books: UnbalancedBooks,
 	C.consolidation_Reason_too_large:        TooLarge,
+	C.consolidation_Reason_bad_invoice:      BadInvoice,
 }

@@ -154,6 +154,8 @@ func TestRefusals(t *testing.T) {
 		{MissingRate, "EUR", func(g *Group) { g.Rates = nil }},
 		{BadRate, "EUR", func(g *Group) { g.Rates[0].Closing = "-1" }},
 		{BadDealing, "loans", func(g *Group) { g.Companies[0].Balances[3].Dealing.Kind = Goods }},
+		{BadInvoice, "0.00 EUR", func(g *Group) { g.Companies[0].Balances[3].Invoice.Currency = "EUR" }},
+		{MissingRate, "no rates", func(g *Group) { g.Companies[0].Balances[3].Invoice.Amount = 1 }},
 		{BadOwnership, "100%", func(g *Group) { g.Holdings[0].Percent = "101" }},
 		{BadSale, "lost", func(g *Group) { g.Sales[0].Source = "lost" }},
 		{BadSale, "0 units at the start", func(g *Group) { g.Sales[0].Earlier.Opening = &Opening{} }},

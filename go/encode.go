@@ -65,6 +65,11 @@ func (e *encoder) balance(b Balance) C.consolidation_Balance {
 			reference: e.text(b.Dealing.Reference),
 		}
 	}
+	if b.Invoice != (CurrencyAmount{}) {
+		out.invoice.is_some = true
+		out.invoice.value.currency = e.text(b.Invoice.Currency)
+		out.invoice.value.amount = C.int64_t(b.Invoice.Amount)
+	}
 	return out
 }
 

@@ -70,6 +70,15 @@ type Balance struct {
 	// within the group.
 	Rate    Rate
 	Dealing Dealing // Left empty if the balance is with outsiders.
+	// What a line for a Debt, Goods or a Service comes to in the invoice's currency, with the same
+	// sign. If it's left empty, the line is in its company's currency.
+	Invoice CurrencyAmount
+}
+
+// CurrencyAmount is an amount in the group's currency, or in one of those in Group.Rates.
+type CurrencyAmount struct {
+	Currency string
+	Amount   Money
 }
 
 // Dealing says that a balance is with another company in the group.

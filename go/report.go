@@ -116,4 +116,5 @@ const (
 	UnlistedSales   Reason = "unlisted sales" // Group.Sales doesn't account for the goods that were booked.
 	UnbalancedBooks Reason = "unbalanced books"
 	TooLarge        Reason = "too large" // An amount doesn't fit in 64 bits of cents.
+	BadInvoice      Reason = "bad invoice"
 )

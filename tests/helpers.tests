@@ -2,7 +2,8 @@
 
 import /consolidation { Report, consolidate }
 import /core/group {
-  Account, Balance, Company, Dealing, DealingKind, ExchangeRate, Group, Holding, Sale,
+  Account, Balance, Company, CurrencyAmount, Dealing, DealingKind, ExchangeRate, Group, Holding,
+  Sale,
 }
 import /core/journal { GroupAccount, Heading }
 import /core/money { Money, Percent, Rate }
@@ -33,6 +34,10 @@ pub fn with_partner(kind: DealingKind, account: Str, amount: Money, partner: Str
 
 pub fn under(reference: Str, balance: Balance) -> Balance {
   Balance { ..balance, dealing: balance.dealing.map(dealing => Dealing { ..dealing, reference }) }
+}
+
+pub fn invoiced(amount: Money, currency: Str, balance: Balance) -> Balance {
+  Balance { ..balance, invoice: CurrencyAmount { currency, amount } }
 }
 
 pub fn debt(account: Str, amount: Money, partner: Str) -> Balance {
@@ -87,6 +92,16 @@ pub fn group_of(companies: [Company]) -> Group {
     group.companies[0].balances.push(investment(0, owned.name))
   }
 
+  group
+}
+
+// A holds 80% of B, which uses euros, and all of C. Cash makes each one's lines balance.
+pub fn three_companies(a: [Balance] = [], b: [Balance] = [], c: [Balance] = []) -> Group {
+  var group =
+    group_of([company("A", with_cash(a)), in_euros("B", with_cash(b)), company("C", with_cash(c))])
+
+  group.holdings[0].percent = 80
+  group.rates.push(ExchangeRate { currency: "JPY", closing: 0.007, average: 0.007 })
   group
 }
 
