@@ -5,13 +5,14 @@ must only panic explicitly
 import ./core/books {
   Booked, Translated, as_ledger, booked_by, books_entry, is_books_of, ledger_of, translate,
 }
-import ./core/comparison { Difference, differences, is_accurate, is_disputed, unmatched_in }
+import ./core/comparison { Difference, compare_deals, is_accurate, is_disputed, unmatched_in }
 import ./core/cover { check_purchases, is_in_one_currency, is_uncovered }
 import ./core/dealings {
   Deal, Record, are_records_of, canceled_to, dealt_in, eliminations, goods_sold, is_for_differences,
   records_in, sides_of,
 }
 import ./core/directory { Directory }
+import ./core/explanations { Explanation }
 import ./core/goods { TracedSale, are_traces_of, trace_goods }
 import ./core/group { Company, Group, Kind }
 import ./core/journal {
@@ -33,6 +34,8 @@ pub data Report {
   adjustments: List<Entry>,
   // The deals that the two companies' books disagree about.
   differences: List<Difference>,
+  // What else lies between the two companies' figures for a deal.
+  explanations: List<Explanation>,
   // There's one for each company that has outside owners.
   outside: List<OutsideShare>,
   // The whole group's profit, and the part that belongs to the parent's owners. A loss is negative.
@@ -173,6 +176,10 @@ export fn consolidate(group: Group) -> Report fails Refusal {
   var adjustments = adjust(group, owned, balances, records, traced, directory)
   check_prices(group.sales, records)
 
+  compared = compare_deals(records, directory)
+  explanations = compared.exchange
+  adjustments += explanations.map(each => each.entry())
+
   var entries = books + adjustments
   sharing = share_out(owned, entries, directory)
   entries += sharing.entries
@@ -181,13 +188,13 @@ export fn consolidate(group: Group) -> Report fails Refusal {
 
   figures = figures_of(entries, group.accounts, directory)
   profit = profit_in(figures)
-  disputed = differences(records, directory)
-  check_purchases(traced, records, disputed, directory)
+  check_purchases(traced, records, compared.as_booked, directory)
   Report {
     figures,
     books,
     adjustments,
-    differences: disputed,
+    differences: compared.differences,
+    explanations,
     outside: sharing.outside,
     profit,
     parent_profit: minus(profit, total(sharing.outside, share => share.profit)),

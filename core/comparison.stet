@@ -1,24 +1,43 @@
 // Compares the two sides of each deal, and shows where they differ.
 
 import ./dealings {
-  Deal, Record, Sides, Stated, canceled_to, deals_add_up, is_for_differences, is_stated,
+  Deal, Record, Sides, Stated, canceled_to, deals_add_up, invoiced, is_for_differences, is_stated,
   one_deal_moves_together, only_its_records_count, sides_in, stated,
 }
 import ./directory { Directory }
-import ./group { Group }
+import ./explanations { Explanation, exchange_difference }
+import ./group { CurrencyAmount, Group }
 import ./journal { Heading }
-import ./money { Money, minus }
+import ./money { Money, converted, minus }
 
 pub data Difference {
   deal: Deal,
   by_payee: Stated,
   by_payer: Stated,
-  // The payee's figure less the payer's, in the group's currency.
+  // What stays unmatched of the payee's figure less the payer's, in the group's currency.
   amount: Money,
+  // The same, in the invoice's currency, if the deal was compared in that.
+  gap: CurrencyAmount? = none,
+}
+
+pub data Comparison {
+  differences: List<Difference> = [],
+  exchange: List<Explanation> = [],
+  // The differences that there would be if nothing were explained. Cover goes by these.
+  as_booked: List<Difference> = [],
+}
+
+// What comparing one deal finds. Its amounts have the sign of a difference.
+type Verdict {
+  is_disputed: Bool,
+  unmatched: Money,
+  gap: CurrencyAmount? = none,
+  payee_exchange: Money = 0,
+  payer_exchange: Money = 0,
 }
 
 pub spec fn is_accurate(difference: Difference, sides: Sides) -> Bool {
-  Difference { deal, by_payee, by_payer, amount } = difference
+  Difference { deal, by_payee, by_payer, amount, .. } = difference
   is_stated(by_payee, sides.payee, deal, deal.payee)
     and is_stated(by_payer, sides.payer, deal, deal.payer)
     and amount == by_payee.translated - by_payer.translated
@@ -48,22 +67,22 @@ spec fn Difference.left_in(self, heading: Heading) -> Money {
   }
 }
 
-pub fn differences(records: [Record], directory: Directory) -> List<Difference> {
+pub fn compare_deals(records: [Record], directory: Directory) -> Comparison {
   spec group = directory.group
   claim if succeeds {
     every deal: Deal {
       if is_disputed(deal, sides_in(deal, records), group) {
-        result.any(listed => listed.deal == deal)
+        result.as_booked.any(listed => listed.deal == deal)
       }
     }
   }
 
   claim if succeeds {
-    every listed in result { is_accurate(listed, sides_in(listed.deal, records)) }
+    every listed in result.as_booked { is_accurate(listed, sides_in(listed.deal, records)) }
   }
 
   claim if succeeds {
-    every listed in result {
+    every listed in result.as_booked {
       is_disputed(listed.deal, sides_in(listed.deal, records), group)
     }
   }
@@ -71,24 +90,24 @@ pub fn differences(records: [Record], directory: Directory) -> List<Difference> 
   claim if succeeds {
     every heading: Heading {
       if is_for_differences(heading) {
-        unmatched_in(heading, result) == canceled_to(heading, records)
+        unmatched_in(heading, result.as_booked) == canceled_to(heading, records)
       }
     }
   }
 
-  var found = List<Difference>()
+  var found = Comparison {}
   by_deal = records.group_by(record => record.deal)
   proof deals_add_up(records, by_deal)
   for deal, of_deal in by_deal {
     invariant every heading: Heading {
       if is_for_differences(heading) {
-        unmatched_in(heading, found)
+        unmatched_in(heading, found.as_booked)
             + _rest.entry_list().sum(each => canceled_to(heading, each.value))
           == canceled_to(heading, records)
       }
     }
 
-    invariant every listed in found {
+    invariant every listed in found.as_booked {
       is_accurate(listed, sides_in(listed.deal, records))
         and is_disputed(listed.deal, sides_in(listed.deal, records), group)
     }
@@ -97,30 +116,41 @@ pub fn differences(records: [Record], directory: Directory) -> List<Difference> 
       if by_deal.has(done)
           and not _rest.has(done)
           and is_disputed(done, sides_in(done, records), group) {
-        found.any(listed => listed.deal == done)
+        found.as_booked.any(listed => listed.deal == done)
       }
     }
 
     proof only_its_records_count(records, of_deal, deal)
     proof one_deal_moves_together(deal, of_deal)
-    if compare(deal, of_deal, directory) is some(difference) { found.push(difference) }
+    found.add(deal, of_deal, directory)
   }
 
   found
 }
 
-// Returns none if the two sides agree.
-fn compare(deal: Deal, records: [Record], directory: Directory) -> Difference? {
-  spec sides = sides_in(deal, records)
-  claim if succeeds {
-    (result is not none) == is_disputed(deal, sides, directory.group)
+fn Comparison.add(edit self, deal: Deal, records: [Record], directory: Directory) {
+  (by_payee, by_payer) = (stated(records, deal, deal.payee), stated(records, deal, deal.payer))
+  amount = minus(by_payee.translated, by_payer.translated)
+  booked = Difference { deal, by_payee, by_payer, amount }
+  is_disputed_as_booked = differs(booked, directory)
+  if is_disputed_as_booked { @as_booked.push(booked) }
+
+  verdict = compare_afresh(booked, records, directory)
+    else Verdict { is_disputed: is_disputed_as_booked, unmatched: amount }
+  if verdict.is_disputed {
+    @differences.push(Difference { ..booked, amount: verdict.unmatched, gap: verdict.gap })
   }
 
-  claim if succeeds and result is some(found) { found.deal == deal and is_accurate(found, sides) }
+  @add_exchange(deal, deal.payee, verdict.payee_exchange)
+  @add_exchange(deal, deal.payer, verdict.payer_exchange)
+}
 
-  by_payee = stated(records, deal, deal.payee)
-  by_payer = stated(records, deal, deal.payer)
-  amount = minus(by_payee.translated, by_payer.translated)
+fn Comparison.add_exchange(edit self, deal: Deal, company: Str, amount: Money) {
+  if amount != 0 { @exchange.push(exchange_difference(deal, company, amount)) }
+}
+
+fn differs(booked: Difference, directory: Directory) -> Bool {
+  Difference { deal, by_payee, by_payer, amount, .. } = booked
 
   // A weak currency can differ by less than a cent of the group's, which is still a disagreement.
   agree_locally = if directory.have_same_currency(deal.payee, deal.payer) {
@@ -129,6 +159,38 @@ fn compare(deal: Deal, records: [Record], directory: Directory) -> Difference? {
     by_payee.local.units.sign() == by_payer.local.units.sign()
   }
 
-  if amount == 0 and agree_locally { return none }
-  Difference { deal, by_payee, by_payer, amount }
+  amount != 0 or not agree_locally
+}
+
+// Returns none if the booked figures are all there is to go by.
+fn compare_afresh(booked: Difference, records: [Record], directory: Directory) -> Verdict? {
+  if records.all(record => record.balance.source.invoice is none) { return none }
+
+  currencies = records.map(record => record.currency(directory))
+  compare_in(try sole(currencies), booked, records, directory)
+}
+
+fn sole(currencies: [Text]) -> Text? {
+  first = try currencies.first()
+  if currencies.all(each => each == first) { first } else { none }
+}
+
+fn compare_in(
+  currency: Str,
+  booked: Difference,
+  records: [Record],
+  directory: Directory,
+) -> Verdict {
+  deal = booked.deal
+  by_payee = invoiced(records, deal, deal.payee)
+  by_payer = invoiced(records, deal, deal.payer)
+  rate = deal.kind.rate(directory.rates_for(currency))
+  (payee_afresh, payer_afresh) = (converted(by_payee, rate), converted(by_payer, rate))
+  Verdict {
+    is_disputed: by_payee != by_payer,
+    unmatched: minus(payee_afresh, payer_afresh),
+    gap: CurrencyAmount { currency, amount: minus(by_payee, by_payer) },
+    payee_exchange: minus(booked.by_payee.translated, payee_afresh),
+    payer_exchange: minus(payer_afresh, booked.by_payer.translated),
+  }
 }

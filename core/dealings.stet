@@ -3,11 +3,13 @@
 part proofs/dealings
 
 import ./books { Booked, Translated, as_ledger, booked_to, reversals_cancel }
-import ./group { DealingKind, Group }
+import ./directory { Directory }
+import ./group { DealingKind }
 import ./journal {
   Entry, GroupAccount, Heading, Line, Purpose, balanced, come_before_sharing, posted_by, posted_to,
 }
-import ./money { Money, minus, negated, total }
+import ./money { Money, Rate, negated, total }
+import ./rates { Rates }
 
 // The kinds of dealing that both companies keep a record of.
 pub table DealKind | mark: DealingKind | purpose: Purpose | unmatched: GroupAccount | phrase: Str {
@@ -15,6 +17,10 @@ pub table DealKind | mark: DealingKind | purpose: Purpose | unmatched: GroupAcco
   goods            | :goods            | :trade           | :unmatched_trade        | "purchases of goods from"
   service          | :service          | :trade           | :unmatched_trade        | "charges from"
   dividend         | :dividend         | :dividend        | :unmatched_dividends    | "dividend to"
+}
+
+pub fn DealKind.rate(self, rates: Rates) -> Rate {
+  if self == :debt { rates.closing } else { rates.average }
 }
 
 // The unit of matching. The payee is the company that's owed or that earns. Each direction is a
@@ -221,7 +227,7 @@ fn elimination(deal: Deal, records: [Record]) -> Entry {
   Entry { purpose: deal.kind.purpose, memo: memo(deal), lines }
 }
 
-fn memo(deal: Deal) -> Text {
+pub fn memo(deal: Deal) -> Text {
   what = "{deal.payer}'s {deal.kind.phrase} {deal.payee}"
   if deal.reference.is_empty() { what } else { "{what} ({deal.reference})" }
 }
@@ -249,6 +255,20 @@ pub fn stated(records: [Record], deal: Deal, company: Str) -> Stated {
   translated = total(own, record => record.balance.amount)
   if is_debited(deal, company) { return Stated { local, translated } }
   Stated { local: negated(local), translated: negated(translated) }
+}
+
+// What `company`'s lines for a deal come to in their invoices' currency, if they all have the same.
+pub fn invoiced(records: [Record], deal: Deal, company: Str) -> Money {
+  sum = total(records, record => {
+    Translated { source, .. } = record.balance
+    if record.balance.company == company { source.invoice?.amount else source.amount } else { 0 }
+  })
+
+  if is_debited(deal, company) { sum } else { negated(sum) }
+}
+
+pub fn Record.currency(self, directory: Directory) -> Text {
+  @balance.source.invoice?.currency else directory.rates_of(@balance.company).currency
 }
 
 // A debt is a debit for the payee, and everything else is a debit for the payer.

@@ -20,6 +20,8 @@ pub table GroupAccount | kind: Kind {
   unmatched_debts      | :asset
   unmatched_trade      | :expense
   unmatched_dividends  | :asset
+  // What trade was booked at, less its invoice amounts at the average rate.
+  exchange_differences | :expense
 }
 
 pub type Heading = account(Text) | group(GroupAccount)
@@ -55,6 +57,7 @@ pub type Purpose =
   | profit_in_stock  // Holds back the profit on goods that haven't left the group.
   | purchase         // Cancels an investment against the equity that it bought.
   | owners           // Shares a subsidiary's equity between the group and outside owners.
+  | exchange         // Puts part of a difference down to exchange rates.
 
 pub data Entry { purpose: Purpose, memo: Text, lines: List<Line> }
   where lines.sum(line => line.amount) == 0

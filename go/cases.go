@@ -29,15 +29,16 @@ var dealKinds = []DealingKind{
 }
 
 var groupAccounts = []GroupAccount{
-	C.consolidation_GroupAccount_goodwill:            Goodwill,
-	C.consolidation_GroupAccount_bargain_purchases:   BargainPurchases,
-	C.consolidation_GroupAccount_translation_reserve: TranslationReserve,
-	C.consolidation_GroupAccount_group_reserves:      GroupReserves,
-	C.consolidation_GroupAccount_outside_equity:      OutsideEquity,
-	C.consolidation_GroupAccount_outside_profit:      OutsideProfit,
-	C.consolidation_GroupAccount_unmatched_debts:     UnmatchedDebts,
-	C.consolidation_GroupAccount_unmatched_trade:     UnmatchedTrade,
-	C.consolidation_GroupAccount_unmatched_dividends: UnmatchedDividends,
+	C.consolidation_GroupAccount_goodwill:             Goodwill,
+	C.consolidation_GroupAccount_bargain_purchases:    BargainPurchases,
+	C.consolidation_GroupAccount_translation_reserve:  TranslationReserve,
+	C.consolidation_GroupAccount_group_reserves:       GroupReserves,
+	C.consolidation_GroupAccount_outside_equity:       OutsideEquity,
+	C.consolidation_GroupAccount_outside_profit:       OutsideProfit,
+	C.consolidation_GroupAccount_unmatched_debts:      UnmatchedDebts,
+	C.consolidation_GroupAccount_unmatched_trade:      UnmatchedTrade,
+	C.consolidation_GroupAccount_unmatched_dividends:  UnmatchedDividends,
+	C.consolidation_GroupAccount_exchange_differences: ExchangeDifferences,
 }
 
 var purposes = []Purpose{
@@ -48,6 +49,11 @@ var purposes = []Purpose{
 	C.consolidation_Purpose_profit_in_stock: ForProfitInStock,
 	C.consolidation_Purpose_purchase:        ForPurchase,
 	C.consolidation_Purpose_owners:          ForOwners,
+	C.consolidation_Purpose_exchange:        ForExchange,
+}
+
+var causes = []Cause{
+	C.consolidation_Cause_exchange: FromExchange,
 }
 
 var reasons = []Reason{

@@ -84,7 +84,7 @@ func TestReportAsWorkedOutByHand(t *testing.T) {
 	expect(t, []Money{report.Profit, report.ParentProfit}, []Money{520_00, 325_00})
 	expect(t, report.Outside, []OutsideShare{{"Bé", "37.5", 195_00, 510_00}})
 	expect(t, report.Differences, []Difference{
-		{Debt, "A", "Bé", "loan 1", Stated{125_00, 125_00}, Stated{100_00, 120_00}, 5_00},
+		{Debt, "A", "Bé", "loan 1", Stated{125_00, 125_00}, Stated{100_00, 120_00}, 5_00, CurrencyAmount{}},
 	})
 	expect(t, report.Adjustments[0], Entry{ForDebt, "Bé's debt to A (loan 1)", []Line{
 		{"A", Heading{Account: "loans"}, -125_00},
@@ -134,6 +134,18 @@ func TestOpeningFigures(t *testing.T) {
 			{"Bé", Heading{Account: "costs"}, -170_00},
 			{"Bé", Heading{Account: "stock"}, -80_00},
 		}})
+}
+
+func TestInvoiceAmounts(t *testing.T) {
+	group := pair()
+	group.Companies[0].Balances[3].Invoice = CurrencyAmount{"EUR", 101_00}
+	report := mustConsolidate(t, group)
+	expect(t, report.Differences, []Difference{
+		{Debt, "A", "Bé", "loan 1", Stated{125_00, 125_00}, Stated{100_00, 120_00}, 1_20, CurrencyAmount{"EUR", 1_00}},
+	})
+	expect(t, report.Explanations, []Explanation{
+		{Debt, "A", "Bé", "loan 1", FromExchange, "A", Heading{Group: TranslationReserve}, 3_80},
+	})
 }
 
 func TestRefusals(t *testing.T) {

@@ -21,6 +21,7 @@ func decodeReport(r *C.consolidation_Report) *Report {
 		Books:        decodeList(r.books.data, r.books.size, decodeEntry),
 		Adjustments:  decodeList(r.adjustments.data, r.adjustments.size, decodeEntry),
 		Differences:  decodeList(r.differences.data, r.differences.size, decodeDifference),
+		Explanations: decodeList(r.explanations.data, r.explanations.size, decodeExplanation),
 		Outside:      decodeList(r.outside.data, r.outside.size, decodeOutsideShare),
 		Profit:       Money(r.profit),
 		ParentProfit: Money(r.parent_profit),
@@ -49,7 +50,7 @@ func decodeHeading(h *C.consolidation_Heading) Heading {
 }
 
 func decodeDifference(d *C.consolidation_Difference) Difference {
-	return Difference{
+	out := Difference{
 		Kind:      dealKinds[d.deal.kind],
 		Payee:     decodeText(d.deal.payee),
 		Payer:     decodeText(d.deal.payer),
@@ -57,6 +58,23 @@ func decodeDifference(d *C.consolidation_Difference) Difference {
 		ByPayee:   Stated{Money(d.by_payee.local), Money(d.by_payee.translated)},
 		ByPayer:   Stated{Money(d.by_payer.local), Money(d.by_payer.translated)},
 		Amount:    Money(d.amount),
+	}
+	if d.gap.is_some {
+		out.Gap = CurrencyAmount{decodeText(d.gap.value.currency), Money(d.gap.value.amount)}
+	}
+	return out
+}
+
+func decodeExplanation(e *C.consolidation_Explanation) Explanation {
+	return Explanation{
+		Kind:      dealKinds[e.deal.kind],
+		Payee:     decodeText(e.deal.payee),
+		Payer:     decodeText(e.deal.payer),
+		Reference: decodeText(e.deal.reference),
+		Cause:     causes[e.cause],
+		Company:   decodeText(e.company),
+		Heading:   decodeHeading(&e.heading),
+		Amount:    Money(e.amount),
 	}
 }
 

@@ -6,6 +6,7 @@ type Report struct {
 	Books        []Entry        // Each company's trial balance, translated.
 	Adjustments  []Entry        // Every entry that was made on top of the books.
 	Differences  []Difference   // The deals that the two companies' books disagree about.
+	Explanations []Explanation  // What else lies between the two companies' figures for a deal.
 	Outside      []OutsideShare // One for each company that has outside owners.
 	Profit       Money          // The whole group's. A loss is negative.
 	ParentProfit Money          // The part that belongs to the parent's owners.
@@ -28,15 +29,16 @@ func (h Heading) String() string {
 type GroupAccount string
 
 const (
-	Goodwill           GroupAccount = "goodwill"
-	BargainPurchases   GroupAccount = "bargain purchases" // Gains on shares bought below their equity.
-	TranslationReserve GroupAccount = "translation reserve"
-	GroupReserves      GroupAccount = "group reserves" // Retained earnings, beyond the parent's own.
-	OutsideEquity      GroupAccount = "outside equity" // It includes their part of the profit.
-	OutsideProfit      GroupAccount = "outside profit" // Takes that part out of the parent's equity.
-	UnmatchedDebts     GroupAccount = "unmatched debts"
-	UnmatchedTrade     GroupAccount = "unmatched trade"
-	UnmatchedDividends GroupAccount = "unmatched dividends"
+	Goodwill            GroupAccount = "goodwill"
+	BargainPurchases    GroupAccount = "bargain purchases" // Gains on shares bought below their equity.
+	TranslationReserve  GroupAccount = "translation reserve"
+	GroupReserves       GroupAccount = "group reserves" // Retained earnings, beyond the parent's own.
+	OutsideEquity       GroupAccount = "outside equity" // It includes their part of the profit.
+	OutsideProfit       GroupAccount = "outside profit" // Takes that part out of the parent's equity.
+	UnmatchedDebts      GroupAccount = "unmatched debts"
+	UnmatchedTrade      GroupAccount = "unmatched trade"
+	UnmatchedDividends  GroupAccount = "unmatched dividends"
+	ExchangeDifferences GroupAccount = "exchange differences" // On trade. It's part of the profit.
 )
 
 // Figure is an account's consolidated balance.
@@ -64,6 +66,7 @@ const (
 	ForProfitInStock Purpose = "profit in stock" // Holds back the profit on goods that haven't left.
 	ForPurchase      Purpose = "purchase"        // Cancels an investment against equity.
 	ForOwners        Purpose = "owners"          // Shares a subsidiary's equity among its owners.
+	ForExchange      Purpose = "exchange"        // Puts part of a difference down to exchange rates.
 )
 
 // Line is an amount, and the company whose figures it belongs to.
@@ -77,9 +80,28 @@ type Line struct {
 type Difference struct {
 	Kind                    DealingKind
 	Payee, Payer, Reference string
-	ByPayee, ByPayer        Stated
-	Amount                  Money // The payee's figure less the payer's.
+	ByPayee, ByPayer        Stated // As they're booked.
+	Amount                  Money  // What stays unmatched of the payee's figure less the payer's.
+	// The same, in the invoice's currency. It's empty unless the deal was compared in that.
+	Gap CurrencyAmount
 }
+
+// Explanation is a part of the gap between two companies' figures that isn't a dispute.
+type Explanation struct {
+	Kind                    DealingKind
+	Payee, Payer, Reference string
+	Cause                   Cause
+	Company                 string  // The one whose side of the deal it changes.
+	Heading                 Heading // Where the amount goes, instead of staying unmatched.
+	Amount                  Money   // It has the sign of a difference: the payee's figure less the payer's.
+}
+
+// Cause says what's behind an Explanation.
+type Cause string
+
+const (
+	FromExchange Cause = "exchange difference"
+)
 
 // Stated is what one company's books say, in its own currency and in the group's.
 type Stated struct{ Local, Translated Money }

@@ -29,6 +29,7 @@ test "the group's own accounts follow the chart's, each in its part of the state
     (:group(:unmatched_debts), :asset),
     (:group(:unmatched_trade), :expense),
     (:group(:unmatched_dividends), :asset),
+    (:group(:exchange_differences), :expense),
   ]
 }
 

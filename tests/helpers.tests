@@ -1,6 +1,7 @@
 // Short ways to write a group, and to read its report.
 
 import /consolidation { Report, consolidate }
+import /core/explanations { Cause }
 import /core/group {
   Account, Balance, Company, CurrencyAmount, Dealing, DealingKind, ExchangeRate, Group, Holding,
   Sale,
@@ -119,6 +120,14 @@ pub fn figure(report: Report, account: Str) -> Money { amount_under(report, :acc
 
 pub fn group_figure(report: Report, account: GroupAccount) -> Money {
   amount_under(report, :group(account))
+}
+
+pub fn unmatched_by_deal(report: Report) -> List<Money> {
+  report.differences.map(each => each.amount)
+}
+
+pub fn explained(report: Report) -> List<(Cause, Text, Money)> {
+  report.explanations.map(each => (each.cause, each.company, each.amount))
 }
 
 fn amount_under(report: Report, heading: Heading) -> Money {
