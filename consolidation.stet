@@ -24,6 +24,7 @@ import ./core/purchase { invested_in, purchases, takes_cost }
 import ./core/refusal { Refusal }
 import ./core/stock { check_prices, deferrals, deferred_to, goods_listed, is_deferred }
 import ./core/structure { Subsidiary, subsidiaries }
+import ./core/transit { item_effects }
 
 pub data Report {
   // The consolidated trial balance.
@@ -176,8 +177,9 @@ export fn consolidate(group: Group) -> Report fails Refusal {
   var adjustments = adjust(group, owned, balances, records, traced, directory)
   check_prices(group.sales, records)
 
-  compared = compare_deals(records, directory)
-  explanations = compared.exchange
+  effects = item_effects(group.in_transit, directory)
+  compared = compare_deals(records, effects, directory)
+  explanations = effects.map(effect => effect.explanation) + compared.exchange
   adjustments += explanations.map(each => each.entry())
 
   var entries = books + adjustments

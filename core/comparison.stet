@@ -8,7 +8,8 @@ import ./directory { Directory }
 import ./explanations { Explanation, exchange_difference }
 import ./group { CurrencyAmount, Group }
 import ./journal { Heading }
-import ./money { Money, converted, minus }
+import ./money { Money, converted, minus, plus, total }
+import ./transit { Effect }
 
 pub data Difference {
   deal: Deal,
@@ -67,7 +68,7 @@ spec fn Difference.left_in(self, heading: Heading) -> Money {
   }
 }
 
-pub fn compare_deals(records: [Record], directory: Directory) -> Comparison {
+pub fn compare_deals(records: [Record], effects: [Effect], directory: Directory) -> Comparison {
   spec group = directory.group
   claim if succeeds {
     every deal: Deal {
@@ -96,7 +97,14 @@ pub fn compare_deals(records: [Record], directory: Directory) -> Comparison {
   }
 
   var found = Comparison {}
-  by_deal = records.group_by(record => record.deal)
+  var by_deal = records.group_by(record => record.deal)
+  in_transit = effects.group_by(effect => effect.explanation.deal)
+
+  // An item can name a deal that neither company has marked.
+  for deal, _ in in_transit {
+    if not by_deal.has(deal) { by_deal[deal] = [] }
+  }
+
   proof deals_add_up(records, by_deal)
   for deal, of_deal in by_deal {
     invariant every heading: Heading {
@@ -122,20 +130,26 @@ pub fn compare_deals(records: [Record], directory: Directory) -> Comparison {
 
     proof only_its_records_count(records, of_deal, deal)
     proof one_deal_moves_together(deal, of_deal)
-    found.add(deal, of_deal, directory)
+    found.add(deal, of_deal, in_transit.get(deal) else [], directory)
   }
 
   found
 }
 
-fn Comparison.add(edit self, deal: Deal, records: [Record], directory: Directory) {
+fn Comparison.add(
+  edit self,
+  deal: Deal,
+  records: [Record],
+  effects: [Effect],
+  directory: Directory,
+) {
   (by_payee, by_payer) = (stated(records, deal, deal.payee), stated(records, deal, deal.payer))
   amount = minus(by_payee.translated, by_payer.translated)
   booked = Difference { deal, by_payee, by_payer, amount }
   is_disputed_as_booked = differs(booked, directory)
   if is_disputed_as_booked { @as_booked.push(booked) }
 
-  verdict = compare_afresh(booked, records, directory)
+  verdict = compare_afresh(booked, records, effects, directory)
     else Verdict { is_disputed: is_disputed_as_booked, unmatched: amount }
   if verdict.is_disputed {
     @differences.push(Difference { ..booked, amount: verdict.unmatched, gap: verdict.gap })
@@ -163,12 +177,29 @@ fn differs(booked: Difference, directory: Directory) -> Bool {
 }
 
 // Returns none if the booked figures are all there is to go by.
-fn compare_afresh(booked: Difference, records: [Record], directory: Directory) -> Verdict? {
-  if records.all(record => record.balance.source.invoice is none) { return none }
+fn compare_afresh(
+  booked: Difference,
+  records: [Record],
+  effects: [Effect],
+  directory: Directory,
+) -> Verdict? {
+  if effects.is_empty() and records.all(record => record.balance.source.invoice is none) {
+    return none
+  }
 
-  currencies = records.map(record => record.currency(directory))
-  compare_in(try sole(currencies), booked, records, directory)
+  currencies =
+    records.map(record => record.currency(directory)) + effects.map(effect => effect.added.currency)
+  if sole(currencies) is some(currency) {
+    return compare_in(currency, booked, records, effects, directory)
+  }
+
+  if effects.is_empty() { return none }
+
+  unmatched = minus(booked.amount, explained_by(effects))
+  Verdict { is_disputed: unmatched != 0, unmatched }
 }
+
+fn explained_by(effects: [Effect]) -> Money { total(effects, effect => effect.explanation.amount) }
 
 fn sole(currencies: [Text]) -> Text? {
   first = try currencies.first()
@@ -179,11 +210,13 @@ fn compare_in(
   currency: Str,
   booked: Difference,
   records: [Record],
+  effects: [Effect],
   directory: Directory,
 ) -> Verdict {
   deal = booked.deal
   by_payee = invoiced(records, deal, deal.payee)
-  by_payer = invoiced(records, deal, deal.payer)
+  by_payer =
+    plus(invoiced(records, deal, deal.payer), total(effects, effect => effect.added.amount))
   rate = deal.kind.rate(directory.rates_for(currency))
   (payee_afresh, payer_afresh) = (converted(by_payee, rate), converted(by_payer, rate))
   Verdict {
@@ -191,6 +224,6 @@ fn compare_in(
     unmatched: minus(payee_afresh, payer_afresh),
     gap: CurrencyAmount { currency, amount: minus(by_payee, by_payer) },
     payee_exchange: minus(booked.by_payee.translated, payee_afresh),
-    payer_exchange: minus(payer_afresh, booked.by_payer.translated),
+    payer_exchange: minus(payer_afresh, plus(booked.by_payer.translated, explained_by(effects))),
   }
 }

@@ -4,8 +4,9 @@ import ./dealings { Deal, memo }
 import ./journal { Entry, Heading, Line, Purpose }
 import ./money { Money, negated }
 
-pub table Cause | purpose: Purpose | phrase: Str {
-  exchange      | :exchange        | "exchange difference"
+pub table Cause   | purpose: Purpose | phrase: Str {
+  exchange        | :exchange        | "exchange difference"
+  cash_in_transit | :in_transit      | "cash in transit"
 }
 
 pub data Explanation {

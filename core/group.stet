@@ -93,6 +93,18 @@ pub spec fn Sale.charged_before(self) -> Money {
   earlier.opening?.price else @price
 }
 
+// Names a debt. The payee is the company that's owed.
+pub data DebtId { payee: Text, payer: Text, reference: Text = "" }
+
+// A payment that its payer has booked and its payee hasn't. The account is the asset that it goes
+// in.
+pub data Cash { debt: DebtId, account: Text }
+
+pub type Contents = cash(Cash)
+
+// Something that's in transit. It counts toward the payer's side of each deal that it names.
+pub data Item { currency: Text, amount: Money, contents: Contents }
+
 // One company's shares in another. What they cost is an investment in the owner's balances.
 pub data Holding {
   owner: Text,
@@ -114,6 +126,7 @@ pub data Group {
   companies: List<Company>,
   holdings: List<Holding> = [],
   sales: List<Sale> = [],
+  in_transit: List<Item> = [],
 }
 
 // Claims look names up in the caller's own lists, so that they don't rely on the Directory.

@@ -58,6 +58,7 @@ pub type Purpose =
   | purchase         // Cancels an investment against the equity that it bought.
   | owners           // Shares a subsidiary's equity between the group and outside owners.
   | exchange         // Puts part of a difference down to exchange rates.
+  | in_transit       // Puts part of a difference down to cash or goods in transit.
 
 pub data Entry { purpose: Purpose, memo: Text, lines: List<Line> }
   where lines.sum(line => line.amount) == 0

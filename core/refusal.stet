@@ -13,6 +13,7 @@ pub type Reason =
   | unbalanced_books  // A company's debits and credits differ.
   | too_large         // An amount doesn't fit in 64 bits of cents.
   | bad_invoice
+  | bad_item  // An item in transit makes no sense.
 
 // The reason is for a program to act on, and the message tells a person what to correct.
 pub data Refusal { reason: Reason, message: Text }
