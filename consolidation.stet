@@ -177,7 +177,7 @@ export fn consolidate(group: Group) -> Report fails Refusal {
   var adjustments = adjust(group, owned, balances, records, traced, directory)
   check_prices(group.sales, records)
 
-  effects = item_effects(group.in_transit, directory)
+  effects = item_effects(group, traced, directory)
   compared = compare_deals(records, effects, directory)
   explanations = effects.map(effect => effect.explanation) + compared.exchange
   adjustments += explanations.map(each => each.entry())

@@ -7,6 +7,8 @@ import ./money { Money, negated }
 pub table Cause   | purpose: Purpose | phrase: Str {
   exchange        | :exchange        | "exchange difference"
   cash_in_transit | :in_transit      | "cash in transit"
+  goods_at_end    | :in_transit      | "goods in transit at the end"
+  goods_at_start  | :in_transit      | "goods in transit at the start"
 }
 
 pub data Explanation {

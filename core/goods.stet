@@ -96,7 +96,7 @@ spec fn has_units_of(goods: Whereabouts, sale: Sale) -> Bool {
     and goods.opening_units == (sale.earlier?.opening?.units else sale.units)
 }
 
-fn positions_by_id(sales: [Sale]) -> Map<Text, Int> {
+pub fn positions_by_id(sales: [Sale]) -> Map<Text, Int> {
   claim if succeeds {
     every at, sale in sales { result.get(sale.id) == at }
   }

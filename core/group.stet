@@ -100,7 +100,16 @@ pub data DebtId { payee: Text, payer: Text, reference: Text = "" }
 // in.
 pub data Cash { debt: DebtId, account: Text }
 
-pub type Contents = cash(Cash)
+// Goods that the buyer hadn't booked when the period ended. `sale` is a listed sale's id, and
+// `reference` is the one that it's marked with. The debt is between its companies, either way
+// round.
+pub data GoodsAtEnd { sale: Text, reference: Text = "", debt: DebtId }
+
+// Goods from an earlier sale, which the buyer hadn't booked when the period began. `reference` is
+// that of its purchase.
+pub data GoodsAtStart { sale: Text, reference: Text = "" }
+
+pub type Contents = cash(Cash) | goods_at_end(GoodsAtEnd) | goods_at_start(GoodsAtStart)
 
 // Something that's in transit. It counts toward the payer's side of each deal that it names.
 pub data Item { currency: Text, amount: Money, contents: Contents }

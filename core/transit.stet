@@ -3,25 +3,100 @@
 import ./dealings { Deal, DealKind, memo }
 import ./directory { Directory }
 import ./explanations { Cause, Explanation }
-import ./group { CurrencyAmount, Item }
-import ./money { converted }
+import ./goods { Day, TracedSale, positions_by_id }
+import ./group { CurrencyAmount, DebtId, Group, Item, Kind, Sale }
+import ./money { Money, converted, minus, negated }
 import ./refusal { refuse }
 
 // What an item adds to the payer's side of one deal. `added` is in the item's own currency.
 pub data Effect { explanation: Explanation, added: CurrencyAmount }
 
-pub fn item_effects(items: [Item], directory: Directory) -> List<Effect> {
-  var effects = List<Effect>()
-  for item in items {
+pub fn item_effects(group: Group, traced: [TracedSale], directory: Directory) -> List<Effect> {
+  if group.in_transit.is_empty() { return [] }
+
+  by_id = positions_by_id(group.sales)
+  var effects = List<Effect>(), prices_left = Map<(Text, Day), Money>()
+  for item in group.in_transit {
     match item.contents {
       :cash(cash) => {
-        deal = deal_of(:debt, cash.debt.payee, cash.debt.payer, cash.debt.reference, directory)
-        effects.push(effect_on(deal, item, :cash_in_transit, cash.account, directory))
+        debt = debt_deal(cash.debt, directory)
+        effects.push(effect_on(debt, item, :cash_in_transit, cash.account, directory))
+      }
+      :goods_at_end(goods) => {
+        shipped = traced[position_of(goods.sale, by_id)]
+        check_goods(item, shipped, :last, edit prices_left, directory)
+        sale = shipped.sale
+        debt = debt_deal(goods.debt, directory)
+        check_debt(debt, sale)
+        purchase = deal_of(:goods, sale.seller, sale.buyer, goods.reference, directory)
+        effects.push(effect_on(debt, item, :goods_at_end, sale.stock_account, directory))
+        effects.push(effect_on(purchase, item, :goods_at_end, sale.cost_account, directory))
+      }
+      :goods_at_start(goods) => {
+        shipped = traced[position_of(goods.sale, by_id)]
+        check_goods(item, shipped, :first, edit prices_left, directory)
+        sale = shipped.sale
+        purchase = deal_of(:goods, sale.seller, sale.buyer, goods.reference, directory)
+        effects.push(effect_on(purchase, item, :goods_at_start, sale.cost_account, directory))
       }
     }
   }
 
   effects
+}
+
+fn position_of(sale: Str, by_id: Map<Text, Int>) -> Int {
+  by_id.get(sale) else refuse_goods(sale, "isn't listed")
+}
+
+// `prices_left` has what each day's items so far leave of each sale's price.
+fn check_goods(
+  item: Item,
+  shipped: TracedSale,
+  day: Day,
+  edit prices_left: Map<(Text, Day), Money>,
+  directory: Directory,
+) {
+  TracedSale { sale, whereabouts } = shipped
+  if day == :first and sale.earlier is none {
+    refuse_goods(sale.id, "isn't from an earlier period")
+  }
+
+  (units, gone, price, when) = match day {
+    :first => (whereabouts.opening_units, whereabouts.gone_at_start, sale.opening().price, "start")
+    :last => (whereabouts.units, whereabouts.gone_at_end, sale.price, "end")
+  }
+
+  if units == 0 { refuse_goods(sale.id, "had no units at the {when}") }
+  if gone > 0 {
+    refuse_goods(sale.id, "had {gone} of {units} units gone at the {when}")
+  }
+
+  // Comparing two currencies would take the rate on the day of the sale, which isn't passed in.
+  if item.currency != directory.rates_of(sale.seller).currency { return }
+  edit left = prices_left.get_or_insert((sale.id, day), price)
+  if item.amount > left {
+    refuse_goods(sale.id, "had a price of {price} at the {when}, and they come to more")
+  }
+
+  left = minus(left, item.amount)
+}
+
+// If the buyer has paid in advance, it's the one that's owed.
+fn check_debt(debt: Deal, sale: Sale) {
+  is_unpaid = debt.payee == sale.seller and debt.payer == sale.buyer
+  is_prepaid = debt.payee == sale.buyer and debt.payer == sale.seller
+  if not is_unpaid and not is_prepaid {
+    refuse_goods(sale.id, "isn't between their debt's companies, {debt.payee} and {debt.payer}")
+  }
+}
+
+fn refuse_goods(sale: Str, flaw: Str) -> never {
+  refuse(:bad_item, "goods in transit name sale {sale}, which {flaw}")
+}
+
+fn debt_deal(debt: DebtId, directory: Directory) -> Deal {
+  deal_of(:debt, debt.payee, debt.payer, debt.reference, directory)
 }
 
 fn deal_of(kind: DealKind, payee: Str, payer: Str, reference: Str, directory: Directory) -> Deal {
@@ -36,9 +111,12 @@ fn deal_of(kind: DealKind, payee: Str, payer: Str, reference: Str, directory: Di
 
 fn effect_on(deal: Deal, item: Item, cause: Cause, account: Str, directory: Directory) -> Effect {
   if item.amount <= 0 { refuse_item(deal, cause, "has to be above zero") }
-  if directory.kind_of(account) != :asset { refuse_item(deal, cause, "needs an asset account") }
+  kind: Kind = if deal.kind == :debt { :asset } else { :expense }
+  if directory.kind_of(account) != kind { refuse_item(deal, cause, "needs an {kind} account") }
 
-  amount = converted(item.amount, deal.kind.rate(directory.rates_for(item.currency)))
+  // The buyer books last period's goods in this one, where the seller has no sale to match them.
+  added = if cause == :goods_at_start { negated(item.amount) } else { item.amount }
+  amount = converted(added, deal.kind.rate(directory.rates_for(item.currency)))
   Effect {
     explanation: Explanation {
       deal,
@@ -47,7 +125,7 @@ fn effect_on(deal: Deal, item: Item, cause: Cause, account: Str, directory: Dire
       heading: :account(account),
       amount,
     },
-    added: CurrencyAmount { currency: item.currency, amount: item.amount },
+    added: CurrencyAmount { currency: item.currency, amount: added },
   }
 }
 
