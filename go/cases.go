@@ -50,10 +50,14 @@ var purposes = []Purpose{
 	C.consolidation_Purpose_purchase:        ForPurchase,
 	C.consolidation_Purpose_owners:          ForOwners,
 	C.consolidation_Purpose_exchange:        ForExchange,
+	C.consolidation_Purpose_in_transit:      ForInTransit,
 }
 
 var causes = []Cause{
-	C.consolidation_Cause_exchange: FromExchange,
+	C.consolidation_Cause_exchange:        FromExchange,
+	C.consolidation_Cause_cash_in_transit: FromCash,
+	C.consolidation_Cause_goods_at_end:    FromGoodsAtEnd,
+	C.consolidation_Cause_goods_at_start:  FromGoodsAtStart,
 }
 
 var reasons = []Reason{
@@ -69,4 +73,5 @@ var reasons = []Reason{
 	C.consolidation_Reason_unbalanced_books: UnbalancedBooks,
 	C.consolidation_Reason_too_large:        TooLarge,
 	C.consolidation_Reason_bad_invoice:      BadInvoice,
+	C.consolidation_Reason_bad_item:         BadItem,
 }

@@ -148,6 +148,22 @@ func TestInvoiceAmounts(t *testing.T) {
 	})
 }
 
+func TestItemsInTransit(t *testing.T) {
+	group := pair()
+	group.Sales[0].UnitsGone, group.Sales[0].Earlier.UnitsGone = 0, 0
+	group.InTransit = []Item{
+		{"USD", 5_00, Cash{DebtID{"A", "Bé", "loan 1"}, "cash"}},
+		{"EUR", 200_00, GoodsAtStart{"s", "order 1"}},
+		{"EUR", 100_00, &GoodsAtEnd{"s", "order 2", DebtID{"Bé", "A", "unpaid"}}},
+	}
+	expect(t, mustConsolidate(t, group).Explanations, []Explanation{
+		{Debt, "A", "Bé", "loan 1", FromCash, "Bé", Heading{Account: "cash"}, 5_00},
+		{Goods, "Bé", "A", "order 1", FromGoodsAtStart, "A", Heading{Account: "costs"}, -220_00},
+		{Debt, "Bé", "A", "unpaid", FromGoodsAtEnd, "A", Heading{Account: "stock"}, 120_00},
+		{Goods, "Bé", "A", "order 2", FromGoodsAtEnd, "A", Heading{Account: "costs"}, 110_00},
+	})
+}
+
 func TestRefusals(t *testing.T) {
 	for _, c := range []struct {
 		reason  Reason
@@ -168,6 +184,8 @@ func TestRefusals(t *testing.T) {
 		{BadDealing, "loans", func(g *Group) { g.Companies[0].Balances[3].Dealing.Kind = Goods }},
 		{BadInvoice, "0.00 EUR", func(g *Group) { g.Companies[0].Balances[3].Invoice.Currency = "EUR" }},
 		{MissingRate, "no rates", func(g *Group) { g.Companies[0].Balances[3].Invoice.Amount = 1 }},
+		{Malformed, "no contents", func(g *Group) { g.InTransit = []Item{{"USD", 1, nil}} }},
+		{BadItem, "2 of 10", func(g *Group) { g.InTransit = []Item{{"USD", 1, GoodsAtStart{Sale: "s"}}} }},
 		{BadOwnership, "100%", func(g *Group) { g.Holdings[0].Percent = "101" }},
 		{BadSale, "lost", func(g *Group) { g.Sales[0].Source = "lost" }},
 		{BadSale, "0 units at the start", func(g *Group) { g.Sales[0].Earlier.Opening = &Opening{} }},

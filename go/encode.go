@@ -30,6 +30,7 @@ func (e *encoder) group(g Group) (out C.consolidation_Group) {
 	out.companies.data, out.companies.size = encodeList(e, g.Companies, e.company)
 	out.holdings.data, out.holdings.size = encodeList(e, g.Holdings, e.holding)
 	out.sales.data, out.sales.size = encodeList(e, g.Sales, e.sale)
+	out.in_transit.data, out.in_transit.size = encodeList(e, g.InTransit, e.item)
 	return out
 }
 
@@ -114,6 +115,43 @@ func (e *encoder) sale(s Sale) C.consolidation_Sale {
 		}
 	}
 	return out
+}
+
+func (e *encoder) item(i Item) (out C.consolidation_Item) {
+	if i.Contents == nil {
+		e.malformed("an item in transit of %v %s has no contents", i.Amount, i.Currency)
+		return out
+	}
+	out.currency, out.amount, out.contents = e.text(i.Currency), C.int64_t(i.Amount), i.Contents.encode(e)
+	return out
+}
+
+// Go sees its union as plain bytes. The strings in it stay alive because they're pinned.
+type contents = C.consolidation_Contents
+
+func (c Cash) encode(e *encoder) contents {
+	return withPayload(C.consolidation_Contents_cash,
+		C.consolidation_Cash{debt: e.debt(c.Debt), account: e.text(c.Account)})
+}
+
+func (g GoodsAtEnd) encode(e *encoder) contents {
+	return withPayload(C.consolidation_Contents_goods_at_end,
+		C.consolidation_GoodsAtEnd{sale: e.text(g.Sale), reference: e.text(g.Reference), debt: e.debt(g.Debt)})
+}
+
+func (g GoodsAtStart) encode(e *encoder) contents {
+	return withPayload(C.consolidation_Contents_goods_at_start,
+		C.consolidation_GoodsAtStart{sale: e.text(g.Sale), reference: e.text(g.Reference)})
+}
+
+func withPayload[T any](kind C.uint8_t, payload T) contents {
+	out := contents{kind: kind}
+	copy(out.anon0[:], unsafe.Slice((*byte)(unsafe.Pointer(&payload)), unsafe.Sizeof(payload)))
+	return out
+}
+
+func (e *encoder) debt(d DebtID) C.consolidation_DebtId {
+	return C.consolidation_DebtId{payee: e.text(d.Payee), payer: e.text(d.Payer), reference: e.text(d.Reference)}
 }
 
 func (e *encoder) optionalRate(r Rate) C.consolidation_Decimal12OrNone {

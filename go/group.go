@@ -31,6 +31,7 @@ type Group struct {
 	Companies []Company
 	Holdings  []Holding
 	Sales     []Sale
+	InTransit []Item
 }
 
 // Account is an account in the chart that all the companies report in.
@@ -141,3 +142,37 @@ type Opening struct {
 	Units       int64
 	Price, Cost Money
 }
+
+// Item is cash or goods in transit. It counts toward the payer's side of each deal that it names.
+type Item struct {
+	Currency string
+	Amount   Money // It has to be above zero.
+	Contents Contents
+}
+
+// Contents is a Cash, a GoodsAtEnd or a GoodsAtStart.
+type Contents interface {
+	encode(*encoder) contents
+}
+
+// Cash is a payment that its payer has booked and its payee hasn't.
+type Cash struct {
+	Debt    DebtID
+	Account string // The asset that it's added to.
+}
+
+// GoodsAtEnd are goods that the buyer hadn't booked when the period ended.
+type GoodsAtEnd struct {
+	Sale      string // A listed sale's ID.
+	Reference string // The one on the seller's line for the goods.
+	Debt      DebtID // Between the sale's companies. The buyer is its payee if it paid in advance.
+}
+
+// GoodsAtStart are goods that the buyer hadn't booked when the period began.
+type GoodsAtStart struct {
+	Sale      string // An earlier sale's ID.
+	Reference string // The one on the buyer's line for the purchase.
+}
+
+// DebtID names a debt. The payee is the company that's owed.
+type DebtID struct{ Payee, Payer, Reference string }

@@ -67,6 +67,7 @@ const (
 	ForPurchase      Purpose = "purchase"        // Cancels an investment against equity.
 	ForOwners        Purpose = "owners"          // Shares a subsidiary's equity among its owners.
 	ForExchange      Purpose = "exchange"        // Puts part of a difference down to exchange rates.
+	ForInTransit     Purpose = "in transit"      // Puts part of one down to cash or goods in transit.
 )
 
 // Line is an amount, and the company whose figures it belongs to.
@@ -100,7 +101,10 @@ type Explanation struct {
 type Cause string
 
 const (
-	FromExchange Cause = "exchange difference"
+	FromExchange     Cause = "exchange difference"
+	FromCash         Cause = "cash in transit"
+	FromGoodsAtEnd   Cause = "goods in transit at the end"
+	FromGoodsAtStart Cause = "goods in transit at the start"
 )
 
 // Stated is what one company's books say, in its own currency and in the group's.
@@ -139,4 +143,5 @@ const (
 	UnbalancedBooks Reason = "unbalanced books"
 	TooLarge        Reason = "too large" // An amount doesn't fit in 64 bits of cents.
 	BadInvoice      Reason = "bad invoice"
+	BadItem         Reason = "bad item" // An item in transit makes no sense.
 )

@@ -130,3 +130,39 @@ func TestManyRebates(t *testing.T) {
 	expect(t, []Money{report.Profit, nonzeroFigures(report)["stock"]}, []Money{0, 70_00})
 	expect(t, len(report.Differences), 0)
 }
+
+// A invoices B in dollars, which B books in euros at a rate of 1. Every sale is for 30.00, of which
+// 10.00 is still at sea, and B has sent 5.00 that A hasn't got.
+func allInTransit(invoices int) Group {
+	group := badlyBooked(0)
+	group.Accounts = append(group.Accounts, Account{"owed", Asset})
+	group.Rates = []ExchangeRate{{"EUR", "1.2", "1.1"}}
+	a, b := &group.Companies[0], &group.Companies[1]
+	b.Currency, group.Holdings[0].Rate = "EUR", "1"
+	for i := range invoices {
+		id := fmt.Sprint("INV-", i)
+		group.Sales = append(group.Sales, Sale{
+			ID: id, Seller: "A", Buyer: "B", Units: 3, Price: 30_00, Cost: 30_00,
+			StockAccount: "stock", CostAccount: "costs",
+		})
+		a.Balances = append(a.Balances,
+			Balance{Account: "sales", Amount: -30_00, Dealing: Dealing{Goods, "B", id}},
+			Balance{Account: "owed", Amount: 30_00, Dealing: Dealing{Debt, "B", id}})
+		b.Balances = append(b.Balances,
+			Balance{"costs", 20_00, "", Dealing{Goods, "A", id}, CurrencyAmount{"USD", 20_00}},
+			Balance{"owed", -15_00, "", Dealing{Debt, "A", id}, CurrencyAmount{"USD", -15_00}},
+			Balance{Account: "cash", Amount: -5_00})
+		group.InTransit = append(group.InTransit,
+			Item{"USD", 10_00, GoodsAtEnd{id, id, DebtID{"A", "B", id}}},
+			Item{"USD", 5_00, Cash{DebtID{"A", "B", id}, "cash"}})
+	}
+	return group
+}
+
+func TestManyItemsAndInvoiceAmounts(t *testing.T) {
+	const invoices = 100_000
+	report := mustConsolidate(t, allInTransit(invoices))
+	figures := nonzeroFigures(report)
+	expect(t, []Money{figures["stock"], figures["exchange differences"]}, []Money{invoices * 10_00, invoices * 2_00})
+	expect(t, []int{len(report.Differences), len(report.Explanations)}, []int{0, 5 * invoices})
+}
