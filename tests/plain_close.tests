@@ -4,8 +4,13 @@
 import /consolidation { consolidate }
 import /core/comparison { Difference }
 import /core/dealings { Deal, DealKind, Stated }
-import /core/group { Balance, Company, ExchangeRate, Group, Holding, Kind, Sale }
+import /core/explanations { Cause, Explanation }
+import /core/group {
+  Balance, Company, CurrencyAmount, DebtId, ExchangeRate, Group, Holding, Item, Kind, Sale,
+}
+import /core/journal { Heading }
 import /core/money { Money, Percent, Rate }
+import ./explained_groups { explained_group }
 import ./helpers { chart, figure, group_figure }
 import ./messy_groups { messy_group }
 
@@ -77,29 +82,156 @@ fn compared(group: Group, deal: Deal) -> Difference {
   Difference { deal, by_payee, by_payer, amount: by_payee.translated - by_payer.translated }
 }
 
-fn disagreements(group: Group) -> List<Difference> {
-  var found = List<Difference>()
+// A line or an item, as it counts toward one company's side of a deal.
+data Term { company: Text, currency: Text, amount: Money, is_given: Bool = true }
+
+fn at_deals_rate(group: Group, deal: Deal, amount: Money, currency: Str) -> Money {
+  listed = group.rates.first_where(rate => rate.currency == currency)
+  at(amount, if deal.kind == :debt { listed?.closing } else { listed?.average })
+}
+
+fn line_terms(group: Group, deal: Deal, company: Str) -> List<Term> {
+  is_payee = company == deal.payee
+  partner = if is_payee { deal.payer } else { deal.payee }
+  Company { currency, balances, .. } = named(group, company)
+  lines =
+    balances.filter(line => is_marked(line, deal, partner) and is_payees(line, deal) == is_payee)
+  lines.map(line => {
+    invoice = line.invoice else CurrencyAmount { currency, amount: line.amount }
+    amount = if deal.kind == :debt {
+      invoice.amount.abs()
+    } else if is_payee {
+      -invoice.amount
+    } else {
+      invoice.amount
+    }
+
+    Term { company, currency: invoice.currency, amount, is_given: line.invoice is not none }
+  })
+}
+
+fn debt_deal(debt: DebtId) -> Deal {
+  Deal { kind: :debt, payee: debt.payee, payer: debt.payer, reference: debt.reference }
+}
+
+fn purchase(group: Group, id: Str, reference: Str) -> Deal {
+  sale = group.sales.first_where(each => each.id == id) else panic("no such sale")
+  Deal { kind: :goods, payee: sale.seller, payer: sale.buyer, reference }
+}
+
+fn item_terms(group: Group, item: Item) -> List<(Explanation, Term)> {
+  named_deals: List<(Deal, Cause, Text, Money)> = match item.contents {
+    :cash(cash) => [(debt_deal(cash.debt), :cash_in_transit, cash.account, item.amount)]
+    :goods_at_end(goods) => [
+      (debt_deal(goods.debt), :goods_at_end, "stock", item.amount),
+      (purchase(group, goods.sale, goods.reference), :goods_at_end, "cost of sales", item.amount),
+    ]
+    :goods_at_start(goods) => [
+      (
+        purchase(group, goods.sale, goods.reference),
+        :goods_at_start,
+        "cost of sales",
+        -item.amount,
+      ),
+    ]
+  }
+
+  named_deals.map(((deal, cause, account, added)) => {
+    amount = at_deals_rate(group, deal, added, item.currency)
+    (
+      Explanation { deal, cause, company: deal.payer, heading: :account(account), amount },
+      Term { company: deal.payer, currency: item.currency, amount: added },
+    )
+  })
+}
+
+type Findings { differences: List<Difference> = [], explanations: List<Explanation> = [] }
+
+fn Findings.add(edit self, group: Group, deal: Deal, items: [(Explanation, Term)]) {
+  @explanations += items.map(each => each.0)
+  in_transit = items.sum(each => each.0.amount)
+  terms = line_terms(group, deal, deal.payee)
+    + line_terms(group, deal, deal.payer)
+    + items.map(each => each.1)
+  if terms.is_empty() { return }
+
+  sides = compared(group, deal)
+  if terms.any(term => term.is_given) and Set.of(terms.map(term => term.currency)).size == 1 {
+    @add_in_one_currency(group, sides, terms, in_transit)
+  } else if not items.is_empty() {
+    if sides.amount != in_transit {
+      @differences.push(Difference { ..sides, amount: sides.amount - in_transit })
+    }
+  } else {
+    differs_locally = named(group, deal.payee).currency == named(group, deal.payer).currency
+      and sides.by_payee.local != sides.by_payer.local
+    is_one_sided = (sides.by_payee.local == 0) != (sides.by_payer.local == 0)
+    if sides.amount != 0 or differs_locally or is_one_sided { @differences.push(sides) }
+  }
+}
+
+fn Findings.add_in_one_currency(
+  edit self,
+  group: Group,
+  sides: Difference,
+  terms: [Term],
+  in_transit: Money,
+) {
+  (deal, currency) = (sides.deal, terms[0].currency)
+  payees = terms.filter(term => term.company == deal.payee).sum(term => term.amount)
+  payers = terms.filter(term => term.company == deal.payer).sum(term => term.amount)
+  payees_change = at_deals_rate(group, deal, payees, currency) - sides.by_payee.translated
+  payers_change =
+    at_deals_rate(group, deal, payers, currency) - sides.by_payer.translated - in_transit
+  heading: Heading =
+    :group(if deal.kind == :debt { :translation_reserve } else { :exchange_differences })
+  for (company, amount) in [(deal.payee, -payees_change), (deal.payer, payers_change)] {
+    if amount != 0 {
+      @explanations.push(Explanation { deal, cause: :exchange, company, heading, amount })
+    }
+  }
+
+  if payees != payers {
+    amount = sides.amount + payees_change - payers_change - in_transit
+    @differences.push(Difference {
+      ..sides,
+      amount,
+      gap: CurrencyAmount { currency, amount: payees - payers },
+    })
+  }
+}
+
+fn findings(group: Group) -> Findings {
+  items = group.in_transit.flat_map(item => item_terms(group, item))
+  var found = Findings {}
   for payee in group.companies {
     for payer in group.companies.filter(other => other.name != payee.name) {
       for deal_kind in DealKind.all {
         for reference in ["", "other", "changes"] {
-          sides = compared(group, Deal {
-            kind: deal_kind,
-            payee: payee.name,
-            payer: payer.name,
-            reference,
-          })
-
-          differs_locally =
-            payee.currency == payer.currency and sides.by_payee.local != sides.by_payer.local
-          is_one_sided = (sides.by_payee.local == 0) != (sides.by_payer.local == 0)
-          if sides.amount != 0 or differs_locally or is_one_sided { found.push(sides) }
+          deal = Deal { kind: deal_kind, payee: payee.name, payer: payer.name, reference }
+          found.add(group, deal, items.filter(each => each.0.deal == deal))
         }
       }
     }
   }
 
   found
+}
+
+fn disagreements(group: Group) -> List<Difference> { findings(group).differences }
+
+// What explains a debt is a debit, and what explains trade is a credit.
+fn put_into(heading: Heading, explanations: [Explanation]) -> Money {
+  explanations
+    .filter(each => each.heading == heading)
+    .sum(each => if each.deal.kind == :debt { each.amount } else { -each.amount })
+}
+
+fn exchange_losses(group: Group, company: Str) -> Money {
+  put_into(
+    :group(:translation_reserve),
+    findings(group).explanations.filter(each => each.company == company),
+  )
 }
 
 fn unmatched(differences: [Difference], deal_kind: DealKind) -> Money {
@@ -164,7 +296,10 @@ fn bargains(group: Group, owner: Str) -> Money {
 fn translation_losses(group: Group, company: Str) -> Money {
   first_goodwill =
     holdings_of(group, company).sum(holding => max(paid_beyond_equity(group, holding), 0))
-  first_goodwill - goodwill(group, company) - booked(group, company, _ => true).translated
+  first_goodwill
+    - goodwill(group, company)
+    - booked(group, company, _ => true).translated
+    + exchange_losses(group, company)
 }
 
 fn earned(group: Group, company: Str) -> Money {
@@ -187,6 +322,7 @@ fn net_assets(group: Group, company: Str) -> Money {
     + goodwill(group, company)
     - held_at_end(group, company)
     - unmatched(as_payee, :dividend)
+    - exchange_losses(group, company)
 }
 
 fn by_company(group: Group, amount_of: fn(Group, Str) -> Money) -> Map<Text, Money> {
@@ -216,8 +352,9 @@ fn is_near(amount: Money, cents: F64, roundings: Int) -> Bool {
 }
 
 test "a messy group's accounts hold only what it has with outsiders" (seed: u64) {
-  group = messy_group(seed)
+  group = each(messy_group(seed), explained_group(seed))
   report = consolidate(group)
+  explanations = findings(group).explanations
   for account in chart {
     counted = group.companies.filter(each => account.kind != :equity or each.name == group.parent)
     with_outsiders = counted.sum(company => {
@@ -234,7 +371,8 @@ test "a messy group's accounts hold only what it has with outsiders" (seed: u64)
       else => 0
     }
 
-    expect figure(report, account.code) == with_outsiders + adjustment
+    expect figure(report, account.code)
+      == with_outsiders + adjustment + put_into(:account(account.code), explanations)
   }
 
   expect group_figure(report, :goodwill) == in_all(group, goodwill)
@@ -242,7 +380,7 @@ test "a messy group's accounts hold only what it has with outsiders" (seed: u64)
 }
 
 test "a messy group's disagreements are all listed, and stay in the figures" (seed: u64) {
-  group = messy_group(seed)
+  group = each(messy_group(seed), explained_group(seed))
   report = consolidate(group)
   expected = disagreements(group)
   expect report.differences.size == expected.size
@@ -253,8 +391,18 @@ test "a messy group's disagreements are all listed, and stay in the figures" (se
     == -unmatched(expected, :goods) - unmatched(expected, :service)
 }
 
+test "a messy group's items and exchange differences are all listed" (seed: u64) {
+  group = explained_group(seed)
+  report = consolidate(group)
+  expected = findings(group).explanations
+  expect report.explanations.size == expected.size
+  for explanation in expected { expect report.explanations.has(explanation) }
+  expect group_figure(report, :exchange_differences)
+    == put_into(:group(:exchange_differences), expected)
+}
+
 test "a messy group's outside owners get their part of its profits and net assets" (seed: u64) {
-  group = messy_group(seed)
+  group = each(messy_group(seed), explained_group(seed))
   report = consolidate(group)
   (profits, assets) = (by_company(group, earned), by_company(group, net_assets))
   roundings = group.holdings.size
@@ -280,7 +428,7 @@ test "a messy group's outside owners get their part of its profits and net asset
 }
 
 test "a messy group's reserves hold the parent's part of its translation and bargains" (seed: u64) {
-  group = messy_group(seed)
+  group = each(messy_group(seed), explained_group(seed))
   report = consolidate(group)
   lost = with_shares(group, group.parent, by_company(group, translation_losses))
   gained = with_shares(group, group.parent, by_company(group, bargains))
