@@ -21,8 +21,17 @@ func main() {
 func printReport(w io.Writer, report *consolidation.Report) {
 	fmt.Fprintln(w, "DIFFERENCES TO RESOLVE")
 	for _, d := range report.Differences {
-		fmt.Fprintf(w, "  %s, %s to %s: %s says %v and %s says %v, a difference of %v\n",
+		fmt.Fprintf(w, "  %s, %s to %s: %s says %v and %s says %v, with %v unmatched",
 			d.Kind, d.Payer, d.Payee, d.Payee, d.ByPayee.Translated, d.Payer, d.ByPayer.Translated, d.Amount)
+		if d.Gap.Amount != 0 {
+			fmt.Fprintf(w, " (%v %s as invoiced)", d.Gap.Amount, d.Gap.Currency)
+		}
+		fmt.Fprintln(w)
+	}
+
+	fmt.Fprintln(w, "\nEXPLAINED")
+	for _, e := range report.Explanations {
+		fmt.Fprintf(w, "  %s, %s to %s: %v by %s's %s\n", e.Kind, e.Payer, e.Payee, e.Amount, e.Company, e.Cause)
 	}
 
 	fmt.Fprintln(w, "\nCONSOLIDATED TRIAL BALANCE")

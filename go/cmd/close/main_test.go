@@ -18,15 +18,21 @@ func TestPrintedReport(t *testing.T) {
 	printed := strings.Join(strings.Fields(out.String()), " ")
 
 	for _, want := range []string{
-		"RESOLVE debt, Shops to Alder: Alder says 125000.00 and Shops says 122500.00, " +
-			"a difference of 2500.00 CONSOLIDATED",
-		"cash 2479000.00 stock 224000.00 capital -1500000.00 retained earnings -573000.00",
-		"sales -1550800.00 cost of sales 812800.00 overheads 355200.00 goodwill 143536.24",
-		"outside equity -476825.00 outside profit 78208.00 unmatched debts 2500.00",
+		"RESOLVE service, Shops to Alder: Alder says 13000.00 and Shops says 12800.00, " +
+			"with 500.00 unmatched (500.00 USD as invoiced) EXPLAINED",
+		"EXPLAINED goods, Alder to Mill: -8000.00 by Alder's goods in transit at the start " +
+			"debt, Alder to Mill: 20000.00 by Alder's goods in transit at the end " +
+			"goods, Alder to Mill: 20000.00 by Alder's goods in transit at the end " +
+			"debt, Shops to Alder: 2500.00 by Shops's cash in transit " +
+			"service, Shops to Alder: -300.00 by Shops's exchange difference " +
+			"debt, Werk to Mill: -2200.00 by Werk's exchange difference CONSOLIDATED",
+		"cash 2475700.00 stock 230000.00 capital -1500000.00 retained earnings -573000.00",
+		"sales -1550800.00 cost of sales 812800.00 overheads 355400.00 goodwill 143536.24",
+		"outside equity -477265.00 outside profit 78208.00 unmatched trade -500.00 exchange differences 300.00",
 		"the parent's 304592.00",
 		"outside, 25% of Shops 16000.00 140625.00",
 		"outside, 40% of Atelier 12960.00 101200.00",
-		"outside, 20% of Werk 49248.00 235000.00",
+		"outside, 20% of Werk 49248.00 235440.00",
 		"all 382800.00",
 		"Mill's profit on sale M-1, with 300 of 1000 units still held " +
 			"Mill cost of sales 25200.00 Mill stock -25200.00",
