@@ -4,11 +4,11 @@ part proofs/dealings
 
 import ./books { Booked, Translated, as_ledger, booked_to, reversals_cancel }
 import ./directory { Directory }
-import ./group { DealingKind }
+import ./group { DealingKind, Group }
 import ./journal {
   Entry, GroupAccount, Heading, Line, Purpose, balanced, come_before_sharing, posted_by, posted_to,
 }
-import ./money { Money, Rate, negated, total }
+import ./money { Money, Rate, at_rate, negated, total }
 import ./rates { Rates }
 
 // The kinds of dealing that both companies keep a record of.
@@ -21,6 +21,12 @@ pub table DealKind | mark: DealingKind | purpose: Purpose | unmatched: GroupAcco
 
 pub fn DealKind.rate(self, rates: Rates) -> Rate {
   if self == :debt { rates.closing } else { rates.average }
+}
+
+// What an amount of `currency` counts as in a deal of this kind, in the group's currency.
+pub spec fn worth(amount: Money, currency: Str, kind: DealKind, group: Group) -> Money {
+  rates = group.rates_for(currency)
+  at_rate(amount, if kind == :debt { rates?.closing else 1 } else { rates?.average else 1 })
 }
 
 // The unit of matching. The payee is the company that's owed or that earns. Each direction is a

@@ -1,6 +1,7 @@
 // The parts of a difference that aren't a dispute, and the entries that account for them.
 
 import ./dealings { Deal, memo }
+import ./group { Group }
 import ./journal { Entry, Heading, Line, Purpose }
 import ./money { Money, negated }
 
@@ -21,6 +22,11 @@ pub data Explanation {
   // In the group's currency, with the sign of a difference: the payee's figure less the payer's.
   amount: Money,
 } where not heading.is_for_outside_owners()
+
+// Its amount stays in the profit if it was there, and stays out if it wasn't.
+pub spec fn Explanation.keeps_profit(self, group: Group) -> Bool {
+  (@heading.kind_in(group) is some(:income | :expense)) == (@deal.kind is :goods | :service)
+}
 
 pub fn exchange_difference(deal: Deal, company: Str, amount: Money) -> Explanation {
   heading: Heading =

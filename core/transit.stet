@@ -1,22 +1,107 @@
 // Checks the items in transit, and works out what each one explains of the deals that it names.
 
-import ./dealings { Deal, DealKind, memo }
+import ./dealings { Deal, DealKind, memo, worth }
 import ./directory { Directory }
 import ./explanations { Cause, Explanation }
-import ./goods { Day, TracedSale, positions_by_id }
+import ./goods { Day, TracedSale, are_traces_of, positions_by_id }
 import ./group { CurrencyAmount, DebtId, Group, Item, Kind, Sale }
+import ./journal { Heading }
 import ./money { Money, converted, minus, negated }
 import ./refusal { refuse }
 
 // What an item adds to the payer's side of one deal. `added` is in the item's own currency.
 pub data Effect { explanation: Explanation, added: CurrencyAmount }
 
+// An effect as claims see it. It's worked out from the caller's input alone.
+pub spec data Counted { deal: Deal, cause: Cause, heading: Heading, currency: Text, added: Money }
+
+pub spec fn Counted.value(self, group: Group) -> Money {
+  worth(@added, @currency, @deal.kind, group)
+}
+
+pub spec fn items_of(group: Group) -> [Counted] {
+  group.in_transit.flat_map(item => counted_for(item, group))
+}
+
+spec fn counted_for(item: Item, group: Group) -> [Counted] {
+  match item.contents {
+    :cash(cash) => toward_debt(cash.debt, item, :cash_in_transit, cash.account)
+    :goods_at_end(goods) => {
+      sale = sale_named(goods.sale, group) else return []
+      toward_debt(goods.debt, item, :goods_at_end, sale.stock_account)
+        + toward_purchase(sale, goods.reference, :goods_at_end, item.currency, item.amount)
+    }
+    :goods_at_start(goods) => {
+      sale = sale_named(goods.sale, group) else return []
+      toward_purchase(sale, goods.reference, :goods_at_start, item.currency, -item.amount)
+    }
+  }
+}
+
+spec fn sale_named(id: Str, group: Group) -> Sale? {
+  group.sales.first_where(sale => sale.id == id)
+}
+
+spec fn toward_debt(debt: DebtId, item: Item, cause: Cause, account: Str) -> [Counted] {
+  if debt.payee == debt.payer { return [] }
+  deal = Deal { kind: :debt, payee: debt.payee, payer: debt.payer, reference: debt.reference }
+  [Counted { deal, cause, heading: :account(account), currency: item.currency, added: item.amount }]
+}
+
+spec fn toward_purchase(
+  sale: Sale,
+  reference: Str,
+  cause: Cause,
+  currency: Str,
+  added: Money,
+) -> [Counted] {
+  if sale.seller == sale.buyer { return [] }
+  deal = Deal { kind: :goods, payee: sale.seller, payer: sale.buyer, reference }
+  [Counted { deal, cause, heading: :account(sale.cost_account), currency, added }]
+}
+
+pub spec fn Effect.counted(self) -> Counted {
+  Explanation { deal, cause, heading, .. } = @explanation
+  Counted { deal, cause, heading, currency: @added.currency, added: @added.amount }
+}
+
+pub spec fn as_counted(effects: [Effect]) -> [Counted] { effects.map(each => each.counted()) }
+
+pub spec fn is_explanation_of(listed: Explanation, item: Counted, group: Group) -> Bool {
+  listed.deal == item.deal
+    and listed.cause == item.cause
+    and listed.company == item.deal.payer
+    and listed.heading == item.heading
+    and listed.amount == item.value(group)
+}
+
+pub spec fn Effect.is_translated(self, group: Group) -> Bool {
+  is_explanation_of(@explanation, @counted(), group)
+}
+
 pub fn item_effects(group: Group, traced: [TracedSale], directory: Directory) -> List<Effect> {
+  proved require identical(group, directory.group) and are_traces_of(traced, group.sales)
+
+  claim if succeeds { identical(as_counted(result), items_of(group)) }
+  claim if succeeds {
+    every effect in result {
+      effect.is_translated(group) and effect.explanation.keeps_profit(group)
+    }
+  }
+
   if group.in_transit.is_empty() { return [] }
 
   by_id = positions_by_id(group.sales)
   var effects = List<Effect>(), prices_left = Map<(Text, Day), Money>()
-  for item in group.in_transit {
+  for at, item in group.in_transit {
+    invariant identical(
+      as_counted(effects),
+      group.in_transit[..at].flat_map(each => counted_for(each, group)),
+    )
+    invariant every effect in effects {
+      effect.is_translated(group) and effect.explanation.keeps_profit(group)
+    }
+
     match item.contents {
       :cash(cash) => {
         debt = debt_deal(cash.debt, directory)
