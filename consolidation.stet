@@ -5,18 +5,25 @@ must only panic explicitly
 import ./core/books {
   Booked, Translated, as_ledger, booked_by, books_entry, is_books_of, ledger_of, translate,
 }
-import ./core/comparison { Difference, compare_deals, is_accurate, is_disputed, unmatched_in }
-import ./core/cover { check_purchases, is_in_one_currency, is_uncovered }
+import ./core/comparison {
+  Difference, are_as_booked, are_explanations_of, compare_deals, is_accurate, unmatched_in,
+  unmatched_of,
+}
+import ./core/cover { check_purchases, have_cover }
 import ./core/dealings {
   Deal, Record, are_records_of, canceled_to, dealt_in, eliminations, goods_sold, is_for_differences,
   records_in, sides_of,
 }
 import ./core/directory { Directory }
-import ./core/explanations { Explanation }
+import ./core/explanations {
+  Explanation, earns_nothing, explained_of, explaining_entries, put_into,
+}
+import ./core/findings { booked_gap, differs_at_any_rate, finding_on, no_rate_hides_a_dispute }
 import ./core/goods { TracedSale, are_traces_of, trace_goods }
 import ./core/group { Company, Group, Kind }
 import ./core/journal {
-  Entry, Figure, Heading, come_before_sharing, figures_of, has_each_account_once, posted_by,
+  Entry, Figure, Heading, come_before_explaining, figures_of, has_each_account_once,
+  outside_owners_start_with_nothing, posted_by,
 }
 import ./core/money { Money, Percent, Rate, minus, negated, total }
 import ./core/owners { OutsideShare, Schedule, share_out, shared_to }
@@ -68,25 +75,49 @@ export fn consolidate(group: Group) -> Report fails Refusal {
   // The books are the caller's balances, each at its own rate.
   claim if succeeds { are_books_of(result.books, group.companies, group) }
 
-  // A deal of any kind is listed just when the two companies' books differ about it, with what each
-  // of them says.
-  spec ledger = ledger_of(group)
+  // A deal of any kind is listed just when it's disputed, with what each company's books say and
+  // what stays unmatched.
   claim if succeeds {
     every deal: Deal {
-      result.differences.any(listed => listed.deal == deal)
-        == is_disputed(deal, sides_of(deal, ledger), group)
+      result.differences.any(listed => listed.deal == deal) == finding_on(deal, group).is_disputed
     }
   }
 
   claim if succeeds {
-    every listed in result.differences { is_accurate(listed, sides_of(listed.deal, ledger)) }
+    every listed in result.differences { is_accurate(listed, group) }
   }
 
-  // No exchange rate hides a deal that comes to nothing in just one of the two companies' books.
+  // No exchange rate hides a gap in the invoice's currency, or a deal that just one company has.
   claim if succeeds {
     every deal: Deal {
-      if sides_of(deal, ledger).is_one_sided() {
-        result.differences.any(listed => listed.deal == deal)
+      if differs_at_any_rate(deal, group) { result.differences.any(listed => listed.deal == deal) }
+    }
+  } by {
+    no_rate_hides_a_dispute(group)
+  }
+
+  claim if succeeds { are_explanations_of(result.explanations, group) }
+
+  // What's explained and what's unmatched add up to the gap between the two companies' books.
+  spec ledger = ledger_of(group)
+  claim if succeeds {
+    every deal: Deal {
+      explained_of(deal, result.explanations) + unmatched_of(deal, result.differences)
+        == booked_gap(deal, sides_of(deal, ledger))
+    }
+  }
+
+  // Explaining a difference changes no company's income less its expenses.
+  claim if succeeds {
+    every entry in result.adjustments {
+      if entry.purpose is :exchange | :in_transit { earns_nothing(entry, group) }
+    }
+  }
+
+  claim if succeeds {
+    every figure in result.figures {
+      if figure.heading == :group(:exchange_differences) {
+        figure.amount == put_into(figure.heading, result.explanations)
       }
     }
   }
@@ -101,11 +132,11 @@ export fn consolidate(group: Group) -> Report fails Refusal {
   }
 
   // Nor does the profit absorb a disputed debt or dividend. Of the group's own accounts, it only
-  // has the one for trade.
+  // has the two for trade.
   claim if succeeds {
     every figure in result.figures {
       if figure.heading is :group(account) {
-        (figure.kind is :income | :expense) == (account == :unmatched_trade)
+        (figure.kind is :income | :expense) == (account is :unmatched_trade | :exchange_differences)
       }
     }
   }
@@ -122,22 +153,22 @@ export fn consolidate(group: Group) -> Report fails Refusal {
     }
   }
 
-  // If only its buyer has marked it, there's cover for it.
+  // If only its buyer has marked it, there's cover for it in the figures as they're booked.
   claim if succeeds {
-    every listed in result.differences {
-      if is_in_one_currency(listed.deal, group) {
-        not is_uncovered(listed, result.differences, group)
-      }
+    any differences: List<Difference> {
+      are_as_booked(differences, group) and have_cover(differences, group)
     }
   }
 
   // Dealings within the group leave nothing in any asset, liability, income or expense. Each has
-  // just the balances with outsiders, and the adjustments for profit in stock.
+  // just the balances with outsiders, the items in transit, and the adjustments for profit in
+  // stock.
   claim if succeeds {
     every figure in result.figures {
       if figure.heading is :account(_) and figure.kind != :equity {
         figure.amount
           == with_outsiders(figure.heading, ledger)
+            + put_into(figure.heading, result.explanations)
             + group.sales.sum(sale => deferred_to(figure.heading, sale, group))
       }
     }
@@ -179,10 +210,10 @@ export fn consolidate(group: Group) -> Report fails Refusal {
 
   effects = item_effects(group, traced, directory)
   compared = compare_deals(records, effects, directory)
-  explanations = effects.map(effect => effect.explanation) + compared.exchange
-  adjustments += explanations.map(each => each.entry())
+  adjustments += explaining_entries(compared.explanations, directory.group)
 
   var entries = books + adjustments
+  proof outside_owners_start_with_nothing(entries)
   sharing = share_out(owned, entries, directory)
   entries += sharing.entries
   adjustments += sharing.entries
@@ -196,7 +227,7 @@ export fn consolidate(group: Group) -> Report fails Refusal {
     books,
     adjustments,
     differences: compared.differences,
-    explanations,
+    explanations: compared.explanations,
     outside: sharing.outside,
     profit,
     parent_profit: minus(profit, total(sharing.outside, share => share.profit)),
@@ -219,7 +250,7 @@ fn adjust(
   proved require identical(group, directory.group) and are_records_of(records, as_ledger(balances))
   proved require are_traces_of(traced, group.sales)
 
-  claim if succeeds { come_before_sharing(result) }
+  claim if succeeds { come_before_explaining(result) }
   claim if succeeds {
     every sale in group.sales { is_deferred(sale, result, group) }
   }
@@ -292,6 +323,10 @@ spec fn are_books_of(books: [Entry], companies: [Company], group: Group) -> Bool
 }
 
 fn profit_in(figures: [Figure]) -> Money {
+  claim if succeeds {
+    result == -(total_of(:income, figures) + total_of(:expense, figures))
+  }
+
   negated(
     total(figures.filter(figure => figure.kind is :income | :expense), figure => figure.amount)
   )

@@ -11,6 +11,7 @@ import ./refusal { refuse }
 // reversing one later takes out exactly what it put in.
 pub data Translated { company: Text, source: Balance, kind: Kind, amount: Money }
   where source.dealing?.partner != company
+    and (source.invoice is none or source.dealing?.kind != :dividend)
 
 pub fn Translated.line(self) -> Line {
   Line { company: @company, heading: :account(@source.account), amount: @amount }

@@ -1,15 +1,23 @@
 // Compares the two sides of each deal, and shows where they differ.
 
+part proofs/comparison
+
+import ./books { ledger_of }
 import ./dealings {
-  Deal, Record, Sides, Stated, canceled_to, deals_add_up, invoiced, is_for_differences, is_stated,
-  one_deal_moves_together, only_its_records_count, sides_in, stated,
+  Deal, Record, Sides, Stated, as_lines, canceled_to, deals_add_up, have_lines_of, invoiced,
+  is_for_differences, is_stated, one_deal_moves_together, only_its_records_count, sides_in,
+  sides_of, stated, worth,
 }
 import ./directory { Directory }
-import ./explanations { Explanation, exchange_difference }
+import ./explanations { Explanation, exchange_difference, exchange_of, explained_of, taken_from }
+import ./findings {
+  Evidence, Finding, booked_gap, currencies_in, evidence_on, finding_on, is_disputed_as_booked,
+  sole, value_of_items,
+}
 import ./group { CurrencyAmount, Group }
 import ./journal { Heading }
 import ./money { Money, converted, minus, plus, total }
-import ./transit { Effect }
+import ./transit { Effect, as_counted, as_explanations, is_explanation_of, items_of }
 
 pub data Difference {
   deal: Deal,
@@ -23,7 +31,7 @@ pub data Difference {
 
 pub data Comparison {
   differences: List<Difference> = [],
-  exchange: List<Explanation> = [],
+  explanations: List<Explanation> = [],
   // The differences that there would be if nothing were explained. Cover goes by these.
   as_booked: List<Difference> = [],
 }
@@ -37,20 +45,54 @@ type Verdict {
   payer_exchange: Money = 0,
 }
 
-pub spec fn is_accurate(difference: Difference, sides: Sides) -> Bool {
-  Difference { deal, by_payee, by_payer, amount, .. } = difference
-  is_stated(by_payee, sides.payee, deal, deal.payee)
-    and is_stated(by_payer, sides.payer, deal, deal.payer)
-    and amount == by_payee.translated - by_payer.translated
+spec fn has_booked_figures(listed: Difference, sides: Sides) -> Bool {
+  is_stated(listed.by_payee, sides.payee, listed.deal, listed.deal.payee)
+    and is_stated(listed.by_payer, sides.payer, listed.deal, listed.deal.payer)
 }
 
-// The two sides don't cancel in the group's currency, or in one that they both keep their books in,
-// or their signs show that they wouldn't at any rate.
-pub spec fn is_disputed(deal: Deal, sides: Sides, group: Group) -> Bool {
-  sides.payee.translated + sides.payer.translated != 0
-    or (group.currency_of(deal.payee) == group.currency_of(deal.payer)
-      and sides.payee.local + sides.payer.local != 0)
-    or sides.payee.local.units.sign() != -sides.payer.local.units.sign()
+pub spec fn is_accurate(listed: Difference, group: Group) -> Bool {
+  finding = finding_on(listed.deal, group)
+  has_booked_figures(listed, sides_of(listed.deal, ledger_of(group)))
+    and listed.amount == finding.unmatched
+    and listed.gap?.currency == finding.currency
+    and (listed.gap?.amount else 0) == finding.gap
+}
+
+spec fn times_listed(deal: Deal, differences: [Difference]) -> Int {
+  differences.count(listed => listed.deal == deal)
+}
+
+pub spec fn unmatched_of(deal: Deal, differences: [Difference]) -> Money {
+  differences.sum(listed => if listed.deal == deal { listed.amount } else { 0 })
+}
+
+// The list has each deal whose booked figures differ, once, with those figures.
+pub spec fn are_as_booked(differences: [Difference], group: Group) -> Bool {
+  ledger = ledger_of(group)
+  differences.all(listed => has_booked_figures(listed, sides_of(listed.deal, ledger)))
+    and every deal: Deal {
+      times_listed(deal, differences)
+        == if is_disputed_as_booked(deal, sides_of(deal, ledger), group) { 1 } else { 0 }
+    }
+}
+
+spec fn has_exchange_on(deal: Deal, listed: [Explanation], group: Group) -> Bool {
+  exchange_of(deal.payee, deal, listed) == finding_on(deal, group).payee_exchange
+    and exchange_of(deal.payer, deal, listed) == finding_on(deal, group).payer_exchange
+}
+
+// The list has each item's effect on each deal, in order, and then the exchange differences.
+pub spec fn are_explanations_of(listed: [Explanation], group: Group) -> Bool {
+  items = items_of(group)
+  listed.size >= items.size
+    and (every at, each in listed {
+      if items.get(at) is some(item) {
+        is_explanation_of(each, item, group)
+      } else {
+        each.is_exchange()
+      }
+    })
+    and every deal: Deal { has_exchange_on(deal, listed, group) }
 }
 
 // What these differences leave in an account. A debt is a debit for its payee, and income is a
@@ -70,70 +112,113 @@ spec fn Difference.left_in(self, heading: Heading) -> Money {
 
 pub fn compare_deals(records: [Record], effects: [Effect], directory: Directory) -> Comparison {
   spec group = directory.group
+  proved require are_evidence(records, effects, group)
+
   claim if succeeds {
     every deal: Deal {
-      if is_disputed(deal, sides_in(deal, records), group) {
-        result.as_booked.any(listed => listed.deal == deal)
+      result.differences.any(listed => listed.deal == deal) == finding_on(deal, group).is_disputed
+    }
+  }
+
+  claim if succeeds {
+    every deal: Deal {
+      explained_of(deal, result.explanations) + unmatched_of(deal, result.differences)
+        == booked_gap(deal, sides_of(deal, ledger_of(group)))
+    }
+  }
+
+  claim if succeeds { result.differences.all(listed => is_accurate(listed, group)) }
+  claim if succeeds { are_explanations_of(result.explanations, group) }
+  claim if succeeds {
+    result.explanations.all(listed => listed.has_fit_heading(group))
+  }
+
+  claim if succeeds { are_as_booked(result.as_booked, group) }
+  claim if succeeds {
+    every heading: Heading {
+      if is_for_differences(heading) {
+        unmatched_in(heading, result.differences)
+          == canceled_to(heading, records) - taken_from(heading, result.explanations)
       }
     }
   }
 
-  claim if succeeds {
-    every listed in result.as_booked { is_accurate(listed, sides_in(listed.deal, records)) }
-  }
+  found = compare_each(records, effects, directory)
+  proof explanations_add_up(found, effects, group)
+  Comparison { ..found, explanations: effects.map(each => each.explanation) + found.explanations }
+}
+
+// Its only explanations are the exchange differences.
+fn compare_each(records: [Record], effects: [Effect], directory: Directory) -> Comparison {
+  spec group = directory.group
+  proved require are_evidence(records, effects, group)
 
   claim if succeeds {
-    every listed in result.as_booked {
-      is_disputed(listed.deal, sides_in(listed.deal, records), group)
-    }
+    every deal: Deal { result.reports(deal, group) }
   }
 
+  claim if succeeds { result.differences.all(listed => is_accurate(listed, group)) }
+  claim if succeeds { result.explanations.all(listed => listed.is_exchange()) }
+  claim if succeeds { are_as_booked(result.as_booked, group) }
   claim if succeeds {
     every heading: Heading {
       if is_for_differences(heading) {
-        unmatched_in(heading, result.as_booked) == canceled_to(heading, records)
+        unmatched_in(heading, result.differences)
+          == canceled_to(heading, records)
+            - taken_from(heading, as_explanations(effects))
+            - taken_from(heading, result.explanations)
       }
     }
   }
 
   var found = Comparison {}
-  var by_deal = records.group_by(record => record.deal)
   in_transit = effects.group_by(effect => effect.explanation.deal)
-
-  // An item can name a deal that neither company has marked.
-  for deal, _ in in_transit {
-    if not by_deal.has(deal) { by_deal[deal] = [] }
-  }
-
+  by_deal = records_by_deal(records, effects)
   proof deals_add_up(records, by_deal)
+  proof effects_add_up(effects, by_deal)
   for deal, of_deal in by_deal {
+    invariant found.is_sound(group)
+    invariant every other: Deal {
+      found.tally(other)
+        == if by_deal.has(other) and not _rest.has(other) { due(other, group) } else { Tally {} }
+    }
+
     invariant every heading: Heading {
       if is_for_differences(heading) {
-        unmatched_in(heading, found.as_booked)
+        found.accounted_for(heading)
             + _rest.entry_list().sum(each => canceled_to(heading, each.value))
-          == canceled_to(heading, records)
+            - _rest.entry_list().sum(each => taken_for(each.key, heading, effects))
+          == canceled_to(heading, records) - taken_from(heading, as_explanations(effects))
       }
     }
 
-    invariant every listed in found.as_booked {
-      is_accurate(listed, sides_in(listed.deal, records))
-        and is_disputed(listed.deal, sides_in(listed.deal, records), group)
-    }
+    items = in_transit.get(deal) else []
+    proof one_deals_evidence(deal, of_deal, items, records, effects, group)
+    found.add(deal, of_deal, items, directory)
+  }
 
-    invariant every done: Deal {
-      if by_deal.has(done)
-          and not _rest.has(done)
-          and is_disputed(done, sides_in(done, records), group) {
-        found.as_booked.any(listed => listed.deal == done)
-      }
-    }
-
-    proof only_its_records_count(records, of_deal, deal)
-    proof one_deal_moves_together(deal, of_deal)
-    found.add(deal, of_deal, in_transit.get(deal) else [], directory)
+  prove every deal: Deal { found.tally(deal) == due(deal, group) } by {
+    if not by_deal.has(deal) { nothing_is_due(deal, records, effects, group) }
   }
 
   found
+}
+
+fn records_by_deal(records: [Record], effects: [Effect]) -> Map<Deal, List<Record>> {
+  claim records.all(record => result.has(record.deal))
+  claim effects.all(effect => result.has(effect.explanation.deal))
+  claim every deal, of_deal in result {
+    identical(of_deal, records.filter(record => record.deal == deal))
+  }
+
+  var by_deal = records.group_by(record => record.deal)
+
+  // An item can name a deal that neither company has marked.
+  for Effect { explanation, .. } in effects {
+    if not by_deal.has(explanation.deal) { by_deal[explanation.deal] = [] }
+  }
+
+  by_deal
 }
 
 fn Comparison.add(
@@ -143,24 +228,77 @@ fn Comparison.add(
   effects: [Effect],
   directory: Directory,
 ) {
+  spec group = directory.group
+  proved require are_evidence_on(deal, records, effects, group) and @is_sound(group)
+
+  claim if succeeds { @is_sound(group) }
+  claim if succeeds and (old self).tally(deal) == Tally {} { @tally(deal) == due(deal, group) }
+  claim if succeeds {
+    every other: Deal { other == deal or @tally(other) == (old self).tally(other) }
+  }
+
+  claim if succeeds {
+    every heading: Heading {
+      if is_for_differences(heading) {
+        @accounted_for(heading) - (old self).accounted_for(heading)
+          == canceled_to(heading, records) - taken_from(heading, as_explanations(effects))
+      }
+    }
+  }
+
   (by_payee, by_payer) = (stated(records, deal, deal.payee), stated(records, deal, deal.payer))
   amount = minus(by_payee.translated, by_payer.translated)
   booked = Difference { deal, by_payee, by_payer, amount }
-  is_disputed_as_booked = differs(booked, directory)
-  if is_disputed_as_booked { @as_booked.push(booked) }
-
+  books_differ = differs(booked, directory)
   verdict = compare_afresh(booked, records, effects, directory)
-    else Verdict { is_disputed: is_disputed_as_booked, unmatched: amount }
+    else Verdict { is_disputed: books_differ, unmatched: amount }
+
+  prove books_differ == is_disputed_as_booked(deal, sides_of(deal, ledger_of(group)), group)
+  prove verdict.finding() == finding_on(deal, group)
+  proof one_deal_adds_up(deal, records, effects, group)
+  @list(booked, books_differ, verdict, directory.group)
+}
+
+fn Comparison.list(
+  edit self,
+  booked: Difference,
+  books_differ: Bool,
+  verdict: Verdict,
+  group: ProofOnly<Group>,
+) {
+  proved require @is_sound(group) and verdict.finding() == finding_on(booked.deal, group)
+  proved require has_booked_figures(booked, sides_of(booked.deal, ledger_of(group)))
+  proved require verdict.is_disputed or verdict.unmatched == 0
+  proved require booked.deal.kind != :dividend
+    or (verdict.payee_exchange == 0 and verdict.payer_exchange == 0)
+
+  claim @is_sound(group)
+  claim if (old self).tally(booked.deal) == Tally {} {
+    @tally(booked.deal) == tally_of(verdict.finding(), books_differ)
+  }
+
+  claim every other: Deal {
+    other == booked.deal or @tally(other) == (old self).tally(other)
+  }
+
+  claim every heading: Heading {
+    @accounted_for(heading) - (old self).accounted_for(heading)
+      == accounted_by(verdict.finding(), booked.deal, heading)
+  }
+
+  if books_differ { @as_booked.push(booked) }
   if verdict.is_disputed {
     @differences.push(Difference { ..booked, amount: verdict.unmatched, gap: verdict.gap })
   }
 
-  @add_exchange(deal, deal.payee, verdict.payee_exchange)
-  @add_exchange(deal, deal.payer, verdict.payer_exchange)
+  @add_exchange(booked.deal, booked.deal.payee, verdict.payee_exchange)
+  @add_exchange(booked.deal, booked.deal.payer, verdict.payer_exchange)
 }
 
 fn Comparison.add_exchange(edit self, deal: Deal, company: Str, amount: Money) {
-  if amount != 0 { @exchange.push(exchange_difference(deal, company, amount)) }
+  if amount != 0 {
+    @explanations.push(exchange_difference(deal, company, amount))
+  }
 }
 
 fn differs(booked: Difference, directory: Directory) -> Bool {
@@ -183,25 +321,46 @@ fn compare_afresh(
   effects: [Effect],
   directory: Directory,
 ) -> Verdict? {
+  spec group = directory.group
+  spec evidence = evidence_in(booked.deal, records, effects)
+  proved require has_booked_figures(booked, evidence.sides)
+  proved require booked.amount == booked.by_payee.translated - booked.by_payer.translated
+  proved require effects.all(effect => effect.is_consistent(group))
+
+  claim if succeeds and result is some(verdict) { verdict.finding() == evidence.finding(group) }
+  claim if succeeds and result is none {
+    effects.is_empty() and (evidence.is_plain() or evidence.sole_currency(group) is none)
+  }
+
   if effects.is_empty() and records.all(record => record.balance.source.invoice is none) {
     return none
   }
 
-  currencies =
-    records.map(record => record.currency(directory)) + effects.map(effect => effect.added.currency)
-  if sole(currencies) is some(currency) {
+  if sole_currency(records, effects, directory) is some(currency) {
     return compare_in(currency, booked, records, effects, directory)
   }
 
   if effects.is_empty() { return none }
 
-  unmatched = minus(booked.amount, explained_by(effects))
+  unmatched = minus(booked.amount, explained_by(effects, directory.group))
   Verdict { is_disputed: unmatched != 0, unmatched }
 }
 
-fn explained_by(effects: [Effect]) -> Money { total(effects, effect => effect.explanation.amount) }
+fn explained_by(effects: [Effect], group: ProofOnly<Group>) -> Money {
+  proved require effects.all(effect => effect.is_consistent(group))
 
-fn sole(currencies: [Text]) -> Text? {
+  claim if succeeds { result == value_of_items(as_counted(effects), group) }
+
+  total(effects, effect => effect.explanation.amount)
+}
+
+fn sole_currency(records: [Record], effects: [Effect], directory: Directory) -> Text? {
+  spec listed = currencies_in(as_lines(records), as_counted(effects), directory.group)
+  claim if succeeds { result == sole(listed) }
+
+  currencies =
+    records.map(record => record.currency(directory)) + effects.map(effect => effect.added.currency)
+  prove every at, currency in currencies { listed[at] == currency }
   first = try currencies.first()
   if currencies.all(each => each == first) { first } else { none }
 }
@@ -213,17 +372,28 @@ fn compare_in(
   effects: [Effect],
   directory: Directory,
 ) -> Verdict {
+  spec group = directory.group
+  spec evidence = evidence_in(booked.deal, records, effects)
+  proved require has_booked_figures(booked, evidence.sides)
+  proved require effects.all(effect => effect.is_consistent(group))
+
+  claim if succeeds { result.finding() == evidence.finding_in(currency, group) }
+
   deal = booked.deal
   by_payee = invoiced(records, deal, deal.payee)
   by_payer =
     plus(invoiced(records, deal, deal.payer), total(effects, effect => effect.added.amount))
   rate = deal.kind.rate(directory.rates_for(currency))
   (payee_afresh, payer_afresh) = (converted(by_payee, rate), converted(by_payer, rate))
+  prove by_payer == evidence.payers_total()
+  prove payee_afresh == worth(by_payee, currency, deal.kind, group)
+  prove payer_afresh == worth(by_payer, currency, deal.kind, group)
+  in_transit = explained_by(effects, directory.group)
   Verdict {
     is_disputed: by_payee != by_payer,
     unmatched: minus(payee_afresh, payer_afresh),
     gap: CurrencyAmount { currency, amount: minus(by_payee, by_payer) },
     payee_exchange: minus(booked.by_payee.translated, payee_afresh),
-    payer_exchange: minus(payer_afresh, plus(booked.by_payer.translated, explained_by(effects))),
+    payer_exchange: minus(payer_afresh, plus(booked.by_payer.translated, in_transit)),
   }
 }

@@ -14,8 +14,14 @@ import ./refusal { Refusal, refuse }
 // A seller and a buyer.
 type Pair = (Text, Text)
 
+pub spec fn have_cover(listed: [Difference], group: Group) -> Bool {
+  every each in listed {
+    if is_in_one_currency(each.deal, group) { not is_uncovered(each, listed, group) }
+  }
+}
+
 // Only the buyer has marked this purchase, and such purchases come to more than their cover.
-pub spec fn is_uncovered(purchase: Difference, listed: [Difference], group: Group) -> Bool {
+spec fn is_uncovered(purchase: Difference, listed: [Difference], group: Group) -> Bool {
   pair = (purchase.deal.payee, purchase.deal.payer)
   ledger = ledger_of(group)
   is_lone_purchase(purchase, ledger)
@@ -54,7 +60,7 @@ spec fn is_between(pair: Pair, deal: Deal) -> Bool {
   deal.kind == :goods and (deal.payee, deal.payer) == pair
 }
 
-pub spec fn is_in_one_currency(deal: Deal, group: Group) -> Bool {
+spec fn is_in_one_currency(deal: Deal, group: Group) -> Bool {
   group.currency_of(deal.payee) == group.currency_of(deal.payer)
 }
 
@@ -83,11 +89,7 @@ pub fn check_purchases(
     payee_has_marked(each.deal, ledger) or each.by_payee.local == 0
   }
 
-  claim if succeeds {
-    every each in differences {
-      if is_in_one_currency(each.deal, group) { not is_uncovered(each, differences, group) }
-    }
-  }
+  claim if succeeds { have_cover(differences, group) }
 
   // In one currency, nothing else gets a purchase refused.
   claim if fails Refusal { reason: :unlisted_sales, .. } {

@@ -6,7 +6,8 @@ import ./books { Booked, Translated, as_ledger, booked_to, reversals_cancel }
 import ./directory { Directory }
 import ./group { DealingKind, Group }
 import ./journal {
-  Entry, GroupAccount, Heading, Line, Purpose, balanced, come_before_sharing, posted_by, posted_to,
+  Entry, GroupAccount, Heading, Line, Purpose, balanced, come_before_explaining, posted_by,
+  posted_to,
 }
 import ./money { Money, Rate, at_rate, negated, total }
 import ./rates { Rates }
@@ -38,7 +39,8 @@ pub data Stated { local: Money, translated: Money }
 
 // One company's record of a deal.
 pub data Record { deal: Deal, balance: Translated }
-  where balance.company == deal.payee or balance.company == deal.payer
+  where (balance.company == deal.payee or balance.company == deal.payer)
+    and (balance.source.invoice is none or deal.kind != :dividend)
 
 // The debits and credits that one company has for a deal, in its own currency and in the group's.
 pub spec data Side { local: Money, translated: Money }
@@ -68,7 +70,19 @@ spec fn is_part_of(line: Booked, deal: Deal, company: Str) -> Bool {
     and is_payee == if deal.kind == :debt { line.source.amount > 0 } else { line.kind == :income }
 }
 
-// The same, from the records that were picked out of those books.
+pub spec fn lines_of(deal: Deal, ledger: [Booked]) -> [Booked] {
+  ledger.filter(line => is_part_of(line, deal, deal.payee) or is_part_of(line, deal, deal.payer))
+}
+
+pub spec fn as_lines(records: [Record]) -> [Booked] { records.map(each => each.balance.booked()) }
+
+pub spec fn have_lines_of(records: [Record], ledger: [Booked]) -> Bool {
+  every deal: Deal {
+    identical(as_lines(records.filter(record => record.deal == deal)), lines_of(deal, ledger))
+  }
+}
+
+// A deal's sides, from the records that were picked out of those books.
 pub spec fn sides_in(deal: Deal, records: [Record]) -> Sides {
   Sides { payee: side_in(deal, deal.payee, records), payer: side_in(deal, deal.payer, records) }
 }
@@ -149,6 +163,7 @@ pub fn records_in(balances: [Translated]) -> List<Record> {
   }
 
   claim are_marks_of(result, as_ledger(balances))
+  claim have_lines_of(result, as_ledger(balances))
 
   balances.filter_map(balance => Record { deal: try deal_of(balance), balance })
 }
@@ -193,7 +208,7 @@ spec fn Record.moved_to(self, heading: Heading) -> Money {
 
 // Returns an entry for each deal, which reverses both companies' records of it.
 pub fn eliminations(records: [Record]) -> List<Entry> {
-  claim if succeeds { come_before_sharing(result) }
+  claim if succeeds { come_before_explaining(result) }
   claim if succeeds {
     every heading: Heading { posted_by(result, heading) == canceled_to(heading, records) }
   }
@@ -264,7 +279,17 @@ pub fn stated(records: [Record], deal: Deal, company: Str) -> Stated {
 }
 
 // What `company`'s lines for a deal come to in their invoices' currency, if they all have the same.
+pub spec fn invoiced_by(company: Str, deal: Deal, lines: [Booked]) -> Money {
+  sum = lines.sum(line => {
+    if line.company == company { line.source.invoice?.amount else line.source.amount } else { 0 }
+  })
+
+  if (deal.kind == :debt) == (company == deal.payee) { sum } else { -sum }
+}
+
 pub fn invoiced(records: [Record], deal: Deal, company: Str) -> Money {
+  claim if succeeds { result == invoiced_by(company, deal, as_lines(records)) }
+
   sum = total(records, record => {
     Translated { source, .. } = record.balance
     if record.balance.company == company { source.invoice?.amount else source.amount } else { 0 }
@@ -273,7 +298,11 @@ pub fn invoiced(records: [Record], deal: Deal, company: Str) -> Money {
   if is_debited(deal, company) { sum } else { negated(sum) }
 }
 
-pub fn Record.currency(self, directory: Directory) -> Text {
+pub fn Record.currency(self, directory: Directory) -> Str {
+  claim if succeeds {
+    (@balance.source.invoice?.currency else directory.group.currency_of(@balance.company)) == result
+  }
+
   @balance.source.invoice?.currency else directory.rates_of(@balance.company).currency
 }
 

@@ -64,8 +64,20 @@ pub data Entry { purpose: Purpose, memo: Text, lines: List<Line> }
   where lines.sum(line => line.amount) == 0
     and (purpose == :owners or lines.all(line => not line.heading.is_for_outside_owners()))
 
+pub spec fn come_before_explaining(entries: [Entry]) -> Bool {
+  entries.all(entry => entry.purpose is not :exchange | :in_transit | :owners)
+}
+
 pub spec fn come_before_sharing(entries: [Entry]) -> Bool {
   entries.all(entry => entry.purpose != :owners)
+}
+
+pub proof fn outside_owners_start_with_nothing(entries: [Entry]) {
+  require come_before_sharing(entries)
+
+  claim every heading: Heading {
+    if heading.is_for_outside_owners() { posted_by(entries, heading) == 0 }
+  }
 }
 
 // Adds the line that makes `lines` balance, if they need one.

@@ -73,7 +73,7 @@ spec fn own_result(company: Str, entries: [Entry], group: Group) -> Money {
   })
 }
 
-spec fn result_in(lines: [Line], company: Str, group: Group) -> Money {
+pub spec fn result_in(lines: [Line], company: Str, group: Group) -> Money {
   lines.sum(line => {
     kind = line.heading.kind_in(group)
     if line.company == company and (kind == :income or kind == :expense) { line.amount } else { 0 }
@@ -120,6 +120,7 @@ pub fn share_out(subsidiaries: [Subsidiary], so_far: [Entry], directory: Directo
   }
 
   claim if succeeds { result.is_posted() }
+  claim if succeeds { result.entries.all(entry => entry.purpose == :owners) }
   claim if succeeds {
     result.schedule.explains(result.outside, so_far + result.entries, group)
   }

@@ -4,7 +4,7 @@ import ./books { Booked, Translated, as_ledger, booked_to, reversals_cancel }
 import ./directory { Directory }
 import ./group { Holding }
 import ./journal {
-  Entry, GroupAccount, Heading, Line, balanced, come_before_sharing, posted_by, posted_to,
+  Entry, GroupAccount, Heading, Line, balanced, come_before_explaining, posted_by, posted_to,
 }
 import ./money { Money, converted, minus, percent_of, reconverted, total }
 import ./refusal { refuse }
@@ -30,7 +30,7 @@ pub fn purchases(
   balances: [Translated],
   directory: Directory,
 ) -> List<Entry> {
-  claim if succeeds { come_before_sharing(result) }
+  claim if succeeds { come_before_explaining(result) }
   claim if succeeds {
     every heading: Heading {
       takes_cost(heading)

@@ -7,7 +7,7 @@ import ./goods {
   units_outside,
 }
 import ./group { Group, Opening, Sale }
-import ./journal { Entry, Heading, Line, come_before_sharing, posted_by, posted_to }
+import ./journal { Entry, Heading, Line, come_before_explaining, posted_by, posted_to }
 import ./money { Money, Rate, at_rate, converted, minus, negated }
 import ./refusal { refuse }
 
@@ -102,7 +102,7 @@ pub fn deferrals(traced: [TracedSale], directory: Directory) -> List<Entry> {
 
   spec group = directory.group
   spec sales = group.sales
-  claim if succeeds { come_before_sharing(result) }
+  claim if succeeds { come_before_explaining(result) }
   claim if succeeds {
     every sale in sales { is_deferred(sale, result, group) }
   }

@@ -67,6 +67,10 @@ pub spec fn Effect.counted(self) -> Counted {
 
 pub spec fn as_counted(effects: [Effect]) -> [Counted] { effects.map(each => each.counted()) }
 
+pub spec fn as_explanations(effects: [Effect]) -> [Explanation] {
+  effects.map(each => each.explanation)
+}
+
 pub spec fn is_explanation_of(listed: Explanation, item: Counted, group: Group) -> Bool {
   listed.deal == item.deal
     and listed.cause == item.cause
@@ -75,8 +79,10 @@ pub spec fn is_explanation_of(listed: Explanation, item: Counted, group: Group) 
     and listed.amount == item.value(group)
 }
 
-pub spec fn Effect.is_translated(self, group: Group) -> Bool {
+pub spec fn Effect.is_consistent(self, group: Group) -> Bool {
   is_explanation_of(@explanation, @counted(), group)
+    and @explanation.cause != :exchange
+    and @explanation.has_fit_heading(group)
 }
 
 pub fn item_effects(group: Group, traced: [TracedSale], directory: Directory) -> List<Effect> {
@@ -84,9 +90,7 @@ pub fn item_effects(group: Group, traced: [TracedSale], directory: Directory) ->
 
   claim if succeeds { identical(as_counted(result), items_of(group)) }
   claim if succeeds {
-    every effect in result {
-      effect.is_translated(group) and effect.explanation.keeps_profit(group)
-    }
+    every effect in result { effect.is_consistent(group) }
   }
 
   if group.in_transit.is_empty() { return [] }
@@ -98,9 +102,7 @@ pub fn item_effects(group: Group, traced: [TracedSale], directory: Directory) ->
       as_counted(effects),
       group.in_transit[..at].flat_map(each => counted_for(each, group)),
     )
-    invariant every effect in effects {
-      effect.is_translated(group) and effect.explanation.keeps_profit(group)
-    }
+    invariant every effect in effects { effect.is_consistent(group) }
 
     match item.contents {
       :cash(cash) => {
