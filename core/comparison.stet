@@ -254,6 +254,8 @@ fn Comparison.add(
     else Verdict { is_disputed: books_differ, unmatched: amount }
 
   prove books_differ == is_disputed_as_booked(deal, sides_of(deal, ledger_of(group)), group)
+
+  // Whichever rule gave the verdict, it's the one that the input calls for.
   prove verdict.finding() == finding_on(deal, group)
   proof one_deal_adds_up(deal, records, effects, group)
   @list(booked, books_differ, verdict, directory.group)

@@ -160,11 +160,7 @@ proof fn one_deal_adds_up(deal: Deal, records: [Record], effects: [Effect], grou
   prove every heading: Heading {
     taken_from(heading, as_explanations(effects))
       == accounted_by(Finding { is_disputed: false, unmatched: in_transit }, deal, heading)
-  } by {
-    cases heading == :group(deal.kind.unmatched), deal.kind == :debt
   }
-
-  unfold finding_on(deal, group)
 }
 
 proof fn nothing_is_due(deal: Deal, records: [Record], effects: [Effect], group: Group) {
@@ -175,7 +171,6 @@ proof fn nothing_is_due(deal: Deal, records: [Record], effects: [Effect], group:
   claim due(deal, group) == Tally {}
 
   one_deals_evidence(deal, [], [], records, effects, group)
-  unfold finding_on(deal, group)
 }
 
 spec fn Comparison.reports(self, deal: Deal, group: Group) -> Bool {
