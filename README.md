@@ -2,8 +2,9 @@
 
 A library for Go programs that reports a group of companies as one business. It translates
 currencies, cancels debts, trade, dividends and investments within the group, takes out the profit on
-goods that are still inside it, and works out the outside owners' share. It returns the figures with
-every adjustment behind them. It's written in Stet, and reads and writes nothing itself.
+goods that are still inside it, and works out the outside owners' share. It tells real disputes from
+differences that are only exchange rates or items in transit, and returns the figures with every
+adjustment behind them. It's written in Stet, and reads and writes nothing itself.
 
 ## Run it
 You need Stet, Go 1.22 or later, and a C compiler.
@@ -12,7 +13,8 @@ You need Stet, Go 1.22 or later, and a C compiler.
     cd go && go run ./cmd/close
 
 That prints the close of five companies, whose books are in
-[go/cmd/close/ledgers.go](go/cmd/close/ledgers.go). To call the package from your own module, run this
+[go/cmd/close/ledgers.go](go/cmd/close/ledgers.go). They have invoice amounts, each kind of item in
+transit, and one real dispute. To call the package from your own module, run this
 there, with the path of this project's go/ folder:
 
     go mod edit -require consolidation@v0.0.0 -replace consolidation=PATH
@@ -89,6 +91,63 @@ the opening prices of earlier sales with no units gone when the period began. Th
 which sale a purchase belongs to. So **cover can hide a sale that was never marked**, whose profit then
 counts until the difference is resolved.
 
+### Invoice amounts
+A line for a debt, goods or a service may give its amount in the invoice's currency. Otherwise it's in
+its company's currency. Here, B has booked a fee of 10,000.00 dollars in euros:
+
+```go
+c.Balance{
+	Account: "overheads", Amount: 9_803_92, Dealing: c.Dealing{Kind: c.Service, Partner: "A"},
+	Invoice: c.CurrencyAmount{Currency: "USD", Amount: 10_000_00},
+}
+```
+
+An invoice amount is refused on any other line, with a different sign from its line's, in the company's
+own currency but unequal to its line, or in a currency that has no rates.
+
+### Items in transit
+Each has a currency and an amount above zero. It counts toward the payer's side of the deals that it
+names, at the closing rate for a debt and the average for goods.
+
+```go
+owed := c.DebtID{Payee: "A", Payer: "B", Reference: "trade"}
+group.InTransit = []c.Item{
+	{Currency: "USD", Amount: 40_000_00, Contents: c.Cash{Debt: owed, Account: "cash"}},
+	{Currency: "USD", Amount: 100_000_00, Contents: c.GoodsAtEnd{Sale: "INV-2", Reference: "2", Debt: owed}},
+	{Currency: "USD", Amount: 80_000_00, Contents: c.GoodsAtStart{Sale: "INV-1", Reference: "1"}},
+}
+```
+
+- **Cash** is added to its debt and to an asset account.
+- **Goods at the period's end** name a listed sale, its goods reference, and a debt between its two
+  companies. If the buyer paid in advance, it's that debt's payee. They're added to both deals, put into
+  the sale's stock account and taken out of its cost account. The profit on them is still held back.
+- **Goods at the period's start** name an earlier sale and the purchase's reference. They're taken off
+  that purchase, and put into the cost account. List goods twice if they were in transit on both days.
+
+Goods are refused if, on their day, their sale had no units or any had left the group, or if those of
+its items that are in the seller's currency exceeded its price. So are unknown companies, accounts, sales
+and currencies. Otherwise an item is trusted, and a wrong amount or reference just leaves a difference.
+
+### Comparing a deal that has an invoice amount or an item
+- **If all of a deal's lines and items are in one currency,** it's disputed just when the two sides'
+  totals differ in that currency. Each total is translated afresh, at the closing rate for a debt and
+  otherwise the average, and only the gap between them stays unmatched.
+- **The change in each side is that company's exchange difference.** For trade, it goes to "exchange
+  differences", which is part of the profit. For a debt, it goes to the company's translation reserve,
+  which its outside owners share. So **exchange on a debt reaches profit only when the company revalues
+  it in its own books.** Pass a revalued debt as one line, with its invoice amount.
+- **With several currencies,** nothing is put down to rates. The booked figures are compared, and if
+  there's an item, in the group's currency alone.
+
+`Report.Explanations` has each item's effect on each deal, in the order of the items, and then each
+exchange difference that isn't zero. Like a difference, each is the payee's figure less the payer's. At
+an average of 1.10, B's fee above is 10,784.31, so its exchange difference explains -784.31. A
+`Difference` keeps both booked figures, but its `Amount` is what stays unmatched. If the first rule
+compared it, `Gap` has the currency and the gap in it, which can be worth 0.00.
+
+Cover, and the check that sales add up, take no notice of invoice amounts or items.
+
 ### An invoice that the buyer booked differently
 A resale's cost can't be below its units' part of its source's price. If the buyer booked another
 figure, give that on the source, and the cost is checked against it instead, across currencies too.
@@ -122,6 +181,9 @@ group.Sales = []c.Sale{{
 
 If all 10 go back, its units, price and cost are zero. Leave it out of later periods' closes.
 
+If an outsider returns goods, take them off `UnitsGone`, which can be less than `Earlier.UnitsGone`.
+Their profit is held back again, so list their sale, with its sources, even if all had gone at the start.
+
 **A rebate on goods that were already sold on comes off the resale's cost too, and nothing checks
 this.** If the resale is an earlier one, its old cost goes in its own `Opening`. If the cost is left
 as it was, profit and stock are too high by the rebate on the resold units that are still held.
@@ -130,8 +192,10 @@ as it was, profit and stock are too high by the rebate on the resold units that 
 - **Profit comes out of stock at the rate that it went in at.** So when rates move, internal trade can
   move stock against the translation reserve. Goods that cost 100.00 euros are stock of 120.00 at a
   closing rate of 1.20. Sold to another euro company for 150.00, with an average of 1.10, they're 125.00.
-- **Goods in transit aren't yet shown as stock.** If the buyer has booked nothing, the profit still
-  comes out of stock, which can go below zero.
+- **Goods in transit are only stock if you list them.** If you don't, and the buyer has booked nothing,
+  the profit still comes out of stock, which can go below zero.
+- **A deal in several currencies isn't compared in any invoice's.** One line that lacks its invoice
+  amount can be enough. Give each currency a reference of its own.
 - **Cover is wide.** Each of these lets the profit on a sale that was never marked count, with a
   difference shown: a seller's line of 0.00 under the purchase's reference; an earlier sale with no
   units gone, even one that had been sold on within the group; and, across currencies, an open sale of
@@ -156,11 +220,19 @@ These are proved of every report that the Stet library returns. The claims are o
 - **The books are yours.** Each company's has a line for each of its balances, at the closing, average
   or historical rate that applies, to the nearest cent. Anything else is in the translation reserve.
 - **Dealings are canceled.** Each asset, liability, income and expense in your chart holds just the
-  balances with outsiders, and the adjustments for profit in stock.
-- **Disagreements are shown.** A debt, trade or dividend is listed just when its two sides differ, in
-  the group's currency, in one that both companies use, or in sign, and with the figure from each
-  one's books. So no rate hides one that only one company has booked. The three unmatched figures are
+  balances with outsiders, the items in transit, and the adjustments for profit in stock.
+- **Disagreements are shown.** A deal with an invoice amount or an item is listed just when the rules
+  above say so. Otherwise a debt, trade or dividend is listed just when its two sides differ, in the
+  group's currency, in one that both companies use, or in sign. Each has the figure from each one's
+  books, what stays unmatched, and any gap in the invoice's currency. The three unmatched figures are
   exactly the totals of what's listed, and only the one for trade is part of the profit.
+- **No rate hides a dispute** in the invoice's currency, if all of the deal is in that currency. Where
+  the booked figures are compared and there's no item, none hides a deal that only one company has booked.
+- **Explanations add up.** Each item's effects and each exchange difference that isn't zero are listed,
+  with the amounts that those rules give. For each deal, they and what's unmatched add up to the gap
+  between the two companies' books. The figure for exchange differences is the total of those on trade.
+- **Explaining earns nothing.** No entry for an item or an exchange difference changes any company's
+  income less its expenses.
 - **Profit waits for the goods to leave.** Each listed sale's profit on the units that are still in
   the group, counted through any chain of resales, is taken out of its stock account and charged to
   the seller. It goes to the cost account, apart from what was held back when the period began, which
@@ -193,20 +265,24 @@ would stop the call.
 
 These are only tested:
 - That valid books are accepted, and most refusals. Those include a purchase in another currency that
-  no sale accounts for, a resale whose cost is too low, bad opening figures, and an investment below
-  zero.
+  no sale accounts for, a resale whose cost is too low, bad opening figures, an investment below
+  zero, and bad invoice amounts and items.
 - That the group's whole profit and stock are unchanged by a credit that both companies book rightly,
   and that reselling a misbooked invoice makes no profit. Those depend on the companies' own entries.
+- That the profit, and each owner's part, are the same to the cent with invoice amounts and items as
+  without them.
 - The amounts of goodwill, bargain gains, the reserves, the equity accounts and each outside share's
-  equity, and which company a canceled dividend is taken from.
+  equity, including their parts of exchange on a debt, and which company a canceled dividend is taken
+  from.
 - That each entry for a deal has the right purpose. What a company earned is read from those, so a
   wrong one could change the outside owners' profit and leave every claim true.
 - All of the Go code.
 
 The tests have three kinds of generated group. Histories of trade, with misbooked invoices, rebates,
-extra charges and returns, have to consolidate to the ledger of one business. Messy groups, with any
-shape of ownership, moving rates, odd cents, goodwill, credits and disagreements together, have to
-match a plain calculation: exactly, or to within the rounding where an amount is shared among owners.
-Listed sales of goods in one currency, with up to one slip on each invoice, have to get a report, and
-arbitrary marks have to be refused just when a plain calculation finds no cover. There's also a group
-with 800,000 balances, which takes a few seconds and over a gigabyte.
+extra charges and returns, including outsiders', have to consolidate to the ledger of one business.
+Messy groups, with any shape of ownership, moving rates, odd cents, goodwill, credits, disagreements,
+invoice amounts and items together, have to match a plain calculation: exactly, or to within the
+rounding where an amount is shared among owners. Listed sales of goods in one currency, with up to one
+slip on each invoice, have to get a report, and arbitrary marks have to be refused just when a plain
+calculation finds no cover. There are also groups with 800,000 balances and with 200,000 items, which
+take a few seconds and over a gigabyte.
