@@ -26,7 +26,8 @@
 13. Explaining a difference never changes the profit, or any owner's part of it.
 14. No exchange rate hides a disagreement in the invoice's currency.
 
-The owner has accepted the exceptions to these that README.md gives under Limits.
+The owner has accepted the exceptions to these that README.md gives under Limits, apart from the first
+open question.
 
 ## Other rules
 - The library follows IFRS 10 and IAS 21 in outline, and leaves the outside owners' goodwill out.
