@@ -1,14 +1,13 @@
 # Notes
 
 ## Open questions
-- **Should a deal in several currencies be compared in each of them?** As the ticket asks, its invoice
-  amounts go unused. So if the booked figures happen to agree, a disagreement in one invoice's currency
-  isn't shown, despite rule 14. One line without its invoice amount is enough, even a line of 0.00.
-- **Should goods in another currency than the seller's be held to the sale's price?** I read "its items
-  in the seller's currency" as leaving the others out, so those can be of any amount.
+- **Which amounts should give way when the nearest multiples don't add up?** The ticket says that a
+  rounded amount is "normally" the nearest, and not when it isn't. Rules 1 and 5 still hold, so some
+  amounts go to the multiple on their other side. I kept the group's profit at its nearest, and move an
+  unmatched account last. Any other figure can move, even cash or capital.
 
 ## What must always hold
-1. Every adjustment balances to the cent, and so does the final result.
+1. Every adjustment balances to the cent, and so does the final result, rounded or not.
 2. No figure moves without an entry that I can read: each is the sum of the lines that are shown.
 3. When two companies disagree about what one owes the other, I'm shown the difference.
 4. Profit on an internal sale counts only for goods that have since left the group.
@@ -25,9 +24,10 @@
     two companies' books.
 13. Explaining a difference never changes the profit, or any owner's part of it.
 14. No exchange rate hides a disagreement in the invoice's currency.
+15. No rounded amount is a whole unit or more from its exact amount.
+16. Giving a rounding unit changes nothing else in the report.
 
-The owner has accepted the exceptions to these that README.md gives under Limits, apart from the first
-open question.
+The owner has accepted the exceptions to these that README.md gives under Limits.
 
 ## Other rules
 - The library follows IFRS 10 and IAS 21 in outline, and leaves the outside owners' goodwill out.
@@ -48,6 +48,8 @@ open question.
   a difference can have an amount of 0.00. So can one across currencies, if just one company's own
   figure is zero, or their signs differ.
 - Zero is a sign of its own, so an invoice amount is 0.00 just when its line is.
+- A deal is compared as if its lines of 0.00 weren't there. That's 0.00 in the company's own currency,
+  so a line that only translates to 0.00 counts.
 - Each item in transit is translated by itself. If its side's total is then translated afresh, any cent
   of rounding is part of the payer's exchange difference.
 - Each explanation has its own entry, which moves its amount out of the unmatched account. Both lines
@@ -95,3 +97,7 @@ open question.
   its equity at purchase should include its share of what those companies had earned by then.
 - Only the parent's equity keeps its own accounts. The group's share of what subsidiaries retained
   between their purchase and this period is in the group reserves.
+- Of two amounts that are equally near halfway between multiples of the rounding unit, the one that's
+  listed first gives way first, and the parent's part of the profit before the outside owners'.
+- An amount doesn't give way to a multiple that's too large to hold. If no other in its total can, the
+  close is refused as too large.
