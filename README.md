@@ -139,6 +139,8 @@ and currencies. Otherwise an item is trusted, and a wrong amount or reference ju
   it in its own books.** Pass a revalued debt as one line, with its invoice amount.
 - **With several currencies,** nothing is put down to rates. The booked figures are compared, and if
   there's an item, in the group's currency alone.
+- **Lines of 0.00 are left out,** with or without invoice amounts, so a debt that's been paid off can
+  stay in the trial balance. They're still checked, and still mark their reference for cover.
 
 `Report.Explanations` has each item's effect on each deal, in the order of the items, and then each
 exchange difference that isn't zero. Like a difference, each is the payee's figure less the payer's. At
@@ -194,8 +196,10 @@ as it was, profit and stock are too high by the rebate on the resold units that 
   closing rate of 1.20. Sold to another euro company for 150.00, with an average of 1.10, they're 125.00.
 - **Goods in transit are only stock if you list them.** If you don't, and the buyer has booked nothing,
   the profit still comes out of stock, which can go below zero.
-- **A deal in several currencies isn't compared in any invoice's.** One line that lacks its invoice
-  amount can be enough. Give each currency a reference of its own.
+- **A deal in several currencies isn't compared in any invoice's.** So if its booked figures agree, it
+  can hide a gap in one invoice's currency. One line that lacks its invoice amount can be enough, unless
+  it's 0.00. Give each currency a reference of its own.
+- **Goods in transit in another currency than the seller's** aren't held to their sale's price.
 - **Cover is wide.** Each of these lets the profit on a sale that was never marked count, with a
   difference shown: a seller's line of 0.00 under the purchase's reference; an earlier sale with no
   units gone, even one that had been sold on within the group; and, across currencies, an open sale of

@@ -334,9 +334,9 @@ fn compare_afresh(
     effects.is_empty() and (evidence.is_plain() or evidence.sole_currency(group) is none)
   }
 
-  if effects.is_empty() and records.all(record => record.balance.source.invoice is none) {
-    return none
-  }
+  has_invoice_amount =
+    records.any(record => record.is_compared() and record.balance.source.invoice is not none)
+  if effects.is_empty() and not has_invoice_amount { return none }
 
   if sole_currency(records, effects, directory) is some(currency) {
     return compare_in(currency, booked, records, effects, directory)
@@ -360,11 +360,23 @@ fn sole_currency(records: [Record], effects: [Effect], directory: Directory) -> 
   spec listed = currencies_in(as_lines(records), as_counted(effects), directory.group)
   claim if succeeds { result == sole(listed) }
 
-  currencies =
-    records.map(record => record.currency(directory)) + effects.map(effect => effect.added.currency)
+  currencies = currencies_of(records, directory) + effects.map(effect => effect.added.currency)
   prove every at, currency in currencies { listed[at] == currency }
   first = try currencies.first()
   if currencies.all(each => each == first) { first } else { none }
+}
+
+fn currencies_of(records: [Record], directory: Directory) -> List<Str> {
+  claim if succeeds { are_currencies_of(result, records, directory.group) }
+
+  var currencies = List<Str>()
+  for at, record in records {
+    invariant are_currencies_of(currencies, records[..at], directory.group)
+
+    if record.is_compared() { currencies.push(record.currency(directory)) }
+  }
+
+  currencies
 }
 
 fn compare_in(

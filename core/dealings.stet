@@ -298,6 +298,9 @@ pub fn invoiced(records: [Record], deal: Deal, company: Str) -> Money {
   if is_debited(deal, company) { sum } else { negated(sum) }
 }
 
+// A line of 0.00, such as a debt that's been paid off, has no say in how its deal is compared.
+pub fn Record.is_compared(self) -> Bool { @balance.source.amount != 0 }
+
 pub fn Record.currency(self, directory: Directory) -> Str {
   claim if succeeds {
     (@balance.source.invoice?.currency else directory.group.currency_of(@balance.company)) == result

@@ -58,8 +58,10 @@ pub spec fn Evidence.finding_in(self, currency: Str, group: Group) -> Finding {
   }
 }
 
+spec fn without_zeros(lines: [Booked]) -> [Booked] { lines.filter(line => line.source.amount != 0) }
+
 pub spec fn Evidence.is_plain(self) -> Bool {
-  @items.is_empty() and @lines.all(line => line.source.invoice is none)
+  @items.is_empty() and without_zeros(@lines).all(line => line.source.invoice is none)
 }
 
 pub spec fn Evidence.sole_currency(self, group: Group) -> Text? {
@@ -67,7 +69,8 @@ pub spec fn Evidence.sole_currency(self, group: Group) -> Text? {
 }
 
 pub spec fn currencies_in(lines: [Booked], items: [Counted], group: Group) -> [Text?] {
-  lines.map(line => line.source.invoice?.currency else group.currency_of(line.company))
+  without_zeros(lines)
+      .map(line => line.source.invoice?.currency else group.currency_of(line.company))
     + items.map(item => some(item.currency))
 }
 

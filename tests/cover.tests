@@ -89,6 +89,11 @@ test "a deal that both have marked is a disagreement, even if the seller's figur
     == Map.of_pairs([("INV-1", 100_000), ("INV1", -100_000), ("INV-2", -credit)])
 }
 
+test "a seller's line of 0.00 marks its reference" {
+  expect refusal_of(close([], [("INV-1", 500)], [])) == :unlisted_sales
+  expect refusal_of(close([("INV-1", 0)], [("INV-1", 500)], [])) is none
+}
+
 test "an invoice that the buyer splits between two references covers both parts" {
   by_b: List<(Str, Money)> = [("INV-1", 60_000), ("INV-1b", 40_000)]
   report = consolidate(close([("INV-1", 100_000)], by_b, [invoice("INV-1", 100_000)]))

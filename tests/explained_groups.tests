@@ -5,7 +5,8 @@ import random
 import /consolidation { Report, consolidate }
 import /core/dealings { Deal }
 import /core/group {
-  Cash, Contents, CurrencyAmount, DebtId, Earlier, GoodsAtEnd, GoodsAtStart, Group, Item, Sale,
+  Balance, Cash, Contents, CurrencyAmount, DebtId, Earlier, GoodsAtEnd, GoodsAtStart, Group, Item,
+  Sale,
 }
 import /core/money { Money }
 import ./messy_groups { messy_group }
@@ -41,6 +42,12 @@ pub fn explained_group(seed: u64) -> Group {
     }
   }
 
+  for edit company in group.companies {
+    for line in company.balances.filter(each => each.invoice is not none) {
+      if explainer.one_in(3) { company.balances.push(explainer.emptied(line)) }
+    }
+  }
+
   Group { ..group, in_transit: explainer.items }
 }
 
@@ -52,6 +59,12 @@ fn Explainer.reference(edit self) -> Text {
 
 fn Explainer.currency(edit self) -> Text {
   if @one_in(6) { currencies[@rng.below(3)] } else { @usual }
+}
+
+// A line of 0.00 with the same mark, and an invoice amount in any currency or none.
+fn Explainer.emptied(edit self, line: Balance) -> Balance {
+  invoice = currencies.get(@rng.below(4)).map(currency => CurrencyAmount { currency, amount: 0 })
+  Balance { ..line, amount: 0, invoice }
 }
 
 fn Explainer.add_item(edit self, contents: Contents, most: Money) {

@@ -105,3 +105,26 @@ test "each side's total is translated afresh, even if the books agree" {
   expect report.differences.is_empty()
   expect explained(report) == [(:exchange, "A", 0.01), (:exchange, "C", -0.01)]
 }
+
+test "a line of 0.00 doesn't hide a gap in the invoice's currency" {
+  var group = debt_in_yen(yen_by_a: 1_001_000, dollars_by_c: 7_000)
+  paid_off = debt("payable", 0, "A")
+  group.companies[2].balances.push(each(paid_off, invoiced(0, "EUR", paid_off)))
+  report = consolidate(group)
+  expect unmatched_by_deal(report) == [7] and explained(report) == [(:exchange, "A", -7)]
+  expect report.differences[0].gap == CurrencyAmount { currency: "JPY", amount: 1_000 }
+}
+
+test "a deal whose only invoice amount is 0.00 is compared as it's booked" {
+  paid_off = invoiced(0, "USD", debt("payable", 0, "A"))
+  report = consolidate(three_companies(a: [debt("receivable", 5, "C")], c: [paid_off]))
+  expect unmatched_by_deal(report) == [5] and report.differences[0].gap is none
+}
+
+test "a line that only translates to 0.00 is still compared" {
+  var group = three_companies(b: [invoiced(-0.01, "JPY", debt("payable", -0.01, "A"))])
+  group.companies[1].currency = "JPY"
+  report = consolidate(group)
+  expect unmatched_by_deal(report) == [0]
+  expect report.differences[0].gap == CurrencyAmount { currency: "JPY", amount: -0.01 }
+}

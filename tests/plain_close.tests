@@ -96,7 +96,7 @@ fn line_terms(group: Group, deal: Deal, company: Str) -> List<Term> {
   Company { currency, balances, .. } = named(group, company)
   lines =
     balances.filter(line => is_marked(line, deal, partner) and is_payees(line, deal) == is_payee)
-  lines.map(line => {
+  lines.filter(line => line.amount != 0).map(line => {
     invoice = line.invoice else CurrencyAmount { currency, amount: line.amount }
     amount = if deal.kind == :debt {
       invoice.amount.abs()

@@ -64,6 +64,15 @@ test "with an item and several currencies, a deal is compared in the group's alo
   expect report.differences.is_empty() and explained(report) == [(:cash_in_transit, "C", 40_000)]
 }
 
+test "a debt that's paid off is compared as if its line of 0.00 weren't there" {
+  owed = invoiced(100_000, "EUR", debt("receivable", 100_000, "C"))
+  var group = three_companies(a: [owed], c: [debt("payable", 0, "A")])
+  group.in_transit = [in_currency("EUR", cash(100_000))]
+  report = consolidate(group)
+  expect report.differences.is_empty()
+  expect explained(report) == [(:cash_in_transit, "C", 120_000), (:exchange, "A", -20_000)]
+}
+
 test "cash that makes no sense is refused" {
   (item, reason): (Item, Reason) = each(
     (cash(0), :bad_item),

@@ -41,6 +41,11 @@ proof fn one_deals_evidence(
   only_its_records_count(records, of_deal, deal)
 }
 
+spec fn are_currencies_of(currencies: [Str], records: [Record], group: Group) -> Bool {
+  listed = currencies_in(as_lines(records), [], group)
+  listed.size == currencies.size and every at, currency in currencies { listed[at] == currency }
+}
+
 spec fn Verdict.finding(self) -> Finding {
   Finding {
     is_disputed: @is_disputed,
