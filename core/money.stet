@@ -73,6 +73,6 @@ pub fn part_of(amount: Money, part: Int, whole: Int) -> Money {
   amount.mul_div(part, whole, :down) else too_large()
 }
 
-fn too_large() -> never {
+pub fn too_large() -> never {
   refuse(:too_large, "an amount doesn't fit in 64 bits of cents")
 }
