@@ -18,6 +18,7 @@ import ./core/directory { Directory }
 import ./core/explanations {
   Explanation, earns_nothing, explained_of, explaining_entries, put_into,
 }
+import ./core/final_result { FinalResult, checked_unit }
 import ./core/findings { booked_gap, differs_at_any_rate, finding_on, no_rate_hides_a_dispute }
 import ./core/goods { TracedSale, are_traces_of, trace_goods }
 import ./core/group { Company, Group, Kind }
@@ -49,6 +50,8 @@ pub data Report {
   // The whole group's profit, and the part that belongs to the parent's owners. A loss is negative.
   profit: Money,
   parent_profit: Money,
+  // The same figures, shares and profits in multiples of the group's rounding unit, if it has one.
+  rounded: FinalResult?,
 }
 
 spec fn with_outsiders(heading: Heading, ledger: [Booked]) -> Money {
@@ -200,6 +203,7 @@ export fn consolidate(group: Group) -> Report fails Refusal {
     }
   }
 
+  rounding_unit = checked_unit(group.rounding_unit)
   directory = Directory(group)
   (books, balances) = translate_all(group.companies, directory)
   records = records_in(balances)
@@ -222,6 +226,13 @@ export fn consolidate(group: Group) -> Report fails Refusal {
   figures = figures_of(entries, group.accounts, directory)
   profit = profit_in(figures)
   check_purchases(traced, records, compared.as_booked, directory)
+  parent_profit = minus(profit, total(sharing.outside, share => share.profit))
+  rounded = if rounding_unit is some(unit) {
+    FinalResult { figures, outside: sharing.outside, profit, parent_profit }.rounded(unit)
+  } else {
+    none
+  }
+
   Report {
     figures,
     books,
@@ -230,7 +241,8 @@ export fn consolidate(group: Group) -> Report fails Refusal {
     explanations: compared.explanations,
     outside: sharing.outside,
     profit,
-    parent_profit: minus(profit, total(sharing.outside, share => share.profit)),
+    parent_profit,
+    rounded,
   }
 }
 

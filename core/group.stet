@@ -136,6 +136,8 @@ pub data Group {
   holdings: List<Holding> = [],
   sales: List<Sale> = [],
   in_transit: List<Item> = [],
+  // If it's above zero, the report also has the final result in multiples of this amount.
+  rounding_unit: Money = 0,
 }
 
 // Claims look names up in the caller's own lists, so that they don't rely on the Directory.

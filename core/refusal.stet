@@ -14,6 +14,7 @@ pub type Reason =
   | too_large         // An amount doesn't fit in 64 bits of cents.
   | bad_invoice
   | bad_item  // An item in transit makes no sense.
+  | bad_rounding_unit
 
 // The reason is for a program to act on, and the message tells a person what to correct.
 pub data Refusal { reason: Reason, message: Text }

@@ -87,7 +87,7 @@ fn Explainer.add_goods(edit self, sale: Sale) {
   }
 }
 
-fn unexplained(take group: Group) -> Group {
+pub fn unexplained(take group: Group) -> Group {
   group.in_transit = []
   for edit company in group.companies {
     for edit line in company.balances { line.invoice = none }
