@@ -61,17 +61,18 @@ var causes = []Cause{
 }
 
 var reasons = []Reason{
-	C.consolidation_Reason_duplicate:        Duplicate,
-	C.consolidation_Reason_unknown_account:  UnknownAccount,
-	C.consolidation_Reason_unknown_company:  UnknownCompany,
-	C.consolidation_Reason_missing_rate:     MissingRate,
-	C.consolidation_Reason_bad_rate:         BadRate,
-	C.consolidation_Reason_bad_dealing:      BadDealing,
-	C.consolidation_Reason_bad_ownership:    BadOwnership,
-	C.consolidation_Reason_bad_sale:         BadSale,
-	C.consolidation_Reason_unlisted_sales:   UnlistedSales,
-	C.consolidation_Reason_unbalanced_books: UnbalancedBooks,
-	C.consolidation_Reason_too_large:        TooLarge,
-	C.consolidation_Reason_bad_invoice:      BadInvoice,
-	C.consolidation_Reason_bad_item:         BadItem,
+	C.consolidation_Reason_duplicate:         Duplicate,
+	C.consolidation_Reason_unknown_account:   UnknownAccount,
+	C.consolidation_Reason_unknown_company:   UnknownCompany,
+	C.consolidation_Reason_missing_rate:      MissingRate,
+	C.consolidation_Reason_bad_rate:          BadRate,
+	C.consolidation_Reason_bad_dealing:       BadDealing,
+	C.consolidation_Reason_bad_ownership:     BadOwnership,
+	C.consolidation_Reason_bad_sale:          BadSale,
+	C.consolidation_Reason_unlisted_sales:    UnlistedSales,
+	C.consolidation_Reason_unbalanced_books:  UnbalancedBooks,
+	C.consolidation_Reason_too_large:         TooLarge,
+	C.consolidation_Reason_bad_invoice:       BadInvoice,
+	C.consolidation_Reason_bad_item:          BadItem,
+	C.consolidation_Reason_bad_rounding_unit: BadRoundingUnit,
 }

@@ -164,6 +164,27 @@ func TestItemsInTransit(t *testing.T) {
 	})
 }
 
+func TestRoundedResult(t *testing.T) {
+	group := pair()
+	group.RoundingUnit = 100_00
+	report := mustConsolidate(t, group)
+
+	// The nearest multiples balance, so none has to give way.
+	want := FinalResult{Outside: []OutsideShare{{"Bé", "37.5", 200_00, 500_00}}, Profit: 500_00, ParentProfit: 300_00}
+	amounts := map[string]Money{
+		"cash": 1700_00, "goodwill": 100_00, "capital": -1000_00, "group reserves": 100_00,
+		"translation reserve": -100_00, "outside equity": -500_00, "outside profit": 200_00,
+		"sales": -400_00, "costs": -100_00,
+	}
+	for _, figure := range report.Figures {
+		want.Figures = append(want.Figures, Figure{figure.Heading, figure.Kind, amounts[figure.Heading.String()]})
+	}
+	expect(t, report.Rounded, &want)
+
+	report.Rounded = nil
+	expect(t, report, mustConsolidate(t, pair()))
+}
+
 func TestRefusals(t *testing.T) {
 	for _, c := range []struct {
 		reason  Reason
@@ -186,6 +207,7 @@ func TestRefusals(t *testing.T) {
 		{MissingRate, "no rates", func(g *Group) { g.Companies[0].Balances[3].Invoice.Amount = 1 }},
 		{Malformed, "no contents", func(g *Group) { g.InTransit = []Item{{"USD", 1, nil}} }},
 		{BadItem, "2 of 10", func(g *Group) { g.InTransit = []Item{{"USD", 1, GoodsAtStart{Sale: "s"}}} }},
+		{BadRoundingUnit, "-1.00", func(g *Group) { g.RoundingUnit = -1_00 }},
 		{BadOwnership, "100%", func(g *Group) { g.Holdings[0].Percent = "101" }},
 		{BadSale, "lost", func(g *Group) { g.Sales[0].Source = "lost" }},
 		{BadSale, "0 units at the start", func(g *Group) { g.Sales[0].Earlier.Opening = &Opening{} }},

@@ -16,12 +16,25 @@ func decodeRefusal(r *C.consolidation_Refusal) *Refusal {
 }
 
 func decodeReport(r *C.consolidation_Report) *Report {
-	return &Report{
+	out := &Report{
 		Figures:      decodeList(r.figures.data, r.figures.size, decodeFigure),
 		Books:        decodeList(r.books.data, r.books.size, decodeEntry),
 		Adjustments:  decodeList(r.adjustments.data, r.adjustments.size, decodeEntry),
 		Differences:  decodeList(r.differences.data, r.differences.size, decodeDifference),
 		Explanations: decodeList(r.explanations.data, r.explanations.size, decodeExplanation),
+		Outside:      decodeList(r.outside.data, r.outside.size, decodeOutsideShare),
+		Profit:       Money(r.profit),
+		ParentProfit: Money(r.parent_profit),
+	}
+	if r.rounded.is_some {
+		out.Rounded = decodeFinalResult(&r.rounded.value)
+	}
+	return out
+}
+
+func decodeFinalResult(r *C.consolidation_FinalResult) *FinalResult {
+	return &FinalResult{
+		Figures:      decodeList(r.figures.data, r.figures.size, decodeFigure),
 		Outside:      decodeList(r.outside.data, r.outside.size, decodeOutsideShare),
 		Profit:       Money(r.profit),
 		ParentProfit: Money(r.parent_profit),

@@ -31,6 +31,7 @@ func (e *encoder) group(g Group) (out C.consolidation_Group) {
 	out.holdings.data, out.holdings.size = encodeList(e, g.Holdings, e.holding)
 	out.sales.data, out.sales.size = encodeList(e, g.Sales, e.sale)
 	out.in_transit.data, out.in_transit.size = encodeList(e, g.InTransit, e.item)
+	out.rounding_unit = C.int64_t(g.RoundingUnit)
 	return out
 }
 

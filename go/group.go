@@ -32,6 +32,9 @@ type Group struct {
 	Holdings  []Holding
 	Sales     []Sale
 	InTransit []Item
+	// If it's above zero, Report.Rounded has the final result in multiples of this amount, such as
+	// 1_000_00 for thousands. It can't be below zero.
+	RoundingUnit Money
 }
 
 // Account is an account in the chart that all the companies report in.

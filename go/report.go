@@ -10,6 +10,16 @@ type Report struct {
 	Outside      []OutsideShare // One for each company that has outside owners.
 	Profit       Money          // The whole group's. A loss is negative.
 	ParentProfit Money          // The part that belongs to the parent's owners.
+	Rounded      *FinalResult   // It's nil unless the group has a RoundingUnit.
+}
+
+// FinalResult has a Report's figures, shares and profits in multiples of Group.RoundingUnit. They add
+// up as the exact ones do. Each is less than a unit from its exact amount, and normally the nearest.
+type FinalResult struct {
+	Figures      []Figure
+	Outside      []OutsideShare
+	Profit       Money
+	ParentProfit Money
 }
 
 // Heading is one of the caller's accounts, or else one of the group's own.
@@ -144,4 +154,5 @@ const (
 	TooLarge        Reason = "too large" // An amount doesn't fit in 64 bits of cents.
 	BadInvoice      Reason = "bad invoice"
 	BadItem         Reason = "bad item" // An item in transit makes no sense.
+	BadRoundingUnit Reason = "bad rounding unit"
 )

@@ -166,3 +166,36 @@ func TestManyItemsAndInvoiceAmounts(t *testing.T) {
 	expect(t, []Money{figures["stock"], figures["exchange differences"]}, []Money{invoices * 10_00, invoices * 2_00})
 	expect(t, []int{len(report.Differences), len(report.Explanations)}, []int{0, 5 * invoices})
 }
+
+// A holds 60% of each company, which has earned 1.00 and keeps 0.60 of it in an account of its own. So
+// no such account, and no outside share, is a whole dollar.
+func manyOddAmounts(companies int) Group {
+	group := Group{Parent: "A", Currency: "USD", RoundingUnit: 1_00, Accounts: []Account{
+		{"cash", Asset}, {"shares", Asset}, {"sales", Income},
+	}}
+	parent := Company{Name: "A", Currency: "USD"}
+	for i := range companies {
+		name := fmt.Sprint(i)
+		group.Accounts = append(group.Accounts, Account{name, Asset})
+		group.Holdings = append(group.Holdings, Holding{Owner: "A", Company: name, Percent: "60"})
+		group.Companies = append(group.Companies, Company{name, "USD", []Balance{
+			{Account: name, Amount: 60}, {Account: "cash", Amount: 40}, {Account: "sales", Amount: -1_00},
+		}})
+		parent.Balances = append(parent.Balances,
+			Balance{Account: "shares", Dealing: Dealing{Kind: Investment, Partner: name}})
+	}
+	group.Companies = append(group.Companies, parent)
+	return group
+}
+
+func TestManyAmountsGiveWay(t *testing.T) {
+	const companies = 100_000
+	rounded := mustConsolidate(t, manyOddAmounts(companies)).Rounded
+	accounts, profits := map[Money]int{}, map[Money]int{}
+	for i, share := range rounded.Outside {
+		accounts[rounded.Figures[3+i].Amount]++
+		profits[share.Profit]++
+	}
+	expect(t, accounts, map[Money]int{0: 40_000, 1_00: 60_000})
+	expect(t, profits, map[Money]int{0: 60_000, 1_00: 40_000})
+}
