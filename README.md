@@ -3,8 +3,9 @@
 A library for Go programs that reports a group of companies as one business. It translates
 currencies, cancels debts, trade, dividends and investments within the group, takes out the profit on
 goods that are still inside it, and works out the outside owners' share. It tells real disputes from
-differences that are only exchange rates or items in transit, and returns the figures with every
-adjustment behind them. It's written in Stet, and reads and writes nothing itself.
+differences that are only exchange rates or items in transit. It returns the figures with every
+adjustment behind them, and can round them for publishing. It's written in Stet, and reads and writes
+nothing itself.
 
 ## Run it
 You need Stet, Go 1.22 or later, and a C compiler.
@@ -12,7 +13,7 @@ You need Stet, Go 1.22 or later, and a C compiler.
     stet release consolidation.stet --lib c -o go/lib
     cd go && go run ./cmd/close
 
-That prints the close of five companies, whose books are in
+That prints the close of five companies, to the cent and in thousands. Their books are in
 [go/cmd/close/ledgers.go](go/cmd/close/ledgers.go). They have invoice amounts, each kind of item in
 transit, and one real dispute. To call the package from your own module, run this
 there, with the path of this project's go/ folder:
@@ -189,6 +190,38 @@ Their profit is held back again, so list their sale, with its sources, even if a
 **A rebate on goods that were already sold on comes off the resale's cost too, and nothing checks
 this.** If the resale is an earlier one, its old cost goes in its own `Opening`. If the cost is left
 as it was, profit and stock are too high by the rebate on the resold units that are still held.
+
+### The result in whole dollars or thousands
+Give a rounding unit, and `Report.Rounded` has the figures, the outside shares, the profit and the
+parent's part of it in multiples of that unit. Nothing else in the report changes.
+
+```go
+group.RoundingUnit = 1_000_00 // For whole dollars, it's 1_00.
+report, err := c.Consolidate(group)
+if err != nil {
+	log.Fatal(err)
+}
+for _, figure := range report.Rounded.Figures {
+	// Each is still money, so 12,345.67 has become 12,000.00, and this prints 12.
+	fmt.Println(figure.Heading, int64(figure.Amount/group.RoundingUnit))
+}
+```
+
+Any amount above zero will do. With zero, `Rounded` is nil. A unit below zero is refused, and so is a
+close with an amount whose nearest multiple is too large to hold.
+
+**The rounded result adds up as the exact one does.** The figures balance, the profit is the income less
+the expenses, the owners' parts add up to it, and the outside owners' two figures are the totals of their
+shares. Each amount is its nearest multiple, with a half going away from zero, if those all add up.
+Otherwise some give way, to the multiple on their other side:
+- The group's profit never does. The owners' parts only do so to add up to it.
+- In each total, as few move as can, starting with those nearest to halfway. An unmatched account only
+  moves if nothing else in its total can.
+- None ends up a whole unit from its exact amount, so zero stays zero.
+
+So in thousands, cash of 1,300.00, stock of 1,400.00 and capital of -2,700.00 are 1, 2 and -3. A total
+that you work out yourself, such as all the assets, can be more than a unit from the exact one. A small
+unmatched figure can round to zero, so look for disputes in `Report.Differences`, which stays exact.
 
 ## Limits
 - **Profit comes out of stock at the rate that it went in at.** So when rates move, internal trade can

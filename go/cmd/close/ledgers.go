@@ -8,8 +8,9 @@ import c "consolidation"
 //	Werk owns 60% of Atelier (EUR).
 func ledgers() c.Group {
 	return c.Group{
-		Parent:   "Alder",
-		Currency: "USD",
+		Parent:       "Alder",
+		Currency:     "USD",
+		RoundingUnit: thousand,
 		Accounts: []c.Account{
 			{Code: "cash", Kind: c.Asset},
 			{Code: "stock", Kind: c.Asset},

@@ -9,6 +9,8 @@ import (
 	"consolidation"
 )
 
+const thousand consolidation.Money = 1_000_00
+
 func main() {
 	report, err := consolidation.Consolidate(ledgers())
 	if err != nil {
@@ -35,19 +37,12 @@ func printReport(w io.Writer, report *consolidation.Report) {
 	}
 
 	fmt.Fprintln(w, "\nCONSOLIDATED TRIAL BALANCE")
-	for _, figure := range report.Figures {
-		if figure.Amount != 0 {
-			fmt.Fprintf(w, "  %-32v%14v\n", figure.Heading, figure.Amount)
-		}
-	}
+	printResult(w, &consolidation.FinalResult{
+		Figures: report.Figures, Outside: report.Outside, Profit: report.Profit, ParentProfit: report.ParentProfit,
+	}, consolidation.Money.String)
 
-	fmt.Fprintf(w, "\n%-34s%14s%14s\n", "OWNERS", "profit", "equity")
-	fmt.Fprintf(w, "  %-32s%14v\n", "the parent's", report.ParentProfit)
-	for _, share := range report.Outside {
-		owners := fmt.Sprintf("outside, %s%% of %s", share.Percent, share.Company)
-		fmt.Fprintf(w, "  %-32s%14v%14v\n", owners, share.Profit, share.Equity)
-	}
-	fmt.Fprintf(w, "  %-32s%14v\n", "all", report.Profit)
+	fmt.Fprintln(w, "\nIN THOUSANDS")
+	printResult(w, report.Rounded, inThousands)
 
 	fmt.Fprintln(w, "\nADJUSTMENTS")
 	for _, entry := range report.Adjustments {
@@ -56,4 +51,25 @@ func printReport(w io.Writer, report *consolidation.Report) {
 			fmt.Fprintf(w, "    %-9s%-21v%14v\n", line.Company, line.Heading, line.Amount)
 		}
 	}
+}
+
+func printResult(w io.Writer, result *consolidation.FinalResult, show func(consolidation.Money) string) {
+	for _, figure := range result.Figures {
+		if figure.Amount != 0 {
+			fmt.Fprintf(w, "  %-32v%14s\n", figure.Heading, show(figure.Amount))
+		}
+	}
+
+	fmt.Fprintf(w, "\n%-34s%14s%14s\n", "OWNERS", "profit", "equity")
+	fmt.Fprintf(w, "  %-32s%14s\n", "the parent's", show(result.ParentProfit))
+	for _, share := range result.Outside {
+		owners := fmt.Sprintf("outside, %s%% of %s", share.Percent, share.Company)
+		fmt.Fprintf(w, "  %-32s%14s%14s\n", owners, show(share.Profit), show(share.Equity))
+	}
+	fmt.Fprintf(w, "  %-32s%14s\n", "all", show(result.Profit))
+}
+
+// It drops the zeros from an amount that's already rounded.
+func inThousands(amount consolidation.Money) string {
+	return fmt.Sprint(int64(amount / thousand))
 }

@@ -34,6 +34,11 @@ func TestPrintedReport(t *testing.T) {
 		"outside, 40% of Atelier 12960.00 101200.00",
 		"outside, 20% of Werk 49248.00 235440.00",
 		"all 382800.00",
+		"IN THOUSANDS cash 2476 stock 230 capital -1500 retained earnings -573",
+		// Overheads give way, or the income less the expenses would be 384.
+		"sales -1551 cost of sales 813 overheads 356 goodwill",
+		"outside equity -477 outside profit 78 unmatched trade -1 OWNERS profit equity the parent's 305 " +
+			"outside, 25% of Shops 16 141 outside, 40% of Atelier 13 101 outside, 20% of Werk 49 235 all 383 ",
 		"Mill's profit on sale M-1, with 300 of 1000 units still held " +
 			"Mill cost of sales 25200.00 Mill stock -25200.00",
 	} {
