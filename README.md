@@ -208,7 +208,7 @@ for _, figure := range report.Rounded.Figures {
 ```
 
 Any amount above zero will do. With zero, `Rounded` is nil. A unit below zero is refused, and so is a
-close with an amount whose nearest multiple is too large to hold.
+close with an amount whose nearest multiple, or one that it has to give way to, is too large to hold.
 
 **The rounded result adds up as the exact one does.** The figures balance, the profit is the income less
 the expenses, the owners' parts add up to it, and the outside owners' two figures are the totals of their
@@ -289,12 +289,18 @@ These are proved of every report that the Stet library returns. The claims are o
   the percentage that the group doesn't hold. Its profit is within a cent of that percentage of what
   the company earned: its lines of income and expenses in the report, before trade is canceled, and
   its part, again to within a cent, of what each company that it holds earned.
+- **The rounded result adds up, and stays close.** There's one just when the unit is above zero, with
+  the same accounts, companies and percentages in the same order. Each amount is a multiple of the unit,
+  and less than a unit from its exact amount. The figures balance, and the profits add up as above. The
+  group's profit is its nearest multiple, and so is every other amount if those all add up.
 
 If each disagreement about goods is between companies with one currency, it's proved that the check of
 purchases, in [core/cover.stet](core/cover.stet), finds unlisted sales only when the cover falls short.
 Where a sale gives its buyer's figure, it's proved that the check of a resale's cost, in
 [core/goods.stet](core/goods.stet), refuses just a cost that's below its units' part, rounded down.
 That each resale goes through that check is only tested.
+It's proved that the rounding, in [core/final_result.stet](core/final_result.stet), only refuses a result
+that has an amount within a unit of being too large.
 
 It's also proved that the library's own arithmetic never overflows unnoticed. The order in which
 companies and resales are worked through isn't proved. It's checked on every call, and a wrong one
@@ -307,7 +313,9 @@ These are only tested:
 - That the group's whole profit and stock are unchanged by a credit that both companies book rightly,
   and that reselling a misbooked invoice makes no profit. Those depend on the companies' own entries.
 - That the profit, and each owner's part, are the same to the cent with invoice amounts and items as
-  without them.
+  without them, and are rounded the same.
+- That a rounding unit changes nothing else in the report, and which amounts give way, and how many,
+  when the nearest multiples don't add up.
 - The amounts of goodwill, bargain gains, the reserves, the equity accounts and each outside share's
   equity, including their parts of exchange on a debt, and which company a canceled dividend is taken
   from.

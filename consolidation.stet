@@ -27,7 +27,8 @@ import ./core/journal {
   outside_owners_start_with_nothing, posted_by,
 }
 import ./core/money { Money, Percent, Rate, minus, negated, total }
-import ./core/owners { OutsideShare, Schedule, share_out, shared_to }
+import ./core/multiples { is_rounding, nearest_multiple }
+import ./core/owners { OutsideShare, Schedule, share_out, shared_to, shares_add_up }
 import ./core/purchase { invested_in, purchases, takes_cost }
 import ./core/refusal { Refusal }
 import ./core/stock { check_prices, deferrals, deferred_to, goods_listed, is_deferred }
@@ -52,6 +53,15 @@ pub data Report {
   parent_profit: Money,
   // The same figures, shares and profits in multiples of the group's rounding unit, if it has one.
   rounded: FinalResult?,
+}
+
+spec fn Report.exact(self) -> FinalResult {
+  FinalResult {
+    figures: @figures,
+    outside: @outside,
+    profit: @profit,
+    parent_profit: @parent_profit,
+  }
 }
 
 spec fn with_outsiders(heading: Heading, ledger: [Booked]) -> Money {
@@ -203,6 +213,32 @@ export fn consolidate(group: Group) -> Report fails Refusal {
     }
   }
 
+  // There's a rounded result just when there's a unit, and it adds up as the exact one does.
+  claim if succeeds {
+    if result.rounded is some(final) {
+      group.rounding_unit > 0 and final.adds_up(amount => amount)
+    } else {
+      group.rounding_unit == 0
+    }
+  }
+
+  // Each rounded amount is a multiple of the unit, and less than a unit from its exact amount.
+  claim if succeeds and result.rounded is some(final) {
+    final.mirrors(
+      result.exact(),
+      (amount, exact) => is_rounding(amount, exact, group.rounding_unit),
+    )
+  }
+
+  // The profit is its nearest multiple. So is every other amount, unless those wouldn't add up.
+  claim if succeeds and result.rounded is some(final) {
+    unit = group.rounding_unit
+    final.profit == nearest_multiple(result.profit, unit)
+      and if result.exact().adds_up(exact => nearest_multiple(exact, unit)) {
+        final.mirrors(result.exact(), (amount, exact) => amount == nearest_multiple(exact, unit))
+      }
+  }
+
   rounding_unit = checked_unit(group.rounding_unit)
   directory = Directory(group)
   (books, balances) = translate_all(group.companies, directory)
@@ -226,7 +262,8 @@ export fn consolidate(group: Group) -> Report fails Refusal {
   figures = figures_of(entries, group.accounts, directory)
   profit = profit_in(figures)
   check_purchases(traced, records, compared.as_booked, directory)
-  parent_profit = minus(profit, total(sharing.outside, share => share.profit))
+  parent_profit = parents_part(profit, sharing.outside)
+  proof shares_add_up(sharing.outside)
   rounded = if rounding_unit is some(unit) {
     FinalResult { figures, outside: sharing.outside, profit, parent_profit }.rounded(unit)
   } else {
@@ -342,4 +379,10 @@ fn profit_in(figures: [Figure]) -> Money {
   negated(
     total(figures.filter(figure => figure.kind is :income | :expense), figure => figure.amount)
   )
+}
+
+fn parents_part(profit: Money, outside: [OutsideShare]) -> Money {
+  claim if succeeds { result + outside.sum(share => share.profit) == profit }
+
+  minus(profit, total(outside, share => share.profit))
 }

@@ -120,7 +120,7 @@ pub spec fn has_each_account_once(figures: [Figure], chart: [Account], group: Gr
     and are_distinct(figures)
 }
 
-spec fn are_distinct(figures: [Figure]) -> Bool {
+pub spec fn are_distinct(figures: [Figure]) -> Bool {
   every at, figure in figures {
     every earlier in 0..at { figures[earlier].heading != figure.heading }
   }

@@ -6,6 +6,9 @@ import ./money { Money, from_cents, too_large }
 
 pub type Unit = Money where it > 0
 
+// It has room for the sum of two amounts, with either sign.
+pub type Cents = i128 where -(1 << 64) <= it <= 1 << 64
+
 // One of the amounts in a total.
 pub data Addend { amount: Money, moves_last: Bool = false }
 
@@ -43,7 +46,7 @@ pub spec fn has_room(amount: Money, unit: Money) -> Bool {
 
 // Starts from the nearest multiples, and moves as few as it can to the multiple on their other
 // side, until they add up. The total is one of the two multiples around the amounts' exact sum.
-pub fn rounded_to_total(addends: [Addend], total_cents: i128, unit: Unit) -> List<Money> {
+pub fn rounded_to_total(addends: [Addend], total_cents: Cents, unit: Unit) -> List<Money> {
   spec total = Money.units(total_cents)
   proved require is_rounding(total, addends.sum(each => each.amount), unit)
 

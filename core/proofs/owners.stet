@@ -75,3 +75,8 @@ proof fn only_equity_moves(entries: [Entry], heading: Heading, group: Group) {
 
   claim heading.kind_in(group) == :equity or posted_by(entries, heading) == 0
 }
+
+pub proof fn shares_add_up(shares: [OutsideShare]) {
+  claim shared_to(:group(:outside_profit), shares) == shares.sum(share => share.profit)
+  claim shared_to(:group(:outside_equity), shares) == -shares.sum(share => share.equity)
+}
