@@ -253,8 +253,6 @@ fn Comparison.add(
   verdict = compare_afresh(booked, records, effects, directory)
     else Verdict { is_disputed: books_differ, unmatched: amount }
 
-  prove books_differ == is_disputed_as_booked(deal, sides_of(deal, ledger_of(group)), group)
-
   // Whichever rule gave the verdict, it's the one that the input calls for.
   prove verdict.finding() == finding_on(deal, group)
   proof one_deal_adds_up(deal, records, effects, group)
@@ -361,7 +359,6 @@ fn sole_currency(records: [Record], effects: [Effect], directory: Directory) -> 
   claim if succeeds { result == sole(listed) }
 
   currencies = currencies_of(records, directory) + effects.map(effect => effect.added.currency)
-  prove every at, currency in currencies { listed[at] == currency }
   first = try currencies.first()
   if currencies.all(each => each == first) { first } else { none }
 }

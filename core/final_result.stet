@@ -200,8 +200,6 @@ fn with_section_rounded(
   amounts = rounded_to_total(addends, total_cents, unit)
   prove every at, figure in figures { section_of(figure) == section or amounts[at] == 0 }
   prove nearest_multiple(0, unit) == 0
-  prove addends.sum(each => nearest_multiple(each.amount, unit))
-    == nearest_in(section, figures, unit)
   List.filled_by(figures.size, at => {
     figure = figures[at]
     Figure {

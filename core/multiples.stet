@@ -65,7 +65,6 @@ pub fn rounded_to_total(addends: [Addend], total_cents: Cents, unit: Unit) -> Li
   if missing == 0 { return rounded }
 
   proof sum_is_multiple(rounded, unit)
-  proof multiples_combine(total_cents, rounded.sum().units, unit)
   order = order_of_moving(addends, rounded)
   for done, at in order {
     invariant are_roundings(rounded, addends, unit) and is_multiple(missing, unit)

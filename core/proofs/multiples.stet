@@ -22,8 +22,6 @@ proof fn steps_keep_multiples(cents: Int, unit: Money) {
   require is_multiple(cents, unit)
 
   claim is_multiple(cents + unit.units, unit) and is_multiple(cents - unit.units, unit)
-
-  multiples_combine(cents, unit.units, unit)
 }
 
 proof fn sum_is_multiple(amounts: [Money], unit: Money) {
