@@ -260,11 +260,11 @@ These are proved of every report that the Stet library returns. The claims are o
   balances with outsiders, the items in transit, and the adjustments for profit in stock.
 - **Disagreements are shown.** A deal with an invoice amount or an item is listed just when the rules
   above say so. Otherwise a debt, trade or dividend is listed just when its two sides differ, in the
-  group's currency, in one that both companies use, or in sign. Each has the figure from each one's
-  books, what stays unmatched, and any gap in the invoice's currency. The three unmatched figures are
+  group's currency, in one that both companies use, or in sign. A difference has both companies' booked
+  figures, what stays unmatched, and any gap in the invoice's currency. The three unmatched figures are
   exactly the totals of what's listed, and only the one for trade is part of the profit.
-- **No rate hides a dispute** in the invoice's currency, if all of the deal is in that currency. Where
-  the booked figures are compared and there's no item, none hides a deal that only one company has booked.
+- **No rate hides a dispute** in the invoice's currency, if all of the deal is in that currency. Nor does
+  one hide a deal that only one company has booked, if it's compared as booked and has no item.
 - **Explanations add up.** Each item's effects and each exchange difference that isn't zero are listed,
   with the amounts that those rules give. For each deal, they and what's unmatched add up to the gap
   between the two companies' books. The figure for exchange differences is the total of those on trade.
@@ -277,30 +277,36 @@ These are proved of every report that the Stet library returns. The claims are o
   a cent counts early, in the seller's currency. It comes out at the rate that it went in at, even if
   the stock is at another. This period's listed sales, with the changes in earlier ones' prices, add
   up to what each seller marked for each buyer in its income accounts.
-- **A credit is offset.** If an earlier sale's rate is 1 or left out, and none of its units
-  have left, what's held back moves by exactly the change in its price less the change in its cost.
-  That leaves out a wholly returned sale whose price and cost still differ.
+- **A credit in the group's currency is offset.** If none of an earlier sale's units were outside the
+  group at the start or the end, what's held back moves by exactly the change in its price less the
+  change in its cost. That leaves out a wholly returned sale whose price and cost still differ. A foreign
+  seller's credit can make a profit or a loss, if the average rate isn't the sale's.
 - **Purchases have their cover.** For a seller and a buyer with one currency, the purchases of goods
   that only the buyer has marked come to no more than their cover.
 - **The profits add up.** The group's profit is the income less the expenses in the figures, and the
   parent's and the outside owners' parts add up to it. The outside owners' two figures are the totals
   of their listed shares.
 - **Outside owners get their percentage of the profit.** Each partly held company has one share, for
-  the percentage that the group doesn't hold. Its profit is within a cent of that percentage of what
-  the company earned: its lines of income and expenses in the report, before trade is canceled, and
-  its part, again to within a cent, of what each company that it holds earned.
+  the percentage that the group doesn't hold. The share's profit is within a cent of that percentage of
+  what the company earned. That's its income less its expenses in the report, before trade is canceled,
+  plus its part, again to within a cent, of what each company that it holds earned.
 - **The rounded result adds up, and stays close.** There's one just when the unit is above zero, with
   the same accounts, companies and percentages in the same order. Each amount is a multiple of the unit,
   and less than a unit from its exact amount. The figures balance, and the profits add up as above. The
   group's profit is its nearest multiple, and so is every other amount if those all add up.
 
-If each disagreement about goods is between companies with one currency, it's proved that the check of
-purchases, in [core/cover.stet](core/cover.stet), finds unlisted sales only when the cover falls short.
-Where a sale gives its buyer's figure, it's proved that the check of a resale's cost, in
-[core/goods.stet](core/goods.stet), refuses just a cost that's below its units' part, rounded down.
-That each resale goes through that check is only tested.
-It's proved that the rounding, in [core/final_result.stet](core/final_result.stet), only refuses a result
-that has an amount within a unit of being too large.
+The rules about goods hold for the sales as you list them. **Nothing checks that every earlier sale is
+listed, or that a resale names its `Source`.** Either slip can make stock and profit wrong, with no
+difference shown.
+
+These are proved of single steps, and not of the whole close:
+- **The check of purchases** finds unlisted sales only when the cover falls short
+  ([core/cover.stet](core/cover.stet)). That leaves out a close where two companies with different
+  currencies have booked different figures for goods, even if invoice amounts or items explain the gap.
+- **The check of a resale's cost** against the buyer's figure refuses it just when it's below its units'
+  part, rounded down ([core/goods.stet](core/goods.stet)). That each resale is checked is only tested.
+- **Rounding** only refuses a result that has an amount within a unit of being too large
+  ([core/final_result.stet](core/final_result.stet)).
 
 It's also proved that the library's own arithmetic never overflows unnoticed. The order in which
 companies and resales are worked through isn't proved. It's checked on every call, and a wrong one
@@ -310,8 +316,9 @@ These are only tested:
 - That valid books are accepted, and most refusals. Those include a purchase in another currency that
   no sale accounts for, a resale whose cost is too low, bad opening figures, an investment below
   zero, and bad invoice amounts and items.
-- That the group's whole profit and stock are unchanged by a credit that both companies book rightly,
-  and that reselling a misbooked invoice makes no profit. Those depend on the companies' own entries.
+- That, rounding and moving rates aside, the group's whole profit and stock are unchanged by a credit
+  that both companies book rightly, and that reselling a misbooked invoice makes no profit. Those depend
+  on the companies' own entries.
 - That the profit, and each owner's part, are the same to the cent with invoice amounts and items as
   without them, and are rounded the same.
 - That a rounding unit changes nothing else in the report, and which amounts give way, and how many,
