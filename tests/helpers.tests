@@ -13,6 +13,9 @@ import /core/refusal { Reason }
 pub const chart: List<Account> = [
   Account { code: "cash", kind: :asset },
   Account { code: "stock", kind: :asset },
+  Account { code: "materials", kind: :asset },
+  Account { code: "finished goods", kind: :asset },
+  Account { code: "spares", kind: :asset },
   Account { code: "receivable", kind: :asset },
   Account { code: "investments", kind: :asset },
   Account { code: "payable", kind: :liability },

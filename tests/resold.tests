@@ -1,0 +1,83 @@
+// Goods that are sold on within the group, and kept in a different account by each buyer.
+
+import /consolidation { Report, consolidate }
+import /core/group { Balance, Group, Sale }
+import /core/money { Money }
+import ./helpers { balance, company, figure, group_of, sale, with_cash, with_partner }
+
+const to_b = Sale {
+  ..sale("1", "A", "B", units: 10, price: 100_000, cost: 70_000),
+  stock_account: "materials",
+}
+
+fn to_c(units: Int) -> Sale {
+  Sale {
+    ..sale("2", "B", "C", units, price: Money(12_000) * units, cost: Money(10_000) * units),
+    source: "1",
+    stock_account: "finished goods",
+  }
+}
+
+fn stocked(account: Str, amount: Money) -> List<Balance> {
+  [balance(account, amount), balance("cost of sales", -amount)]
+}
+
+// Each company has these lines, and has marked its side of what was charged in this period.
+fn close(sales: [Sale], a: [Balance] = [], b: [Balance] = [], c: [Balance] = []) -> Group {
+  var lines = Map<Text, List<Balance>>()
+  (lines["A"], lines["B"], lines["C"]) = (a, b, c)
+  for sold in sales {
+    charged = if sold.earlier is none { sold.price } else { sold.price - sold.opening().price }
+    lines[sold.seller].push(with_partner(:goods, "sales", -charged, sold.buyer))
+    lines[sold.buyer].push(with_partner(:goods, "cost of sales", charged, sold.seller))
+  }
+
+  Group { ..group_of(lines.map((name, own) => company(name, with_cash(own)))), sales }
+}
+
+fn stocks(report: Report) -> List<Money> {
+  ["materials", "finished goods", "spares"].map(account => figure(report, account))
+}
+
+test "the profit on goods that are all sold on comes out of the account that holds them" {
+  report = consolidate(close([to_b, to_c(10)], c: stocked("finished goods", 120_000)))
+  expect stocks(report) == [0, 70_000, 0] and report.profit == 0
+}
+
+test "each account bears the profit on the units that it holds" {
+  report = consolidate(
+    close(
+      [to_b, Sale { ..to_c(6), units_gone: 2 }],
+      b: stocked("materials", 40_000),
+      c: stocked("finished goods", 48_000) + [balance("sales", -30_000)],
+    )
+  )
+
+  expect stocks(report) == [28_000, 28_000, 0] and report.profit == 16_000
+}
+
+test "the profit follows the goods through any chain, and stays its own seller's" {
+  back_to_a = Sale {
+    ..sale("3", "C", "A", units: 1, price: 13_000, cost: 12_000),
+    source: "2",
+    stock_account: "spares",
+  }
+
+  report = consolidate(
+    close(
+      [to_b, Sale { ..to_c(6), units_gone: 2 }, back_to_a],
+      a: stocked("spares", 13_000),
+      b: stocked("materials", 40_000),
+      c: stocked("finished goods", 36_000) + [balance("sales", -30_000)],
+    )
+  )
+
+  expect stocks(report) == [28_000, 21_000, 7_000] and report.profit == 16_000
+  held_back = report.adjustments.filter(entry => entry.purpose == :profit_in_stock)
+  expect held_back[0].lines.map(line => (line.company, line.heading, line.amount)) == [
+    ("A", :account("cost of sales"), 24_000),
+    ("A", :account("finished goods"), -9_000),
+    ("A", :account("materials"), -12_000),
+    ("A", :account("spares"), -3_000),
+  ]
+}
