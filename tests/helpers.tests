@@ -28,6 +28,8 @@ pub const chart: List<Account> = [
   Account { code: "overheads", kind: :expense },
 ]
 
+pub const stock_accounts: List<Text> = ["stock", "materials", "finished goods", "spares"]
+
 pub fn balance(account: Str, amount: Money) -> Balance { Balance { account, amount } }
 
 pub fn at_rate(balance: Balance, rate: Rate) -> Balance { Balance { ..balance, rate } }

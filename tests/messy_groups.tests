@@ -7,7 +7,7 @@ import /core/group {
   Balance, Company, DealingKind, Earlier, ExchangeRate, Group, Holding, Opening, Sale,
 }
 import /core/money { Money, Percent, Rate }
-import ./helpers { at_rate, balance, chart, sale, under, with_cash, with_partner }
+import ./helpers { at_rate, balance, chart, sale, stock_accounts, under, with_cash, with_partner }
 
 type Maker { rng: random.Rng, group: Group }
 
@@ -165,6 +165,7 @@ fn Maker.add_sale(edit self, is_earlier: Bool) {
   price = @amount()
   var made = sale("sale {@group.sales.size}", "{seller}", "{buyer}", units, price, cost)
   made.source = source
+  made.stock_account = stock_accounts[@between(0, stock_accounts.size - 1)]
   if @one_in(3) { made.booked_by_buyer = @as_seen_by_partner(price) }
   made.units_gone = @between(0, units)
   if is_earlier {

@@ -12,11 +12,11 @@ import /core/money { Money, Percent, Rate }
 import ./helpers { chart, figure, group_figure }
 
 // Second keeps its books in a currency that's always worth two dollars.
-table Firm | currency: Str | worth: Int {
-  parent   | "USD"         | 1
-  first    | "USD"         | 1
-  second   | "GBP"         | 2
-  third    | "USD"         | 1
+table Firm | currency: Str | worth: Int | stock_account: Str {
+  parent   | "USD"         | 1          | "finished goods"
+  first    | "USD"         | 1          | "spares"
+  second   | "GBP"         | 2          | "stock"
+  third    | "USD"         | 1          | "materials"
 }
 
 type Tenths = Int where 1 <= it <= 10
@@ -122,7 +122,8 @@ fn World.post(edit self, firm: Firm, account: Str, dollars: Int, with_whom: Deal
   @ledgers.get_or_insert(Post { firm, account, dealing: with_whom }, 0) += dollars
 }
 
-// Only what involves an outsider reaches the single ledger, apart from a slip in booking goods.
+// Only what involves an outsider reaches the single ledger, apart from a slip in booking goods, and
+// their moves between stock accounts.
 fn World.post_single(edit self, debit: Str, credit: Str, dollars: Int) {
   @single.get_or_insert(debit, 0) += dollars
   @single.get_or_insert(credit, 0) -= dollars
@@ -145,7 +146,7 @@ fn World.invoice(edit self, seller: Firm, buyer: Firm, reference: Str, charged: 
   }
 
   // The buyer's slip stays in the value of the goods. The unmatched trade offsets it in the profit.
-  @post_single("stock", "cost of sales", booked - charged)
+  @post_single(buyer.stock_account, "cost of sales", booked - charged)
 }
 
 fn World.earn(edit self, firm: Firm, dollars: Int) {
@@ -156,9 +157,9 @@ fn World.earn(edit self, firm: Firm, dollars: Int) {
 fn World.apply(edit self, event: Event) {
   match event {
     :buy(firm, units, cost) => {
-      @post(firm, "stock", units * cost)
+      @post(firm, firm.stock_account, units * cost)
       @post(firm, "cash", -units * cost)
-      @post_single("stock", "cash", units * cost)
+      @post_single(firm.stock_account, "cash", units * cost)
       @lots.push(Lot { holder: firm, units, first_cost: cost, book_cost: cost })
     }
     :ship(pick, buyer, units, price) => @ship(pick, buyer, units, price, booked: price)
@@ -192,7 +193,7 @@ fn World.choose_lot(self, pick: Pick, is_wanted: fn(Lot) -> Bool) -> Int? {
 }
 
 fn World.add_to_stock(edit self, firm: Firm, dollars: Int) {
-  @post(firm, "stock", dollars)
+  @post(firm, firm.stock_account, dollars)
   @post(firm, "cost of sales", -dollars)
 }
 
@@ -210,6 +211,7 @@ fn World.ship(edit self, pick: Pick, buyer: Firm, wanted: Int, price: Int, booke
   Lot { holder: seller, units, first_cost, .. } = @withdraw(at, wanted)
   @invoice(seller, buyer, "invoices", units * price, units * booked)
   @add_to_stock(buyer, units * booked)
+  @post_single(buyer.stock_account, seller.stock_account, units * first_cost)
   @lots.push(Lot {
     holder: buyer,
     units,
@@ -239,9 +241,10 @@ fn World.send_back(edit self, pick: Pick, wanted: Int) {
   at = @choose_lot(pick, lot => lot.units > 0) else return
   shipment = @lots[at].shipment else return
   Lot { holder: buyer, units, book_cost, .. } = @withdraw(at, wanted)
-  Lot { holder: seller, book_cost: sellers_cost, .. } = @lots[shipment.from]
+  Lot { holder: seller, book_cost: sellers_cost, first_cost, .. } = @lots[shipment.from]
   @invoice(seller, buyer, "returns", -units * shipment.price, -units * book_cost)
   @add_to_stock(seller, units * sellers_cost)
+  @post_single(seller.stock_account, buyer.stock_account, units * first_cost)
   @lots[shipment.from].units += units
   @lots[at].shipment = Shipment { ..shipment, units: shipment.units - units }
 }
@@ -264,7 +267,7 @@ fn World.pass_to_outsider(edit self, at: Int, wanted: Int, price: Int) {
   @lots[at].with_outsiders += lot.units
 
   @post_single("cash", "sales", lot.units * price)
-  @post_single("cost of sales", "stock", lot.units * lot.first_cost)
+  @post_single("cost of sales", lot.holder.stock_account, lot.units * lot.first_cost)
   @earn(lot.holder, lot.units * (price - lot.book_cost))
 
   // Each earlier holder now earns its margin too.
@@ -336,7 +339,7 @@ fn World.sale_of(self, at: Int) -> Sale? {
     cost: local(source.holder, units * source.book_cost),
     units_gone: lot.with_outsiders,
     earlier,
-    stock_account: "stock",
+    stock_account: lot.holder.stock_account,
     cost_account: "cost of sales",
   }
 

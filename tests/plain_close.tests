@@ -11,7 +11,7 @@ import /core/group {
 import /core/journal { Heading }
 import /core/money { Money, Percent, Rate }
 import ./explained_groups { explained_group }
-import ./helpers { chart, figure, group_figure }
+import ./helpers { chart, figure, group_figure, stock_accounts }
 import ./messy_groups { messy_group }
 
 // Half a cent rounds away from zero.
@@ -114,8 +114,12 @@ fn debt_deal(debt: DebtId) -> Deal {
   Deal { kind: :debt, payee: debt.payee, payer: debt.payer, reference: debt.reference }
 }
 
+fn sale_named(group: Group, id: Str) -> read Sale {
+  group.sales.first_where(each => each.id == id) else panic("no such sale")
+}
+
 fn purchase(group: Group, id: Str, reference: Str) -> Deal {
-  sale = group.sales.first_where(each => each.id == id) else panic("no such sale")
+  sale = sale_named(group, id)
   Deal { kind: :goods, payee: sale.seller, payer: sale.buyer, reference }
 }
 
@@ -123,7 +127,12 @@ fn item_terms(group: Group, item: Item) -> List<(Explanation, Term)> {
   named_deals: List<(Deal, Cause, Text, Money)> = match item.contents {
     :cash(cash) => [(debt_deal(cash.debt), :cash_in_transit, cash.account, item.amount)]
     :goods_at_end(goods) => [
-      (debt_deal(goods.debt), :goods_at_end, "stock", item.amount),
+      (
+        debt_deal(goods.debt),
+        :goods_at_end,
+        sale_named(group, goods.sale).stock_account,
+        item.amount,
+      ),
       (purchase(group, goods.sale, goods.reference), :goods_at_end, "cost of sales", item.amount),
     ]
     :goods_at_start(goods) => [
@@ -257,6 +266,23 @@ fn held_at_end(group: Group, seller: Str) -> Money {
   sales.sum(sale => held_back(group, sale, each => each.units_gone))
 }
 
+fn units_with_buyer(group: Group, sale: Sale) -> Int {
+  resales = group.sales.filter(each => each.source == sale.id)
+  sale.units - sale.units_gone - resales.sum(each => each.units)
+}
+
+// For each sale that has units in the account, their part of what's held back, in unrounded cents.
+fn borne_by(group: Group, account: Str) -> List<F64> {
+  group.sales.filter_map(sale => {
+    chain = group.sales.filter(later => came_through(group, later, sale))
+    here = chain.filter(each => each.stock_account == account)
+    units = here.sum(each => units_with_buyer(group, each))
+    if units == 0 { return none }
+    whole = held_back(group, sale, each => each.units_gone)
+    F64(whole.units * units) / F64(chain.sum(each => units_with_buyer(group, each)))
+  })
+}
+
 fn as_it_began(sale: Sale) -> Sale {
   then = sale.earlier?.opening else return sale
   Sale { ..sale, units: then.units, price: then.price, cost: then.cost }
@@ -355,6 +381,7 @@ test "a messy group's accounts hold only what it has with outsiders" (seed: u64)
   group = each(messy_group(seed), explained_group(seed))
   report = consolidate(group)
   explanations = findings(group).explanations
+  var out_of_stock: Money = 0
   for account in chart {
     counted = group.companies.filter(each => account.kind != :equity or each.name == group.parent)
     with_outsiders = counted.sum(company => {
@@ -365,16 +392,20 @@ test "a messy group's accounts hold only what it has with outsiders" (seed: u64)
       ).translated
     })
 
-    adjustment: Money = match account.code {
-      "stock" => -in_all(group, held_at_end)
-      "cost of sales" => in_all(group, held_at_end) - in_all(group, held_at_start)
-      else => 0
+    adjustment =
+      figure(report, account.code) - with_outsiders - put_into(:account(account.code), explanations)
+    borne = borne_by(group, account.code)
+    if account.code == "cost of sales" {
+      expect adjustment == in_all(group, held_at_end) - in_all(group, held_at_start)
+    } else if borne.is_empty() {
+      expect adjustment == 0
+    } else {
+      expect is_near(-adjustment, borne.sum(), borne.size)
+      out_of_stock -= adjustment
     }
-
-    expect figure(report, account.code)
-      == with_outsiders + adjustment + put_into(:account(account.code), explanations)
   }
 
+  expect out_of_stock == in_all(group, held_at_end)
   expect group_figure(report, :goodwill) == in_all(group, goodwill)
   expect report.profit == in_all(group, earned)
 }

@@ -3,7 +3,10 @@
 import /consolidation { Report, consolidate }
 import /core/group { Balance, Group, Sale }
 import /core/money { Money }
-import ./helpers { balance, company, figure, group_of, sale, with_cash, with_partner }
+import ./explained_groups { explained_group }
+import ./helpers {
+  balance, company, figure, group_of, sale, stock_accounts, with_cash, with_partner,
+}
 
 const to_b = Sale {
   ..sale("1", "A", "B", units: 10, price: 100_000, cost: 70_000),
@@ -80,4 +83,28 @@ test "the profit follows the goods through any chain, and stays its own seller's
     ("A", :account("materials"), -12_000),
     ("A", :account("spares"), -3_000),
   ]
+}
+
+test "where goods are held changes neither the total stock nor anything else" (seed: u64) {
+  var group = explained_group(seed)
+  spread = consolidate(group)
+  for edit sold in group.sales { sold.stock_account = "stock" }
+  together = consolidate(group)
+
+  expect stock_accounts.sum(account => figure(spread, account))
+    == stock_accounts.sum(account => figure(together, account))
+  for at, each in spread.figures {
+    is_stock = each.heading is :account(code) and stock_accounts.has(code)
+    expect is_stock or each == together.figures[at]
+  }
+
+  expect spread.profit == together.profit and spread.parent_profit == together.parent_profit
+  expect spread.outside == together.outside
+}
+
+test "the order of the sales doesn't decide which account bears an odd cent" (seed: u64) {
+  var group = explained_group(seed)
+  before = consolidate(group).figures
+  group.sales.reverse()
+  expect consolidate(group).figures == before
 }
