@@ -26,6 +26,8 @@
 14. No exchange rate hides a disagreement in the invoice's currency.
 15. No rounded amount is a whole unit or more from its exact amount.
 16. Giving a rounding unit changes nothing else in the report.
+17. No stock account bears held-back profit for goods that it doesn't hold.
+18. Where the goods are held never changes the group's total stock, its profit, or any owner's part.
 
 The owner has accepted the exceptions to these that README.md gives under Limits.
 
@@ -62,6 +64,8 @@ The owner has accepted the exceptions to these that README.md gives under Limits
 - Held-back profit is charged to the seller, and so partly to the seller's outside owners. It's
   translated at the seller's average rate, or at the given rate for an earlier sale. A credit on that
   sale is in the books at the average rate, so any gap between the two rates stays in the profit.
+- A sale's entry has a line for each stock account that bears some of its profit, in the order of their
+  codes. Its odd cents go to the largest fractions, and of two that are equal, to the first code.
 - A loss on an internal sale waits like a profit, so the goods are shown at what they cost the group.
   If they're really worth less, the caller has to write them down.
 - A deal that both have marked is a disagreement, whichever figure is higher. Profit is held back on

@@ -81,7 +81,9 @@ func main() {
 - **Sales** list the goods sold within the group, and how many have since left it. This period's
   have to add up to what the seller booked, and a marked purchase needs a sale. If goods were sold on
   inside the group, name the `Source`, and give the reseller's own cost. If they were sold
-  in an earlier period and still held when this one began, set `Earlier`.
+  in an earlier period and still held when this one began, set `Earlier`. Each names the stock
+  account that its buyer holds the goods in. Held-back profit follows them: for units that were sold on,
+  through any chain, it comes out of the stock account of the resale whose buyer holds them.
 
 Companies that disagree aren't an error. Each disagreement is in `Report.Differences`, and its amount
 stays in an "unmatched" account. [NOTES.md](NOTES.md) has the finer rules.
@@ -271,12 +273,14 @@ These are proved of every report that the Stet library returns. The claims are o
 - **Explaining earns nothing.** No entry for an item or an exchange difference changes any company's
   income less its expenses.
 - **Profit waits for the goods to leave.** Each listed sale's profit on the units that are still in
-  the group, counted through any chain of resales, is taken out of its stock account and charged to
+  the group, counted through any chain of resales, is taken out of stock and charged to
   the seller. It goes to the cost account, apart from what was held back when the period began, which
   comes from the opening figures. A wholly returned sale holds nothing back at the end. No fraction of
   a cent counts early, in the seller's currency. It comes out at the rate that it went in at, even if
   the stock is at another. This period's listed sales, with the changes in earlier ones' prices, add
   up to what each seller marked for each buyer in its income accounts.
+- **It comes out of the accounts that hold the goods.** Each bears its units' part of what a sale holds
+  back, to within a cent. One that holds none of a sale's units bears none of its profit.
 - **A credit in the group's currency is offset.** If none of an earlier sale's units were outside the
   group at the start or the end, what's held back moves by exactly the change in its price less the
   change in its cost. That leaves out a wholly returned sale whose price and cost still differ. A foreign
@@ -321,6 +325,7 @@ These are only tested:
   on the companies' own entries.
 - That the profit, and each owner's part, are the same to the cent with invoice amounts and items as
   without them, and are rounded the same.
+- That naming other stock accounts changes no other figure, and no owner's part.
 - That a rounding unit changes nothing else in the report, and which amounts give way, and how many,
   when the nearest multiples don't add up.
 - The amounts of goodwill, bargain gains, the reserves, the equity accounts and each outside share's

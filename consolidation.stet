@@ -31,7 +31,7 @@ import ./core/multiples { is_rounding, nearest_multiple }
 import ./core/owners { OutsideShare, Schedule, share_out, shared_to, shares_add_up }
 import ./core/purchase { invested_in, purchases, takes_cost }
 import ./core/refusal { Refusal }
-import ./core/stock { check_prices, deferrals, deferred_to, goods_listed, is_deferred }
+import ./core/stock { are_deferrals_of, check_prices, deferrals, goods_listed, is_deferred }
 import ./core/structure { Subsidiary, subsidiaries }
 import ./core/transit { item_effects }
 
@@ -154,7 +154,8 @@ export fn consolidate(group: Group) -> Report fails Refusal {
     }
   }
 
-  // Each sale's profit on the units that are still in the group is taken out of stock and profit.
+  // Each sale's profit on the units that are still in the group is taken out of profit, and out of
+  // the stock accounts that hold those units.
   claim if succeeds {
     every sale in group.sales { is_deferred(sale, result.adjustments, group) }
   }
@@ -177,12 +178,14 @@ export fn consolidate(group: Group) -> Report fails Refusal {
   // just the balances with outsiders, the items in transit, and the adjustments for profit in
   // stock.
   claim if succeeds {
-    every figure in result.figures {
-      if figure.heading is :account(_) and figure.kind != :equity {
-        figure.amount
-          == with_outsiders(figure.heading, ledger)
-            + put_into(figure.heading, result.explanations)
-            + group.sales.sum(sale => deferred_to(figure.heading, sale, group))
+    any deferred: List<Entry> {
+      are_deferrals_of(deferred, group) and every figure in result.figures {
+        if figure.heading is :account(_) and figure.kind != :equity {
+          figure.amount
+            == with_outsiders(figure.heading, ledger)
+              + put_into(figure.heading, result.explanations)
+              + posted_by(deferred, figure.heading)
+        }
       }
     }
   }
@@ -305,11 +308,12 @@ fn adjust(
   }
 
   claim if succeeds {
-    every heading: Heading {
-      if heading is :account(_) {
-        as_ledger(balances).sum(line => line.under(heading)) + posted_by(result, heading)
-          == with_outsiders(heading, as_ledger(balances))
-            + group.sales.sum(sale => deferred_to(heading, sale, group))
+    any deferred: List<Entry> {
+      are_deferrals_of(deferred, group) and every heading: Heading {
+        if heading is :account(_) {
+          as_ledger(balances).sum(line => line.under(heading)) + posted_by(result, heading)
+            == with_outsiders(heading, as_ledger(balances)) + posted_by(deferred, heading)
+        }
       }
     }
   }

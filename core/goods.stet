@@ -1,4 +1,5 @@
-// Follows goods from one company to the next, to find how many have really left the group.
+// Follows goods from one company to the next, to find how many have really left the group, and
+// where the rest are held.
 
 part proofs/goods
 
@@ -17,6 +18,8 @@ pub data Whereabouts {
   gone_at_start: Int,
   gone_at_end: Int,
   with_buyer: Int,
+  // How many each stock account holds at the end, with the buyer or after any chain of resales.
+  held: Map<Text, Int> = Map(),
 }
   where opening_units > 0
     and 0 <= gone_at_start <= opening_units
@@ -40,6 +43,26 @@ spec fn gone_within(steps: Int, sale: Sale, sales: [Sale], day: Day) -> Int {
   from_buyer = if day == :last { sale.units_gone } else { sale.earlier?.units_gone else 0 }
   if steps <= 0 { return from_buyer }
   from_buyer + resales_of(sale, sales).sum(resale => gone_within(steps - 1, resale, sales, day))
+}
+
+// How many of a sale's units a stock account holds at the end of the period.
+pub spec fn units_held_in(account: Str, sale: Sale, sales: [Sale]) -> Int {
+  held_within(sales.size, account, sale, sales)
+}
+
+// The units that it holds for the buyer itself, or after up to `steps` resales.
+spec fn held_within(steps: Int, account: Str, sale: Sale, sales: [Sale]) -> Int {
+  decreases steps
+
+  resales = resales_of(sale, sales)
+  for_buyer = held_for_buyer(account, sale, resales)
+  if steps <= 0 { return for_buyer }
+  for_buyer + resales.sum(resale => held_within(steps - 1, account, resale, sales))
+}
+
+spec fn held_for_buyer(account: Str, sale: Sale, resales: [Sale]) -> Int {
+  if account != sale.stock_account { return 0 }
+  sale.units - sale.units_gone - resales.sum(resale => resale.units)
 }
 
 spec fn resales_of(sale: Sale, sales: [Sale]) -> [Sale] {
@@ -89,11 +112,19 @@ pub spec fn are_whereabouts_of(goods: Whereabouts, sale: Sale, sales: [Sale]) ->
   has_units_of(goods, sale)
     and goods.gone_at_start == units_outside(sale, sales, :first)
     and goods.gone_at_end == units_outside(sale, sales, :last)
+    and every account: Text {
+      (goods.held.get(account) else 0) == units_held_in(account, sale, sales)
+    }
 }
 
 spec fn has_units_of(goods: Whereabouts, sale: Sale) -> Bool {
   goods.units == sale.units
     and goods.opening_units == (sale.earlier?.opening?.units else sale.units)
+    and come_to(goods.units - goods.gone_at_end, goods.held)
+}
+
+pub spec fn come_to(units: Int, held: Map<Text, Int>) -> Bool {
+  held.values().sum() == units and every _, count in held { count > 0 }
 }
 
 pub fn positions_by_id(sales: [Sale]) -> Map<Text, Int> {
@@ -127,18 +158,56 @@ fn follow(
   traced: Map<Text, Whereabouts>,
   directory: Directory,
 ) -> Whereabouts {
+  proved require every resale in resales {
+    if traced.get(resale.id) is some(sold_on) { has_units_of(sold_on, resale) }
+  }
+
   claim if succeeds { adds_resales(result, sale, resales, traced) }
 
-  var goods = before_resales(sale)
-  for resale in resales {
+  var goods = before_resales(sale), held = Map<Text, Int>()
+  for at, resale in resales {
+    invariant come_to(goods.units - goods.gone_at_end - goods.with_buyer, held)
+    invariant goods.with_buyer
+      == sale.units - sale.units_gone - resales[..at].sum(each => each.units)
+    invariant every account: Text {
+      (held.get(account) else 0) == resales[..at].sum(each => traced_to(account, each, traced))
+    }
+
     check_source(resale, sale)
     sold_on = traced.get(resale.id) else panic("a resale is traced before its source")
     goods = after_resale(sale.id, goods, sold_on)
     check_cost(resale, sale, directory)
+    add_units(edit held, sold_on.held)
   }
 
   check_opening_units(sale, resales)
-  goods
+  if goods.with_buyer > 0 {
+    held.get_or_insert(sale.stock_account, 0) += goods.with_buyer
+  }
+
+  Whereabouts { ..goods, held }
+}
+
+fn add_units(edit held: Map<Text, Int>, more: Map<Text, Int>) {
+  spec units = (old held).values().sum() + more.values().sum()
+  proved require held.values().sum() + more.values().sum() <= Int.max_value()
+  proved require every _, count in held { count > 0 }
+  proved require every _, count in more { count > 0 }
+
+  claim come_to(units, held)
+  claim every account: Text {
+    (held.get(account) else 0) == ((old held).get(account) else 0) + (more.get(account) else 0)
+  }
+
+  for account, count in more {
+    invariant come_to(units - _rest.entry_list().sum(each => each.value), held)
+    invariant every other: Text {
+      (held.get(other) else 0) + (_rest.get(other) else 0)
+        == ((old held).get(other) else 0) + (more.get(other) else 0)
+    }
+
+    held.get_or_insert(account, 0) += count
+  }
 }
 
 fn before_resales(sale: Sale) -> Whereabouts {
@@ -166,7 +235,7 @@ fn before_resales(sale: Sale) -> Whereabouts {
   Whereabouts { units, opening_units, gone_at_start, gone_at_end, with_buyer: units - gone_at_end }
 }
 
-fn after_resale(id: Str, source: Whereabouts, resale: Whereabouts) -> Whereabouts {
+fn after_resale(id: Str, take source: Whereabouts, resale: Whereabouts) -> Whereabouts {
   if resale.units > source.with_buyer {
     refuse(:bad_sale, "sale {id} has too few units for all that were sold on")
   }

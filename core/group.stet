@@ -78,8 +78,10 @@ pub data Sale {
   // The id of the sale within the group that the seller got these units from, if there was one.
   source: Text? = none,
   earlier: Earlier? = none,
-  // The asset and the expense that the profit is taken out of.
+  // The asset that the buyer holds the units in. It bears the profit on them, from this sale and
+  // its sources.
   stock_account: Text,
+  // The expense that this sale's profit is charged to.
   cost_account: Text,
 }
 

@@ -1,13 +1,17 @@
 // Takes out the profit on goods that were sold within the group and are still inside it.
 
+part proofs/stock
+
 import ./dealings { Record, goods_recorded }
 import ./directory { Directory }
 import ./goods {
-  Day, TracedSale, Whereabouts, are_traces_of, are_whereabouts_of, resales_take_nothing_out,
-  units_outside,
+  Day, TracedSale, Whereabouts, are_traces_of, are_whereabouts_of, come_to,
+  resales_take_nothing_out, units_held_in, units_outside,
 }
 import ./group { Group, Opening, Sale }
-import ./journal { Entry, Heading, Line, come_before_explaining, posted_by, posted_to }
+import ./journal {
+  Entry, GroupAccount, Heading, Line, come_before_explaining, posted_by, posted_to,
+}
 import ./money { Money, Rate, at_rate, converted, minus, negated }
 import ./refusal { refuse }
 
@@ -42,13 +46,26 @@ pub proof fn nothing_is_earned_inside(group: Group) {
   resales_take_nothing_out(group.sales.size, group.sales)
 }
 
-// What's held back comes out of stock. It's charged to this period's profit, apart from what was
-// already held back when the period began.
-pub spec fn deferred_to(heading: Heading, sale: Sale, group: Group) -> Money {
+// What's held back is charged to this period's profit, apart from what was already held back when
+// the period began.
+spec fn charged_to(heading: Heading, sale: Sale, group: Group) -> Money {
   (at_start, at_end) = (held_back(sale, group, :first), held_back(sale, group, :last))
-  if heading == :account(sale.stock_account) { return -at_end }
   if heading == :account(sale.cost_account) { return at_end - at_start }
   if heading == :group(:group_reserves) { at_start } else { 0 }
+}
+
+// It comes out of the accounts that hold the goods, by their units, and out of no other.
+spec fn is_borne_by(heading: Heading, amount: Money, sale: Sale, group: Group) -> Bool {
+  units = if heading is :account(code) { units_held_in(code, sale, group.sales) } else { 0 }
+  all_units = sale.units - units_outside(sale, group.sales, :last)
+  is_part(amount, -held_back(sale, group, :last), units, all_units)
+}
+
+// It's within a cent of those units' part of the whole, and no units have no part.
+spec fn is_part(part: Money, whole: Money, units: Int, all_units: Int) -> Bool {
+  opaque
+  if units == 0 { return part == 0 }
+  -all_units < part.units * all_units - whole.units * units < all_units
 }
 
 // While a sale's goods are all in the group, a rebate, a return or an extra charge makes no profit
@@ -70,8 +87,16 @@ spec fn is_deferral_of(entry: Entry, sale: Sale, group: Group) -> Bool {
     and group.kind_of(sale.cost_account) == :expense
     and entry.lines.all(line => line.company == sale.seller)
     and every heading: Heading {
-      posted_to(heading, entry.lines) == deferred_to(heading, sale, group)
+      out_of_stock = posted_to(heading, entry.lines) - charged_to(heading, sale, group)
+      is_borne_by(heading, out_of_stock, sale, group)
     }
+}
+
+// There's one entry for each sale, which may have no lines.
+pub spec fn are_deferrals_of(entries: [Entry], group: Group) -> Bool {
+  opaque
+  entries.size == group.sales.size
+    and every at, entry in entries { is_deferral_of(entry, group.sales[at], group) }
 }
 
 // The sale has its entry, unless there's nothing to hold back or to release.
@@ -108,16 +133,22 @@ pub fn deferrals(traced: [TracedSale], directory: Directory) -> List<Entry> {
   }
 
   claim if succeeds {
-    every heading: Heading {
-      posted_by(result, heading) == sales.sum(sale => deferred_to(heading, sale, group))
+    any one_each: List<Entry> {
+      are_deferrals_of(one_each, group)
+        and every heading: Heading { posted_by(result, heading) == posted_by(one_each, heading) }
+    }
+  }
+
+  claim if succeeds {
+    every account: GroupAccount {
+      account == :group_reserves or posted_by(result, :group(account)) == 0
     }
   }
 
   entries = traced.map(each => deferral(each.sale, each.whereabouts, directory))
-
-  // Without this step, the sum over the entries that are kept takes a long search.
-  prove every heading: Heading {
-    posted_by(entries, heading) == sales.sum(sale => deferred_to(heading, sale, group))
+  prove are_deferrals_of(entries, group)
+  prove every account: GroupAccount {
+    account == :group_reserves or entries.all(entry => posted_to(:group(account), entry.lines) == 0)
   }
 
   entries.filter(entry => not entry.lines.is_empty())
@@ -127,6 +158,9 @@ fn deferral(sale: Sale, goods: Whereabouts, directory: Directory) -> Entry {
   proved require are_whereabouts_of(goods, sale, directory.group.sales)
 
   claim if succeeds { is_deferral_of(result, sale, directory.group) }
+  claim if succeeds and result.lines.is_empty() {
+    held_back(sale, directory.group, :first) == 0 and held_back(sale, directory.group, :last) == 0
+  }
 
   check_sale(sale, directory)
   rate = rate_of(sale, directory)
@@ -143,21 +177,61 @@ fn deferral(sale: Sale, goods: Whereabouts, directory: Directory) -> Entry {
 
   // The seller made the profit, so its owners are the ones who wait for it. What was held back at
   // the start is already in its retained earnings, and not in this period's profit.
-  lines = [
+  charges = [
     Line { company: sale.seller, heading: :group(:group_reserves), amount: brought_forward },
     Line {
       company: sale.seller,
       heading: :account(sale.cost_account),
       amount: minus(at_end, brought_forward),
     },
-    Line { company: sale.seller, heading: :account(sale.stock_account), amount: negated(at_end) },
   ]
 
-  Entry {
-    purpose: :profit_in_stock,
-    memo: memo(sale, goods),
-    lines: lines.filter(line => line.amount != 0),
+  out_of_stock = stock_lines(sale.seller, negated(at_end), goods.held)
+  prove at_end == held_back(sale, directory.group, :last)
+  prove brought_forward == held_back(sale, directory.group, :first)
+  prove every heading: Heading {
+    posted_to(heading, charges) == charged_to(heading, sale, directory.group)
   }
+
+  spec borne = out_of_stock
+  lines = without_zeros(charges + out_of_stock)
+  prove every heading: Heading {
+    posted_to(heading, lines)
+      == charged_to(heading, sale, directory.group) + posted_to(heading, borne)
+  }
+
+  Entry { purpose: :profit_in_stock, memo: memo(sale, goods), lines }
+}
+
+fn without_zeros(take lines: List<Line>) -> List<Line> {
+  claim result.sum(line => line.amount) == (old lines).sum(line => line.amount)
+  claim result.all(line => (old lines).has(line))
+  claim every heading: Heading { posted_to(heading, result) == posted_to(heading, old lines) }
+
+  lines.filter(line => line.amount != 0)
+}
+
+// Divides an amount among stock accounts by their units. They're in the order of their codes, so
+// that the order of the sales can't decide which gets an odd cent.
+fn stock_lines(company: Str, amount: Money, held: Map<Text, Int>) -> List<Line> {
+  spec all_units = held.values().sum()
+  proved require come_to(all_units, held) and (all_units > 0 or amount == 0)
+
+  claim result.sum(line => line.amount) == amount
+  claim result.all(line => line.company == company and line.heading is :account(_))
+  claim are_parts_of(amount, result, held)
+
+  if held.is_empty() { return [] }
+  accounts = held.entry_list().sorted_by(each => each.key[..])
+  parts = amount.split_by_weights(accounts.map(each => each.value))
+    else panic("each of these accounts holds some units")
+  prove every at, each in accounts { is_part(parts[at], amount, each.value, all_units) }
+  lines = List.filled_by(accounts.size, at => {
+    Line { company, heading: :account(accounts[at].key), amount: parts[at] }
+  })
+
+  proof each_account_has_one_line(lines, accounts, held, amount)
+  lines
 }
 
 fn memo(sale: Sale, goods: Whereabouts) -> Text {

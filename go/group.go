@@ -129,8 +129,10 @@ type Sale struct {
 	UnitsGone int64
 	Source    string   // The ID of the sale that the seller got these units from, if there was one.
 	Earlier   *Earlier // Set if the sale was in an earlier period.
-	// The asset and the expense that the profit is taken out of.
-	StockAccount, CostAccount string
+	// The asset that the buyer holds the units in. It bears the profit on them, from this sale and
+	// its sources.
+	StockAccount string
+	CostAccount  string // The expense that this sale's profit is charged to.
 }
 
 // Earlier describes a sale that's brought forward.

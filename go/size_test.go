@@ -55,6 +55,37 @@ func TestLargeGroups(t *testing.T) {
 	}
 }
 
+// A and B sell goods back and forth, for 0.01 a unit more each time. Each buyer keeps one unit, in the
+// next of these accounts.
+func keptAlongTheWay(sales int, accounts []string) Group {
+	group := badlyBooked(0)
+	for _, code := range accounts {
+		group.Accounts = append(group.Accounts, Account{code, Asset})
+	}
+	source := ""
+	for i := range sales {
+		seller, buyer := &group.Companies[i%2], &group.Companies[(i+1)%2]
+		id, units, cost, account := fmt.Sprint(i), Money(sales-i), Money(1_00+i), accounts[i%len(accounts)]
+		group.Sales = append(group.Sales, Sale{
+			ID: id, Source: source, Seller: seller.Name, Buyer: buyer.Name, Earlier: &Earlier{},
+			Units: int64(units), Price: units * (cost + 1), Cost: units * cost,
+			StockAccount: account, CostAccount: "costs",
+		})
+		buyer.Balances = append(buyer.Balances,
+			Balance{Account: account, Amount: cost + 1}, Balance{Account: "cash", Amount: -cost - 1})
+		source = id
+	}
+	return group
+}
+
+func TestGoodsHeldAllAlongAChain(t *testing.T) {
+	accounts := []string{"materials", "parts", "finished goods", "spares", "samples"}
+	figures := nonzeroFigures(mustConsolidate(t, keptAlongTheWay(100_000, accounts)))
+	for _, code := range accounts {
+		expect(t, figures[code], 20_000_00)
+	}
+}
+
 // A lists every sale to B, which books one invoice in 50 a cent too high, and one in 100 under a
 // mistyped reference.
 func badlyBooked(invoices int) Group {

@@ -21,6 +21,8 @@ fn to_c(units: Int) -> Sale {
   }
 }
 
+const first_cost: List<Balance> = [balance("cost of sales", 70_000)]
+
 fn stocked(account: Str, amount: Money) -> List<Balance> {
   [balance(account, amount), balance("cost of sales", -amount)]
 }
@@ -43,7 +45,8 @@ fn stocks(report: Report) -> List<Money> {
 }
 
 test "the profit on goods that are all sold on comes out of the account that holds them" {
-  report = consolidate(close([to_b, to_c(10)], c: stocked("finished goods", 120_000)))
+  report =
+    consolidate(close([to_b, to_c(10)], a: first_cost, c: stocked("finished goods", 120_000)))
   expect stocks(report) == [0, 70_000, 0] and report.profit == 0
 }
 
@@ -51,6 +54,7 @@ test "each account bears the profit on the units that it holds" {
   report = consolidate(
     close(
       [to_b, Sale { ..to_c(6), units_gone: 2 }],
+      a: first_cost,
       b: stocked("materials", 40_000),
       c: stocked("finished goods", 48_000) + [balance("sales", -30_000)],
     )
@@ -69,7 +73,7 @@ test "the profit follows the goods through any chain, and stays its own seller's
   report = consolidate(
     close(
       [to_b, Sale { ..to_c(6), units_gone: 2 }, back_to_a],
-      a: stocked("spares", 13_000),
+      a: first_cost + stocked("spares", 13_000),
       b: stocked("materials", 40_000),
       c: stocked("finished goods", 36_000) + [balance("sales", -30_000)],
     )

@@ -7,6 +7,9 @@ spec fn is_traced(goods: Whereabouts, sale: Sale, sales: [Sale], steps: Int) -> 
   has_units_of(goods, sale) and every more in steps..=sales.size {
     goods.gone_at_start == gone_within(more, sale, sales, :first)
       and goods.gone_at_end == gone_within(more, sale, sales, :last)
+      and every account: Text {
+        (goods.held.get(account) else 0) == held_within(more, account, sale, sales)
+      }
   }
 }
 
@@ -29,6 +32,16 @@ spec fn adds_resales(
         + resales.sum(each => traced.get(each.id)?.gone_at_start else 0)
     and goods.gone_at_end
       == sale.units_gone + resales.sum(each => traced.get(each.id)?.gone_at_end else 0)
+    and every account: Text {
+      (goods.held.get(account) else 0)
+        == held_for_buyer(account, sale, resales)
+          + resales.sum(each => traced_to(account, each, traced))
+    }
+}
+
+spec fn traced_to(account: Str, sale: Sale, traced: Map<Text, Whereabouts>) -> Int {
+  goods = traced.get(sale.id) else return 0
+  goods.held.get(account) else 0
 }
 
 proof fn one_more_step(
@@ -57,6 +70,18 @@ proof fn one_more_step(
       resales,
       each => traced.get(each.id)?.gone_at_end else 0,
       each => gone_within(more - 1, each, sales, :last),
+    )
+  }
+
+  prove every more in steps + 1..=sales.size {
+    every account: Text {
+      (goods.held.get(account) else 0) == held_within(more, account, sale, sales)
+    }
+  } by {
+    sum_same(
+      resales,
+      each => traced_to(account, each, traced),
+      each => held_within(more - 1, account, each, sales),
     )
   }
 }
