@@ -1,11 +1,12 @@
 // Goods that are sold on within the group, and kept in a different account by each buyer.
 
 import /consolidation { Report, consolidate }
-import /core/group { Balance, Group, Sale }
+import /core/group { Balance, Earlier, Group, Opening, Sale }
 import /core/money { Money }
 import ./explained_groups { explained_group }
 import ./helpers {
-  balance, company, figure, group_of, sale, stock_accounts, with_cash, with_partner,
+  balance, company, figure, group_of, message_of, refusal_of, sale, stock_accounts, with_cash,
+  with_partner,
 }
 
 const to_b = Sale {
@@ -87,6 +88,39 @@ test "the profit follows the goods through any chain, and stays its own seller's
     ("A", :account("materials"), -12_000),
     ("A", :account("spares"), -3_000),
   ]
+}
+
+fn unchanged(sold: Sale) -> Sale { Sale { ..sold, earlier: Earlier { units_gone: 0 } } }
+
+fn opened_at(price: Money, cost: Money, net: Sale) -> Sale {
+  Sale { ..net, earlier: Earlier { units_gone: 0, opening: Opening { units: 10, price, cost } } }
+}
+
+fn still_with_c(sales: [Sale]) -> Group { close(sales, c: [balance("finished goods", 120_000)]) }
+
+test "a resale's opening cost can't be less than its source charged" {
+  (source, resale) = (unchanged(to_b), to_c(10))
+  report = consolidate(still_with_c([source, opened_at(120_000, 100_000, resale)]))
+  expect stocks(report) == [0, 70_000, 0] and report.profit == 0
+
+  cost: Money = each(99_999.99, 70_000)
+  mistaken = still_with_c([source, opened_at(120_000, cost, resale)])
+  expect refusal_of(mistaken) == :bad_sale
+  expect message_of(mistaken)
+    == "sale 2's opening cost is {cost}, but its source had charged 100000.00 for those units"
+}
+
+test "an opening cost is trusted if the source gives its buyer's figure" {
+  source = Sale { ..unchanged(to_b), booked_by_buyer: 100_000 }
+  expect refusal_of(still_with_c([source, opened_at(120_000, 99_000, to_c(10))])) is none
+}
+
+test "a rebate that comes off a resale's cost needs the old cost in its opening figures" {
+  source = opened_at(100_000, 70_000, Sale { ..to_b, price: 90_000 })
+  resale = Sale { ..to_c(10), cost: 90_000 }
+  report = consolidate(still_with_c([source, opened_at(120_000, 100_000, resale)]))
+  expect stocks(report) == [0, 70_000, 0] and report.profit == 0
+  expect refusal_of(still_with_c([source, unchanged(resale)])) == :bad_sale
 }
 
 test "where goods are held changes neither the total stock nor anything else" (seed: u64) {
