@@ -20,7 +20,7 @@ import ./core/explanations {
 }
 import ./core/final_result { FinalResult, checked_unit }
 import ./core/findings { booked_gap, differs_at_any_rate, finding_on, no_rate_hides_a_dispute }
-import ./core/goods { TracedSale, are_traces_of, trace_goods }
+import ./core/goods { TracedSale, are_traces_of, is_resold_at_full_cost, trace_goods }
 import ./core/group { Company, Group, Kind }
 import ./core/journal {
   Entry, Figure, Heading, come_before_explaining, figures_of, has_each_account_once,
@@ -160,7 +160,12 @@ export fn consolidate(group: Group) -> Report fails Refusal {
     every sale in group.sales { is_deferred(sale, result.adjustments, group) }
   }
 
-  // No sale escapes that by being left off the list, if its seller has marked it.
+  // None is taken out twice, on either day, by a resale that leaves it out of its own cost.
+  claim if succeeds {
+    every sale in group.sales { is_resold_at_full_cost(sale, group.sales, group) }
+  }
+
+  // No sale escapes by being left off the list, if its seller has marked it.
   claim if succeeds {
     every pair: (Text, Text) {
       goods_listed(pair.0, pair.1, group.sales) == goods_sold(pair.0, pair.1, ledger)

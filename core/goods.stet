@@ -5,8 +5,8 @@ part proofs/goods
 
 import graph
 import ./directory { Directory }
-import ./group { Sale }
-import ./money { part_of }
+import ./group { Group, Sale }
+import ./money { Money, part_of }
 import ./refusal { refuse }
 
 // Where one sale's units are, net of returns. Those that are neither gone nor with the buyer have
@@ -79,8 +79,40 @@ pub proof fn resales_take_nothing_out(steps: Int, sales: [Sale]) {
   if steps > 0 { resales_take_nothing_out(steps - 1, sales) }
 }
 
+// Its cost is less than it paid for its units, at the end or the start, as far as the input can
+// show.
+spec fn is_undercosted(resale: Sale, source: Sale, group: Group) -> Bool {
+  if source.booked_by_buyer is some(booked) {
+    return is_short(resale.cost, resale.units, booked, source.units)
+  }
+
+  group.currency_of(source.seller) == group.currency_of(resale.seller)
+    and (is_short(resale.cost, resale.units, source.price, source.units)
+      or began_short(resale, source))
+}
+
+spec fn began_short(resale: Sale, source: Sale) -> Bool {
+  earlier = resale.earlier else return false
+  (cost, units) = (earlier.opening?.cost else resale.cost, earlier.opening?.units else resale.units)
+  is_short(cost, units, source.charged_before(), source.earlier?.opening?.units else source.units)
+}
+
+// It's a whole cent or more below those units' part of what was paid for them all.
+spec fn is_short(cost: Money, units: Int, paid: Money, all_units: Int) -> Bool {
+  opaque
+  units > 0 and (cost.units + 1) * all_units <= paid.units * units
+}
+
+pub spec fn is_resold_at_full_cost(sale: Sale, sales: [Sale], group: Group) -> Bool {
+  opaque
+  resales_of(sale, sales).all(resale => not is_undercosted(resale, sale, group))
+}
+
 pub fn trace_goods(sales: [Sale], directory: Directory) -> List<TracedSale> {
   claim if succeeds { are_traces_of(result, sales) }
+  claim if succeeds {
+    sales.all(sale => is_resold_at_full_cost(sale, sales, directory.group))
+  }
 
   by_id = positions_by_id(sales)
   by_source = sales.group_by(sale => sale.source)
