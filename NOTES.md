@@ -87,7 +87,7 @@ The owner has accepted the exceptions to these that README.md gives under Limits
 - A sale's net price and cost are spread evenly over its net units, gone or not. Split a sale if a
   rebate is for just some of them.
 - An earlier sale that's wholly returned may keep a price or a cost, such as a fee that wasn't
-  credited. It holds nothing back at the end, and its cost isn't checked against its source.
+  credited. It holds nothing back at the end, and only its opening cost is checked against its source.
 - A resale's cost can't be less than its units' part, rounded down to a cent, of the buyer's figure on
   its source. Without that figure, it's their part of the source's price, if both are in one currency.
   So give the cost before any write-down. It can be more, as with freight.

@@ -190,8 +190,12 @@ If an outsider returns goods, take them off `UnitsGone`, which can be less than 
 Their profit is held back again, so list their sale, with its sources, even if all had gone at the start.
 
 **A rebate on goods that were already sold on comes off the resale's cost too, and nothing checks
-this.** If the resale is an earlier one, its old cost goes in its own `Opening`. If the cost is left
-as it was, profit and stock are too high by the rebate on the resold units that are still held.
+this.** If the cost is left as it was, profit and stock are too high by the rebate on the resold units
+that are still held.
+
+If the resale is an earlier one, its old cost goes in its own `Opening`. An opening cost is refused if
+it's below the opening units' part of the source's opening price, rounded down to a cent. A sale with no
+`Opening` is taken to have begun the period with the figures that it has now.
 
 ### The result in whole dollars or thousands
 Give a rounding unit, and `Report.Rounded` has the figures, the outside shares, the profit and the
@@ -235,6 +239,8 @@ unmatched figure can round to zero, so look for disputes in `Report.Differences`
   can hide a gap in one invoice's currency. One line that lacks its invoice amount can be enough, unless
   it's 0.00. Give each currency a reference of its own.
 - **Goods in transit in another currency than the seller's** aren't held to their sale's price.
+- **A resale's opening cost is trusted** if its source is in another currency, or gives its buyer's
+  figure. One that's too low then makes a profit from nothing, with no difference shown.
 - **Cover is wide.** Each of these lets the profit on a sale that was never marked count, with a
   difference shown: a seller's line of 0.00 under the purchase's reference; an earlier sale with no
   units gone, even one that had been sold on within the group; and, across currencies, an open sale of
@@ -281,6 +287,9 @@ These are proved of every report that the Stet library returns. The claims are o
   up to what each seller marked for each buyer in its income accounts.
 - **It comes out of the accounts that hold the goods.** Each bears its units' part of what a sale holds
   back, to within a cent. One that holds none of a sale's units bears none of its profit.
+- **No resale has too low a cost,** where that can be checked. It's at least its units' part, rounded
+  down, of the buyer's figure, or else of its source's price if they have one currency. In that last
+  case, the same goes for an earlier resale's opening figures.
 - **A credit in the group's currency is offset.** If none of an earlier sale's units were outside the
   group at the start or the end, what's held back moves by exactly the change in its price less the
   change in its cost. That leaves out a wholly returned sale whose price and cost still differ. A foreign
@@ -308,7 +317,7 @@ These are proved of single steps, and not of the whole close:
   ([core/cover.stet](core/cover.stet)). That leaves out a close where two companies with different
   currencies have booked different figures for goods, even if invoice amounts or items explain the gap.
 - **The check of a resale's cost** against the buyer's figure refuses it just when it's below its units'
-  part, rounded down ([core/goods.stet](core/goods.stet)). That each resale is checked is only tested.
+  part, rounded down ([core/goods.stet](core/goods.stet)).
 - **Rounding** only refuses a result that has an amount within a unit of being too large
   ([core/final_result.stet](core/final_result.stet)).
 
@@ -318,8 +327,8 @@ would stop the call.
 
 These are only tested:
 - That valid books are accepted, and most refusals. Those include a purchase in another currency that
-  no sale accounts for, a resale whose cost is too low, bad opening figures, an investment below
-  zero, and bad invoice amounts and items.
+  no sale accounts for, other bad opening figures, an investment below zero, and bad invoice amounts
+  and items.
 - That, rounding and moving rates aside, the group's whole profit and stock are unchanged by a credit
   that both companies book rightly, and that reselling a misbooked invoice makes no profit. Those depend
   on the companies' own entries.

@@ -92,9 +92,14 @@ spec fn is_undercosted(resale: Sale, source: Sale, group: Group) -> Bool {
 }
 
 spec fn began_short(resale: Sale, source: Sale) -> Bool {
-  earlier = resale.earlier else return false
-  (cost, units) = (earlier.opening?.cost else resale.cost, earlier.opening?.units else resale.units)
-  is_short(cost, units, source.charged_before(), source.earlier?.opening?.units else source.units)
+  (resold, bought) = (resale.earlier?.opening, source.earlier?.opening)
+  resale.earlier is not none
+    and is_short(
+      resold?.cost else resale.cost,
+      resold?.units else resale.units,
+      bought?.price else source.price,
+      bought?.units else source.units,
+    )
 }
 
 // It's a whole cent or more below those units' part of what was paid for them all.
@@ -119,11 +124,16 @@ pub fn trace_goods(sales: [Sale], directory: Directory) -> List<TracedSale> {
   var traced = Map<Text, Whereabouts>()
   for at, id in resales_first(sales) {
     invariant all_traced(traced, sales, at)
+    invariant every sale in sales {
+      if traced.has(sale.id) { is_resold_at_full_cost(sale, sales, directory.group) }
+    }
 
     sale = sales[by_id.get(id) else panic("only listed sales are put in order")]
     resales = by_source.get(sale.id) else []
     prove identical(resales, resales_of(sale, sales))
-    goods = follow(sale, resales, traced, directory)
+    goods = follow(sale, resales, traced)
+    check_costs(resales, sale, directory)
+    prove is_resold_at_full_cost(sale, sales, directory.group)
     proof one_more_step(goods, sale, sales, traced, at)
     traced[id] = goods
   }
@@ -184,12 +194,7 @@ pub fn positions_by_id(sales: [Sale]) -> Map<Text, Int> {
 }
 
 // Finds where a sale's units are, once its resales have been traced.
-fn follow(
-  sale: Sale,
-  resales: [Sale],
-  traced: Map<Text, Whereabouts>,
-  directory: Directory,
-) -> Whereabouts {
+fn follow(sale: Sale, resales: [Sale], traced: Map<Text, Whereabouts>) -> Whereabouts {
   proved require every resale in resales {
     if traced.get(resale.id) is some(sold_on) { has_units_of(sold_on, resale) }
   }
@@ -199,16 +204,11 @@ fn follow(
   var goods = before_resales(sale), held = Map<Text, Int>()
   for at, resale in resales {
     invariant come_to(goods.units - goods.gone_at_end - goods.with_buyer, held)
-    invariant goods.with_buyer
-      == sale.units - sale.units_gone - resales[..at].sum(each => each.units)
-    invariant every account: Text {
-      (held.get(account) else 0) == resales[..at].sum(each => traced_to(account, each, traced))
-    }
+    invariant has_followed(goods, held, sale, resales[..at], traced)
 
     check_source(resale, sale)
     sold_on = traced.get(resale.id) else panic("a resale is traced before its source")
     goods = after_resale(sale.id, goods, sold_on)
-    check_cost(resale, sale, directory)
     add_units(edit held, sold_on.held)
   }
 
@@ -325,6 +325,19 @@ fn refuse_opening_units(id: Str) -> never {
 
 // With a cost below what the seller booked, the source's profit would be taken out twice. A
 // higher one can include freight or work on the goods.
+fn check_costs(resales: [Sale], source: Sale, directory: Directory) {
+  proved require source.units >= 0 and source.opening().units > 0
+
+  claim if succeeds {
+    resales.all(resale => not is_undercosted(resale, source, directory.group))
+  }
+
+  for resale in resales {
+    check_cost(resale, source, directory)
+    check_opening_cost(resale, source, directory)
+  }
+}
+
 fn check_cost(resale: Sale, source: Sale, directory: Directory) {
   // Whatever was charged, and in any currency, a reseller's own cost is refused just when it's a
   // whole cent short of its units' part of what it booked.
@@ -353,6 +366,19 @@ fn check_cost(resale: Sale, source: Sale, directory: Directory) {
   if resale.cost < charged {
     advice = "If {source.buyer} booked less, you can give the buyer's figure on sale {source.id}"
     refuse_cost(resale, "its source charged {charged} for those units. {advice}")
+  }
+}
+
+fn check_opening_cost(resale: Sale, source: Sale, directory: Directory) {
+  // The buyer's figure is net of credits, so it doesn't say what had been booked at the start.
+  if resale.earlier is none or source.booked_by_buyer is not none { return }
+  if not directory.have_same_currency(source.seller, resale.seller) { return }
+
+  (resold, bought) = (resale.opening(), source.opening())
+  charged = part_of(bought.price, resold.units, bought.units)
+  if resold.cost < charged {
+    why = "its source had charged {charged} for those units"
+    refuse(:bad_sale, "sale {resale.id}'s opening cost is {resold.cost}, but {why}")
   }
 }
 

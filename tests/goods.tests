@@ -65,8 +65,9 @@ test "a source has to be able to supply its resales" {
   expect refusal_of(with_sales(sales)) == :bad_sale
 }
 
-fn opened_with(units: Int, net: Sale, gone: Int = 0) -> Sale {
-  opening = Opening { units, price: net.price, cost: net.cost }
+// The usual opening cost is more than any of these sales charged.
+fn opened_with(units: Int, net: Sale, gone: Int = 0, cost: Money = 1_000) -> Sale {
+  opening = Opening { units, price: net.price, cost }
   Sale { ..net, units_gone: gone, earlier: Earlier { units_gone: gone, opening } }
 }
 
@@ -106,12 +107,20 @@ test "units that have gone, or are still with the next buyer, can't have been re
   expect refusal_of(with_sales(sales)) == :bad_sale
 }
 
-test "a resale's cost is checked on the net figures alone" {
-  (opening_cost, cost, is_refused) =
-    each((Money(0), Money(90), false), (Money(90), Money(89.99), true))
+test "a resale's cost on each day is checked against its source's figures on that day" {
+  (opening_cost, cost, is_refused): (Money, Money, Bool) =
+    each((45, 90, false), (44.99, 90, true), (0, 90, true), (90, 89.99, true))
   earlier = Earlier { units_gone: 0, opening: Opening { units: 6, price: 120, cost: opening_cost } }
   sales = [opened_with(20, to_b), Sale { ..to_c, cost, earlier }]
   expect refusal_of(with_sales(sales)) == if is_refused { :bad_sale } else { none }
+}
+
+test "an opening cost may be rounded down, and is checked even if the resale is wholly returned" {
+  // Six tenths of the price is 90.006.
+  (cost, is_refused): (Money, Bool) = each((90, false), (89.99, true))
+  returned = opened_with(6, Sale { ..to_c, units: 0 }, cost: cost)
+  expect refusal_of(with_sales([Sale { ..to_b, price: 150.01 }, returned]))
+    == if is_refused { :bad_sale } else { none }
 }
 
 test "a sale can't be listed twice" { expect refusal_of(with_sales([to_b, to_b])) == :duplicate }

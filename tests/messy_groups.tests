@@ -30,6 +30,8 @@ pub fn messy_group(seed: u64) -> Group {
     if maker.one_in(2) { maker.add_opening(at) }
   }
 
+  for at in 0..maker.group.sales.size { maker.raise_opening_cost(at) }
+
   for edit company in maker.group.companies {
     company.balances = with_cash(company.balances)
     maker.rng.shuffle(edit company.balances)
@@ -194,6 +196,21 @@ fn Maker.add_opening(edit self, at: Int) {
   change = net.price - opening.price
   @book(seller, under("changes", with_partner(:goods, "sales", -change, net.buyer)))
   @book(buyer, under("changes", with_partner(:goods, "cost of sales", change, net.seller)))
+}
+
+// Where its source's price says what a resale's units had cost, a lower opening cost is refused.
+fn Maker.raise_opening_cost(edit self, at: Int) {
+  resale = @group.sales[at]
+  earlier = resale.earlier else return
+  source = @group.sales.first_where(each => resale.source == each.id) else return
+  if source.booked_by_buyer is not none { return }
+  if @currency(position_of(source.seller)) != @currency(position_of(resale.seller)) { return }
+
+  (resold, bought) = (resale.opening(), source.opening())
+  least = Money.units(bought.price.units * resold.units / bought.units)
+  if resold.cost < least {
+    @group.sales[at].earlier = Earlier { ..earlier, opening: Opening { ..resold, cost: least } }
+  }
 }
 
 fn position_of(company: Str) -> Int { company.to_int() else panic("its name is its position") }
