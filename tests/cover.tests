@@ -1,11 +1,11 @@
 // A purchase of goods that only its buyer has marked, and the listed sales that can account for it.
 
 import /consolidation { Report, consolidate }
-import /core/group { Earlier, Group, Sale }
+import /core/group { Earlier, GoodsAtStart, Group, Item, Sale }
 import /core/money { Money }
 import /core/refusal { Refusal }
 import ./helpers {
-  balance, company, figure, group_figure, group_of, refusal_of, sale, under, with_cash,
+  balance, company, figure, group_figure, group_of, invoiced, refusal_of, sale, under, with_cash,
   with_partner,
 }
 
@@ -143,4 +143,44 @@ test "cover beyond 64 bits of cents doesn't get a close refused" {
   )
 
   expect consolidate(group).differences.size == 5
+}
+
+// Last period A invoiced 100,000.00 euros as 105,000.00. B now books them at 110,000.00, in equal
+// parts under these references, and each part is listed as goods at the start.
+fn arrived_under(references: [Str]) -> Group {
+  part = Money(100_000 / references.size)
+  by_b = references.map(reference => (reference, Money(110_000 / references.size)))
+  var group = close([], by_b, [last_period(Sale { ..invoice("s", 105_000), cost: 70_000 })])
+  for at, reference in references {
+    group.companies[1].balances[at] = invoiced(part, "EUR", group.companies[1].balances[at])
+    goods = GoodsAtStart { sale: "s", reference }
+    group.in_transit.push(Item { currency: "EUR", amount: part, contents: :goods_at_start(goods) })
+  }
+
+  group
+}
+
+fn also_bought(reference: Str, amount: Money, take group: Group) -> Group {
+  line = under(reference, with_partner(:goods, "cost of sales", amount, "A"))
+  group.companies[1].balances += with_cash([line])
+  group
+}
+
+test "goods at the start that leave no difference need no more cover than their sale's price" {
+  report = consolidate(each(arrived_under(["1"]), arrived_under(["1", "2"])))
+  expect report.differences.is_empty()
+  expect figure(report, "stock") == 75_000 and report.profit == 0
+}
+
+test "they need all of theirs without an item, or with one that leaves a difference" {
+  var group = arrived_under(["1"])
+  group.in_transit = each([], [Item { ..group.in_transit[0], amount: 99_000 }])
+  expect refusal_of(group) == :unlisted_sales
+}
+
+test "they leave none of their sale's price for another purchase" {
+  expect consolidate(also_bought("x", 0.01, arrived_under(["1"]))) fails Refusal {
+    reason: :unlisted_sales,
+    message: "no listed sale accounts for B's purchase of goods from A for 0.01",
+  }
 }
