@@ -2,10 +2,11 @@
 // them are refused.
 
 import random
-import /core/group { Company, Earlier, ExchangeRate, Group, Opening, Sale }
+import /core/group { Company, Earlier, ExchangeRate, GoodsAtStart, Group, Item, Opening, Sale }
 import /core/money { Money }
 import ./helpers {
-  company, group_of, in_euros, message_of, refusal_of, sale, under, with_cash, with_partner,
+  company, group_of, in_euros, invoiced, message_of, refusal_of, sale, under, with_cash,
+  with_partner,
 }
 
 table Route | seller: Str | buyer: Str {
@@ -15,12 +16,21 @@ table Route | seller: Str | buyer: Str {
   c_to_b    | "C"         | "B"
 }
 
-// One company's marked line, with the figure as it would be on the invoice.
-data Mark { route: Route, is_sellers: Bool, reference: Text, amount: Money }
+// One company's marked line, with the figure as it would be on the invoice. A buyer's may have an
+// invoice amount in yen.
+data Mark { route: Route, is_sellers: Bool, reference: Text, amount: Money, yen: Money? = none }
 
 // A sale from an earlier period. Its goods were sold on `resales` times before any of them left.
-// `price` is as it stood when the period began, and `change` has been added since.
-data Carried { route: Route, price: Money, units_gone: Int, resales: Int = 0, change: Money = 0 }
+// `price` is as it stood when the period began, and `change` has been added since. Its goods at
+// the start are each a reference and an amount of yen.
+data Carried {
+  route: Route,
+  price: Money,
+  units_gone: Int,
+  resales: Int = 0,
+  change: Money = 0,
+  items: List<(Text, Money)> = [],
+}
 
 // These are on no route, so a sale to one of them covers no purchase.
 const outlets: List<Text> = ["D", "E"]
@@ -76,18 +86,27 @@ fn Trade.group(self) -> Group {
 
   var group = group_of(["A", "B", "C", "D", "E"].map(name => trade.books_of(name)))
   group.sales = sales
+  group.rates.push(ExchangeRate { currency: "JPY", closing: 0.007, average: 0.008 })
+  for at, carried in @carried {
+    for (reference, amount) in carried.items {
+      goods = GoodsAtStart { sale: "earlier {at} to {carried.route.buyer}", reference }
+      group.in_transit.push(Item { currency: "JPY", amount, contents: :goods_at_start(goods) })
+    }
+  }
+
   group
 }
 
 fn Trade.books_of(self, name: Str) -> Company {
   lines = @marks.filter_map(mark => {
-    Mark { route, is_sellers, reference, amount } = mark
+    Mark { route, is_sellers, reference, amount, yen } = mark
     if name != (if is_sellers { route.seller } else { route.buyer }) { return none }
     if is_sellers {
       return under(reference, with_partner(:goods, "sales", -amount, route.buyer))
     }
 
-    under(reference, with_partner(:goods, "cost of sales", amount, route.seller))
+    line = under(reference, with_partner(:goods, "cost of sales", amount, route.seller))
+    if yen is some(total) { invoiced(total, "JPY", line) } else { line }
   })
 
   if @in_euros.has(name) {
@@ -106,6 +125,7 @@ type Fate =
   | not_arrived
   | arrived_from_last_period
   | arrived_and_repriced
+  | arrived_at_another_rate
   | canceled_by_seller
   | credit_note_not_booked
   | credit_note_booked_as_invoice
@@ -119,6 +139,7 @@ fn Trade.add(edit self, route: Route, id: Str, fate: Fate, price: Money, other: 
     :split => ([price + other], [(id, price), ("{id}?", other)])
     :not_arrived => ([price], [])
     :arrived_from_last_period | :arrived_and_repriced => ([], [(id, price)])
+    :arrived_at_another_rate => ([], [])
     :canceled_by_seller => ([price, -price], [(id, price)])
     :credit_note_not_booked => ([-price], [])
     :credit_note_booked_as_invoice => ([-price], [(id, price)])
@@ -133,6 +154,11 @@ fn Trade.add(edit self, route: Route, id: Str, fate: Fate, price: Money, other: 
     @sell(route, "{id} changed", change)
     @buy(route, "{id} changed", change)
     @carried.push(Carried { route, price, units_gone: 0, change })
+  }
+
+  if fate == :arrived_at_another_rate {
+    @marks.push(Mark { route, is_sellers: false, reference: id, amount: other, yen: 500 })
+    @carried.push(Carried { route, price, units_gone: 0, items: [(id, 500)] })
   }
 }
 
@@ -165,7 +191,7 @@ test "a purchase that nothing covers is refused, whatever else is in dispute" (
   // that the purchase belongs to. On any other route, they're no excuse.
   kept = invoices.filter(each => {
     leaves_cover = each.fate is :not_arrived | :credit_note_mistyped
-      or (each.fate == :misbooked and each.other < each.price)
+      or (each.fate is :misbooked | :arrived_at_another_rate and each.other < each.price)
     each.route != route or not leaves_cover
   })
 
@@ -185,10 +211,22 @@ fn Trade.lines(self, route: Route, reference: Str, is_sellers: Bool) -> List<Mon
     .map(mark => mark.amount)
 }
 
+// Only the buyer has marked this purchase, and its goods at the start come to all of it in yen.
+fn Trade.has_arrived(self, route: Route, reference: Str) -> Bool {
+  marks = @marks.filter(mark => mark.route == route and mark.reference == reference)
+  listed = @carried.filter(each => each.route == route).flat_map(each => each.items)
+  items = listed.filter(item => item.0 == reference)
+  marks.all(mark => not mark.is_sellers)
+    and marks.sum(mark => mark.amount) > 0
+    and not items.is_empty()
+    and items.sum(item => item.1) == marks.sum(mark => mark.yen else panic("it has an item"))
+}
+
 // The rule, worked out slowly from the marks, with none of the library's code.
 fn Trade.is_uncovered(self, route: Route) -> Bool {
   in_transit = @carried.filter(each => each.route == route and each.units_gone == 0)
-  deals = Set.of(@marks.map(mark => mark.reference)).keys().map(reference => {
+  references = Set.of(@marks.map(mark => mark.reference)).keys()
+  deals = references.map(reference => {
     (@lines(route, reference, is_sellers: true), @lines(route, reference, is_sellers: false).sum())
   })
 
@@ -200,7 +238,12 @@ fn Trade.is_uncovered(self, route: Route) -> Bool {
 
   purchases = deals.filter(((sold, bought)) => sold.is_empty() and bought > 0)
   excess = deals.sum(((sold, bought)) => max(sold.sum() - bought, 0))
-  excess + in_transit.sum(each => each.price) < purchases.sum(((_, bought)) => bought)
+  arrived = references.filter(reference => @has_arrived(route, reference))
+  booked = arrived.sum(reference => @lines(route, reference, is_sellers: false).sum())
+  named = in_transit.filter(each => each.items.any(item => arrived.has(item.0)))
+  needed =
+    purchases.sum(((_, bought)) => bought) - booked + min(booked, named.sum(each => each.price))
+  excess + in_transit.sum(each => each.price) < needed
 }
 
 // With few references and small amounts, lines often meet, cancel and tie.
@@ -232,10 +275,38 @@ test "a close is refused just when the plain rule finds a purchase uncovered" (s
     // The rule takes no notice of rates, even one that rounds every amount to nothing.
     var group = trade.group()
     if rng.below(2) == 0 {
-      group.rates = [ExchangeRate { currency: "EUR", closing: 0.001, average: 0.001 }]
+      group.rates[0] = ExchangeRate { currency: "EUR", closing: 0.001, average: 0.001 }
     }
 
     is_refused = Route.all.any(route => trade.is_uncovered(route))
     expect refusal_of(group) == if is_refused { :unlisted_sales } else { none }
+  }
+}
+
+test "it still is when sales and purchases share their goods at the start" (seed: u64) {
+  var rng = random.new(seed)
+  for _ in 0..10 {
+    var trade = Trade {}
+    routes = Route.all.first_items(1 + rng.below(2))
+    for _ in 0..1 + rng.below(4) {
+      amount = rng.below(7) - 1
+      trade.marks.push(Mark {
+        route: routes[rng.below(routes.size)],
+        is_sellers: rng.below(6) == 0,
+        reference: "{rng.below(3)}",
+        amount: Money(amount),
+        yen: Money(amount.sign() * (1 + rng.below(2))),
+      })
+    }
+
+    for _ in 0..1 + rng.below(3) {
+      (route, price) = (routes[rng.below(routes.size)], Money(rng.below(4)))
+      references = [0, 1, 2].filter(_ => rng.below(3) > 0)
+      items = references.map(reference => ("{reference}", Money(1)))
+      trade.carried.push(Carried { route, price, units_gone: 0, items })
+    }
+
+    is_refused = Route.all.any(route => trade.is_uncovered(route))
+    expect refusal_of(trade.group()) == if is_refused { :unlisted_sales } else { none }
   }
 }
