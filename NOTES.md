@@ -71,17 +71,21 @@ The owner has accepted the exceptions to these that README.md gives under Limits
 - A deal that both have marked is a disagreement, whichever figure is higher. Profit is held back on
   the listed sales alone, so that of a sale that the seller didn't mark counts until it's resolved.
 - For a seller and a buyer with one currency, the purchases of goods that only the buyer has marked
-  are refused if their total is more than their cover. That's what the seller's figure exceeds the
+  are refused if they need more than their cover. That's what the seller's figure exceeds the
   buyer's by, under each reference where it does, plus the opening prices of earlier sales with no
   units gone when the period began, even if they've since been returned. No other disagreement reduces
-  it. If there are several, the refusal gives their count and the shortfall.
+  it. If there are several, the refusal gives their count and the shortfall. It leaves out those that
+  goods at the start leave with no difference, since they have their own sales.
+- The limit on what those purchases need is worked out for each seller and buyer. It only counts the
+  sales that their goods at the start name, even if goods at the end name the same reference.
 - Any line of the seller's marks its reference, even a credit note or one of 0.00. A return that only
   the buyer has marked isn't a purchase: the seller's figure exceeds it, so it's cover.
 - With two currencies, a purchase of goods needs a sale if the seller's figure for it isn't above
   zero. One of any amount will do, if the buyer has booked nothing against it, or if it's an earlier
   one with no units gone when the period began.
 - In those rules, an earlier sale's units have gone if they've left the group, from its buyer or
-  through any chain of resales. They go by the booked figures, and ignore invoice amounts and items.
+  through any chain of resales. Apart from that limit, they go by the booked figures, and ignore invoice
+  amounts and items.
 - A sale has at most one source, and counts in the same units. Split one whose goods have several.
 - A sale's price and cost can't be negative. Net returns and rebates off the sale that they're for.
 - A sale's net price and cost are spread evenly over its net units, gone or not. Split a sale if a

@@ -151,7 +151,10 @@ an average of 1.10, B's fee above is 10,784.31, so its exchange difference expla
 `Difference` keeps both booked figures, but its `Amount` is what stays unmatched. If the first rule
 compared it, `Gap` has the currency and the gap in it, which can be worth 0.00.
 
-Cover, and the check that sales add up, take no notice of invoice amounts or items.
+Take the purchases that only the buyer has marked, that goods at the start name, and that are left with
+no difference. Together, they need no more cover than the opening prices of the sales that those items
+name, each sale counted once. So goods can arrive at another rate than they were invoiced at. Otherwise
+cover, and the check that sales add up, take no notice of invoice amounts or items.
 
 ### An invoice that the buyer booked differently
 A resale's cost can't be below its units' part of its source's price. If the buyer booked another
@@ -238,7 +241,8 @@ unmatched figure can round to zero, so look for disputes in `Report.Differences`
 - **A deal in several currencies isn't compared in any invoice's.** So if its booked figures agree, it
   can hide a gap in one invoice's currency. One line that lacks its invoice amount can be enough, unless
   it's 0.00. Give each currency a reference of its own.
-- **Goods in transit in another currency than the seller's** aren't held to their sale's price.
+- **Goods in transit in another currency than the seller's** aren't held to their sale's price. So
+  goods at the start can make an earlier sale of any price account for a purchase.
 - **A resale's opening cost is trusted** if its source is in another currency, or gives its buyer's
   figure. One that's too low then makes a profit from nothing, with no difference shown.
 - **Cover is wide.** Each of these lets the profit on a sale that was never marked count, with a
@@ -295,7 +299,8 @@ These are proved of every report that the Stet library returns. The claims are o
   change in its cost. That leaves out a wholly returned sale whose price and cost still differ. A foreign
   seller's credit can make a profit or a loss, if the average rate isn't the sale's.
 - **Purchases have their cover.** For a seller and a buyer with one currency, the purchases of goods
-  that only the buyer has marked come to no more than their cover.
+  that only the buyer has marked need no more than their cover. They need what they were booked at,
+  apart from the limit above for those that goods at the start leave with no difference.
 - **The profits add up.** The group's profit is the income less the expenses in the figures, and the
   parent's and the outside owners' parts add up to it. The outside owners' two figures are the totals
   of their listed shares.
@@ -349,6 +354,6 @@ extra charges and returns, including outsiders', have to consolidate to the ledg
 Messy groups, with any shape of ownership, moving rates, odd cents, goodwill, credits, disagreements,
 invoice amounts and items together, have to match a plain calculation: exactly, or to within the
 rounding where an amount is shared among owners. Listed sales of goods in one currency, with up to one
-slip on each invoice, have to get a report, and arbitrary marks have to be refused just when a plain
+slip on each invoice, have to get a report, and arbitrary marks and items have to be refused just when a plain
 calculation finds no cover. There are also groups with 800,000 balances and with 200,000 items, which
 take a few seconds and over a gigabyte.

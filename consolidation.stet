@@ -172,7 +172,7 @@ export fn consolidate(group: Group) -> Report fails Refusal {
     }
   }
 
-  // If only its buyer has marked it, there's cover for it in the figures as they're booked.
+  // If only its buyer has marked it, the figures as they're booked have the cover that it needs.
   claim if succeeds {
     any differences: List<Difference> {
       are_as_booked(differences, group) and have_cover(differences, group)
@@ -269,7 +269,7 @@ export fn consolidate(group: Group) -> Report fails Refusal {
 
   figures = figures_of(entries, group.accounts, directory)
   profit = profit_in(figures)
-  check_purchases(traced, records, compared.as_booked, directory)
+  check_purchases(traced, records, effects, compared, directory)
   parent_profit = parents_part(profit, sharing.outside)
   proof shares_add_up(sharing.outside)
   rounded = if rounding_unit is some(unit) {

@@ -3,13 +3,15 @@
 part proofs/cover
 
 import ./books { Booked, ledger_of }
-import ./comparison { Difference }
+import ./comparison { Comparison, Difference }
 import ./dealings { Deal, Record, are_marks_of, payee_has_marked }
 import ./directory { Directory }
+import ./findings { finding_on }
 import ./goods { TracedSale, are_traces_of, units_outside }
 import ./group { Group, Sale }
-import ./money { Money, from_cents, negated }
+import ./money { Money, from_cents }
 import ./refusal { Refusal, refuse }
+import ./transit { Counted, Effect, as_counted, items_of }
 
 // A seller and a buyer.
 type Pair = (Text, Text)
@@ -20,13 +22,63 @@ pub spec fn have_cover(listed: [Difference], group: Group) -> Bool {
   }
 }
 
-// Only the buyer has marked this purchase, and such purchases come to more than their cover.
+// Only the buyer has marked this purchase, and such purchases need more than their cover.
 spec fn is_uncovered(purchase: Difference, listed: [Difference], group: Group) -> Bool {
   pair = (purchase.deal.payee, purchase.deal.payer)
   ledger = ledger_of(group)
   is_lone_purchase(purchase, ledger)
     and sellers_excess(pair, listed) + in_transit(pair, group.sales, group)
-      < lone_purchases(pair, listed, ledger)
+      < cover_needed(pair, listed, group)
+}
+
+// Together, the purchases that have arrived need no more than their sales' opening prices.
+spec fn cover_needed(pair: Pair, listed: [Difference], group: Group) -> Money {
+  arrived = arrived_purchases(pair, listed, listed, group)
+  lone_purchases(pair, listed, ledger_of(group))
+    - arrived
+    + min(arrived, arrived_sales(pair, group.sales, listed, group))
+}
+
+spec fn arrived_purchases(
+  pair: Pair,
+  among: [Difference],
+  listed: [Difference],
+  group: Group,
+) -> Money {
+  among.sum(each => {
+    is_counted = is_between(pair, each.deal)
+      and is_lone_purchase(each, ledger_of(group))
+      and purchase_has_arrived(each.deal, listed, group)
+    if is_counted { each.by_payer.local } else { 0 }
+  })
+}
+
+spec fn arrived_sales(pair: Pair, among: [Sale], listed: [Difference], group: Group) -> Money {
+  among.sum(sale => {
+    is_counted = was_in_transit(pair, sale, group) and sale_has_arrived(sale.id, listed, group)
+    if is_counted { sale.charged_before() } else { 0 }
+  })
+}
+
+spec fn purchase_has_arrived(deal: Deal, listed: [Difference], group: Group) -> Bool {
+  opaque
+  arrived_items(listed, group).any(item => item.deal == deal)
+}
+
+spec fn sale_has_arrived(id: Text, listed: [Difference], group: Group) -> Bool {
+  opaque
+  arrived_items(listed, group).any(item => item.earlier_sale == id)
+}
+
+spec fn arrived_items(listed: [Difference], group: Group) -> [Counted] {
+  items_of(group).filter(item => is_arrival(item, listed, group))
+}
+
+// These are goods at the start, whose purchase only the buyer has marked, and has no difference.
+spec fn is_arrival(item: Counted, listed: [Difference], group: Group) -> Bool {
+  item.earlier_sale is not none
+    and listed.any(each => each.deal == item.deal and is_lone_purchase(each, ledger_of(group)))
+    and not finding_on(item.deal, group).is_disputed
 }
 
 spec fn is_lone_purchase(each: Difference, ledger: [Booked]) -> Bool {
@@ -48,12 +100,13 @@ spec fn sellers_excess(pair: Pair, listed: [Difference]) -> Money {
 }
 
 spec fn in_transit(pair: Pair, sales: [Sale], group: Group) -> Money {
-  sales.sum(sale => {
-    is_counted = (sale.seller, sale.buyer) == pair
-      and sale.earlier is not none
-      and units_outside(sale, group.sales, :first) == 0
-    if is_counted { sale.charged_before() } else { 0 }
-  })
+  sales.sum(sale => if was_in_transit(pair, sale, group) { sale.charged_before() } else { 0 })
+}
+
+spec fn was_in_transit(pair: Pair, sale: Sale, group: Group) -> Bool {
+  (sale.seller, sale.buyer) == pair
+    and sale.earlier is not none
+    and units_outside(sale, group.sales, :first) == 0
 }
 
 spec fn is_between(pair: Pair, deal: Deal) -> Bool {
@@ -68,10 +121,15 @@ spec fn is_in_one_currency(deal: Deal, group: Group) -> Bool {
 type Cover {
   // The cover less those purchases, in cents. It only means something if they have one currency.
   spare: i128 = 0,
-  purchase_count: Int = 0,
+  // What those that have arrived were booked at, less their sales' opening prices, in cents.
+  above_price: i128 = 0,
   // Whether there's a sale that the buyer has booked nothing against.
   has_open_sale: Bool = false,
 }
+
+// The purchases that only the buyer has marked, and that goods at the start leave with no
+// difference, and the ids of the sales that those items name.
+type Arrivals { purchases: Set<Deal>, sales: Set<Text> }
 
 // If only the buyer has marked a purchase of goods, its sale may have been left out, and then all
 // of the profit would count. So a listed sale has to account for it: one that's under another
@@ -79,11 +137,14 @@ type Cover {
 pub fn check_purchases(
   traced: [TracedSale],
   records: [Record],
-  differences: [Difference],
+  effects: [Effect],
+  compared: Comparison,
   directory: Directory,
 ) {
   spec group = directory.group
   spec ledger = ledger_of(group)
+  spec differences = compared.as_booked
+  proved require are_findings_of(compared, effects, group)
   proved require are_traces_of(traced, group.sales) and are_marks_of(records, ledger)
   proved require every each in differences {
     payee_has_marked(each.deal, ledger) or each.by_payee.local == 0
@@ -99,8 +160,10 @@ pub fn check_purchases(
     }
   }
 
-  of_goods = differences.filter(difference => difference.deal.kind == :goods)
+  of_goods = compared.as_booked.filter(difference => difference.deal.kind == :goods)
   buyers_alone = marked_by_buyer_alone(of_goods, records)
+  purchases = of_goods.filter(each => each.by_payer.local > 0 and buyers_alone.has(each.deal))
+  arrived = arrivals_among(purchases, effects, compared, directory.group)
   var covers = Map<Pair, Cover>()
   for at, Difference { deal, by_payee, by_payer, .. } in of_goods {
     invariant have_room(covers, at)
@@ -109,12 +172,16 @@ pub fn check_purchases(
         == sellers_excess(pair, of_goods[..at]) - lone_purchases(pair, of_goods[..at], ledger)
     }
 
+    invariant every pair: Pair {
+      above_price_in(covers, pair) == arrived_purchases(pair, of_goods[..at], differences, group)
+    }
+
     edit cover = covers.get_or_insert((deal.payee, deal.payer), Cover {})
     excess = i128(by_payee.local.units) - by_payer.local.units
 
     // Any other disagreement is about a deal of its own, so it takes no cover away.
     if excess > 0 or buyers_alone.has(deal) { cover.spare += excess }
-    if excess < 0 and buyers_alone.has(deal) { cover.purchase_count += 1 }
+    if excess < 0 and arrived.purchases.has(deal) { cover.above_price += by_payer.local.units }
     if by_payee.local > 0 and by_payer.local == 0 { cover.has_open_sale = true }
   }
 
@@ -127,10 +194,17 @@ pub fn check_purchases(
           + in_transit(pair, group.sales[..at], group)
     }
 
+    invariant every pair: Pair {
+      above_price_in(covers, pair)
+        == arrived_purchases(pair, differences, differences, group)
+          - arrived_sales(pair, group.sales[..at], differences, group)
+    }
+
     // If any of its units had gone when the period began, they had arrived by then.
     if sale.earlier is none or whereabouts.gone_at_start > 0 { continue }
     edit cover = covers.get_or_insert((sale.seller, sale.buyer), Cover {})
     cover.spare += sale.opening().price.units
+    if arrived.sales.has(sale.id) { cover.above_price -= sale.opening().price.units }
     cover.has_open_sale = true
   }
 
@@ -141,12 +215,68 @@ pub fn check_purchases(
 
     if by_payee.local > 0 or by_payer.local <= 0 { continue }
     cover = covers.get((deal.payee, deal.payer)) else panic("each difference was added above")
+    shortfall = -(cover.spare + max(cover.above_price, 0))
     if not directory.have_same_currency(deal.payee, deal.payer) {
       if not cover.has_open_sale { refuse_purchase(deal, by_payer.local) }
-    } else if buyers_alone.has(deal) and cover.spare < 0 {
-      if cover.purchase_count == 1 { refuse_purchase(deal, by_payer.local) }
-      refuse_together(deal.payee, deal.payer, cover)
+    } else if buyers_alone.has(deal) and shortfall > 0 {
+      // Those that have arrived have their own sales, so it's the others that lack one.
+      others = purchases.filter(each => {
+        each.deal.payee == deal.payee
+          and each.deal.payer == deal.payer
+          and not arrived.purchases.has(each.deal)
+      })
+
+      if others is [only] { refuse_purchase(only.deal, only.by_payer.local) }
+      refuse_together(deal.payee, deal.payer, others.size, from_cents(shortfall))
     }
+  }
+}
+
+fn arrivals_among(
+  purchases: [Difference],
+  effects: [Effect],
+  compared: Comparison,
+  group: ProofOnly<Group>,
+) -> Arrivals {
+  spec listed = compared.as_booked
+  proved require are_findings_of(compared, effects, group)
+  proved require every deal: Deal {
+    purchases.any(each => each.deal == deal)
+      == listed.any(each => each.deal == deal and is_lone_purchase(each, ledger_of(group)))
+  }
+
+  claim every deal: Deal {
+    result.purchases.has(deal) == purchase_has_arrived(deal, listed, group)
+  }
+
+  claim every id: Text { result.sales.has(id) == sale_has_arrived(id, listed, group) }
+  claim every deal in result.purchases { not payee_has_marked(deal, ledger_of(group)) }
+
+  var undisputed = Set.of(purchases.map(each => each.deal))
+  for each in compared.differences { _ = undisputed.swap_remove(each.deal) }
+  items =
+    effects.filter(each => each.earlier_sale is not none and undisputed.has(each.explanation.deal))
+  prove every effect in effects {
+    is_arrival(effect.counted(), listed, group)
+      == (effect.earlier_sale is not none and undisputed.has(effect.explanation.deal))
+  }
+
+  prove identical(as_counted(items), arrived_items(listed, group))
+  named_by(items)
+}
+
+fn named_by(items: [Effect]) -> Arrivals {
+  claim every deal: Deal {
+    result.purchases.has(deal) == as_counted(items).any(item => item.deal == deal)
+  }
+
+  claim every id: Text {
+    result.sales.has(id) == as_counted(items).any(item => item.earlier_sale == id)
+  }
+
+  Arrivals {
+    purchases: Set.of(items.map(each => each.explanation.deal)),
+    sales: Set.of(items.filter_map(each => each.earlier_sale)),
   }
 }
 
@@ -156,10 +286,8 @@ fn refuse_purchase(deal: Deal, amount: Money) -> never {
 }
 
 // The input can't settle which of several purchases is the one without a sale.
-fn refuse_together(seller: Str, buyer: Str, cover: Cover) -> never {
-  purchases =
-    "the {cover.purchase_count} purchases of goods from {seller} that only {buyer} has marked"
-  shortfall = negated(from_cents(cover.spare))
+fn refuse_together(seller: Str, buyer: Str, count: Int, shortfall: Money) -> never {
+  purchases = "the {count} purchases of goods from {seller} that only {buyer} has marked"
   refuse(:unlisted_sales, "no listed sale accounts for {shortfall} of {purchases}")
 }
 

@@ -10,10 +10,22 @@ import ./money { Money, converted, minus, negated }
 import ./refusal { refuse }
 
 // What an item adds to the payer's side of one deal. `added` is in the item's own currency.
-pub data Effect { explanation: Explanation, added: CurrencyAmount }
+pub data Effect {
+  explanation: Explanation,
+  added: CurrencyAmount,
+  // For goods at the start, the id of the sale that they name.
+  earlier_sale: Text? = none,
+}
 
 // An effect as claims see it. It's worked out from the caller's input alone.
-pub spec data Counted { deal: Deal, cause: Cause, heading: Heading, currency: Text, added: Money }
+pub spec data Counted {
+  deal: Deal,
+  cause: Cause,
+  heading: Heading,
+  currency: Text,
+  added: Money,
+  earlier_sale: Text? = none,
+}
 
 pub spec fn Counted.value(self, group: Group) -> Money {
   worth(@added, @currency, @deal.kind, group)
@@ -57,12 +69,20 @@ spec fn toward_purchase(
 ) -> [Counted] {
   if sale.seller == sale.buyer { return [] }
   deal = Deal { kind: :goods, payee: sale.seller, payer: sale.buyer, reference }
-  [Counted { deal, cause, heading: :account(sale.cost_account), currency, added }]
+  earlier_sale: Text? = if cause == :goods_at_start { sale.id } else { none }
+  [Counted { deal, cause, heading: :account(sale.cost_account), currency, added, earlier_sale }]
 }
 
 pub spec fn Effect.counted(self) -> Counted {
   Explanation { deal, cause, heading, .. } = @explanation
-  Counted { deal, cause, heading, currency: @added.currency, added: @added.amount }
+  Counted {
+    deal,
+    cause,
+    heading,
+    currency: @added.currency,
+    added: @added.amount,
+    earlier_sale: @earlier_sale,
+  }
 }
 
 pub spec fn as_counted(effects: [Effect]) -> [Counted] { effects.map(each => each.counted()) }
@@ -124,7 +144,8 @@ pub fn item_effects(group: Group, traced: [TracedSale], directory: Directory) ->
         check_goods(item, shipped, :first, edit prices_left, directory)
         sale = shipped.sale
         purchase = deal_of(:goods, sale.seller, sale.buyer, goods.reference, directory)
-        effects.push(effect_on(purchase, item, :goods_at_start, sale.cost_account, directory))
+        effect = effect_on(purchase, item, :goods_at_start, sale.cost_account, directory)
+        effects.push(Effect { ..effect, earlier_sale: sale.id })
       }
     }
   }

@@ -198,6 +198,29 @@ func TestManyItemsAndInvoiceAmounts(t *testing.T) {
 	expect(t, []int{len(report.Differences), len(report.Explanations)}, []int{0, 5 * invoices})
 }
 
+// Last period A invoiced each sale at 10.00 euros, as 10.50. B now books it at 11.00.
+func allArrived(invoices int) Group {
+	group := badlyBooked(0)
+	group.Rates = []ExchangeRate{{"EUR", "1.2", "1.1"}}
+	b := &group.Companies[1]
+	for i := range invoices {
+		id := fmt.Sprint("INV-", i)
+		group.Sales = append(group.Sales, Sale{
+			ID: id, Seller: "A", Buyer: "B", Units: 1, Price: 10_50, Cost: 7_00, Earlier: &Earlier{},
+			StockAccount: "stock", CostAccount: "costs",
+		})
+		b.Balances = append(b.Balances,
+			Balance{"costs", 11_00, "", Dealing{Goods, "A", id}, CurrencyAmount{"EUR", 10_00}},
+			Balance{Account: "cash", Amount: -11_00})
+		group.InTransit = append(group.InTransit, Item{"EUR", 10_00, GoodsAtStart{id, id}})
+	}
+	return group
+}
+
+func TestManyGoodsArrive(t *testing.T) {
+	expect(t, len(mustConsolidate(t, allArrived(100_000)).Differences), 0)
+}
+
 // A holds 60% of each company, which has earned 1.00 and keeps 0.60 of it in an account of its own. So
 // no such account, and no outside share, is a whole dollar.
 func manyOddAmounts(companies int) Group {

@@ -162,7 +162,7 @@ test "goods can be in transit for a whole period" {
   )
 }
 
-test "cover takes no notice of items" {
+test "an item gives no cover to another purchase, and takes none away" {
   other = under("other", with_partner(:goods, "cost of sales", 500, "A"))
   expect refusal_of(shipped_last_period(arrival() + [other], [at_start(100_000)]))
     == :unlisted_sales

@@ -161,6 +161,9 @@ proof fn one_deal_adds_up(deal: Deal, records: [Record], effects: [Effect], grou
   }
 
   one_deal_moves_together(deal, records)
+
+  // Without this step, the claim on dividends takes a long search.
+  prove deal.kind != :dividend or evidence_in(deal, records, effects).is_plain()
   in_transit = as_counted(effects).sum(item => item.value(group))
   prove every heading: Heading {
     taken_from(heading, as_explanations(effects))
