@@ -110,6 +110,35 @@ test "an owner's part gives way if the parts don't add up to the profit" {
   expect (final.profit, final.parent_profit, final.outside[0].profit) == (2_000, 1_000, 1_000)
 }
 
+// A holds 80% of each of the others, and each has just this profit or loss, against cash.
+fn earning(profits: [Money]) -> Group {
+  var group = group_of(List.filled_by(profits.size, at => {
+    account = if profits[at] < 0 { "overheads" } else { "sales" }
+    company(["A", "B", "C", "D", "E", "F"][at], with_cash([balance(account, -profits[at])]))
+  }))
+
+  for edit holding in group.holdings { holding.percent = 80 }
+  group
+}
+
+fn parts(parent_profit: Money, outside: [OutsideShare]) -> List<Money> {
+  [parent_profit] + outside.map(share => share.profit)
+}
+
+test "the owners' parts don't give way when they already add up" {
+  final = rounded(earning([100_350, 52_000, 27_000]), 1_000)
+  expect final.profit == 179_000
+  expect parts(final.parent_profit, final.outside) == [164_000, 10_000, 5_000]
+  expect nonzero(final).has(("outside_profit", 15_000))
+}
+
+test "they do if the outside owners' figure would be a whole unit out" {
+  final = rounded(earning([-4_500, 2_500, 2_500]), 1_000)
+  expect final.profit == 1_000
+  expect parts(final.parent_profit, final.outside) == [0, 0, 1_000]
+  expect nonzero(final).has(("outside_profit", 1_000))
+}
+
 test "an unmatched account doesn't give way while another figure can" {
   owed = three_companies(a: [debt("receivable", 510, "C"), balance("stock", 700)])
   expect nonzero(rounded(owed, 1_000)) == [("cash", -1_000), ("unmatched_debts", 1_000)]
