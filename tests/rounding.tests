@@ -1,5 +1,6 @@
 // The final result in multiples of a rounding unit.
 
+import random
 import /consolidation { Report, consolidate }
 import /core/final_result { FinalResult }
 import /core/group { Balance, Group }
@@ -180,6 +181,48 @@ test "a messy group's rounded result adds up" (seed: u64) {
   expect parent_profit + outside.sum(share => share.profit) == profit
   expect by_heading[:group(:outside_profit)] == outside.sum(share => share.profit)
   expect by_heading[:group(:outside_equity)] == -outside.sum(share => share.equity)
+}
+
+fn nearest_to(exact: Money, unit: Money) -> Money {
+  unit * ((exact.units.abs() * 2 + unit.units) / (unit.units * 2) * exact.units.sign())
+}
+
+// How many of these aren't the nearest multiple, and how far they are in all from the exact
+// amounts.
+fn given_way(published: [Money], exact: [Money], unit: Money) -> (Int, Money) {
+  places = List.filled_by(exact.size, at => at)
+  count = places.count(at => published[at] != nearest_to(exact[at], unit))
+  (count, places.sum(at => (published[at] - exact[at]).abs()))
+}
+
+// Tries every way to round the owners' parts that keeps to the rules.
+fn expect_best_parts(group: Group, unit: Money) {
+  (report, final) = (consolidate(group), rounded(group, unit))
+  exact = parts(report.parent_profit, report.outside)
+  var ways: List<List<Money>> = [[]]
+  for amount in exact {
+    around = [-1, 0, 1].map(steps => nearest_to(amount, unit) + unit * steps)
+    multiples = around.filter(multiple => is_rounding(multiple, amount, unit))
+    ways = ways.flat_map(way => multiples.map(multiple => way + [multiple]))
+  }
+
+  allowed = ways.filter(way => {
+    way.sum() == final.profit and is_rounding(way[1..].sum(), exact[1..].sum(), unit)
+  })
+
+  expect given_way(parts(final.parent_profit, final.outside), exact, unit)
+    == allowed.map(way => given_way(way, exact, unit)).min()
+}
+
+test "as few of a messy group's owners' parts give way as can, by as little" (seed: u64) {
+  expect_best_parts(explained_group(seed), each(units))
+}
+
+test "that's so with halves and ties too" (seed: u64) {
+  var rng = random.new(seed)
+  step = each(Money(250), Money(2_500))
+  profits = List.filled_by(1 + rng.below(6), _ => step * (rng.below(41) - 20))
+  expect_best_parts(earning(profits), 1_000)
 }
 
 test "a unit changes nothing else in the report" (seed: u64) {
