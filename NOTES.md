@@ -1,10 +1,7 @@
 # Notes
 
 ## Open questions
-- **Which amounts should give way when the nearest multiples don't add up?** The ticket says that a
-  rounded amount is "normally" the nearest, and not when it isn't. Rules 1 and 5 still hold, so some
-  amounts go to the multiple on their other side. I kept the group's profit at its nearest, and move an
-  unmatched account last. Any other figure can move, even cash or capital.
+There are none.
 
 ## What must always hold
 1. Every adjustment balances to the cent, and so does the final result, rounded or not.

@@ -223,7 +223,8 @@ close with an amount whose nearest multiple, or one that it has to give way to, 
 the expenses, the owners' parts add up to it, and the outside owners' two figures are the totals of their
 shares. Each amount is its nearest multiple, with a half going away from zero, if those all add up.
 Otherwise some give way, to the multiple on their other side:
-- The group's profit never does. The owners' parts only do so to add up to it.
+- The group's profit never does. The parent's part and each outside share's profit are parts of that one
+  total. They only give way to add up to it, or to keep the outside profit figure within a unit.
 - In each total, as few move as can, starting with those nearest to halfway. An unmatched account only
   moves if nothing else in its total can.
 - None ends up a whole unit from its exact amount, so zero stays zero.
@@ -341,7 +342,7 @@ These are only tested:
   without them, and are rounded the same.
 - That naming other stock accounts changes no other figure, and no owner's part.
 - That a rounding unit changes nothing else in the report, and which amounts give way, and how many,
-  when the nearest multiples don't add up.
+  when the nearest multiples don't all add up. The owners' parts are compared with every way to round them.
 - The amounts of goodwill, bargain gains, the reserves, the equity accounts and each outside share's
   equity, including their parts of exchange on a debt, and which company a canceled dividend is taken
   from.

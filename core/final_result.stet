@@ -107,18 +107,52 @@ pub fn FinalResult.rounded(self, unit: Unit) -> FinalResult {
 
   proof sections_add_up(self, unit)
   profit = nearest(@profit, unit)
-  exact_parts = [
-    Addend { amount: @parent_profit },
-    Addend { amount: minus(@profit, @parent_profit) },
-  ]
-  parts = rounded_to_total(exact_parts, profit.units, unit)
+  (parent_profit, outside_profit) = @parts_of(profit, unit)
   proof multiples_combine(0, profit.units, unit)
-  figures = rounded_figures(@figures, parent_profit: parts[0], outside_profit: parts[1], unit)
+  figures = rounded_figures(@figures, parent_profit, outside_profit, unit)
   proof outside_accounts_stand_alone(figures, unit)
   proof each_figure_has_one_section(figures, unit)
-  outside =
-    rounded_shares(@outside, parts[1].units, -i128(amount_in(:outside_equity, figures).units), unit)
-  FinalResult { figures, outside, profit, parent_profit: parts[0] }
+  equity_cents = -i128(amount_in(:outside_equity, figures).units)
+  outside = rounded_shares(@outside, outside_profit.units, equity_cents, unit)
+  FinalResult { figures, outside, profit, parent_profit }
+}
+
+// Divides the rounded profit into the parent's part and the total of the outside shares.
+fn FinalResult.parts_of(self, profit: Money, unit: Unit) -> (Money, Money) {
+  spec outside_total = @outside.sum(share => share.profit)
+  proved require is_rounding(profit, @profit, unit) and @parent_profit + outside_total == @profit
+
+  claim if succeeds {
+    result.0 + result.1 == profit
+      and is_rounding(result.0, @parent_profit, unit)
+      and is_rounding(result.1, outside_total, unit)
+  }
+
+  // No part gives way if the nearest add up, and the outside owners' figure can be their total.
+  spec nearest_total = @outside.sum(share => nearest_multiple(share.profit, unit))
+  spec nearest_add_up = nearest_multiple(@parent_profit, unit) + nearest_total == profit
+  spec can_be_figure = nearest_total == nearest_multiple(outside_total, unit)
+    or (-unit < nearest_total - outside_total < unit and has_room(outside_total, unit))
+  claim if succeeds and nearest_add_up and can_be_figure { result.1 == nearest_total }
+  claim if has_room(@parent_profit, unit)
+      and has_room(outside_total, unit)
+      and @outside.all(share => has_room(share.profit, unit)) {
+    succeeds
+  }
+
+  parents = Addend { amount: @parent_profit }
+  outsiders = Addend { amount: minus(@profit, @parent_profit) }
+  shares = @outside.map(share => Addend { amount: share.profit })
+  parts = rounded_to_total([parents] + shares, profit.units, unit)
+  proof multiples_combine(profit.units, parts[0].units, unit)
+  if profit.checked_sub(parts[0]) is some(rest) {
+    error = i128(rest.units) - outsiders.amount.units
+    if -unit.units < error < unit.units { return (parts[0], rest) }
+  }
+
+  // The shares' total is a figure too. Only the parent's other multiple keeps it within a unit.
+  totals = rounded_to_total([parents, outsiders], profit.units, unit)
+  (totals[0], totals[1])
 }
 
 fn rounded_figures(
