@@ -1,0 +1,54 @@
+package consolidation
+
+import "testing"
+
+// B has a fee from A, under FEE-7, which A hasn't booked.
+func withFee(fee Balance) Group {
+	group := badlyBooked(0)
+	group.Accounts = append(group.Accounts, Account{"overheads", Expense})
+	fee.Account, fee.Amount, fee.Dealing.Partner, fee.Dealing.Reference = "overheads", 5_00, "A", "FEE-7"
+	group.Companies[1].Balances = []Balance{{Account: "cash", Amount: -5_00}, fee}
+	return group
+}
+
+// B alone has marked a purchase of 1.00 from A under each reference, and no sale is listed.
+func withPurchases(references ...string) Group {
+	group := badlyBooked(0)
+	b := &group.Companies[1]
+	for _, reference := range references {
+		b.Balances = append(b.Balances,
+			Balance{Account: "costs", Amount: 1_00, Dealing: Dealing{Goods, "A", reference}},
+			Balance{Account: "cash", Amount: -1_00})
+	}
+	return group
+}
+
+func expectRefusal(t *testing.T, group Group, reason Reason, message string) {
+	t.Helper()
+	_, err := Consolidate(group)
+	expect[error](t, err, &Refusal{reason, message})
+}
+
+func TestRefusalNamesItsLine(t *testing.T) {
+	expectRefusal(t, withFee(Balance{}), Malformed,
+		`B's line of 5.00 in account overheads (FEE-7): "" isn't one of ["debt" "goods" "service" "dividend" "investment"]`)
+	expectRefusal(t, withFee(Balance{Dealing: Dealing{Kind: Service}, Invoice: CurrencyAmount{Amount: 5_00}}), MissingRate,
+		`B's line of 5.00 in account overheads (FEE-7): the currency "" has no rates`)
+}
+
+func TestRefusalNamesItsHolding(t *testing.T) {
+	group := badlyBooked(0)
+	group.Holdings[0].Percent = "80%"
+	expectRefusal(t, group, Malformed, `A's holding in B: "80%" isn't a percentage with up to 6 decimal places`)
+}
+
+func TestRefusalGivesItsItemsPlace(t *testing.T) {
+	group, cash := badlyBooked(0), Cash{DebtID{Payee: "A", Payer: "B"}, "cash"}
+	group.InTransit = []Item{{"USD", 1_00, cash}, {"", 1_00, cash}, {"USD", 1_00, cash}}
+	expectRefusal(t, group, MissingRate, `item 2 in transit: the currency "" has no rates`)
+}
+
+func TestRefusalNamesItsPurchases(t *testing.T) {
+	expectRefusal(t, withPurchases("INV-7", "INV-8"), UnlistedSales,
+		`no listed sale accounts for 2.00 of the 2 purchases of goods from A that only B has marked, under "INV-7", "INV-8"`)
+}
