@@ -1,6 +1,12 @@
 package consolidation
 
-import "testing"
+import (
+	"errors"
+	"fmt"
+	"reflect"
+	"strings"
+	"testing"
+)
 
 // B has a fee from A, under FEE-7, which A hasn't booked.
 func withFee(fee Balance) Group {
@@ -51,4 +57,80 @@ func TestRefusalGivesItsItemsPlace(t *testing.T) {
 func TestRefusalNamesItsPurchases(t *testing.T) {
 	expectRefusal(t, withPurchases("INV-7", "INV-8"), UnlistedSales,
 		`no listed sale accounts for 2.00 of the 2 purchases of goods from A that only B has marked, under "INV-7", "INV-8"`)
+}
+
+// visitFields calls visit with every field of every record in a value, and the words that say where it is.
+func visitFields(v reflect.Value, place []string, visit func(record any, name string, field reflect.Value, place []string)) {
+	switch v.Kind() {
+	case reflect.Pointer:
+		visitFields(v.Elem(), place, visit)
+	case reflect.Slice:
+		for i := range v.Len() {
+			visitFields(v.Index(i), append(wordsFor(v.Index(i).Interface(), i), place...), visit)
+		}
+	case reflect.Struct:
+		for i := range v.NumField() {
+			visit(v.Interface(), v.Type().Field(i).Name, v.Field(i), place)
+			visitFields(v.Field(i), place, visit)
+		}
+	}
+}
+
+func wordsFor(record any, at int) []string {
+	switch r := record.(type) {
+	case Account:
+		return []string{"account " + r.Code}
+	case ExchangeRate:
+		return []string{r.Currency}
+	case Company:
+		return []string{r.Name}
+	case Balance:
+		return []string{r.Account, r.Dealing.Reference}
+	case Holding:
+		return []string{r.Owner, r.Company}
+	case Sale:
+		return []string{"sale " + r.ID}
+	case Item:
+		return []string{fmt.Sprint("item ", at+1)}
+	}
+	panic(fmt.Sprintf("nothing says where a %T is", record))
+}
+
+func TestEveryUnreadableFieldIsLocated(t *testing.T) {
+	group, cash := pair(), Cash{DebtID{"A", "Bé", "loan 1"}, "cash"}
+	group.InTransit = []Item{{"USD", 1_00, cash}, {"EUR", 1_00, cash}}
+	mustConsolidate(t, group)
+
+	tried := map[Reason]bool{}
+	visitFields(reflect.ValueOf(&group), nil, func(record any, name string, field reflect.Value, place []string) {
+		var reason Reason
+		switch field.Interface().(type) {
+		case Rate, Percent, Kind, DealingKind:
+			reason = Malformed
+		}
+		switch record.(type) {
+		case CurrencyAmount, Item:
+			if name == "Currency" {
+				reason = MissingRate
+			}
+		}
+		if reason == "" {
+			return
+		}
+
+		tried[reason] = true
+		defer field.SetString(field.String())
+		field.SetString("?")
+		_, err := Consolidate(group)
+		var refusal *Refusal
+		if !errors.As(err, &refusal) || refusal.Reason != reason {
+			t.Fatalf("%s of %q: want %q, but got %#v", name, place, reason, err)
+		}
+		for _, word := range place {
+			if !strings.Contains(refusal.Message, word) {
+				t.Errorf("%s of %q: %q doesn't mention %q", name, place, refusal.Message, word)
+			}
+		}
+	})
+	expect(t, tried, map[Reason]bool{Malformed: true, MissingRate: true})
 }

@@ -246,6 +246,27 @@ fn Trade.is_uncovered(self, route: Route) -> Bool {
   excess + in_transit.sum(each => each.price) < needed
 }
 
+// The references of the purchases that may lack a sale.
+fn Trade.suspects(self, route: Route) -> Set<Text> {
+  has_two_currencies = @in_euros.has(route.seller) != @in_euros.has(route.buyer)
+  Set.of(@marks.map(mark => mark.reference).filter(reference => {
+    sold = @lines(route, reference, is_sellers: true)
+    if @lines(route, reference, is_sellers: false).sum() <= 0 { return false }
+    if has_two_currencies { return sold.sum() <= 0 }
+    sold.is_empty() and not @has_arrived(route, reference)
+  }))
+}
+
+fn Trade.expect_plain_rule(self, group: Group) {
+  uncovered = Route.all.filter(route => @is_uncovered(route))
+  expect refusal_of(group) == if uncovered.is_empty() { none } else { :unlisted_sales }
+
+  message = message_of(group) else return
+  named =
+    @marks.map(mark => mark.reference).filter(reference => message.contains("\"{reference}\""))
+  expect uncovered.map(route => @suspects(route)).has(Set.of(named))
+}
+
 // With few references and small amounts, lines often meet, cancel and tie.
 test "a close is refused just when the plain rule finds a purchase uncovered" (seed: u64) {
   var rng = random.new(seed)
@@ -278,8 +299,7 @@ test "a close is refused just when the plain rule finds a purchase uncovered" (s
       group.rates[0] = ExchangeRate { currency: "EUR", closing: 0.001, average: 0.001 }
     }
 
-    is_refused = Route.all.any(route => trade.is_uncovered(route))
-    expect refusal_of(group) == if is_refused { :unlisted_sales } else { none }
+    trade.expect_plain_rule(group)
   }
 }
 
@@ -306,7 +326,6 @@ test "it still is when sales and purchases share their goods at the start" (seed
       trade.carried.push(Carried { route, price, units_gone: 0, items })
     }
 
-    is_refused = Route.all.any(route => trade.is_uncovered(route))
-    expect refusal_of(trade.group()) == if is_refused { :unlisted_sales } else { none }
+    trade.expect_plain_rule(trade.group())
   }
 }
