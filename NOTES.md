@@ -75,6 +75,7 @@ The owner has accepted the exceptions to these that README.md gives under Limits
   goods at the start leave with no difference, since they have their own sales.
 - The limit on what those purchases need is worked out for each seller and buyer. It only counts the
   sales that their goods at the start name, even if goods at the end name the same reference.
+- A refusal for purchases is about one seller and one buyer, even if others lack cover too.
 - Any line of the seller's marks its reference, even a credit note or one of 0.00. A return that only
   the buyer has marked isn't a purchase: the seller's figure exceeds it, so it's cover.
 - With two currencies, a purchase of goods needs a sale if the seller's figure for it isn't above

@@ -85,6 +85,10 @@ func main() {
   account that its buyer holds the goods in. Held-back profit follows them: for units that were sold on,
   through any chain, it comes out of the stock account of the resale whose buyer holds them.
 
+A refusal for a malformed rate, percentage or kind says where it is, and so does one for an invoice amount
+or an item whose currency has no rates. Items are counted from 1, so "item 2" is the second. A refusal for
+purchases without cover gives their references, or the first ten.
+
 Companies that disagree aren't an error. Each disagreement is in `Report.Differences`, and its amount
 stays in an "unmatched" account. [NOTES.md](NOTES.md) has the finer rules.
 

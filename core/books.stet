@@ -61,14 +61,22 @@ fn check_dealing(balance: Balance, kind: Kind, company: Str, directory: Director
 
 fn check_invoice(balance: Balance, company: Company, directory: Directory) {
   invoice = balance.invoice else return
-  _ = directory.rates_for(invoice.currency)
+  _ = directory.rates_for(invoice.currency, () => {
+    (line, reference) = (describe(balance, company.name), balance.dealing?.reference else "")
+    if reference.is_empty() { line } else { "{line} ({reference})" }
+  })
+
   if flaw_in(invoice, balance, company.currency) is some(flaw) {
-    line = "{company.name}'s line of {balance.amount} in account {balance.account}"
+    line = describe(balance, company.name)
     refuse(
       :bad_invoice,
       "{line} has an invoice amount of {invoice.amount} {invoice.currency}, but {flaw}",
     )
   }
+}
+
+fn describe(balance: Balance, company: Str) -> Text {
+  "{company}'s line of {balance.amount} in account {balance.account}"
 }
 
 fn flaw_in(invoice: CurrencyAmount, balance: Balance, own_currency: Str) -> Text? {

@@ -217,17 +217,13 @@ pub fn check_purchases(
     cover = covers.get((deal.payee, deal.payer)) else panic("each difference was added above")
     shortfall = -(cover.spare + max(cover.above_price, 0))
     if not directory.have_same_currency(deal.payee, deal.payer) {
-      if not cover.has_open_sale { refuse_purchase(deal, by_payer.local) }
+      if cover.has_open_sale { continue }
+      unsold = of_goods.filter(each => each.by_payee.local <= 0 and each.by_payer.local > 0)
+      refuse_purchases(deal.payee, deal.payer, unsold, shortfall: none)
     } else if buyers_alone.has(deal) and shortfall > 0 {
       // Those that have arrived have their own sales, so it's the others that lack one.
-      others = purchases.filter(each => {
-        each.deal.payee == deal.payee
-          and each.deal.payer == deal.payer
-          and not arrived.purchases.has(each.deal)
-      })
-
-      if others is [only] { refuse_purchase(only.deal, only.by_payer.local) }
-      refuse_together(deal.payee, deal.payer, others.size, from_cents(shortfall))
+      others = purchases.filter(each => not arrived.purchases.has(each.deal))
+      refuse_purchases(deal.payee, deal.payer, others, shortfall)
     }
   }
 }
@@ -280,15 +276,33 @@ fn named_by(items: [Effect]) -> Arrivals {
   }
 }
 
-fn refuse_purchase(deal: Deal, amount: Money) -> never {
-  purchase = "{deal.payer}'s purchase of goods from {deal.payee} for {amount}"
-  refuse(:unlisted_sales, "no listed sale accounts for {purchase}")
+const most_references_shown = 10
+
+// Refuses those of `suspects` that are between these companies. The input can't settle which of
+// several is the one without a sale. There's only a shortfall, in cents, if they have one currency.
+fn refuse_purchases(seller: Str, buyer: Str, suspects: [Difference], shortfall: i128?) -> never {
+  theirs = suspects.filter(each => each.deal.payee == seller and each.deal.payer == buyer)
+  several = "the {theirs.size} purchases of goods from {seller}"
+  what = if theirs is [only] {
+    "{buyer}'s purchase of goods from {seller} for {only.by_payer.local}"
+  } else if shortfall is some(cents) {
+    "{from_cents(cents)} of {several} that only {buyer} has marked"
+  } else {
+    "{several} that {buyer} has marked"
+  }
+
+  refuse(:unlisted_sales, "no listed sale accounts for {with_references(what, theirs)}")
 }
 
-// The input can't settle which of several purchases is the one without a sale.
-fn refuse_together(seller: Str, buyer: Str, count: Int, shortfall: Money) -> never {
-  purchases = "the {count} purchases of goods from {seller} that only {buyer} has marked"
-  refuse(:unlisted_sales, "no listed sale accounts for {shortfall} of {purchases}")
+fn with_references(what: Str, purchases: [Difference]) -> Text {
+  if purchases is [only] and only.deal.reference.is_empty() { return what }
+  shown = purchases.first_items(most_references_shown).map(each => "\"{each.deal.reference}\"")
+  listed = "{what} under {shown.join(", ")}"
+  if purchases.size > shown.size {
+    "{listed} and {purchases.size - shown.size} more"
+  } else {
+    listed
+  }
 }
 
 // A difference can't show this, since a seller's lines may come to zero.

@@ -70,10 +70,12 @@ pub fn Directory.rates_of(self, company: Str) -> read Rates {
   @rates.get(company) else refuse(:unknown_company, "company {company} isn't in the group")
 }
 
-pub fn Directory.rates_for(self, currency: Str) -> read Rates {
+// `place` says where the currency was given, for a refusal.
+pub fn Directory.rates_for(self, currency: Str, place: pure fn() -> Text) -> read Rates {
   claim if succeeds { are_rates_for(result, currency, @group) }
 
-  @by_currency.get(currency) else refuse(:missing_rate, "the currency {currency} has no rates")
+  @by_currency.get(currency)
+    else refuse(:missing_rate, "{place()}: the currency \"{currency}\" has no rates")
 }
 
 pub fn Directory.have_same_currency(self, a: Str, b: Str) -> Bool {

@@ -127,7 +127,7 @@ pub fn item_effects(group: Group, traced: [TracedSale], directory: Directory) ->
     match item.contents {
       :cash(cash) => {
         debt = debt_deal(cash.debt, directory)
-        effects.push(effect_on(debt, item, :cash_in_transit, cash.account, directory))
+        effects.push(effect_on(debt, item, at, :cash_in_transit, cash.account, directory))
       }
       :goods_at_end(goods) => {
         shipped = traced[position_of(goods.sale, by_id)]
@@ -136,15 +136,15 @@ pub fn item_effects(group: Group, traced: [TracedSale], directory: Directory) ->
         debt = debt_deal(goods.debt, directory)
         check_debt(debt, sale)
         purchase = deal_of(:goods, sale.seller, sale.buyer, goods.reference, directory)
-        effects.push(effect_on(debt, item, :goods_at_end, sale.stock_account, directory))
-        effects.push(effect_on(purchase, item, :goods_at_end, sale.cost_account, directory))
+        effects.push(effect_on(debt, item, at, :goods_at_end, sale.stock_account, directory))
+        effects.push(effect_on(purchase, item, at, :goods_at_end, sale.cost_account, directory))
       }
       :goods_at_start(goods) => {
         shipped = traced[position_of(goods.sale, by_id)]
         check_goods(item, shipped, :first, edit prices_left, directory)
         sale = shipped.sale
         purchase = deal_of(:goods, sale.seller, sale.buyer, goods.reference, directory)
-        effect = effect_on(purchase, item, :goods_at_start, sale.cost_account, directory)
+        effect = effect_on(purchase, item, at, :goods_at_start, sale.cost_account, directory)
         effects.push(Effect { ..effect, earlier_sale: sale.id })
       }
     }
@@ -217,14 +217,23 @@ fn deal_of(kind: DealKind, payee: Str, payer: Str, reference: Str, directory: Di
   Deal { kind, payee, payer, reference }
 }
 
-fn effect_on(deal: Deal, item: Item, cause: Cause, account: Str, directory: Directory) -> Effect {
+// `at` is the item's index in the caller's list.
+fn effect_on(
+  deal: Deal,
+  item: Item,
+  at: Size,
+  cause: Cause,
+  account: Str,
+  directory: Directory,
+) -> Effect {
   if item.amount <= 0 { refuse_item(deal, cause, "has to be above zero") }
   kind: Kind = if deal.kind == :debt { :asset } else { :expense }
   if directory.kind_of(account) != kind { refuse_item(deal, cause, "needs an {kind} account") }
 
   // The buyer books last period's goods in this one, where the seller has no sale to match them.
   added = if cause == :goods_at_start { negated(item.amount) } else { item.amount }
-  amount = converted(added, deal.kind.rate(directory.rates_for(item.currency)))
+  rates = directory.rates_for(item.currency, () => "item {at + 1} in transit")
+  amount = converted(added, deal.kind.rate(rates))
   Effect {
     explanation: Explanation {
       deal,

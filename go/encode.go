@@ -7,6 +7,7 @@ import (
 	"fmt"
 	"runtime"
 	"slices"
+	"strings"
 	"unicode/utf8"
 	"unsafe"
 )
@@ -14,25 +15,45 @@ import (
 // encoder lays a Group out for the library, in Go memory that stays pinned for the call.
 type encoder struct {
 	pinner  runtime.Pinner
-	refusal *Refusal // The first thing that couldn't be read.
+	place   func() string // Says which of the caller's records is being read.
+	refusal *Refusal      // The first thing that couldn't be read.
 }
 
 func (e *encoder) malformed(format string, args ...any) {
 	if e.refusal == nil {
-		e.refusal = &Refusal{Malformed, fmt.Sprintf(format, args...)}
+		place := strings.ToValidUTF8(e.place(), string(utf8.RuneError))
+		e.refusal = &Refusal{Malformed, place + ": " + fmt.Sprintf(format, args...)}
 	}
 }
 
 func (e *encoder) group(g Group) (out C.consolidation_Group) {
+	e.place = func() string { return "the group" }
 	out.parent, out.currency = e.text(g.Parent), e.text(g.Currency)
-	out.accounts.data, out.accounts.size = encodeList(e, g.Accounts, e.account)
-	out.rates.data, out.rates.size = encodeList(e, g.Rates, e.exchangeRate)
-	out.companies.data, out.companies.size = encodeList(e, g.Companies, e.company)
-	out.holdings.data, out.holdings.size = encodeList(e, g.Holdings, e.holding)
-	out.sales.data, out.sales.size = encodeList(e, g.Sales, e.sale)
-	out.in_transit.data, out.in_transit.size = encodeList(e, g.InTransit, e.item)
+	out.accounts.data, out.accounts.size = encodeList(e, g.Accounts, e.account, Account.place)
+	out.rates.data, out.rates.size = encodeList(e, g.Rates, e.exchangeRate, ExchangeRate.place)
+	out.companies.data, out.companies.size = encodeList(e, g.Companies, e.company, Company.place)
+	out.holdings.data, out.holdings.size = encodeList(e, g.Holdings, e.holding, Holding.place)
+	out.sales.data, out.sales.size = encodeList(e, g.Sales, e.sale, Sale.place)
+	out.in_transit.data, out.in_transit.size = encodeList(e, g.InTransit, e.item, Item.place)
 	out.rounding_unit = C.int64_t(g.RoundingUnit)
 	return out
+}
+
+// These say where a record is, given its index in its list.
+
+func (a Account) place(int) string      { return "the chart's account " + a.Code }
+func (r ExchangeRate) place(int) string { return r.Currency + "'s rates" }
+func (c Company) place(int) string      { return "company " + c.Name }
+func (h Holding) place(int) string      { return h.Owner + "'s holding in " + h.Company }
+func (s Sale) place(int) string         { return "sale " + s.ID }
+func (Item) place(at int) string        { return fmt.Sprintf("item %d in transit", at+1) }
+
+func (c Company) placeOf(b Balance, _ int) string {
+	line := fmt.Sprintf("%s's line of %v in account %s", c.Name, b.Amount, b.Account)
+	if b.Dealing.Reference == "" {
+		return line
+	}
+	return fmt.Sprintf("%s (%s)", line, b.Dealing.Reference)
 }
 
 func (e *encoder) account(a Account) C.consolidation_Account {
@@ -49,7 +70,7 @@ func (e *encoder) exchangeRate(r ExchangeRate) C.consolidation_ExchangeRate {
 
 func (e *encoder) company(c Company) (out C.consolidation_Company) {
 	out.name, out.currency = e.text(c.Name), e.text(c.Currency)
-	out.balances.data, out.balances.size = encodeList(e, c.Balances, e.balance)
+	out.balances.data, out.balances.size = encodeList(e, c.Balances, e.balance, c.placeOf)
 	return out
 }
 
@@ -196,14 +217,16 @@ func (e *encoder) text(s string) C.consolidation_Text {
 	return C.consolidation_Text{data: (*C.char)(unsafe.Pointer(data)), size: C.size_t(len(s))}
 }
 
-func encodeList[T, U any](e *encoder, items []T, encode func(T) U) (*U, C.size_t) {
+func encodeList[T, U any](e *encoder, items []T, encode func(T) U, place func(T, int) string) (*U, C.size_t) {
 	if len(items) == 0 {
 		return nil, 0
 	}
-	out := make([]U, len(items))
-	for i, item := range items {
-		out[i] = encode(item)
+	out, at, outer := make([]U, len(items)), 0, e.place
+	e.place = func() string { return place(items[at], at) }
+	for at = range items {
+		out[at] = encode(items[at])
 	}
+	e.place = outer
 	e.pinner.Pin(&out[0])
 	return &out[0], C.size_t(len(out))
 }

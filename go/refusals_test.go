@@ -56,7 +56,7 @@ func TestRefusalGivesItsItemsPlace(t *testing.T) {
 
 func TestRefusalNamesItsPurchases(t *testing.T) {
 	expectRefusal(t, withPurchases("INV-7", "INV-8"), UnlistedSales,
-		`no listed sale accounts for 2.00 of the 2 purchases of goods from A that only B has marked, under "INV-7", "INV-8"`)
+		`no listed sale accounts for 2.00 of the 2 purchases of goods from A that only B has marked under "INV-7", "INV-8"`)
 }
 
 // visitFields calls visit with every field of every record in a value, and the words that say where it is.

@@ -5,8 +5,8 @@ import /core/group { Earlier, GoodsAtStart, Group, Item, Sale }
 import /core/money { Money }
 import /core/refusal { Refusal }
 import ./helpers {
-  balance, company, figure, group_figure, group_of, invoiced, refusal_of, sale, under, with_cash,
-  with_partner,
+  balance, company, figure, group_figure, group_of, invoiced, message_of, refusal_of, sale, under,
+  with_cash, with_partner,
 }
 
 // Goods that A sold to B, and that cost it 70% of their price.
@@ -109,7 +109,7 @@ test "a buyer's higher figure for a deal that both have marked needs no cover" {
 test "a purchase that's a cent more than its cover is refused" {
   expect consolidate(two_invoices([("INV1", 100_000.01), ("INV-2", 50_000)])) fails Refusal {
     reason: :unlisted_sales,
-    message: "no listed sale accounts for B's purchase of goods from A for 100000.01",
+    message: "no listed sale accounts for B's purchase of goods from A for 100000.01 under \"INV1\"",
   }
 }
 
@@ -117,7 +117,7 @@ test "a refusal doesn't name a deal that both have marked" {
   group = close([("INV-1", 500), ("INV-1", -500)], [("INV-1", 500), ("X", 70)], [])
   expect consolidate(group) fails Refusal {
     reason: :unlisted_sales,
-    message: "no listed sale accounts for B's purchase of goods from A for 70.00",
+    message: "no listed sale accounts for B's purchase of goods from A for 70.00 under \"X\"",
   }
 }
 
@@ -125,8 +125,22 @@ test "a refusal doesn't blame one of several purchases that share their cover" {
   group = two_invoices([("INV1", 100_000), ("INV-2", 50_000), ("X", 70)])
   expect consolidate(group) fails Refusal {
     reason: :unlisted_sales,
-    message: "no listed sale accounts for 70.00 of the 2 purchases of goods from A that only B has marked",
+    message: "no listed sale accounts for 70.00 of the 2 purchases of goods from A that only B has marked under \"INV1\", \"X\"",
   }
+}
+
+test "a refusal gives the first ten references, in one currency or two" {
+  (count, rest) = each((10, ""), (12, " and 2 more"))
+  references = List.filled_by(count, at => "{count - at}")
+  (currency, purchases) = each(
+    ("USD", "{count}.00 of the {count} purchases of goods from A that only B has marked"),
+    ("EUR", "the {count} purchases of goods from A that B has marked"),
+  )
+
+  var group = close([], references.map(reference => (reference[..], Money(1))), [])
+  group.companies[1].currency = currency
+  first_ten = references[..10].join(`", "`)
+  expect message_of(group) == "no listed sale accounts for {purchases} under \"{first_ten}\"{rest}"
 }
 
 test "one sale doesn't cover two purchases of its price" {
@@ -181,6 +195,6 @@ test "they need all of theirs without an item, or with one that leaves a differe
 test "they leave none of their sale's price for another purchase" {
   expect consolidate(also_bought("x", 0.01, arrived_under(["1"]))) fails Refusal {
     reason: :unlisted_sales,
-    message: "no listed sale accounts for B's purchase of goods from A for 0.01",
+    message: "no listed sale accounts for B's purchase of goods from A for 0.01 under \"x\"",
   }
 }
