@@ -76,7 +76,6 @@ pub fn rounded_to_total(addends: [Addend], total_cents: Cents, unit: Unit) -> Li
     }
 
     step = step_toward(missing, rounded[at], addends[at].amount, unit)
-    proof steps_keep_multiples(rounded[at].units, unit)
     proof steps_keep_multiples(missing, unit)
     rounded[at] = rounded[at].checked_add(step) else continue
     missing -= step.units

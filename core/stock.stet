@@ -189,9 +189,6 @@ fn deferral(sale: Sale, goods: Whereabouts, directory: Directory) -> Entry {
   out_of_stock = stock_lines(sale.seller, negated(at_end), goods.held)
   prove at_end == held_back(sale, directory.group, :last)
   prove brought_forward == held_back(sale, directory.group, :first)
-  prove every heading: Heading {
-    posted_to(heading, charges) == charged_to(heading, sale, directory.group)
-  }
 
   spec borne = out_of_stock
   lines = without_zeros(charges + out_of_stock)

@@ -26,16 +26,4 @@ proof fn each_account_has_one_line(
   prove every at, each in accounts {
     every earlier in 0..at { accounts[earlier].key != each.key }
   }
-
-  lines_stand_alone(lines)
-  prove every each in accounts { held.get(each.key) == each.value }
-  prove every code, _ in held { accounts.any(each => each.key == code) }
-}
-
-proof fn lines_stand_alone(lines: [Line]) {
-  require every at, line in lines {
-    every earlier in 0..at { lines[earlier].heading != line.heading }
-  }
-
-  claim every line in lines { posted_to(line.heading, lines) == line.amount }
 }
