@@ -164,7 +164,7 @@ cover, and the check that sales add up, take no notice of invoice amounts or ite
 A resale's cost can't be below its units' part of its source's price. If the buyer booked another
 figure, give that on the source, and the cost is checked against it instead, across currencies too.
 It's in the buyer's currency and net of credits, and can be zero but not negative. It's taken on trust,
-and used for nothing else.
+and changes no figure. With it, the resale's opening cost is trusted too.
 
 ```go
 booked := c.Money(99_000_00)
@@ -257,6 +257,8 @@ unmatched figure can round to zero, so look for disputes in `Report.Differences`
 - **Two currencies are less forgiving than one.** Unless another sale accounts for it, a close is
   refused over an invoice that the buyer splits between the right reference and a wrong one, or a
   purchase under a reference that the seller has canceled or credited.
+- **A sale's entry has a line for each stock account that holds its goods.** So a long chain whose buyers
+  each keep some in a different account makes a large report: 2,000 such resales give two million lines.
 - **A dividend to a non-owner is accepted,** and so are units gone from a buyer that booked no purchase.
 
 Nothing here can find a dealing that neither company marked, or check a sale's cost, its buyer's figure
@@ -288,8 +290,8 @@ These are proved of every report that the Stet library returns. The claims are o
 - **Explaining earns nothing.** No entry for an item or an exchange difference changes any company's
   income less its expenses.
 - **Profit waits for the goods to leave.** Each listed sale's profit on the units that are still in
-  the group, counted through any chain of resales, is taken out of stock and charged to
-  the seller. It goes to the cost account, apart from what was held back when the period began, which
+  the group, counted through any chain of resales, is taken out of stock and charged to the seller.
+  It goes to the cost account, apart from what was held back when the period began, which
   comes from the opening figures. A wholly returned sale holds nothing back at the end. No fraction of
   a cent counts early, in the seller's currency. It comes out at the rate that it went in at, even if
   the stock is at another. This period's listed sales, with the changes in earlier ones' prices, add
@@ -329,7 +331,8 @@ These are proved of single steps, and not of the whole close:
 - **The check of a resale's cost** against the buyer's figure refuses it just when it's below its units'
   part, rounded down ([core/goods.stet](core/goods.stet)).
 - **Rounding** only refuses a result that has an amount within a unit of being too large
-  ([core/final_result.stet](core/final_result.stet)).
+  ([core/final_result.stet](core/final_result.stet)). Short of that size, it leaves the parent's part at
+  its nearest multiple if the owners' nearest parts add up, and keep the outside profit within a unit.
 
 It's also proved that the library's own arithmetic never overflows unnoticed. The order in which
 companies and resales are worked through isn't proved. It's checked on every call, and a wrong one
@@ -346,7 +349,8 @@ These are only tested:
   without them, and are rounded the same.
 - That naming other stock accounts changes no other figure, and no owner's part.
 - That a rounding unit changes nothing else in the report, and which amounts give way, and how many,
-  when the nearest multiples don't all add up. The owners' parts are compared with every way to round them.
+  when the nearest multiples don't all add up.
+- That no other way to round the owners' parts would move fewer of them.
 - The amounts of goodwill, bargain gains, the reserves, the equity accounts and each outside share's
   equity, including their parts of exchange on a debt, and which company a canceled dividend is taken
   from.
@@ -359,6 +363,6 @@ extra charges and returns, including outsiders', have to consolidate to the ledg
 Messy groups, with any shape of ownership, moving rates, odd cents, goodwill, credits, disagreements,
 invoice amounts and items together, have to match a plain calculation: exactly, or to within the
 rounding where an amount is shared among owners. Listed sales of goods in one currency, with up to one
-slip on each invoice, have to get a report, and arbitrary marks and items have to be refused just when a plain
-calculation finds no cover. There are also groups with 800,000 balances and with 200,000 items, which
-take a few seconds and over a gigabyte.
+slip on each invoice, have to get a report, and arbitrary marks and items have to be refused just when
+a plain calculation finds no cover. There are also groups with 800,000 balances and with 200,000 items,
+which take a few seconds and over a gigabyte.

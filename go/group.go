@@ -122,7 +122,7 @@ type Sale struct {
 	Units             int64
 	Price, Cost       Money // For all the units, in the seller's currency. Cost is the seller's own.
 	// What the buyer booked for it, in the buyer's currency and net of credits. If it's set, a
-	// resale's Cost is checked against it, in place of Price. It's used for nothing else.
+	// resale's Cost is checked against it, in place of Price, and its opening cost is trusted.
 	BookedByBuyer *Money
 	// How many the buyer has sold to outsiders, used up or written off, in any period, less those
 	// that outsiders have returned. That doesn't include those that it sold on within the group.
