@@ -94,6 +94,14 @@ test "a seller's line of 0.00 marks its reference" {
   expect refusal_of(close([("INV-1", 0)], [("INV-1", 500)], [])) is none
 }
 
+test "a late correction to a sale that had units gone needs such a line" {
+  sold = Sale { ..invoice("s", 100_000), units_gone: 1, earlier: Earlier { units_gone: 1 } }
+  expect refusal_of(close([], [("1", 1_000)], [sold])) == :unlisted_sales
+
+  report = consolidate(close([("1", 0)], [("1", 1_000)], [sold]))
+  expect report.differences.map(each => each.amount) == [-1_000]
+}
+
 test "an invoice that the buyer splits between two references covers both parts" {
   by_b: List<(Str, Money)> = [("INV-1", 60_000), ("INV-1b", 40_000)]
   report = consolidate(close([("INV-1", 100_000)], by_b, [invoice("INV-1", 100_000)]))

@@ -65,6 +65,17 @@ test "errors under different references don't hide each other" {
     == [("loan", 10), ("rent", -10)]
 }
 
+test "references are compared exactly, with their case and spaces" {
+  other: Text = each("Loan", "loan ")
+  report = consolidate(group_of([
+    company("A", with_cash([referenced("loan", 100, "B")])),
+    company("B", with_cash([referenced(other, -100, "A")])),
+  ]))
+
+  expect report.differences.map(each => (each.deal.reference, each.amount))
+    == [("loan", 100), (other, -100)]
+}
+
 // Both companies use one account here, as they would a current account.
 fn referenced(reference: Str, amount: Money, partner: Str) -> Balance {
   Balance { account: "receivable", amount, dealing: Dealing { kind: :debt, partner, reference } }

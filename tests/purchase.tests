@@ -23,6 +23,19 @@ test "what was paid beyond the share of equity is goodwill" {
   expect group_figure(report, :bargain_purchases) == 0
 }
 
+test "capital that's paid in later is goodwill, unless it's added to the equity at purchase" {
+  (equity, goodwill): (Money, Money) = each((100_000, 50_000), (150_000, 0))
+  group = owned_as(
+    [holding("A", 100, "B", equity)],
+    [
+      company("A", with_cash([investment(150_000, "B")])),
+      company("B", with_cash([balance("capital", -150_000)])),
+    ],
+  )
+
+  expect group_figure(consolidate(group), :goodwill) == goodwill
+}
+
 test "paying less than the share of equity is a gain, and not negative goodwill" {
   report = consolidate(bought_for(700))
   expect group_figure(report, :goodwill) == 0

@@ -2,6 +2,7 @@
 
 import /consolidation { Report, consolidate }
 import /core/group { Balance, Earlier, Group, Opening, Sale }
+import /core/journal { Heading }
 import /core/money { Money }
 import ./explained_groups { explained_group }
 import ./helpers {
@@ -145,4 +146,23 @@ test "the order of the sales doesn't decide which account bears an odd cent" (se
   before = consolidate(group).figures
   group.sales.reverse()
   expect consolidate(group).figures == before
+}
+
+test "an odd cent goes to the largest fraction, and of those that are equal, to the first code" {
+  source = unchanged(Sale { ..to_b, units: 3, price: 99, cost: 98 })
+  spare = unchanged(Sale { ..to_c(1), price: 33, cost: 33, stock_account: "spares" })
+  (resales, taken): (List<Sale>, List<(Str, Money)>) = each(
+    (
+      [spare, Sale { ..spare, id: "3", stock_account: "finished goods" }],
+      [("finished goods", 0.34), ("materials", 0.33), ("spares", 0.33)],
+    ),
+    ([Sale { ..spare, units: 2, price: 66, cost: 66 }], [("materials", 0.33), ("spares", 0.67)]),
+  )
+
+  report = consolidate(close([source] + resales))
+  held_back = report.adjustments.filter(entry => entry.purpose == :profit_in_stock)
+  expect held_back[0].lines
+      .filter(line => line.amount < 0)
+      .map(line => (line.heading, -line.amount))
+    == taken.map(((account, amount)) => (Heading.account(account), amount))
 }

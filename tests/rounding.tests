@@ -140,6 +140,13 @@ test "they do if the outside owners' figure would be a whole unit out" {
   expect nonzero(final).has(("outside_profit", 1_000))
 }
 
+test "of two parts that are both halfway, the parent's gives way" {
+  var group = earning([0, 1_000])
+  group.holdings[0].percent = 50
+  final = rounded(group, 1_000)
+  expect final.profit == 1_000 and parts(final.parent_profit, final.outside) == [0, 1_000]
+}
+
 test "an unmatched account doesn't give way while another figure can" {
   owed = three_companies(a: [debt("receivable", 510, "C"), balance("stock", 700)])
   expect nonzero(rounded(owed, 1_000)) == [("cash", -1_000), ("unmatched_debts", 1_000)]
@@ -147,6 +154,12 @@ test "an unmatched account doesn't give way while another figure can" {
   charged =
     three_companies(a: [with_partner(:service, "overheads", 490, "C"), balance("overheads", 300)])
   expect nonzero(rounded(charged, 1_000)) == [("cash", -1_000), ("overheads", 1_000)]
+}
+
+test "that goes for unmatched dividends too" {
+  a = with_cash([balance("stock", 300), with_partner(:dividend, "other income", -510, "B")])
+  expect nonzero(rounded(group_of([company("A", a), company("B", [])]), 1_000))
+    == [("stock", 1_000), ("unmatched_dividends", -1_000)]
 }
 
 const units: List<Money> = [0.02, 0.07, 1, 1_000, 50_000]

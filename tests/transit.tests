@@ -8,8 +8,8 @@ import /core/group {
 import /core/money { Money }
 import /core/refusal { Reason }
 import ./helpers {
-  balance, debt, explained, figure, group_figure, invoiced, message_of, refusal_of, sale,
-  three_companies, under, unmatched_by_deal, with_partner,
+  balance, company, debt, explained, figure, group_figure, group_of, with_cash, invoiced,
+  message_of, refusal_of, sale, three_companies, under, unmatched_by_deal, with_partner,
 }
 
 const owed_by_b = DebtId { payee: "A", payer: "B" }
@@ -46,6 +46,20 @@ test "a reference that neither company has marked leaves two differences" {
   report = consolidate(partly_repaid([cash(40_000, DebtId { ..owed_by_c, reference: "loan" })]))
   expect report.differences.map(each => (each.deal.reference, each.amount))
     == [("", 40_000), ("loan", -40_000)]
+}
+
+test "cash that overpays a debt has to be split between the two directions" {
+  var group = group_of([
+    company("A", with_cash([debt("receivable", 100_000, "B")])),
+    company("B", with_cash([debt("receivable", 50_000, "A")])),
+  ])
+
+  group.in_transit = [cash(150_000, owed_by_b)]
+  expect consolidate(group).differences.map(each => (each.deal.payer, each.amount))
+    == [("B", -50_000), ("A", 50_000)]
+
+  group.in_transit = [cash(100_000, owed_by_b), cash(50_000, DebtId { payee: "B", payer: "A" })]
+  expect consolidate(group).differences.is_empty()
 }
 
 test "one debt can be explained by both cash and exchange" {
