@@ -21,7 +21,7 @@ import ./core/explanations {
 import ./core/final_result { FinalResult, checked_unit }
 import ./core/findings { booked_gap, differs_at_any_rate, finding_on, no_rate_hides_a_dispute }
 import ./core/goods { TracedSale, are_traces_of, is_resold_at_full_cost, trace_goods }
-import ./core/group { Company, Group, Kind }
+import ./core/group { Company, Group, Kind, Pair }
 import ./core/journal {
   Entry, Figure, Heading, come_before_explaining, figures_of, has_each_account_once,
   outside_owners_start_with_nothing, posted_by,
@@ -167,9 +167,7 @@ export fn consolidate(group: Group) -> Report fails Refusal {
 
   // No sale escapes by being left off the list, if its seller has marked it.
   claim if succeeds {
-    every pair: (Text, Text) {
-      goods_listed(pair.0, pair.1, group.sales) == goods_sold(pair.0, pair.1, ledger)
-    }
+    every pair: Pair { goods_listed(pair, group.sales) == goods_sold(pair, ledger) }
   }
 
   // If only its buyer has marked it, the figures as they're booked have the cover that it needs.

@@ -8,13 +8,10 @@ import ./dealings { Deal, Record, are_marks_of, payee_has_marked }
 import ./directory { Directory }
 import ./findings { finding_on }
 import ./goods { TracedSale, are_traces_of, units_outside }
-import ./group { Group, Sale }
+import ./group { Group, Pair, Sale }
 import ./money { Money, from_cents }
 import ./refusal { Refusal, refuse }
 import ./transit { Counted, Effect, as_counted, items_of }
-
-// A seller and a buyer.
-type Pair = (Text, Text)
 
 pub spec fn have_cover(listed: [Difference], group: Group) -> Bool {
   every each in listed {
@@ -24,7 +21,7 @@ pub spec fn have_cover(listed: [Difference], group: Group) -> Bool {
 
 // Only the buyer has marked this purchase, and such purchases need more than their cover.
 spec fn is_uncovered(purchase: Difference, listed: [Difference], group: Group) -> Bool {
-  pair = (purchase.deal.payee, purchase.deal.payer)
+  pair = Pair { seller: purchase.deal.payee, buyer: purchase.deal.payer }
   ledger = ledger_of(group)
   is_lone_purchase(purchase, ledger)
     and sellers_excess(pair, listed) + in_transit(pair, group.sales, group)
@@ -104,13 +101,14 @@ spec fn in_transit(pair: Pair, sales: [Sale], group: Group) -> Money {
 }
 
 spec fn was_in_transit(pair: Pair, sale: Sale, group: Group) -> Bool {
-  (sale.seller, sale.buyer) == pair
+  sale.seller == pair.seller
+    and sale.buyer == pair.buyer
     and sale.earlier is not none
     and units_outside(sale, group.sales, :first) == 0
 }
 
 spec fn is_between(pair: Pair, deal: Deal) -> Bool {
-  deal.kind == :goods and (deal.payee, deal.payer) == pair
+  deal.kind == :goods and deal.payee == pair.seller and deal.payer == pair.buyer
 }
 
 spec fn is_in_one_currency(deal: Deal, group: Group) -> Bool {
@@ -176,7 +174,7 @@ pub fn check_purchases(
       above_price_in(covers, pair) == arrived_purchases(pair, of_goods[..at], differences, group)
     }
 
-    edit cover = covers.get_or_insert((deal.payee, deal.payer), Cover {})
+    edit cover = covers.get_or_insert(deal.pair(), Cover {})
     excess = i128(by_payee.local.units) - by_payer.local.units
 
     // Any other disagreement is about a deal of its own, so it takes no cover away.
@@ -202,7 +200,7 @@ pub fn check_purchases(
 
     // If any of its units had gone when the period began, they had arrived by then.
     if sale.earlier is none or whereabouts.gone_at_start > 0 { continue }
-    edit cover = covers.get_or_insert((sale.seller, sale.buyer), Cover {})
+    edit cover = covers.get_or_insert(sale.pair(), Cover {})
     cover.spare += sale.opening().price.units
     if arrived.sales.has(sale.id) { cover.above_price -= sale.opening().price.units }
     cover.has_open_sale = true
@@ -214,7 +212,7 @@ pub fn check_purchases(
     }
 
     if by_payee.local > 0 or by_payer.local <= 0 { continue }
-    cover = covers.get((deal.payee, deal.payer)) else panic("each difference was added above")
+    cover = covers.get(deal.pair()) else panic("each difference was added above")
     shortfall = -(cover.spare + max(cover.above_price, 0))
     if not directory.have_same_currency(deal.payee, deal.payer) {
       if cover.has_open_sale { continue }

@@ -4,7 +4,7 @@ part proofs/dealings
 
 import ./books { Booked, Translated, as_ledger, booked_to, reversals_cancel }
 import ./directory { Directory }
-import ./group { DealingKind, Group }
+import ./group { DealingKind, Group, Pair }
 import ./journal {
   Entry, GroupAccount, Heading, Line, Purpose, balanced, come_before_explaining, posted_by,
   posted_to,
@@ -33,6 +33,8 @@ pub spec fn worth(amount: Money, currency: Str, kind: DealKind, group: Group) ->
 // The unit of matching. The payee is the company that's owed or that earns. Each direction is a
 // deal of its own, so that an error in what A owes B can't offset one in what B owes A.
 pub data Deal { kind: DealKind, payee: Text, payer: Text, reference: Text } where payee != payer
+
+pub fn Deal.pair(self) -> Pair { Pair { seller: @payee, buyer: @payer } }
 
 // What one company's books say that a deal comes to, in its own currency and in the group's.
 pub data Stated { local: Money, translated: Money }
@@ -115,11 +117,12 @@ spec fn is_deal(line: Booked) -> Bool {
   line.source.dealing is some(mark) and mark.kind != :investment
 }
 
-// What `seller`'s books show as sales of goods to `buyer`, in its own currency.
-pub spec fn goods_sold(seller: Str, buyer: Str, ledger: [Booked]) -> Money {
+// What the seller's books show as sales of goods to the buyer, in its own currency.
+pub spec fn goods_sold(pair: Pair, ledger: [Booked]) -> Money {
   -ledger.sum(line => {
-    is_marked = line.source.dealing is some(mark) and mark.kind == :goods and mark.partner == buyer
-    if is_marked and line.company == seller and line.kind == :income {
+    is_marked =
+      line.source.dealing is some(mark) and mark.kind == :goods and mark.partner == pair.buyer
+    if is_marked and line.company == pair.seller and line.kind == :income {
       line.source.amount
     } else {
       0
@@ -127,10 +130,10 @@ pub spec fn goods_sold(seller: Str, buyer: Str, ledger: [Booked]) -> Money {
   })
 }
 
-pub spec fn goods_recorded(seller: Str, buyer: Str, records: [Record]) -> Money {
+pub spec fn goods_recorded(pair: Pair, records: [Record]) -> Money {
   -records.sum(record => {
     Record { deal, balance } = record
-    is_theirs = deal.kind == :goods and deal.payee == seller and deal.payer == buyer
+    is_theirs = deal.kind == :goods and deal.payee == pair.seller and deal.payer == pair.buyer
     if is_theirs and balance.kind == :income { balance.source.amount } else { 0 }
   })
 }
@@ -153,8 +156,8 @@ pub spec fn are_marks_of(records: [Record], ledger: [Booked]) -> Bool {
 }
 
 pub fn records_in(balances: [Translated]) -> List<Record> {
-  claim every pair: (Text, Text) {
-    goods_recorded(pair.0, pair.1, result) == goods_sold(pair.0, pair.1, as_ledger(balances))
+  claim every pair: Pair {
+    goods_recorded(pair, result) == goods_sold(pair, as_ledger(balances))
   }
 
   claim are_records_of(result, as_ledger(balances))

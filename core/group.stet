@@ -89,6 +89,11 @@ pub fn Sale.opening(self) -> Opening {
   @earlier?.opening else Opening { units: @units, price: @price, cost: @cost }
 }
 
+// Sales of goods are added up, and set against purchases, for each seller and buyer.
+pub data Pair { seller: Text, buyer: Text }
+
+pub fn Sale.pair(self) -> Pair { Pair { seller: @seller, buyer: @buyer } }
+
 // What had been charged for it when the period began.
 pub spec fn Sale.charged_before(self) -> Money {
   earlier = @earlier else return 0

@@ -10,6 +10,9 @@ import ./money { Money, converted, minus, percent_of, reconverted, total }
 import ./refusal { refuse }
 import ./structure { Subsidiary }
 
+// Names a holding, and the investment that paid for it.
+type Stake { owner: Text, company: Text }
+
 spec fn is_investment(line: Booked) -> Bool { line.source.dealing?.kind == :investment }
 
 // Where the cost of an investment goes.
@@ -21,7 +24,7 @@ pub spec fn invested_in(heading: Heading, ledger: [Booked]) -> Money {
   ledger.sum(line => if is_investment(line) { line.under(heading) } else { 0 })
 }
 
-spec fn left_in(heading: Heading, investments: Map<(Text, Text), List<Translated>>) -> Money {
+spec fn left_in(heading: Heading, investments: Map<Stake, List<Translated>>) -> Money {
   investments.entry_list().sum(each => booked_to(heading, each.value))
 }
 
@@ -38,14 +41,15 @@ pub fn purchases(
     }
   }
 
-  var investments = Map<(Text, Text), List<Translated>>()
+  var investments = Map<Stake, List<Translated>>()
   for at, balance in balances {
     invariant every heading: Heading {
       left_in(heading, investments) == invested_in(heading, as_ledger(balances[..at]))
     }
 
     if balance.source.dealing is some(dealing) and dealing.kind == :investment {
-      investments.get_or_insert((balance.company, dealing.partner), []).push(balance)
+      stake = Stake { owner: balance.company, company: dealing.partner }
+      investments.get_or_insert(stake, []).push(balance)
     }
   }
 
@@ -58,12 +62,12 @@ pub fn purchases(
     }
 
     // Taking the cost as zero would leave the investment in the figures, and make up a gain.
-    paid = investments.swap_remove((holding.owner, holding.company))
+    paid = investments.swap_remove(Stake { owner: holding.owner, company: holding.company })
       else refuse(:bad_ownership, "{holding.owner}'s books have no investment in {holding.company}")
     entries.push(purchase(holding, paid, directory))
   }
 
-  for (owner, company), _ in investments {
+  for Stake { owner, company }, _ in investments {
     refuse(
       :bad_ownership,
       "{owner}'s books have an investment in {company}, but no holding is listed",

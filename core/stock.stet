@@ -8,7 +8,7 @@ import ./goods {
   Day, TracedSale, Whereabouts, are_traces_of, are_whereabouts_of, come_to,
   resales_take_nothing_out, units_held_in, units_outside,
 }
-import ./group { Group, Opening, Sale }
+import ./group { Group, Opening, Pair, Sale }
 import ./journal {
   Entry, GroupAccount, Heading, Line, come_before_explaining, posted_by, posted_to,
 }
@@ -273,9 +273,9 @@ fn flaw(sale: Sale, directory: Directory) -> Text? {
 }
 
 // This period's sales, and what the prices of earlier ones have changed by.
-pub spec fn goods_listed(seller: Str, buyer: Str, sales: [Sale]) -> Money {
+pub spec fn goods_listed(pair: Pair, sales: [Sale]) -> Money {
   sales.sum(sale => {
-    is_theirs = sale.seller == seller and sale.buyer == buyer
+    is_theirs = sale.seller == pair.seller and sale.buyer == pair.buyer
     if is_theirs { sale.price - sale.charged_before() } else { 0 }
   })
 }
@@ -284,34 +284,31 @@ pub spec fn goods_listed(seller: Str, buyer: Str, sales: [Sale]) -> Money {
 // the changes in the prices of earlier ones, have to add up to what each seller booked.
 pub fn check_prices(sales: [Sale], records: [Record]) {
   claim if succeeds {
-    every pair: (Text, Text) {
-      goods_listed(pair.0, pair.1, sales) == goods_recorded(pair.0, pair.1, records)
-    }
+    every pair: Pair { goods_listed(pair, sales) == goods_recorded(pair, records) }
   }
 
-  var unlisted = Map<(Text, Text), Money>()
+  var unlisted = Map<Pair, Money>()
   for at, record in records {
-    invariant every pair: (Text, Text) {
-      (unlisted.get(pair) else 0) == goods_recorded(pair.0, pair.1, records[..at])
+    invariant every pair: Pair {
+      (unlisted.get(pair) else 0) == goods_recorded(pair, records[..at])
     }
 
     if record.deal.kind != :goods or record.balance.kind != :income { continue }
-    edit amount = unlisted.get_or_insert((record.deal.payee, record.deal.payer), 0)
+    edit amount = unlisted.get_or_insert(record.deal.pair(), 0)
     amount = minus(amount, record.balance.source.amount)
   }
 
   for at, sale in sales {
-    invariant every pair: (Text, Text) {
-      (unlisted.get(pair) else 0)
-        == goods_recorded(pair.0, pair.1, records) - goods_listed(pair.0, pair.1, sales[..at])
+    invariant every pair: Pair {
+      (unlisted.get(pair) else 0) == goods_recorded(pair, records) - goods_listed(pair, sales[..at])
     }
 
     charged = charged_this_period(sale) else continue
-    edit amount = unlisted.get_or_insert((sale.seller, sale.buyer), 0)
+    edit amount = unlisted.get_or_insert(sale.pair(), 0)
     amount = minus(amount, charged)
   }
 
-  for (seller, buyer), amount in unlisted {
+  for Pair { seller, buyer }, amount in unlisted {
     if amount != 0 {
       refuse(
         :unlisted_sales,
