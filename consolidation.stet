@@ -267,7 +267,12 @@ export fn consolidate(group: Group) -> Report fails Refusal {
 
   figures = figures_of(entries, group.accounts, directory)
   profit = profit_in(figures)
+
+  // Cover doesn't depend on the figures. Its place only decides which refusal a caller gets:
+  // figures or a profit that are too large come before it, and the parent's part and rounding after
+  // it.
   check_purchases(traced, records, effects, compared, directory)
+
   parent_profit = parents_part(profit, sharing.outside)
   proof shares_add_up(sharing.outside)
   rounded = if rounding_unit is some(unit) {

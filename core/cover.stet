@@ -1,4 +1,9 @@
 // Refuses the purchases of goods that no listed sale accounts for.
+//
+// A purchase is lone if only its buyer has marked it. Its sale may have been left out, and then all
+// of the profit would count. So a listed sale has to account for it: one that the seller has under
+// another reference, where its figure exceeds the buyer's, or one that's carried from an earlier
+// period. `check_cover` has the rule for one currency, and `check_open_sale` the one for two.
 
 part proofs/cover
 
@@ -24,7 +29,7 @@ spec fn is_uncovered(purchase: Difference, listed: [Difference], group: Group) -
   pair = Pair { seller: purchase.deal.payee, buyer: purchase.deal.payer }
   ledger = ledger_of(group)
   is_lone_purchase(purchase, ledger)
-    and sellers_excess(pair, listed) + in_transit(pair, group.sales, group)
+    and sellers_excess(pair, listed) + carried_prices(pair, group.sales, group)
       < cover_needed(pair, listed, group)
 }
 
@@ -52,7 +57,7 @@ spec fn arrived_purchases(
 
 spec fn arrived_sales(pair: Pair, among: [Sale], listed: [Difference], group: Group) -> Money {
   among.sum(sale => {
-    is_counted = was_in_transit(pair, sale, group) and sale_has_arrived(sale.id, listed, group)
+    is_counted = is_carried(pair, sale, group) and sale_has_arrived(sale.id, listed, group)
     if is_counted { sale.charged_before() } else { 0 }
   })
 }
@@ -96,11 +101,11 @@ spec fn sellers_excess(pair: Pair, listed: [Difference]) -> Money {
   })
 }
 
-spec fn in_transit(pair: Pair, sales: [Sale], group: Group) -> Money {
-  sales.sum(sale => if was_in_transit(pair, sale, group) { sale.charged_before() } else { 0 })
+spec fn carried_prices(pair: Pair, sales: [Sale], group: Group) -> Money {
+  sales.sum(sale => if is_carried(pair, sale, group) { sale.charged_before() } else { 0 })
 }
 
-spec fn was_in_transit(pair: Pair, sale: Sale, group: Group) -> Bool {
+spec fn is_carried(pair: Pair, sale: Sale, group: Group) -> Bool {
   sale.seller == pair.seller
     and sale.buyer == pair.buyer
     and sale.earlier is not none
@@ -115,23 +120,15 @@ spec fn is_in_one_currency(deal: Deal, group: Group) -> Bool {
   group.currency_of(deal.payee) == group.currency_of(deal.payer)
 }
 
-// What a seller has listed for one buyer, set against the purchases that only the buyer has marked.
-type Cover {
-  // The cover less those purchases, in cents. It only means something if they have one currency.
-  spare: i128 = 0,
-  // What those that have arrived were booked at, less their sales' opening prices, in cents.
-  above_price: i128 = 0,
-  // Whether there's a sale that the buyer has booked nothing against.
-  has_open_sale: Bool = false,
-}
+// An earlier sale with no units gone when the period began, so that its buyer may only have booked
+// it since. It has arrived if it's among the Arrivals.
+type CarriedSale { pair: Pair, opening_price: Money, has_arrived: Bool }
 
-// The purchases that only the buyer has marked, and that goods at the start leave with no
-// difference, and the ids of the sales that those items name.
+// The lone purchases that goods at the start leave with no difference, and the ids of the sales
+// that those items name.
 type Arrivals { purchases: Set<Deal>, sales: Set<Text> }
 
-// If only the buyer has marked a purchase of goods, its sale may have been left out, and then all
-// of the profit would count. So a listed sale has to account for it: one that's under another
-// reference, or one from an earlier period that may have been in transit.
+// Of several pairs that it could refuse, it takes the one whose purchase comes first.
 pub fn check_purchases(
   traced: [TracedSale],
   records: [Record],
@@ -144,9 +141,7 @@ pub fn check_purchases(
   spec differences = compared.as_booked
   proved require are_findings_of(compared, effects, group)
   proved require are_traces_of(traced, group.sales) and are_marks_of(records, ledger)
-  proved require every each in differences {
-    payee_has_marked(each.deal, ledger) or each.by_payee.local == 0
-  }
+  proved require are_unmarked_at_zero(differences, group)
 
   claim if succeeds { have_cover(differences, group) }
 
@@ -158,76 +153,144 @@ pub fn check_purchases(
     }
   }
 
-  of_goods = compared.as_booked.filter(difference => difference.deal.kind == :goods)
-  buyers_alone = marked_by_buyer_alone(of_goods, records)
-  purchases = of_goods.filter(each => each.by_payer.local > 0 and buyers_alone.has(each.deal))
-  arrived = arrivals_among(purchases, effects, compared, directory.group)
-  var covers = Map<Pair, Cover>()
-  for at, Difference { deal, by_payee, by_payer, .. } in of_goods {
-    invariant have_room(covers, at)
-    invariant every pair: Pair {
-      spare_in(covers, pair)
-        == sellers_excess(pair, of_goods[..at]) - lone_purchases(pair, of_goods[..at], ledger)
-    }
+  lone = find_lone_purchases(compared.as_booked, records)
+  needing_sales = purchases_needing_sales(compared.as_booked, lone, directory)
+  if needing_sales.is_empty() { return }
 
-    invariant every pair: Pair {
-      above_price_in(covers, pair) == arrived_purchases(pair, of_goods[..at], differences, group)
-    }
+  arrivals = arrivals_among(lone, effects, compared, directory.group)
+  excesses = compared.as_booked.filter(is_sellers_excess).group_by(pair_of)
+  carried = carried_sales(traced, arrivals.sales).group_by(sale => sale.pair)
+  by_pair = needing_sales.group_by(pair_of)
+  for pair, purchases in by_pair {
+    invariant every done, _ in by_pair { _rest.has(done) or is_covered(done, differences, group) }
 
-    edit cover = covers.get_or_insert(deal.pair(), Cover {})
-    excess = i128(by_payee.local.units) - by_payer.local.units
-
-    // Any other disagreement is about a deal of its own, so it takes no cover away.
-    if excess > 0 or buyers_alone.has(deal) { cover.spare += excess }
-    if excess < 0 and arrived.purchases.has(deal) { cover.above_price += by_payer.local.units }
-    if by_payee.local > 0 and by_payer.local == 0 { cover.has_open_sale = true }
-  }
-
-  for at, TracedSale { sale, whereabouts } in traced {
-    invariant have_room(covers, of_goods.size + at)
-    invariant every pair: Pair {
-      spare_in(covers, pair)
-        == sellers_excess(pair, differences)
-          - lone_purchases(pair, differences, ledger)
-          + in_transit(pair, group.sales[..at], group)
-    }
-
-    invariant every pair: Pair {
-      above_price_in(covers, pair)
-        == arrived_purchases(pair, differences, differences, group)
-          - arrived_sales(pair, group.sales[..at], differences, group)
-    }
-
-    // If any of its units had gone when the period began, they had arrived by then.
-    if sale.earlier is none or whereabouts.gone_at_start > 0 { continue }
-    edit cover = covers.get_or_insert(sale.pair(), Cover {})
-    cover.spare += sale.opening().price.units
-    if arrived.sales.has(sale.id) { cover.above_price -= sale.opening().price.units }
-    cover.has_open_sale = true
-  }
-
-  for at, Difference { deal, by_payee, by_payer, .. } in of_goods {
-    invariant every each in of_goods[..at] {
-      if is_in_one_currency(each.deal, group) { not is_uncovered(each, differences, group) }
-    }
-
-    if by_payee.local > 0 or by_payer.local <= 0 { continue }
-    cover = covers.get(deal.pair()) else panic("each difference was added above")
-    shortfall = -(cover.spare + max(cover.above_price, 0))
-    if not directory.have_same_currency(deal.payee, deal.payer) {
-      if cover.has_open_sale { continue }
-      unsold = of_goods.filter(each => each.by_payee.local <= 0 and each.by_payer.local > 0)
-      refuse_purchases(deal.payee, deal.payer, unsold, shortfall: none)
-    } else if buyers_alone.has(deal) and shortfall > 0 {
-      // Those that have arrived have their own sales, so it's the others that lack one.
-      others = purchases.filter(each => not arrived.purchases.has(each.deal))
-      refuse_purchases(deal.payee, deal.payer, others, shortfall)
+    (their_excesses, their_carried) = (excesses.get(pair) else [], carried.get(pair) else [])
+    if directory.have_same_currency(pair.seller, pair.buyer) {
+      proof purchases_add_up(pair, purchases, arrivals.purchases, differences, group)
+      proof excesses_add_up(pair, their_excesses, differences)
+      proof carried_sales_add_up(pair, their_carried, traced, arrivals.sales, differences, group)
+      check_cover(pair, purchases, their_excesses, their_carried, arrivals.purchases)
+    } else {
+      check_open_sale(pair, purchases, their_excesses, their_carried)
     }
   }
 }
 
-fn arrivals_among(
+// In one currency, a seller's excesses and carried sales have to cover the lone purchases. No other
+// disagreement takes cover away. The totals are in cents, and may be beyond 64 bits.
+fn check_cover(
+  pair: Pair,
   purchases: [Difference],
+  excesses: [Difference],
+  carried: [CarriedSale],
+  arrived: Set<Deal>,
+) {
+  claim fails == falls_short(purchases, excesses, carried, arrived)
+
+  cover = excesses.sum(each => i128(each.by_payee.local.units) - each.by_payer.local.units)
+    + carried.sum(sale => i128(sale.opening_price.units))
+
+  // Goods can arrive at another rate than they were invoiced at, so those that have arrived need no
+  // more than their own sales' prices.
+  others = purchases.filter(each => not arrived.has(each.deal))
+  arrived_at = cents_booked(purchases) - cents_booked(others)
+  invoiced_at =
+    carried.sum(sale => if sale.has_arrived { i128(sale.opening_price.units) } else { 0 })
+  needed = cents_booked(others) + min(arrived_at, invoiced_at)
+  shortfall = needed - cover
+  if shortfall <= 0 { return }
+
+  refuse_purchases(pair, others, several => {
+    "{from_cents(shortfall)} of {several} that only {pair.buyer} has marked"
+  })
+}
+
+// Amounts in two currencies can't be compared, so one sale of any amount will do, if it's carried
+// or the buyer has booked nothing against it.
+fn check_open_sale(
+  pair: Pair,
+  purchases: [Difference],
+  excesses: [Difference],
+  carried: [CarriedSale],
+) {
+  if carried.is_empty() and not excesses.any(each => each.by_payer.local == 0) {
+    refuse_purchases(pair, purchases, several => "{several} that {pair.buyer} has marked")
+  }
+}
+
+fn pair_of(each: Difference) -> Pair { each.deal.pair() }
+
+fn cents_booked(purchases: [Difference]) -> i128 {
+  purchases.sum(each => i128(each.by_payer.local.units))
+}
+
+fn is_purchase(each: Difference) -> Bool { each.deal.kind == :goods and each.by_payer.local > 0 }
+
+fn is_sellers_excess(each: Difference) -> Bool {
+  each.deal.kind == :goods and each.by_payee.local > each.by_payer.local
+}
+
+// Across currencies, those whose seller's lines come to nothing or less need one too.
+fn purchases_needing_sales(
+  differences: [Difference],
+  lone: Set<Deal>,
+  directory: Directory,
+) -> List<Difference> {
+  spec group = directory.group
+  proved require every each in differences {
+    if is_purchase(each) {
+      lone.has(each.deal) == is_lone_purchase(each, ledger_of(group))
+    }
+  }
+
+  claim if succeeds {
+    identical(result, differences.filter(each => needs_a_sale(each, group)))
+  }
+
+  claim never fails Refusal { reason: :unlisted_sales, .. }
+
+  differences.filter(each => {
+    is_purchase(each)
+      and each.by_payee.local <= 0
+      and (lone.has(each.deal)
+        or not directory.have_same_currency(each.deal.payee, each.deal.payer))
+  })
+}
+
+// The differences alone can't show these, since a seller's lines may come to zero.
+fn find_lone_purchases(differences: [Difference], records: [Record]) -> Set<Deal> {
+  claim every deal: Deal {
+    result.has(deal)
+      == (differences.any(each => each.deal == deal and is_purchase(each))
+        and not records.any(record => record.is_for(deal, deal.payee)))
+  }
+
+  var deals =
+    Set.of(differences.filter_map(each => if is_purchase(each) { each.deal } else { none }))
+  for Record { deal, balance } in records {
+    if balance.company == deal.payee { _ = deals.swap_remove(deal) }
+  }
+
+  deals
+}
+
+// If any of a sale's units had gone when the period began, its buyer had booked it by then.
+fn carried_sales(traced: [TracedSale], arrived: Set<Text>) -> List<CarriedSale> {
+  claim identical(result, as_carried(traced, arrived))
+
+  traced.filter_map(each => {
+    TracedSale { sale, whereabouts } = each
+    if sale.earlier is none or whereabouts.gone_at_start > 0 { return none }
+    CarriedSale {
+      pair: sale.pair(),
+      opening_price: sale.opening().price,
+      has_arrived: arrived.has(sale.id),
+    }
+  })
+}
+
+fn arrivals_among(
+  lone: Set<Deal>,
   effects: [Effect],
   compared: Comparison,
   group: ProofOnly<Group>,
@@ -235,7 +298,7 @@ fn arrivals_among(
   spec listed = compared.as_booked
   proved require are_findings_of(compared, effects, group)
   proved require every deal: Deal {
-    purchases.any(each => each.deal == deal)
+    lone.has(deal)
       == listed.any(each => each.deal == deal and is_lone_purchase(each, ledger_of(group)))
   }
 
@@ -244,9 +307,8 @@ fn arrivals_among(
   }
 
   claim every id: Text { result.sales.has(id) == sale_has_arrived(id, listed, group) }
-  claim every deal in result.purchases { not payee_has_marked(deal, ledger_of(group)) }
 
-  var undisputed = Set.of(purchases.map(each => each.deal))
+  var undisputed = copy lone
   for each in compared.differences { _ = undisputed.swap_remove(each.deal) }
   items =
     effects.filter(each => each.earlier_sale is not none and undisputed.has(each.explanation.deal))
@@ -276,20 +338,20 @@ fn named_by(items: [Effect]) -> Arrivals {
 
 const most_references_shown = 10
 
-// Refuses those of `suspects` that are between these companies. The input can't settle which of
-// several is the one without a sale. There's only a shortfall, in cents, if they have one currency.
-fn refuse_purchases(seller: Str, buyer: Str, suspects: [Difference], shortfall: i128?) -> never {
-  theirs = suspects.filter(each => each.deal.payee == seller and each.deal.payer == buyer)
-  several = "the {theirs.size} purchases of goods from {seller}"
-  what = if theirs is [only] {
-    "{buyer}'s purchase of goods from {seller} for {only.by_payer.local}"
-  } else if shortfall is some(cents) {
-    "{from_cents(cents)} of {several} that only {buyer} has marked"
+// The input can't settle which of several purchases is the one without a sale, so `describe` words
+// them as a whole.
+fn refuse_purchases(
+  pair: Pair,
+  purchases: [Difference],
+  describe: fn(Str) -> Text fails Refusal,
+) -> never {
+  what = if purchases is [only] {
+    "{pair.buyer}'s purchase of goods from {pair.seller} for {only.by_payer.local}"
   } else {
-    "{several} that {buyer} has marked"
+    describe("the {purchases.size} purchases of goods from {pair.seller}")
   }
 
-  refuse(:unlisted_sales, "no listed sale accounts for {with_references(what, theirs)}")
+  refuse(:unlisted_sales, "no listed sale accounts for {with_references(what, purchases)}")
 }
 
 fn with_references(what: Str, purchases: [Difference]) -> Text {
@@ -301,18 +363,4 @@ fn with_references(what: Str, purchases: [Difference]) -> Text {
   } else {
     listed
   }
-}
-
-// A difference can't show this, since a seller's lines may come to zero.
-fn marked_by_buyer_alone(differences: [Difference], records: [Record]) -> Set<Deal> {
-  claim every each in differences {
-    result.has(each.deal) == not records.any(record => record.is_for(each.deal, each.deal.payee))
-  }
-
-  var deals = Set.of(differences.map(difference => difference.deal))
-  for Record { deal, balance } in records {
-    if balance.company == deal.payee { _ = deals.swap_remove(deal) }
-  }
-
-  deals
 }
