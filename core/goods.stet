@@ -9,22 +9,19 @@ import ./group { Group, Sale }
 import ./money { Money, part_of }
 import ./refusal { refuse }
 
-// Where one sale's units are, net of returns. Those that are neither gone nor with the buyer have
-// been sold on within the group, and are still held there. Outsiders can return goods, so fewer may
-// be gone at the end than at the start.
+// Where one sale's units are, net of returns. Outsiders can return goods, so fewer may be gone at
+// the end than at the start.
 pub data Whereabouts {
   units: Int,
   opening_units: Int,
   gone_at_start: Int,
   gone_at_end: Int,
-  with_buyer: Int,
   // How many each stock account holds at the end, with the buyer or after any chain of resales.
-  held: Map<Text, Int> = Map(),
+  held: Map<Text, Int>,
 }
   where opening_units > 0
     and 0 <= gone_at_start <= opening_units
     and 0 <= gone_at_end <= units <= opening_units
-    and 0 <= with_buyer <= units - gone_at_end
 
 pub data TracedSale { sale: Sale, whereabouts: Whereabouts }
 
@@ -201,23 +198,30 @@ fn follow(sale: Sale, resales: [Sale], traced: Map<Text, Whereabouts>) -> Wherea
 
   claim if succeeds { adds_resales(result, sale, resales, traced) }
 
-  var goods = before_resales(sale), held = Map<Text, Int>()
+  check_units(sale)
+  (units, opening_units) = (sale.units, sale.opening().units)
+  var gone_at_start = sale.earlier?.units_gone else 0, gone_at_end = sale.units_gone
+  var with_buyer = units - gone_at_end, held = Map<Text, Int>()
   for at, resale in resales {
-    invariant come_to(goods.units - goods.gone_at_end - goods.with_buyer, held)
-    invariant has_followed(goods, held, sale, resales[..at], traced)
+    invariant 0 <= gone_at_start <= opening_units and 0 <= gone_at_end
+    invariant 0 <= with_buyer <= units - gone_at_end
+    invariant come_to(units - gone_at_end - with_buyer, held)
+    invariant adds_units_gone(gone_at_start, gone_at_end, sale, resales[..at], traced)
+    invariant adds_units_held(with_buyer, held, sale, resales[..at], traced)
 
-    check_source(resale, sale)
     sold_on = traced.get(resale.id) else panic("a resale is traced before its source")
-    goods = after_resale(sale.id, goods, sold_on)
+    check_source(resale, sale)
+    check_units_sold_on(sale, sold_on.units, with_buyer)
+    check_units_gone(sale, sold_on.gone_at_start, opening_units - gone_at_start)
+    gone_at_start += sold_on.gone_at_start
+    gone_at_end += sold_on.gone_at_end
+    with_buyer -= sold_on.units
     add_units(edit held, sold_on.held)
   }
 
   check_opening_units(sale, resales)
-  if goods.with_buyer > 0 {
-    held.get_or_insert(sale.stock_account, 0) += goods.with_buyer
-  }
-
-  Whereabouts { ..goods, held }
+  if with_buyer > 0 { held.get_or_insert(sale.stock_account, 0) += with_buyer }
+  Whereabouts { units, opening_units, gone_at_start, gone_at_end, held }
 }
 
 fn add_units(edit held: Map<Text, Int>, more: Map<Text, Int>) {
@@ -242,7 +246,7 @@ fn add_units(edit held: Map<Text, Int>, more: Map<Text, Int>) {
   }
 }
 
-fn before_resales(sale: Sale) -> Whereabouts {
+fn check_units(sale: Sale) {
   Sale { units, units_gone: gone_at_end, .. } = sale
   gone_at_start = sale.earlier?.units_gone else 0
   opening_units = sale.opening().units
@@ -262,23 +266,6 @@ fn before_resales(sale: Sale) -> Whereabouts {
 
   if not 0 <= gone_at_end <= units {
     refuse(:bad_sale, "sale {sale.id} can't have {gone_at_end} of {units} units gone at the end")
-  }
-
-  Whereabouts { units, opening_units, gone_at_start, gone_at_end, with_buyer: units - gone_at_end }
-}
-
-fn after_resale(id: Str, take source: Whereabouts, resale: Whereabouts) -> Whereabouts {
-  if resale.units > source.with_buyer {
-    refuse(:bad_sale, "sale {id} has too few units for all that were sold on")
-  }
-
-  if resale.gone_at_start > source.opening_units - source.gone_at_start { refuse_opening_units(id) }
-
-  Whereabouts {
-    ..source,
-    gone_at_start: source.gone_at_start + resale.gone_at_start,
-    gone_at_end: source.gone_at_end + resale.gone_at_end,
-    with_buyer: source.with_buyer - resale.units,
   }
 }
 
@@ -309,7 +296,22 @@ fn check_source(resale: Sale, source: Sale) {
   }
 }
 
-// A return in this period can't make up for units that the buyer didn't have when it began.
+// `left` is what the buyer still has after the resales before this one.
+fn check_units_sold_on(sale: Sale, sold_on: Int, left: Int) {
+  if sold_on > left {
+    refuse(:bad_sale, "sale {sale.id} has too few units for all that were sold on")
+  }
+}
+
+// `gone` had left through one resale at the start, and `left` hadn't left any other way so far.
+// check_opening_units would refuse this too, but only after every resale. This comes before any
+// fault in the next one, and keeps the running count from overflowing.
+fn check_units_gone(sale: Sale, gone: Int, left: Int) {
+  if gone > left { refuse_opening_units(sale.id) }
+}
+
+// This counts all the units that had been sold on at the start, gone or not. A return in this
+// period can't make up for units that the buyer didn't have when it began.
 fn check_opening_units(sale: Sale, resales: [Sale]) {
   earlier = sale.earlier else return
   sold_on = resales.filter(each => each.earlier is not none).sum(each => i128(each.opening().units))

@@ -26,7 +26,7 @@ spec fn adds_resales(
   traced: Map<Text, Whereabouts>,
 ) -> Bool {
   has_units_of(goods, sale)
-    and adds_units_gone(goods, sale, resales, traced)
+    and adds_units_gone(goods.gone_at_start, goods.gone_at_end, sale, resales, traced)
     and every account: Text {
       (goods.held.get(account) else 0)
         == held_for_buyer(account, sale, resales)
@@ -35,32 +35,31 @@ spec fn adds_resales(
 }
 
 // `sold_on` has what these resales' buyers hold, and the rest is still with the sale's own.
-spec fn has_followed(
-  goods: Whereabouts,
+spec fn adds_units_held(
+  with_buyer: Int,
   sold_on: Map<Text, Int>,
   sale: Sale,
   resales: [Sale],
   traced: Map<Text, Whereabouts>,
 ) -> Bool {
-  adds_units_gone(goods, sale, resales, traced)
-    and goods.with_buyer == sale.units - sale.units_gone - resales.sum(each => each.units)
+  with_buyer == sale.units - sale.units_gone - resales.sum(each => each.units)
     and every account: Text {
       (sold_on.get(account) else 0) == resales.sum(each => traced_to(account, each, traced))
     }
 }
 
 spec fn adds_units_gone(
-  goods: Whereabouts,
+  at_start: Int,
+  at_end: Int,
   sale: Sale,
   resales: [Sale],
   traced: Map<Text, Whereabouts>,
 ) -> Bool {
   resales.all(each => traced.has(each.id))
-    and goods.gone_at_start
+    and at_start
       == (sale.earlier?.units_gone else 0)
         + resales.sum(each => traced.get(each.id)?.gone_at_start else 0)
-    and goods.gone_at_end
-      == sale.units_gone + resales.sum(each => traced.get(each.id)?.gone_at_end else 0)
+    and at_end == sale.units_gone + resales.sum(each => traced.get(each.id)?.gone_at_end else 0)
 }
 
 spec fn traced_to(account: Str, sale: Sale, traced: Map<Text, Whereabouts>) -> Int {
