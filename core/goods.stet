@@ -334,13 +334,14 @@ fn check_costs(resales: [Sale], source: Sale, directory: Directory) {
     resales.all(resale => not is_undercosted(resale, source, directory.group))
   }
 
-  for resale in resales {
-    check_cost(resale, source, directory)
-    check_opening_cost(resale, source, directory)
-  }
+  for resale in resales { check_cost(resale, source, directory) }
 }
 
 fn check_cost(resale: Sale, source: Sale, directory: Directory) {
+  proved require source.units >= 0 and source.opening().units > 0
+
+  claim if succeeds { not is_undercosted(resale, source, directory.group) }
+
   // Whatever was charged, and in any currency, a reseller's own cost is refused just when it's a
   // whole cent short of its units' part of what it booked.
   claim if source.booked_by_buyer is some(booked)
@@ -349,41 +350,39 @@ fn check_cost(resale: Sale, source: Sale, directory: Directory) {
     fails == ((resale.cost.units + 1) * source.units <= booked.units * resale.units)
   }
 
-  // A resale that's wholly returned has no part of its source, which may have no units either.
-  if resale.units == 0 { return }
-
+  // The buyer's figure is net of credits, so it doesn't say what had been booked at the start.
   if source.booked_by_buyer is some(booked) {
-    least = part_of(booked, resale.units, source.units)
-    if resale.cost < least {
-      refuse_cost(resale, "{source.buyer} booked {least} for those units")
-    }
-
-    return
+    least = part_above(resale.cost, booked, resale.units, source.units) else return
+    refuse_cost(resale, "cost is {resale.cost}", "{source.buyer} booked {least} for those units")
   }
 
   // Comparing two currencies would take the rate on the day of the sale, which isn't passed in.
   if not directory.have_same_currency(source.seller, resale.seller) { return }
 
-  charged = part_of(source.price, resale.units, source.units)
-  if resale.cost < charged {
+  if part_above(resale.cost, source.price, resale.units, source.units) is some(charged) {
     advice = "If {source.buyer} booked less, you can give the buyer's figure on sale {source.id}"
-    refuse_cost(resale, "its source charged {charged} for those units. {advice}")
+    why = "its source charged {charged} for those units. {advice}"
+    refuse_cost(resale, "cost is {resale.cost}", why)
   }
-}
 
-fn check_opening_cost(resale: Sale, source: Sale, directory: Directory) {
-  // The buyer's figure is net of credits, so it doesn't say what had been booked at the start.
-  if resale.earlier is none or source.booked_by_buyer is not none { return }
-  if not directory.have_same_currency(source.seller, resale.seller) { return }
-
+  if resale.earlier is none { return }
   (resold, bought) = (resale.opening(), source.opening())
-  charged = part_of(bought.price, resold.units, bought.units)
-  if resold.cost < charged {
+  if part_above(resold.cost, bought.price, resold.units, bought.units) is some(charged) {
     why = "its source had charged {charged} for those units"
-    refuse(:bad_sale, "sale {resale.id}'s opening cost is {resold.cost}, but {why}")
+    refuse_cost(resale, "opening cost is {resold.cost}", why)
   }
 }
 
-fn refuse_cost(resale: Sale, why: Str) -> never {
-  refuse(:bad_sale, "sale {resale.id}'s cost is {resale.cost}, but {why}")
+// Returns these units' part of what was paid for them all, rounded down, if that's above their
+// cost.
+fn part_above(cost: Money, paid: Money, units: Int, all_units: Int) -> Money? {
+  // A resale that's wholly returned has no part of its source, which may have no units either.
+  if units == 0 { return none }
+
+  part = part_of(paid, units, all_units)
+  if part > cost { part } else { none }
+}
+
+fn refuse_cost(resale: Sale, what: Str, why: Str) -> never {
+  refuse(:bad_sale, "sale {resale.id}'s {what}, but {why}")
 }
