@@ -250,11 +250,11 @@ export fn consolidate(group: Group) -> Report fails Refusal {
   (books, balances) = translate_all(group.companies, directory)
   records = records_in(balances)
   owned = subsidiaries(group, directory)
-  traced = trace_goods(group.sales, directory)
-  var adjustments = adjust(group, owned, balances, records, traced, directory)
+  traces = trace_goods(group.sales, directory)
+  var adjustments = adjust(group, owned, balances, records, traces.sales, directory)
   check_prices(group.sales, records)
 
-  effects = item_effects(group, traced, directory)
+  effects = item_effects(group, traces, directory)
   compared = compare_deals(records, effects, directory)
   adjustments += explaining_entries(compared.explanations, directory.group)
 
@@ -271,7 +271,7 @@ export fn consolidate(group: Group) -> Report fails Refusal {
   // Cover doesn't depend on the figures. Its place only decides which refusal a caller gets:
   // figures or a profit that are too large come before it, and the parent's part and rounding after
   // it.
-  check_purchases(traced, records, effects, compared, directory)
+  check_purchases(traces.sales, records, effects, compared, directory)
 
   parent_profit = parents_part(profit, sharing.outside)
   proof shares_add_up(sharing.outside)

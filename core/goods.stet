@@ -25,6 +25,17 @@ pub data Whereabouts {
 
 pub data TracedSale { sale: Sale, whereabouts: Whereabouts }
 
+// All the sales, in the order that they're listed, and each one's position by its id.
+pub type Traces { pub readonly sales: List<TracedSale>, positions: Map<Text, Int> }
+  claim every at, each in @sales { @positions.get(each.sale.id) == at }
+  claim every id, at in @positions { @sales.get(at)?.sale.id == id }
+
+pub fn Traces.named(self, id: Str) -> read TracedSale? {
+  claim identical(result, @sales.first_where(each => each.sale.id == id))
+
+  @sales[try @positions.get(id)]
+}
+
 pub type Day = first | last
 
 // How many of a sale's units were outside the group when the period began or ended. No chain of
@@ -110,13 +121,14 @@ pub spec fn is_resold_at_full_cost(sale: Sale, sales: [Sale], group: Group) -> B
   resales_of(sale, sales).all(resale => not is_undercosted(resale, sale, group))
 }
 
-pub fn trace_goods(sales: [Sale], directory: Directory) -> List<TracedSale> {
-  claim if succeeds { are_traces_of(result, sales) }
+pub fn trace_goods(sales: [Sale], directory: Directory) -> Traces {
+  claim if succeeds { are_traces_of(result.sales, sales) }
   claim if succeeds {
     sales.all(sale => is_resold_at_full_cost(sale, sales, directory.group))
   }
 
-  by_id = positions_by_id(sales)
+  positions = positions_by_id(sales)
+  check_sources_are_listed(sales, positions)
   by_source = sales.group_by(sale => sale.source)
   var traced = Map<Text, Whereabouts>()
   for at, id in resales_first(sales) {
@@ -125,7 +137,7 @@ pub fn trace_goods(sales: [Sale], directory: Directory) -> List<TracedSale> {
       if traced.has(sale.id) { is_resold_at_full_cost(sale, sales, directory.group) }
     }
 
-    sale = sales[by_id.get(id) else panic("only listed sales are put in order")]
+    sale = sales[positions.get(id) else panic("only listed sales are put in order")]
     resales = by_source.get(sale.id) else []
     prove identical(resales, resales_of(sale, sales))
     goods = follow(sale, resales, traced)
@@ -135,10 +147,12 @@ pub fn trace_goods(sales: [Sale], directory: Directory) -> List<TracedSale> {
     traced[id] = goods
   }
 
-  sales.map(sale => {
+  in_order = sales.map(sale => {
     whereabouts = traced.get(sale.id) else panic("every sale is put in order")
     TracedSale { sale, whereabouts }
   })
+
+  Traces { sales: in_order, positions }
 }
 
 pub spec fn are_traces_of(traced: [TracedSale], sales: [Sale]) -> Bool {
@@ -166,7 +180,7 @@ pub spec fn come_to(units: Int, held: Map<Text, Int>) -> Bool {
   held.values().sum() == units and every _, count in held { count > 0 }
 }
 
-pub fn positions_by_id(sales: [Sale]) -> Map<Text, Int> {
+fn positions_by_id(sales: [Sale]) -> Map<Text, Int> {
   claim if succeeds {
     every at, sale in sales { result.get(sale.id) == at }
   }
@@ -181,13 +195,15 @@ pub fn positions_by_id(sales: [Sale]) -> Map<Text, Int> {
     by_id[sale.id] = at
   }
 
+  by_id
+}
+
+fn check_sources_are_listed(sales: [Sale], positions: Map<Text, Int>) {
   for sale in sales {
-    if sale.source is some(source) and not by_id.has(source) {
+    if sale.source is some(source) and not positions.has(source) {
       refuse(:bad_sale, "sale {sale.id}'s source, {source}, isn't listed")
     }
   }
-
-  by_id
 }
 
 // Finds where a sale's units are, once its resales have been traced.

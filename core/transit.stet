@@ -3,7 +3,7 @@
 import ./dealings { Deal, DealKind, memo, worth }
 import ./directory { Directory }
 import ./explanations { Cause, Explanation }
-import ./goods { Day, TracedSale, are_traces_of, positions_by_id }
+import ./goods { Day, TracedSale, Traces, are_traces_of }
 import ./group { CurrencyAmount, DebtId, Group, Item, Kind, Sale }
 import ./journal { Heading }
 import ./money { Money, converted, minus, negated }
@@ -105,17 +105,14 @@ pub spec fn Effect.is_consistent(self, group: Group) -> Bool {
     and @explanation.has_fit_heading(group)
 }
 
-pub fn item_effects(group: Group, traced: [TracedSale], directory: Directory) -> List<Effect> {
-  proved require identical(group, directory.group) and are_traces_of(traced, group.sales)
+pub fn item_effects(group: Group, traces: Traces, directory: Directory) -> List<Effect> {
+  proved require identical(group, directory.group) and are_traces_of(traces.sales, group.sales)
 
   claim if succeeds { identical(as_counted(result), items_of(group)) }
   claim if succeeds {
     every effect in result { effect.is_consistent(group) }
   }
 
-  if group.in_transit.is_empty() { return [] }
-
-  by_id = positions_by_id(group.sales)
   var effects = List<Effect>(), prices_left = Map<(Text, Day), Money>()
   for at, item in group.in_transit {
     invariant identical(
@@ -130,7 +127,7 @@ pub fn item_effects(group: Group, traced: [TracedSale], directory: Directory) ->
         effects.push(effect_on(debt, item, at, :cash_in_transit, cash.account, directory))
       }
       :goods_at_end(goods) => {
-        shipped = traced[position_of(goods.sale, by_id)]
+        shipped = listed_sale(goods.sale, traces, directory.group)
         check_goods(item, shipped, :last, edit prices_left, directory)
         sale = shipped.sale
         debt = debt_deal(goods.debt, directory)
@@ -140,7 +137,7 @@ pub fn item_effects(group: Group, traced: [TracedSale], directory: Directory) ->
         effects.push(effect_on(purchase, item, at, :goods_at_end, sale.cost_account, directory))
       }
       :goods_at_start(goods) => {
-        shipped = traced[position_of(goods.sale, by_id)]
+        shipped = listed_sale(goods.sale, traces, directory.group)
         check_goods(item, shipped, :first, edit prices_left, directory)
         sale = shipped.sale
         purchase = deal_of(:goods, sale.seller, sale.buyer, goods.reference, directory)
@@ -153,8 +150,12 @@ pub fn item_effects(group: Group, traced: [TracedSale], directory: Directory) ->
   effects
 }
 
-fn position_of(sale: Str, by_id: Map<Text, Int>) -> Int {
-  by_id.get(sale) else refuse_goods(sale, "isn't listed")
+fn listed_sale(id: Str, traces: Traces, group: ProofOnly<Group>) -> read TracedSale {
+  proved require are_traces_of(traces.sales, group.sales)
+
+  claim if succeeds { identical(sale_named(id, group), some(result.sale)) }
+
+  traces.named(id) else refuse_goods(id, "isn't listed")
 }
 
 // `prices_left` has what each day's items so far leave of each sale's price.
