@@ -20,7 +20,7 @@ import ./core/explanations {
 }
 import ./core/final_result { FinalResult, checked_unit }
 import ./core/findings { booked_gap, differs_at_any_rate, finding_on, no_rate_hides_a_dispute }
-import ./core/goods { TracedSale, are_traces_of, is_resold_at_full_cost, trace_goods }
+import ./core/goods { TracedSale, are_traces_of, trace_goods }
 import ./core/group { Company, Group, Kind, Pair }
 import ./core/journal {
   Entry, Figure, Heading, come_before_explaining, figures_of, has_each_account_once,
@@ -31,7 +31,8 @@ import ./core/multiples { is_rounding, nearest_multiple }
 import ./core/owners { OutsideShare, Schedule, share_out, shared_to, shares_add_up }
 import ./core/purchase { invested_in, purchases, takes_cost }
 import ./core/refusal { Refusal }
-import ./core/stock { are_deferrals_of, check_prices, deferrals, goods_listed, is_deferred }
+import ./core/sales { check_prices, goods_listed, is_resold_at_full_cost }
+import ./core/stock { are_deferrals_of, deferrals, is_deferred }
 import ./core/structure { Subsidiary, subsidiaries }
 import ./core/transit { item_effects }
 

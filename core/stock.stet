@@ -2,18 +2,17 @@
 
 part proofs/stock
 
-import ./dealings { Record, goods_recorded }
 import ./directory { Directory }
 import ./goods {
   Day, TracedSale, Whereabouts, are_traces_of, are_whereabouts_of, come_to,
   resales_take_nothing_out, units_held_in, units_outside,
 }
-import ./group { Group, Opening, Pair, Sale }
+import ./group { Group, Opening, Sale }
 import ./journal {
   Entry, GroupAccount, Heading, Line, come_before_explaining, posted_by, posted_to,
 }
 import ./money { Money, Rate, at_rate, converted, minus, negated }
-import ./refusal { refuse }
+import ./sales { check_terms }
 
 spec fn unearned(profit: Money, units: Int, gone: Int) -> Money {
   opaque
@@ -162,7 +161,7 @@ fn deferral(sale: Sale, goods: Whereabouts, directory: Directory) -> Entry {
     held_back(sale, directory.group, :first) == 0 and held_back(sale, directory.group, :last) == 0
   }
 
-  check_sale(sale, directory)
+  check_terms(sale, directory)
   rate = rate_of(sale, directory)
   opening = sale.opening()
   (opening_profit, profit) = (minus(opening.price, opening.cost), minus(sale.price, sale.cost))
@@ -242,84 +241,4 @@ fn rate_of(sale: Sale, directory: Directory) -> Rate {
   rates = directory.rates_of(sale.seller)
   earlier = sale.earlier else return rates.average
   rates.historical(earlier.rate, "sale {sale.id}")
-}
-
-fn check_sale(sale: Sale, directory: Directory) {
-  directory.check_company(sale.seller)
-  directory.check_company(sale.buyer)
-  if flaw(sale, directory) is some(flaw) { refuse(:bad_sale, "sale {sale.id} {flaw}") }
-}
-
-fn flaw(sale: Sale, directory: Directory) -> Text? {
-  if sale.seller == sale.buyer { return "is from a company to itself" }
-  if sale.price < 0 or sale.cost < 0 { return "has a negative price or cost" }
-  if sale.earlier?.opening is some(opening) and (opening.price < 0 or opening.cost < 0) {
-    return "has a negative opening price or cost"
-  }
-
-  if sale.booked_by_buyer is some(booked) and booked < 0 {
-    return "has a negative figure for what its buyer booked"
-  }
-
-  if directory.kind_of(sale.stock_account) != :asset {
-    return "needs an asset as its stock account"
-  }
-
-  if directory.kind_of(sale.cost_account) != :expense {
-    return "needs an expense as its cost account"
-  }
-
-  none
-}
-
-// This period's sales, and what the prices of earlier ones have changed by.
-pub spec fn goods_listed(pair: Pair, sales: [Sale]) -> Money {
-  sales.sum(sale => {
-    is_theirs = sale.seller == pair.seller and sale.buyer == pair.buyer
-    if is_theirs { sale.price - sale.charged_before() } else { 0 }
-  })
-}
-
-// A sale that was left out would have all of its profit counted, so the sales of this period, and
-// the changes in the prices of earlier ones, have to add up to what each seller booked.
-pub fn check_prices(sales: [Sale], records: [Record]) {
-  claim if succeeds {
-    every pair: Pair { goods_listed(pair, sales) == goods_recorded(pair, records) }
-  }
-
-  var unlisted = Map<Pair, Money>()
-  for at, record in records {
-    invariant every pair: Pair {
-      (unlisted.get(pair) else 0) == goods_recorded(pair, records[..at])
-    }
-
-    if record.deal.kind != :goods or record.balance.kind != :income { continue }
-    edit amount = unlisted.get_or_insert(record.deal.pair(), 0)
-    amount = minus(amount, record.balance.source.amount)
-  }
-
-  for at, sale in sales {
-    invariant every pair: Pair {
-      (unlisted.get(pair) else 0) == goods_recorded(pair, records) - goods_listed(pair, sales[..at])
-    }
-
-    charged = charged_this_period(sale) else continue
-    edit amount = unlisted.get_or_insert(sale.pair(), 0)
-    amount = minus(amount, charged)
-  }
-
-  for Pair { seller, buyer }, amount in unlisted {
-    if amount != 0 {
-      refuse(
-        :unlisted_sales,
-        "{seller}'s booked sales of goods to {buyer}, less those listed, come to {amount}",
-      )
-    }
-  }
-}
-
-// A credit is negative. Returns none for an earlier sale that's brought forward as it was.
-fn charged_this_period(sale: Sale) -> Money? {
-  earlier = sale.earlier else return sale.price
-  minus(sale.price, try earlier.opening?.price)
 }
