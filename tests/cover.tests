@@ -1,20 +1,18 @@
 // A purchase of goods that only its buyer has marked, and the listed sales that can account for it.
 
 import /consolidation { Report, consolidate }
-import /core/group { Earlier, GoodsAtStart, Group, Item, Sale }
+import /core/group { GoodsAtStart, Group, Item, Sale }
 import /core/money { Money }
 import /core/refusal { Refusal }
 import ./helpers {
-  balance, company, figure, group_figure, group_of, invoiced, message_of, refusal_of, sale, under,
-  with_cash, with_partner,
+  balance, company, figure, group_figure, group_of, invoiced, last_period, message_of, refusal_of,
+  sale, under, with_cash, with_partner,
 }
 
 // Goods that A sold to B, and that cost it 70% of their price.
 fn invoice(id: Str, price: Money) -> Sale {
   sale(id, "A", "B", units: 10, price, cost: Money.units(price.units * 7 / 10))
 }
-
-fn last_period(sold: Sale) -> Sale { Sale { ..sold, earlier: Earlier { units_gone: 0 } } }
 
 // Each company marks these amounts under these references, and B holds the goods at what it booked.
 fn close(by_a: [(Str, Money)], by_b: [(Str, Money)], sales: [Sale]) -> Group {
@@ -95,7 +93,7 @@ test "a seller's line of 0.00 marks its reference" {
 }
 
 test "a late correction to a sale that had units gone needs such a line" {
-  sold = Sale { ..invoice("s", 100_000), units_gone: 1, earlier: Earlier { units_gone: 1 } }
+  sold = last_period(invoice("s", 100_000), gone: 1)
   expect refusal_of(close([], [("1", 1_000)], [sold])) == :unlisted_sales
 
   report = consolidate(close([("1", 0)], [("1", 1_000)], [sold]))

@@ -5,14 +5,15 @@ import /core/group { Earlier, Group, Opening, Sale }
 import /core/money { Money }
 import /core/refusal { Refusal }
 import ./helpers {
-  balance, company, figure, group_of, message_of, refusal_of, sale, under, with_cash, with_partner,
+  balance, company, figure, group_of, message_of, opened_with, refusal_of, sale, under, with_cash,
+  with_partner,
 }
 
 const opening = Opening { units: 10, price: 100_000, cost: 70_000 }
 
 // Last period's sale from A to B, as it now stands.
 fn now(units: Int, price: Money, cost: Money) -> Sale {
-  Sale { ..sale("ab", "A", "B", units, price, cost), earlier: Earlier { units_gone: 0, opening } }
+  opened_with(sale("ab", "A", "B", units, price, cost), opening.units, opening.price, opening.cost)
 }
 
 // Both companies have booked the change, and B holds all that it hasn't sent back.
@@ -130,15 +131,8 @@ test "a rebate on goods that were already sold on changes neither profit nor sto
   var group = rebated()
   group.companies[2].balances = with_cash([with_partner(:goods, "cost of sales", -10_000, "A")])
   group.companies[3].balances = with_cash([balance("stock", 120_000)])
-  group.sales.push(Sale {
-    ..sale("bc", "B", "C", units: 10, price: 120_000, cost: 90_000),
-    source: "ab",
-    earlier: Earlier {
-      units_gone: 0,
-      opening: Opening { units: 10, price: 120_000, cost: 100_000 },
-    },
-  })
-
+  resale = Sale { ..sale("bc", "B", "C", units: 10, price: 120_000, cost: 90_000), source: "ab" }
+  group.sales.push(opened_with(resale, cost: 100_000))
   report = consolidate(group)
   expect report.profit == 0 and figure(report, "stock") == 70_000
 }

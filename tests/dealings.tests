@@ -1,12 +1,11 @@
 import /consolidation { consolidate }
 import /core/comparison { Difference }
 import /core/dealings { Deal, Stated }
-import /core/group { Balance, Dealing, DealingKind, ExchangeRate, Kind }
-import /core/money { Money }
+import /core/group { DealingKind, ExchangeRate, Kind }
 import /core/refusal { Reason }
 import ./helpers {
-  balance, chart, company, debt, figure, group_figure, group_of, in_euros, refusal_of, with_cash,
-  with_partner,
+  balance, chart, company, debt, figure, group_figure, group_of, in_euros, refusal_of, under,
+  with_cash, with_partner,
 }
 
 test "a debt that both sides agree on is canceled, and debts to outsiders stay" {
@@ -55,10 +54,17 @@ test "errors in opposite directions don't hide each other" {
   expect report.differences.map(each => (each.deal.payer, each.amount)) == [("B", 10), ("A", -10)]
 }
 
+// Both companies use one account here, as they would a current account.
 test "errors under different references don't hide each other" {
   report = consolidate(group_of([
-    company("A", with_cash([referenced("loan", 100, "B"), referenced("rent", 50, "B")])),
-    company("B", with_cash([referenced("loan", -90, "A"), referenced("rent", -60, "A")])),
+    company("A", with_cash([
+      under("loan", debt("receivable", 100, "B")),
+      under("rent", debt("receivable", 50, "B")),
+    ])),
+    company("B", with_cash([
+      under("loan", debt("receivable", -90, "A")),
+      under("rent", debt("receivable", -60, "A")),
+    ])),
   ]))
 
   expect report.differences.map(each => (each.deal.reference, each.amount))
@@ -68,17 +74,12 @@ test "errors under different references don't hide each other" {
 test "references are compared exactly, with their case and spaces" {
   other: Text = each("Loan", "loan ")
   report = consolidate(group_of([
-    company("A", with_cash([referenced("loan", 100, "B")])),
-    company("B", with_cash([referenced(other, -100, "A")])),
+    company("A", with_cash([under("loan", debt("receivable", 100, "B"))])),
+    company("B", with_cash([under(other, debt("receivable", -100, "A"))])),
   ]))
 
   expect report.differences.map(each => (each.deal.reference, each.amount))
     == [("loan", 100), (other, -100)]
-}
-
-// Both companies use one account here, as they would a current account.
-fn referenced(reference: Str, amount: Money, partner: Str) -> Balance {
-  Balance { account: "receivable", amount, dealing: Dealing { kind: :debt, partner, reference } }
 }
 
 test "debts in two currencies are compared at the closing rate" {

@@ -1,27 +1,20 @@
-import /core/group { Earlier, Group, Opening, Sale }
+import /core/group { Earlier, Group, Sale }
 import /consolidation { consolidate }
 import /core/money { Money }
 import /core/refusal { Refusal }
 import ./helpers {
-  balance, company, figure, group_figure, group_of, message_of, refusal_of, sale, with_cash,
-  with_partner,
+  balance, company, figure, group_figure, group_of, last_period, message_of, opened_with,
+  refusal_of, sale, with_cash, with_partner,
 }
 
 // They're from an earlier period, so that the companies need no books.
-const long_ago = Earlier { units_gone: 0 }
-const to_b = Sale { ..sale("ab", "A", "B", units: 10, price: 150, cost: 100), earlier: long_ago }
+const to_b = last_period(sale("ab", "A", "B", units: 10, price: 150, cost: 100))
 
-const to_c = Sale {
-  ..sale("bc", "B", "C", units: 6, price: 120, cost: 90),
-  earlier: long_ago,
-  source: "ab",
-}
+const to_c =
+  last_period(Sale { ..sale("bc", "B", "C", units: 6, price: 120, cost: 90), source: "ab" })
 
-const back_to_a = Sale {
-  ..sale("ca", "C", "A", units: 2, price: 42, cost: 40),
-  earlier: long_ago,
-  source: "bc",
-}
+const back_to_a =
+  last_period(Sale { ..sale("ca", "C", "A", units: 2, price: 42, cost: 40), source: "bc" })
 
 fn with_sales(sales: [Sale]) -> Group {
   Group { ..group_of([company("A", []), company("B", []), company("C", [])]), sales }
@@ -40,7 +33,7 @@ test "a unit that leaves earns every profit along its way, in whatever order sal
 }
 
 test "a unit that left in an earlier period isn't earned again" {
-  resale = Sale { ..to_c, units_gone: 2, earlier: Earlier { units_gone: 2 } }
+  resale = last_period(to_c, gone: 2)
   report = consolidate(with_sales([to_b, resale]))
   expect figure(report, "cost of sales") == 0
   expect group_figure(report, :group_reserves) == 40 + 20
@@ -65,21 +58,21 @@ test "a source has to be able to supply its resales" {
   expect refusal_of(with_sales(sales)) == :bad_sale
 }
 
-// The usual opening cost is more than any of these sales charged.
-fn opened_with(units: Int, net: Sale, gone: Int = 0, cost: Money = 1_000) -> Sale {
-  opening = Opening { units, price: net.price, cost }
-  Sale { ..net, units_gone: gone, earlier: Earlier { units_gone: gone, opening } }
-}
-
 test "at the start, a sale needs units for all that had gone or been sold on" {
+  // It's more than any of these sales charged.
+  cost: Money = 1_000
+  returned = Sale { ..to_c, id: "again", units: 0 }
   (sales, is_refused): (List<Sale>, Bool) = each(
-    ([to_b, opened_with(10, to_c)], false),
-    ([to_b, opened_with(11, to_c)], true),
-    ([opened_with(12, to_b, gone: 2), opened_with(10, to_c, gone: 3)], false),
-    ([opened_with(12, to_b, gone: 3), opened_with(10, to_c)], true),
-    ([to_b, to_c, opened_with(4, Sale { ..to_c, id: "again", units: 0 })], false),
-    ([to_b, to_c, opened_with(5, Sale { ..to_c, id: "again", units: 0 })], true),
-    ([to_b, to_c, opened_with(Int.max_value(), Sale { ..to_c, id: "again", units: 0 })], true),
+    ([to_b, opened_with(to_c, units: 10, cost: cost)], false),
+    ([to_b, opened_with(to_c, units: 11, cost: cost)], true),
+    (
+      [opened_with(to_b, units: 12, gone: 2), opened_with(to_c, units: 10, cost: cost, gone: 3)],
+      false,
+    ),
+    ([opened_with(to_b, units: 12, gone: 3), opened_with(to_c, units: 10, cost: cost)], true),
+    ([to_b, to_c, opened_with(returned, units: 4, cost: cost)], false),
+    ([to_b, to_c, opened_with(returned, units: 5, cost: cost)], true),
+    ([to_b, to_c, opened_with(returned, units: Int.max_value(), cost: cost)], true),
   )
 
   expect refusal_of(with_sales(sales)) == if is_refused { :bad_sale } else { none }
@@ -94,15 +87,15 @@ test "the units gone on each day have to be among those that the sale had then" 
     (7, 0, 0, "sale ab had too few units at the start for all that had gone or been sold on"),
   )
 
-  source = Sale { ..opened_with(12, to_b, gone: at_start), units_gone: at_end }
+  source = Sale { ..opened_with(to_b, units: 12, gone: at_start), units_gone: at_end }
   resale = Sale { ..to_c, earlier: Earlier { units_gone: through_resale } }
   expect message_of(with_sales([source, resale])) == message
 }
 
 test "units that have gone, or are still with the next buyer, can't have been returned" {
   sales: List<Sale> = each(
-    [opened_with(10, Sale { ..to_b, units: 0 }, gone: 1)],
-    [opened_with(10, Sale { ..to_b, units: 5 }), to_c],
+    [opened_with(Sale { ..to_b, units: 0 }, units: 10, gone: 1)],
+    [opened_with(Sale { ..to_b, units: 5 }, units: 10), to_c],
   )
   expect refusal_of(with_sales(sales)) == :bad_sale
 }
@@ -110,15 +103,14 @@ test "units that have gone, or are still with the next buyer, can't have been re
 test "a resale's cost on each day is checked against its source's figures on that day" {
   (opening_cost, cost, is_refused): (Money, Money, Bool) =
     each((45, 90, false), (44.99, 90, true), (0, 90, true), (90, 89.99, true))
-  earlier = Earlier { units_gone: 0, opening: Opening { units: 6, price: 120, cost: opening_cost } }
-  sales = [opened_with(20, to_b), Sale { ..to_c, cost, earlier }]
+  sales = [opened_with(to_b, units: 20), opened_with(Sale { ..to_c, cost }, cost: opening_cost)]
   expect refusal_of(with_sales(sales)) == if is_refused { :bad_sale } else { none }
 }
 
 test "an opening cost may be rounded down, and is checked even if the resale is wholly returned" {
   // Six tenths of the price is 90.006.
   (cost, is_refused): (Money, Bool) = each((90, false), (89.99, true))
-  returned = opened_with(6, Sale { ..to_c, units: 0 }, cost: cost)
+  returned = opened_with(Sale { ..to_c, units: 0 }, units: 6, cost: cost)
   expect refusal_of(with_sales([Sale { ..to_b, price: 150.01 }, returned]))
     == if is_refused { :bad_sale } else { none }
 }

@@ -3,8 +3,8 @@
 import /consolidation { Report, consolidate }
 import /core/explanations { Cause }
 import /core/group {
-  Account, Balance, Company, CurrencyAmount, Dealing, DealingKind, ExchangeRate, Group, Holding,
-  Sale,
+  Account, Balance, Company, CurrencyAmount, Dealing, DealingKind, Earlier, ExchangeRate, Group,
+  Holding, Opening, Sale,
 }
 import /core/journal { GroupAccount, Heading }
 import /core/money { Money, Percent, Rate }
@@ -74,6 +74,28 @@ pub fn sale(id: Str, seller: Str, buyer: Str, units: Int, price: Money, cost: Mo
     stock_account: "stock",
     cost_account: "cost of sales",
   }
+}
+
+// Makes it an earlier sale, with this many units gone at the start and still at the end.
+pub fn last_period(sold: Sale, gone: Int = 0) -> Sale {
+  Sale { ..sold, units_gone: gone, earlier: Earlier { units_gone: gone } }
+}
+
+// Makes it an earlier sale that began the period with these figures, and otherwise with its own.
+pub fn opened_with(
+  net: Sale,
+  units: Int? = none,
+  price: Money? = none,
+  cost: Money? = none,
+  gone: Int = 0,
+) -> Sale {
+  opening = Opening {
+    units: units else net.units,
+    price: price else net.price,
+    cost: cost else net.cost,
+  }
+
+  Sale { ..net, units_gone: gone, earlier: Earlier { units_gone: gone, opening } }
 }
 
 pub fn holding(owner: Str, percent: Percent, company: Str, equity: Money = 0) -> Holding {

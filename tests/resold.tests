@@ -1,13 +1,13 @@
 // Goods that are sold on within the group, and kept in a different account by each buyer.
 
 import /consolidation { Report, consolidate }
-import /core/group { Balance, Earlier, Group, Opening, Sale }
+import /core/group { Balance, Group, Sale }
 import /core/journal { Heading }
 import /core/money { Money }
 import ./explained_groups { explained_group }
 import ./helpers {
-  balance, company, figure, group_of, message_of, refusal_of, sale, stock_accounts, with_cash,
-  with_partner,
+  balance, company, figure, group_of, last_period, message_of, opened_with, refusal_of, sale,
+  stock_accounts, with_cash, with_partner,
 }
 
 const to_b = Sale {
@@ -91,37 +91,31 @@ test "the profit follows the goods through any chain, and stays its own seller's
   ]
 }
 
-fn unchanged(sold: Sale) -> Sale { Sale { ..sold, earlier: Earlier { units_gone: 0 } } }
-
-fn opened_at(price: Money, cost: Money, net: Sale) -> Sale {
-  Sale { ..net, earlier: Earlier { units_gone: 0, opening: Opening { units: 10, price, cost } } }
-}
-
 fn still_with_c(sales: [Sale]) -> Group { close(sales, c: [balance("finished goods", 120_000)]) }
 
 test "a resale's opening cost can't be less than its source charged" {
-  (source, resale) = (unchanged(to_b), to_c(10))
-  report = consolidate(still_with_c([source, opened_at(120_000, 100_000, resale)]))
+  (source, resale) = (last_period(to_b), to_c(10))
+  report = consolidate(still_with_c([source, opened_with(resale, cost: 100_000)]))
   expect stocks(report) == [0, 70_000, 0] and report.profit == 0
 
   cost: Money = each(99_999.99, 70_000)
-  mistaken = still_with_c([source, opened_at(120_000, cost, resale)])
+  mistaken = still_with_c([source, opened_with(resale, cost: cost)])
   expect refusal_of(mistaken) == :bad_sale
   expect message_of(mistaken)
     == "sale 2's opening cost is {cost}, but its source had charged 100000.00 for those units"
 }
 
 test "an opening cost is trusted if the source gives its buyer's figure" {
-  source = Sale { ..unchanged(to_b), booked_by_buyer: 100_000 }
-  expect refusal_of(still_with_c([source, opened_at(120_000, 99_000, to_c(10))])) is none
+  source = Sale { ..last_period(to_b), booked_by_buyer: 100_000 }
+  expect refusal_of(still_with_c([source, opened_with(to_c(10), cost: 99_000)])) is none
 }
 
 test "a rebate that comes off a resale's cost needs the old cost in its opening figures" {
-  source = opened_at(100_000, 70_000, Sale { ..to_b, price: 90_000 })
+  source = opened_with(Sale { ..to_b, price: 90_000 }, price: 100_000)
   resale = Sale { ..to_c(10), cost: 90_000 }
-  report = consolidate(still_with_c([source, opened_at(120_000, 100_000, resale)]))
+  report = consolidate(still_with_c([source, opened_with(resale, cost: 100_000)]))
   expect stocks(report) == [0, 70_000, 0] and report.profit == 0
-  expect refusal_of(still_with_c([source, unchanged(resale)])) == :bad_sale
+  expect refusal_of(still_with_c([source, last_period(resale)])) == :bad_sale
 }
 
 test "where goods are held changes neither the total stock nor anything else" (seed: u64) {
@@ -149,8 +143,8 @@ test "the order of the sales doesn't decide which account bears an odd cent" (se
 }
 
 test "an odd cent goes to the largest fraction, and of those that are equal, to the first code" {
-  source = unchanged(Sale { ..to_b, units: 3, price: 99, cost: 98 })
-  spare = unchanged(Sale { ..to_c(1), price: 33, cost: 33, stock_account: "spares" })
+  source = last_period(Sale { ..to_b, units: 3, price: 99, cost: 98 })
+  spare = last_period(Sale { ..to_c(1), price: 33, cost: 33, stock_account: "spares" })
   (resales, taken): (List<Sale>, List<(Str, Money)>) = each(
     (
       [spare, Sale { ..spare, id: "3", stock_account: "finished goods" }],

@@ -1,10 +1,10 @@
-import /consolidation { Report, consolidate }
-import /core/group { Company, Earlier, Group, Sale }
+import /consolidation { consolidate }
+import /core/group { Earlier, Group, Sale }
 import /core/money { Money }
 import /core/refusal { Refusal }
 import ./helpers {
-  balance, company, figure, group_figure, group_of, in_euros, refusal_of, sale, under, with_cash,
-  with_partner,
+  balance, company, figure, group_figure, group_of, in_euros, last_period, refusal_of, sale, under,
+  with_cash, with_partner,
 }
 
 // A bought goods for `cost` and sold them to B, whose stock is what it hasn't sold on.
@@ -129,13 +129,13 @@ test "a sale that was in transit when the period began accounts for a purchase" 
 
   var group = marked_by_buyer_alone()
   group.companies[1].currency = currency
-  group.sales = [Sale { ..ten_units, price, units_gone, earlier: Earlier { units_gone } }]
+  group.sales = [last_period(Sale { ..ten_units, price }, gone: units_gone)]
   expect refusal_of(group) == if is_refused { :unlisted_sales } else { none }
 }
 
 test "a sale whose units had left by way of a resale wasn't in transit" {
   (gone_at_start, is_refused) = each((9, true), (0, false))
-  sold = Sale { ..ten_units, price: 100_000, cost: 70_000, earlier: Earlier { units_gone: 0 } }
+  sold = last_period(Sale { ..ten_units, price: 100_000, cost: 70_000 })
   sold_back = Sale {
     ..sale("back", "B", "A", units: 10, price: 100_000, cost: 100_000),
     source: sold.id,
@@ -169,7 +169,7 @@ test "a sale that makes no sense is refused" {
 }
 
 test "both companies in a sale have to be in the group" {
-  earlier = Sale { ..ten_units, earlier: Earlier { units_gone: 0 } }
+  earlier = last_period(ten_units)
   var group = group_of([company("A", []), company("B", [])])
   group.sales = [each(Sale { ..earlier, seller: "Z" }, Sale { ..earlier, buyer: "Z" })]
   expect refusal_of(group) == :unknown_company

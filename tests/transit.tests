@@ -2,14 +2,14 @@
 
 import /consolidation { Report, consolidate }
 import /core/group {
-  Balance, Cash, CurrencyAmount, DebtId, Earlier, GoodsAtEnd, GoodsAtStart, Group, Item, Opening,
-  Sale,
+  Balance, Cash, CurrencyAmount, DebtId, Earlier, GoodsAtEnd, GoodsAtStart, Group, Item, Sale,
 }
 import /core/money { Money }
 import /core/refusal { Reason }
 import ./helpers {
-  balance, company, debt, explained, figure, group_figure, group_of, with_cash, invoiced,
-  message_of, refusal_of, sale, three_companies, under, unmatched_by_deal, with_partner,
+  balance, company, debt, explained, figure, group_figure, group_of, invoiced, last_period,
+  message_of, opened_with, refusal_of, sale, three_companies, under, unmatched_by_deal, with_cash,
+  with_partner,
 }
 
 const owed_by_b = DebtId { payee: "A", payer: "B" }
@@ -104,7 +104,7 @@ test "cash that makes no sense is refused" {
 }
 
 const to_c = sale("s", "A", "C", units: 10, price: 100_000, cost: 70_000)
-const earlier_to_c = Sale { ..to_c, earlier: Earlier { units_gone: 0 } }
+const earlier_to_c = last_period(to_c)
 
 fn at_end(amount: Money, paid_by: DebtId = owed_by_c) -> Item {
   Item { currency: "USD", amount, contents: :goods_at_end(GoodsAtEnd { sale: "s", debt: paid_by }) }
@@ -203,8 +203,7 @@ test "goods count toward a debt at the closing rate, and toward a purchase at th
 }
 
 test "goods are checked against their sale as it stood on their day" {
-  opened = Earlier { units_gone: 0, opening: Opening { units: 10, price: 90_000, cost: 70_000 } }
-  repriced = Sale { ..to_c, earlier: opened }
+  repriced = opened_with(to_c, price: 90_000)
   returned = Sale { ..repriced, units: 0 }
   sold_on = Sale { ..earlier_to_c, units_gone: 1 }
   got_back = Sale { ..to_c, earlier: Earlier { units_gone: 1 } }
@@ -242,13 +241,7 @@ test "goods are checked against their sale as it stood on their day" {
 test "goods aren't in transit if a unit has left by way of a resale" {
   var group = shipped_last_period([], [each(at_start(1), at_end(1))])
   resale = sale("on", "C", "B", units: 1, price: 10_000, cost: 10_000)
-  group.sales.push(Sale {
-    ..resale,
-    source: "s",
-    units_gone: 1,
-    earlier: Earlier { units_gone: 1 },
-  })
-
+  group.sales.push(last_period(Sale { ..resale, source: "s" }, gone: 1))
   expect refusal_of(group) == :bad_item
 }
 
