@@ -5,8 +5,8 @@ import /core/group { GoodsAtStart, Group, Item, Sale }
 import /core/money { Money }
 import /core/refusal { Refusal }
 import ./helpers {
-  balance, company, figure, group_figure, group_of, invoiced, last_period, message_of, refusal_of,
-  sale, under, with_cash, with_partner,
+  book, bought_from, figure, group_figure, invoiced, last_period, listing, message_of, refusal_of,
+  sale, sold_to, stocked,
 }
 
 // Goods that A sold to B, and that cost it 70% of their price.
@@ -14,27 +14,17 @@ fn invoice(id: Str, price: Money) -> Sale {
   sale(id, "A", "B", units: 10, price, cost: Money.units(price.units * 7 / 10))
 }
 
-// Each company marks these amounts under these references, and B holds the goods at what it booked.
-fn close(by_a: [(Str, Money)], by_b: [(Str, Money)], sales: [Sale]) -> Group {
-  sold = by_a.map(((reference, amount)) => {
-    under(reference, with_partner(:goods, "sales", -amount, "B"))
-  })
-
-  bought = by_b.map(((reference, amount)) => {
-    under(reference, with_partner(:goods, "cost of sales", amount, "A"))
-  })
-
-  cost = sales.filter(each => each.earlier is none).sum(each => each.cost)
-  stock = bought.sum(line => line.amount)
-  a = company("A", with_cash(sold + [balance("cost of sales", cost)]))
-  b = company("B", with_cash(bought + [balance("cost of sales", -stock), balance("stock", stock)]))
-  Group { ..group_of([a, b]), sales }
+// A and B mark these amounts under these references, and B holds the goods at what it booked.
+fn marked(by_a: [(Str, Money)], by_b: [(Str, Money)], sales: [Sale]) -> Group {
+  a = by_a.map(((reference, amount)) => sold_to("B", amount, reference))
+  b = by_b.map(((reference, amount)) => bought_from("A", amount, reference))
+  listing(sales, a, b: b + stocked(b.sum(line => line.amount)))
 }
 
 // A marks and lists INV-1 for 100,000.00 and INV-2 for 50,000.00.
 fn two_invoices(by_b: [(Str, Money)]) -> Group {
   sales = [invoice("INV-1", 100_000), invoice("INV-2", 50_000)]
-  close([("INV-1", 100_000), ("INV-2", 50_000)], by_b, sales)
+  marked([("INV-1", 100_000), ("INV-2", 50_000)], by_b, sales)
 }
 
 fn differences_in(report: Report) -> Map<Text, Money> {
@@ -52,7 +42,7 @@ test "a mistyped reference on one invoice and a wrong amount on another are both
 test "goods that were in transit are accepted beside a wrong amount on another invoice" {
   sales = [last_period(invoice("INV-1", 100_000)), invoice("INV-2", 50_000)]
   report =
-    consolidate(close([("INV-2", 50_000)], [("INV-1", 100_000), ("INV-2", 50_000.01)], sales))
+    consolidate(marked([("INV-2", 50_000)], [("INV-1", 100_000), ("INV-2", 50_000.01)], sales))
   expect differences_in(report) == Map.of_pairs([("INV-1", -100_000), ("INV-2", -0.01)])
   expect group_figure(report, :unmatched_trade) == 100_000.01
   expect figure(report, "stock") == 105_000.01 and report.profit == 0
@@ -60,7 +50,7 @@ test "goods that were in transit are accepted beside a wrong amount on another i
 
 test "a credit note that the buyer hasn't booked takes no cover from another invoice" {
   report = consolidate(
-    close(
+    marked(
       [("INV-1", 100_000), ("INV-2", 50_000), ("CN-1", -1_000)],
       [("INV1", 100_000), ("INV-2", 50_000)],
       [invoice("INV-1", 100_000), Sale { ..invoice("INV-2", 49_000), cost: 35_000 }],
@@ -76,7 +66,7 @@ test "a deal that both have marked is a disagreement, even if the seller's figur
   // A cancels the invoice, or credits more than all of it, and B books neither.
   credit: Money = each(500, 700)
   report = consolidate(
-    close(
+    marked(
       [("INV-1", 100_000), ("INV-2", 500), ("INV-2", -credit)],
       [("INV1", 100_000), ("INV-2", 500)],
       [invoice("INV-1", Money(100_500) - credit)],
@@ -88,27 +78,28 @@ test "a deal that both have marked is a disagreement, even if the seller's figur
 }
 
 test "a seller's line of 0.00 marks its reference" {
-  expect refusal_of(close([], [("INV-1", 500)], [])) == :unlisted_sales
-  expect refusal_of(close([("INV-1", 0)], [("INV-1", 500)], [])) is none
+  expect refusal_of(marked([], [("INV-1", 500)], [])) == :unlisted_sales
+  expect refusal_of(marked([("INV-1", 0)], [("INV-1", 500)], [])) is none
 }
 
 test "a late correction to a sale that had units gone needs such a line" {
   sold = last_period(invoice("s", 100_000), gone: 1)
-  expect refusal_of(close([], [("1", 1_000)], [sold])) == :unlisted_sales
+  expect refusal_of(marked([], [("1", 1_000)], [sold])) == :unlisted_sales
 
-  report = consolidate(close([("1", 0)], [("1", 1_000)], [sold]))
+  report = consolidate(marked([("1", 0)], [("1", 1_000)], [sold]))
   expect report.differences.map(each => each.amount) == [-1_000]
 }
 
 test "an invoice that the buyer splits between two references covers both parts" {
   by_b: List<(Str, Money)> = [("INV-1", 60_000), ("INV-1b", 40_000)]
-  report = consolidate(close([("INV-1", 100_000)], by_b, [invoice("INV-1", 100_000)]))
+  report = consolidate(marked([("INV-1", 100_000)], by_b, [invoice("INV-1", 100_000)]))
   expect differences_in(report) == Map.of_pairs([("INV-1", 40_000), ("INV-1b", -40_000)])
   expect figure(report, "stock") == 70_000
 }
 
 test "a buyer's higher figure for a deal that both have marked needs no cover" {
-  report = consolidate(close([("INV-2", 50_000)], [("INV-2", 150_000)], [invoice("INV-2", 50_000)]))
+  report =
+    consolidate(marked([("INV-2", 50_000)], [("INV-2", 150_000)], [invoice("INV-2", 50_000)]))
   expect report.differences.map(each => each.amount) == [-100_000]
 }
 
@@ -120,7 +111,7 @@ test "a purchase that's a cent more than its cover is refused" {
 }
 
 test "a refusal doesn't name a deal that both have marked" {
-  group = close([("INV-1", 500), ("INV-1", -500)], [("INV-1", 500), ("X", 70)], [])
+  group = marked([("INV-1", 500), ("INV-1", -500)], [("INV-1", 500), ("X", 70)], [])
   expect consolidate(group) fails Refusal {
     reason: :unlisted_sales,
     message: "no listed sale accounts for B's purchase of goods from A for 70.00 under \"X\"",
@@ -143,20 +134,21 @@ test "a refusal gives the first ten references, in one currency or two" {
     ("EUR", "the {count} purchases of goods from A that B has marked"),
   )
 
-  var group = close([], references.map(reference => (reference[..], Money(1))), [])
+  var group = marked([], references.map(reference => (reference[..], Money(1))), [])
   group.companies[1].currency = currency
   first_ten = references[..10].join(`", "`)
   expect message_of(group) == "no listed sale accounts for {purchases} under \"{first_ten}\"{rest}"
 }
 
 test "one sale doesn't cover two purchases of its price" {
-  group = close([("INV-1", 100_000)], [("X", 100_000), ("Y", 100_000)], [invoice("INV-1", 100_000)])
+  group =
+    marked([("INV-1", 100_000)], [("X", 100_000), ("Y", 100_000)], [invoice("INV-1", 100_000)])
   expect refusal_of(group) == :unlisted_sales
 }
 
 test "cover beyond 64 bits of cents doesn't get a close refused" {
   huge = Money.units(Int.max_value() / 3 * 2)
-  group = close(
+  group = marked(
     [("1", 1), ("2", 1), ("3", 1), ("4", 1)],
     [("1", -huge), ("2", huge), ("3", -huge), ("4", huge), ("X", 4)],
     [invoice("all", 4)],
@@ -170,19 +162,13 @@ test "cover beyond 64 bits of cents doesn't get a close refused" {
 fn arrived_under(references: [Str]) -> Group {
   part = Money(100_000 / references.size)
   by_b = references.map(reference => (reference, Money(110_000 / references.size)))
-  var group = close([], by_b, [last_period(Sale { ..invoice("s", 105_000), cost: 70_000 })])
+  var group = marked([], by_b, [last_period(Sale { ..invoice("s", 105_000), cost: 70_000 })])
   for at, reference in references {
     group.companies[1].balances[at] = invoiced(part, "EUR", group.companies[1].balances[at])
     goods = GoodsAtStart { sale: "s", reference }
     group.in_transit.push(Item { currency: "EUR", amount: part, contents: :goods_at_start(goods) })
   }
 
-  group
-}
-
-fn also_bought(reference: Str, amount: Money, take group: Group) -> Group {
-  line = under(reference, with_partner(:goods, "cost of sales", amount, "A"))
-  group.companies[1].balances += with_cash([line])
   group
 }
 
@@ -199,7 +185,9 @@ test "they need all of theirs without an item, or with one that leaves a differe
 }
 
 test "they leave none of their sale's price for another purchase" {
-  expect consolidate(also_bought("x", 0.01, arrived_under(["1"]))) fails Refusal {
+  var group = arrived_under(["1"])
+  book(edit group, "B", [bought_from("A", 0.01, "x")])
+  expect consolidate(group) fails Refusal {
     reason: :unlisted_sales,
     message: "no listed sale accounts for B's purchase of goods from A for 0.01 under \"x\"",
   }

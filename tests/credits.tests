@@ -5,8 +5,7 @@ import /core/group { Earlier, Group, Opening, Sale }
 import /core/money { Money }
 import /core/refusal { Refusal }
 import ./helpers {
-  balance, company, figure, group_of, message_of, opened_with, refusal_of, sale, under, with_cash,
-  with_partner,
+  balance, book, bought_from, figure, message_of, opened_with, refusal_of, sale, stocked, trading,
 }
 
 const opening = Opening { units: 10, price: 100_000, cost: 70_000 }
@@ -16,26 +15,16 @@ fn now(units: Int, price: Money, cost: Money) -> Sale {
   opened_with(sale("ab", "A", "B", units, price, cost), opening.units, opening.price, opening.cost)
 }
 
-// Both companies have booked the change, and B holds all that it hasn't sent back.
-fn changed_to(net: Sale) -> Group {
-  (credit, taken_back) = (opening.price - net.price, opening.cost - net.cost)
-  a = company("A", with_cash([
-    balance("retained", opening.cost - opening.price),
-    with_partner(:goods, "sales", credit, "B"),
-    balance("cost of sales", -taken_back),
-    balance("stock", taken_back),
-  ]))
-
-  b = company("B", with_cash([
-    with_partner(:goods, "cost of sales", -credit, "A"),
-    balance("cost of sales", credit),
-    balance("stock", net.price),
-  ]))
-
-  Group { ..group_of([company("Parent", []), a, b, company("C", [])]), sales: [net] }
+// A has restocked whatever came back, and B holds the rest at its net price.
+fn restocked(net: Sale) -> Group {
+  trading(
+    [net],
+    a: [balance("retained", opening.cost - opening.price)] + stocked(opening.cost - net.cost),
+    b: [balance("stock", opening.price)] + stocked(net.price - opening.price),
+  )
 }
 
-fn rebated() -> Group { changed_to(now(units: 10, price: 90_000, cost: 70_000)) }
+fn rebated() -> Group { restocked(now(units: 10, price: 90_000, cost: 70_000)) }
 
 test "a rebate, an extra charge or a return changes neither profit nor stock" {
   net = each(
@@ -45,14 +34,14 @@ test "a rebate, an extra charge or a return changes neither profit nor stock" {
     now(units: 0, price: 0, cost: 0),
   )
 
-  report = consolidate(changed_to(net))
+  report = consolidate(restocked(net))
   expect report.profit == 0 and figure(report, "stock") == 70_000
   expect report.differences.is_empty()
 }
 
 test "a sale that's wholly returned holds nothing back, even if it wasn't credited in full" {
-  var group = changed_to(now(units: 0, price: 5_000, cost: 0))
-  group.companies[2].balances += [balance("cost of sales", 5_000), balance("stock", -5_000)]
+  var group = restocked(now(units: 0, price: 5_000, cost: 0))
+  book(edit group, "B", stocked(-5_000))
   report = consolidate(group)
   expect report.profit == 0 and figure(report, "stock") == 70_000
   expect report.adjustments[1].memo
@@ -85,7 +74,7 @@ test "opening figures that make no sense are refused" {
 }
 
 test "an earlier sale with no units is refused if it doesn't say what was returned" {
-  var group = changed_to(now(units: 0, price: 0, cost: 0))
+  var group = restocked(now(units: 0, price: 0, cost: 0))
   group.sales[0].earlier = Earlier { units_gone: 0 }
   expect refusal_of(group) == :bad_sale
 }
@@ -93,11 +82,7 @@ test "an earlier sale with no units is refused if it doesn't say what was return
 test "a credited sale that was in transit is cover for its opening price" {
   (purchase, is_refused) = each((Money(100_000), false), (Money(100_000.01), true))
   var group = rebated()
-  group.companies[2].balances += with_cash([
-    under("INV-1", with_partner(:goods, "cost of sales", purchase, "A")),
-    balance("cost of sales", -purchase),
-  ])
-
+  book(edit group, "B", [bought_from("A", purchase, "INV-1"), balance("cost of sales", -purchase)])
   if is_refused {
     expect refusal_of(group) == :unlisted_sales
     return
@@ -109,31 +94,32 @@ test "a credited sale that was in transit is cover for its opening price" {
 }
 
 test "the seller's outside owners bear the rebate on units that have gone" {
-  var group = rebated()
-  group.holdings[0].percent = 80
-  group.sales[0].units_gone = 6
-  group.sales[0].earlier = Earlier { units_gone: 2, opening }
-  group.companies[2].balances = with_cash([
-    with_partner(:goods, "cost of sales", -10_000, "A"),
+  net = Sale {
+    ..now(units: 10, price: 90_000, cost: 70_000),
+    seller: "C",
+    units_gone: 6,
+    earlier: Earlier { units_gone: 2, opening },
+  }
+
+  b = [
     balance("cost of sales", 80_000 - 36_000),
     balance("sales", -60_000),
     balance("stock", 36_000),
-  ])
-
+  ]
+  var group = trading([net], b: b, c: [balance("retained", -30_000)])
+  group.holdings[1].percent = 80
   report = consolidate(group)
   held_back = report.adjustments.filter(entry => entry.purpose == :profit_in_stock)
   expect held_back[0].lines.map(line => line.amount) == [24_000, -16_000, -8_000]
   expect report.profit == 32_000 and figure(report, "stock") == 28_000
-  expect report.outside.map(share => (share.company, share.profit)) == [("A", 1_200)]
+  expect report.outside.map(share => (share.company, share.profit)) == [("C", 1_200)]
 }
 
 test "a rebate on goods that were already sold on changes neither profit nor stock" {
-  var group = rebated()
-  group.companies[2].balances = with_cash([with_partner(:goods, "cost of sales", -10_000, "A")])
-  group.companies[3].balances = with_cash([balance("stock", 120_000)])
   resale = Sale { ..sale("bc", "B", "C", units: 10, price: 120_000, cost: 90_000), source: "ab" }
-  group.sales.push(opened_with(resale, cost: 100_000))
-  report = consolidate(group)
+  sales = [now(units: 10, price: 90_000, cost: 70_000), opened_with(resale, cost: 100_000)]
+  report =
+    consolidate(trading(sales, a: [balance("retained", -30_000)], c: [balance("stock", 120_000)]))
   expect report.profit == 0 and figure(report, "stock") == 70_000
 }
 
@@ -142,11 +128,10 @@ test "an outsider's return takes back the profit, whether or not the goods go ba
     now(units: 10, price: 100_000, cost: 70_000),
     now(units: 6, price: 60_000, cost: 42_000),
   )
-  var group =
-    changed_to(Sale { ..net, units_gone: 6, earlier: Earlier { units_gone: 10, opening } })
+  var group = restocked(Sale { ..net, units_gone: 6, earlier: Earlier { units_gone: 10, opening } })
 
   // B began with none of the ten, and got four back.
-  group.companies[2].balances += with_cash([
+  book(edit group, "B", [
     balance("stock", -100_000 + 40_000),
     balance("sales", 60_000),
     balance("cost of sales", -40_000),

@@ -50,6 +50,19 @@ pub fn debt(account: Str, amount: Money, partner: Str) -> Balance {
   with_partner(:debt, account, amount, partner)
 }
 
+pub fn sold_to(buyer: Str, amount: Money, reference: Str = "") -> Balance {
+  under(reference, with_partner(:goods, "sales", -amount, buyer))
+}
+
+pub fn bought_from(seller: Str, amount: Money, reference: Str = "") -> Balance {
+  under(reference, with_partner(:goods, "cost of sales", amount, seller))
+}
+
+// Moves the goods that a company still holds from its cost of sales into stock.
+pub fn stocked(amount: Money, account: Str = "stock") -> List<Balance> {
+  [balance(account, amount), balance("cost of sales", -amount)]
+}
+
 // Adds the cash that makes these balance.
 pub fn with_cash(balances: [Balance]) -> List<Balance> {
   balances + [balance("cash", -balances.sum(each => each.amount))]
@@ -130,6 +143,38 @@ pub fn three_companies(a: [Balance] = [], b: [Balance] = [], c: [Balance] = []) 
 
   group.holdings[0].percent = 80
   group.rates.push(ExchangeRate { currency: "JPY", closing: 0.007, average: 0.007 })
+  group
+}
+
+// Adds lines to a company's books, against cash.
+pub fn book(edit group: Group, name: Str, lines: [Balance]) {
+  edit found = group.companies.first_where(each => each.name == name) else panic("no such company")
+  found.balances += with_cash(lines)
+}
+
+// A holds all of B and C, and they have these lines. The sales are listed, but nobody has marked
+// them. Goods that entered the group in this period are in their first seller's cost of sales.
+pub fn listing(sales: [Sale], a: [Balance] = [], b: [Balance] = [], c: [Balance] = []) -> Group {
+  var group =
+    group_of([company("A", with_cash(a)), company("B", with_cash(b)), company("C", with_cash(c))])
+  for sold in sales.filter(each => each.earlier is none and each.source is none) {
+    book(edit group, sold.seller, [balance("cost of sales", sold.cost)])
+  }
+
+  Group { ..group, sales }
+}
+
+// The same, but both companies have also marked what each sale charged in this period. A buyer has
+// marked its own figure for a new sale that gives one.
+pub fn trading(sales: [Sale], a: [Balance] = [], b: [Balance] = [], c: [Balance] = []) -> Group {
+  var group = listing(sales, a, b, c)
+  for sold in sales {
+    charged = if sold.earlier is none { sold.price } else { sold.price - sold.opening().price }
+    booked = if sold.earlier is none { sold.booked_by_buyer else charged } else { charged }
+    book(edit group, sold.seller, [sold_to(sold.buyer, charged)])
+    book(edit group, sold.buyer, [bought_from(sold.seller, booked)])
+  }
+
   group
 }
 

@@ -3,8 +3,8 @@ import /core/group { Company, Group, Holding }
 import /core/money { Money }
 import /core/owners { OutsideShare }
 import ./helpers {
-  at_rate, balance, company, figure, group_figure, holding, in_euros, investment, owned_as, sale,
-  with_cash, with_partner,
+  at_rate, balance, book, bought_from, company, figure, group_figure, holding, in_euros, investment,
+  owned_as, sale, sold_to, stocked, with_cash,
 }
 
 fn earning(name: Str, profit: Money, owns: [Text] = []) -> Company {
@@ -76,20 +76,8 @@ test "outside owners get their part of the translation reserve" {
 test "the seller's owners are the ones who wait for the profit on goods in stock" {
   (seller, buyer, outside_profit) = each(("A", "B", Money(0)), ("B", "A", Money(4)))
   var group = owned_as([holding("A", 80, "B")], [earning("A", 0, ["B"]), earning("B", 0)])
-  for edit member in group.companies {
-    member.balances += with_cash(
-      if member.name == seller {
-        [with_partner(:goods, "sales", -150, buyer), balance("cost of sales", 100)]
-      } else {
-        [
-          with_partner(:goods, "cost of sales", 150, seller),
-          balance("cost of sales", -90),
-          balance("stock", 90),
-          balance("sales", -60),
-        ]
-      }
-    )
-  }
+  book(edit group, seller, [sold_to(buyer, 150), balance("cost of sales", 100)])
+  book(edit group, buyer, [bought_from(seller, 150), balance("sales", -60)] + stocked(90))
 
   // The buyer sold four of the ten at what it paid, so all the profit is the seller's.
   group.sales = [sale("s", seller, buyer, units: 10, price: 150, cost: 100)]

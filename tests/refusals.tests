@@ -1,19 +1,15 @@
 // Which refusal a group gets when several apply. Callers see this, so the order of the checks is
 // part of the library's behavior.
 
-import /core/group { Cash, DebtId, Earlier, Group, Item, Sale }
+import /core/group { Cash, DebtId, Earlier, Item, Sale }
 import /core/money { Money }
 import ./helpers {
-  balance, company, group_of, message_of, refusal_of, sale, with_cash, with_partner,
+  balance, book, bought_from, company, group_of, last_period, listing, message_of, refusal_of, sale,
+  sold_to, with_cash,
 }
 
 test "a sale's units come first, then its figures, the totals, the items and the purchases" {
-  var group = group_of([
-    company("A", with_cash([with_partner(:goods, "sales", -90, "C")])),
-    company("B", with_cash([with_partner(:goods, "cost of sales", 5, "A")])),
-    company("C", []),
-  ])
-
+  var group = listing([], a: [sold_to("C", 90)], b: [bought_from("A", 5)])
   cash = Cash { debt: DebtId { payee: "A", payer: "B" }, account: "cash" }
   group.sales = [sale("s", "A", "C", units: 0, price: 100, cost: -1)]
   group.in_transit = [Item { currency: "USD", amount: 0, contents: :cash(cash) }]
@@ -25,7 +21,7 @@ test "a sale's units come first, then its figures, the totals, the items and the
   group.sales[0].cost = 1
   expect message_of(group) == "A's booked sales of goods to C, less those listed, come to -10.00"
 
-  group.companies[0].balances += with_cash([with_partner(:goods, "sales", -10, "C")])
+  book(edit group, "A", [sold_to("C", 10)])
   expect message_of(group) == "an item of cash in transit, on B's debt to A, has to be above zero"
 
   group.in_transit[0].amount = 1
@@ -36,7 +32,7 @@ test "a profit that's too large comes before a purchase without cover" {
   most = Money.units(Int.max_value())
   group = group_of([
     company("A", [balance("stock", most), balance("sales", -most)]),
-    company("B", with_cash([with_partner(:goods, "cost of sales", 5, "A")])),
+    company("B", with_cash([bought_from("A", 5)])),
     company("C", with_cash([balance("other income", -10)])),
   ])
 
@@ -44,8 +40,7 @@ test "a profit that's too large comes before a purchase without cover" {
 }
 
 test "of several purchases without a sale, the first is refused, in one currency or two" {
-  by_b = with_cash([with_partner(:goods, "cost of sales", 5, "A")])
-  var group = group_of([company("A", []), company("B", by_b), company("C", by_b)])
+  var group = listing([], b: [bought_from("A", 5)], c: [bought_from("A", 5)])
   group.companies[each(1, 2)].currency = "EUR"
   expect message_of(group) == "no listed sale accounts for B's purchase of goods from A for 5.00"
 }
@@ -56,13 +51,8 @@ test "too many units gone at the start through one resale come before a fault in
     earlier: Earlier { units_gone: 7 },
   }
 
-  resale = Sale {
-    ..sale("bc", "B", "C", units: 6, price: 0, cost: 0),
-    source: "ab",
-    earlier: Earlier { units_gone: 6 },
-  }
-
-  sales = [source, resale, Sale { ..resale, id: "again" }]
-  expect message_of(Group { ..group_of(["A", "B", "C"].map(name => company(name, []))), sales })
+  resale =
+    last_period(Sale { ..sale("bc", "B", "C", units: 6, price: 0, cost: 0), source: "ab" }, gone: 6)
+  expect message_of(listing([source, resale, Sale { ..resale, id: "again" }]))
     == "sale ab had too few units at the start for all that had gone or been sold on"
 }

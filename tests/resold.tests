@@ -1,13 +1,13 @@
 // Goods that are sold on within the group, and kept in a different account by each buyer.
 
 import /consolidation { Report, consolidate }
-import /core/group { Balance, Group, Sale }
+import /core/group { Group, Sale }
 import /core/journal { Heading }
 import /core/money { Money }
 import ./explained_groups { explained_group }
 import ./helpers {
-  balance, company, figure, group_of, last_period, message_of, opened_with, refusal_of, sale,
-  stock_accounts, with_cash, with_partner,
+  balance, figure, last_period, message_of, opened_with, refusal_of, sale, stock_accounts, stocked,
+  trading,
 }
 
 const to_b = Sale {
@@ -23,42 +23,21 @@ fn to_c(units: Int) -> Sale {
   }
 }
 
-const first_cost: List<Balance> = [balance("cost of sales", 70_000)]
-
-fn stocked(account: Str, amount: Money) -> List<Balance> {
-  [balance(account, amount), balance("cost of sales", -amount)]
-}
-
-// Each company has these lines, and has marked its side of what was charged in this period.
-fn close(sales: [Sale], a: [Balance] = [], b: [Balance] = [], c: [Balance] = []) -> Group {
-  var lines = Map<Text, List<Balance>>()
-  (lines["A"], lines["B"], lines["C"]) = (a, b, c)
-  for sold in sales {
-    charged = if sold.earlier is none { sold.price } else { sold.price - sold.opening().price }
-    lines[sold.seller].push(with_partner(:goods, "sales", -charged, sold.buyer))
-    lines[sold.buyer].push(with_partner(:goods, "cost of sales", charged, sold.seller))
-  }
-
-  Group { ..group_of(lines.map((name, own) => company(name, with_cash(own)))), sales }
-}
-
 fn stocks(report: Report) -> List<Money> {
   ["materials", "finished goods", "spares"].map(account => figure(report, account))
 }
 
 test "the profit on goods that are all sold on comes out of the account that holds them" {
-  report =
-    consolidate(close([to_b, to_c(10)], a: first_cost, c: stocked("finished goods", 120_000)))
+  report = consolidate(trading([to_b, to_c(10)], c: stocked(120_000, "finished goods")))
   expect stocks(report) == [0, 70_000, 0] and report.profit == 0
 }
 
 test "each account bears the profit on the units that it holds" {
   report = consolidate(
-    close(
+    trading(
       [to_b, Sale { ..to_c(6), units_gone: 2 }],
-      a: first_cost,
-      b: stocked("materials", 40_000),
-      c: stocked("finished goods", 48_000) + [balance("sales", -30_000)],
+      b: stocked(40_000, "materials"),
+      c: stocked(48_000, "finished goods") + [balance("sales", -30_000)],
     )
   )
 
@@ -73,11 +52,11 @@ test "the profit follows the goods through any chain, and stays its own seller's
   }
 
   report = consolidate(
-    close(
+    trading(
       [to_b, Sale { ..to_c(6), units_gone: 2 }, back_to_a],
-      a: first_cost + stocked("spares", 13_000),
-      b: stocked("materials", 40_000),
-      c: stocked("finished goods", 36_000) + [balance("sales", -30_000)],
+      a: stocked(13_000, "spares"),
+      b: stocked(40_000, "materials"),
+      c: stocked(36_000, "finished goods") + [balance("sales", -30_000)],
     )
   )
 
@@ -91,7 +70,7 @@ test "the profit follows the goods through any chain, and stays its own seller's
   ]
 }
 
-fn still_with_c(sales: [Sale]) -> Group { close(sales, c: [balance("finished goods", 120_000)]) }
+fn still_with_c(sales: [Sale]) -> Group { trading(sales, c: [balance("finished goods", 120_000)]) }
 
 test "a resale's opening cost can't be less than its source charged" {
   (source, resale) = (last_period(to_b), to_c(10))
@@ -153,7 +132,7 @@ test "an odd cent goes to the largest fraction, and of those that are equal, to 
     ([Sale { ..spare, units: 2, price: 66, cost: 66 }], [("materials", 0.33), ("spares", 0.67)]),
   )
 
-  report = consolidate(close([source] + resales))
+  report = consolidate(trading([source] + resales))
   held_back = report.adjustments.filter(entry => entry.purpose == :profit_in_stock)
   expect held_back[0].lines
       .filter(line => line.amount < 0)

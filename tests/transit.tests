@@ -7,9 +7,8 @@ import /core/group {
 import /core/money { Money }
 import /core/refusal { Reason }
 import ./helpers {
-  balance, company, debt, explained, figure, group_figure, group_of, invoiced, last_period,
-  message_of, opened_with, refusal_of, sale, three_companies, under, unmatched_by_deal, with_cash,
-  with_partner,
+  balance, bought_from, debt, explained, figure, group_figure, invoiced, last_period, listing,
+  message_of, opened_with, refusal_of, sale, sold_to, stocked, three_companies, unmatched_by_deal,
 }
 
 const owed_by_b = DebtId { payee: "A", payer: "B" }
@@ -49,11 +48,8 @@ test "a reference that neither company has marked leaves two differences" {
 }
 
 test "cash that overpays a debt has to be split between the two directions" {
-  var group = group_of([
-    company("A", with_cash([debt("receivable", 100_000, "B")])),
-    company("B", with_cash([debt("receivable", 50_000, "A")])),
-  ])
-
+  var group =
+    listing([], a: [debt("receivable", 100_000, "B")], b: [debt("receivable", 50_000, "A")])
   group.in_transit = [cash(150_000, owed_by_b)]
   expect consolidate(group).differences.map(each => (each.deal.payer, each.amount))
     == [("B", -50_000), ("A", 50_000)]
@@ -114,14 +110,14 @@ fn at_start(amount: Money) -> Item {
   Item { currency: "USD", amount, contents: :goods_at_start(GoodsAtStart { sale: "s" }) }
 }
 
-fn sold_to(buyer: Str) -> List<Balance> {
-  [with_partner(:goods, "sales", -100_000, buyer), balance("cost of sales", 70_000)]
+fn shipment_to(buyer: Str) -> List<Balance> {
+  [sold_to(buyer, 100_000), balance("cost of sales", 70_000)]
 }
 
 // A is owed the price, and C has booked nothing.
 fn shipped(in_transit: [Item]) -> Group {
   Group {
-    ..three_companies(a: sold_to("C") + [debt("receivable", 100_000, "C")]),
+    ..three_companies(a: shipment_to("C") + [debt("receivable", 100_000, "C")]),
     sales: [to_c],
     in_transit,
   }
@@ -133,12 +129,7 @@ fn shipped_last_period(booked_by_c: [Balance], in_transit: [Item]) -> Group {
 }
 
 fn arrival() -> List<Balance> {
-  [
-    with_partner(:goods, "cost of sales", 100_000, "A"),
-    debt("payable", -100_000, "A"),
-    balance("cost of sales", -100_000),
-    balance("stock", 100_000),
-  ]
+  [bought_from("A", 100_000), debt("payable", -100_000, "A")] + stocked(100_000)
 }
 
 fn expect_only_stock(report: Report, stock: Money) {
@@ -151,7 +142,7 @@ test "goods in transit at the end are stock, at what they cost the group" {
 }
 
 test "goods that were paid for in advance name the debt that the buyer is owed" {
-  group = three_companies(a: sold_to("C"), c: [debt("receivable", 100_000, "A")])
+  group = three_companies(a: shipment_to("C"), c: [debt("receivable", 100_000, "A")])
   item = at_end(100_000, DebtId { payee: "C", payer: "A" })
   expect_only_stock(consolidate(Group { ..group, sales: [to_c], in_transit: [item] }), 70_000)
 }
@@ -177,7 +168,7 @@ test "goods can be in transit for a whole period" {
 }
 
 test "an item gives no cover to another purchase, and takes none away" {
-  other = under("other", with_partner(:goods, "cost of sales", 500, "A"))
+  other = bought_from("A", 500, "other")
   expect refusal_of(shipped_last_period(arrival() + [other], [at_start(100_000)]))
     == :unlisted_sales
 
@@ -187,7 +178,7 @@ test "an item gives no cover to another purchase, and takes none away" {
 }
 
 test "goods count toward a debt at the closing rate, and toward a purchase at the average" {
-  var group = three_companies(b: sold_to("A") + [debt("receivable", 100_000, "A")])
+  var group = three_companies(b: shipment_to("A") + [debt("receivable", 100_000, "A")])
   group.sales = [Sale { ..to_c, seller: "B", buyer: "A" }]
   owed_by_a = DebtId { payee: "B", payer: "A" }
   group.in_transit = [in_currency("EUR", at_end(100_000, owed_by_a))]
@@ -233,7 +224,7 @@ test "goods are checked against their sale as it stood on their day" {
   )
 
   charged = if sold.earlier is none { sold.price } else { sold.price - sold.opening().price }
-  group = three_companies(a: [with_partner(:goods, "sales", -charged, "C")])
+  group = three_companies(a: [sold_to("C", charged)])
   expect message_of(Group { ..group, sales: [sold], in_transit: items })
     == flaw.map(words => "goods in transit name sale s, which {words}")
 }
