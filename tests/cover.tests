@@ -1,7 +1,7 @@
 // A purchase of goods that only its buyer has marked, and the listed sales that can account for it.
 
 import /consolidation { Report, consolidate }
-import /core/group { GoodsAtStart, Group, Item, Sale }
+import /core/group { Earlier, GoodsAtStart, Group, Item, Sale }
 import /core/money { Money }
 import /core/refusal { Refusal }
 import ./helpers {
@@ -29,6 +29,58 @@ fn two_invoices(by_b: [(Str, Money)]) -> Group {
 
 fn differences_in(report: Report) -> Map<Text, Money> {
   Map.of(report.differences, each => (each.deal.reference, each.amount))
+}
+
+// B has marked a purchase of 100,000.00, and A has marked nothing.
+fn lone_purchase(sales: [Sale], buyers_currency: Str) -> Group {
+  var group = marked([], [("", 100_000)], sales)
+  group.companies[1].currency = buyers_currency
+  group
+}
+
+test "a purchase of goods that no listed sale accounts for is refused" {
+  expect consolidate(lone_purchase([], each("USD", "EUR"))) fails Refusal {
+    reason: :unlisted_sales,
+    message: "no listed sale accounts for B's purchase of goods from A for 100000.00",
+  }
+}
+
+test "a sale that has a purchase of its own doesn't account for another" {
+  var group = marked([("2", 150)], [("", 100_000), ("2", 120)], [invoice("s", 150)])
+  group.companies[1].currency = each("USD", "EUR")
+  expect refusal_of(group) == :unlisted_sales
+}
+
+test "a purchase under another reference than its sale is only a disagreement" {
+  var group = marked([("", 150)], [("order 7", 150)], [invoice("s", 150)])
+  group.companies[1].currency = each("USD", "EUR")
+  expect consolidate(group).differences.map(each => each.deal.reference) == ["", "order 7"]
+}
+
+test "a sale that was in transit when the period began accounts for a purchase" {
+  (currency, price, gone, is_refused) = each(
+    ("USD", Money(100_000), 0, false),
+    ("USD", Money(99_999.99), 0, true),
+    ("USD", Money(100_000), 1, true),
+    ("EUR", Money(99_000), 0, false),
+    ("EUR", Money(99_000), 1, true),
+  )
+
+  group = lone_purchase([last_period(invoice("s", price), gone)], currency)
+  expect refusal_of(group) == if is_refused { :unlisted_sales } else { none }
+}
+
+test "a sale whose units had left by way of a resale wasn't in transit" {
+  (gone_at_start, is_refused) = each((9, true), (0, false))
+  sold_back = Sale {
+    ..sale("back", "B", "A", units: 10, price: 100_000, cost: 100_000),
+    source: "s",
+    units_gone: 9,
+    earlier: Earlier { units_gone: gone_at_start, rate: 1 },
+  }
+
+  group = lone_purchase([last_period(invoice("s", 100_000)), sold_back], each("USD", "EUR"))
+  expect refusal_of(group) == if is_refused { :unlisted_sales } else { none }
 }
 
 test "a mistyped reference on one invoice and a wrong amount on another are both reported" {

@@ -1,21 +1,18 @@
 // Goods that are sold on within the group, and kept in a different account by each buyer.
 
 import /consolidation { Report, consolidate }
-import /core/group { Group, Sale }
+import /core/group { Sale }
 import /core/journal { Heading }
 import /core/money { Money }
 import ./explained_groups { explained_group }
-import ./helpers {
-  balance, figure, last_period, message_of, opened_with, refusal_of, sale, stock_accounts, stocked,
-  trading,
-}
+import ./helpers { balance, figure, last_period, sale, stock_accounts, stocked, trading }
 
-const to_b = Sale {
+pub const to_b = Sale {
   ..sale("1", "A", "B", units: 10, price: 100_000, cost: 70_000),
   stock_account: "materials",
 }
 
-fn to_c(units: Int) -> Sale {
+pub fn to_c(units: Int) -> Sale {
   Sale {
     ..sale("2", "B", "C", units, price: Money(12_000) * units, cost: Money(10_000) * units),
     source: "1",
@@ -23,7 +20,7 @@ fn to_c(units: Int) -> Sale {
   }
 }
 
-fn stocks(report: Report) -> List<Money> {
+pub fn stocks(report: Report) -> List<Money> {
   ["materials", "finished goods", "spares"].map(account => figure(report, account))
 }
 
@@ -68,33 +65,6 @@ test "the profit follows the goods through any chain, and stays its own seller's
     ("A", :account("materials"), -12_000),
     ("A", :account("spares"), -3_000),
   ]
-}
-
-fn still_with_c(sales: [Sale]) -> Group { trading(sales, c: [balance("finished goods", 120_000)]) }
-
-test "a resale's opening cost can't be less than its source charged" {
-  (source, resale) = (last_period(to_b), to_c(10))
-  report = consolidate(still_with_c([source, opened_with(resale, cost: 100_000)]))
-  expect stocks(report) == [0, 70_000, 0] and report.profit == 0
-
-  cost: Money = each(99_999.99, 70_000)
-  mistaken = still_with_c([source, opened_with(resale, cost: cost)])
-  expect refusal_of(mistaken) == :bad_sale
-  expect message_of(mistaken)
-    == "sale 2's opening cost is {cost}, but its source had charged 100000.00 for those units"
-}
-
-test "an opening cost is trusted if the source gives its buyer's figure" {
-  source = Sale { ..last_period(to_b), booked_by_buyer: 100_000 }
-  expect refusal_of(still_with_c([source, opened_with(to_c(10), cost: 99_000)])) is none
-}
-
-test "a rebate that comes off a resale's cost needs the old cost in its opening figures" {
-  source = opened_with(Sale { ..to_b, price: 90_000 }, price: 100_000)
-  resale = Sale { ..to_c(10), cost: 90_000 }
-  report = consolidate(still_with_c([source, opened_with(resale, cost: 100_000)]))
-  expect stocks(report) == [0, 70_000, 0] and report.profit == 0
-  expect refusal_of(still_with_c([source, last_period(resale)])) == :bad_sale
 }
 
 test "where goods are held changes neither the total stock nor anything else" (seed: u64) {
