@@ -1,75 +1,10 @@
 package consolidation
 
 import (
-	"errors"
 	"math"
-	"reflect"
-	"strings"
 	"sync"
 	"testing"
 )
-
-// A owns 62.5% of B, which is in euros. They disagree about a loan, and some of the goods that B
-// sold to A last year are still in the group.
-func pair() Group {
-	return Group{
-		Parent:   "A",
-		Currency: "USD",
-		Accounts: []Account{
-			{"cash", Asset}, {"stock", Asset}, {"shares", Asset}, {"loans", Liability},
-			{"capital", Equity}, {"sales", Income}, {"costs", Expense},
-		},
-		Rates: []ExchangeRate{{Currency: "EUR", Closing: "1.2", Average: "1.1"}},
-		Companies: []Company{
-			{"A", "USD", []Balance{
-				{Account: "cash", Amount: 175_00},
-				{Account: "stock", Amount: 100_00},
-				{Account: "shares", Amount: 600_00, Dealing: Dealing{Kind: Investment, Partner: "Bé"}},
-				{Account: "loans", Amount: 125_00, Dealing: Dealing{Debt, "Bé", "loan 1"}},
-				{Account: "capital", Amount: -1000_00},
-			}},
-			{"Bé", "EUR", []Balance{
-				{Account: "cash", Amount: 1300_00},
-				{Account: "loans", Amount: -100_00, Dealing: Dealing{Debt, "A", "loan 1"}},
-				{Account: "capital", Amount: -800_00, Rate: "1"},
-				{Account: "sales", Amount: -400_00},
-			}},
-		},
-		Holdings: []Holding{
-			{Owner: "A", Company: "Bé", Percent: "62.5", EquityAtPurchase: 800_00, Rate: "1"},
-		},
-		Sales: []Sale{{
-			ID: "s", Seller: "Bé", Buyer: "A", Units: 10, Price: 200_00, Cost: 100_00, UnitsGone: 6,
-			Earlier: &Earlier{UnitsGone: 2, Rate: "2"}, StockAccount: "stock", CostAccount: "costs",
-		}},
-	}
-}
-
-func mustConsolidate(t *testing.T, group Group) *Report {
-	t.Helper()
-	report, err := Consolidate(group)
-	if err != nil {
-		t.Fatal(err)
-	}
-	return report
-}
-
-func expect[T any](t *testing.T, got, want T) {
-	t.Helper()
-	if !reflect.DeepEqual(got, want) {
-		t.Errorf("got  %+v\nwant %+v", got, want)
-	}
-}
-
-func nonzeroFigures(report *Report) map[string]Money {
-	figures := map[string]Money{}
-	for _, figure := range report.Figures {
-		if figure.Amount != 0 {
-			figures[figure.Heading.String()] = figure.Amount
-		}
-	}
-	return figures
-}
 
 func TestReportAsWorkedOutByHand(t *testing.T) {
 	report := mustConsolidate(t, pair())
@@ -91,31 +26,6 @@ func TestReportAsWorkedOutByHand(t *testing.T) {
 		{"Bé", Heading{Account: "loans"}, 120_00},
 		{"A", Heading{Group: UnmatchedDebts}, 5_00},
 	}})
-}
-
-func TestBuyersFigure(t *testing.T) {
-	group := pair()
-	group.Sales = []Sale{{
-		ID: "out", Seller: "A", Buyer: "Bé", Units: 10, Price: 100_00, Cost: 70_00,
-		Earlier: &Earlier{}, StockAccount: "stock", CostAccount: "costs",
-	}, {
-		ID: "back", Source: "out", Seller: "Bé", Buyer: "A", Units: 4, Price: 48_00, Cost: 39_60,
-		Earlier: &Earlier{}, StockAccount: "stock", CostAccount: "costs",
-	}}
-	group.Companies[1].Currency = "USD"
-	_, err := Consolidate(group)
-	expect[error](t, err, &Refusal{BadSale, "sale back's cost is 39.60, but its source charged 40.00 " +
-		"for those units. If Bé booked less, you can give the buyer's figure on sale out"})
-
-	for booked, want := range map[Money]error{
-		0:     nil,
-		99_00: nil,
-		99_03: &Refusal{BadSale, "sale back's cost is 39.60, but Bé booked 39.61 for those units"},
-	} {
-		group.Sales[0].BookedByBuyer = &booked
-		_, err = Consolidate(group)
-		expect(t, err, want)
-	}
 }
 
 func TestOpeningFigures(t *testing.T) {
@@ -183,47 +93,6 @@ func TestRoundedResult(t *testing.T) {
 
 	report.Rounded = nil
 	expect(t, report, mustConsolidate(t, pair()))
-}
-
-func TestRefusals(t *testing.T) {
-	for _, c := range []struct {
-		reason  Reason
-		mention string
-		spoil   func(*Group)
-	}{
-		{Malformed, `"1,2"`, func(g *Group) { g.Rates[0].Closing = "1,2" }},
-		{Malformed, `""`, func(g *Group) { g.Rates[0].Average = "" }},
-		{Malformed, "UTF-8", func(g *Group) { g.Rates[0].Average = "\xff" }},
-		{Malformed, "places", func(g *Group) { g.Holdings[0].Percent = "33.3333333" }},
-		{Malformed, "asset", func(g *Group) { g.Accounts[0].Kind = "" }},
-		{Malformed, "debt", func(g *Group) { g.Companies[0].Balances[0].Dealing.Partner = "Bé" }},
-		{Duplicate, "cash", func(g *Group) { g.Accounts[1].Code = "cash" }},
-		{UnknownAccount, "cash", func(g *Group) { g.Accounts[0].Code = "bank" }},
-		{UnknownCompany, "isn't in the group", func(g *Group) { *g = Group{} }},
-		{MissingRate, "EUR", func(g *Group) { g.Rates = nil }},
-		{BadRate, "EUR", func(g *Group) { g.Rates[0].Closing = "-1" }},
-		{BadDealing, "loans", func(g *Group) { g.Companies[0].Balances[3].Dealing.Kind = Goods }},
-		{BadInvoice, "0.00 EUR", func(g *Group) { g.Companies[0].Balances[3].Invoice.Currency = "EUR" }},
-		{MissingRate, "no rates", func(g *Group) { g.Companies[0].Balances[3].Invoice.Amount = 1 }},
-		{Malformed, "no contents", func(g *Group) { g.InTransit = []Item{{"USD", 1, nil}} }},
-		{BadItem, "2 of 10", func(g *Group) { g.InTransit = []Item{{"USD", 1, GoodsAtStart{Sale: "s"}}} }},
-		{BadRoundingUnit, "-1.00", func(g *Group) { g.RoundingUnit = -1_00 }},
-		{BadOwnership, "100%", func(g *Group) { g.Holdings[0].Percent = "101" }},
-		{BadSale, "lost", func(g *Group) { g.Sales[0].Source = "lost" }},
-		{BadSale, "0 units at the start", func(g *Group) { g.Sales[0].Earlier.Opening = &Opening{} }},
-		{UnlistedSales, "-200.00", func(g *Group) { g.Sales[0].Earlier = nil }},
-		{UnbalancedBooks, "0.01", func(g *Group) { g.Companies[0].Balances[0].Amount++ }},
-		{TooLarge, "64", func(g *Group) { g.Companies[0].Balances[0].Amount = math.MaxInt64 }},
-	} {
-		group := pair()
-		c.spoil(&group)
-		report, err := Consolidate(group)
-		var refusal *Refusal
-		if report != nil || !errors.As(err, &refusal) || refusal.Reason != c.reason ||
-			!strings.Contains(err.Error(), c.mention) {
-			t.Errorf("want %q, mentioning %s, but got %#v", c.reason, c.mention, err)
-		}
-	}
 }
 
 func TestCallsAtTheSameTime(t *testing.T) {

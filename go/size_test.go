@@ -58,7 +58,7 @@ func TestLargeGroups(t *testing.T) {
 // A and B sell goods back and forth, for 0.01 a unit more each time. Each buyer keeps one unit, in the
 // next of these accounts.
 func keptAlongTheWay(sales int, accounts []string) Group {
-	group := badlyBooked(0)
+	group := emptyGroup()
 	for _, code := range accounts {
 		group.Accounts = append(group.Accounts, Account{code, Asset})
 	}
@@ -89,14 +89,11 @@ func TestGoodsHeldAllAlongAChain(t *testing.T) {
 // A lists every sale to B, which books one invoice in 50 a cent too high, and one in 100 under a
 // mistyped reference.
 func badlyBooked(invoices int) Group {
-	a := Company{Name: "A", Currency: "USD", Balances: []Balance{
-		{Account: "shares", Dealing: Dealing{Kind: Investment, Partner: "B"}},
-	}}
-	b := Company{Name: "B", Currency: "USD"}
-	var sales []Sale
+	group := emptyGroup()
+	a, b := &group.Companies[0], &group.Companies[1]
 	for i := range invoices {
 		id, price := fmt.Sprint("INV-", i), Money(i+1)*10_00
-		sales = append(sales, Sale{
+		group.Sales = append(group.Sales, Sale{
 			ID: id, Seller: "A", Buyer: "B", Units: 1, Price: price, StockAccount: "stock", CostAccount: "costs",
 		})
 		reference, booked := id, price
@@ -112,11 +109,7 @@ func badlyBooked(invoices int) Group {
 			Balance{Account: "costs", Amount: booked, Dealing: Dealing{Goods, "A", reference}},
 			Balance{Account: "cash", Amount: -booked})
 	}
-	return Group{
-		Parent: "A", Currency: "USD", Companies: []Company{a, b}, Sales: sales,
-		Accounts: []Account{{"cash", Asset}, {"stock", Asset}, {"shares", Asset}, {"sales", Income}, {"costs", Expense}},
-		Holdings: []Holding{{Owner: "A", Company: "B", Percent: "100"}},
-	}
+	return group
 }
 
 func TestManyBadlyBookedInvoices(t *testing.T) {
@@ -129,7 +122,7 @@ func TestManyBadlyBookedInvoices(t *testing.T) {
 // Last period, A and B sold the same goods back and forth, for 10.00 more each time. Every sale now
 // has a rebate of 1.00, which also comes off the cost of the next.
 func rebatedChain(sales int) Group {
-	group := badlyBooked(0)
+	group := emptyGroup()
 	source, cost, openingCost := "", Money(70_00), Money(70_00)
 	for i := range sales {
 		seller, buyer := &group.Companies[i%2], &group.Companies[(i+1)%2]
@@ -165,7 +158,7 @@ func TestManyRebates(t *testing.T) {
 // A invoices B in dollars, which B books in euros at a rate of 1. Every sale is for 30.00, of which
 // 10.00 is still at sea, and B has sent 5.00 that A hasn't got.
 func allInTransit(invoices int) Group {
-	group := badlyBooked(0)
+	group := emptyGroup()
 	group.Accounts = append(group.Accounts, Account{"owed", Asset})
 	group.Rates = []ExchangeRate{{"EUR", "1.2", "1.1"}}
 	a, b := &group.Companies[0], &group.Companies[1]
@@ -200,7 +193,7 @@ func TestManyItemsAndInvoiceAmounts(t *testing.T) {
 
 // Last period A invoiced each sale at 10.00 euros, as 10.50. B now books it at 11.00.
 func allArrived(invoices int) Group {
-	group := badlyBooked(0)
+	group := emptyGroup()
 	group.Rates = []ExchangeRate{{"EUR", "1.2", "1.1"}}
 	b := &group.Companies[1]
 	for i := range invoices {
