@@ -31,12 +31,19 @@ pub data Difference {
 
 pub data Comparison {
   differences: List<Difference> = [],
+  // Each item's effects, in the order of the items, and then the exchange differences.
   explanations: List<Explanation> = [],
   // The differences that there would be if nothing were explained. Cover goes by these.
   as_booked: List<Difference> = [],
 }
 
-// What comparing one deal finds. Its amounts have the sign of a difference.
+// The three ways to compare a deal.
+type Method =
+  | as_booked
+  | afresh_in(Text)  // Each side's total in this currency is compared, and translated afresh.
+  | net_of_items  // The booked figures, less the items, are compared in the group's currency alone.
+
+// What a Method finds. Its amounts have the sign of a difference.
 type Verdict {
   is_disputed: Bool,
   unmatched: Money,
@@ -44,6 +51,9 @@ type Verdict {
   payee_exchange: Money = 0,
   payer_exchange: Money = 0,
 }
+
+// A deal's booked figures, whether they differ as they stand, and the verdict on the deal.
+type Outcome { booked: Difference, books_differ: Bool, verdict: Verdict }
 
 spec fn has_booked_figures(listed: Difference, sides: Sides) -> Bool {
   is_stated(listed.by_payee, sides.payee, listed.deal, listed.deal.payee)
@@ -81,18 +91,21 @@ spec fn has_exchange_on(deal: Deal, listed: [Explanation], group: Group) -> Bool
     and exchange_of(deal.payer, deal, listed) == finding_on(deal, group).payer_exchange
 }
 
-// The list has each item's effect on each deal, in order, and then the exchange differences.
 pub spec fn are_explanations_of(listed: [Explanation], group: Group) -> Bool {
-  items = items_of(group)
-  listed.size >= items.size
-    and (every at, each in listed {
-      if items.get(at) is some(item) {
-        is_explanation_of(each, item, group)
-      } else {
-        each.is_exchange()
-      }
-    })
+  are_items_then_exchange(listed, group)
     and every deal: Deal { has_exchange_on(deal, listed, group) }
+}
+
+// The list has each item's effect on each deal, in order, and then the exchange differences.
+spec fn are_items_then_exchange(listed: [Explanation], group: Group) -> Bool {
+  items = items_of(group)
+  listed.size >= items.size and every at, each in listed {
+    if items.get(at) is some(item) {
+      is_explanation_of(each, item, group)
+    } else {
+      each.is_exchange()
+    }
+  }
 }
 
 // What these differences leave in an account. A debt is a debit for its payee, and income is a
@@ -127,6 +140,10 @@ pub fn compare_deals(records: [Record], effects: [Effect], directory: Directory)
     }
   }
 
+  claim if succeeds {
+    every deal: Deal { times_listed(deal, result.differences) <= 1 }
+  }
+
   claim if succeeds { result.differences.all(listed => is_accurate(listed, group)) }
   claim if succeeds { are_explanations_of(result.explanations, group) }
   claim if succeeds {
@@ -143,37 +160,10 @@ pub fn compare_deals(records: [Record], effects: [Effect], directory: Directory)
     }
   }
 
-  found = compare_each(records, effects, directory)
-  proof explanations_add_up(found, effects, group)
-  Comparison { ..found, explanations: effects.map(each => each.explanation) + found.explanations }
-}
-
-// Its only explanations are the exchange differences.
-fn compare_each(records: [Record], effects: [Effect], directory: Directory) -> Comparison {
-  spec group = directory.group
-  proved require are_evidence(records, effects, group)
-
-  claim if succeeds {
-    every deal: Deal { result.reports(deal, group) }
-  }
-
-  claim if succeeds { result.differences.all(listed => is_accurate(listed, group)) }
-  claim if succeeds { result.explanations.all(listed => listed.is_exchange()) }
-  claim if succeeds { are_as_booked(result.as_booked, group) }
-  claim if succeeds {
-    every heading: Heading {
-      if is_for_differences(heading) {
-        unmatched_in(heading, result.differences)
-          == canceled_to(heading, records)
-            - taken_from(heading, as_explanations(effects))
-            - taken_from(heading, result.explanations)
-      }
-    }
-  }
-
-  var found = Comparison {}
+  var found = Comparison { explanations: effects.map(effect => effect.explanation) }
   in_transit = effects.group_by(effect => effect.explanation.deal)
   by_deal = records_by_deal(records, effects)
+  proof items_come_first(found, effects, group)
   proof deals_add_up(records, by_deal)
   proof effects_add_up(effects, by_deal)
   for deal, of_deal in by_deal {
@@ -188,19 +178,21 @@ fn compare_each(records: [Record], effects: [Effect], directory: Directory) -> C
         found.accounted_for(heading)
             + _rest.entry_list().sum(each => canceled_to(heading, each.value))
             - _rest.entry_list().sum(each => taken_for(each.key, heading, effects))
-          == canceled_to(heading, records) - taken_from(heading, as_explanations(effects))
+          == canceled_to(heading, records)
       }
     }
 
     items = in_transit.get(deal) else []
     proof one_deals_evidence(deal, of_deal, items, records, effects, group)
-    found.add(deal, of_deal, items, directory)
+    proof one_deal_adds_up(deal, of_deal, items, group)
+    found.record(judge(deal, of_deal, items, directory), directory.group)
   }
 
   prove every deal: Deal { found.tally(deal) == due(deal, group) } by {
     if not by_deal.has(deal) { nothing_is_due(deal, records, effects, group) }
   }
 
+  proof explanations_add_up(found, group)
   found
 }
 
@@ -221,84 +213,46 @@ fn records_by_deal(records: [Record], effects: [Effect]) -> Map<Deal, List<Recor
   by_deal
 }
 
-fn Comparison.add(
-  edit self,
-  deal: Deal,
-  records: [Record],
-  effects: [Effect],
-  directory: Directory,
-) {
+// `records` and `effects` are just this deal's.
+fn judge(deal: Deal, records: [Record], effects: [Effect], directory: Directory) -> Outcome {
   spec group = directory.group
-  proved require are_evidence_on(deal, records, effects, group) and @is_sound(group)
+  proved require are_evidence_on(deal, records, effects, group)
 
-  claim if succeeds { @is_sound(group) }
-  claim if succeeds and (old self).tally(deal) == Tally {} { @tally(deal) == due(deal, group) }
-  claim if succeeds {
-    every other: Deal { other == deal or @tally(other) == (old self).tally(other) }
-  }
-
-  claim if succeeds {
-    every heading: Heading {
-      if is_for_differences(heading) {
-        @accounted_for(heading) - (old self).accounted_for(heading)
-          == canceled_to(heading, records) - taken_from(heading, as_explanations(effects))
-      }
-    }
-  }
+  claim if succeeds { result.booked.deal == deal and result.is_right(group) }
 
   (by_payee, by_payer) = (stated(records, deal, deal.payee), stated(records, deal, deal.payer))
   amount = minus(by_payee.translated, by_payer.translated)
   booked = Difference { deal, by_payee, by_payer, amount }
   books_differ = differs(booked, directory)
-  verdict = compare_afresh(booked, records, effects, directory)
-    else Verdict { is_disputed: books_differ, unmatched: amount }
+  verdict = match method_for(records, effects, directory) {
+    :as_booked => Verdict { is_disputed: books_differ, unmatched: amount }
+    :afresh_in(currency) => translate_afresh(currency, booked, records, effects, directory)
+    :net_of_items => {
+      unmatched = minus(amount, explained_by(effects, directory.group))
+      Verdict { is_disputed: unmatched != 0, unmatched }
+    }
+  }
 
-  // Whichever rule gave the verdict, it's the one that the input calls for.
+  // Whichever method gave the verdict, it's the one that the input calls for.
   prove verdict.finding() == finding_on(deal, group)
-  proof one_deal_adds_up(deal, records, effects, group)
-  @list(booked, books_differ, verdict, directory.group)
+  Outcome { booked, books_differ, verdict }
 }
 
-fn Comparison.list(
-  edit self,
-  booked: Difference,
-  books_differ: Bool,
-  verdict: Verdict,
-  group: ProofOnly<Group>,
-) {
-  proved require @is_sound(group) and verdict.finding() == finding_on(booked.deal, group)
-  proved require has_booked_figures(booked, sides_of(booked.deal, ledger_of(group)))
-  proved require verdict.is_disputed or verdict.unmatched == 0
-  proved require booked.deal.kind != :dividend
-    or (verdict.payee_exchange == 0 and verdict.payer_exchange == 0)
-
-  claim @is_sound(group)
-  claim if (old self).tally(booked.deal) == Tally {} {
-    @tally(booked.deal) == tally_of(verdict.finding(), books_differ)
+fn method_for(records: [Record], effects: [Effect], directory: Directory) -> Method {
+  claim if succeeds {
+    every deal: Deal {
+      result.suits(evidence_in(deal, records, effects), directory.group)
+    }
   }
 
-  claim every other: Deal {
-    other == booked.deal or @tally(other) == (old self).tally(other)
-  }
+  has_item = not effects.is_empty()
+  has_invoice_amount =
+    records.any(record => record.is_compared() and record.balance.source.invoice is not none)
+  if not has_item and not has_invoice_amount { return :as_booked }
+  if sole_currency(records, effects, directory) is some(currency) { return :afresh_in(currency) }
 
-  claim every heading: Heading {
-    @accounted_for(heading) - (old self).accounted_for(heading)
-      == accounted_by(verdict.finding(), booked.deal, heading)
-  }
-
-  if books_differ { @as_booked.push(booked) }
-  if verdict.is_disputed {
-    @differences.push(Difference { ..booked, amount: verdict.unmatched, gap: verdict.gap })
-  }
-
-  @add_exchange(booked.deal, booked.deal.payee, verdict.payee_exchange)
-  @add_exchange(booked.deal, booked.deal.payer, verdict.payer_exchange)
-}
-
-fn Comparison.add_exchange(edit self, deal: Deal, company: Str, amount: Money) {
-  if amount != 0 {
-    @explanations.push(exchange_difference(deal, company, amount))
-  }
+  // With several currencies, nothing is put down to rates.
+  if has_item { :net_of_items } else { :as_booked }
 }
 
 fn differs(booked: Difference, directory: Directory) -> Bool {
@@ -312,38 +266,6 @@ fn differs(booked: Difference, directory: Directory) -> Bool {
   }
 
   amount != 0 or not agree_locally
-}
-
-// Returns none if the booked figures are all there is to go by.
-fn compare_afresh(
-  booked: Difference,
-  records: [Record],
-  effects: [Effect],
-  directory: Directory,
-) -> Verdict? {
-  spec group = directory.group
-  spec evidence = evidence_in(booked.deal, records, effects)
-  proved require has_booked_figures(booked, evidence.sides)
-  proved require booked.amount == booked.by_payee.translated - booked.by_payer.translated
-  proved require effects.all(effect => effect.is_consistent(group))
-
-  claim if succeeds and result is some(verdict) { verdict.finding() == evidence.finding(group) }
-  claim if succeeds and result is none {
-    effects.is_empty() and (evidence.is_plain() or evidence.sole_currency(group) is none)
-  }
-
-  has_invoice_amount =
-    records.any(record => record.is_compared() and record.balance.source.invoice is not none)
-  if effects.is_empty() and not has_invoice_amount { return none }
-
-  if sole_currency(records, effects, directory) is some(currency) {
-    return compare_in(currency, booked, records, effects, directory)
-  }
-
-  if effects.is_empty() { return none }
-
-  unmatched = minus(booked.amount, explained_by(effects, directory.group))
-  Verdict { is_disputed: unmatched != 0, unmatched }
 }
 
 fn explained_by(effects: [Effect], group: ProofOnly<Group>) -> Money {
@@ -376,7 +298,7 @@ fn currencies_of(records: [Record], directory: Directory) -> List<Str> {
   currencies
 }
 
-fn compare_in(
+fn translate_afresh(
   currency: Str,
   booked: Difference,
   records: [Record],
@@ -407,4 +329,38 @@ fn compare_in(
     payee_exchange: minus(booked.by_payee.translated, payee_afresh),
     payer_exchange: minus(payer_afresh, plus(booked.by_payer.translated, in_transit)),
   }
+}
+
+fn Comparison.record(edit self, outcome: Outcome, group: ProofOnly<Group>) {
+  spec deal = outcome.booked.deal
+  spec finding = finding_on(deal, group)
+  proved require @is_sound(group) and outcome.is_right(group)
+  proved require finding.is_disputed or finding.unmatched == 0
+  proved require deal.kind != :dividend
+    or (finding.payee_exchange == 0 and finding.payer_exchange == 0)
+
+  claim @is_sound(group)
+  claim if (old self).tally(deal) == Tally {} { @tally(deal) == due(deal, group) }
+  claim every other: Deal { other == deal or @tally(other) == (old self).tally(other) }
+  claim every heading: Heading {
+    @accounted_for(heading) - (old self).accounted_for(heading)
+      == accounted_by(finding, deal, heading)
+  }
+
+  Outcome { booked, books_differ, verdict } = outcome
+  if books_differ { @as_booked.push(booked) }
+  if verdict.is_disputed {
+    @differences.push(Difference { ..booked, amount: verdict.unmatched, gap: verdict.gap })
+  }
+
+  proof one_more_exchange(@explanations, deal, deal.payee, verdict.payee_exchange, group)
+  add_exchange(edit @explanations, booked.deal, booked.deal.payee, verdict.payee_exchange)
+  proof one_more_exchange(@explanations, deal, deal.payer, verdict.payer_exchange, group)
+  add_exchange(edit @explanations, booked.deal, booked.deal.payer, verdict.payer_exchange)
+}
+
+fn add_exchange(edit listed: List<Explanation>, deal: Deal, company: Str, amount: Money) {
+  claim identical(listed, old listed + exchange_listed(deal, company, amount))
+
+  if amount != 0 { listed.push(exchange_difference(deal, company, amount)) }
 }

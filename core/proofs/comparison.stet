@@ -57,6 +57,22 @@ spec fn Verdict.finding(self) -> Finding {
   }
 }
 
+spec fn Method.suits(self, evidence: Evidence, group: Group) -> Bool {
+  currency = if evidence.is_plain() { none } else { evidence.sole_currency(group) }
+  match self {
+    :as_booked => currency is none and evidence.items.is_empty()
+    :afresh_in(chosen) => currency == chosen
+    :net_of_items => currency is none and not evidence.items.is_empty()
+  }
+}
+
+spec fn Outcome.is_right(self, group: Group) -> Bool {
+  sides = sides_of(@booked.deal, ledger_of(group))
+  has_booked_figures(@booked, sides)
+    and @books_differ == is_disputed_as_booked(@booked.deal, sides, group)
+    and @verdict.finding() == finding_on(@booked.deal, group)
+}
+
 // What a Comparison's lists hold for one deal.
 spec data Tally {
   listings: Int = 0,
@@ -77,12 +93,8 @@ spec fn Comparison.tally(self, deal: Deal) -> Tally {
 }
 
 spec fn due(deal: Deal, group: Group) -> Tally {
+  Finding { is_disputed, unmatched, payee_exchange, payer_exchange, .. } = finding_on(deal, group)
   books_differ = is_disputed_as_booked(deal, sides_of(deal, ledger_of(group)), group)
-  tally_of(finding_on(deal, group), books_differ)
-}
-
-spec fn tally_of(finding: Finding, books_differ: Bool) -> Tally {
-  Finding { is_disputed, unmatched, payee_exchange, payer_exchange, .. } = finding
   Tally {
     listings: if is_disputed { 1 } else { 0 },
     listings_as_booked: if books_differ { 1 } else { 0 },
@@ -94,10 +106,72 @@ spec fn tally_of(finding: Finding, books_differ: Bool) -> Tally {
 
 spec fn Comparison.is_sound(self, group: Group) -> Bool {
   @differences.all(listed => is_accurate(listed, group))
-    and @explanations.all(listed => listed.is_exchange())
+    and are_sound(@explanations, group)
     and @as_booked.all(
       listed => has_booked_figures(listed, sides_of(listed.deal, ledger_of(group)))
     )
+}
+
+spec fn are_sound(listed: [Explanation], group: Group) -> Bool {
+  are_items_then_exchange(listed, group)
+    and listed.all(each => each.has_fit_heading(group))
+    and are_all_counted(listed, group)
+}
+
+// Each deal's explanations are its items and its two companies' exchange differences.
+spec fn are_all_counted(listed: [Explanation], group: Group) -> Bool {
+  every deal: Deal {
+    explained_of(deal, listed)
+      == value_of_items(evidence_on(deal, group).items, group)
+        + exchange_of(deal.payee, deal, listed)
+        + exchange_of(deal.payer, deal, listed)
+  }
+}
+
+proof fn items_come_first(start: Comparison, effects: [Effect], group: Group) {
+  require identical(as_counted(effects), items_of(group))
+  require effects.all(effect => effect.is_consistent(group))
+  require identical(start.explanations, as_explanations(effects))
+  require start.differences.is_empty() and start.as_booked.is_empty()
+
+  claim every deal: Deal { start.tally(deal) == Tally {} }
+  claim start.is_sound(group)
+
+  prove every deal: Deal {
+    explained_of(deal, as_explanations(effects))
+      == evidence_on(deal, group).items.sum(item => item.value(group))
+  }
+}
+
+spec fn exchange_listed(deal: Deal, company: Str, amount: Money) -> [Explanation] {
+  if amount == 0 { [] } else { [exchange_difference(deal, company, amount)] }
+}
+
+proof fn one_more_exchange(
+  listed: [Explanation],
+  deal: Deal,
+  company: Str,
+  amount: Money,
+  group: Group,
+) {
+  require are_sound(listed, group) and (company == deal.payee or company == deal.payer)
+  require deal.kind != :dividend or amount == 0
+
+  spec longer = listed + exchange_listed(deal, company, amount)
+  claim are_sound(longer, group)
+  claim every other: Deal {
+    every side: Text {
+      exchange_of(side, other, longer)
+        == exchange_of(side, other, listed)
+          + if other == deal and side == company { amount } else { 0 }
+    }
+  }
+
+  claim every heading: Heading {
+    taken_from(heading, longer)
+      == taken_from(heading, listed)
+        + accounted_by(Finding { is_disputed: false, unmatched: amount }, deal, heading)
+  }
 }
 
 spec fn Comparison.accounted_for(self, heading: Heading) -> Money {
@@ -181,34 +255,15 @@ proof fn nothing_is_due(deal: Deal, records: [Record], effects: [Effect], group:
   one_deals_evidence(deal, [], [], records, effects, group)
 }
 
-spec fn Comparison.reports(self, deal: Deal, group: Group) -> Bool {
-  finding = finding_on(deal, group)
-  times_listed(deal, @differences) == (if finding.is_disputed { 1 } else { 0 })
-    and unmatched_of(deal, @differences) == finding.unmatched
-    and has_exchange_on(deal, @explanations, group)
-}
+proof fn explanations_add_up(found: Comparison, group: Group) {
+  require found.is_sound(group)
+  require every deal: Deal { found.tally(deal) == due(deal, group) }
 
-proof fn explanations_add_up(found: Comparison, effects: [Effect], group: Group) {
-  require identical(as_counted(effects), items_of(group))
-  require effects.all(effect => effect.is_consistent(group))
-  require found.explanations.all(listed => listed.is_exchange())
-  require every deal: Deal { found.reports(deal, group) }
-
-  spec listed = as_explanations(effects) + found.explanations
-  claim are_explanations_of(listed, group)
-  claim listed.all(each => each.has_fit_heading(group)) by {
-    prove every each in found.explanations { each.has_fit_heading(group) }
-  }
-
+  claim are_explanations_of(found.explanations, group)
   claim every deal: Deal {
-    explained_of(deal, listed) + unmatched_of(deal, found.differences)
+    explained_of(deal, found.explanations) + unmatched_of(deal, found.differences)
       == booked_gap(deal, sides_of(deal, ledger_of(group)))
   } by {
-    prove explained_of(deal, as_explanations(effects))
-      == evidence_on(deal, group).items.sum(item => item.value(group))
-    prove explained_of(deal, found.explanations)
-      == exchange_of(deal.payee, deal, found.explanations)
-        + exchange_of(deal.payer, deal, found.explanations)
     unfold finding_on(deal, group)
   }
 }
