@@ -269,6 +269,12 @@ pub spec fn is_for_differences(heading: Heading) -> Bool {
   heading is :group(:unmatched_debts | :unmatched_trade | :unmatched_dividends)
 }
 
+pub fn is_unmatched(heading: Heading) -> Bool {
+  claim result == is_for_differences(heading)
+
+  heading is :group(account) and DealKind.all.any(kind => kind.unmatched == account)
+}
+
 pub fn stated(records: [Record], deal: Deal, company: Str) -> Stated {
   claim if succeeds {
     is_stated(result, side_in(deal, company, records), deal, company)

@@ -3,6 +3,7 @@
 
 part proofs/final_result
 
+import ./dealings { is_unmatched }
 import ./journal { Figure, GroupAccount, are_distinct }
 import ./money { Money, minus }
 import ./multiples {
@@ -107,33 +108,35 @@ pub fn FinalResult.rounded(self, unit: Unit) -> FinalResult {
 
   proof sections_add_up(self, unit)
   profit = nearest(@profit, unit)
-  (parent_profit, outside_profit) = @parts_of(profit, unit)
+  parts = @rounded_parts(profit, unit)
   proof multiples_combine(0, profit.units, unit)
-  figures = rounded_figures(@figures, parent_profit, outside_profit, unit)
+  figures = rounded_figures(@figures, parts.parent, parts.outside, unit)
   proof outside_accounts_stand_alone(figures, unit)
   proof each_figure_has_one_section(figures, unit)
   equity_cents = -i128(amount_in(:outside_equity, figures).units)
-  outside = rounded_shares(@outside, outside_profit.units, equity_cents, unit)
-  FinalResult { figures, outside, profit, parent_profit }
+  outside = rounded_shares(@outside, parts.shares, equity_cents, unit)
+  FinalResult { figures, outside, profit, parent_profit: parts.parent }
 }
 
-// Divides the rounded profit into the parent's part and the total of the outside shares.
-fn FinalResult.parts_of(self, profit: Money, unit: Unit) -> (Money, Money) {
+// The owners' parts of the rounded profit. `outside` is the total of the shares, and has a figure.
+type ProfitParts { parent: Money, outside: Money, shares: List<Money> }
+
+// The parent's part and each outside share's profit are rounded here, as parts of one total.
+fn FinalResult.rounded_parts(self, profit: Money, unit: Unit) -> ProfitParts {
   spec outside_total = @outside.sum(share => share.profit)
   proved require is_rounding(profit, @profit, unit) and @parent_profit + outside_total == @profit
 
-  claim if succeeds {
-    result.0 + result.1 == profit
-      and is_rounding(result.0, @parent_profit, unit)
-      and is_rounding(result.1, outside_total, unit)
-  }
+  claim if succeeds { result.add_up_to(profit, self, unit) }
 
   // No part gives way if the nearest add up, and the outside owners' figure can be their total.
   spec nearest_total = @outside.sum(share => nearest_multiple(share.profit, unit))
   spec nearest_add_up = nearest_multiple(@parent_profit, unit) + nearest_total == profit
   spec can_be_figure = nearest_total == nearest_multiple(outside_total, unit)
     or (-unit < nearest_total - outside_total < unit and has_room(outside_total, unit))
-  claim if succeeds and nearest_add_up and can_be_figure { result.1 == nearest_total }
+  claim if succeeds and nearest_add_up and can_be_figure {
+    result.outside == nearest_total and are_nearest(result.shares, @outside, unit)
+  }
+
   claim if has_room(@parent_profit, unit)
       and has_room(outside_total, unit)
       and @outside.all(share => has_room(share.profit, unit)) {
@@ -145,14 +148,32 @@ fn FinalResult.parts_of(self, profit: Money, unit: Unit) -> (Money, Money) {
   shares = @outside.map(share => Addend { amount: share.profit })
   parts = rounded_to_total([parents] + shares, profit.units, unit)
   proof multiples_combine(profit.units, parts[0].units, unit)
-  if profit.checked_sub(parts[0]) is some(rest) {
-    error = i128(rest.units) - outsiders.amount.units
-    if -unit.units < error < unit.units { return (parts[0], rest) }
+  if profit.checked_sub(parts[0]) is some(outside) and is_within(unit, outside, outsiders.amount) {
+    return ProfitParts { parent: parts[0], outside, shares: parts[1..] }
   }
 
-  // The shares' total is a figure too. Only the parent's other multiple keeps it within a unit.
+  rounded_total_first(parents, outsiders, shares, profit, unit)
+}
+
+// This is for when the shares' total would be a whole unit out. It's rounded with the parent's
+// part, which takes its other multiple, and the shares then give way to it.
+fn rounded_total_first(
+  parents: Addend,
+  outsiders: Addend,
+  shares: [Addend],
+  profit: Money,
+  unit: Unit,
+) -> ProfitParts {
+  proved require is_rounding(profit, parents.amount + outsiders.amount, unit)
+  proved require shares.sum(each => each.amount) == outsiders.amount
+
   totals = rounded_to_total([parents, outsiders], profit.units, unit)
-  (totals[0], totals[1])
+  (parent, outside) = (totals[0], totals[1])
+  ProfitParts { parent, outside, shares: rounded_to_total(shares, outside.units, unit) }
+}
+
+fn is_within(unit: Unit, rounded: Money, exact: Money) -> Bool {
+  -unit.units < i128(rounded.units) - exact.units < unit.units
 }
 
 fn rounded_figures(
@@ -227,8 +248,7 @@ fn with_section_rounded(
   // make a dispute look settled, or a trifle look like a dispute.
   addends = figures.map(figure => Addend {
     amount: if section_of(figure) == section { figure.amount } else { 0 },
-    moves_last: figure.heading
-      is :group(:unmatched_debts | :unmatched_trade | :unmatched_dividends),
+    moves_last: is_unmatched(figure.heading),
   })
 
   amounts = rounded_to_total(addends, total_cents, unit)
@@ -243,15 +263,15 @@ fn with_section_rounded(
   })
 }
 
+// Gives the shares their rounded profits, and rounds their equity to add up to its figure.
 fn rounded_shares(
   shares: [OutsideShare],
-  profit_cents: Cents,
+  profits: [Money],
   equity_cents: Cents,
   unit: Unit,
 ) -> List<OutsideShare> {
-  spec profit = Money.units(profit_cents)
   spec equity = Money.units(equity_cents)
-  proved require is_rounding(profit, shares.sum(share => share.profit), unit)
+  proved require are_rounded_profits(profits, shares, unit)
   proved require is_rounding(equity, shares.sum(share => share.equity), unit)
 
   claim if succeeds {
@@ -259,21 +279,17 @@ fn rounded_shares(
   }
 
   claim if succeeds {
-    result.sum(share => share.profit) == profit and result.sum(share => share.equity) == equity
+    result.sum(share => share.profit) == profits.sum()
+      and result.sum(share => share.equity) == equity
   }
 
-  spec nearest_add_up = shares.sum(share => nearest_multiple(share.profit, unit)) == profit
-    and shares.sum(share => nearest_multiple(share.equity, unit)) == equity
-  claim if succeeds and nearest_add_up {
+  spec nearest_add_up = shares.sum(share => nearest_multiple(share.equity, unit)) == equity
+  claim if succeeds and nearest_add_up and are_nearest(profits, shares, unit) {
     shares_mirror(result, shares, (amount, exact) => amount == nearest_multiple(exact, unit))
   }
 
-  claim if shares.all(share => has_room(share.profit, unit) and has_room(share.equity, unit)) {
-    succeeds
-  }
+  claim if shares.all(share => has_room(share.equity, unit)) { succeeds }
 
-  profits =
-    rounded_to_total(shares.map(share => Addend { amount: share.profit }), profit_cents, unit)
   equities =
     rounded_to_total(shares.map(share => Addend { amount: share.equity }), equity_cents, unit)
   List.filled_by(shares.size, at => OutsideShare {

@@ -26,6 +26,25 @@ spec fn is_rounded_in(section: Section, after: [Figure], before: [Figure], unit:
   }
 }
 
+spec fn are_rounded_profits(profits: [Money], shares: [OutsideShare], unit: Money) -> Bool {
+  profits.size == shares.size
+    and every at, share in shares { is_rounding(profits[at], share.profit, unit) }
+}
+
+spec fn are_nearest(profits: [Money], shares: [OutsideShare], unit: Money) -> Bool {
+  profits.size == shares.size
+    and every at, share in shares { profits[at] == nearest_multiple(share.profit, unit) }
+}
+
+// The parts add up to the rounded profit, and each is a rounding of its exact amount.
+spec fn ProfitParts.add_up_to(self, profit: Money, exact: FinalResult, unit: Money) -> Bool {
+  @parent + @outside == profit
+    and @shares.sum() == @outside
+    and is_rounding(@parent, exact.parent_profit, unit)
+    and is_rounding(@outside, exact.outside.sum(share => share.profit), unit)
+    and are_rounded_profits(@shares, exact.outside, unit)
+}
+
 pub spec fn has_outside_accounts(figures: [Figure]) -> Bool {
   are_distinct(figures)
     and figures.any(figure => figure.heading == :group(:outside_profit) and figure.kind == :equity)
