@@ -252,7 +252,7 @@ export fn consolidate(group: Group) -> Report fails Refusal {
   records = records_in(balances)
   owned = subsidiaries(group, directory)
   traces = trace_goods(group.sales, directory)
-  var adjustments = adjust(group, owned, balances, records, traces.sales, directory)
+  var adjustments = cancellations(group, owned, balances, records, traces.sales, directory)
   check_prices(group.sales, records)
 
   effects = item_effects(group, traces, directory)
@@ -299,8 +299,9 @@ export fn consolidate(group: Group) -> Report fails Refusal {
 export fn read_rate(text: Str) -> Rate? { Rate.read(text) }
 export fn read_percent(text: Str) -> Percent? { Percent.read(text) }
 
-// Returns every adjustment but those for owners, which depend on these.
-fn adjust(
+// Returns the entries that cancel deals, the profit in stock and investments. Those for
+// explanations and for owners come later.
+fn cancellations(
   group: Group,
   owned: [Subsidiary],
   balances: [Translated],

@@ -4,9 +4,9 @@ part proofs/comparison
 
 import ./books { ledger_of }
 import ./dealings {
-  Deal, Record, Sides, Stated, as_lines, canceled_to, deals_add_up, have_lines_of, invoiced,
-  is_for_differences, is_stated, memo, one_deal_moves_together, only_its_records_count, sides_in,
-  sides_of, stated, worth,
+  Deal, Record, Sides, Stated, as_lines, canceled_to, deals_add_up, describe_deal, have_lines_of,
+  invoiced, is_for_differences, is_stated, one_deal_moves_together, only_its_records_count,
+  sides_in, sides_of, stated, worth,
 }
 import ./directory { Directory }
 import ./explanations { Explanation, exchange_difference, exchange_of, explained_of, taken_from }
@@ -316,7 +316,7 @@ fn translate_afresh(
   by_payee = invoiced(records, deal, deal.payee)
   by_payer =
     plus(invoiced(records, deal, deal.payer), total(effects, effect => effect.added.amount))
-  rate = deal.kind.rate(directory.rates_for(currency, () => memo(deal)))
+  rate = deal.kind.rate(directory.rates_for(currency, () => describe_deal(deal)))
   (payee_afresh, payer_afresh) = (converted(by_payee, rate), converted(by_payer, rate))
   prove by_payer == evidence.payers_total()
   prove payee_afresh == worth(by_payee, currency, deal.kind, group)

@@ -248,10 +248,10 @@ fn elimination(deal: Deal, records: [Record]) -> Entry {
   }
 
   lines = balanced(reversals, deal.payee, deal.kind.unmatched)
-  Entry { purpose: deal.kind.purpose, memo: memo(deal), lines }
+  Entry { purpose: deal.kind.purpose, memo: describe_deal(deal), lines }
 }
 
-pub fn memo(deal: Deal) -> Text {
+pub fn describe_deal(deal: Deal) -> Text {
   what = "{deal.payer}'s {deal.kind.phrase} {deal.payee}"
   if deal.reference.is_empty() { what } else { "{what} ({deal.reference})" }
 }

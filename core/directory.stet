@@ -6,13 +6,13 @@ import ./refusal { refuse }
 
 pub type Directory {
   kinds: Map<Text, Kind>,
-  rates: Map<Text, Rates>,
+  by_company: Map<Text, Rates>,
   by_currency: Map<Text, Rates>,
   // What it was made from, so that each step's claims can speak of the caller's own input.
   pub readonly group: ProofOnly<Group>,
 }
   claim every code, kind in @kinds { @group.kind_of(code) == kind }
-  claim every company, rates in @rates { are_rates_of(rates, company, @group) }
+  claim every company, rates in @by_company { are_rates_of(rates, company, @group) }
   claim every currency, rates in @by_currency { are_rates_for(rates, currency, @group) }
 
 spec fn are_rates_for(rates: Rates, currency: Str, group: Group) -> Bool {
@@ -42,18 +42,18 @@ pub fn Directory.new(group: Group) -> Directory {
   }
 
   by_currency = rates_by_currency(group.currency, group.rates)
-  var rates = Map<Text, Rates>()
+  var by_company = Map<Text, Rates>()
   for at, company in group.companies {
     invariant every done in group.companies[..at] {
-      rates.has(done.name) and group.currency_of(done.name) == done.currency
+      by_company.has(done.name) and group.currency_of(done.name) == done.currency
     }
 
-    if rates.has(company.name) { refuse(:duplicate, "company {company.name} is listed twice") }
-    rates[company.name] = by_currency.get(company.currency)
+    if by_company.has(company.name) { refuse(:duplicate, "company {company.name} is listed twice") }
+    by_company[company.name] = by_currency.get(company.currency)
       else refuse(:missing_rate, "{company.name}'s currency, {company.currency}, has no rates")
   }
 
-  Directory { kinds, rates, by_currency, group: proof_only(group) }
+  Directory { kinds, by_company, by_currency, group: proof_only(group) }
 }
 
 pub fn Directory.kind_of(self, account: Str) -> Kind {
@@ -67,7 +67,7 @@ pub fn Directory.check_company(self, company: Str) { _ = @rates_of(company) }
 pub fn Directory.rates_of(self, company: Str) -> read Rates {
   claim if succeeds { are_rates_of(result, company, @group) }
 
-  @rates.get(company) else refuse(:unknown_company, "company {company} isn't in the group")
+  @by_company.get(company) else refuse(:unknown_company, "company {company} isn't in the group")
 }
 
 // `place` says where the currency was given, for a refusal.

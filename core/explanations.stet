@@ -1,6 +1,6 @@
 // The parts of a difference that aren't a dispute, and the entries that account for them.
 
-import ./dealings { Deal, is_for_differences, memo }
+import ./dealings { Deal, describe_deal, is_for_differences }
 import ./group { Group }
 import ./journal { Entry, Heading, Line, Purpose, come_before_sharing, posted_by }
 import ./money { Money, negated }
@@ -113,7 +113,7 @@ fn Explanation.entry(self, group: ProofOnly<Group>) -> Entry {
   debit = if @deal.kind == :debt { @amount } else { negated(@amount) }
   Entry {
     purpose: @cause.purpose,
-    memo: "{@company}'s {@cause.phrase}, on {memo(@deal)}",
+    memo: "{@company}'s {@cause.phrase}, on {describe_deal(@deal)}",
     lines: [
       Line { company: @company, heading: @heading, amount: debit },
       Line { company: @company, heading: :group(@deal.kind.unmatched), amount: negated(debit) },

@@ -58,10 +58,13 @@ pub spec fn Evidence.finding_in(self, currency: Str, group: Group) -> Finding {
   }
 }
 
-spec fn without_zeros(lines: [Booked]) -> [Booked] { lines.filter(line => line.source.amount != 0) }
+// A deal is compared as if its lines of 0.00 weren't there.
+spec fn compared_lines(lines: [Booked]) -> [Booked] {
+  lines.filter(line => line.source.amount != 0)
+}
 
 pub spec fn Evidence.is_plain(self) -> Bool {
-  @items.is_empty() and without_zeros(@lines).all(line => line.source.invoice is none)
+  @items.is_empty() and compared_lines(@lines).all(line => line.source.invoice is none)
 }
 
 pub spec fn Evidence.sole_currency(self, group: Group) -> Text? {
@@ -69,7 +72,7 @@ pub spec fn Evidence.sole_currency(self, group: Group) -> Text? {
 }
 
 pub spec fn currencies_in(lines: [Booked], items: [Counted], group: Group) -> [Text?] {
-  without_zeros(lines)
+  compared_lines(lines)
       .map(line => line.source.invoice?.currency else group.currency_of(line.company))
     + items.map(item => some(item.currency))
 }

@@ -4,7 +4,7 @@ import ./group { ExchangeRate, listed_for }
 import ./money { Rate }
 import ./refusal { refuse }
 
-// The rates that apply to one company.
+// One currency's rates. A company has those of the currency that it keeps its books in.
 pub data Rates { currency: Text, is_foreign: Bool, closing: Rate, average: Rate }
   where closing > 0 and average > 0
 

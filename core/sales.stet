@@ -219,10 +219,10 @@ fn refuse_cost(resale: Sale, what: Str, why: Str) -> never {
 pub fn check_terms(sale: Sale, directory: Directory) {
   directory.check_company(sale.seller)
   directory.check_company(sale.buyer)
-  if flaw_in(sale, directory) is some(flaw) { refuse(:bad_sale, "sale {sale.id} {flaw}") }
+  if flaw_in_terms(sale, directory) is some(flaw) { refuse(:bad_sale, "sale {sale.id} {flaw}") }
 }
 
-fn flaw_in(sale: Sale, directory: Directory) -> Text? {
+fn flaw_in_terms(sale: Sale, directory: Directory) -> Text? {
   if sale.seller == sale.buyer { return "is from a company to itself" }
   if sale.price < 0 or sale.cost < 0 { return "has a negative price or cost" }
   if sale.earlier?.opening is some(opening) and (opening.price < 0 or opening.cost < 0) {

@@ -190,16 +190,16 @@ fn deferral(sale: Sale, goods: Whereabouts, directory: Directory) -> Entry {
   prove brought_forward == held_back(sale, directory.group, :first)
 
   spec borne = out_of_stock
-  lines = without_zeros(charges + out_of_stock)
+  lines = nonzero_lines(charges + out_of_stock)
   prove every heading: Heading {
     posted_to(heading, lines)
       == charged_to(heading, sale, directory.group) + posted_to(heading, borne)
   }
 
-  Entry { purpose: :profit_in_stock, memo: memo(sale, goods), lines }
+  Entry { purpose: :profit_in_stock, memo: deferral_memo(sale, goods), lines }
 }
 
-fn without_zeros(take lines: List<Line>) -> List<Line> {
+fn nonzero_lines(take lines: List<Line>) -> List<Line> {
   claim result.sum(line => line.amount) == (old lines).sum(line => line.amount)
   claim result.all(line => (old lines).has(line))
   claim every heading: Heading { posted_to(heading, result) == posted_to(heading, old lines) }
@@ -230,7 +230,7 @@ fn stock_lines(company: Str, amount: Money, held: Map<Text, Int>) -> List<Line> 
   lines
 }
 
-fn memo(sale: Sale, goods: Whereabouts) -> Text {
+fn deferral_memo(sale: Sale, goods: Whereabouts) -> Text {
   (held, units) = (goods.units - goods.gone_at_end, goods.opening_units)
   what = "{sale.seller}'s profit on sale {sale.id}, with {held} of {units} units still held"
   if units > goods.units { "{what}, and {units - goods.units} returned" } else { what }

@@ -1,6 +1,6 @@
 // Checks the items in transit, and works out what each one explains of the deals that it names.
 
-import ./dealings { Deal, DealKind, memo, worth }
+import ./dealings { Deal, DealKind, describe_deal, worth }
 import ./directory { Directory }
 import ./explanations { Cause, Explanation }
 import ./goods { Day, TracedSale, Traces, are_traces_of }
@@ -132,7 +132,7 @@ pub fn item_effects(group: Group, traces: Traces, directory: Directory) -> List<
         sale = shipped.sale
         debt = debt_deal(goods.debt, directory)
         check_debt(debt, sale)
-        purchase = deal_of(:goods, sale.seller, sale.buyer, goods.reference, directory)
+        purchase = checked_deal(:goods, sale.seller, sale.buyer, goods.reference, directory)
         effects.push(effect_on(debt, item, at, :goods_at_end, sale.stock_account, directory))
         effects.push(effect_on(purchase, item, at, :goods_at_end, sale.cost_account, directory))
       }
@@ -140,7 +140,7 @@ pub fn item_effects(group: Group, traces: Traces, directory: Directory) -> List<
         shipped = listed_sale(goods.sale, traces, directory.group)
         check_goods(item, shipped, :first, edit prices_left, directory)
         sale = shipped.sale
-        purchase = deal_of(:goods, sale.seller, sale.buyer, goods.reference, directory)
+        purchase = checked_deal(:goods, sale.seller, sale.buyer, goods.reference, directory)
         effect = effect_on(purchase, item, at, :goods_at_start, sale.cost_account, directory)
         effects.push(Effect { ..effect, earlier_sale: sale.id })
       }
@@ -205,10 +205,16 @@ fn refuse_goods(sale: Str, flaw: Str) -> never {
 }
 
 fn debt_deal(debt: DebtId, directory: Directory) -> Deal {
-  deal_of(:debt, debt.payee, debt.payer, debt.reference, directory)
+  checked_deal(:debt, debt.payee, debt.payer, debt.reference, directory)
 }
 
-fn deal_of(kind: DealKind, payee: Str, payer: Str, reference: Str, directory: Directory) -> Deal {
+fn checked_deal(
+  kind: DealKind,
+  payee: Str,
+  payer: Str,
+  reference: Str,
+  directory: Directory,
+) -> Deal {
   directory.check_company(payee)
   directory.check_company(payer)
   if payee == payer {
@@ -248,5 +254,5 @@ fn effect_on(
 }
 
 fn refuse_item(deal: Deal, cause: Cause, flaw: Str) -> never {
-  refuse(:bad_item, "an item of {cause.phrase}, on {memo(deal)}, {flaw}")
+  refuse(:bad_item, "an item of {cause.phrase}, on {describe_deal(deal)}, {flaw}")
 }

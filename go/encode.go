@@ -221,7 +221,11 @@ func encodeList[T, U any](e *encoder, items []T, encode func(T) U, place func(T,
 	if len(items) == 0 {
 		return nil, 0
 	}
-	out, at, outer := make([]U, len(items)), 0, e.place
+	out, outer := make([]U, len(items)), e.place
+
+	// One closure serves every item, since it sees the loop's index change. So the loop has to assign
+	// to this variable: with := it would have its own, and every refusal would name the first item.
+	var at int
 	e.place = func() string { return place(items[at], at) }
 	for at = range items {
 		out[at] = encode(items[at])
