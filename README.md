@@ -238,34 +238,70 @@ that you work out yourself, such as all the assets, can be more than a unit from
 unmatched figure can round to zero, so look for disputes in `Report.Differences`, which stays exact.
 
 ## Limits
-- **Profit comes out of stock at the rate that it went in at.** So when rates move, internal trade can
-  move stock against the translation reserve. Goods that cost 100.00 euros are stock of 120.00 at a
-  closing rate of 1.20. Sold to another euro company for 150.00, with an average of 1.10, they're 125.00.
+The library follows IFRS 10 and IAS 21 in outline. It leaves out tax on adjustments, impairment, fair
+values at purchase, the outside owners' goodwill, and profit on fixed assets that are sold within the
+group. Holdings can't change during the period, so for a company that was bought in it, close its profit
+up to that day into its equity first.
+
+### Books that need preparing
+- **Write-downs of internal stock, investments or debts count twice,** since the library already takes
+  out the profit or the balance that they're against. Reverse them before you pass the books in.
+- **A fee that the buyer adds to its stock is profit at once** if it's marked as a service. Mark it as
+  goods, and list it as a sale.
+- **A payee shouldn't credit an expense** for goods or a recharge, since it's then taken for a payer. That
+  gives false differences or a refusal, or lets the profit on goods count. Mark it in an income account.
+- **A late correction of last period's purchase can be refused** for lack of cover, if some of its sale's
+  units had gone. Give the seller a line of 0.00 under the same reference, and it's shown as a difference.
+- **The equity at purchase isn't checked** against the books. Include any capital that was paid in later,
+  or that becomes goodwill. On the company's own lines, give the equity that was bought the rate of the
+  day that it was bought.
+- **Cash in transit that overpays a debt shows as two differences.** Split it into one item for the debt,
+  and one for the debt in the other direction.
 - **Goods in transit are only stock if you list them.** If you don't, and the buyer has booked nothing,
   the profit still comes out of stock, which can go below zero.
+
+### Mistakes that can get through
+- **Nothing checks that every earlier sale is listed, or that a resale names its `Source`.** Either slip
+  can make stock and profit wrong, with no difference shown.
+- **Some input is taken on trust.** Nothing can find a dealing that neither company marked, or check a
+  sale's cost, its buyer's figure or its count of units gone against the ledgers. A dividend to a
+  company that isn't an owner is accepted, and so are units gone from a buyer that booked no purchase.
+- **A resale's cost is trusted** if its source is in another currency and doesn't give the buyer's figure.
+  Its opening cost is trusted if its source is in another currency, or does give that figure. A cost
+  that's too low takes too much out of stock and profit, and an opening cost that's too low makes a
+  profit from nothing. Neither shows a difference.
+- **A rebate on goods that were already sold on has to come off the resale's cost too,** and nothing checks
+  this. Otherwise profit and stock are too high by the rebate on the resold units that are still held.
+- **A fee that only its payee has booked, or a dividend that only its payer has marked, counts as profit**
+  until it's resolved. The difference is shown, so resolve it before you publish.
+- **Cover can hide a sale that was never marked,** whose profit then counts until the difference that's
+  shown is resolved. Cover is wide: it can be an earlier sale that had been sold on within the group, or
+  across currencies an open sale of 0.01. No cover is needed if the seller has any line under the
+  purchase's reference, even one of 0.00, since a buyer's higher figure is then only a disagreement.
+- **If the invoice amounts agree, a misbooking of any size passes as exchange.** Look through
+  `Report.Explanations` for exchange differences that are too large for the rates.
 - **A deal in several currencies isn't compared in any invoice's.** So if its booked figures agree, it
   can hide a gap in one invoice's currency. One line that lacks its invoice amount can be enough, unless
   it's 0.00. Give each currency a reference of its own.
-- **Goods in transit in another currency than the seller's** aren't held to their sale's price. So
+- **Goods in transit in another currency than the seller's aren't held to their sale's price.** So
   goods at the start can make an earlier sale of any price account for a purchase.
-- **A resale's opening cost is trusted** if its source is in another currency, or gives its buyer's
-  figure. One that's too low then makes a profit from nothing, with no difference shown.
-- **Cover is wide.** Each of these lets the profit on a sale that was never marked count, with a
-  difference shown: a seller's line of 0.00 under the purchase's reference; an earlier sale with no
-  units gone, even one that had been sold on within the group; and, across currencies, an open sale of
-  0.01.
+
+### Results that may surprise you
+- **Profit comes out of stock at the rate that it went in at.** So when rates move, internal trade can
+  move stock against the translation reserve. Goods that cost 100.00 euros are stock of 120.00 at a
+  closing rate of 1.20. Sold to another euro company for 150.00, with an average of 1.10, they're 125.00.
+- **A foreign seller's credit on an earlier sale can make a profit or a loss.** It's booked at this
+  period's average rate, and any gap between that and the sale's own rate stays in the profit.
 - **Two currencies are less forgiving than one.** Unless another sale accounts for it, a close is
   refused over an invoice that the buyer splits between the right reference and a wrong one, or a
   purchase under a reference that the seller has canceled or credited.
+- **Equal amounts can be rounded differently,** and so can capital that hasn't changed between two years,
+  since any figure may have to give way. A total that you work out yourself, such as all the assets, can
+  be more than a unit from the exact one. The exact figures are always in the report too.
 - **A sale's entry has a line for each stock account that holds its goods.** So a long chain whose buyers
   each keep some in a different account makes a large report: 2,000 such resales give two million lines.
-- **A dividend to a non-owner is accepted,** and so are units gone from a buyer that booked no purchase.
-
-Nothing here can find a dealing that neither company marked, or check a sale's cost, its buyer's figure
-or its count of units gone against the ledgers. A resale's cost is taken on trust if its source is in
-another currency and doesn't give the buyer's figure.
-If both companies have marked a deal, a buyer's higher figure is only shown as a disagreement, even
-when its cause is a sale that the seller didn't mark.
+- **The Go package can't be vendored,** since `go mod vendor` leaves the built library behind. Use a
+  `replace` line, as shown above.
 
 ## What's proved, and what's tested
 These are proved of every report that the Stet library returns. The claims are on `consolidate`, in
@@ -320,9 +356,7 @@ These are proved of every report that the Stet library returns. The claims are o
   and less than a unit from its exact amount. The figures balance, and the profits add up as above. The
   group's profit is its nearest multiple, and so is every other amount if those all add up.
 
-The rules about goods hold for the sales as you list them. **Nothing checks that every earlier sale is
-listed, or that a resale names its `Source`.** Either slip can make stock and profit wrong, with no
-difference shown.
+The rules about goods hold for the sales as you list them, and can't make up for one that's missing.
 
 These are proved of single steps, and not of the whole close:
 - **The check of purchases** finds unlisted sales only when the cover falls short
