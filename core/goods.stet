@@ -157,7 +157,6 @@ fn follow(sale: Sale, resales: [Sale], traced: Map<Text, Whereabouts>) -> Wherea
   var gone_at_start = sale.earlier?.units_gone else 0, gone_at_end = sale.units_gone
   var with_buyer = units - gone_at_end, held = Map<Text, Int>()
   for at, resale in resales {
-    invariant 0 <= gone_at_start <= opening_units and 0 <= gone_at_end
     invariant 0 <= with_buyer <= units - gone_at_end
     invariant come_to(units - gone_at_end - with_buyer, held)
     invariant adds_units_gone(gone_at_start, gone_at_end, sale, resales[..at], traced)

@@ -263,7 +263,5 @@ proof fn explanations_add_up(found: Comparison, group: Group) {
   claim every deal: Deal {
     explained_of(deal, found.explanations) + unmatched_of(deal, found.differences)
       == booked_gap(deal, sides_of(deal, ledger_of(group)))
-  } by {
-    unfold finding_on(deal, group)
   }
 }
