@@ -14,8 +14,8 @@ There are none.
    reseller's own cost makes no profit, even if its goods' invoice is disputed. Rounding and moving rates
    aside, a rebate, return or extra charge that's rightly booked changes neither profit nor stock.
 7. Input that is incomplete or contradicts itself is refused, and never guessed at.
-8. A purchase that nothing covers is refused. One that a listed sale accounts for is never refused
-   because of a disagreement about another deal.
+8. A purchase that nothing covers is refused. A disagreement about one deal never gets a purchase refused
+   that a listed sale accounts for.
 9. For each deal, what's explained and what's unmatched add up, to the cent, to the gap between the two
    companies' books. Explaining never changes the profit, or any owner's part of it.
 10. No rounded amount is a whole unit or more from its exact amount, and giving a unit changes nothing
