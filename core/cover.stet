@@ -312,12 +312,7 @@ fn arrivals_among(
   for each in compared.differences { _ = undisputed.swap_remove(each.deal) }
   items =
     effects.filter(each => each.earlier_sale is not none and undisputed.has(each.explanation.deal))
-  prove every effect in effects {
-    is_arrival(effect.counted(), listed, group)
-      == (effect.earlier_sale is not none and undisputed.has(effect.explanation.deal))
-  }
-
-  prove identical(as_counted(items), arrived_items(listed, group))
+  proof arrivals_are_kept(items, effects, undisputed, listed, group)
   named_by(items)
 }
 

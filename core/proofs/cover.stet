@@ -115,3 +115,23 @@ proof fn carried_sales_add_up(
   claim carried.sum(sale => sale.opening_price) == carried_prices(pair, group.sales, group)
   claim arrived_prices(carried) == arrived_sales(pair, group.sales, listed, group)
 }
+
+proof fn arrivals_are_kept(
+  items: [Effect],
+  effects: [Effect],
+  undisputed: Set<Deal>,
+  listed: [Difference],
+  group: Group,
+) {
+  require identical(as_counted(effects), items_of(group))
+  require identical(
+    items,
+    effects.filter(each => each.earlier_sale is not none and undisputed.has(each.explanation.deal)),
+  )
+  require every effect in effects {
+    is_arrival(effect.counted(), listed, group)
+      == (effect.earlier_sale is not none and undisputed.has(effect.explanation.deal))
+  }
+
+  claim identical(as_counted(items), arrived_items(listed, group))
+}
