@@ -238,7 +238,7 @@ fn purchases_needing_sales(
 ) -> List<Difference> {
   spec group = directory.group
   proved require every each in differences {
-    if is_purchase(each) {
+    if is_goods_bought(each) {
       lone.has(each.deal) == is_lone_purchase(each, ledger_of(group))
     }
   }
@@ -261,7 +261,7 @@ fn purchases_needing_sales(
 fn find_lone_purchases(differences: [Difference], records: [Record]) -> Set<Deal> {
   claim every deal: Deal {
     result.has(deal)
-      == (differences.any(each => each.deal == deal and is_purchase(each))
+      == (differences.any(each => each.deal == deal and is_goods_bought(each))
         and not records.any(record => record.is_for(deal, deal.payee)))
   }
 

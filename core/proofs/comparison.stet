@@ -144,7 +144,10 @@ proof fn items_come_first(start: Comparison, effects: [Effect], group: Group) {
 }
 
 spec fn exchange_listed(deal: Deal, company: Str, amount: Money) -> [Explanation] {
-  if amount == 0 { [] } else { [exchange_difference(deal, company, amount)] }
+  if amount == 0 { return [] }
+  heading: Heading =
+    :group(if deal.kind == :debt { :translation_reserve } else { :exchange_differences })
+  [Explanation { deal, cause: :exchange, company, heading, amount }]
 }
 
 proof fn one_more_exchange(

@@ -15,8 +15,12 @@ spec fn are_unmarked_at_zero(listed: [Difference], group: Group) -> Bool {
   }
 }
 
+spec fn is_goods_bought(each: Difference) -> Bool {
+  each.deal.kind == :goods and each.by_payer.local > 0
+}
+
 spec fn needs_a_sale(each: Difference, group: Group) -> Bool {
-  is_purchase(each)
+  is_goods_bought(each)
     and each.by_payee.local <= 0
     and (is_lone_purchase(each, ledger_of(group)) or not is_in_one_currency(each.deal, group))
 }
@@ -59,7 +63,7 @@ spec fn as_carried(traced: [TracedSale], arrived: Set<Text>) -> [CarriedSale] {
     .map(each => {
       sale = each.sale
       CarriedSale {
-        pair: sale.pair(),
+        pair: Pair { seller: sale.seller, buyer: sale.buyer },
         opening_price: sale.opening().price,
         has_arrived: arrived.has(sale.id),
       }
